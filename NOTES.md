@@ -1,0 +1,55 @@
+# Notes
+
+## Open questions
+
+- **May a take be undone?** The brief says that a package is taken only once, but people press the
+  wrong row. A household can put its package back for an hour, and an organizer can at any time. It
+  can then be taken again. Both the take and the putting back stay in the activity.
+- **May an organizer approve their own household's request?** Yes, since an order may have only one
+  organizer. Everyone sees who approved it.
+- **Does a request hold the package?** No. Otherwise a household that's over its share could keep a
+  package from one that's owed it.
+- **Is a share a fraction of every class, or a weight in each?** A fraction of every class. A
+  household that wants a different mix trades for it.
+- **What if an approval leaves too little for the others?** They're still owed as much, and the
+  household shows as over its share. The app doesn't settle that, but a trade can.
+
+## Rules that always hold
+
+An *order* is one bulk purchase. Whoever starts it is its first *organizer*. Each person in it is a
+*member* of one *household*.
+
+| Who | May see | May do |
+|-|-|-|
+| A visitor | Nothing | Create an account, and sign in |
+| Anyone signed in | The names of the order and the household that an invitation of theirs is to | Start an order, and join one by an invitation |
+| A member | All of their order, apart from email addresses | For their own household: take packages, ask for those that don't fit, and offer and answer trades |
+| An organizer | The same | Also set shares, list packages, invite and remove people, answer requests, and record or undo any household's take |
+| The site's staff and admins | Each account's name and address, and no order that they aren't in | Invite and disable accounts |
+
+1. A package is taken only once. Until it's put back, nobody else can take it, and it can't be
+   changed or removed.
+2. A household takes a package only if it fits what they have left in its class, or an organizer
+   approves.
+3. Only its own members or an organizer can record that a household took something.
+4. A household can put a package back only within an hour. After that it takes an organizer.
+5. A trade counts only once someone in each of the two households has agreed to it, and those are
+   two different people. An organizer can't agree for another household.
+6. A trade's terms never change, and its answer is final.
+7. Nobody trades away more than they have left.
+8. A trade never changes the total owed in any class.
+9. In every class, what the households have left adds up to exactly what's in the freezer.
+10. Only an organizer sets shares, lists packages, invites people and answers requests.
+11. Nobody sees or changes an order that they aren't in, and nobody gets in without an invitation.
+12. Every change to a share, a package or a trade is in the activity, under the name of whoever made
+    it, and the activity is never rewritten.
+13. An order is deleted only by an organizer who is the last person in it.
+
+## Other rules
+
+- Weights are in pounds, to a hundredth. A share is a number of parts, so 2, 1 and 1 are a half and
+  two quarters. A hundredth that doesn't divide goes to the household that rounding cost the most,
+  or else to the one that was added first.
+- The classes are steak, roast, ribs and brisket, stew, ground, and bones and organs.
+- Shares are worked out from all the packages listed, taken or not. So changing a share or the list
+  changes what everyone has left, and can leave a household over its share.
