@@ -42,10 +42,7 @@ pub fn order_ids(db: State, user: User) -> List<Text> {
 
 // ## Rows
 
-fn Viewer.open<T: Copy + Owned>(self, stored: Private<T>?) -> T? {
-  row = try stored
-  copy (try row.read(@reader))
-}
+pub fn Viewer.open<T: Copy + Owned>(self, stored: Private<T>?) -> T? { state.open(stored, @reader) }
 
 pub fn Viewer.order(self, db: State) -> Order {
   @open(db.orders.get(@order_id)) else panic("an order lasts as long as its members do")

@@ -1,11 +1,21 @@
-// Starting an order, and listing the ones that someone is in.
+// Starting and editing an order, and listing the ones that someone is in.
+import calls { Edit }
 import server/backend { Tx, User }
 import server/private_rows { Private }
 import ./access
-import ./records { Member, Name, Order }
+import ./activity
+import ./records { Member, Name, Note, Order }
 import ./state { State }
 
 pub data ListedOrder { key id: Text, name: Text, is_organizer: Bool }
+pub data Details { name: Name, directions: Note = "" }
+
+// What every screen of an order needs to know.
+pub data Summary { details: Details, is_organizer: Bool }
+
+fn Details.new(order: Order) -> Details {
+  Details { name: order.name, directions: order.directions }
+}
 
 export query mine(user: User, db: State) -> List<ListedOrder> {
   access.order_ids(db, user).map(id => {
@@ -14,9 +24,33 @@ export query mine(user: User, db: State) -> List<ListedOrder> {
   })
 }
 
+export query summary(user: User, db: State, order_id: Text) -> Summary {
+  viewer = access.member(db, user, order_id)
+  Summary { details: Details(viewer.order(db)), is_organizer: viewer.is_organizer }
+}
+
 export mutation start(user: User, edit db: State, edit tx: Tx, name: Name) -> Text {
   order_id = tx.new_id()
   db.orders.insert(order_id, Private(order_id, Order { name }))
   db.members.insert((order_id, user.id), Member { is_organizer: true })
+  activity.record(edit db, edit tx, order_id, :order, "started {name}")
   order_id
+}
+
+export mutation update(
+  user: User,
+  edit db: State,
+  edit tx: Tx,
+  order_id: Text,
+  change: Edit<Details>,
+) -> Details {
+  var order = access.organizer(db, user, order_id).order(db)
+  details = change.over(Details(order))
+  if details == Details(order) { return details }
+
+  order.name = details.name
+  order.directions = details.directions
+  db.orders.put(order_id, Private(order_id, order))
+  activity.record(edit db, edit tx, order_id, :order, "changed the details of {details.name}")
+  details
 }

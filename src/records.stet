@@ -9,3 +9,9 @@ pub type Note = Text where it.char_count() <= 300, "Keep this to 300 characters.
 pub data Order { name: Name, directions: Note = "" }
 
 pub data Member { is_organizer: Bool = false }
+
+pub type Topic = | order
+
+// One line of an order's activity. `text` is written at the time, so it keeps the names and the
+// weights as they were then.
+pub data Event { at: Moment, actor_id: Text, topic: Topic, text: Text }

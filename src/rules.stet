@@ -1,6 +1,8 @@
 // What each rule in `State.rules` tests. These look people and rows up for themselves, and not
 // through access.stet, so that a mistake there can't also weaken a rule.
-import ./state { State }
+import server/private_rows { Private }
+import server/store
+import ./state { OrderTable, State }
 
 // The data before and after one change, and who made it.
 pub data Change { before: read State, after: read State, user_id: Text }
@@ -17,4 +19,32 @@ pub fn Change.organizer_runs_order(self) -> Bool {
 
 pub fn Change.organizer_admits(self) -> Bool {
   @after.members.all_changes(@before.members, (key, _, _) => @is_by_organizer(key.0))
+}
+
+// A line can only be added, and only under the name of whoever adds it.
+pub fn Change.activity_is_honest(self) -> Bool {
+  @all_rows(@before.events, @after.events, (_, old_event, new_event) => {
+    old_event is none and new_event?.actor_id == @user_id
+  })
+}
+
+// ## Looking inside private rows
+
+// Whether `rule` is true of each row that changed. It's given the order's id, and the row before
+// and after, which is none if it wasn't there.
+inline fn Change.all_rows<K: store.SavedKey, T: Copy + Owned + Equal>(
+  self,
+  before: OrderTable<K, T>,
+  after: OrderTable<K, T>,
+  rule: fn(Text, T?, T?) -> Bool,
+) -> Bool {
+  after.all_changes(before, (key, old_row, new_row) => {
+    order_id = key.0
+    is_under_its_order = new_row is none or new_row?.owner == order_id
+    is_under_its_order and rule(order_id, open(order_id, old_row), open(order_id, new_row))
+  })
+}
+
+fn open<T: Copy + Owned>(order_id: Str, stored: Private<T>?) -> T? {
+  state.open(stored, private_rows.read_as(order_id))
 }

@@ -1,10 +1,10 @@
 // What the server saves, and the rules that it follows. Rows are held in memory, and each change is
 // synced to a log on disk before the reply is sent.
 import server/members
-import server/private_rows { Private }
+import server/private_rows { Private, Reader }
 import server/saved_state
 import server/store
-import ./records { Member, Order }
+import ./records { Event, Member, Order }
 import ./roles { Role }
 import ./rules { Change }
 
@@ -21,7 +21,12 @@ pub type State {
 
   // By order and user id.
   pub members: store.Table<(Text, Text), Member, store.InMemory, MemberIndexes> = store.Table(),
+
+  // The key of each of these is the order's id, and then the row's own.
+  pub events: OrderTable<Text, Event> = store.Table(),
 }
+
+pub type OrderTable<K: store.SavedKey, T: Copy + Owned> = store.Table<(Text, K), Private<T>>
 
 pub data MemberIndexes { user: store.Index<Text> }
 
@@ -30,6 +35,12 @@ pub MemberIndexes is store.Indexes<(Text, Text), Member> {
 }
 
 pub State is store.Tables
+
+// Returns none if there's no such row, or if it belongs to another order than the reader's.
+pub fn open<T: Copy + Owned>(stored: Private<T>?, reader: Reader) -> T? {
+  row = try stored
+  copy (try row.read(reader))
+}
 
 pub const database = saved_state.Database<State>.new()
 
@@ -53,7 +64,7 @@ pub State is saved_state.Stored {
   // also shows that no mutation can break its rule. rules.stet says what each one tests.
   fn rules(before: State, after: State, edit tx: saved_state.Tx) {
     // A new table won't compile until it's listed here, as a reminder to give it a rule.
-    State { names, orders: _, members: _ } = after
+    State { names, orders: _, members: _, events: _ } = after
     change = Change { before, after, user_id: tx.user_id }
 
     only_own_name = names.all_changes(before.names, (member_id, _, _) => member_id == tx.user_id)
@@ -67,5 +78,8 @@ pub State is saved_state.Stored {
 
     kept_members = tx.keeps_rule("only an organizer decides who is in", change.organizer_admits())
     proved require kept_members
+
+    kept_activity = tx.keeps_rule("the activity is never rewritten", change.activity_is_honest())
+    proved require kept_activity
   }
 }

@@ -7,7 +7,12 @@ fn sample() -> State {
   db.orders.put("fall", Private("fall", Order { name: "Fall steer" }))
   db.members.put(("fall", "ann"), Member { is_organizer: true })
   db.members.put(("fall", "bo"), Member {})
+  db.events.put(("fall", "1"), event_by("ann"))
   db
+}
+
+fn event_by(actor_id: Str) -> Private<Event> {
+  Private("fall", Event { at: Moment.epoch(), actor_id, topic: :order, text: "did something" })
 }
 
 // Returns the name of the first rule that stops this user from making this edit to the sample.
@@ -37,4 +42,12 @@ test "nobody makes themselves an organizer" {
   expect broken_rule(user_id, db => db.members.put(("fall", user_id), Member {
     is_organizer: true,
   })) == "only an organizer decides who is in"
+}
+
+test "a line of the activity is added under its author's name, and then never changes" {
+  rule = "the activity is never rewritten"
+  expect broken_rule("bo", db => db.events.put(("fall", "2"), event_by("bo"))) is none
+  expect broken_rule("bo", db => db.events.put(("fall", "2"), event_by("ann"))) == rule
+  expect broken_rule("bo", db => db.events.put(("fall", "1"), event_by("bo"))) == rule
+  expect broken_rule("ann", db => db.events.remove(("fall", "1"))) == rule
 }

@@ -1,4 +1,12 @@
-// What the screens share.
+// The frames that go around the screens.
+import avatar { Avatar }
+import icons { Icon }
+import router
+import widgets/dialog
+import widgets/menus
+import widgets/toasts
+import ../../src/account
+import ../../src/orders
 import ./sign_in { SignInAgain }
 
 // Goes around every screen.
@@ -6,15 +14,65 @@ pub view Layout(children: view()) {
   <title>"Our Share of the Steer"</title>
   if Server.session_ended { <SignInAgain/> }
 
-  // Put any header in here too. An invisible screen keeps its typing and its scroll position.
-  <div class.signed-out={Server.session_ended}>
-    <main class="flow narrow">children()</main>
-  </div>
+  // An invisible screen keeps its typing and its scroll position.
+  <div class.signed-out={Server.session_ended}>children()</div>
+  <dialog.ConfirmDialog/>
+  <toasts.ToastList/>
 
   // The last title wins, and the screen's may be private.
   if Server.session_ended { <title>"Sign in again"</title> }
 }
 
-// An input and its label. If what's typed is refused, Stet puts the reason after the label, inside
-// the div.
-pub view Field(label: Str, ...input) {<div><label>{label} <input .../></label></div>}
+// Goes around the screens that need no account.
+pub view VisitorLayout(children: view()) in Layout {
+  <main class="flow narrow">children()</main>
+}
+
+// Goes around the screens that aren't about any one order.
+pub view AccountLayout(children: view()) in Layout {
+  live name = await Server.account.my_name()
+
+  <div class="shell">
+    <header>
+      <a class="brand" href="/"><Icon name={icons.beef}/><span>"Our Share of the Steer"</span></a>
+      <AccountMenu name={@name}/>
+    </header>
+    <main class="flow narrow">children()</main>
+  </div>
+}
+
+pub view OrderLayout(order_id: Text, children: view()) at "/orders/{order_id}" in Layout {
+  live name = await Server.account.my_name()
+  live order = await Server.orders.summary(order_id)
+  live section = router.segments().get(2) else ""
+
+  // Shows what the other households do meanwhile.
+  task live { await Server.follow_changes() }
+
+  <div class="shell">
+    <header>
+      <a class="brand" href="/"><Icon name={icons.beef}/><span>{@order.details.name}</span></a>
+      <nav>
+        <a href="/orders/{order_id}" aria-current={if @section == "" { "page" }}>
+          <Icon name={icons.chart_pie}/>"Our share"
+        </a>
+        <a href="/orders/{order_id}/activity" aria-current={if @section == "activity" { "page" }}>
+          <Icon name={icons.scroll_text}/>"Activity"
+        </a>
+      </nav>
+      <AccountMenu name={@name}/>
+    </header>
+    <main class="flow">children()</main>
+  </div>
+}
+
+view AccountMenu(name: Str) {
+  <div class="row end">
+    <menus.Menu aria-label="Your account" class="ghost icon">
+      view label() { <Avatar name={name}/> }
+      <menus.MenuLink href="/">"Your orders"</menus.MenuLink>
+      <menus.MenuLink href="/account">"Account"</menus.MenuLink>
+      <menus.MenuItem on.click={Server.sign_out("/")}>"Sign out"</menus.MenuItem>
+    </menus.Menu>
+  </div>
+}
