@@ -3,13 +3,14 @@
 import calls
 import server/backend { User }
 import server/private_rows { Private, Reader }
-import ./records { Order }
+import ./records { HouseholdId, Member, Order }
 import ./state { State }
 
 pub check Viewer {
   reader: Reader,
   pub readonly order_id: Text,
   pub readonly user_id: Text,
+  pub readonly household_id: HouseholdId,
   pub readonly is_organizer: Bool,
 }
 
@@ -25,6 +26,7 @@ pub fn member(db: State, user: User, order_id: Str) -> Viewer {
     reader: private_rows.read_as(order_id),
     order_id,
     user_id: user.id,
+    household_id: saved.household_id,
     is_organizer: saved.is_organizer,
   }
 }
@@ -46,4 +48,9 @@ pub fn Viewer.open<T: Copy + Owned>(self, stored: Private<T>?) -> T? { state.ope
 
 pub fn Viewer.order(self, db: State) -> Order {
   @open(db.orders.get(@order_id)) else panic("an order lasts as long as its members do")
+}
+
+// Each member, with their user id.
+pub fn Viewer.members(self, db: State) -> List<(Text, Member)> {
+  db.members.all().under(@order_id).map(row => (row.key().1, row.value()))
 }

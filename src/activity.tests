@@ -8,7 +8,7 @@ import ./orders { Details }
 test "the older page starts where the newest one ends" with scenarios, test_tabs {
   play(() => {
     ann = joined("ann")
-    id = ann.send(Server.orders.start("Steer 0"))
+    id = ann.send(Server.orders.start("Steer 0", "Okafors"))
     for number in 1..=41 {
       change = Edit.of(Details { name: "Steer {number - 1}" }, Details { name: "Steer {number}" })
       _ = ann.send(Server.orders.update(id, change))

@@ -4,14 +4,20 @@ import server/backend { Tx, User }
 import server/private_rows { Private }
 import ./access
 import ./activity
-import ./records { Member, Name, Note, Order }
+import ./records { Household, HouseholdId, Households, Member, Name, Note, Order }
 import ./state { State }
 
 pub data ListedOrder { key id: Text, name: Text, is_organizer: Bool }
 pub data Details { name: Name, directions: Note = "" }
 
-// What every screen of an order needs to know.
-pub data Summary { details: Details, is_organizer: Bool }
+// What every screen of an order needs to know. `household_id` is the user's own.
+pub data Summary {
+  id: Text,
+  details: Details,
+  households: Households,
+  household_id: HouseholdId,
+  is_organizer: Bool,
+}
 
 fn Details.new(order: Order) -> Details {
   Details { name: order.name, directions: order.directions }
@@ -26,13 +32,27 @@ export query mine(user: User, db: State) -> List<ListedOrder> {
 
 export query summary(user: User, db: State, order_id: Text) -> Summary {
   viewer = access.member(db, user, order_id)
-  Summary { details: Details(viewer.order(db)), is_organizer: viewer.is_organizer }
+  order = viewer.order(db)
+  Summary {
+    id: order_id,
+    details: Details(order),
+    households: order.households,
+    household_id: viewer.household_id,
+    is_organizer: viewer.is_organizer,
+  }
 }
 
-export mutation start(user: User, edit db: State, edit tx: Tx, name: Name) -> Text {
+export mutation start(
+  user: User,
+  edit db: State,
+  edit tx: Tx,
+  name: Name,
+  household_name: Name,
+) -> Text {
   order_id = tx.new_id()
-  db.orders.insert(order_id, Private(order_id, Order { name }))
-  db.members.insert((order_id, user.id), Member { is_organizer: true })
+  household = Household { id: HouseholdId(1), name: household_name }
+  db.orders.insert(order_id, Private(order_id, Order { name, households: [household] }))
+  db.members.insert((order_id, user.id), Member { household_id: household.id, is_organizer: true })
   activity.record(edit db, edit tx, order_id, :order, "started {name}")
   order_id
 }

@@ -10,8 +10,9 @@ test "someone joins and starts an order, which nobody else is shown" with test_t
     tab = open_tab("/")
     join_by_form(tab, "ann")
     tab.type("Name of the order", "Fall steer")
+    tab.type("Your household", "Okafors")
     tab.click("Start the order")
-    expect tab.title() == "Our share · Fall steer"
+    expect tab.title() == "Households · Fall steer"
 
     stranger = joined("mal").open_tab(tab.address())
     expect stranger.is_visible("You aren't in this order. Ask its organizer for an invitation.")
@@ -29,7 +30,7 @@ test "someone joins and starts an order, which nobody else is shown" with test_t
 test "an organizer renames the order, and says where its freezer is" with test_tabs {
   play(() => {
     ann = joined("ann")
-    tab = ann.open_tab("/orders/{ann.send(Server.orders.start("Fall steer"))}")
+    tab = ann.open_tab("/orders/{ann.send(Server.orders.start("Fall steer", "Okafors"))}")
     tab.click("Edit the order")
     tab.type("Name of the order", " ")
     tab.click("Save")

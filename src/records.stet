@@ -5,12 +5,26 @@ pub type Name = Text
 
 pub type Note = Text where it.char_count() <= 300, "Keep this to 300 characters."
 
+// A household's share is its parts out of everyone's.
+pub type Parts = Int where 1 <= it <= 100_000, "Enter a whole number from 1 to 100,000."
+
+pub type HouseholdId = distinct Int
+pub data Household { key id: HouseholdId, name: Name, parts: Parts = 1 }
+
+pub type Households = List<Household>
+  where 1 <= it.size <= 24 and it.all(one => it.count(other => other.id == one.id) == 1),
+    "List from 1 to 24 households."
+
 // One bulk purchase. `directions` says how to get to its freezer, and may hold a door code.
-pub data Order { name: Name, directions: Note = "" }
+pub data Order { name: Name, directions: Note = "", households: Households }
 
-pub data Member { is_organizer: Bool = false }
+pub fn Order.household(self, id: HouseholdId) -> Household? {
+  @households.first_where(household => household.id == id)
+}
 
-pub type Topic = | order
+pub data Member { household_id: HouseholdId, is_organizer: Bool = false }
+
+pub type Topic = order | households
 
 // One line of an order's activity. `text` is written at the time, so it keeps the names and the
 // weights as they were then.

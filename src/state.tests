@@ -1,12 +1,17 @@
 // These tests break each rule in `State.rules` on purpose. The mutations never do, so nothing else
 // would notice if a rule were weakened or removed.
+import ./fixtures { lees, okafors, parks }
 
 // Ann organizes the order "fall", and Bo is in it.
 fn sample() -> State {
   var db = State {}
-  db.orders.put("fall", Private("fall", Order { name: "Fall steer" }))
-  db.members.put(("fall", "ann"), Member { is_organizer: true })
-  db.members.put(("fall", "bo"), Member {})
+  db.orders.put("fall", Private("fall", Order {
+    name: "Fall steer",
+    households: [okafors, lees, parks],
+  }))
+
+  db.members.put(("fall", "ann"), Member { household_id: okafors.id, is_organizer: true })
+  db.members.put(("fall", "bo"), Member { household_id: lees.id })
   db.events.put(("fall", "1"), event_by("ann"))
   db
 }
@@ -31,7 +36,7 @@ test "only staff can set someone else's name" {
 }
 
 test "only an organizer renames an order" {
-  renamed = Private("fall", Order { name: "Mine" })
+  renamed = Private("fall", Order { name: "Mine", households: [okafors, lees, parks] })
   expect broken_rule("ann", db => db.orders.put("fall", renamed)) is none
   expect broken_rule(each("bo", "mal"), db => db.orders.put("fall", renamed))
     == "only an organizer runs an order"
@@ -40,6 +45,7 @@ test "only an organizer renames an order" {
 test "nobody makes themselves an organizer" {
   user_id = each("bo", "mal")
   expect broken_rule(user_id, db => db.members.put(("fall", user_id), Member {
+    household_id: okafors.id,
     is_organizer: true,
   })) == "only an organizer decides who is in"
 }

@@ -31,6 +31,7 @@ pub view EventList(events: [ListedEvent]) {
         <span class="topic">
           match entry.topic {
             :order => <Icon name={icons.beef}/>
+            :households => <Icon name={icons.users}/>
           }
         </span>
         <div>

@@ -6,6 +6,7 @@ import ./layout { Layout }
 import ./account_screen
 import ./activity_screen
 import ./home_screen
+import ./households_screen
 import ./people_screen
 import ./reset_screens
 import ./share_screen

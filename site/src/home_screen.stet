@@ -38,10 +38,11 @@ view NewOrderForm() {
   <form
     on.submit={
       order_id = await Server.orders.start(form)
-      router.push("/orders/{order_id}")
+      router.push("/orders/{order_id}/households")
     }
   >
     <Field label="Name of the order" name="name" required placeholder="Fall steer"/>
+    <Field label="Your household" name="household_name" required placeholder="The Okafors"/>
     <footer><button class="primary">"Start the order"</button></footer>
   </form>
 }

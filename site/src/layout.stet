@@ -56,6 +56,12 @@ pub view OrderLayout(order_id: Text, children: view()) at "/orders/{order_id}" i
         <a href="/orders/{order_id}" aria-current={if @section == "" { "page" }}>
           <Icon name={icons.chart_pie}/>"Our share"
         </a>
+        <a
+          href="/orders/{order_id}/households"
+          aria-current={if @section == "households" { "page" }}
+        >
+          <Icon name={icons.users}/>"Households"
+        </a>
         <a href="/orders/{order_id}/activity" aria-current={if @section == "activity" { "page" }}>
           <Icon name={icons.scroll_text}/>"Activity"
         </a>

@@ -1,0 +1,59 @@
+// The households in an order, and each one's share.
+import calls { Edit }
+import unicode
+import server/backend { Tx, User }
+import server/private_rows { Private }
+import ./access { Viewer }
+import ./account
+import ./activity
+import ./records { Household, HouseholdId, Households }
+import ./state { State }
+
+pub data Shares { households: Households }
+
+pub data Person { key id: Text, name: Text, household_id: HouseholdId, is_organizer: Bool }
+
+export query people(user: User, db: State, order_id: Text) -> List<Person> {
+  access.member(db, user, order_id).members(db).map(((id, member)) => Person {
+    id,
+    name: account.name_of(db, id),
+    household_id: member.household_id,
+    is_organizer: member.is_organizer,
+  })
+}
+
+// All the shares are saved together, since each one only has a meaning beside the others.
+export mutation set_shares(
+  user: User,
+  edit db: State,
+  edit tx: Tx,
+  order_id: Text,
+  change: Edit<Shares>,
+) -> Shares {
+  viewer = access.organizer(db, user, order_id)
+  var order = viewer.order(db)
+  shares = change.over(Shares { households: order.households })
+  if shares.households == order.households { return shares }
+
+  names = Set.of(shares.households.map(household => unicode.name_key(household.name)))
+  if names.size < shares.households.size {
+    fail calls.invalid("Give each household a different name.")
+  }
+
+  for household in order.households {
+    is_kept = shares.households.any(kept => kept.id == household.id)
+    if not is_kept { check_removable(db, viewer, household) }
+  }
+
+  order.households = shares.households
+  db.orders.put(order_id, Private(order_id, order))
+  listed = order.households.map(it => "{it.name} {it.parts}").join(", ")
+  activity.record(edit db, edit tx, order_id, :households, "set the shares, in parts: {listed}")
+  shares
+}
+
+fn check_removable(db: State, viewer: Viewer, household: Household) {
+  if viewer.members(db).any(((_, member)) => member.household_id == household.id) {
+    fail calls.invalid("{household.name} can't be removed while anyone is in it.")
+  }
+}
