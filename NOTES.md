@@ -53,3 +53,5 @@ An *order* is one bulk purchase. Whoever starts it is its first *organizer*. Eac
 - The classes are steak, roast, ribs and brisket, stew, ground, and bones and organs.
 - Shares are worked out from all the packages listed, taken or not. So changing a share or the list
   changes what everyone has left, and can leave a household over its share.
+- A household has one invitation link at a time, which any number of people can use for 14 days.
+  Nobody can use a link to change households.

@@ -1,9 +1,10 @@
 // Who may see and do what. An order's rows are private, so a query or a mutation can only read them
 // through a Viewer, which only a member of that order can get.
 import calls
+import sha256
 import server/backend { User }
 import server/private_rows { Private, Reader }
-import ./records { HouseholdId, Member, Order }
+import ./records { Household, HouseholdId, Member, Order }
 import ./state { State }
 
 pub check Viewer {
@@ -42,12 +43,36 @@ pub fn order_ids(db: State, user: User) -> List<Text> {
   db.members.all_with_key(it => it.user, user.id).reversed().map(row => row.key().0)
 }
 
+// ## Invitations
+
+// All that an invitation's code shows of its order.
+pub data Invited { order_id: Text, order_name: Text, household: Household }
+
+pub fn invitation(db: State, code: Str, now: Moment) -> Invited {
+  find_invitation(db, code, now) else fail calls.not_found(
+    "That invitation has expired or been replaced. Ask the organizer for a new one."
+  )
+}
+
+fn find_invitation(db: State, code: Str, now: Moment) -> Invited? {
+  ((order_id, household_id), invitation) =
+    try db.invitations.find(it => it.code_hash, sha256.sha256(code))
+  if now >= invitation.expires { return none }
+
+  order = try state.open(db.orders.get(order_id), private_rows.read_as(order_id))
+  Invited { order_id, order_name: order.name, household: try order.household(household_id) }
+}
+
 // ## Rows
 
 pub fn Viewer.open<T: Copy + Owned>(self, stored: Private<T>?) -> T? { state.open(stored, @reader) }
 
 pub fn Viewer.order(self, db: State) -> Order {
   @open(db.orders.get(@order_id)) else panic("an order lasts as long as its members do")
+}
+
+pub fn Viewer.household(self, db: State, id: HouseholdId) -> Household {
+  @order(db).household(id) else fail calls.not_found("That household is no longer in this order.")
 }
 
 // Each member, with their user id.

@@ -3,6 +3,7 @@ import calls { Edit }
 import server/scenarios { TestClient }
 import ./account { joined }
 import ./households { Shares }
+import ./invitations
 import ./orders
 import ./records { Household, HouseholdId }
 
@@ -15,10 +16,19 @@ pub const parks: Household = Household { id: HouseholdId(3), name: "Parks", part
 pub fn start_order() -> (TestClient, Text) {
   ann = joined("ann")
   id = ann.send(Server.orders.start("Fall steer", "Okafors"))
-  alone = Shares { households: ann.send(Server.orders.summary(id)).households }
-  _ = ann.send(Server.households.set_shares(id, Edit.of(alone, Shares {
-    households: [okafors, lees, parks],
-  })))
-
+  set_shares(ann, id, [okafors, lees, parks])
   (ann, id)
+}
+
+pub fn set_shares(organizer: TestClient, id: Str, households: List<Household>) {
+  saved = Shares { households: organizer.send(Server.orders.summary(id)).households }
+  _ = organizer.send(Server.households.set_shares(id, Edit.of(saved, Shares { households })))
+}
+
+// Someone makes an account, and joins a household by the organizer's link.
+pub fn admit(organizer: TestClient, id: Str, household: Household, name: Str) -> TestClient {
+  newcomer = joined(name)
+  code = organizer.send(Server.invitations.create(id, household.id))
+  newcomer.send(Server.invitations.accept(code))
+  newcomer
 }

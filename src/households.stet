@@ -41,8 +41,9 @@ export mutation set_shares(
   }
 
   for household in order.households {
-    is_kept = shares.households.any(kept => kept.id == household.id)
-    if not is_kept { check_removable(db, viewer, household) }
+    if shares.households.any(kept => kept.id == household.id) { continue }
+    check_removable(db, viewer, household)
+    db.invitations.remove((order_id, household.id))
   }
 
   order.households = shares.households

@@ -24,6 +24,8 @@ pub fn Order.household(self, id: HouseholdId) -> Household? {
 
 pub data Member { household_id: HouseholdId, is_organizer: Bool = false }
 
+pub data Invitation { code_hash: [u8; 32], expires: Moment }
+
 pub type Topic = order | households
 
 // One line of an order's activity. `text` is written at the time, so it keeps the names and the

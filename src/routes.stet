@@ -5,6 +5,7 @@ import ./account
 import ./account_mail
 import ./activity
 import ./households
+import ./invitations
 import ./orders
 import ./people
 import ./reset
@@ -22,6 +23,7 @@ pub fn add(edit router: backend.Router) {
   account.add_routes(edit router)
   activity.add_routes(edit router)
   households.add_routes(edit router)
+  invitations.add_routes(edit router)
   orders.add_routes(edit router)
   people.add_routes(edit router)
   reset.add_routes(edit router)

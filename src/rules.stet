@@ -2,10 +2,11 @@
 // through access.stet, so that a mistake there can't also weaken a rule.
 import server/private_rows { Private }
 import server/store
+import ./records { Member }
 import ./state { OrderTable, State }
 
-// The data before and after one change, and who made it.
-pub data Change { before: read State, after: read State, user_id: Text }
+// The data before and after one change, and who made it when.
+pub data Change { before: read State, after: read State, user_id: Text, now: Moment }
 
 // Whoever starts an order is its organizer.
 fn Change.is_by_organizer(self, order_id: Str) -> Bool {
@@ -18,7 +19,18 @@ pub fn Change.organizer_runs_order(self) -> Bool {
 }
 
 pub fn Change.organizer_admits(self) -> Bool {
-  @after.members.all_changes(@before.members, (key, _, _) => @is_by_organizer(key.0))
+  @after.invitations.all_changes(@before.invitations, (key, _, _) => @is_by_organizer(key.0))
+    and @after.members.all_changes(@before.members, (key, old_member, new_member) => {
+      is_joining = key.1 == @user_id and old_member is none
+      @is_by_organizer(key.0)
+        or (is_joining and new_member is some(member) and @is_invited(key.0, member))
+    })
+}
+
+// A rule can't see a link's code, only that the household has a link that's still good.
+fn Change.is_invited(self, order_id: Str, member: Member) -> Bool {
+  invitation = @before.invitations.get((order_id, member.household_id)) else return false
+  @now < invitation.expires and not member.is_organizer
 }
 
 // A line can only be added, and only under the name of whoever adds it.

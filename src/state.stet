@@ -4,7 +4,7 @@ import server/members
 import server/private_rows { Private, Reader }
 import server/saved_state
 import server/store
-import ./records { Event, Member, Order }
+import ./records { Event, HouseholdId, Invitation, Member, Order }
 import ./roles { Role }
 import ./rules { Change }
 
@@ -22,6 +22,10 @@ pub type State {
   // By order and user id.
   pub members: store.Table<(Text, Text), Member, store.InMemory, MemberIndexes> = store.Table(),
 
+  // By order and household.
+  pub invitations: store.Table<(Text, HouseholdId), Invitation, store.InMemory, InvitationIndexes> =
+    store.Table(),
+
   // The key of each of these is the order's id, and then the row's own.
   pub events: OrderTable<Text, Event> = store.Table(),
 }
@@ -32,6 +36,14 @@ pub data MemberIndexes { user: store.Index<Text> }
 
 pub MemberIndexes is store.Indexes<(Text, Text), Member> {
   fn add_keys(edit self, key: (Text, Text), _member: Member) { @user.add(key.1) }
+}
+
+pub data InvitationIndexes { code_hash: store.Index<[u8; 32]> }
+
+pub InvitationIndexes is store.Indexes<(Text, HouseholdId), Invitation> {
+  fn add_keys(edit self, _key: (Text, HouseholdId), invitation: Invitation) {
+    @code_hash.add_unique(invitation.code_hash)
+  }
 }
 
 pub State is store.Tables
@@ -64,8 +76,8 @@ pub State is saved_state.Stored {
   // also shows that no mutation can break its rule. rules.stet says what each one tests.
   fn rules(before: State, after: State, edit tx: saved_state.Tx) {
     // A new table won't compile until it's listed here, as a reminder to give it a rule.
-    State { names, orders: _, members: _, events: _ } = after
-    change = Change { before, after, user_id: tx.user_id }
+    State { names, orders: _, members: _, invitations: _, events: _ } = after
+    change = Change { before, after, user_id: tx.user_id, now: tx.now }
 
     only_own_name = names.all_changes(before.names, (member_id, _, _) => member_id == tx.user_id)
     tx.guard_rule(

@@ -2,7 +2,9 @@
 // would notice if a rule were weakened or removed.
 import ./fixtures { lees, okafors, parks }
 
-// Ann organizes the order "fall", and Bo is in it.
+const now = Moment.epoch() + 24h
+
+// Ann Okafor organizes the order "fall", and Bo Lee is in it. The Parks' link has just expired.
 fn sample() -> State {
   var db = State {}
   db.orders.put("fall", Private("fall", Order {
@@ -12,18 +14,20 @@ fn sample() -> State {
 
   db.members.put(("fall", "ann"), Member { household_id: okafors.id, is_organizer: true })
   db.members.put(("fall", "bo"), Member { household_id: lees.id })
+  db.invitations.put(("fall", lees.id), Invitation { code_hash: [1; 32], expires: now + 1h })
+  db.invitations.put(("fall", parks.id), Invitation { code_hash: [2; 32], expires: now })
   db.events.put(("fall", "1"), event_by("ann"))
   db
 }
 
 fn event_by(actor_id: Str) -> Private<Event> {
-  Private("fall", Event { at: Moment.epoch(), actor_id, topic: :order, text: "did something" })
+  Private("fall", Event { at: now, actor_id, topic: :order, text: "did something" })
 }
 
 // Returns the name of the first rule that stops this user from making this edit to the sample.
 fn broken_rule(user_id: Str, role: Int = 0, make_edit: fn(edit State)) -> Text? {
   before = sample()
-  var after = copy before, tx = saved_state.fake_tx(user_id, Moment.epoch(), role)
+  var after = copy before, tx = saved_state.fake_tx(user_id, now, role)
   make_edit(edit after)
   saved_state.run_rules(before, after, edit tx)
   tx.broken_rule.map(rule => "{rule.text()}")
@@ -48,6 +52,23 @@ test "nobody makes themselves an organizer" {
     household_id: okafors.id,
     is_organizer: true,
   })) == "only an organizer decides who is in"
+}
+
+test "someone joins only a household whose link is still good, and only an organizer makes links" {
+  rule = "only an organizer decides who is in"
+  as_lee = Member { household_id: lees.id }
+  expect broken_rule("di", db => db.members.put(("fall", "di"), as_lee)) is none
+  expect broken_rule("di", db => db.members.put(("fall", "ed"), as_lee)) == rule
+
+  uninvited = each(
+    Member { household_id: okafors.id },
+    Member { household_id: parks.id },
+    Member { household_id: lees.id, is_organizer: true },
+  )
+  expect broken_rule("di", db => db.members.put(("fall", "di"), uninvited)) == rule
+
+  link = Invitation { code_hash: [3; 32], expires: now + 1h }
+  expect broken_rule("bo", db => db.invitations.put(("fall", parks.id), link)) == rule
 }
 
 test "a line of the activity is added under its author's name, and then never changes" {

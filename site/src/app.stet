@@ -7,6 +7,7 @@ import ./account_screen
 import ./activity_screen
 import ./home_screen
 import ./households_screen
+import ./join_screen
 import ./people_screen
 import ./reset_screens
 import ./share_screen

@@ -3,6 +3,7 @@ import avatar { Avatar }
 import ../../src/households { Person }
 import ../../src/orders { Summary }
 import ../../src/records { Household }
+import ./invite_dialog { InviteButton }
 import ./layout { OrderLayout }
 import ./shares_editor { SharesEditor, percent }
 
@@ -53,6 +54,9 @@ view HouseholdCard(order: Summary, household: Household, people: [Person]) {
     <ul class="people">
       for person in people { <PersonRow person={person}/> }
     </ul>
+    if order.is_organizer {
+      <footer><InviteButton order_id={order.id} household={household}/></footer>
+    }
   </article>
 }
 

@@ -1,0 +1,1 @@
+.invitation { padding: 0.75rem; overflow-wrap: anywhere; user-select: all }

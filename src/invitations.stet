@@ -1,0 +1,53 @@
+// Joining an order, by a link that its organizer makes for one household.
+import calls
+import client/new_token { NewToken }
+import server/auth
+import server/backend { After, Now, ShownOnce, Tx, User }
+import ./access
+import ./activity
+import ./records { HouseholdId, Invitation, Member }
+import ./state { State }
+
+const lifetime = 14 * 24h
+
+pub data Preview { order_id: Text, order: Text, household: Text, is_member: Bool }
+
+// Returns the link's code, of which only the hash is saved. It replaces the household's last one.
+export mutation create(
+  _user: User,
+  order_id: Text,
+  household_id: HouseholdId,
+) -> After<NewLink, ShownOnce> {
+  After(NewLink { order_id, household_id, code: auth.new_token() })
+}
+
+data NewLink { order_id: Text, household_id: HouseholdId, code: NewToken }
+
+NewLink is backend.Change {
+  fn save(self, user: User, edit db: State, edit tx: Tx) -> ShownOnce {
+    household = access.organizer(db, user, @order_id).household(db, @household_id)
+    invitation = Invitation { code_hash: @code.hash, expires: tx.now + lifetime }
+    db.invitations.put((@order_id, household.id), invitation)
+    backend.show_once(@code)
+  }
+}
+
+export query preview(user: User, db: State, now: Now, code: Text) -> Preview {
+  invited = access.invitation(db, code, now)
+  Preview {
+    order_id: invited.order_id,
+    order: invited.order_name,
+    household: invited.household.name,
+    is_member: access.order_ids(db, user).has(invited.order_id),
+  }
+}
+
+export mutation accept(user: User, edit db: State, edit tx: Tx, code: Text) {
+  access.Invited { order_id, household, .. } = access.invitation(db, code, tx.now)
+
+  // Otherwise a link that's passed around would let someone move to another household.
+  if db.members.has((order_id, user.id)) { fail calls.invalid("You're already in this order.") }
+
+  db.members.insert((order_id, user.id), Member { household_id: household.id })
+  activity.record(edit db, edit tx, order_id, :households, "joined {household.name}")
+}
