@@ -55,3 +55,5 @@ An *order* is one bulk purchase. Whoever starts it is its first *organizer*. Eac
   changes what everyone has left, and can leave a household over its share.
 - A household has one invitation link at a time, which any number of people can use for 14 days.
   Nobody can use a link to change households.
+- An organizer can promote, demote or remove anyone but themselves. Demoting or removing someone
+  ends all of the order's invitation links.

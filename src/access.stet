@@ -79,3 +79,12 @@ pub fn Viewer.household(self, db: State, id: HouseholdId) -> Household {
 pub fn Viewer.members(self, db: State) -> List<(Text, Member)> {
   db.members.all().under(@order_id).map(row => (row.key().1, row.value()))
 }
+
+// Nobody can demote or remove themselves, so an order always has an organizer.
+pub fn Viewer.other_member(self, db: State, user_id: Str) -> Member {
+  if user_id == @user_id {
+    fail calls.forbidden("Ask another organizer to change your own place.")
+  }
+
+  db.members.get((@order_id, user_id)) else fail calls.not_found("They're no longer in this order.")
+}

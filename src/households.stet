@@ -1,4 +1,4 @@
-// The households in an order, and each one's share.
+// The households in an order, each one's share, and the people in them.
 import calls { Edit }
 import unicode
 import server/backend { Tx, User }
@@ -6,7 +6,7 @@ import server/private_rows { Private }
 import ./access { Viewer }
 import ./account
 import ./activity
-import ./records { Household, HouseholdId, Households }
+import ./records { Household, HouseholdId, Households, Member }
 import ./state { State }
 
 pub data Shares { households: Households }
@@ -58,3 +58,41 @@ fn check_removable(db: State, viewer: Viewer, household: Household) {
     fail calls.invalid("{household.name} can't be removed while anyone is in it.")
   }
 }
+
+export mutation set_organizer(
+  user: User,
+  edit db: State,
+  edit tx: Tx,
+  order_id: Text,
+  person_id: Text,
+  is_organizer: Bool,
+) {
+  member = access.organizer(db, user, order_id).other_member(db, person_id)
+  if member.is_organizer == is_organizer { return }
+
+  db.members.put((order_id, person_id), Member { ..member, is_organizer })
+  if not is_organizer { cancel_links(edit db, order_id) }
+
+  name = account.name_of(db, person_id)
+  role = if is_organizer { "an organizer" } else { "an ordinary member" }
+  activity.record(edit db, edit tx, order_id, :households, "made {name} {role}")
+}
+
+// What they took stays with their household.
+export mutation remove_person(
+  user: User,
+  edit db: State,
+  edit tx: Tx,
+  order_id: Text,
+  person_id: Text,
+) {
+  _ = access.organizer(db, user, order_id).other_member(db, person_id)
+  db.members.remove((order_id, person_id))
+  cancel_links(edit db, order_id)
+
+  name = account.name_of(db, person_id)
+  activity.record(edit db, edit tx, order_id, :households, "removed {name} from the order")
+}
+
+// Someone who loses their place may have kept a link that would let them back in.
+fn cancel_links(edit db: State, order_id: Str) { _ = db.invitations.remove_range(:under(order_id)) }

@@ -1,7 +1,10 @@
+import tasks
 import test_tabs { css }
-import server/scenarios
-import ./fixtures { lees, okafors, parks, start_order }
+import server/scenarios { TestClient }
+import ./fixtures { admit, lees, okafors, parks, start_order }
 import ./main { play }
+import ./orders { Details }
+import ./invitations
 
 with scenarios
 
@@ -45,5 +48,66 @@ test "shares are refused if they drop someone, repeat a name, or began from an o
     stale = Edit.of(Shares { households: [okafors] }, Shares { households: [okafors, lees] })
     expect ann.send(Server.households.set_shares(id, stale)) fails e
       and e.code == "changed_elsewhere"
+  })
+}
+
+fn id_of(member: TestClient, order_id: Str, name: Str) -> Text {
+  everyone = member.send(Server.households.people(order_id))
+  everyone.first_where(person => person.name == name)?.id else panic("they aren't listed")
+}
+
+test "an organizer hands the job to someone else, who then removes them" with test_tabs {
+  play(() => {
+    (ann, id) = start_order()
+    bo = admit(ann, id, lees, "bo")
+    kept_code = ann.send(Server.invitations.create(id, parks.id))
+
+    anns_tab = ann.open_tab("/orders/{id}/households")
+    anns_tab.click("Manage bo")
+    anns_tab.click("Make an organizer")
+
+    bos_tab = bo.open_tab("/orders/{id}/households")
+    bos_tab.click("Manage ann")
+    bos_tab.click("Remove from the order")
+    bos_tab.click("Remove")
+    expect bos_tab.texts(css(".people .name")) == ["bo"]
+    expect ann.send(Server.orders.summary(id)) fails e and e.kind is :not_found
+    expect ann.send(Server.invitations.accept(kept_code)) fails e and e.kind is :not_found
+  })
+}
+
+test "a member isn't offered an organizer's buttons, and is refused their calls" with test_tabs {
+  play(() => {
+    (ann, id) = start_order()
+    bo = admit(ann, id, lees, "bo")
+    expect bo.open_tab("/orders/{id}/households").count(css("main button")) == 0
+
+    greedy = Shares { households: [okafors, Household { ..lees, parts: 9 }, parks] }
+    shares = Edit.of(Shares { households: [okafors, lees, parks] }, greedy)
+    details = Edit.of(Details { name: "Fall steer" }, Details { name: "Mine" })
+    replies = [
+      bo.post_call(Server.households.set_shares(id, shares)),
+      bo.post_call(Server.orders.update(id, details)),
+      bo.post_call(Server.households.set_organizer(id, id_of(bo, id, "bo"), true)),
+      bo.post_call(Server.households.remove_person(id, id_of(bo, id, "ann"))),
+    ]
+    expect replies.all(reply => reply.contains("Only an organizer can do that."))
+  })
+}
+
+test "if two organizers demote each other at once, one of them is left" {
+  play(() => {
+    (ann, id) = start_order()
+    bo = admit(ann, id, lees, "bo")
+    ann.send(Server.households.set_organizer(id, id_of(ann, id, "bo"), true))
+    expect ann.send(Server.households.remove_person(id, id_of(ann, id, "ann"))) fails e
+      and e.message == "Ask another organizer to change your own place."
+
+    rivals = [(copy ann, id_of(ann, id, "bo")), (copy bo, id_of(ann, id, "ann"))]
+    _ = tasks.map_index(
+      2,
+      i => rivals[i].0.post_call(Server.households.set_organizer(id, rivals[i].1, false)),
+    )
+    expect ann.send(Server.households.people(id)).count(person => person.is_organizer) == 1
   })
 }

@@ -10,11 +10,12 @@ import ./state { State }
 pub data ListedOrder { key id: Text, name: Text, is_organizer: Bool }
 pub data Details { name: Name, directions: Note = "" }
 
-// What every screen of an order needs to know. `household_id` is the user's own.
+// What every screen of an order needs to know. The last three fields are about the user.
 pub data Summary {
   id: Text,
   details: Details,
   households: Households,
+  user_id: Text,
   household_id: HouseholdId,
   is_organizer: Bool,
 }
@@ -37,6 +38,7 @@ export query summary(user: User, db: State, order_id: Text) -> Summary {
     id: order_id,
     details: Details(order),
     households: order.households,
+    user_id: user.id,
     household_id: viewer.household_id,
     is_organizer: viewer.is_organizer,
   }

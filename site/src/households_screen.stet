@@ -1,5 +1,8 @@
 // Who is in an order, and what share each household has.
 import avatar { Avatar }
+import icons { Icon }
+import widgets/dialog
+import widgets/menus
 import ../../src/households { Person }
 import ../../src/orders { Summary }
 import ../../src/records { Household }
@@ -52,7 +55,7 @@ view HouseholdCard(order: Summary, household: Household, people: [Person]) {
     </header>
     if people.is_empty() { <p class="muted">"Nobody has joined yet."</p> }
     <ul class="people">
-      for person in people { <PersonRow person={person}/> }
+      for person in people { <PersonRow order={order} person={person}/> }
     </ul>
     if order.is_organizer {
       <footer><InviteButton order_id={order.id} household={household}/></footer>
@@ -60,10 +63,39 @@ view HouseholdCard(order: Summary, household: Household, people: [Person]) {
   </article>
 }
 
-view PersonRow(person: Person) {
+view PersonRow(order: Summary, person: Person) {
   <li>
     <Avatar name={person.name}/>
     <span class="name">{person.name}</span>
     if person.is_organizer { <span class="badge">"Organizer"</span> }
+    if order.is_organizer and person.id != order.user_id {
+      <PersonMenu order_id={order.id} person={person}/>
+    }
   </li>
+}
+
+view PersonMenu(order_id: Text, person: Person) {
+  action remove() {
+    skip if running
+
+    detail = "What they took stays with their household. Every invitation link to this order will stop working."
+    if await dialog.confirm(
+      "Remove {person.name}?",
+      detail,
+      accept: "Remove",
+      is_destructive: true,
+    ) {
+      await Server.households.remove_person(order_id, person.id)
+    }
+  }
+
+  <menus.Menu aria-label="Manage {person.name}" class="ghost icon small">
+    view label() { <Icon name={icons.ellipsis}/> }
+    <menus.MenuItem
+      on.click={await Server.households.set_organizer(order_id, person.id, not person.is_organizer)}
+    >
+      if person.is_organizer { "Make an ordinary member" } else { "Make an organizer" }
+    </menus.MenuItem>
+    <menus.MenuItem on.click={remove()}>"Remove from the order"</menus.MenuItem>
+  </menus.Menu>
 }
