@@ -57,3 +57,5 @@ An *order* is one bulk purchase. Whoever starts it is its first *organizer*. Eac
   Nobody can use a link to change households.
 - An organizer can promote, demote or remove anyone but themselves. Demoting or removing someone
   ends all of the order's invitation links.
+- An order has up to 24 households and 2,000 packages, each of up to 50 lb. Packages are numbered as
+  they're listed, and a number is never used again.

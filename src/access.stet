@@ -4,7 +4,7 @@ import calls
 import sha256
 import server/backend { User }
 import server/private_rows { Private, Reader }
-import ./records { Household, HouseholdId, Member, Order }
+import ./records { Household, HouseholdId, Member, Order, Package }
 import ./state { State }
 
 pub check Viewer {
@@ -87,4 +87,11 @@ pub fn Viewer.other_member(self, db: State, user_id: Str) -> Member {
   }
 
   db.members.get((@order_id, user_id)) else fail calls.not_found("They're no longer in this order.")
+}
+
+pub fn Viewer.packages(self, db: State) -> List<Package> { state.open_all(db.packages, @reader) }
+
+pub fn Viewer.package(self, db: State, number: Int) -> Package {
+  @open(db.packages.get((@order_id, number)))
+    else fail calls.not_found("#{number} is no longer on the list.")
 }

@@ -1,10 +1,14 @@
 // The order that most scenes begin with.
 import calls { Edit }
 import server/scenarios { TestClient }
+import ../share/beef { Item, Label }
+import ../share/weights { Weight }
 import ./account { joined }
+import ./activity
 import ./households { Shares }
 import ./invitations
 import ./orders
+import ./packages
 import ./records { Household, HouseholdId }
 
 pub const okafors: Household = Household { id: HouseholdId(1), name: "Okafors", parts: 2 }
@@ -31,4 +35,41 @@ pub fn admit(organizer: TestClient, id: Str, household: Household, name: Str) ->
   code = organizer.send(Server.invitations.create(id, household.id))
   newcomer.send(Server.invitations.accept(code))
   newcomer
+}
+
+// An order with Ann Okafor, Bo Lee and Cy Park in it.
+pub data Steer { id: Text, ann: TestClient, bo: TestClient, cy: TestClient }
+
+// Class    Packages                                             Okafors   Lees   Parks
+// Steak    #1–3 Ribeye 1.00 1.50 2.00, #4 Porterhouse 3.50         4.00   2.00    2.00
+// Roast    #5–6 Chuck roast 2.50 3.51                              3.01   1.50    1.50
+// Ground   #7–12 Ground beef, 2.00 each                            6.00   3.00    3.00
+pub fn stocked() -> Steer {
+  (ann, id) = start_order()
+  (bo, cy) = (admit(ann, id, lees, "bo"), admit(ann, id, parks, "cy"))
+  _ = ann.send(Server.packages.add(id, "Ribeye", :steak, "1 1.5 2"))
+  _ = ann.send(Server.packages.add(id, "Porterhouse", :steak, "3.5"))
+  _ = ann.send(Server.packages.add(id, "Chuck roast", :roast, "2.5 3.51"))
+  _ = ann.send(Server.packages.add(id, "Ground beef", :ground, "6x2"))
+  Steer { id, ann, bo, cy }
+}
+
+// These packages, as a screen would show them now.
+pub fn Steer.items(self, numbers: [Int]) -> List<Item> {
+  listed = @ann.send(Server.packages.list(@id))
+  numbers.map(
+    number => listed.first_where(it => it.item.number == number)?.item else panic("it isn't listed")
+  )
+}
+
+pub fn Steer.item(self, number: Int) -> Item { @items([number])[0] }
+
+pub fn Steer.reweigh(self, number: Int, weight: Weight) {
+  label = @item(number).label
+  _ = @ann.send(Server.packages.relabel(@id, number, Edit.of(label, Label { ..label, weight })))
+}
+
+pub fn Steer.latest_event(self) -> Text {
+  event = @cy.send(Server.activity.newest(@id, none)).events[0]
+  "{event.actor} {event.text}"
 }

@@ -1,4 +1,5 @@
 // The rows that the server saves. A form shows the message that follows each `where`.
+import ../share/beef { Item, Label }
 
 pub type Name = Text
   where not it.is_blank() and it.char_count() <= 60, "Enter a name of up to 60 characters."
@@ -16,7 +17,12 @@ pub type Households = List<Household>
     "List from 1 to 24 households."
 
 // One bulk purchase. `directions` says how to get to its freezer, and may hold a door code.
-pub data Order { name: Name, directions: Note = "", households: Households }
+pub data Order {
+  name: Name,
+  directions: Note = "",
+  households: Households,
+  last_number: Int = 0,  // This is the highest that any of its packages has had.
+}
 
 pub fn Order.household(self, id: HouseholdId) -> Household? {
   @households.first_where(household => household.id == id)
@@ -26,7 +32,11 @@ pub data Member { household_id: HouseholdId, is_organizer: Bool = false }
 
 pub data Invitation { code_hash: [u8; 32], expires: Moment }
 
-pub type Topic = order | households
+pub data Package { number: Int, label: Label }
+
+pub fn Package.item(self) -> Item { Item { number: @number, label: @label } }
+
+pub type Topic = order | households | packages
 
 // One line of an order's activity. `text` is written at the time, so it keeps the names and the
 // weights as they were then.

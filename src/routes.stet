@@ -7,6 +7,7 @@ import ./activity
 import ./households
 import ./invitations
 import ./orders
+import ./packages
 import ./people
 import ./reset
 import ./state { database }
@@ -25,6 +26,7 @@ pub fn add(edit router: backend.Router) {
   households.add_routes(edit router)
   invitations.add_routes(edit router)
   orders.add_routes(edit router)
+  packages.add_routes(edit router)
   people.add_routes(edit router)
   reset.add_routes(edit router)
   backend.add_sign_out(edit router, database)

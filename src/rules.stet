@@ -8,6 +8,8 @@ import ./state { OrderTable, State }
 // The data before and after one change, and who made it when.
 pub data Change { before: read State, after: read State, user_id: Text, now: Moment }
 
+// ## People
+
 // Whoever starts an order is its organizer.
 fn Change.is_by_organizer(self, order_id: Str) -> Bool {
   is_new = not @before.orders.has(order_id)
@@ -31,6 +33,25 @@ pub fn Change.organizer_admits(self) -> Bool {
 fn Change.is_invited(self, order_id: Str, member: Member) -> Bool {
   invitation = @before.invitations.get((order_id, member.household_id)) else return false
   @now < invitation.expires and not member.is_organizer
+}
+
+// ## Packages
+
+pub fn Change.organizer_keeps_list(self) -> Bool {
+  @all_rows(@before.packages, @after.packages, (order_id, old_package, new_package) => {
+    old_package?.label == new_package?.label or @is_by_organizer(order_id)
+  })
+}
+
+// ## Activity
+
+pub fn Change.is_in_activity(self) -> Bool {
+  @after.orders.all_changes(@before.orders, (order_id, _, _) => @adds_activity(order_id))
+    and @all_rows(@before.packages, @after.packages, (order_id, _, _) => @adds_activity(order_id))
+}
+
+fn Change.adds_activity(self, order_id: Str) -> Bool {
+  @after.events.count_under(order_id) > @before.events.count_under(order_id)
 }
 
 // A line can only be added, and only under the name of whoever adds it.

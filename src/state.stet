@@ -4,7 +4,7 @@ import server/members
 import server/private_rows { Private, Reader }
 import server/saved_state
 import server/store
-import ./records { Event, HouseholdId, Invitation, Member, Order }
+import ./records { Event, HouseholdId, Invitation, Member, Order, Package }
 import ./roles { Role }
 import ./rules { Change }
 
@@ -27,6 +27,7 @@ pub type State {
     store.Table(),
 
   // The key of each of these is the order's id, and then the row's own.
+  pub packages: OrderTable<Int, Package> = store.Table(),
   pub events: OrderTable<Text, Event> = store.Table(),
 }
 
@@ -54,6 +55,26 @@ pub fn open<T: Copy + Owned>(stored: Private<T>?, reader: Reader) -> T? {
   copy (try row.read(reader))
 }
 
+// All of the rows that the reader's order has in a table.
+pub fn open_all<K: store.SavedKey, T: Copy + Owned>(
+  table: OrderTable<K, T>,
+  reader: Reader,
+) -> List<T> {
+  table.all().under(reader.owner).values().filter_map(stored => open(stored, reader))
+}
+
+// A loop that edits one order's rows says this, so that the rules' proofs can ignore the rest.
+pub spec fn differs_only_in<K: store.SavedKey, T: Copy + Owned>(
+  order_id: Str,
+  before: OrderTable<K, T>,
+  after: OrderTable<K, T>,
+) -> Bool {
+  every key: (Text, K) {
+    identical(after.row(key), before.row(key))
+      or (key.0 == order_id and (after.row(key) is none or after.row(key)?.owner == order_id))
+  }
+}
+
 pub const database = saved_state.Database<State>.new()
 
 // Users sign in with an email address that they've shown is theirs. Their session is in a cookie.
@@ -76,7 +97,7 @@ pub State is saved_state.Stored {
   // also shows that no mutation can break its rule. rules.stet says what each one tests.
   fn rules(before: State, after: State, edit tx: saved_state.Tx) {
     // A new table won't compile until it's listed here, as a reminder to give it a rule.
-    State { names, orders: _, members: _, invitations: _, events: _ } = after
+    State { names, orders: _, members: _, invitations: _, packages: _, events: _ } = after
     change = Change { before, after, user_id: tx.user_id, now: tx.now }
 
     only_own_name = names.all_changes(before.names, (member_id, _, _) => member_id == tx.user_id)
@@ -90,6 +111,12 @@ pub State is saved_state.Stored {
 
     kept_members = tx.keeps_rule("only an organizer decides who is in", change.organizer_admits())
     proved require kept_members
+
+    kept_list = tx.keeps_rule("only an organizer lists packages", change.organizer_keeps_list())
+    proved require kept_list
+
+    kept_record = tx.keeps_rule("every change is in the activity", change.is_in_activity())
+    proved require kept_record
 
     kept_activity = tx.keeps_rule("the activity is never rewritten", change.activity_is_honest())
     proved require kept_activity

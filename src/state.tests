@@ -1,5 +1,6 @@
 // These tests break each rule in `State.rules` on purpose. The mutations never do, so nothing else
 // would notice if a rule were weakened or removed.
+import ../share/beef { Label }
 import ./fixtures { lees, okafors, parks }
 
 const now = Moment.epoch() + 24h
@@ -16,8 +17,17 @@ fn sample() -> State {
   db.members.put(("fall", "bo"), Member { household_id: lees.id })
   db.invitations.put(("fall", lees.id), Invitation { code_hash: [1; 32], expires: now + 1h })
   db.invitations.put(("fall", parks.id), Invitation { code_hash: [2; 32], expires: now })
+  for number in 1..=4 { put_package(edit db, ribeye(number)) }
   db.events.put(("fall", "1"), event_by("ann"))
   db
+}
+
+fn ribeye(number: Int) -> Package {
+  Package { number, label: Label { cut: "Ribeye", class: :steak, weight: 1 } }
+}
+
+fn put_package(edit db: State, package: Package) {
+  db.packages.put(("fall", package.number), Private("fall", package))
 }
 
 fn event_by(actor_id: Str) -> Private<Event> {
@@ -25,9 +35,11 @@ fn event_by(actor_id: Str) -> Private<Event> {
 }
 
 // Returns the name of the first rule that stops this user from making this edit to the sample.
+// The edit comes with a new line in the activity, as a mutation's does.
 fn broken_rule(user_id: Str, role: Int = 0, make_edit: fn(edit State)) -> Text? {
   before = sample()
   var after = copy before, tx = saved_state.fake_tx(user_id, now, role)
+  after.events.put(("fall", "new"), event_by(user_id))
   make_edit(edit after)
   saved_state.run_rules(before, after, edit tx)
   tx.broken_rule.map(rule => "{rule.text()}")
@@ -69,6 +81,21 @@ test "someone joins only a household whose link is still good, and only an organ
 
   link = Invitation { code_hash: [3; 32], expires: now + 1h }
   expect broken_rule("bo", db => db.invitations.put(("fall", parks.id), link)) == rule
+}
+
+test "only an organizer lists packages, and not in secret" {
+  expect broken_rule("ann", db => put_package(edit db, ribeye(5))) is none
+  expect broken_rule("bo", db => put_package(edit db, ribeye(5)))
+    == "only an organizer lists packages"
+  expect broken_rule("bo", db => db.packages.remove(("fall", 1)))
+    == "only an organizer lists packages"
+
+  in_secret = broken_rule("ann", db => {
+    put_package(edit db, ribeye(5))
+    db.events.remove(("fall", "new"))
+  })
+
+  expect in_secret == "every change is in the activity"
 }
 
 test "a line of the activity is added under its author's name, and then never changes" {

@@ -32,6 +32,7 @@ pub view EventList(events: [ListedEvent]) {
           match entry.topic {
             :order => <Icon name={icons.beef}/>
             :households => <Icon name={icons.users}/>
+            :packages => <Icon name={icons.snowflake}/>
           }
         </span>
         <div>

@@ -1,0 +1,102 @@
+// The list of packages, which the organizer keeps.
+import calls { Edit }
+import server/backend { Tx, User }
+import server/private_rows { Private }
+import ../share/beef { Class, Cut, Item, Label }
+import ../share/weights { lb }
+import ./access { Viewer }
+import ./activity
+import ./records { Package }
+import ./state { State }
+
+// A steer is about 300 packages, and each screen reads them all.
+const max_packages = 2_000
+
+pub type Selection = List<Item> where 1 <= it.size <= 100, "Choose from 1 to 100 packages."
+
+pub data ListedPackage { item: Item }
+
+export query list(user: User, db: State, order_id: Text) -> List<ListedPackage> {
+  access.member(db, user, order_id)
+    .packages(db)
+    .map(package => ListedPackage { item: package.item() })
+}
+
+// Adds a package for each weight that's listed, and returns them with their new numbers.
+export mutation add(
+  user: User,
+  edit db: State,
+  edit tx: Tx,
+  order_id: Text,
+  cut: Cut,
+  class: Class,
+  weight_list: Text,
+) -> List<Item> {
+  var order = access.organizer(db, user, order_id).order(db)
+  listed = weights.read_list(weight_list) catch problem {
+    fail calls.invalid(problem.message(), field: "weight_list")
+  }
+
+  if db.packages.count_under(order_id) + listed.size > max_packages {
+    fail calls.invalid("An order can have up to {max_packages.with_commas()} packages.")
+  }
+
+  var added = List<Item>()
+  for weight in listed {
+    invariant state.differs_only_in(order_id, old db.packages, db.packages)
+
+    order.last_number += 1
+    package = Package { number: order.last_number, label: Label { cut, class, weight } }
+    db.packages.insert((order_id, package.number), Private(order_id, package))
+    added.push(package.item())
+  }
+
+  db.orders.put(order_id, Private(order_id, order))
+  activity.record(edit db, edit tx, order_id, :packages, "listed {beef.itemize(added)}")
+  added
+}
+
+export mutation relabel(
+  user: User,
+  edit db: State,
+  edit tx: Tx,
+  order_id: Text,
+  number: Int,
+  change: Edit<Label>,
+) -> Label {
+  package = access.organizer(db, user, order_id).package(db, number)
+  label = change.over(package.label)
+  if label == package.label { return label }
+
+  db.packages.put((order_id, number), Private(order_id, Package { number, label }))
+  text = "changed #{number} from {spell_out(package.label)} to {spell_out(label)}"
+  activity.record(edit db, edit tx, order_id, :packages, text)
+  label
+}
+
+fn spell_out(label: Label) -> Text { "{label.cut} ({lb(label.weight)} of {label.class.noun})" }
+
+export mutation remove(user: User, edit db: State, edit tx: Tx, order_id: Text, items: Selection) {
+  viewer = access.organizer(db, user, order_id)
+  for item in items {
+    invariant state.differs_only_in(order_id, old db.packages, db.packages)
+
+    _ = as_seen(db, viewer, item)
+    db.packages.remove((order_id, item.number))
+  }
+
+  activity.record(edit db, edit tx, order_id, :packages, "removed {beef.itemize(items)}")
+}
+
+// Returns the package that someone chose, unless its label has changed since their screen showed
+// it.
+pub fn as_seen(db: State, viewer: Viewer, item: Item) -> Package {
+  package = viewer.package(db, item.number)
+  if package.label != item.label {
+    fail calls.invalid(
+      "#{item.number} has just been changed to {spell_out(package.label)}. Check it, and try again."
+    )
+  }
+
+  package
+}
