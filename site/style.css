@@ -19,6 +19,26 @@ h2 { font-size: 1.2rem }
 .field { display: grid; gap: 0.3rem; align-content: start }
 .figure { font: 600 1.75rem / 1.1 var(--font-heading); font-variant-numeric: lining-nums; white-space: nowrap }
 
+/* Each class has one color, wherever it's shown. */
+.beef-steak { --class-color: light-dark(#a8322a, #e5695e) }
+.beef-roast { --class-color: light-dark(#c9772b, #e9a15c) }
+.beef-ribs { --class-color: light-dark(#7b4468, #c58ab1) }
+.beef-stew { --class-color: light-dark(#5f7d3c, #9dbb76) }
+.beef-ground { --class-color: light-dark(#3e7489, #7db4c9) }
+.beef-bones { --class-color: light-dark(#8c7c63, #c0b094) }
+
+.class-name { white-space: nowrap }
+
+.class-name::before {
+  content: "";
+  display: inline-block;
+  width: 0.65em;
+  height: 0.65em;
+  margin-inline-end: 0.45em;
+  border-radius: 50%;
+  background: var(--class-color);
+}
+
 /* Signing in */
 .sign-in { width: 100%; max-width: 24rem; margin-inline: auto }
 .signed-out { visibility: hidden }

@@ -1,5 +1,6 @@
+import test_tabs { css }
 import server/scenarios
-import ./fixtures { stocked }
+import ./fixtures { start_order, stocked }
 import ./main { play }
 
 with scenarios
@@ -49,5 +50,55 @@ test "a package isn't removed from a screen that shows its old label" {
       and e.message
         == "#2 has just been changed to Ribeye (1.75 lb of steak). Check it, and try again."
     expect steer.bo.send(Server.packages.list(steer.id)).size == 12
+  })
+}
+
+// ## Through the page
+
+test "an organizer lists a delivery, and a well-known cut picks its own class" with test_tabs {
+  play(() => {
+    (ann, id) = start_order()
+    tab = ann.open_tab("/orders/{id}/freezer")
+    expect tab.is_visible("There's nothing in the freezer.")
+
+    tab.click("Add packages")
+    tab.type("Cut", "Brisket")
+    expect tab.value("Counts as") == "ribs"
+    tab.type("Weight of each, in pounds", "4,5")
+    tab.click("Add")
+    expect tab.has_text(css(".field-error"), "“4,5” isn't a weight")
+
+    tab.type("Weight of each, in pounds", "4.5 2x3.1")
+    expect tab.is_visible("That's 3 packages, 10.70 lb in all.")
+    tab.click("Add")
+    expect tab.has_text(css(".alert"), "Added 3 packages (10.70 lb): Brisket #1–3.")
+    expect tab.value("Cut") == "" and tab.value("Counts as") == "" and tab.is_focused("Cut")
+
+    tab.click("Done")
+    expect tab.is_visible("3 packages, 10.70 lb")
+    expect tab.count(css("tbody tr", showing: "3.10 lb")) == 2
+  })
+}
+
+test "an organizer corrects one label, and removes another package" with test_tabs {
+  play(() => {
+    steer = stocked()
+    tab = steer.ann.open_tab("/orders/{steer.id}/freezer")
+    tab.click("Manage #5 Chuck roast")
+    tab.click("Correct the label")
+    tab.type("Counts as", "stew")
+    tab.type("Weight in pounds", "2.05")
+    tab.click("Save")
+    expect steer.latest_event()
+      == "ann changed #5 from Chuck roast (2.50 lb of roast) to Chuck roast (2.05 lb of stew meat)"
+
+    tab.click("Manage #1 Ribeye")
+    tab.click("Remove from the list")
+    tab.click("Remove")
+    expect tab.is_visible("11 packages, 24.56 lb")
+
+    members_tab = steer.bo.open_tab("/orders/{steer.id}/freezer")
+    expect not members_tab.is_visible("Add packages")
+      and not members_tab.is_visible("Manage #2 Ribeye")
   })
 }

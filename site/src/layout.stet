@@ -44,7 +44,6 @@ pub view AccountLayout(children: view()) in Layout {
 pub view OrderLayout(order_id: Text, children: view()) at "/orders/{order_id}" in Layout {
   live name = await Server.account.my_name()
   live order = await Server.orders.summary(order_id)
-  live section = router.segments().get(2) else ""
 
   // Shows what the other households do meanwhile.
   task live { await Server.follow_changes() }
@@ -53,23 +52,32 @@ pub view OrderLayout(order_id: Text, children: view()) at "/orders/{order_id}" i
     <header>
       <a class="brand" href="/"><Icon name={icons.beef}/><span>{@order.details.name}</span></a>
       <nav>
-        <a href="/orders/{order_id}" aria-current={if @section == "" { "page" }}>
-          <Icon name={icons.chart_pie}/>"Our share"
-        </a>
-        <a
-          href="/orders/{order_id}/households"
-          aria-current={if @section == "households" { "page" }}
-        >
+        <NavLink section="" href="/orders/{order_id}">
+          <Icon name={icons.chart_pie}/>"Share"
+        </NavLink>
+        <NavLink section="freezer" href="/orders/{order_id}/freezer">
+          <Icon name={icons.snowflake}/>"Freezer"
+        </NavLink>
+        <NavLink section="households" href="/orders/{order_id}/households">
           <Icon name={icons.users}/>"Households"
-        </a>
-        <a href="/orders/{order_id}/activity" aria-current={if @section == "activity" { "page" }}>
+        </NavLink>
+        <NavLink section="activity" href="/orders/{order_id}/activity">
           <Icon name={icons.scroll_text}/>"Activity"
-        </a>
+        </NavLink>
       </nav>
       <AccountMenu name={@name}/>
     </header>
     <main class="flow">children()</main>
   </div>
+}
+
+// `section` is what follows the order's id in the link's path.
+view NavLink(section: Str, children: view(), ...a) {
+  live is_current = (router.segments().get(2) else "") == section
+
+  <a aria-current={if @is_current { "page" }} ...>
+    children()
+  </a>
 }
 
 view AccountMenu(name: Str) {

@@ -1,0 +1,30 @@
+// The cuts on a typical butcher's sheet, which save the organizer some typing.
+import text_search
+import ../../share/beef { Class }
+
+pub data CommonCut { name: Text, class: Class }
+
+table names_in(class: Class) -> Str {
+  :steak  => "Ribeye,New York strip,T-bone,Porterhouse,Filet mignon,Sirloin,Flank,Skirt,Flat iron"
+  :roast  => "Chuck roast,Arm roast,Rump roast,Round roast,Sirloin tip roast,Tri-tip,Prime rib"
+  :ribs   => "Brisket,Short ribs,Back ribs"
+  :stew   => "Stew meat,Cube steak,Stir-fry strips,Shank"
+  :ground => "Ground beef,Patties,Sausage"
+  :bones  => "Soup bones,Marrow bones,Oxtail,Liver,Heart,Tongue,Suet"
+}
+
+pub fn matching(typed: Str) -> List<CommonCut> {
+  var found = List<CommonCut>()
+  for class in Class.all {
+    for name in names_in(class).split(',') {
+      if text_search.contains(name, typed) { found.push(CommonCut { name, class }) }
+    }
+  }
+
+  found
+}
+
+pub fn class_of(typed: Str) -> Class? {
+  name = typed.trim()
+  matching(name).first_where(cut => cut.name.equals_no_case_ascii(name))?.class
+}

@@ -1,0 +1,105 @@
+// The organizer's forms for adding packages and correcting one.
+import editing { Draft }
+import widgets/combobox { Combobox }
+import ../../share/beef { Class, Cut, Item }
+import ../../share/weights { lb }
+import ../../src/packages
+import ./classes { ClassName, ClassOptions }
+import ./cuts
+import ./forms { Field, FormButtons, FormDialog }
+
+// This stays open after each cut, since a whole delivery is listed in one sitting.
+pub view AddPackages(order_id: Text, on.close) {
+  var typed_cut = ""
+  var chosen_class: Class? = none
+  var typed_weights = ""
+  var added = List<Item>()
+
+  action add(cut: Cut, class: Class, weight_list: Text) {
+    skip if running
+
+    @added = await Server.packages.add(order_id, cut.trim(), class, weight_list)
+    (@typed_cut, @chosen_class, @typed_weights) = ("", none, "")
+    Window.focus("cut")
+  }
+
+  fn set_cut(name: Str) {
+    @typed_cut = name
+    if cuts.class_of(name) is some(class) { @chosen_class = class }
+  }
+
+  <FormDialog title="Add packages" on.close={on.close()}>
+    <form on.submit={add(form)}>
+      <div class="field">
+        <label for="cut">"Cut"</label>
+        <Combobox
+          id="cut"
+          name="cut"
+          text={@typed_cut}
+          options={cuts.matching(@typed_cut)}
+          placeholder="Ribeye"
+          on.input={set_cut(value)}
+          on.pick={set_cut(value.name)}
+        >
+          view row(cut) {
+            {cut.name} <small class="end"><ClassName of={cut.class}/></small>
+          }
+        </Combobox>
+      </div>
+      <label>
+        "Counts as"
+        <select name="class" value={edit @chosen_class} required>
+          <option value="">"Choose a class"</option>
+          <ClassOptions/>
+        </select>
+      </label>
+      <Field
+        label="Weight of each, in pounds"
+        name="weight_list"
+        value={edit @typed_weights}
+        hint={weights_hint(@typed_weights)}
+        placeholder="1.25  1.4  0.95"
+        autocomplete="off"
+      />
+      <div role="status">
+        if not @added.is_empty() {
+          <p class="alert success">
+            "Added {beef.itemize(@added)}. Mark each package with its number."
+          </p>
+        }
+      </div>
+      <footer>
+        <button type="button" on.click={on.close()}>"Done"</button>
+        <button class="primary">"Add"</button>
+      </footer>
+    </form>
+  </FormDialog>
+}
+
+fn weights_hint(typed: Str) -> Text {
+  listed = weights.read_list(typed) catch _ {
+    return "Put spaces between them. For twenty packages of a pound, write 20x1."
+  }
+
+  "That's {listed.size.with_noun("package", "packages")}, {lb(listed.sum())} in all."
+}
+
+pub view PackageEditor(order_id: Text, item: Item, on.close) {
+  var draft = Draft.of(item.label)
+
+  <FormDialog title="Correct #{item.number}" on.close={on.close()}>
+    <form
+      edits={edit @draft}
+      key={item.number}
+      on.submit={
+        await Server.packages.relabel(order_id, item.number, form)
+        on.close()
+      }
+    >
+      <Field label="Name of the cut" value={edit @draft.cut} required/>
+      <label>"Counts as" <select value={edit @draft.class}><ClassOptions/></select></label>
+      <Field label="Weight in pounds" inputmode="decimal" value={edit @draft.weight} required/>
+      <FormButtons submit="Save" on.cancel={on.close()}/>
+    </form>
+  </FormDialog>
+}
