@@ -4,7 +4,8 @@ import calls
 import sha256
 import server/backend { User }
 import server/private_rows { Private, Reader }
-import ./records { Household, HouseholdId, Member, Order, Package }
+import ./ledger { Ledger }
+import ./records { Household, HouseholdId, Member, Order, Package, Take }
 import ./state { State }
 
 pub check Viewer {
@@ -94,4 +95,32 @@ pub fn Viewer.packages(self, db: State) -> List<Package> { state.open_all(db.pac
 pub fn Viewer.package(self, db: State, number: Int) -> Package {
   @open(db.packages.get((@order_id, number)))
     else fail calls.not_found("#{number} is no longer on the list.")
+}
+
+pub fn Viewer.ledger(self, db: State) -> Ledger { db.ledger(@reader) }
+
+// ## Taking
+
+pub fn Viewer.household_to_take_for(self, db: State, id: HouseholdId) -> Household {
+  if id != @household_id and not @is_organizer {
+    fail calls.forbidden("You can only do that for your own household.")
+  }
+
+  @household(db, id)
+}
+
+// An hour is enough to mend a slip, and too short to eat the steak and have the share back.
+pub fn Viewer.put_back_refusal(self, taken: Take, now: Moment) -> Str? {
+  put_back_rules(
+    @is_organizer,
+    is_ours: taken.household_id == @household_id,
+    is_recent: now < taken.at + 1h,
+  )
+}
+
+table put_back_rules(is_organizer: Bool, is_ours: Bool, is_recent: Bool) -> Str? {
+  true  | _     | _     => none
+  false | true  | true  => none
+  false | true  | false => "That was taken over an hour ago, so ask the organizer to put it back."
+  false | false | _     => "Another household took that, so you can't put it back."
 }

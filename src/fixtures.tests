@@ -10,6 +10,7 @@ import ./invitations
 import ./orders
 import ./packages
 import ./records { Household, HouseholdId }
+import ./takes { Receipt }
 
 pub const okafors: Household = Household { id: HouseholdId(1), name: "Okafors", parts: 2 }
 pub const lees: Household = Household { id: HouseholdId(2), name: "Lees", parts: 1 }
@@ -57,9 +58,7 @@ pub fn stocked() -> Steer {
 // These packages, as a screen would show them now.
 pub fn Steer.items(self, numbers: [Int]) -> List<Item> {
   listed = @ann.send(Server.packages.list(@id))
-  numbers.map(
-    number => listed.first_where(it => it.item.number == number)?.item else panic("it isn't listed")
-  )
+  numbers.map(number => listed.first_where(it => it.number == number) else panic("it isn't listed"))
 }
 
 pub fn Steer.item(self, number: Int) -> Item { @items([number])[0] }
@@ -67,6 +66,19 @@ pub fn Steer.item(self, number: Int) -> Item { @items([number])[0] }
 pub fn Steer.reweigh(self, number: Int, weight: Weight) {
   label = @item(number).label
   _ = @ann.send(Server.packages.relabel(@id, number, Edit.of(label, Label { ..label, weight })))
+}
+
+pub fn Steer.take_for(
+  self,
+  person: TestClient,
+  household: Household,
+  numbers: [Int],
+) -> List<Receipt> {
+  person.send(Server.takes.take_out(@id, household.id, @items(numbers)))
+}
+
+pub fn Steer.taken_numbers(self) -> List<Int> {
+  @cy.send(Server.takes.list(@id)).map(it => it.item.number)
 }
 
 pub fn Steer.latest_event(self) -> Text {

@@ -57,6 +57,10 @@ fn check_removable(db: State, viewer: Viewer, household: Household) {
   if viewer.members(db).any(((_, member)) => member.household_id == household.id) {
     fail calls.invalid("{household.name} can't be removed while anyone is in it.")
   }
+
+  if viewer.ledger(db).involves(household.id) {
+    fail calls.invalid("{household.name} can't be removed, since it has taken packages.")
+  }
 }
 
 export mutation set_organizer(

@@ -1,7 +1,7 @@
 import tasks
 import test_tabs { css }
 import server/scenarios { TestClient }
-import ./fixtures { admit, lees, okafors, parks, start_order }
+import ./fixtures { admit, lees, okafors, parks, start_order, stocked }
 import ./main { play }
 import ./orders { Details }
 import ./invitations
@@ -48,6 +48,16 @@ test "shares are refused if they drop someone, repeat a name, or began from an o
     stale = Edit.of(Shares { households: [okafors] }, Shares { households: [okafors, lees] })
     expect ann.send(Server.households.set_shares(id, stale)) fails e
       and e.code == "changed_elsewhere"
+  })
+}
+
+test "a household that has taken something can't be removed, even with nobody in it" {
+  play(() => {
+    steer = stocked()
+    _ = steer.take_for(steer.cy, parks, [1])
+    steer.ann.send(Server.households.remove_person(steer.id, id_of(steer.ann, steer.id, "cy")))
+    expect fixtures.set_shares(steer.ann, steer.id, [okafors, lees]) fails e
+      and e.message.starts_with("Parks can't be removed, since it has taken")
   })
 }
 

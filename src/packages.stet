@@ -14,12 +14,10 @@ const max_packages = 2_000
 
 pub type Selection = List<Item> where 1 <= it.size <= 100, "Choose from 1 to 100 packages."
 
-pub data ListedPackage { item: Item }
-
-export query list(user: User, db: State, order_id: Text) -> List<ListedPackage> {
-  access.member(db, user, order_id)
-    .packages(db)
-    .map(package => ListedPackage { item: package.item() })
+// The packages that are still in the freezer.
+export query list(user: User, db: State, order_id: Text) -> List<Item> {
+  everything = access.member(db, user, order_id).packages(db)
+  everything.filter(package => package.taken is none).map(package => package.item())
 }
 
 // Adds a package for each weight that's listed, and returns them with their new numbers.
@@ -64,7 +62,7 @@ export mutation relabel(
   number: Int,
   change: Edit<Label>,
 ) -> Label {
-  package = access.organizer(db, user, order_id).package(db, number)
+  package = in_freezer(db, access.organizer(db, user, order_id), number)
   label = change.over(package.label)
   if label == package.label { return label }
 
@@ -91,11 +89,21 @@ export mutation remove(user: User, edit db: State, edit tx: Tx, order_id: Text, 
 // Returns the package that someone chose, unless its label has changed since their screen showed
 // it.
 pub fn as_seen(db: State, viewer: Viewer, item: Item) -> Package {
-  package = viewer.package(db, item.number)
+  package = in_freezer(db, viewer, item.number)
   if package.label != item.label {
     fail calls.invalid(
       "#{item.number} has just been changed to {spell_out(package.label)}. Check it, and try again."
     )
+  }
+
+  package
+}
+
+fn in_freezer(db: State, viewer: Viewer, number: Int) -> Package {
+  package = viewer.package(db, number)
+  if package.taken is some(taken) {
+    household = viewer.order(db).name_of(taken.household_id)
+    fail calls.invalid("{package.item().title()} has already been taken by {household}.")
   }
 
   package

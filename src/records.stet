@@ -28,15 +28,22 @@ pub fn Order.household(self, id: HouseholdId) -> Household? {
   @households.first_where(household => household.id == id)
 }
 
+pub fn Order.name_of(self, id: HouseholdId) -> Text {
+  @household(id)?.name else "a former household"
+}
+
 pub data Member { household_id: HouseholdId, is_organizer: Bool = false }
 
 pub data Invitation { code_hash: [u8; 32], expires: Moment }
 
-pub data Package { number: Int, label: Label }
+// `approver_id` is the organizer who let the package go whether or not it fit.
+pub data Take { household_id: HouseholdId, person_id: Text, at: Moment, approver_id: Text? = none }
+
+pub data Package { number: Int, label: Label, taken: Take? = none }
 
 pub fn Package.item(self) -> Item { Item { number: @number, label: @label } }
 
-pub type Topic = order | households | packages
+pub type Topic = order | households | packages | takes
 
 // One line of an order's activity. `text` is written at the time, so it keeps the names and the
 // weights as they were then.

@@ -4,6 +4,7 @@ import server/members
 import server/private_rows { Private, Reader }
 import server/saved_state
 import server/store
+import ./ledger { Ledger }
 import ./records { Event, HouseholdId, Invitation, Member, Order, Package }
 import ./roles { Role }
 import ./rules { Change }
@@ -61,6 +62,12 @@ pub fn open_all<K: store.SavedKey, T: Copy + Owned>(
   reader: Reader,
 ) -> List<T> {
   table.all().under(reader.owner).values().filter_map(stored => open(stored, reader))
+}
+
+pub fn State.ledger(self, reader: Reader) -> Ledger {
+  order =
+    open(@orders.get(reader.owner), reader) else panic("an order lasts as long as its rows do")
+  Ledger { households: order.households, packages: open_all(@packages, reader) }
 }
 
 // A loop that edits one order's rows says this, so that the rules' proofs can ignore the rest.

@@ -33,6 +33,7 @@ pub view EventList(events: [ListedEvent]) {
             :order => <Icon name={icons.beef}/>
             :households => <Icon name={icons.users}/>
             :packages => <Icon name={icons.snowflake}/>
+            :takes => <Icon name={icons.shopping_basket}/>
           }
         </span>
         <div>

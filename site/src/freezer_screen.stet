@@ -10,7 +10,7 @@ import ./shelf { Shelf }
 view FreezerScreen(order_id: Text) at "/orders/{order_id}/freezer" in OrderLayout {
   live order = await Server.orders.summary(order_id)
   live stock = await Server.packages.list(order_id)
-  live weight = @stock.sum(package => package.item.label.weight)
+  live weight = @stock.sum(item => item.label.weight)
   var is_adding = false
 
   <title>"Freezer · {@order.details.name}"</title>

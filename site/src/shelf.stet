@@ -7,7 +7,7 @@ import widgets/menus
 import ../../share/beef { Class, Item }
 import ../../share/weights { Pounds, lb }
 import ../../src/orders { Summary }
-import ../../src/packages { ListedPackage }
+import ../../src/packages
 import ./classes { ClassName }
 import ./package_forms { PackageEditor }
 
@@ -16,9 +16,9 @@ data Row { title: Text, number: Int, cut: Text, class: Class, weight: Pounds }
 
 Row is fields.Fields
 
-pub view Shelf(order: Summary, stock: List<ListedPackage>) {
-  live by_number = Map.of(stock, package => (package.item.number, package))
-  live rows = stock.map(package => to_row(package.item))
+pub view Shelf(order: Summary, stock: List<Item>) {
+  live by_number = Map.of(stock, item => (item.number, item))
+  live rows = stock.map(to_row)
   live columns = [
     column("title", "Package"),
     column("class", "Class", options: Class.all.map(class => data_table.FilterOption {
@@ -32,12 +32,12 @@ pub view Shelf(order: Summary, stock: List<ListedPackage>) {
 
   <DataTable table={@table} label="Packages in the freezer" empty="There's nothing in the freezer.">
     view cell(row, field) {
-      package = @by_number.get(row.number) else return
+      item = @by_number.get(row.number) else return
       match field {
         "title" => "{row.title}"
         "class" => <ClassName of={row.class}/>
         "weight" => "{lb(row.weight)}"
-        else => if order.is_organizer { <PackageMenu order_id={order.id} item={package.item}/> }
+        else => if order.is_organizer { <PackageMenu order_id={order.id} item={item}/> }
       }
     }
   </DataTable>

@@ -1,0 +1,14 @@
+// What a household is owed and has left. The server works this out, and the page draws it.
+import ./beef { Class }
+import ./weights { Pounds }
+
+// One household's account in one class.
+pub data Balance { class: Class, share: Pounds, taken: Pounds }
+
+pub fn Balance.owed(self) -> Pounds { @share }
+
+// This is below zero if the household is over its share.
+pub fn Balance.left(self) -> Pounds { @owed() - @taken }
+
+// How far over its share the household would be after taking this much. Zero means that it fits.
+pub fn Balance.excess(self, weight: Pounds) -> Pounds { max(weight - @left(), 0) }

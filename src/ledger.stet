@@ -1,0 +1,45 @@
+// An order's arithmetic. No balance is ever saved. Each is worked out from the packages, so it
+// can't drift away from them.
+import ../share/balance { Balance }
+import ../share/beef { Class }
+import ../share/weights { Pounds }
+import ./records { HouseholdId, Households, Package }
+
+pub data Ledger { households: Households, packages: List<Package> }
+
+pub fn Ledger.balance(self, household_id: HouseholdId, class: Class) -> Balance {
+  Balance {
+    class,
+    share: @share(household_id, class),
+    taken: @packages.sum(package => weight_taken(package, household_id, class)),
+  }
+}
+
+// The weight of a class, whether it's been taken or not.
+pub fn Ledger.total(self, class: Class) -> Pounds {
+  @packages.sum(package => weight_in(package, class))
+}
+
+// Removing such a household would leave weight that nobody accounts for.
+pub fn Ledger.involves(self, household_id: HouseholdId) -> Bool {
+  @packages.any(package => package.taken?.household_id == household_id)
+}
+
+fn Ledger.share(self, household_id: HouseholdId, class: Class) -> Pounds {
+  position = @households.find_where(household => household.id == household_id) else return 0
+  @shares(class)[position]
+}
+
+// The shares are in the same order as the households.
+fn Ledger.shares(self, class: Class) -> List<Pounds> {
+  parts = @households.map(household => Int(household.parts))
+  @total(class).split_by_weights(parts) else panic("every household has at least one part")
+}
+
+fn weight_in(package: Package, class: Class) -> Pounds {
+  if package.label.class == class { package.label.weight } else { 0 }
+}
+
+fn weight_taken(package: Package, household_id: HouseholdId, class: Class) -> Pounds {
+  if package.taken?.household_id == household_id { weight_in(package, class) } else { 0 }
+}

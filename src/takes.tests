@@ -1,0 +1,126 @@
+import calls { Edit }
+import tasks
+import server/scenarios { kill, start, wait }
+import ../share/beef { Label }
+import ./fixtures { lees, okafors, parks, stocked }
+import ./main { play }
+
+with scenarios
+
+test "a household can take exactly its share of a class, and not a hundredth more" {
+  play(() => {
+    steer = stocked()
+    steer.reweigh(1, 0.99)
+    steer.reweigh(3, 2.01)
+    expect steer.take_for(steer.bo, lees, [3]) fails e
+      and e.message.starts_with("That would put Lees 0.01 lb over in steak.")
+
+    steer.reweigh(1, 1)
+    steer.reweigh(3, 2)
+    _ = steer.take_for(steer.bo, lees, [3])
+    expect steer.latest_event() == "bo took #3 Ribeye (2.00 lb) for Lees"
+  })
+}
+
+test "packages that fit one by one, but not together, are all left in the freezer" {
+  play(() => {
+    steer = stocked()
+    expect steer.take_for(steer.bo, lees, [7, 1, 2]) fails e
+      and e.message.contains("0.50 lb over in steak")
+    expect steer.take_for(steer.bo, lees, [1, 1]) fails e and e.kind is :invalid
+    expect steer.taken_numbers() == []
+  })
+}
+
+test "of three households that reach for one package at once, one gets it" {
+  play(() => {
+    simulate(only: [], () => {
+      steer = stocked()
+      rivals = [(copy steer.ann, okafors.id), (copy steer.bo, lees.id), (copy steer.cy, parks.id)]
+      ribeye = steer.items([1])
+      replies = tasks.map_index(
+        3,
+        i => rivals[i].0.post_call(Server.takes.take_out(steer.id, rivals[i].1, ribeye)),
+      )
+      expect replies.count(reply => reply.status() == 200) == 1
+      expect replies.count(reply => reply.contains("#1 Ribeye has already been taken by")) == 2
+    })
+  })
+}
+
+test "two takes at once can't both spend the same share" {
+  play(() => {
+    simulate(only: [], () => {
+      steer = stocked()
+      takers = [(copy steer.ann, steer.items([1])), (copy steer.bo, steer.items([2]))]
+      _ = tasks.map_index(
+        2,
+        i => takers[i].0.post_call(Server.takes.take_out(steer.id, lees.id, takers[i].1)),
+      )
+      expect steer.taken_numbers().size == 1
+    })
+  })
+}
+
+test "only an organizer takes for another household, and it still has to fit" {
+  play(() => {
+    steer = stocked()
+    expect steer.take_for(steer.bo, parks, [1]) fails e and e.kind is :forbidden
+    expect steer.take_for(steer.ann, parks, [4]) fails e and e.message.contains("1.50 lb over")
+    _ = steer.take_for(steer.ann, parks, [1])
+  })
+}
+
+test "a package that has been taken can't be corrected or removed" {
+  play(() => {
+    steer = stocked()
+    item = steer.item(1)
+    _ = steer.take_for(steer.bo, lees, [1])
+    refusal = "#1 Ribeye has already been taken by Lees."
+    lighter = Edit.of(item.label, Label { ..item.label, weight: 0.5 })
+    expect steer.ann.send(Server.packages.relabel(steer.id, 1, lighter)) fails e
+      and e.message == refusal
+    expect steer.ann.send(Server.packages.remove(steer.id, [item])) fails e and e.message == refusal
+  })
+}
+
+test "a household has an hour to put its package back, and then it takes an organizer" {
+  play(() => {
+    steer = stocked()
+    [ribeye, ground] = steer.take_for(steer.bo, lees, [1, 7]) else panic("there are two")
+    expect steer.cy.send(Server.takes.put_back(steer.id, [ribeye])) fails e and e.kind is :forbidden
+
+    wait(59m)
+    steer.bo.send(Server.takes.put_back(steer.id, [ribeye]))
+    wait(1m)
+    expect steer.bo.send(Server.takes.put_back(steer.id, [ground])) fails e
+      and e.message == "That was taken over an hour ago, so ask the organizer to put it back."
+    steer.ann.send(Server.takes.put_back(steer.id, [ground]))
+    expect steer.taken_numbers() == []
+  })
+}
+
+test "an old screen can't put back a newer take" {
+  play(() => {
+    steer = stocked()
+    receipts = steer.take_for(steer.bo, lees, [1])
+    steer.bo.send(Server.takes.put_back(steer.id, receipts))
+    _ = steer.take_for(steer.cy, parks, [1])
+    expect steer.ann.send(Server.takes.put_back(steer.id, receipts)) fails e
+      and e.message == "#1 was already put back, and has been taken again."
+  })
+}
+
+test "a take is saved once, through a crash, a failing disk and a restart" {
+  play(() => {
+    steer = stocked()
+    same_call = steer.bo.with_header("idempotency-key", "first-take")
+    taking = Server.takes.take_out(steer.id, lees.id, steer.items([1, 7]))
+    _ = simulate(() => same_call.post_call(taking))
+    _ = same_call.send(taking)
+    kill()
+    start([])
+    _ = same_call.send(taking)
+    expect steer.taken_numbers() == [1, 7]
+  })
+}
