@@ -4,9 +4,10 @@ import calls
 import sha256
 import server/backend { User }
 import server/private_rows { Private, Reader }
+import server/store
 import ./ledger { Ledger }
 import ./records { Household, HouseholdId, Member, Order, Package, Take }
-import ./state { State }
+import ./state { OrderTable, State }
 
 pub check Viewer {
   reader: Reader,
@@ -67,6 +68,22 @@ fn find_invitation(db: State, code: Str, now: Moment) -> Invited? {
 // ## Rows
 
 pub fn Viewer.open<T: Copy + Owned>(self, stored: Private<T>?) -> T? { state.open(stored, @reader) }
+
+// Whether only this order's rows differ between two versions of a table, and each as `how` says. A
+// loop that edits rows has this as its invariant, for the proofs of the rules.
+pub spec fn Viewer.changed_only<K: store.SavedKey, T: Copy + Owned>(
+  self,
+  before: OrderTable<K, T>,
+  after: OrderTable<K, T>,
+  how: fn(T?, T?) -> Bool,
+) -> Bool {
+  every key: (Text, K) {
+    identical(after.row(key), before.row(key))
+      or (key.0 == @order_id
+        and (after.row(key) is none or after.row(key)?.owner == @order_id)
+        and how(@open(before.row(key)), @open(after.row(key))))
+  }
+}
 
 pub fn Viewer.order(self, db: State) -> Order {
   @open(db.orders.get(@order_id)) else panic("an order lasts as long as its members do")

@@ -30,7 +30,8 @@ export mutation add(
   class: Class,
   weight_list: Text,
 ) -> List<Item> {
-  var order = access.organizer(db, user, order_id).order(db)
+  viewer = access.organizer(db, user, order_id)
+  var order = viewer.order(db)
   listed = weights.read_list(weight_list) catch problem {
     fail calls.invalid(problem.message(), field: "weight_list")
   }
@@ -41,7 +42,7 @@ export mutation add(
 
   var added = List<Item>()
   for weight in listed {
-    invariant state.differs_only_in(order_id, old db.packages, db.packages)
+    invariant viewer.changed_only(old db.packages, db.packages, neither_is_taken)
 
     order.last_number += 1
     package = Package { number: order.last_number, label: Label { cut, class, weight } }
@@ -77,7 +78,7 @@ fn spell_out(label: Label) -> Text { "{label.cut} ({lb(label.weight)} of {label.
 export mutation remove(user: User, edit db: State, edit tx: Tx, order_id: Text, items: Selection) {
   viewer = access.organizer(db, user, order_id)
   for item in items {
-    invariant state.differs_only_in(order_id, old db.packages, db.packages)
+    invariant viewer.changed_only(old db.packages, db.packages, neither_is_taken)
 
     _ = as_seen(db, viewer, item)
     db.packages.remove((order_id, item.number))
@@ -107,4 +108,8 @@ fn in_freezer(db: State, viewer: Viewer, number: Int) -> Package {
   }
 
   package
+}
+
+spec fn neither_is_taken(before: Package?, after: Package?) -> Bool {
+  before?.taken is none and after?.taken is none
 }

@@ -2,7 +2,8 @@
 // through access.stet, so that a mistake there can't also weaken a rule.
 import server/private_rows { Private }
 import server/store
-import ./records { Member }
+import ./ledger { Ledger }
+import ./records { HouseholdId, Member }
 import ./state { OrderTable, State }
 
 // The data before and after one change, and who made it when.
@@ -14,6 +15,10 @@ pub data Change { before: read State, after: read State, user_id: Text, now: Mom
 fn Change.is_by_organizer(self, order_id: Str) -> Bool {
   is_new = not @before.orders.has(order_id)
   is_new or @before.members.get((order_id, @user_id))?.is_organizer == true
+}
+
+fn Change.is_by_household(self, order_id: Str, household_id: HouseholdId) -> Bool {
+  @before.members.get((order_id, @user_id))?.household_id == household_id
 }
 
 pub fn Change.organizer_runs_order(self) -> Bool {
@@ -40,6 +45,42 @@ fn Change.is_invited(self, order_id: Str, member: Member) -> Bool {
 pub fn Change.organizer_keeps_list(self) -> Bool {
   @all_rows(@before.packages, @after.packages, (order_id, old_package, new_package) => {
     old_package?.label == new_package?.label or @is_by_organizer(order_id)
+  })
+}
+
+// All that can happen to a taken package is that it's put back.
+pub fn Change.takes_only_once(self) -> Bool {
+  @all_rows(@before.packages, @after.packages, (_, old_package, new_package) => {
+    old_package?.taken is none
+      or (new_package?.taken is none and new_package?.label == old_package?.label)
+  })
+}
+
+// This tests what's left afterward, so that packages which are taken together have to fit together.
+pub fn Change.takes_what_fits(self) -> Bool {
+  @all_rows(@before.packages, @after.packages, (order_id, _, new_package) => {
+    package = new_package else return true
+    taken = package.taken else return true
+    if taken.approver_id is some(approver_id) {
+      return approver_id == @user_id and @is_by_organizer(order_id)
+    }
+
+    ledger_of(@after, order_id).balance(taken.household_id, package.label.class).left() >= 0
+  })
+}
+
+pub fn Change.takes_for_own(self) -> Bool {
+  @all_rows(@before.packages, @after.packages, (order_id, _, new_package) => {
+    taken = new_package?.taken else return true
+    @is_by_household(order_id, taken.household_id) or @is_by_organizer(order_id)
+  })
+}
+
+pub fn Change.puts_back_in_time(self) -> Bool {
+  @all_rows(@before.packages, @after.packages, (order_id, old_package, _) => {
+    taken = old_package?.taken else return true
+    is_in_time = @is_by_household(order_id, taken.household_id) and @now < taken.at + 1h
+    is_in_time or @is_by_organizer(order_id)
   })
 }
 
@@ -81,3 +122,5 @@ inline fn Change.all_rows<K: store.SavedKey, T: Copy + Owned + Equal>(
 fn open<T: Copy + Owned>(order_id: Str, stored: Private<T>?) -> T? {
   state.open(stored, private_rows.read_as(order_id))
 }
+
+fn ledger_of(db: State, order_id: Str) -> Ledger { db.ledger(private_rows.read_as(order_id)) }

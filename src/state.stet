@@ -70,18 +70,6 @@ pub fn State.ledger(self, reader: Reader) -> Ledger {
   Ledger { households: order.households, packages: open_all(@packages, reader) }
 }
 
-// A loop that edits one order's rows says this, so that the rules' proofs can ignore the rest.
-pub spec fn differs_only_in<K: store.SavedKey, T: Copy + Owned>(
-  order_id: Str,
-  before: OrderTable<K, T>,
-  after: OrderTable<K, T>,
-) -> Bool {
-  every key: (Text, K) {
-    identical(after.row(key), before.row(key))
-      or (key.0 == order_id and (after.row(key) is none or after.row(key)?.owner == order_id))
-  }
-}
-
 pub const database = saved_state.Database<State>.new()
 
 // Users sign in with an email address that they've shown is theirs. Their session is in a cookie.
@@ -121,6 +109,18 @@ pub State is saved_state.Stored {
 
     kept_list = tx.keeps_rule("only an organizer lists packages", change.organizer_keeps_list())
     proved require kept_list
+
+    kept_once = tx.keeps_rule("a package is taken only once", change.takes_only_once())
+    proved require kept_once
+
+    kept_fit = tx.keeps_rule("a take fits, or an organizer approves", change.takes_what_fits())
+    proved require kept_fit
+
+    kept_own = tx.keeps_rule("a member takes only for their household", change.takes_for_own())
+    proved require kept_own
+
+    kept_hour = tx.keeps_rule("a household puts back within an hour", change.puts_back_in_time())
+    proved require kept_hour
 
     kept_record = tx.keeps_rule("every change is in the activity", change.is_in_activity())
     proved require kept_record

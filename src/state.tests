@@ -2,10 +2,12 @@
 // would notice if a rule were weakened or removed.
 import ../share/beef { Label }
 import ./fixtures { lees, okafors, parks }
+import ./records { Household, Take }
 
 const now = Moment.epoch() + 24h
 
-// Ann Okafor organizes the order "fall", and Bo Lee is in it. The Parks' link has just expired.
+// Ann Okafor organizes the order "fall", and Bo Lee and Cy Park are in it. The Parks' link has just
+// expired. There are four one-pound steaks, and the Parks have taken their one.
 fn sample() -> State {
   var db = State {}
   db.orders.put("fall", Private("fall", Order {
@@ -15,9 +17,11 @@ fn sample() -> State {
 
   db.members.put(("fall", "ann"), Member { household_id: okafors.id, is_organizer: true })
   db.members.put(("fall", "bo"), Member { household_id: lees.id })
+  db.members.put(("fall", "cy"), Member { household_id: parks.id })
   db.invitations.put(("fall", lees.id), Invitation { code_hash: [1; 32], expires: now + 1h })
   db.invitations.put(("fall", parks.id), Invitation { code_hash: [2; 32], expires: now })
   for number in 1..=4 { put_package(edit db, ribeye(number)) }
+  mark_taken(edit db, 4, parks, at: now - 59m)
   db.events.put(("fall", "1"), event_by("ann"))
   db
 }
@@ -30,15 +34,26 @@ fn put_package(edit db: State, package: Package) {
   db.packages.put(("fall", package.number), Private("fall", package))
 }
 
+fn mark_taken(
+  edit db: State,
+  number: Int,
+  household: Household,
+  at: Moment = now,
+  approver_id: Text? = none,
+) {
+  taken = Take { household_id: household.id, person_id: "someone", at, approver_id }
+  put_package(edit db, Package { ..ribeye(number), taken })
+}
+
 fn event_by(actor_id: Str) -> Private<Event> {
   Private("fall", Event { at: now, actor_id, topic: :order, text: "did something" })
 }
 
 // Returns the name of the first rule that stops this user from making this edit to the sample.
 // The edit comes with a new line in the activity, as a mutation's does.
-fn broken_rule(user_id: Str, role: Int = 0, make_edit: fn(edit State)) -> Text? {
+fn broken_rule(user_id: Str, role: Int = 0, at: Moment = now, make_edit: fn(edit State)) -> Text? {
   before = sample()
-  var after = copy before, tx = saved_state.fake_tx(user_id, now, role)
+  var after = copy before, tx = saved_state.fake_tx(user_id, at, role)
   after.events.put(("fall", "new"), event_by(user_id))
   make_edit(edit after)
   saved_state.run_rules(before, after, edit tx)
@@ -96,6 +111,40 @@ test "only an organizer lists packages, and not in secret" {
   })
 
   expect in_secret == "every change is in the activity"
+}
+
+test "a package is taken only once" {
+  rule = "a package is taken only once"
+  expect broken_rule("ann", db => mark_taken(edit db, 4, okafors)) == rule
+  expect broken_rule("ann", db => db.packages.remove(("fall", 4))) == rule
+}
+
+test "a take fits, or an organizer approves" {
+  rule = "a take fits, or an organizer approves"
+  expect broken_rule("bo", db => mark_taken(edit db, 1, lees)) is none
+  expect broken_rule("bo", db => {
+    for number in 1..=2 { mark_taken(edit db, number, lees) }
+  }) == rule
+
+  expect broken_rule(each("ann", "cy"), db => mark_taken(edit db, 1, parks)) == rule
+  expect broken_rule("ann", db => mark_taken(edit db, 1, parks, approver_id: "ann")) is none
+
+  forged = each("ann", "cy")
+  expect broken_rule("cy", db => mark_taken(edit db, 1, parks, approver_id: forged)) == rule
+}
+
+test "a member takes only for their household" {
+  expect broken_rule("ann", db => mark_taken(edit db, 1, lees)) is none
+  expect broken_rule(each("cy", "mal"), db => mark_taken(edit db, 1, lees))
+    == "a member takes only for their household"
+}
+
+test "a household puts back only its own package, and only within an hour" {
+  rule = "a household puts back within an hour"
+  expect broken_rule("cy", db => put_package(edit db, ribeye(4))) is none
+  expect broken_rule("bo", db => put_package(edit db, ribeye(4))) == rule
+  expect broken_rule("cy", at: now + 1m, db => put_package(edit db, ribeye(4))) == rule
+  expect broken_rule("ann", at: now + 1m, db => put_package(edit db, ribeye(4))) is none
 }
 
 test "a line of the activity is added under its author's name, and then never changes" {

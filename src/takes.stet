@@ -49,6 +49,13 @@ export mutation take_out(
   household = viewer.household_to_take_for(db, household_id)
   taken = Take { household_id, person_id: user.id, at: tx.now }
   for item in items {
+    invariant viewer.changed_only(old db.packages, db.packages, (before, after) => {
+      before is some(was)
+        and was.taken is none
+        and after == Package { ..was, taken }
+        and items.any(it => it.label.class == was.label.class)
+    })
+
     package = packages.as_seen(db, viewer, item)
     db.packages.put((order_id, item.number), Private(order_id, Package { ..package, taken }))
   }
@@ -62,6 +69,10 @@ export mutation take_out(
 // This runs once the packages are marked as taken, and its refusal undoes that. Being over in some
 // other class doesn't stop a take.
 fn check_within_share(db: State, viewer: Viewer, household: Household, items: [Item]) {
+  claim succeeds == every item in items {
+    viewer.ledger(db).balance(household.id, item.label.class).left() >= 0
+  }
+
   ledger = viewer.ledger(db)
   for item in items {
     class = item.label.class
@@ -86,6 +97,13 @@ export mutation put_back(
 
   var returned = List<Item>()
   for receipt in receipts {
+    invariant viewer.changed_only(old db.packages, db.packages, (before, after) => {
+      before is some(was)
+        and was.taken is some(undone)
+        and viewer.put_back_refusal(undone, tx.now) is none
+        and after == Package { ..was, taken: none }
+    })
+
     package = viewer.package(db, receipt.number)
     taken =
       package.taken else fail calls.invalid("#{receipt.number} is already back in the freezer.")
