@@ -3,7 +3,7 @@ import ./beef { Class }
 import ./weights { Pounds }
 
 // One household's account in one class.
-pub data Balance { class: Class, share: Pounds, taken: Pounds }
+pub data Balance { class: Class, share: Pounds = 0, taken: Pounds = 0 }
 
 pub fn Balance.owed(self) -> Pounds { @share }
 

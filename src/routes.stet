@@ -4,6 +4,7 @@ import server/http
 import ./account
 import ./account_mail
 import ./activity
+import ./balances
 import ./households
 import ./invitations
 import ./orders
@@ -24,6 +25,7 @@ pub fn config() -> http.Config {
 pub fn add(edit router: backend.Router) {
   account.add_routes(edit router)
   activity.add_routes(edit router)
+  balances.add_routes(edit router)
   households.add_routes(edit router)
   invitations.add_routes(edit router)
   orders.add_routes(edit router)

@@ -1,26 +1,109 @@
-// An order's first screen.
+// An order's first screen: what this household has left, and how everyone else stands.
 import icons { Icon }
-import ../../src/orders
+import ../../share/balance { Balance }
+import ../../share/beef { Item }
+import ../../share/weights { lb }
+import ../../src/activity
+import ../../src/balances { Standing }
+import ../../src/orders { Summary }
+import ../../src/packages
+import ./activity_screen { EventList }
+import ./classes { ClassName }
 import ./layout { OrderLayout }
 import ./order_editor { OrderEditor }
+import ./standings {
+  StandingsTable, balance_in, classes_in_use, left_or_over, percent_left, standing_of, total_left,
+}
 
 view ShareScreen(order_id: Text) at "/orders/{order_id}" in OrderLayout {
   live order = await Server.orders.summary(order_id)
-  var is_editing = false
+  live everyone = await Server.balances.everyone(order_id)
+  live stock = await Server.packages.list(order_id)
+  live lately = await Server.activity.newest(order_id, none)
+  live ours = standing_of(@everyone, @order.household_id)
+  live in_use = classes_in_use(@everyone)
 
   <title>"Our share · {@order.details.name}"</title>
-  <header>
-    <h1>"Our share"</h1>
-    if @order.is_organizer {
-      <button class="ghost" on.click={@is_editing = true}>
-        <Icon name={icons.pencil}/>"Edit the order"
-      </button>
-    }
-  </header>
-  if not @order.details.directions.is_blank() {
-    <p class="directions"><Icon name={icons.map_pin}/>{@order.details.directions}</p>
+  <Headline order={@order} ours={@ours}/>
+  if @in_use.is_empty() {
+    <NothingListed order={@order}/>
+  } else {
+    <div class="balances">
+      for class in @in_use {
+        <BalanceCard order_id={order_id} balance={balance_in(@ours, class)} stock={@stock}/>
+      }
+    </div>
+    <section>
+      <h2>"What everyone has left"</h2>
+      <StandingsTable everyone={@everyone}/>
+    </section>
   }
+  <section>
+    <header><h2>"Lately"</h2><a href="/orders/{order_id}/activity">"See it all"</a></header>
+    <EventList events={@lately.events[..min(4, @lately.events.size)]}/>
+  </section>
+}
+
+view Headline(order: Summary, ours: Standing) {
+  live owed = ours.balances.sum(it => it.owed())
+  live taken = ours.balances.sum(it => it.taken)
+  var is_editing = false
+
+  <div class="headline">
+    <div class="stack">
+      <hgroup>
+        <p class="household">{ours.name}</p>
+        <h1>{left_or_over(total_left(ours))}</h1>
+        <p>"You've taken {lb(@taken)} of your {lb(@owed)}."</p>
+      </hgroup>
+      if not order.details.directions.is_blank() {
+        <p class="directions"><Icon name={icons.map_pin}/>{order.details.directions}</p>
+      }
+      <div class="row">
+        <a class="button primary" href="/orders/{order.id}/freezer">"Open the freezer"</a>
+        if order.is_organizer {
+          <button class="ghost" on.click={@is_editing = true}>
+            <Icon name={icons.pencil}/>"Edit the order"
+          </button>
+        }
+      </div>
+    </div>
+  </div>
   if @is_editing {
-    <OrderEditor order_id={order_id} details={@order.details} on.close={@is_editing = false}/>
+    <OrderEditor order_id={order.id} details={order.details} on.close={@is_editing = false}/>
   }
+}
+
+view NothingListed(order: Summary) {
+  <div class="empty">
+    if order.is_organizer {
+      <p>
+        "First " <a href="/orders/{order.id}/households">"enter everyone's share"</a>
+        ", and then " <a href="/orders/{order.id}/freezer">"list the packages"</a> "."
+      </p>
+    } else {
+      <p>"Your share will be here once the organizer has listed the packages."</p>
+    }
+  </div>
+}
+
+view BalanceCard(order_id: Text, balance: Balance, stock: [Item]) {
+  live class = balance.class
+  live in_class = stock.filter(item => item.label.class == @class)
+  live fitting = @in_class.count(item => balance.excess(item.label.weight) == 0)
+  live filter = if @fitting > 0 { "class:{@class.name},fit:fits" } else { "class:{@class.name}" }
+
+  <article class="card balance beef-{@class.name}">
+    <h2><ClassName of={@class}/></h2>
+    <p class="figure" class.danger={balance.left() < 0}>{left_or_over(balance.left())}</p>
+    <div class="gauge"><div style.width="{percent_left(balance)}%"></div></div>
+    <p class="sums muted">"Share {lb(balance.share)} · taken {lb(balance.taken)}"</p>
+    if @in_class.is_empty() {
+      <p class="fitting muted">"None in the freezer"</p>
+    } else {
+      <a class="fitting" href="/orders/{order_id}/freezer?filter={@filter}">
+        "{@fitting} of {@in_class.size.with_noun("package", "packages")} would fit"
+      </a>
+    }
+  </article>
 }
