@@ -1,6 +1,7 @@
 import calls { Edit }
 import tasks
-import server/scenarios { kill, start, wait }
+import test_tabs { css }
+import server/scenarios { becomes_true, kill, start, wait }
 import ../share/beef { Label }
 import ./fixtures { lees, okafors, parks, stocked }
 import ./main { play }
@@ -122,5 +123,88 @@ test "a take is saved once, through a crash, a failing disk and a restart" {
     start([])
     _ = same_call.send(taking)
     expect steer.taken_numbers() == [1, 7]
+  })
+}
+
+// ## Through the page
+
+test "a member follows a link to the steaks that fit, takes one, and undoes that" with test_tabs {
+  play(() => {
+    steer = stocked()
+    tab = steer.bo.open_tab("/orders/{steer.id}")
+    tab.click("3 of 4 packages would fit")
+    expect tab.texts(css(".package")) == ["#1 Ribeye", "#2 Ribeye", "#3 Ribeye"]
+
+    tab.click("Take #1 Ribeye")
+    expect tab.is_visible("Took #1 Ribeye (1.00 lb) for Lees.") and tab.count(css(".package")) == 0
+    tab.click("Undo")
+    expect tab.count(css(".package")) == 3 and steer.taken_numbers() == []
+  })
+}
+
+test "each package says whether it fits, for whichever household an organizer picks"
+    with test_tabs {
+  play(() => {
+    steer = stocked()
+    _ = steer.take_for(steer.cy, parks, [1])
+    tab = steer.ann.open_tab("/orders/{steer.id}/freezer?filter=class:steak,class:roast")
+    expect tab.texts(css(".fit")) == ["Fits", "Fits", "Fits", "Fits", "0.50 lb over"]
+
+    tab.type("Taking for", "For Parks")
+    expect tab.texts(css(".fit"))
+      == ["0.50 lb over", "1.00 lb over", "2.50 lb over", "1.00 lb over", "2.01 lb over"]
+    expect not tab.is_visible("Take #2 Ribeye")
+
+    tab.type("Taking for", "For Lees")
+    tab.click("Take #2 Ribeye")
+    expect steer.latest_event() == "ann took #2 Ribeye (1.50 lb) for Lees"
+  })
+}
+
+test "ticked packages are added up, and are taken once whatever the network does" with test_tabs {
+  play(() => {
+    steer = stocked()
+    tab = steer.bo.open_tab("/orders/{steer.id}/freezer")
+    for title in ["#1 Ribeye", "#2 Ribeye", "#7 Ground beef"] { tab.click("Select {title}") }
+    expect tab.is_visible("3 packages (4.50 lb)")
+      and tab.is_visible("That's 0.50 lb over in steak.")
+    expect tab.is_disabled("Take these")
+
+    tab.click("Select #1 Ribeye")
+    tab.set_network(each(:ok, :lost_request(1), :lost_reply(1)))
+    tab.click("Take these")
+    wait(45s)
+    expect steer.taken_numbers() == [2, 7]
+    expect tab.is_visible("10 packages, 22.51 lb")
+      and not tab.screen().contains("already been taken")
+  })
+}
+
+test "of two people who both see a package as free, the slower is told who has it" with test_tabs {
+  play(() => {
+    steer = stocked()
+    tab = steer.cy.open_tab("/orders/{steer.id}/freezer")
+    tab.set_network(:late_request(2s))
+    tab.click("Take #1 Ribeye")
+    _ = steer.take_for(steer.bo, lees, [1])
+    expect becomes_true(10s, () => tab.is_visible("#1 Ribeye has already been taken by Lees."))
+  })
+}
+
+test "everyone sees who took what, and can put back only their own" with test_tabs {
+  play(() => {
+    steer = stocked()
+    _ = steer.take_for(steer.bo, lees, [2])
+    _ = steer.take_for(steer.ann, parks, [7])
+    tab = steer.bo.open_tab("/orders/{steer.id}/freezer")
+    tab.click("Taken")
+    expect tab.texts(css("tbody tr")) == [
+      "#7 Ground beef Ground 2.00 lb Parks ann Mar 1, 2027",
+      "#2 Ribeye Steak 1.50 lb Lees bo Mar 1, 2027 Put back",
+    ]
+
+    tab.click("Put back #2 Ribeye")
+    tab.click("Put it back")
+    expect steer.taken_numbers() == [7]
   })
 }

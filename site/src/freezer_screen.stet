@@ -1,16 +1,32 @@
-// The packages in the freezer.
+// The packages in the freezer, and those that have been taken.
 import icons { Icon }
+import widgets/tabs
+import ../../share/weights { lb }
+import ../../src/balances
 import ../../src/orders
 import ../../src/packages
-import ../../share/weights { lb }
 import ./layout { OrderLayout }
 import ./package_forms { AddPackages }
 import ./shelf { Shelf }
+import ./standings { standing_of }
+import ./taken_table { TakenTable }
 
-view FreezerScreen(order_id: Text) at "/orders/{order_id}/freezer" in OrderLayout {
+table Tab | title: Str {
+  stock   | "In the freezer"
+  taken   | "Taken"
+}
+
+// The filter is in the address, so that a link can lead to the steaks that fit.
+view FreezerScreen(
+  order_id: Text,
+  edit tab: Tab = :stock,
+  edit filter: Text = "",
+) at "/orders/{order_id}/freezer" in OrderLayout {
   live order = await Server.orders.summary(order_id)
   live stock = await Server.packages.list(order_id)
+  live everyone = await Server.balances.everyone(order_id)
   live weight = @stock.sum(item => item.label.weight)
+  var taker_id = @order.household_id
   var is_adding = false
 
   <title>"Freezer · {@order.details.name}"</title>
@@ -20,10 +36,36 @@ view FreezerScreen(order_id: Text) at "/orders/{order_id}/freezer" in OrderLayou
       <p>"{@stock.size.with_noun("package", "packages")}, {lb(@weight)}"</p>
     </hgroup>
     if @order.is_organizer {
-      <button on.click={@is_adding = true}><Icon name={icons.plus}/>"Add packages"</button>
+      <div class="row">
+        <select aria-label="Taking for" value={edit @taker_id}>
+          for household in @order.households {
+            <option value={household.id}>"For {household.name}"</option>
+          }
+        </select>
+        <button on.click={@is_adding = true}><Icon name={icons.plus}/>"Add packages"</button>
+      </div>
     }
   </header>
-  <Shelf order={@order} stock={@stock}/>
+  <tabs.Tabs
+    id="packages"
+    aria-label="Packages"
+    items={Tab.all}
+    selected={@tab}
+    on.select={@tab = value}
+  >
+    view label(choice) { {choice.title} }
+  </tabs.Tabs>
+  <tabs.Panel id="packages">
+    match @tab {
+      :stock => <Shelf
+        order={@order}
+        stock={@stock}
+        taker={standing_of(@everyone, @taker_id)}
+        filter={edit @filter}
+      />
+      :taken => <TakenTable order_id={order_id}/>
+    }
+  </tabs.Panel>
   if @is_adding {
     <AddPackages order_id={order_id} on.close={@is_adding = false}/>
   }

@@ -1,56 +1,101 @@
 // The table of packages that are still in the freezer.
 import fields
 import icons { Icon }
-import extra/data_table { DataTable, column }
+import extra/data_table { DataTable, FilterOption, Query, column }
 import widgets/dialog
 import widgets/menus
 import ../../share/beef { Class, Item }
 import ../../share/weights { Pounds, lb }
+import ../../src/balances { Standing }
 import ../../src/orders { Summary }
 import ../../src/packages
-import ./classes { ClassName }
+import ./classes { ClassName, class_column }
 import ./package_forms { PackageEditor }
+import ./taking { Basket, TakeButton, excess_of }
+
+type Fit = fits | over
 
 // The table sorts and filters by these fields.
-data Row { title: Text, number: Int, cut: Text, class: Class, weight: Pounds }
+data Row { number: Int, title: Text, class: Class, weight: Pounds, fit: Fit }
 
 Row is fields.Fields
 
-pub view Shelf(order: Summary, stock: List<Item>) {
+fn to_row(item: Item, taker: Standing) -> Row {
+  fit: Fit = if excess_of(item, taker) == 0 { :fits } else { :over }
+  Row {
+    number: item.number,
+    title: item.title(),
+    class: item.label.class,
+    weight: item.label.weight,
+    fit,
+  }
+}
+
+const fit_options = [
+  FilterOption { value: "fits", label: "Fits the share" },
+  FilterOption { value: "over", label: "Over the share" },
+]
+
+// `taker` is the household that a package would be taken for.
+pub view Shelf(order: Summary, stock: List<Item>, taker: Standing, edit filter: Text) {
+  var query = Query {}
   live by_number = Map.of(stock, item => (item.number, item))
-  live rows = stock.map(to_row)
+  live rows = stock.map(item => to_row(item, taker))
   live columns = [
     column("title", "Package"),
-    column("class", "Class", options: Class.all.map(class => data_table.FilterOption {
-      value: class.name,
-      label: class.title,
-    })),
+    class_column(),
     column("weight", "Weight"),
-    data_table.actions_column("Actions"),
+    column("fit", "Fit", options: fit_options),
+    data_table.actions_column("Actions", width: 120),
   ]
-  live table = data_table.table(@rows, row => "{row.number}", @columns)
+  live table = data_table.table(
+    @rows,
+    row => "{row.number}",
+    @columns,
+    Query { ..@query, filter: @filter },
+    selectable: true,
+    on.query: (@query, @filter) = (value, value.filter),
+  )
+  live ticked = @table.selected_rows().filter_map(row => copy @by_number.get(row.number))
 
   <DataTable table={@table} label="Packages in the freezer" empty="There's nothing in the freezer.">
     view cell(row, field) {
       item = @by_number.get(row.number) else return
       match field {
-        "title" => "{row.title}"
+        "title" => <span class="package">
+          <span class="muted">"#{item.number}"</span>" {item.label.cut}"
+        </span>
         "class" => <ClassName of={row.class}/>
         "weight" => "{lb(row.weight)}"
-        else => if order.is_organizer { <PackageMenu order_id={order.id} item={item}/> }
+        "fit" => <FitBadge excess={excess_of(item, taker)}/>
+        else => <RowButtons order={order} taker={taker} item={item}/>
       }
     }
   </DataTable>
+  if not @ticked.is_empty() {
+    <Basket order_id={order.id} taker={taker} items={@ticked} on.clear={@table.clear_selection()}>
+      if order.is_organizer {
+        <button on.click={remove(order.id, @ticked)}>"Remove these"</button>
+      }
+    </Basket>
+  }
 }
 
-fn to_row(item: Item) -> Row {
-  Row {
-    title: item.title(),
-    number: item.number,
-    cut: item.label.cut,
-    class: item.label.class,
-    weight: item.label.weight,
+view FitBadge(excess: Pounds) {
+  if excess == 0 {
+    <span class="fit badge success">"Fits"</span>
+  } else {
+    <span class="fit badge warning">"{lb(excess)} over"</span>
   }
+}
+
+view RowButtons(order: Summary, taker: Standing, item: Item) {
+  <div class="buttons">
+    if excess_of(item, taker) == 0 {
+      <TakeButton order_id={order.id} taker={taker} item={item}/>
+    }
+    if order.is_organizer { <PackageMenu order_id={order.id} item={item}/> }
+  </div>
 }
 
 view PackageMenu(order_id: Text, item: Item) {

@@ -1,0 +1,7 @@
+.basket { position: sticky; bottom: 1rem; z-index: 2; margin-top: 1rem; padding: 0.75rem 1rem; box-shadow: 0 6px 24px #0003 }
+.basket small { display: block }
+
+/* On a phone, the navigation is along the bottom. */
+@media (width < 48rem) {
+  .basket { bottom: 4.5rem }
+}

@@ -1,0 +1,69 @@
+// The buttons that take one package, or all those that are ticked.
+import widgets/toasts
+import ../../share/beef { Class, Item }
+import ../../share/weights { Pounds, lb }
+import ../../src/balances { Standing }
+import ../../src/takes { Receipt }
+import ./standings { balance_in }
+
+pub fn excess_of(item: Item, taker: Standing) -> Pounds {
+  balance_in(taker, item.label.class).excess(item.label.weight)
+}
+
+fn take_out(order_id: Text, taker: Standing, items: List<Item>) {
+  receipts = await Server.takes.take_out(order_id, taker.id, copy items)
+  offer_undo(order_id, "Took {beef.describe(items)} for {taker.name}.", receipts)
+}
+
+// This is outside any view, since the row whose button was pressed has gone by now.
+action offer_undo(order_id: Text, news: Text, receipts: List<Receipt>) {
+  restart if running
+
+  if await toasts.show_with_button(news, "Undo", kind: :success) {
+    await Server.takes.put_back(order_id, copy receipts)
+  }
+}
+
+pub view TakeButton(order_id: Text, taker: Standing, item: Item) {
+  <button
+    class="small"
+    aria-label="Take {item.title()}"
+    on.click={await take_out(order_id, taker, [item])}
+  >
+    "Take"
+  </button>
+}
+
+// The bar that adds up the ticked packages. `children` is for any more buttons.
+pub view Basket(order_id: Text, taker: Standing, items: List<Item>, on.clear, children: view()) {
+  live overs = Class.all.filter_map(class => over_in(class, items, taker))
+
+  <div class="card row basket">
+    <p role="status">
+      <strong>{beef.describe(items)}</strong>
+      if not @overs.is_empty() {
+        <small class="danger">"That's {@overs.join(", and ")}."</small>
+      }
+    </p>
+    <div class="row end">
+      <button class="ghost" on.click={on.clear()}>"Clear"</button>
+      children()
+      <button
+        class="primary"
+        disabled={not @overs.is_empty()}
+        on.click={
+          await take_out(order_id, taker, items)
+          await on.clear()
+        }
+      >
+        "Take these"
+      </button>
+    </div>
+  </div>
+}
+
+fn over_in(class: Class, items: [Item], taker: Standing) -> Text? {
+  weight = items.filter(item => item.label.class == class).sum(item => item.label.weight)
+  excess = balance_in(taker, class).excess(weight)
+  if weight > 0 and excess > 0 { "{lb(excess)} over in {class.noun}" } else { none }
+}
