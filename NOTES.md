@@ -59,3 +59,7 @@ An *order* is one bulk purchase. Whoever starts it is its first *organizer*. Eac
   ends all of the order's invitation links.
 - An order has up to 24 households and 2,000 packages, each of up to 50 lb. Packages are numbered as
   they're listed, and a number is never used again.
+- Up to 100 packages can be taken at once. They have to fit together, or none is taken. Being over
+  in one class doesn't stop a household from taking its share of another.
+- Approving a request takes the package for that household there and then. A request lapses if its
+  package is taken, corrected or removed first. A household can have ten requests waiting.

@@ -6,16 +6,17 @@ import server/backend { User }
 import server/private_rows { Private, Reader }
 import server/store
 import ./ledger { Ledger }
-import ./records { Household, HouseholdId, Member, Order, Package, Take }
+import ./records { Household, HouseholdId, Member, Order, Package, Request, Take }
 import ./state { OrderTable, State }
 
 pub check Viewer {
   reader: Reader,
-  pub readonly order_id: Text,
   pub readonly user_id: Text,
   pub readonly household_id: HouseholdId,
   pub readonly is_organizer: Bool,
 }
+
+pub fn Viewer.order_id(self) -> Str { @reader.owner }
 
 // A stranger gets the same answer whether or not the order exists.
 pub fn member(db: State, user: User, order_id: Str) -> Viewer {
@@ -27,7 +28,6 @@ pub fn member(db: State, user: User, order_id: Str) -> Viewer {
 
   Viewer {
     reader: private_rows.read_as(order_id),
-    order_id,
     user_id: user.id,
     household_id: saved.household_id,
     is_organizer: saved.is_organizer,
@@ -79,14 +79,14 @@ pub spec fn Viewer.changed_only<K: store.SavedKey, T: Copy + Owned>(
 ) -> Bool {
   every key: (Text, K) {
     identical(after.row(key), before.row(key))
-      or (key.0 == @order_id
-        and (after.row(key) is none or after.row(key)?.owner == @order_id)
+      or (key.0 == @order_id()
+        and (after.row(key) is none or after.row(key)?.owner == @order_id())
         and how(@open(before.row(key)), @open(after.row(key))))
   }
 }
 
 pub fn Viewer.order(self, db: State) -> Order {
-  @open(db.orders.get(@order_id)) else panic("an order lasts as long as its members do")
+  @open(db.orders.get(@order_id())) else panic("an order lasts as long as its members do")
 }
 
 pub fn Viewer.household(self, db: State, id: HouseholdId) -> Household {
@@ -95,7 +95,7 @@ pub fn Viewer.household(self, db: State, id: HouseholdId) -> Household {
 
 // Each member, with their user id.
 pub fn Viewer.members(self, db: State) -> List<(Text, Member)> {
-  db.members.all().under(@order_id).map(row => (row.key().1, row.value()))
+  db.members.all().under(@order_id()).map(row => (row.key().1, row.value()))
 }
 
 // Nobody can demote or remove themselves, so an order always has an organizer.
@@ -104,14 +104,21 @@ pub fn Viewer.other_member(self, db: State, user_id: Str) -> Member {
     fail calls.forbidden("Ask another organizer to change your own place.")
   }
 
-  db.members.get((@order_id, user_id)) else fail calls.not_found("They're no longer in this order.")
+  db.members.get((@order_id(), user_id))
+    else fail calls.not_found("They're no longer in this order.")
 }
 
 pub fn Viewer.packages(self, db: State) -> List<Package> { state.open_all(db.packages, @reader) }
 
 pub fn Viewer.package(self, db: State, number: Int) -> Package {
-  @open(db.packages.get((@order_id, number)))
+  @open(db.packages.get((@order_id(), number)))
     else fail calls.not_found("#{number} is no longer on the list.")
+}
+
+pub fn Viewer.requests(self, db: State) -> List<Request> { state.open_all(db.requests, @reader) }
+
+pub fn Viewer.request(self, db: State, id: Str) -> Request {
+  @open(db.requests.get((@order_id(), id))) else fail calls.not_found("There's no such request.")
 }
 
 pub fn Viewer.ledger(self, db: State) -> Ledger { db.ledger(@reader) }

@@ -7,6 +7,7 @@ import ./access { Viewer }
 import ./account
 import ./activity
 import ./records { Household, HouseholdId, Households, Member }
+import ./requests
 import ./state { State }
 
 pub data Shares { households: Households }
@@ -60,6 +61,10 @@ fn check_removable(db: State, viewer: Viewer, household: Household) {
 
   if viewer.ledger(db).involves(household.id) {
     fail calls.invalid("{household.name} can't be removed, since it has taken packages.")
+  }
+
+  if requests.waiting(db, viewer).any(request => request.household_id == household.id) {
+    fail calls.invalid("{household.name} can't be removed while it has a request waiting.")
   }
 }
 

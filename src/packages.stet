@@ -7,6 +7,7 @@ import ../share/weights { lb }
 import ./access { Viewer }
 import ./activity
 import ./records { Package }
+import ./requests
 import ./state { State }
 
 // A steer is about 300 packages, and each screen reads them all.
@@ -63,11 +64,13 @@ export mutation relabel(
   number: Int,
   change: Edit<Label>,
 ) -> Label {
-  package = in_freezer(db, access.organizer(db, user, order_id), number)
+  viewer = access.organizer(db, user, order_id)
+  package = in_freezer(db, viewer, number)
   label = change.over(package.label)
   if label == package.label { return label }
 
   db.packages.put((order_id, number), Private(order_id, Package { number, label }))
+  requests.lapse(edit db, viewer, [package.item()])
   text = "changed #{number} from {spell_out(package.label)} to {spell_out(label)}"
   activity.record(edit db, edit tx, order_id, :packages, text)
   label
@@ -84,6 +87,7 @@ export mutation remove(user: User, edit db: State, edit tx: Tx, order_id: Text, 
     db.packages.remove((order_id, item.number))
   }
 
+  requests.lapse(edit db, viewer, items)
   activity.record(edit db, edit tx, order_id, :packages, "removed {beef.itemize(items)}")
 }
 

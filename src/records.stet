@@ -43,7 +43,20 @@ pub data Package { number: Int, label: Label, taken: Take? = none }
 
 pub fn Package.item(self) -> Item { Item { number: @number, label: @label } }
 
-pub type Topic = order | households | packages | takes
+// A request has `lapsed` if its package was taken, changed or removed before anyone answered.
+pub type RequestStatus = waiting | approved | declined | withdrawn | lapsed
+
+pub data Request {
+  id: Text,
+  item: Item,
+  household_id: HouseholdId,
+  person_id: Text,
+  note: Note,
+  at: Moment,
+  status: RequestStatus = :waiting,
+}
+
+pub type Topic = order | households | packages | takes | requests
 
 // One line of an order's activity. `text` is written at the time, so it keeps the names and the
 // weights as they were then.

@@ -10,6 +10,7 @@ import ./invitations
 import ./orders
 import ./packages
 import ./people
+import ./requests
 import ./reset
 import ./state { database }
 import ./takes
@@ -31,6 +32,7 @@ pub fn add(edit router: backend.Router) {
   orders.add_routes(edit router)
   packages.add_routes(edit router)
   people.add_routes(edit router)
+  requests.add_routes(edit router)
   reset.add_routes(edit router)
   takes.add_routes(edit router)
   backend.add_sign_out(edit router, database)

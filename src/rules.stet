@@ -84,6 +84,13 @@ pub fn Change.puts_back_in_time(self) -> Bool {
   })
 }
 
+pub fn Change.organizer_answers(self) -> Bool {
+  @all_rows(@before.requests, @after.requests, (order_id, _, new_request) => {
+    is_answered = new_request?.status is some(:approved | :declined)
+    not is_answered or @is_by_organizer(order_id)
+  })
+}
+
 // ## Activity
 
 pub fn Change.is_in_activity(self) -> Bool {

@@ -5,7 +5,7 @@ import server/private_rows { Private, Reader }
 import server/saved_state
 import server/store
 import ./ledger { Ledger }
-import ./records { Event, HouseholdId, Invitation, Member, Order, Package }
+import ./records { Event, HouseholdId, Invitation, Member, Order, Package, Request }
 import ./roles { Role }
 import ./rules { Change }
 
@@ -29,6 +29,7 @@ pub type State {
 
   // The key of each of these is the order's id, and then the row's own.
   pub packages: OrderTable<Int, Package> = store.Table(),
+  pub requests: OrderTable<Text, Request> = store.Table(),
   pub events: OrderTable<Text, Event> = store.Table(),
 }
 
@@ -92,7 +93,8 @@ pub State is saved_state.Stored {
   // also shows that no mutation can break its rule. rules.stet says what each one tests.
   fn rules(before: State, after: State, edit tx: saved_state.Tx) {
     // A new table won't compile until it's listed here, as a reminder to give it a rule.
-    State { names, orders: _, members: _, invitations: _, packages: _, events: _ } = after
+    State { names, orders: _, members: _, invitations: _, packages: _, requests: _, events: _ } =
+      after
     change = Change { before, after, user_id: tx.user_id, now: tx.now }
 
     only_own_name = names.all_changes(before.names, (member_id, _, _) => member_id == tx.user_id)
@@ -121,6 +123,9 @@ pub State is saved_state.Stored {
 
     kept_hour = tx.keeps_rule("a household puts back within an hour", change.puts_back_in_time())
     proved require kept_hour
+
+    kept_answer = tx.keeps_rule("only an organizer answers a request", change.organizer_answers())
+    proved require kept_answer
 
     kept_record = tx.keeps_rule("every change is in the activity", change.is_in_activity())
     proved require kept_record

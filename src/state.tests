@@ -147,6 +147,22 @@ test "a household puts back only its own package, and only within an hour" {
   expect broken_rule("ann", at: now + 1m, db => put_package(edit db, ribeye(4))) is none
 }
 
+test "only an organizer answers a request" {
+  asked = Request {
+    id: "1",
+    item: ribeye(1).item(),
+    household_id: parks.id,
+    person_id: "cy",
+    note: "",
+    at: now,
+  }
+
+  answered = Private("fall", Request { ..asked, status: each(:approved, :declined) })
+  expect broken_rule("ann", db => db.requests.put(("fall", "1"), answered)) is none
+  expect broken_rule("cy", db => db.requests.put(("fall", "1"), answered))
+    == "only an organizer answers a request"
+}
+
 test "a line of the activity is added under its author's name, and then never changes" {
   rule = "the activity is never rewritten"
   expect broken_rule("bo", db => db.events.put(("fall", "2"), event_by("bo"))) is none

@@ -9,6 +9,7 @@ import ./account
 import ./activity
 import ./packages { Selection }
 import ./records { Household, HouseholdId, Package, Take }
+import ./requests
 import ./state { State }
 
 // This names one take. It has the time, so that a late Undo can't put back a later take.
@@ -61,7 +62,8 @@ export mutation take_out(
   }
 
   check_within_share(db, viewer, household, items)
-  text = "took {beef.describe(items)} for {household.name}"
+  requests.lapse(edit db, viewer, items)
+  text = "took {beef.itemize(items)} for {household.name}"
   activity.record(edit db, edit tx, order_id, :takes, text)
   items.map(item => Receipt { number: item.number, at: taken.at })
 }

@@ -34,6 +34,7 @@ pub view EventList(events: [ListedEvent]) {
             :households => <Icon name={icons.users}/>
             :packages => <Icon name={icons.snowflake}/>
             :takes => <Icon name={icons.shopping_basket}/>
+            :requests => <Icon name={icons.hand}/>
           }
         </span>
         <div>

@@ -1,0 +1,166 @@
+// Asking an organizer for a package that doesn't fit.
+import calls { Seen }
+import server/backend { Tx, User }
+import server/private_rows { Private }
+import ../share/beef { Item }
+import ../share/weights { Pounds, lb }
+import ./access { Viewer }
+import ./account
+import ./activity
+import ./ledger { Ledger }
+import ./packages
+import ./records { HouseholdId, Note, Package, Request, RequestStatus, Take }
+import ./state { State }
+
+const max_waiting = 10
+
+// What an organizer's answer depends on. `excess` is how far over its share the household would be.
+pub data Question { id: Text, item: Item, excess: Pounds }
+
+pub data ListedRequest {
+  question: Question,
+  household: Text,
+  person: Text,
+  note: Text,
+  at: Moment,
+  status: RequestStatus,
+  is_ours: Bool,
+}
+
+fn Question.new(request: Request, ledger: Ledger) -> Question {
+  label = request.item.label
+  excess = ledger.balance(request.household_id, label.class).excess(label.weight)
+  Question { id: request.id, item: request.item, excess }
+}
+
+// Gives the newest first. Of those that are settled, it leaves out all but the latest few.
+export query list(user: User, db: State, order_id: Text) -> List<ListedRequest> {
+  viewer = access.member(db, user, order_id)
+  (order, ledger) = (viewer.order(db), viewer.ledger(db))
+  var listed = List<ListedRequest>()
+  for request in viewer.requests(db).reversed() {
+    if request.status != :waiting and listed.size >= 30 { continue }
+    listed.push(ListedRequest {
+      question: Question(request, ledger),
+      household: order.name_of(request.household_id),
+      person: account.name_of(db, request.person_id),
+      note: request.note,
+      at: request.at,
+      status: request.status,
+      is_ours: request.household_id == viewer.household_id,
+    })
+  }
+
+  listed
+}
+
+export mutation ask(
+  user: User,
+  edit db: State,
+  edit tx: Tx,
+  order_id: Text,
+  household_id: HouseholdId,
+  item: Item,
+  note: Note,
+) {
+  viewer = access.member(db, user, order_id)
+  household = viewer.household_to_take_for(db, household_id)
+  _ = packages.as_seen(db, viewer, item)
+
+  theirs = waiting(db, viewer).filter(request => request.household_id == household_id)
+  if theirs.any(request => request.item.number == item.number) {
+    fail calls.invalid("There's already a request for {item.title()} from {household.name}.")
+  }
+
+  if theirs.size >= max_waiting {
+    fail calls.invalid("A household can have {max_waiting} requests waiting. Withdraw one first.")
+  }
+
+  request = Request { id: tx.new_id(), item, household_id, person_id: user.id, note, at: tx.now }
+  db.requests.insert((order_id, request.id), Private(order_id, request))
+  text = "asked for {beef.describe([item])} for {household.name}"
+  activity.record(edit db, edit tx, order_id, :requests, text)
+}
+
+// The package is the household's from this moment, so nobody can take it in between.
+export mutation approve(
+  user: User,
+  edit db: State,
+  edit tx: Tx,
+  order_id: Text,
+  seen: Seen<Question>,
+) {
+  viewer = access.organizer(db, user, order_id)
+  request = still_waiting(db, viewer, seen.value.id)
+  question = Question(request, viewer.ledger(db))
+  seen.check_unchanged(question)
+
+  household = viewer.household(db, request.household_id)
+  package = packages.as_seen(db, viewer, request.item)
+  taken = Take {
+    household_id: household.id,
+    person_id: request.person_id,
+    at: tx.now,
+    approver_id: user.id,
+  }
+
+  db.packages.put((order_id, request.item.number), Private(order_id, Package { ..package, taken }))
+  settle(edit db, order_id, request, :approved)
+  lapse(edit db, viewer, [request.item])
+
+  over = if question.excess > 0 { ", {lb(question.excess)} over their share" } else { "" }
+  text = "approved {beef.describe([request.item])} for {household.name}{over}"
+  activity.record(edit db, edit tx, order_id, :requests, text)
+}
+
+export mutation decline(user: User, edit db: State, edit tx: Tx, order_id: Text, id: Text) {
+  viewer = access.organizer(db, user, order_id)
+  request = still_waiting(db, viewer, id)
+  settle(edit db, order_id, request, :declined)
+  activity.record(edit db, edit tx, order_id, :requests, "declined {describe(db, viewer, request)}")
+}
+
+export mutation withdraw(user: User, edit db: State, edit tx: Tx, order_id: Text, id: Text) {
+  viewer = access.member(db, user, order_id)
+  request = still_waiting(db, viewer, id)
+  _ = viewer.household_to_take_for(db, request.household_id)
+  settle(edit db, order_id, request, :withdrawn)
+  activity.record(edit db, edit tx, order_id, :requests, "withdrew {describe(db, viewer, request)}")
+}
+
+// Ends the requests for packages that have just been taken, changed or removed.
+pub fn lapse(edit db: State, viewer: Viewer, items: [Item]) {
+  for request in waiting(db, viewer) {
+    invariant viewer.changed_only(
+      old db.requests,
+      db.requests,
+      (_, after) => after?.status == :lapsed,
+    )
+
+    if items.any(item => item.number == request.item.number) {
+      settle(edit db, viewer.order_id(), request, :lapsed)
+    }
+  }
+}
+
+pub fn waiting(db: State, viewer: Viewer) -> List<Request> {
+  viewer.requests(db).filter(request => request.status == :waiting)
+}
+
+fn still_waiting(db: State, viewer: Viewer, id: Str) -> Request {
+  request = viewer.request(db, id)
+  match request.status {
+    :waiting => request
+    :lapsed =>
+      fail calls.invalid("{request.item.title()} has since been taken, changed or removed.")
+    else => fail calls.invalid("That request has already been {request.status.name}.")
+  }
+}
+
+fn settle(edit db: State, order_id: Str, request: Request, status: RequestStatus) {
+  db.requests.put((order_id, request.id), Private(order_id, Request { ..request, status }))
+}
+
+fn describe(db: State, viewer: Viewer, request: Request) -> Text {
+  "the request for {request.item.title()} from {viewer.order(db).name_of(request.household_id)}"
+}
