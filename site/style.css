@@ -19,6 +19,12 @@ h2 { font-size: 1.2rem }
 .field { display: grid; gap: 0.3rem; align-content: start }
 .figure { font: 600 1.75rem / 1.1 var(--font-heading); font-variant-numeric: lining-nums; white-space: nowrap }
 
+/* A request or an offer that's waiting for its answer */
+.proposal { display: flex; flex-direction: column; gap: 0.9rem }
+.proposal > * { margin-block: 0 }
+.proposal > footer { margin-top: auto }
+.proposal > footer:empty { display: none }
+
 /* Each class has one color, wherever it's shown. */
 .beef-steak { --class-color: light-dark(#a8322a, #e5695e) }
 .beef-roast { --class-color: light-dark(#c9772b, #e9a15c) }

@@ -5,6 +5,7 @@ import server/private_rows { Private }
 import ./access
 import ./activity
 import ./records { Household, HouseholdId, Households, Member, Name, Note, Order }
+import ./requests
 import ./state { State }
 
 pub data ListedOrder { key id: Text, name: Text, is_organizer: Bool }
@@ -42,6 +43,14 @@ export query summary(user: User, db: State, order_id: Text) -> Summary {
     household_id: viewer.household_id,
     is_organizer: viewer.is_organizer,
   }
+}
+
+// How many things are waiting for this user's answer.
+pub data Waiting { requests: Int }
+
+export query waiting(user: User, db: State, order_id: Text) -> Waiting {
+  viewer = access.member(db, user, order_id)
+  Waiting { requests: if viewer.is_organizer { requests.waiting(db, viewer).size } else { 0 } }
 }
 
 export mutation start(

@@ -19,12 +19,12 @@ pub data Question { id: Text, item: Item, excess: Pounds }
 
 pub data ListedRequest {
   question: Question,
+  household_id: HouseholdId,
   household: Text,
   person: Text,
   note: Text,
   at: Moment,
   status: RequestStatus,
-  is_ours: Bool,
 }
 
 fn Question.new(request: Request, ledger: Ledger) -> Question {
@@ -42,12 +42,12 @@ export query list(user: User, db: State, order_id: Text) -> List<ListedRequest> 
     if request.status != :waiting and listed.size >= 30 { continue }
     listed.push(ListedRequest {
       question: Question(request, ledger),
+      household_id: request.household_id,
       household: order.name_of(request.household_id),
       person: account.name_of(db, request.person_id),
       note: request.note,
       at: request.at,
       status: request.status,
-      is_ours: request.household_id == viewer.household_id,
     })
   }
 

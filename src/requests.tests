@@ -1,4 +1,5 @@
-import server/scenarios { TestClient }
+import test_tabs { css }
+import server/scenarios { TestClient, becomes_true, wait }
 import ./fixtures { Steer, lees, parks, stocked }
 import ./main { play }
 import ./records { Household }
@@ -83,5 +84,50 @@ test "a request lapses when its package is taken, corrected or removed" {
     steer.reweigh(4, 3)
     steer.ann.send(Server.packages.remove(steer.id, steer.items([5])))
     expect statuses(steer) == [:waiting, :lapsed, :lapsed, :lapsed]
+  })
+}
+
+// ## Through the page
+
+test "a member asks, the organizer is shown that and approves, and the package is theirs"
+    with test_tabs {
+  play(() => {
+    steer = stocked()
+    desk = steer.ann.open_tab("/orders/{steer.id}")
+    phone = steer.bo.open_tab("/orders/{steer.id}/freezer")
+    phone.click("Ask for #4 Porterhouse")
+    phone.type("Note, if you like", "For our anniversary")
+    phone.click("Send the request")
+    expect phone.is_visible("Asked") and not phone.is_visible("Ask for #4 Porterhouse")
+    expect steer.cy.open_tab("/orders/{steer.id}/freezer").is_visible("Ask for #4 Porterhouse")
+
+    expect becomes_true(5s, () => desk.texts(css("nav .count")) == ["1"])
+    expect phone.count(css("nav .count")) == 0
+    wait(1s)
+    desk.click("1 request is waiting for your answer.")
+    expect desk.is_visible("For our anniversary")
+      and desk.is_visible("This would put them 1.50 lb over in steak.")
+    desk.click("Approve #4 Porterhouse for Lees")
+    expect desk.texts(css(".settled .badge")) == ["Approved"] and desk.count(css("nav .count")) == 0
+
+    wait(1s)
+    phone.click("Taken")
+    expect phone.is_visible("bo, approved by ann")
+  })
+}
+
+test "the asker can withdraw, the organizer can decline, and others only watch" with test_tabs {
+  play(() => {
+    steer = stocked()
+    for number in [4, 5] { _ = ask_for(steer, steer.bo, lees, number) }
+    screen = "/orders/{steer.id}/requests"
+    expect steer.cy.open_tab(screen).count(css("main button")) == 0
+
+    phone = steer.bo.open_tab(screen)
+    expect phone.texts(css("main button")) == ["Withdraw", "Withdraw"]
+    phone.click("Withdraw #4 Porterhouse for Lees")
+    steer.ann.open_tab(screen).click("Decline #5 Chuck roast for Lees")
+    expect becomes_true(5s, () => phone.texts(css(".settled .badge")) == ["Declined", "Withdrawn"])
+    expect steer.taken_numbers() == []
   })
 }

@@ -10,6 +10,7 @@ import ./home_screen
 import ./households_screen
 import ./join_screen
 import ./people_screen
+import ./requests_screen
 import ./reset_screens
 import ./share_screen
 import ./sign_in { SignInForm }

@@ -5,6 +5,7 @@ import ../../share/weights { lb }
 import ../../src/balances
 import ../../src/orders
 import ../../src/packages
+import ../../src/requests
 import ./layout { OrderLayout }
 import ./package_forms { AddPackages }
 import ./shelf { Shelf }
@@ -25,9 +26,13 @@ view FreezerScreen(
   live order = await Server.orders.summary(order_id)
   live stock = await Server.packages.list(order_id)
   live everyone = await Server.balances.everyone(order_id)
+  live all_requests = await Server.requests.list(order_id)
   live weight = @stock.sum(item => item.label.weight)
   var taker_id = @order.household_id
   var is_adding = false
+  live asked = @all_requests
+    .filter(request => request.status == :waiting and request.household_id == @taker_id)
+    .map(request => request.question.item.number)
 
   <title>"Freezer · {@order.details.name}"</title>
   <header>
@@ -61,6 +66,7 @@ view FreezerScreen(
         order={@order}
         stock={@stock}
         taker={standing_of(@everyone, @taker_id)}
+        asked={@asked}
         filter={edit @filter}
       />
       :taken => <TakenTable order_id={order_id}/>

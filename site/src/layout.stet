@@ -44,6 +44,7 @@ pub view AccountLayout(children: view()) in Layout {
 pub view OrderLayout(order_id: Text, children: view()) at "/orders/{order_id}" in Layout {
   live name = await Server.account.my_name()
   live order = await Server.orders.summary(order_id)
+  live waiting = await Server.orders.waiting(order_id)
 
   // Shows what the other households do meanwhile.
   task live { await Server.follow_changes() }
@@ -57,6 +58,9 @@ pub view OrderLayout(order_id: Text, children: view()) at "/orders/{order_id}" i
         </NavLink>
         <NavLink section="freezer" href="/orders/{order_id}/freezer">
           <Icon name={icons.snowflake}/>"Freezer"
+        </NavLink>
+        <NavLink section="requests" count={@waiting.requests} href="/orders/{order_id}/requests">
+          <Icon name={icons.hand}/>"Requests"
         </NavLink>
         <NavLink section="households" href="/orders/{order_id}/households">
           <Icon name={icons.users}/>"Households"
@@ -72,11 +76,12 @@ pub view OrderLayout(order_id: Text, children: view()) at "/orders/{order_id}" i
 }
 
 // `section` is what follows the order's id in the link's path.
-view NavLink(section: Str, children: view(), ...a) {
+view NavLink(section: Str, count: Int = 0, children: view(), ...a) {
   live is_current = (router.segments().get(2) else "") == section
 
   <a aria-current={if @is_current { "page" }} ...>
     children()
+    if count > 0 { <span class="count">"{count}"</span> }
   </a>
 }
 

@@ -20,10 +20,16 @@ view ShareScreen(order_id: Text) at "/orders/{order_id}" in OrderLayout {
   live everyone = await Server.balances.everyone(order_id)
   live stock = await Server.packages.list(order_id)
   live lately = await Server.activity.newest(order_id, none)
+  live waiting = await Server.orders.waiting(order_id)
   live ours = standing_of(@everyone, @order.household_id)
   live in_use = classes_in_use(@everyone)
 
   <title>"Our share · {@order.details.name}"</title>
+  if @waiting.requests > 0 {
+    <a class="alert warning" href="/orders/{order_id}/requests">
+      "{@waiting.requests.with_noun("request is", "requests are")} waiting for your answer."
+    </a>
+  }
   <Headline order={@order} ours={@ours}/>
   if @in_use.is_empty() {
     <NothingListed order={@order}/>

@@ -9,6 +9,7 @@ import ../../share/weights { Pounds, lb }
 import ../../src/balances { Standing }
 import ../../src/orders { Summary }
 import ../../src/packages
+import ./ask_dialog { AskDialog }
 import ./classes { ClassName, class_column }
 import ./package_forms { PackageEditor }
 import ./taking { Basket, TakeButton, excess_of }
@@ -36,9 +37,17 @@ const fit_options = [
   FilterOption { value: "over", label: "Over the share" },
 ]
 
-// `taker` is the household that a package would be taken for.
-pub view Shelf(order: Summary, stock: List<Item>, taker: Standing, edit filter: Text) {
+// `taker` is the household that a package would be taken for, and `asked` has the numbers of those
+// that it has asked for.
+pub view Shelf(
+  order: Summary,
+  stock: List<Item>,
+  taker: Standing,
+  asked: List<Int>,
+  edit filter: Text,
+) {
   var query = Query {}
+  var asking_for: Int? = none
   live by_number = Map.of(stock, item => (item.number, item))
   live rows = stock.map(item => to_row(item, taker))
   live columns = [
@@ -68,7 +77,13 @@ pub view Shelf(order: Summary, stock: List<Item>, taker: Standing, edit filter: 
         "class" => <ClassName of={row.class}/>
         "weight" => "{lb(row.weight)}"
         "fit" => <FitBadge excess={excess_of(item, taker)}/>
-        else => <RowButtons order={order} taker={taker} item={item}/>
+        else => <RowButtons
+          order={order}
+          taker={taker}
+          item={item}
+          is_asked={asked.has(item.number)}
+          on.ask={@asking_for = item.number}
+        />
       }
     }
   </DataTable>
@@ -78,6 +93,9 @@ pub view Shelf(order: Summary, stock: List<Item>, taker: Standing, edit filter: 
         <button on.click={remove(order.id, @ticked)}>"Remove these"</button>
       }
     </Basket>
+  }
+  if @asking_for is some(number) and @by_number.get(number) is some(item) {
+    <AskDialog order_id={order.id} taker={taker} item={item} on.close={@asking_for = none}/>
   }
 }
 
@@ -89,10 +107,16 @@ view FitBadge(excess: Pounds) {
   }
 }
 
-view RowButtons(order: Summary, taker: Standing, item: Item) {
+view RowButtons(order: Summary, taker: Standing, item: Item, is_asked: Bool, on.ask) {
   <div class="buttons">
     if excess_of(item, taker) == 0 {
       <TakeButton order_id={order.id} taker={taker} item={item}/>
+    } else if is_asked {
+      <a href="/orders/{order.id}/requests">"Asked"</a>
+    } else {
+      <button class="small ghost" aria-label="Ask for {item.title()}" on.click={on.ask()}>
+        "Ask"
+      </button>
     }
     if order.is_organizer { <PackageMenu order_id={order.id} item={item}/> }
   </div>

@@ -1,0 +1,31 @@
+// The form that asks the organizer for a package.
+import widgets/toasts
+import ../../share/beef { Item }
+import ../../share/weights { lb }
+import ../../src/balances { Standing }
+import ../../src/requests
+import ./forms { Field, FormButtons, FormDialog }
+import ./taking { excess_of }
+
+pub view AskDialog(order_id: Text, taker: Standing, item: Item, on.close) {
+  <FormDialog title="Ask for {beef.describe([item])}" on.close={on.close()}>
+    <p>
+      "This would put {taker.name} {lb(excess_of(item, taker))} over in {item.label.class.noun}. Until the organizer approves, another household can still take it."
+    </p>
+    <form
+      on.submit={
+        await Server.requests.ask(order_id, taker.id, item, form)
+        toasts.show("Your request is waiting for the organizer.")
+        on.close()
+      }
+    >
+      <Field
+        label="Note, if you like"
+        name="note"
+        placeholder="It's for a birthday dinner."
+        autocomplete="off"
+      />
+      <FormButtons submit="Send the request" on.cancel={on.close()}/>
+    </form>
+  </FormDialog>
+}
