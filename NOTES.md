@@ -63,3 +63,8 @@ An *order* is one bulk purchase. Whoever starts it is its first *organizer*. Eac
   in one class doesn't stop a household from taking its share of another.
 - Approving a request takes the package for that household there and then. A request lapses if its
   package is taken, corrected or removed first. A household can have ten requests waiting.
+- A trade is between two different classes, at whatever rate the households like. An offer holds
+  nothing back and doesn't expire, but can't be accepted while either side has too little left. A
+  household can have ten offers open.
+- A household can't be removed while it has members, packages, a waiting request, or a trade that's
+  open or agreed.

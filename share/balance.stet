@@ -2,10 +2,11 @@
 import ./beef { Class }
 import ./weights { Pounds }
 
-// One household's account in one class.
-pub data Balance { class: Class, share: Pounds = 0, taken: Pounds = 0 }
+// One household's account in one class. `traded` is what trades have brought, less what they've
+// cost.
+pub data Balance { class: Class, share: Pounds = 0, traded: Pounds = 0, taken: Pounds = 0 }
 
-pub fn Balance.owed(self) -> Pounds { @share }
+pub fn Balance.owed(self) -> Pounds { @share + @traded }
 
 // This is below zero if the household is over its share.
 pub fn Balance.left(self) -> Pounds { @owed() - @taken }

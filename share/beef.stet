@@ -1,5 +1,5 @@
 // The classes that beef is shared by, and what a package's label says.
-import ./weights { Weight }
+import ./weights { Pounds, Weight }
 
 // `noun` is for the middle of a sentence.
 pub table Class | title: Str       | noun: Str {
@@ -15,6 +15,13 @@ pub type Cut = Text
   where not it.is_blank() and it.char_count() <= 40, "Name the cut, in up to 40 characters."
 
 pub data Label { cut: Cut, class: Class, weight: Weight }
+
+pub type TradedWeight = Pounds where 0.01 <= it <= 9_999, "Enter a weight from 0.01 to 9,999 lb."
+
+// One side of a trade.
+pub data Portion { class: Class, weight: TradedWeight }
+
+pub fn Portion.in_words(self) -> Text { "{weights.lb(@weight)} of {@class.noun}" }
 
 // A package as people know it, by its label and the number that's written on it.
 pub data Item { key number: Int, label: Label }

@@ -6,7 +6,7 @@ import server/backend { User }
 import server/private_rows { Private, Reader }
 import server/store
 import ./ledger { Ledger }
-import ./records { Household, HouseholdId, Member, Order, Package, Request, Take }
+import ./records { Household, HouseholdId, Member, Order, Package, Request, Take, Trade }
 import ./state { OrderTable, State }
 
 pub check Viewer {
@@ -121,6 +121,8 @@ pub fn Viewer.request(self, db: State, id: Str) -> Request {
   @open(db.requests.get((@order_id(), id))) else fail calls.not_found("There's no such request.")
 }
 
+pub fn Viewer.trades(self, db: State) -> List<Trade> { state.open_all(db.trades, @reader) }
+
 pub fn Viewer.ledger(self, db: State) -> Ledger { db.ledger(@reader) }
 
 // ## Taking
@@ -147,4 +149,36 @@ table put_back_rules(is_organizer: Bool, is_ours: Bool, is_recent: Bool) -> Str?
   false | true  | true  => none
   false | true  | false => "That was taken over an hour ago, so ask the organizer to put it back."
   false | false | _     => "Another household took that, so you can't put it back."
+}
+
+// ## Trading
+// Being an organizer counts for nothing here.
+
+// Whoever made an offer can't answer it, even if they've since come back in the other household.
+pub fn Viewer.may_answer(self, trade: Trade) -> Bool {
+  trade.to == @household_id and trade.person_id != @user_id
+}
+
+pub fn Viewer.may_withdraw(self, trade: Trade) -> Bool { trade.from == @household_id }
+
+pub fn Viewer.trade_to_answer(self, db: State, id: Str) -> Trade {
+  trade = @trade(db, id)
+  if not @may_answer(trade) {
+    fail calls.forbidden("Only the household that was asked can answer an offer.")
+  }
+
+  trade
+}
+
+pub fn Viewer.trade_to_withdraw(self, db: State, id: Str) -> Trade {
+  trade = @trade(db, id)
+  if not @may_withdraw(trade) {
+    fail calls.forbidden("Only the household that made an offer can withdraw it.")
+  }
+
+  trade
+}
+
+fn Viewer.trade(self, db: State, id: Str) -> Trade {
+  @open(db.trades.get((@order_id(), id))) else fail calls.not_found("There's no such offer.")
 }

@@ -60,7 +60,9 @@ fn check_removable(db: State, viewer: Viewer, household: Household) {
   }
 
   if viewer.ledger(db).involves(household.id) {
-    fail calls.invalid("{household.name} can't be removed, since it has taken packages.")
+    fail calls.invalid(
+      "{household.name} can't be removed, since it has taken packages or is in a trade."
+    )
   }
 
   if requests.waiting(db, viewer).any(request => request.household_id == household.id) {

@@ -1,16 +1,17 @@
-// An order's arithmetic. No balance is ever saved. Each is worked out from the packages, so it
-// can't drift away from them.
+// An order's arithmetic. No balance is ever saved. Each is worked out from the packages and the
+// trades, so it can't drift away from them.
 import ../share/balance { Balance }
-import ../share/beef { Class }
+import ../share/beef { Class, Portion }
 import ../share/weights { Pounds }
-import ./records { HouseholdId, Households, Package }
+import ./records { HouseholdId, Households, Package, Trade }
 
-pub data Ledger { households: Households, packages: List<Package> }
+pub data Ledger { households: Households, packages: List<Package>, trades: List<Trade> = [] }
 
 pub fn Ledger.balance(self, household_id: HouseholdId, class: Class) -> Balance {
   Balance {
     class,
     share: @share(household_id, class),
+    traded: @trades.sum(trade => weight_gained(trade, household_id, class)),
     taken: @packages.sum(package => weight_taken(package, household_id, class)),
   }
 }
@@ -23,6 +24,10 @@ pub fn Ledger.total(self, class: Class) -> Pounds {
 // Removing such a household would leave weight that nobody accounts for.
 pub fn Ledger.involves(self, household_id: HouseholdId) -> Bool {
   @packages.any(package => package.taken?.household_id == household_id)
+    or @trades.any(
+      trade => trade.status is :offered | :accepted
+        and (trade.from == household_id or trade.to == household_id)
+    )
 }
 
 fn Ledger.share(self, household_id: HouseholdId, class: Class) -> Pounds {
@@ -42,4 +47,16 @@ fn weight_in(package: Package, class: Class) -> Pounds {
 
 fn weight_taken(package: Package, household_id: HouseholdId, class: Class) -> Pounds {
   if package.taken?.household_id == household_id { weight_in(package, class) } else { 0 }
+}
+
+// What one side of a trade gains, the other loses.
+fn weight_gained(trade: Trade, household_id: HouseholdId, class: Class) -> Pounds {
+  if trade.status != :accepted { return 0 }
+
+  gain = portion_in(trade.gets, class) - portion_in(trade.gives, class)
+  if household_id == trade.from { gain } else if household_id == trade.to { -gain } else { 0 }
+}
+
+fn portion_in(portion: Portion, class: Class) -> Pounds {
+  if portion.class == class { portion.weight } else { 0 }
 }

@@ -1,5 +1,5 @@
 // The rows that the server saves. A form shows the message that follows each `where`.
-import ../share/beef { Item, Label }
+import ../share/beef { Item, Label, Portion }
 
 pub type Name = Text
   where not it.is_blank() and it.char_count() <= 60, "Enter a name of up to 60 characters."
@@ -56,7 +56,22 @@ pub data Request {
   status: RequestStatus = :waiting,
 }
 
-pub type Topic = order | households | packages | takes | requests
+pub type TradeStatus = offered | accepted | declined | withdrawn
+
+// The household `from` made the offer, by `person_id`. It gives one portion and gets the other.
+pub data Trade {
+  id: Text,
+  from: HouseholdId,
+  to: HouseholdId,
+  gives: Portion,
+  gets: Portion,
+  person_id: Text,
+  note: Note,
+  at: Moment,
+  status: TradeStatus = :offered,
+} where from != to and gives.class != gets.class
+
+pub type Topic = order | households | packages | takes | requests | trades
 
 // One line of an order's activity. `text` is written at the time, so it keeps the names and the
 // weights as they were then.

@@ -5,7 +5,7 @@ import server/private_rows { Private, Reader }
 import server/saved_state
 import server/store
 import ./ledger { Ledger }
-import ./records { Event, HouseholdId, Invitation, Member, Order, Package, Request }
+import ./records { Event, HouseholdId, Invitation, Member, Order, Package, Request, Trade }
 import ./roles { Role }
 import ./rules { Change }
 
@@ -30,6 +30,7 @@ pub type State {
   // The key of each of these is the order's id, and then the row's own.
   pub packages: OrderTable<Int, Package> = store.Table(),
   pub requests: OrderTable<Text, Request> = store.Table(),
+  pub trades: OrderTable<Text, Trade> = store.Table(),
   pub events: OrderTable<Text, Event> = store.Table(),
 }
 
@@ -68,7 +69,11 @@ pub fn open_all<K: store.SavedKey, T: Copy + Owned>(
 pub fn State.ledger(self, reader: Reader) -> Ledger {
   order =
     open(@orders.get(reader.owner), reader) else panic("an order lasts as long as its rows do")
-  Ledger { households: order.households, packages: open_all(@packages, reader) }
+  Ledger {
+    households: order.households,
+    packages: open_all(@packages, reader),
+    trades: open_all(@trades, reader),
+  }
 }
 
 pub const database = saved_state.Database<State>.new()
@@ -93,8 +98,17 @@ pub State is saved_state.Stored {
   // also shows that no mutation can break its rule. rules.stet says what each one tests.
   fn rules(before: State, after: State, edit tx: saved_state.Tx) {
     // A new table won't compile until it's listed here, as a reminder to give it a rule.
-    State { names, orders: _, members: _, invitations: _, packages: _, requests: _, events: _ } =
-      after
+    State {
+      names,
+      orders: _,
+      members: _,
+      invitations: _,
+      packages: _,
+      requests: _,
+      trades: _,
+      events: _,
+    } = after
+
     change = Change { before, after, user_id: tx.user_id, now: tx.now }
 
     only_own_name = names.all_changes(before.names, (member_id, _, _) => member_id == tx.user_id)

@@ -35,6 +35,7 @@ pub view EventList(events: [ListedEvent]) {
             :packages => <Icon name={icons.snowflake}/>
             :takes => <Icon name={icons.shopping_basket}/>
             :requests => <Icon name={icons.hand}/>
+            :trades => <Icon name={icons.arrow_left_right}/>
           }
         </span>
         <div>

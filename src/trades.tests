@@ -1,0 +1,115 @@
+import tasks
+import server/scenarios { TestClient }
+import ../share/beef { Class }
+import ../share/weights { Pounds }
+import ./balances
+import ./fixtures { Steer, admit, lees, okafors, parks, stocked }
+import ./main { play }
+import ./records { Household }
+
+with scenarios
+
+const steak = Portion { class: :steak, weight: 1.5 }
+const ground = Portion { class: :ground, weight: 3 }
+
+// Bo offers a pound and a half of the Lees' steak for three of ground beef. Returns the trade's id.
+fn bo_offers(steer: Steer, to: Household) -> Text {
+  steer.bo.send(Server.trades.offer(steer.id, to.id, steak, ground, ""))
+  copy steer.bo.send(Server.trades.list(steer.id))[0].id
+}
+
+// What the Okafors, the Lees and the Parks have left.
+fn left_in(steer: Steer, class: Class) -> List<Pounds> {
+  steer.ann.send(Server.balances.everyone(steer.id)).map(it => it.balances[Int(class)].left())
+}
+
+test "an offer moves nothing until it's accepted, and then a bigger steak fits" {
+  play(() => {
+    steer = stocked()
+    id = bo_offers(steer, parks)
+    expect left_in(steer, :steak) == [4, 2, 2]
+
+    steer.cy.send(Server.trades.accept(steer.id, id))
+    expect left_in(steer, :steak) == [4, 0.5, 3.5] and left_in(steer, :ground) == [6, 6, 0]
+    expect steer.latest_event()
+      == "cy accepted a trade of 1.50 lb of steak from Lees for 3.00 lb of ground beef from Parks"
+
+    _ = steer.take_for(steer.cy, parks, [4])
+    expect steer.take_for(steer.bo, lees, [1]) fails e and e.message.contains("0.50 lb over")
+  })
+}
+
+test "only the household that was asked can answer, and not even an organizer can for them" {
+  play(() => {
+    steer = stocked()
+    id = bo_offers(steer, parks)
+    for person in [copy steer.ann, copy steer.bo, admit(steer.ann, steer.id, lees, "di")] {
+      expect person.send(Server.trades.accept(steer.id, id)) fails e and e.kind is :forbidden
+      expect person.send(Server.trades.decline(steer.id, id)) fails e and e.kind is :forbidden
+    }
+
+    expect steer.ann.send(Server.trades.withdraw(steer.id, id)) fails e and e.kind is :forbidden
+  })
+}
+
+test "an offer has to be to someone else, between two classes, and for what both have" {
+  play(() => {
+    steer = stocked()
+    (to, gives, refusal) = each(
+      (lees.id, steak, "Choose a household other than your own."),
+      (HouseholdId(99), steak, "That household is no longer in this order."),
+      (parks.id, ground, "Trade one class for a different one."),
+      (
+        parks.id,
+        Portion { class: :steak, weight: 2.01 },
+        "There's only 2.00 lb of steak left for Lees to trade.",
+      ),
+    )
+    expect steer.bo.send(Server.trades.offer(steer.id, to, gives, ground, "")) fails e
+      and e.message == refusal
+  })
+}
+
+test "an offer can't be accepted once either side has taken what it would give" {
+  play(() => {
+    steer = stocked()
+    id = bo_offers(steer, parks)
+    (household, number, refusal) = each(
+      (lees, 3, "There's no steak left for Lees to trade."),
+      (parks, 7, "There's only 1.00 lb of ground beef left for Parks to trade."),
+    )
+    _ = steer.take_for(steer.ann, household, [number])
+    expect steer.cy.send(Server.trades.accept(steer.id, id)) fails e and e.message == refusal
+  })
+}
+
+test "steak that's offered to two households, who accept at once, goes to one" {
+  play(() => {
+    simulate(only: [], () => {
+      steer = stocked()
+      rivals = [
+        (copy steer.ann, bo_offers(steer, okafors)),
+        (copy steer.cy, bo_offers(steer, parks)),
+      ]
+      replies =
+        tasks.map_index(2, i => rivals[i].0.post_call(Server.trades.accept(steer.id, rivals[i].1)))
+      expect replies.count(reply => reply.status() == 200) == 1
+      expect left_in(steer, :steak)[1] == 0.5 and left_in(steer, :steak).sum() == 8
+    })
+  })
+}
+
+test "whichever comes first of withdrawing and accepting is final" {
+  play(() => {
+    steer = stocked()
+    (first, second) = (bo_offers(steer, parks), bo_offers(steer, parks))
+    steer.bo.send(Server.trades.withdraw(steer.id, first))
+    expect steer.cy.send(Server.trades.accept(steer.id, first)) fails e
+      and e.message == "That offer has already been withdrawn."
+
+    steer.cy.send(Server.trades.accept(steer.id, second))
+    too_late = "That offer has already been accepted."
+    expect steer.bo.send(Server.trades.withdraw(steer.id, second)) fails e and e.message == too_late
+    expect steer.cy.send(Server.trades.accept(steer.id, second)) fails e and e.message == too_late
+  })
+}
