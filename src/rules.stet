@@ -3,7 +3,7 @@
 import server/private_rows { Private }
 import server/store
 import ./ledger { Ledger }
-import ./records { HouseholdId, Member }
+import ./records { HouseholdId, Member, Trade }
 import ./state { OrderTable, State }
 
 // The data before and after one change, and who made it when.
@@ -91,11 +91,48 @@ pub fn Change.organizer_answers(self) -> Bool {
   })
 }
 
+// ## Trades
+
+// A trade begins as an offer from one household, and only someone else, in the other, accepts it.
+pub fn Change.both_households_agree(self) -> Bool {
+  @all_rows(@before.trades, @after.trades, (order_id, old_trade, new_trade) => {
+    trade = new_trade else return true
+    if old_trade is none {
+      return trade.status == :offered
+        and trade.person_id == @user_id
+        and @is_by_household(order_id, trade.from)
+    }
+
+    trade.status != :accepted
+      or (trade.person_id != @user_id and @is_by_household(order_id, trade.to))
+  })
+}
+
+pub fn Change.trades_are_final(self) -> Bool {
+  @all_rows(@before.trades, @after.trades, (_, old_trade, new_trade) => {
+    offer = old_trade else return true
+    answered = new_trade else return false
+    offer.status == :offered and answered == Trade { ..offer, status: answered.status }
+  })
+}
+
+pub fn Change.trades_are_covered(self) -> Bool {
+  @all_rows(@before.trades, @after.trades, (order_id, _, new_trade) => {
+    trade = new_trade else return true
+    if trade.status != :accepted { return true }
+
+    ledger = ledger_of(@before, order_id)
+    trade.gives.weight <= ledger.balance(trade.from, trade.gives.class).left()
+      and trade.gets.weight <= ledger.balance(trade.to, trade.gets.class).left()
+  })
+}
+
 // ## Activity
 
 pub fn Change.is_in_activity(self) -> Bool {
   @after.orders.all_changes(@before.orders, (order_id, _, _) => @adds_activity(order_id))
     and @all_rows(@before.packages, @after.packages, (order_id, _, _) => @adds_activity(order_id))
+    and @all_rows(@before.trades, @after.trades, (order_id, _, _) => @adds_activity(order_id))
 }
 
 fn Change.adds_activity(self, order_id: Str) -> Bool {

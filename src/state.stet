@@ -141,6 +141,15 @@ pub State is saved_state.Stored {
     kept_answer = tx.keeps_rule("only an organizer answers a request", change.organizer_answers())
     proved require kept_answer
 
+    kept_agreed = tx.keeps_rule("a trade needs both households", change.both_households_agree())
+    proved require kept_agreed
+
+    kept_final = tx.keeps_rule("a trade's terms and answer are final", change.trades_are_final())
+    proved require kept_final
+
+    kept_covered = tx.keeps_rule("nobody trades what they haven't got", change.trades_are_covered())
+    proved require kept_covered
+
     kept_record = tx.keeps_rule("every change is in the activity", change.is_in_activity())
     proved require kept_record
 

@@ -1,8 +1,8 @@
 // These tests break each rule in `State.rules` on purpose. The mutations never do, so nothing else
 // would notice if a rule were weakened or removed.
-import ../share/beef { Label }
+import ../share/beef { Label, Portion }
 import ./fixtures { lees, okafors, parks }
-import ./records { Household, Take }
+import ./records { Household, Take, TradeStatus }
 
 const now = Moment.epoch() + 24h
 
@@ -21,7 +21,16 @@ fn sample() -> State {
   db.invitations.put(("fall", lees.id), Invitation { code_hash: [1; 32], expires: now + 1h })
   db.invitations.put(("fall", parks.id), Invitation { code_hash: [2; 32], expires: now })
   for number in 1..=4 { put_package(edit db, ribeye(number)) }
+  put_package(edit db, Package {
+    number: 9,
+    label: Label { cut: "Patties", class: :ground, weight: 8 },
+  })
+
   mark_taken(edit db, 4, parks, at: now - 59m)
+  put_trade(edit db, offer("open", "bo"))
+  put_trade(edit db, offer("by a mover", "cy"))
+  for trade in oversized() { put_trade(edit db, trade) }
+  put_trade(edit db, offer("declined", "bo", status: :declined))
   db.events.put(("fall", "1"), event_by("ann"))
   db
 }
@@ -43,6 +52,23 @@ fn mark_taken(
 ) {
   taken = Take { household_id: household.id, person_id: "someone", at, approver_id }
   put_package(edit db, Package { ..ribeye(number), taken })
+}
+
+// The Lees offer all of their steak for all of the Parks' ground beef.
+fn offer(id: Str, person_id: Str, status: TradeStatus = :offered) -> Trade {
+  (gives, gets) = (Portion { class: :steak, weight: 1 }, Portion { class: :ground, weight: 2 })
+  Trade { id, from: lees.id, to: parks.id, gives, gets, person_id, note: "", at: now, status }
+}
+
+fn oversized() -> List<Trade> {
+  [
+    Trade { ..offer("too much steak", "bo"), gives: Portion { class: :steak, weight: 1.01 } },
+    Trade { ..offer("too much ground", "bo"), gets: Portion { class: :ground, weight: 2.01 } },
+  ]
+}
+
+fn put_trade(edit db: State, trade: Trade) {
+  db.trades.put(("fall", trade.id), Private("fall", trade))
 }
 
 fn event_by(actor_id: Str) -> Private<Event> {
@@ -161,6 +187,38 @@ test "only an organizer answers a request" {
   expect broken_rule("ann", db => db.requests.put(("fall", "1"), answered)) is none
   expect broken_rule("cy", db => db.requests.put(("fall", "1"), answered))
     == "only an organizer answers a request"
+}
+
+test "a trade needs both households, and two people" {
+  rule = "a trade needs both households"
+  expect broken_rule("bo", db => put_trade(edit db, offer("new", "bo"))) is none
+  expect broken_rule("cy", db => put_trade(edit db, offer("open", "bo", status: :accepted))) is none
+
+  outsider = each("ann", "cy")
+  expect broken_rule(outsider, db => put_trade(edit db, offer("new", outsider))) == rule
+  expect broken_rule("bo", db => put_trade(edit db, offer("new", "bo", status: :accepted))) == rule
+  expect broken_rule(
+    each("ann", "bo"),
+    db => put_trade(edit db, offer("open", "bo", status: :accepted)),
+  ) == rule
+  expect broken_rule("cy", db => put_trade(edit db, offer("by a mover", "cy", status: :accepted)))
+    == rule
+}
+
+test "a trade's terms and answer are final" {
+  rule = "a trade's terms and answer are final"
+  cheaper = Trade { ..offer("open", "bo"), gives: Portion { class: :steak, weight: 0.5 } }
+  expect broken_rule("bo", db => put_trade(edit db, cheaper)) == rule
+  expect broken_rule("cy", db => put_trade(edit db, offer("declined", "bo", status: :accepted)))
+    == rule
+  expect broken_rule("ann", db => db.trades.remove(("fall", "declined"))) == rule
+}
+
+test "neither side trades what it hasn't got" {
+  for trade in oversized() {
+    expect broken_rule("cy", db => put_trade(edit db, Trade { ..trade, status: :accepted }))
+      == "nobody trades what they haven't got"
+  }
 }
 
 test "a line of the activity is added under its author's name, and then never changes" {

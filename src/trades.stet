@@ -128,6 +128,10 @@ fn describe(order: Order, trade: Trade) -> Text {
 
 // An offer holds nothing back, so this is tested again when it's accepted.
 fn check_covered(db: State, viewer: Viewer, trade: Trade) {
+  claim succeeds
+    == (trade.gives.weight <= viewer.ledger(db).balance(trade.from, trade.gives.class).left()
+      and trade.gets.weight <= viewer.ledger(db).balance(trade.to, trade.gets.class).left())
+
   if shortfall(viewer.order(db), viewer.ledger(db), trade) is some(problem) {
     fail calls.invalid(problem)
   }
