@@ -1,13 +1,18 @@
 // An order's arithmetic. No balance is ever saved. Each is worked out from the packages and the
 // trades, so it can't drift away from them.
+part fairness
+
 import ../share/balance { Balance }
 import ../share/beef { Class, Portion }
 import ../share/weights { Pounds }
-import ./records { HouseholdId, Households, Package, Trade }
+import ./records { Household, HouseholdId, Households, Package, Trade }
 
 pub data Ledger { households: Households, packages: List<Package>, trades: List<Trade> = [] }
 
 pub fn Ledger.balance(self, household_id: HouseholdId, class: Class) -> Balance {
+  claim result.owed().units == owed(self, household_id, class)
+  claim result.left().units == left(self, household_id, class)
+
   Balance {
     class,
     share: @share(household_id, class),
@@ -19,6 +24,19 @@ pub fn Ledger.balance(self, household_id: HouseholdId, class: Class) -> Balance 
 // The weight of a class, whether it's been taken or not.
 pub fn Ledger.total(self, class: Class) -> Pounds {
   @packages.sum(package => weight_in(package, class))
+}
+
+// Whether every take and every agreed trade is by households that are in the order.
+pub fn Ledger.is_whole(self) -> Bool {
+  @packages.all(package => if package.taken is some(taken) {
+    @has(taken.household_id)
+  } else {
+    true
+  }) and @trades.all(trade => trade.status != :accepted or (@has(trade.from) and @has(trade.to)))
+}
+
+fn Ledger.has(self, household_id: HouseholdId) -> Bool {
+  @households.any(household => household.id == household_id)
 }
 
 // Removing such a household would leave weight that nobody accounts for.

@@ -127,6 +127,24 @@ pub fn Change.trades_are_covered(self) -> Bool {
   })
 }
 
+// ## The ledger
+
+pub fn Change.keeps_ledger_whole(self) -> Bool {
+  @after.orders.all_changes(
+    @before.orders,
+    (order_id, _, _) => ledger_of(@after, order_id).is_whole(),
+  )
+    and @all_rows(
+      @before.trades,
+      @after.trades,
+      (order_id, _, _) => ledger_of(@after, order_id).is_whole(),
+    )
+    and @all_rows(@before.packages, @after.packages, (order_id, _, new_package) => {
+      taken = new_package?.taken else return true
+      open(order_id, @after.orders.get(order_id))?.household(taken.household_id) is not none
+    })
+}
+
 // ## Activity
 
 pub fn Change.is_in_activity(self) -> Bool {

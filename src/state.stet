@@ -150,6 +150,9 @@ pub State is saved_state.Stored {
     kept_covered = tx.keeps_rule("nobody trades what they haven't got", change.trades_are_covered())
     proved require kept_covered
 
+    // fairness.stet's proofs rest on this. It's checked on every change, and isn't proved.
+    tx.guard_rule("takes and trades are by the order's households", change.keeps_ledger_whole())
+
     kept_record = tx.keeps_rule("every change is in the activity", change.is_in_activity())
     proved require kept_record
 

@@ -221,6 +221,15 @@ test "neither side trades what it hasn't got" {
   }
 }
 
+test "takes and trades are by the order's households" {
+  rule = "takes and trades are by the order's households"
+  without_parks = Private("fall", Order { name: "Fall steer", households: [okafors, lees] })
+  expect broken_rule("ann", db => db.orders.put("fall", without_parks)) == rule
+
+  nobody = Household { id: HouseholdId(99), name: "Nobody" }
+  expect broken_rule("ann", db => mark_taken(edit db, 1, nobody, approver_id: "ann")) == rule
+}
+
 test "a line of the activity is added under its author's name, and then never changes" {
   rule = "the activity is never rewritten"
   expect broken_rule("bo", db => db.events.put(("fall", "2"), event_by("bo"))) is none
