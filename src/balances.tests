@@ -19,7 +19,7 @@ test "a household sees what it has left in each class, and how many packages wou
       and tab.is_visible("You've taken 3.50 lb of your 13.01 lb.")
     expect tab.texts(css(".balance h2")) == ["Steak", "Roast", "Ground"]
     expect tab.texts(css(".balance .figure")) == ["3.00 lb left", "0.51 lb left", "6.00 lb left"]
-    expect tab.texts(css(".beef-roast .sums")) == ["Share 3.01 lb · taken 2.50 lb"]
+    expect tab.texts(css(".beef-roast .sums")) == ["Share 3.01 lb Taken 2.50 lb"]
     expect tab.attribute(css(".beef-steak .gauge div"), "style")?.contains("75%") == true
     expect tab.texts(css(".fitting"))
       == ["2 of 3 packages would fit", "0 of 1 package would fit", "5 of 5 packages would fit"]

@@ -7,6 +7,7 @@ import ./activity
 import ./records { Household, HouseholdId, Households, Member, Name, Note, Order }
 import ./requests
 import ./state { State }
+import ./trades
 
 pub data ListedOrder { key id: Text, name: Text, is_organizer: Bool }
 pub data Details { name: Name, directions: Note = "" }
@@ -46,11 +47,14 @@ export query summary(user: User, db: State, order_id: Text) -> Summary {
 }
 
 // How many things are waiting for this user's answer.
-pub data Waiting { requests: Int }
+pub data Waiting { requests: Int, trades: Int }
 
 export query waiting(user: User, db: State, order_id: Text) -> Waiting {
   viewer = access.member(db, user, order_id)
-  Waiting { requests: if viewer.is_organizer { requests.waiting(db, viewer).size } else { 0 } }
+  Waiting {
+    requests: if viewer.is_organizer { requests.waiting(db, viewer).size } else { 0 },
+    trades: trades.open_offers(db, viewer).count(trade => viewer.may_answer(trade)),
+  }
 }
 
 export mutation start(

@@ -1,4 +1,5 @@
 import tasks
+import test_tabs { css }
 import server/scenarios { TestClient }
 import ../share/beef { Class }
 import ../share/weights { Pounds }
@@ -111,5 +112,66 @@ test "whichever comes first of withdrawing and accepting is final" {
     too_late = "That offer has already been accepted."
     expect steer.bo.send(Server.trades.withdraw(steer.id, second)) fails e and e.message == too_late
     expect steer.cy.send(Server.trades.accept(steer.id, second)) fails e and e.message == too_late
+  })
+}
+
+// ## Through the page
+
+test "one household offers, the other accepts, and both see their new balances" with test_tabs {
+  play(() => {
+    steer = stocked()
+    bos = steer.bo.open_tab("/orders/{steer.id}/trades")
+    bos.click("Offer a trade")
+    bos.type("Trade with", "Okafors")
+    bos.type("We give", "Steak")
+    bos.type("Pounds we give", "2.5")
+    bos.type("We get", "Ground")
+    bos.type("Pounds we get", "4")
+    expect bos.texts(css(".portion small")) == ["Lees: 2.00 lb left", "Okafors: 6.00 lb left"]
+    bos.click("Send the offer")
+    expect bos.is_visible("There's only 2.00 lb of steak left for Lees to trade.")
+
+    bos.type("Pounds we give", "1.25")
+    bos.click("Send the offer")
+    expect bos.texts(css(".trade-side")) == ["You give 1.25 lb Steak", "You get 4.00 lb Ground"]
+    expect bos.texts(css(".proposal button")) == ["Withdraw"] and bos.count(css("nav .count")) == 0
+
+    anns = steer.ann.open_tab("/orders/{steer.id}")
+    anns.click("1 trade is waiting for your answer.")
+    expect anns.texts(css(".trade-side")) == ["You get 1.25 lb Steak", "You give 4.00 lb Ground"]
+    anns.click("Accept")
+    expect anns.has_text(
+      css("dialog"),
+      "You give 4.00 lb of ground beef, and get 1.25 lb of steak.",
+    )
+    anns.click("Make the trade")
+    expect anns.texts(css(".outcome")) == ["accepted"]
+
+    anns.click("Share")
+    expect anns.texts(css(".balance .figure")) == ["5.25 lb left", "3.01 lb left", "2.00 lb left"]
+    expect anns.texts(css(".beef-steak .sums")) == ["Share 4.00 lb Traded +1.25 lb Taken 0.00 lb"]
+    bos.visit("/orders/{steer.id}")
+    expect bos.texts(css(".beef-steak .sums")) == ["Share 2.00 lb Traded -1.25 lb Taken 0.00 lb"]
+    expect bos.is_visible("You've taken 0.00 lb of your 9.25 lb.")
+  })
+}
+
+test "an offer that can no longer be met says so, and a third household only watches"
+    with test_tabs {
+  play(() => {
+    steer = stocked()
+    _ = bo_offers(steer, parks)
+    _ = steer.take_for(steer.bo, lees, [1])
+
+    anns = steer.ann.open_tab("/orders/{steer.id}/trades")
+    expect anns.texts(css(".trade-side"))
+      == ["From Lees 1.50 lb Steak", "From Parks 3.00 lb Ground"]
+    expect anns.count(css(".proposal button")) == 0
+
+    cys = steer.cy.open_tab("/orders/{steer.id}/trades")
+    expect cys.is_visible("There's only 1.00 lb of steak left for Lees to trade.")
+    expect cys.is_disabled("Accept")
+    cys.click("Decline")
+    expect cys.texts(css(".outcome")) == ["declined"] and left_in(steer, :ground) == [6, 3, 3]
   })
 }

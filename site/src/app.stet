@@ -14,6 +14,7 @@ import ./requests_screen
 import ./reset_screens
 import ./share_screen
 import ./sign_in { SignInForm }
+import ./trades_screen
 
 // The page's settings, which an ordinary app leaves as they are.
 const config = site.Config {}

@@ -59,6 +59,9 @@ pub view OrderLayout(order_id: Text, children: view()) at "/orders/{order_id}" i
         <NavLink section="freezer" href="/orders/{order_id}/freezer">
           <Icon name={icons.snowflake}/>"Freezer"
         </NavLink>
+        <NavLink section="trades" count={@waiting.trades} href="/orders/{order_id}/trades">
+          <Icon name={icons.arrow_left_right}/>"Trades"
+        </NavLink>
         <NavLink section="requests" count={@waiting.requests} href="/orders/{order_id}/requests">
           <Icon name={icons.hand}/>"Requests"
         </NavLink>

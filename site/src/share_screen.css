@@ -8,7 +8,9 @@
 .balances { display: grid; grid-template-columns: repeat(3, minmax(0, 1fr)); gap: 1rem }
 .balance { display: flex; flex-direction: column; gap: 0.55rem }
 .balance h2 { font-size: 1rem }
-.sums { font-size: 0.85rem }
+.sums { display: flex; flex-wrap: wrap; gap: 0 0.9rem; margin: 0; font-size: 0.85rem }
+.sums > div { display: flex; gap: 0.3rem }
+.sums dd { margin: 0 }
 .fitting { margin-top: auto; font-size: 0.9rem }
 
 .gauge { height: 0.5rem; overflow: hidden; border-radius: 1rem; background: color-mix(in srgb, var(--class-color) 16%, transparent) }

@@ -25,11 +25,8 @@ view ShareScreen(order_id: Text) at "/orders/{order_id}" in OrderLayout {
   live in_use = classes_in_use(@everyone)
 
   <title>"Our share · {@order.details.name}"</title>
-  if @waiting.requests > 0 {
-    <a class="alert warning" href="/orders/{order_id}/requests">
-      "{@waiting.requests.with_noun("request is", "requests are")} waiting for your answer."
-    </a>
-  }
+  <Reminder count={@waiting.trades} noun="trade" href="/orders/{order_id}/trades"/>
+  <Reminder count={@waiting.requests} noun="request" href="/orders/{order_id}/requests"/>
   <Headline order={@order} ours={@ours}/>
   if @in_use.is_empty() {
     <NothingListed order={@order}/>
@@ -48,6 +45,14 @@ view ShareScreen(order_id: Text) at "/orders/{order_id}" in OrderLayout {
     <header><h2>"Lately"</h2><a href="/orders/{order_id}/activity">"See it all"</a></header>
     <EventList events={@lately.events[..min(4, @lately.events.size)]}/>
   </section>
+}
+
+view Reminder(count: Int, noun: Str, ...a) {
+  if count > 0 {
+    <a class="alert warning" ...>
+      "{count.with_noun("{noun} is", "{noun}s are")} waiting for your answer."
+    </a>
+  }
 }
 
 view Headline(order: Summary, ours: Standing) {
@@ -103,7 +108,7 @@ view BalanceCard(order_id: Text, balance: Balance, stock: [Item]) {
     <h2><ClassName of={@class}/></h2>
     <p class="figure" class.danger={balance.left() < 0}>{left_or_over(balance.left())}</p>
     <div class="gauge"><div style.width="{percent_left(balance)}%"></div></div>
-    <p class="sums muted">"Share {lb(balance.share)} · taken {lb(balance.taken)}"</p>
+    <Sums balance={balance}/>
     if @in_class.is_empty() {
       <p class="fitting muted">"None in the freezer"</p>
     } else {
@@ -112,4 +117,15 @@ view BalanceCard(order_id: Text, balance: Balance, stock: [Item]) {
       </a>
     }
   </article>
+}
+
+view Sums(balance: Balance) {
+  <dl class="sums">
+    <div><dt>"Share"</dt><dd>{lb(balance.share)}</dd></div>
+    if balance.traded != 0 {
+      sign = if balance.traded > 0 { "+" } else { "" }
+      <div><dt>"Traded"</dt><dd>"{sign}{lb(balance.traded)}"</dd></div>
+    }
+    <div><dt>"Taken"</dt><dd>{lb(balance.taken)}</dd></div>
+  </dl>
 }

@@ -1,0 +1,126 @@
+// The offers that are open, and the trades that have been settled.
+import widgets/dialog
+import widgets/relative_time { RelativeTime }
+import ../../share/beef { Portion }
+import ../../share/weights { lb }
+import ../../src/balances
+import ../../src/orders
+import ../../src/trades { ListedTrade }
+import ./classes { ClassName }
+import ./layout { OrderLayout }
+import ./offer_form { OfferForm }
+import ./standings { standing_of }
+
+view TradesScreen(order_id: Text) at "/orders/{order_id}/trades" in OrderLayout {
+  live order = await Server.orders.summary(order_id)
+  live listed = await Server.trades.list(order_id)
+  live everyone = await Server.balances.everyone(order_id)
+  live offers = @listed.filter(trade => trade.status == :offered)
+  live settled = @listed.filter(trade => trade.status != :offered)
+  var is_offering = false
+
+  <title>"Trades · {@order.details.name}"</title>
+  <header>
+    <hgroup>
+      <h1>"Trades"</h1>
+      <p>"Swap some of one class for another, at any rate that both households agree to."</p>
+    </hgroup>
+    <button class="primary" disabled={@everyone.size < 2} on.click={@is_offering = true}>
+      "Offer a trade"
+    </button>
+  </header>
+  if @offers.is_empty() {
+    <p class="empty">
+      "No offers are open. More ground beef than you'll ever eat? Someone may want it."
+    </p>
+  } else {
+    <div class="cards">
+      for trade in @offers { <OfferCard order_id={order_id} trade={trade}/> }
+    </div>
+  }
+  if not @settled.is_empty() {
+    <section>
+      <h2>"Settled"</h2>
+      <ul class="list settled">
+        for trade in @settled { <SettledRow trade={trade}/> }
+      </ul>
+    </section>
+  }
+  if @is_offering {
+    <OfferForm
+      order_id={order_id}
+      ours={standing_of(@everyone, @order.household_id)}
+      everyone={@everyone}
+      on.close={@is_offering = false}
+    />
+  }
+}
+
+view OfferCard(order_id: Text, trade: ListedTrade) {
+  <article class="card proposal">
+    <hgroup>
+      <h2>
+        if trade.may_answer { "An offer for you" } else { "Waiting for {trade.to}" }
+      </h2>
+      <p>"{trade.person} offered this " <RelativeTime at={trade.at} is_past={true}/></p>
+    </hgroup>
+    <div class="sides">
+      <Side
+        caption={caption_for(trade.from, is_ours: trade.may_withdraw, is_for_us: trade.may_answer)}
+        portion={trade.gives}
+      />
+      <Side
+        caption={caption_for(trade.to, is_ours: trade.may_answer, is_for_us: trade.may_withdraw)}
+        portion={trade.gets}
+      />
+    </div>
+    if not trade.note.is_blank() { <blockquote>{trade.note}</blockquote> }
+    if trade.problem is some(problem) { <p class="alert warning">{problem}</p> }
+    <OfferButtons order_id={order_id} trade={trade}/>
+  </article>
+}
+
+fn caption_for(giver: Str, is_ours: Bool, is_for_us: Bool) -> Text {
+  if is_ours { "You give" } else if is_for_us { "You get" } else { "From {giver}" }
+}
+
+view Side(caption: Str, portion: Portion) {
+  <div class="trade-side beef-{portion.class.name}">
+    <small class="muted">{caption}</small>
+    <p class="figure">{lb(portion.weight)}</p>
+    <ClassName of={portion.class}/>
+  </div>
+}
+
+view OfferButtons(order_id: Text, trade: ListedTrade) {
+  action accept() {
+    skip if running
+
+    detail = "You give {trade.gets.in_words()}, and get {trade.gives.in_words()}. Only another trade can undo that."
+    if await dialog.confirm("Trade with {trade.from}?", detail, accept: "Make the trade") {
+      await Server.trades.accept(order_id, trade.id)
+    }
+  }
+
+  <footer class="row">
+    if trade.may_answer {
+      <button class="primary" disabled={trade.problem is not none} on.click={accept()}>
+        "Accept"
+      </button>
+      <button on.click={await Server.trades.decline(order_id, trade.id)}>"Decline"</button>
+    }
+    if trade.may_withdraw {
+      <button on.click={await Server.trades.withdraw(order_id, trade.id)}>"Withdraw"</button>
+    }
+  </footer>
+}
+
+view SettledRow(trade: ListedTrade) {
+  <li>
+    <div>
+      "{trade.gives.in_words()} for {trade.gets.in_words()}"
+      <small>"Offered by {trade.from} to {trade.to}"</small>
+    </div>
+    <span class="badge outcome" class.success={trade.status == :accepted}>{trade.status.name}</span>
+  </li>
+}
