@@ -24,6 +24,11 @@ test "a household sees what it has left in each class, and how many packages wou
     expect tab.texts(css(".fitting"))
       == ["2 of 3 packages would fit", "0 of 1 package would fit", "5 of 5 packages would fit"]
 
+    // Three quarters of the steak's 76 units are filled, and all 140 of the ground beef's.
+    levels =
+      ["steak", "ground", "ribs"].map(name => tab.attribute(css(".beef-{name} .level"), "height"))
+    expect levels == ["57", "140", "0"]
+
     cys_tab = steer.cy.open_tab("/orders/{steer.id}")
     expect cys_tab.texts(css(".balance .figure"))
       == ["2.00 lb left", "1.50 lb left", "1.00 lb left"]

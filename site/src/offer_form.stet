@@ -15,6 +15,7 @@ pub view OfferForm(order_id: Text, ours: Standing, everyone: List<Standing>, on.
   <FormDialog title="Offer a trade" on.close={on.close()}>
     <form
       on.submit={
+        // allow(unchecked-edit): an offer is always new, and its fields start out blank.
         await Server.trades.offer(order_id, form)
         on.close()
       }
@@ -28,7 +29,7 @@ pub view OfferForm(order_id: Text, ours: Standing, everyone: List<Standing>, on.
           }
         </select>
       </label>
-      <PortionFields name="gives" verb="give" giver={ours} choices={@choices}/>
+      <PortionFields name="gives" verb="give" giver={copy ours} choices={@choices}/>
       <PortionFields name="gets" verb="get" giver={@partner} choices={@choices}/>
       <Field label="Note, if you like" name="note" autocomplete="off"/>
       <FormButtons submit="Send the offer" on.cancel={on.close()}/>

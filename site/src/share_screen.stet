@@ -14,6 +14,7 @@ import ./order_editor { OrderEditor }
 import ./standings {
   StandingsTable, balance_in, classes_in_use, left_or_over, percent_left, standing_of, total_left,
 }
+import ./steer { Steer }
 
 view ShareScreen(order_id: Text) at "/orders/{order_id}" in OrderLayout {
   live order = await Server.orders.summary(order_id)
@@ -58,6 +59,7 @@ view Reminder(count: Int, noun: Str, ...a) {
 view Headline(order: Summary, ours: Standing) {
   live owed = ours.balances.sum(it => it.owed())
   live taken = ours.balances.sum(it => it.taken)
+  live percents = Map.of(ours.balances, it => (it.class, percent_left(it)))
   var is_editing = false
 
   <div class="headline">
@@ -79,6 +81,7 @@ view Headline(order: Summary, ours: Standing) {
         }
       </div>
     </div>
+    <Steer percents={@percents} label="A steer, filled in as far as you have each class left"/>
   </div>
   if @is_editing {
     <OrderEditor order_id={order.id} details={order.details} on.close={@is_editing = false}/>
