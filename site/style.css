@@ -6,6 +6,8 @@
 :root {
   --background: light-dark(#faf6ef, #191412);
   --card: light-dark(#fffefb, #231c19);
+  --muted: light-dark(#f2ebdf, #2a221e);
+  --secondary: light-dark(#f0e8da, #352b26);
   --font-heading: "Iowan Old Style", Charter, Georgia, "Noto Serif", "Liberation Serif", serif;
   --font-size: 15px;
 }
@@ -17,11 +19,17 @@ h2 { font-size: 1.2rem }
 
 .cards { display: grid; grid-template-columns: repeat(auto-fill, minmax(min(19rem, 100%), 1fr)); gap: 1rem }
 .field { display: grid; gap: 0.3rem; align-content: start }
-.figure { font: 600 1.75rem / 1.1 var(--font-heading); font-variant-numeric: lining-nums; white-space: nowrap }
+.figure { margin: 0; font: 600 1.75rem / 1.1 var(--font-heading); font-variant-numeric: lining-nums; white-space: nowrap }
+
+/* On a phone, the navigation is along the bottom. */
+@media (width < 48rem) {
+  .toasts { --toasts-inset: auto 1rem 4.5rem auto }
+}
 
 /* A request or an offer that's waiting for its answer */
 .proposal { display: flex; flex-direction: column; gap: 0.9rem }
 .proposal > * { margin-block: 0 }
+.proposal > q { font-style: italic }
 .proposal > footer { margin-top: auto }
 .proposal > footer:empty { display: none }
 

@@ -21,8 +21,7 @@ test "a household sees what it has left in each class, and how many packages wou
     expect tab.texts(css(".balance .figure")) == ["3.00 lb left", "0.51 lb left", "6.00 lb left"]
     expect tab.texts(css(".beef-roast .sums")) == ["Share 3.01 lb Taken 2.50 lb"]
     expect tab.attribute(css(".beef-steak .gauge div"), "style")?.contains("75%") == true
-    expect tab.texts(css(".fitting"))
-      == ["2 of 3 packages would fit", "0 of 1 package would fit", "5 of 5 packages would fit"]
+    expect tab.texts(css(".fitting")) == ["2 to choose from", "Nothing fits", "5 to choose from"]
 
     // Three quarters of the steak's 76 units are filled, and all 140 of the ground beef's.
     levels =
@@ -32,7 +31,7 @@ test "a household sees what it has left in each class, and how many packages wou
     cys_tab = steer.cy.open_tab("/orders/{steer.id}")
     expect cys_tab.texts(css(".balance .figure"))
       == ["2.00 lb left", "1.50 lb left", "1.00 lb left"]
-    expect cys_tab.texts(css(".beef-steak .fitting")) == ["2 of 3 packages would fit"]
+    expect cys_tab.texts(css(".beef-steak .fitting")) == ["2 to choose from"]
   })
 }
 

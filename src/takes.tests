@@ -132,13 +132,29 @@ test "a member follows a link to the steaks that fit, takes one, and undoes that
   play(() => {
     steer = stocked()
     tab = steer.bo.open_tab("/orders/{steer.id}")
-    tab.click("3 of 4 packages would fit")
+    tab.click("3 to choose from")
     expect tab.texts(css(".package")) == ["#1 Ribeye", "#2 Ribeye", "#3 Ribeye"]
 
     tab.click("Take #1 Ribeye")
     expect tab.is_visible("Took #1 Ribeye (1.00 lb) for Lees.") and tab.count(css(".package")) == 0
     tab.click("Undo")
     expect tab.count(css(".package")) == 3 and steer.taken_numbers() == []
+  })
+}
+
+test "the freezer shows what's left in each class, and a press narrows the list to it"
+    with test_tabs {
+  play(() => {
+    steer = stocked()
+    _ = steer.take_for(steer.bo, lees, [2])
+    tab = steer.bo.open_tab("/orders/{steer.id}/freezer")
+    expect tab.texts(css(".class-chips strong")) == ["0.50 lb left", "1.50 lb left", "3.00 lb left"]
+
+    tab.click(css(".class-chips .beef-steak", showing: "left"))
+    tab.click(css(".class-chips .beef-roast", showing: "left"))
+    expect tab.texts(css(".package")) == ["#5 Chuck roast", "#6 Chuck roast"]
+    tab.click(css(".class-chips .beef-roast", showing: "left"))
+    expect tab.count(css(".package")) == 11
   })
 }
 
@@ -150,12 +166,12 @@ test "each package says whether it fits, for whichever household an organizer pi
     tab = steer.ann.open_tab("/orders/{steer.id}/freezer?filter=class:steak,class:roast")
     expect tab.texts(css(".fit")) == ["Fits", "Fits", "Fits", "Fits", "0.50 lb over"]
 
-    tab.type("Taking for", "For Parks")
+    tab.type("Taking for", "Parks")
     expect tab.texts(css(".fit"))
       == ["0.50 lb over", "1.00 lb over", "2.50 lb over", "1.00 lb over", "2.01 lb over"]
     expect not tab.is_visible("Take #2 Ribeye")
 
-    tab.type("Taking for", "For Lees")
+    tab.type("Taking for", "Lees")
     tab.click("Take #2 Ribeye")
     expect steer.latest_event() == "ann took #2 Ribeye (1.50 lb) for Lees"
   })

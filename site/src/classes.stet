@@ -9,7 +9,7 @@ pub view ClassOptions(choices: [Class] = Class.all) {
 }
 
 // A table's column for a field called `class`, with its filter.
-pub fn class_column() -> Column {
+pub fn class_column(cell_class: HtmlName? = none) -> Column {
   options = Class.all.map(class => FilterOption { value: class.name, label: class.title })
-  data_table.column("class", "Class", options: options)
+  data_table.column("class", "Class", options: options, cell_class: cell_class)
 }

@@ -5,11 +5,13 @@ import ../../share/weights { lb }
 import ../../src/balances
 import ../../src/orders
 import ../../src/packages
+import ../../src/records { Household, HouseholdId }
 import ../../src/requests
+import ./class_chips { ClassChips }
 import ./layout { OrderLayout }
 import ./package_forms { AddPackages }
 import ./shelf { Shelf }
-import ./standings { standing_of }
+import ./standings { classes_in_use, standing_of }
 import ./taken_table { TakenTable }
 
 table Tab | title: Str {
@@ -30,6 +32,7 @@ view FreezerScreen(
   live weight = @stock.sum(item => item.label.weight)
   var taker_id = @order.household_id
   var is_adding = false
+  live taker = standing_of(@everyone, @taker_id)
   live asked = @all_requests
     .filter(request => request.status == :waiting and request.household_id == @taker_id)
     .map(request => request.question.item.number)
@@ -41,12 +44,10 @@ view FreezerScreen(
       <p>"{@stock.size.with_noun("package", "packages")}, {lb(@weight)}"</p>
     </hgroup>
     if @order.is_organizer {
-      <div class="row">
-        <select aria-label="Taking for" value={edit @taker_id}>
-          for household in @order.households {
-            <option value={household.id}>"For {household.name}"</option>
-          }
-        </select>
+      <div class="row tools">
+        if @tab == :stock {
+          <TakerChoice households={@order.households} taker_id={edit @taker_id}/>
+        }
         <button on.click={@is_adding = true}><Icon name={icons.plus}/>"Add packages"</button>
       </div>
     }
@@ -61,18 +62,23 @@ view FreezerScreen(
     view label(choice) { {choice.title} }
   </tabs.Tabs>
   <tabs.Panel id="packages">
-    match @tab {
-      :stock => <Shelf
-        order={@order}
-        stock={@stock}
-        taker={standing_of(@everyone, @taker_id)}
-        asked={@asked}
-        filter={edit @filter}
-      />
-      :taken => <TakenTable order_id={order_id}/>
+    if @tab == :taken {
+      <TakenTable order_id={order_id}/>
+    } else {
+      <ClassChips choices={classes_in_use(@everyone)} standing={@taker} filter={edit @filter}/>
+      <Shelf order={@order} stock={@stock} taker={@taker} asked={@asked} filter={edit @filter}/>
     }
   </tabs.Panel>
   if @is_adding {
     <AddPackages order_id={order_id} on.close={@is_adding = false}/>
   }
+}
+
+view TakerChoice(households: [Household], edit taker_id: HouseholdId) {
+  <label>
+    <small class="muted">"Taking for"</small>
+    <select value={edit @taker_id}>
+      for household in households { <option value={household.id}>{household.name}</option> }
+    </select>
+  </label>
 }

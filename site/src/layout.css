@@ -14,3 +14,7 @@
   nav > a { position: relative }
   .count { position: absolute; top: 0; inset-inline-start: 58% }
 }
+
+@media (48rem <= width < 64rem) {
+  nav :global(svg) { display: none }
+}

@@ -51,11 +51,11 @@ view RequestCard(order: Summary, request: ListedRequest) {
     <hgroup>
       <h2>{beef.describe([@item])}</h2>
       <p>
-        "For {request.household} · {request.person} asked "
+        "{request.person} asked, for {request.household} · "
         <RelativeTime at={request.at} is_past={true}/>
       </p>
     </hgroup>
-    if not request.note.is_blank() { <blockquote>{request.note}</blockquote> }
+    if not request.note.is_blank() { <q>{request.note}</q> }
     if @excess > 0 {
       <p class="alert warning">
         "This would put them {lb(@excess)} over in {@item.label.class.noun}."

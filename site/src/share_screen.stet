@@ -116,7 +116,11 @@ view BalanceCard(order_id: Text, balance: Balance, stock: [Item]) {
       <p class="fitting muted">"None in the freezer"</p>
     } else {
       <a class="fitting" href="/orders/{order_id}/freezer?filter={@filter}">
-        "{@fitting} of {@in_class.size.with_noun("package", "packages")} would fit"
+        match @fitting {
+          0 => "Nothing fits"
+          1 => "1 package fits"
+          else => "{@fitting} to choose from"
+        }
       </a>
     }
   </article>

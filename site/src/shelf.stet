@@ -52,9 +52,9 @@ pub view Shelf(
   live rows = stock.map(item => to_row(item, taker))
   live columns = [
     column("title", "Package"),
-    class_column(),
-    column("weight", "Weight"),
-    column("fit", "Fit", options: fit_options),
+    class_column(cell_class: "wide-only"),
+    column("weight", "Weight", cell_class: "wide-only"),
+    column("fit", "Fit", options: fit_options, cell_class: "wide-only"),
     data_table.actions_column("Actions", width: 120),
   ]
   live table = data_table.table(
@@ -71,9 +71,7 @@ pub view Shelf(
     view cell(row, field) {
       item = @by_number.get(row.number) else return
       match field {
-        "title" => <span class="package">
-          <span class="muted">"#{item.number}"</span>" {item.label.cut}"
-        </span>
+        "title" => <PackageName item={item} excess={excess_of(item, taker)}/>
         "class" => <ClassName of={row.class}/>
         "weight" => "{lb(row.weight)}"
         "fit" => <FitBadge excess={excess_of(item, taker)}/>
@@ -97,6 +95,15 @@ pub view Shelf(
   if @asking_for is some(number) and @by_number.get(number) is some(item) {
     <AskDialog order_id={order.id} taker={taker} item={item} on.close={@asking_for = none}/>
   }
+}
+
+// A phone has no room for the other columns, so there they're summed up under the name.
+view PackageName(item: Item, excess: Pounds) {
+  <span class="package"><span class="muted">"#{item.number}"</span>" {item.label.cut}"</span>
+  <small class="facts narrow-only">
+    <ClassName of={item.label.class}/>" · {lb(item.label.weight)}"
+    if excess > 0 { <span class="warning">" · {excess} over"</span> }
+  </small>
 }
 
 view FitBadge(excess: Pounds) {

@@ -18,7 +18,7 @@ const far_legs = "M168 155H196L187 192L185 220L188 233H167L171 218L169 192ZM296 
 const tail = "M348 36C376 38 383 70 382 104L384 140C392 152 391 168 384 178C376 168 374 152 379 140L377 104C377 76 372 52 356 44Z"
 
 const horns =
-  "M48 44C34 42 24 32 26 14C32 27 42 32 56 34ZM56 42C72 40 82 28 78 10C74 24 64 30 50 34Z"
+  "M46 48C32 44 24 32 26 16C32 30 42 35 52 40ZM62 44C76 38 82 28 78 12C74 26 64 33 54 40Z"
 
 const ear = "M60 54C66 44 80 42 90 46C86 58 72 62 60 58Z"
 

@@ -56,7 +56,7 @@ pub view Basket(order_id: Text, taker: Standing, items: List<Item>, on.clear, ch
           await on.clear()
         }
       >
-        "Take these"
+        if items.size == 1 { "Take it" } else { "Take these" }
       </button>
     </div>
   </div>

@@ -2,6 +2,7 @@
 
 .trade-side {
   display: grid;
+  grid-template-rows: 1fr auto auto;
   gap: 0.25rem;
   padding: 0.75rem;
   border-radius: var(--radius);

@@ -15,7 +15,8 @@ view TradesScreen(order_id: Text) at "/orders/{order_id}/trades" in OrderLayout 
   live order = await Server.orders.summary(order_id)
   live listed = await Server.trades.list(order_id)
   live everyone = await Server.balances.everyone(order_id)
-  live offers = @listed.filter(trade => trade.status == :offered)
+  live offers =
+    @listed.filter(trade => trade.status == :offered).sorted_by(trade => not trade.may_answer)
   live settled = @listed.filter(trade => trade.status != :offered)
   var is_offering = false
 
@@ -60,9 +61,9 @@ view OfferCard(order_id: Text, trade: ListedTrade) {
   <article class="card proposal">
     <hgroup>
       <h2>
-        if trade.may_answer { "An offer for you" } else { "Waiting for {trade.to}" }
+        if trade.may_answer { "An offer from {trade.from}" } else { "Waiting for {trade.to}" }
       </h2>
-      <p>"{trade.person} offered this " <RelativeTime at={trade.at} is_past={true}/></p>
+      <p>"Offered by {trade.person} · " <RelativeTime at={trade.at} is_past={true}/></p>
     </hgroup>
     <div class="sides">
       <Side
@@ -74,7 +75,7 @@ view OfferCard(order_id: Text, trade: ListedTrade) {
         portion={trade.gets}
       />
     </div>
-    if not trade.note.is_blank() { <blockquote>{trade.note}</blockquote> }
+    if not trade.note.is_blank() { <q>{trade.note}</q> }
     if trade.problem is some(problem) { <p class="alert warning">{problem}</p> }
     <OfferButtons order_id={order_id} trade={trade}/>
   </article>
