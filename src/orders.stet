@@ -1,7 +1,9 @@
-// Starting and editing an order, and listing the ones that someone is in.
+// Starting, editing and deleting an order, and listing the ones that someone is in.
 import calls { Edit }
 import server/backend { Tx, User }
 import server/private_rows { Private }
+import ../share/beef { Class }
+import ../share/weights { Pounds }
 import ./access
 import ./activity
 import ./records { Household, HouseholdId, Households, Member, Name, Note, Order }
@@ -9,7 +11,7 @@ import ./requests
 import ./state { State }
 import ./trades
 
-pub data ListedOrder { key id: Text, name: Text, is_organizer: Bool }
+pub data ListedOrder { key id: Text, name: Text, household: Text, left: Pounds, is_organizer: Bool }
 pub data Details { name: Name, directions: Note = "" }
 
 // What every screen of an order needs to know. The last three fields are about the user.
@@ -29,7 +31,14 @@ fn Details.new(order: Order) -> Details {
 export query mine(user: User, db: State) -> List<ListedOrder> {
   access.order_ids(db, user).map(id => {
     viewer = access.member(db, user, id)
-    ListedOrder { id, name: viewer.order(db).name, is_organizer: viewer.is_organizer }
+    (order, ledger) = (viewer.order(db), viewer.ledger(db))
+    ListedOrder {
+      id,
+      name: order.name,
+      household: order.name_of(viewer.household_id),
+      left: Class.all.sum(class => ledger.balance(viewer.household_id, class).left()),
+      is_organizer: viewer.is_organizer,
+    }
   })
 }
 
@@ -88,4 +97,19 @@ export mutation update(
   db.orders.put(order_id, Private(order_id, order))
   activity.record(edit db, edit tx, order_id, :order, "changed the details of {details.name}")
   details
+}
+
+export mutation delete(user: User, edit db: State, order_id: Text) {
+  order = access.organizer(db, user, order_id).order(db)
+  if db.members.count_under(order_id) != 1 {
+    fail calls.invalid("Others are still in {order.name}. Remove them under Households first.")
+  }
+
+  db.orders.remove(order_id)
+  _ = db.members.remove_range(:under(order_id))
+  _ = db.invitations.remove_range(:under(order_id))
+  _ = db.packages.remove_range(:under(order_id))
+  _ = db.requests.remove_range(:under(order_id))
+  _ = db.trades.remove_range(:under(order_id))
+  _ = db.events.remove_range(:under(order_id))
 }

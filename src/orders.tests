@@ -1,6 +1,8 @@
 import test_tabs { css, open_tab }
-import server/scenarios
+import server/scenarios { wait }
 import ./account { join_by_form, joined }
+import ./fixtures { lees, stocked }
+import ./households
 import ./main { play }
 
 with scenarios
@@ -43,5 +45,41 @@ test "an organizer renames the order, and says where its freezer is" with test_t
     tab.click("Activity")
     expect tab.texts(css(".events p"))
       == ["ann changed the details of Big Red", "ann started Fall steer"]
+  })
+}
+
+test "someone's orders are listed newest first, each with what their household has left"
+    with test_tabs {
+  play(() => {
+    steer = stocked()
+    _ = steer.take_for(steer.bo, lees, [2])
+    _ = steer.bo.send(Server.orders.start("Spring steer", "Bo and Di"))
+    expect steer.bo.open_tab("/").texts(css(".order p"))
+      == ["Bo and Di · 0.00 lb left", "Lees · 5.00 lb left"]
+  })
+}
+
+test "an order is deleted only once its organizer is alone in it" with test_tabs {
+  play(() => {
+    steer = stocked()
+    _ = steer.take_for(steer.bo, lees, [2])
+    expect steer.bo.send(Server.orders.delete(steer.id)) fails e and e.kind is :forbidden
+
+    tab = steer.ann.open_tab("/orders/{steer.id}")
+    tab.click("Edit the order")
+    tab.click("Delete this order")
+    tab.click("Delete")
+    expect tab.is_visible("Others are still in Fall steer. Remove them under Households first.")
+
+    for person in steer.ann.send(Server.households.people(steer.id)) {
+      if not person.is_organizer {
+        steer.ann.send(Server.households.remove_person(steer.id, person.id))
+      }
+    }
+
+    wait(1s)
+    tab.click("Delete this order")
+    tab.click("Delete")
+    expect tab.address() == "/" and tab.count(css(".order")) == 0
   })
 }

@@ -13,7 +13,7 @@ pub data Change { before: read State, after: read State, user_id: Text, now: Mom
 
 // Whoever starts an order is its organizer.
 fn Change.is_by_organizer(self, order_id: Str) -> Bool {
-  is_new = not @before.orders.has(order_id)
+  is_new = @after.orders.has(order_id) and not @before.orders.has(order_id)
   is_new or @before.members.get((order_id, @user_id))?.is_organizer == true
 }
 
@@ -23,6 +23,16 @@ fn Change.is_by_household(self, order_id: Str, household_id: HouseholdId) -> Boo
 
 pub fn Change.organizer_runs_order(self) -> Bool {
   @after.orders.all_changes(@before.orders, (order_id, _, _) => @is_by_organizer(order_id))
+}
+
+pub fn Change.deletes_only_alone(self) -> Bool {
+  @after.orders.all_changes(@before.orders, (order_id, _, _) => {
+    not @deletes(order_id) or @before.members.count_under(order_id) == 1
+  })
+}
+
+fn Change.deletes(self, order_id: Str) -> Bool {
+  @before.orders.has(order_id) and not @after.orders.has(order_id)
 }
 
 pub fn Change.organizer_admits(self) -> Bool {
@@ -130,10 +140,7 @@ pub fn Change.trades_are_covered(self) -> Bool {
 // ## The ledger
 
 pub fn Change.keeps_ledger_whole(self) -> Bool {
-  @after.orders.all_changes(
-    @before.orders,
-    (order_id, _, _) => ledger_of(@after, order_id).is_whole(),
-  )
+  @all_orders(order_id => ledger_of(@after, order_id).is_whole())
     and @all_rows(
       @before.trades,
       @after.trades,
@@ -148,7 +155,7 @@ pub fn Change.keeps_ledger_whole(self) -> Bool {
 // ## Activity
 
 pub fn Change.is_in_activity(self) -> Bool {
-  @after.orders.all_changes(@before.orders, (order_id, _, _) => @adds_activity(order_id))
+  @all_orders(order_id => @adds_activity(order_id))
     and @all_rows(@before.packages, @after.packages, (order_id, _, _) => @adds_activity(order_id))
     and @all_rows(@before.trades, @after.trades, (order_id, _, _) => @adds_activity(order_id))
 }
@@ -164,7 +171,15 @@ pub fn Change.activity_is_honest(self) -> Bool {
   })
 }
 
-// ## Looking inside private rows
+// ## Finding what changed
+// Deleting an order has rules of its own, so these two skip the rows that go with one.
+
+inline fn Change.all_orders(self, rule: fn(Text) -> Bool) -> Bool {
+  @after.orders.all_changes(
+    @before.orders,
+    (order_id, _, _) => @deletes(order_id) or rule(order_id),
+  )
+}
 
 // Whether `rule` is true of each row that changed. It's given the order's id, and the row before
 // and after, which is none if it wasn't there.
@@ -176,6 +191,8 @@ inline fn Change.all_rows<K: store.SavedKey, T: Copy + Owned + Equal>(
 ) -> Bool {
   after.all_changes(before, (key, old_row, new_row) => {
     order_id = key.0
+    if new_row is none and @deletes(order_id) { return true }
+
     is_under_its_order = new_row is none or new_row?.owner == order_id
     is_under_its_order and rule(order_id, open(order_id, old_row), open(order_id, new_row))
   })

@@ -120,6 +120,9 @@ pub State is saved_state.Stored {
     kept_order = tx.keeps_rule("only an organizer runs an order", change.organizer_runs_order())
     proved require kept_order
 
+    kept_alone = tx.keeps_rule("only its last member deletes an order", change.deletes_only_alone())
+    proved require kept_alone
+
     kept_members = tx.keeps_rule("only an organizer decides who is in", change.organizer_admits())
     proved require kept_members
 

@@ -99,6 +99,11 @@ test "only an organizer renames an order" {
     == "only an organizer runs an order"
 }
 
+test "only its last member deletes an order" {
+  expect broken_rule("ann", db => db.orders.remove("fall"))
+    == "only its last member deletes an order"
+}
+
 test "nobody makes themselves an organizer" {
   user_id = each("bo", "mal")
   expect broken_rule(user_id, db => db.members.put(("fall", user_id), Member {

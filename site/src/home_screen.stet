@@ -4,6 +4,7 @@ import router
 import ../../src/orders { ListedOrder }
 import ./forms { Field }
 import ./layout { AccountLayout }
+import ./standings { left_or_over }
 
 view HomeScreen() at "/" in AccountLayout {
   live my_orders = await Server.orders.mine()
@@ -28,7 +29,10 @@ view HomeScreen() at "/" in AccountLayout {
 
 view OrderCard(order: ListedOrder) {
   <a class="card order" href="/orders/{order.id}" aria-label="Open {order.name}">
-    <h2>{order.name}</h2>
+    <hgroup>
+      <h2>{order.name}</h2>
+      <p>"{order.household} · {left_or_over(order.left)}"</p>
+    </hgroup>
     if order.is_organizer { <span class="badge">"Organizer"</span> }
     <Icon name={icons.chevron_right}/>
   </a>
