@@ -61,7 +61,7 @@ test "a household that has taken something can't be removed, even with nobody in
   })
 }
 
-fn id_of(member: TestClient, order_id: Str, name: Str) -> Text {
+pub fn id_of(member: TestClient, order_id: Str, name: Str) -> Text {
   everyone = member.send(Server.households.people(order_id))
   everyone.first_where(person => person.name == name)?.id else panic("they aren't listed")
 }
