@@ -1,0 +1,75 @@
+#!/usr/bin/env python3
+"""Runs the largest order that's allowed through the built server, and then restarts that."""
+import contextlib
+import json
+import os
+import subprocess
+import time
+import urllib.error
+import urllib.request
+import uuid
+
+URL = os.environ["URL"]
+ACCOUNT = {"email": "ann@example.com", "password": "a-long-password"}
+browser = urllib.request.build_opener(
+    urllib.request.ProxyHandler({}), urllib.request.HTTPCookieProcessor()
+)
+
+
+def call(export, /, **arguments):
+    headers = {"Content-Type": "application/json", "Origin": URL, "Idempotency-Key": uuid.uuid4().hex}
+    request = urllib.request.Request(f"{URL}/_calls/{export}", json.dumps(arguments).encode(), headers)
+    started = time.monotonic()
+    result = json.load(browser.open(request, timeout=30))
+    print(f"{export}: {(time.monotonic() - started) * 1000:.0f} ms")
+    return result
+
+
+def refusal(export, /, **arguments):
+    try:
+        call(export, **arguments)
+    except urllib.error.HTTPError as error:
+        return json.load(error)["message"]
+
+
+@contextlib.contextmanager
+def server():
+    settings = {"ADMIN_EMAIL": ACCOUNT["email"], "ADMIN_PASSWORD": ACCOUNT["password"]}
+    process = subprocess.Popen([os.environ["PROGRAM"]], env=os.environ | settings)
+    try:
+        for _ in range(300):
+            with contextlib.suppress(OSError):
+                browser.open(f"{URL}/healthz", timeout=5)
+                break
+            time.sleep(0.1)
+        yield
+    finally:
+        process.kill()
+        process.wait()
+
+
+def fill_order():
+    order_id = call("orders/start", name="A whole herd", household_name="House 1")
+    alone = call("orders/summary", order_id=order_id)["households"]
+    everyone = [{"id": n, "name": f"House {n}", "parts": 100_000} for n in range(1, 25)]
+    change = {"was": {"households": alone}, "now": {"households": everyone}}
+    call("households/set_shares", order_id=order_id, change=change)
+
+    patties = {"order_id": order_id, "cut": "Patties", "class": "ground"}
+    for batch in ["500x1", "500x50", "500x50", "500x19"]:
+        call("packages/add", **patties, weight_list=batch)
+    assert refusal("packages/add", **patties, weight_list="1") == "An order can have up to 2,000 packages."
+    return order_id
+
+
+with server():
+    call("account/sign_in", **ACCOUNT)
+    order_id = fill_order()
+    items = call("packages/list", order_id=order_id)[:100]
+    call("takes/take_out", order_id=order_id, household_id=1, items=items)
+
+with server():
+    assert len(call("packages/list", order_id=order_id)) == 1_900
+    standings = call("balances/everyone", order_id=order_id)
+    ground = [it for standing in standings for it in standing["balances"] if it["class"] == "ground"]
+    assert [(it["share"], it["taken"]) for it in ground] == [(2_500, 100)] + [(2_500, 0)] * 23
