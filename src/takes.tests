@@ -196,6 +196,22 @@ test "ticked packages are added up, and are taken once whatever the network does
   })
 }
 
+test "ticks last from one search to the next, as someone looks up what's in their bag"
+    with test_tabs {
+  play(() => {
+    steer = stocked()
+    tab = steer.bo.open_tab("/orders/{steer.id}/freezer")
+    tab.type("Search", "ribeye")
+    tab.click("Select #2 Ribeye")
+    tab.type("Search", "#11")
+    wait(1s)
+    expect tab.texts(css(".package")) == ["#11 Ground beef"]
+    tab.click("Select #11 Ground beef")
+    tab.click("Take these")
+    expect steer.taken_numbers() == [2, 11] and tab.count(css(".basket")) == 0
+  })
+}
+
 test "of two people who both see a package as free, the slower is told who has it" with test_tabs {
   play(() => {
     steer = stocked()

@@ -62,16 +62,27 @@ pub view Shelf(
     row => "{row.number}",
     @columns,
     Query { ..@query, filter: @filter },
-    selectable: true,
     on.query: (@query, @filter) = (value, value.filter),
   )
-  live ticked = @table.selected_rows().filter_map(row => copy @by_number.get(row.number))
+
+  // The table's own selection ends at each search, and people search for one package after another.
+  var ticks = Set<Int>()
+  live ticked = stock.filter(item => @ticks.has(item.number))
+
+  fn set_tick(number: Int, is_ticked: Bool) {
+    if is_ticked { _ = @ticks.add(number) } else { _ = @ticks.swap_remove(number) }
+  }
 
   <DataTable table={@table} label="Packages in the freezer" empty="There's nothing in the freezer.">
     view cell(row, field) {
       item = @by_number.get(row.number) else return
       match field {
-        "title" => <PackageName item={item} excess={excess_of(item, taker)}/>
+        "title" => <PackageName
+          item={item}
+          excess={excess_of(item, taker)}
+          is_ticked={@ticks.has(item.number)}
+          on.tick={set_tick(item.number, value)}
+        />
         "class" => <ClassName of={row.class}/>
         "weight" => "{lb(row.weight)}"
         "fit" => <FitBadge excess={excess_of(item, taker)}/>
@@ -86,7 +97,7 @@ pub view Shelf(
     }
   </DataTable>
   if not @ticked.is_empty() {
-    <Basket order_id={order.id} taker={taker} items={@ticked} on.clear={@table.clear_selection()}>
+    <Basket order_id={order.id} taker={taker} items={@ticked} on.clear={@ticks = Set()}>
       if order.is_organizer {
         <button on.click={remove(order.id, @ticked)}>"Remove these"</button>
       }
@@ -98,12 +109,22 @@ pub view Shelf(
 }
 
 // A phone has no room for the other columns, so there they're summed up under the name.
-view PackageName(item: Item, excess: Pounds) {
-  <span class="package"><span class="muted">"#{item.number}"</span>" {item.label.cut}"</span>
-  <small class="facts narrow-only">
-    <ClassName of={item.label.class}/>" · {lb(item.label.weight)}"
-    if excess > 0 { <span class="warning">" · {excess} over"</span> }
-  </small>
+view PackageName(item: Item, excess: Pounds, is_ticked: Bool, on.tick: Bool) {
+  <label>
+    <input
+      type="checkbox"
+      aria-label="Select {item.title()}"
+      checked={is_ticked}
+      on.change={on.tick(checked)}
+    />
+    <span>
+      <span class="package"><span class="muted">"#{item.number}"</span>" {item.label.cut}"</span>
+      <small class="facts narrow-only">
+        <ClassName of={item.label.class}/>" · {lb(item.label.weight)}"
+        if excess > 0 { <span class="warning">" · {excess} over"</span> }
+      </small>
+    </span>
+  </label>
 }
 
 view FitBadge(excess: Pounds) {
