@@ -6,7 +6,7 @@
 :root {
   --background: light-dark(#faf6ef, #191412);
   --card: light-dark(#fffefb, #231c19);
-  --muted: light-dark(#f2ebdf, #2a221e);
+  --muted: light-dark(#f7f1e7, #2a221e);
   --secondary: light-dark(#f0e8da, #352b26);
   --font-heading: "Iowan Old Style", Charter, Georgia, "Noto Serif", "Liberation Serif", serif;
   --font-size: 15px;

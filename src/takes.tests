@@ -142,6 +142,19 @@ test "a member follows a link to the steaks that fit, takes one, and undoes that
   })
 }
 
+test "someone who leaves while Undo is offered isn't told that their take may be lost"
+    with test_tabs {
+  play(() => {
+    steer = stocked()
+    tab = steer.bo.open_tab("/orders/{steer.id}/freezer")
+    tab.click("Take #1 Ribeye")
+    expect tab.is_visible("Undo")
+    tab.reload()
+    expect tab.browser_messages().is_empty()
+      and not tab.screen().contains("may not have been saved")
+  })
+}
+
 test "the freezer shows what's left in each class, and a press narrows the list to it"
     with test_tabs {
   play(() => {
@@ -182,7 +195,7 @@ test "ticked packages are added up, and are taken once whatever the network does
     steer = stocked()
     tab = steer.bo.open_tab("/orders/{steer.id}/freezer")
     for title in ["#1 Ribeye", "#2 Ribeye", "#7 Ground beef"] { tab.click("Select {title}") }
-    expect tab.is_visible("3 packages (4.50 lb)")
+    expect tab.is_visible("3 packages (4.50 lb): Ribeye #1–2, Ground beef #7")
       and tab.is_visible("That's 0.50 lb over in steak.")
     expect tab.is_disabled("Take these")
 

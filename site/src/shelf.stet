@@ -73,7 +73,12 @@ pub view Shelf(
     if is_ticked { _ = @ticks.add(number) } else { _ = @ticks.swap_remove(number) }
   }
 
-  <DataTable table={@table} label="Packages in the freezer" empty="There's nothing in the freezer.">
+  <DataTable
+    table={@table}
+    class="shelf"
+    label="Packages in the freezer"
+    empty="There's nothing in the freezer."
+  >
     view cell(row, field) {
       item = @by_number.get(row.number) else return
       match field {
@@ -99,7 +104,7 @@ pub view Shelf(
   if not @ticked.is_empty() {
     <Basket order_id={order.id} taker={taker} items={@ticked} on.clear={@ticks = Set()}>
       if order.is_organizer {
-        <button on.click={remove(order.id, @ticked)}>"Remove these"</button>
+        <button on.click={remove(order.id, @ticked)}>"Remove from list"</button>
       }
     </Basket>
   }

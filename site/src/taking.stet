@@ -10,18 +10,28 @@ pub fn excess_of(item: Item, taker: Standing) -> Pounds {
   balance_in(taker, item.label.class).excess(item.label.weight)
 }
 
+data RecentTake { order_id: Text, news: Text, receipts: List<Receipt> }
+
+// This is outside any view, since a package's row goes as soon as it's taken.
+var recent: RecentTake? = none
+
 fn take_out(order_id: Text, taker: Standing, items: List<Item>) {
   receipts = await Server.takes.take_out(order_id, taker.id, copy items)
-  offer_undo(order_id, "Took {beef.describe(items)} for {taker.name}.", receipts)
+  @recent = RecentTake { order_id, news: "Took {beef.describe(items)} for {taker.name}.", receipts }
 }
 
-// This is outside any view, since the row whose button was pressed has gone by now.
-action offer_undo(order_id: Text, news: Text, receipts: List<Receipt>) {
-  restart if running
+// If an action did this waiting, someone who closed the page would be warned of an unsaved change.
+task offer_undo {
+  restart on @recent
 
-  if await toasts.show_with_button(news, "Undo", kind: :success) {
-    await Server.takes.put_back(order_id, copy receipts)
-  }
+  latest = copy @recent else return
+  if await toasts.show_with_button(latest.news, "Undo", kind: :success) { undo(latest) }
+}
+
+action undo(taken: RecentTake) {
+  queue if running
+
+  await Server.takes.put_back(taken.order_id, copy taken.receipts)
 }
 
 pub view TakeButton(order_id: Text, taker: Standing, item: Item) {
@@ -40,7 +50,7 @@ pub view Basket(order_id: Text, taker: Standing, items: List<Item>, on.clear, ch
 
   <div class="card row basket">
     <p role="status">
-      <strong>{beef.describe(items)}</strong>
+      <strong>{beef.itemize(items)}</strong>
       if not @overs.is_empty() {
         <small class="danger">"That's {@overs.join(", and ")}."</small>
       }
