@@ -87,6 +87,15 @@ test "a request lapses when its package is taken, corrected or removed" {
   })
 }
 
+test "a household can have ten requests waiting" {
+  play(() => {
+    steer = stocked()
+    for number in 1..=10 { _ = ask_for(steer, steer.bo, lees, number) }
+    expect ask_for(steer, steer.bo, lees, 11) fails e and e.message.contains("Withdraw one first.")
+    _ = ask_for(steer, steer.cy, parks, 11)
+  })
+}
+
 // ## Through the page
 
 test "a member asks, the organizer is shown that and approves, and the package is theirs"

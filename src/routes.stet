@@ -16,7 +16,6 @@ import ./state { database }
 import ./takes
 import ./trades
 
-// To keep one user from filling the server, add `calls_per_tenant` (`stet doc OVERLOAD`).
 pub fn config() -> http.Config {
   http.Config {
     logged_params: ["order_id"],  // The log says which order each mutation was for.

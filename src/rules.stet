@@ -86,8 +86,11 @@ pub fn Change.takes_for_own(self) -> Bool {
   })
 }
 
+// A take has to carry its true time, or the hour could be stretched.
 pub fn Change.puts_back_in_time(self) -> Bool {
-  @all_rows(@before.packages, @after.packages, (order_id, old_package, _) => {
+  @all_rows(@before.packages, @after.packages, (order_id, old_package, new_package) => {
+    if new_package?.taken is some(new_take) { return new_take.at == @now }
+
     taken = old_package?.taken else return true
     is_in_time = @is_by_household(order_id, taken.household_id) and @now < taken.at + 1h
     is_in_time or @is_by_organizer(order_id)

@@ -175,6 +175,7 @@ test "a household puts back only its own package, and only within an hour" {
   expect broken_rule("cy", db => put_package(edit db, ribeye(4))) is none
   expect broken_rule("bo", db => put_package(edit db, ribeye(4))) == rule
   expect broken_rule("cy", at: now + 1m, db => put_package(edit db, ribeye(4))) == rule
+  expect broken_rule("bo", db => mark_taken(edit db, 1, lees, at: now + 24h)) == rule
   expect broken_rule("ann", at: now + 1m, db => put_package(edit db, ribeye(4))) is none
 }
 

@@ -2,7 +2,7 @@
 import calls
 import server/backend { Now, Tx, User }
 import server/private_rows { Private }
-import ../share/beef { Class, Item }
+import ../share/beef { Item }
 import ../share/weights { lb }
 import ./access { Viewer }
 import ./account
@@ -106,22 +106,22 @@ export mutation put_back(
         and after == Package { ..was, taken: none }
     })
 
-    package = viewer.package(db, receipt.number)
-    taken =
-      package.taken else fail calls.invalid("#{receipt.number} is already back in the freezer.")
-    if taken.at != receipt.at {
-      fail calls.invalid("#{receipt.number} was already put back, and has been taken again.")
-    }
-
-    if viewer.put_back_refusal(taken, tx.now) is some(reason) { fail calls.forbidden(reason) }
-
-    db.packages.put((order_id, receipt.number), Private(order_id, Package {
-      ..package,
-      taken: none,
-    }))
-
+    package = Package { ..to_put_back(db, viewer, receipt, tx.now), taken: none }
+    db.packages.put((order_id, receipt.number), Private(order_id, package))
     returned.push(package.item())
   }
 
   activity.record(edit db, edit tx, order_id, :takes, "put back {beef.itemize(returned)}")
+}
+
+fn to_put_back(db: State, viewer: Viewer, receipt: Receipt, now: Moment) -> Package {
+  number = receipt.number
+  package = viewer.package(db, number)
+  taken = package.taken else fail calls.invalid("#{number} is already back in the freezer.")
+  if taken.at != receipt.at {
+    fail calls.invalid("#{number} was already put back, and has been taken again.")
+  }
+
+  if viewer.put_back_refusal(taken, now) is some(reason) { fail calls.forbidden(reason) }
+  package
 }

@@ -3,7 +3,7 @@ import calls
 import server/backend { Tx, User }
 import server/private_rows { Private }
 import ../share/beef { Portion }
-import ../share/weights { Pounds, lb }
+import ../share/weights { lb }
 import ./access { Viewer }
 import ./account
 import ./activity

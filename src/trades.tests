@@ -5,6 +5,8 @@ import ../share/beef { Class }
 import ../share/weights { Pounds }
 import ./balances
 import ./fixtures { Steer, admit, lees, okafors, parks, stocked }
+import ./households { id_of }
+import ./invitations
 import ./main { play }
 import ./records { Household }
 
@@ -112,6 +114,26 @@ test "whichever comes first of withdrawing and accepting is final" {
     too_late = "That offer has already been accepted."
     expect steer.bo.send(Server.trades.withdraw(steer.id, second)) fails e and e.message == too_late
     expect steer.cy.send(Server.trades.accept(steer.id, second)) fails e and e.message == too_late
+  })
+}
+
+test "someone who comes back in the other household can't accept their own offer" {
+  play(() => {
+    steer = stocked()
+    id = bo_offers(steer, parks)
+    steer.ann.send(Server.households.remove_person(steer.id, id_of(steer.ann, steer.id, "bo")))
+    steer.bo.send(
+      Server.invitations.accept(steer.ann.send(Server.invitations.create(steer.id, parks.id)))
+    )
+    expect steer.bo.send(Server.trades.accept(steer.id, id)) fails e and e.kind is :forbidden
+  })
+}
+
+test "a household can have ten offers open" {
+  play(() => {
+    steer = stocked()
+    for _ in 1..=10 { _ = bo_offers(steer, parks) }
+    expect bo_offers(steer, okafors) fails e and e.message.contains("Withdraw one first.")
   })
 }
 
