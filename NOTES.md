@@ -13,6 +13,9 @@
   household that wants a different mix trades for it.
 - **What if an approval leaves too little for the others?** They're still owed as much, and the
   household shows as over its share. The app doesn't settle that, but a trade can.
+- **How far is an organizer trusted?** They make the invitation links, so they could join another
+  household with a second account and agree to a trade there. Nothing stops that, but everyone sees
+  who joins and who agrees.
 
 ## Rules that always hold
 
@@ -54,7 +57,7 @@ An *order* is one bulk purchase. Whoever starts it is its first *organizer*. Eac
 - Shares are worked out from all the packages listed, taken or not. So changing a share or the list
   changes what everyone has left, and can leave a household over its share.
 - A household has one invitation link at a time, which any number of people can use for 14 days.
-  Nobody can use a link to change households.
+  To change households, someone has to be removed and invited again.
 - An organizer can promote, demote or remove anyone but themselves. Demoting or removing someone
   ends all of the order's invitation links.
 - An order has up to 24 households and 2,000 packages, each of up to 50 lb. Packages are numbered as
