@@ -91,6 +91,7 @@ test "a member isn't offered an organizer's buttons, and is refused their calls"
     (ann, id) = start_order()
     bo = admit(ann, id, lees, "bo")
     expect bo.open_tab("/orders/{id}/households").count(css("main button")) == 0
+    expect not bo.open_tab("/orders/{id}").is_visible("Edit the order")
 
     greedy = Shares { households: [okafors, Household { ..lees, parts: 9 }, parks] }
     shares = Edit.of(Shares { households: [okafors, lees, parks] }, greedy)
@@ -102,6 +103,17 @@ test "a member isn't offered an organizer's buttons, and is refused their calls"
       bo.post_call(Server.households.remove_person(id, id_of(bo, id, "ann"))),
     ]
     expect replies.all(reply => reply.contains("Only an organizer can do that."))
+  })
+}
+
+test "an organizer's links end when they're demoted" {
+  play(() => {
+    (ann, id) = start_order()
+    bo = admit(ann, id, lees, "bo")
+    ann.send(Server.households.set_organizer(id, id_of(ann, id, "bo"), true))
+    code = bo.send(Server.invitations.create(id, parks.id))
+    ann.send(Server.households.set_organizer(id, id_of(ann, id, "bo"), false))
+    expect bo.send(Server.invitations.preview(code)) fails e and e.kind is :not_found
   })
 }
 

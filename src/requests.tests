@@ -119,7 +119,11 @@ test "a member asks, the organizer is shown that and approves, and the package i
     desk.click("Approve #4 Porterhouse for Lees")
     expect desk.texts(css(".settled .badge")) == ["Approved"] and desk.count(css("nav .count")) == 0
 
+    // Being over in steak doesn't stop a basket of something else.
     wait(1s)
+    phone.click("Select #7 Ground beef")
+    expect phone.is_enabled("Take it")
+
     phone.click("Taken")
     expect phone.is_visible("bo, approved by ann")
   })
@@ -138,5 +142,8 @@ test "the asker can withdraw, the organizer can decline, and others only watch" 
     steer.ann.open_tab(screen).click("Decline #5 Chuck roast for Lees")
     expect becomes_true(5s, () => phone.texts(css(".settled .badge")) == ["Declined", "Withdrawn"])
     expect steer.taken_numbers() == []
+
+    phone.visit("/orders/{steer.id}/freezer")
+    expect phone.is_visible("Ask for #4 Porterhouse") and not phone.is_visible("Asked")
   })
 }

@@ -167,11 +167,14 @@ test "one household offers, the other accepts, and both see their new balances" 
       "You give 4.00 lb of ground beef, and get 1.25 lb of steak.",
     )
     anns.click("Make the trade")
-    expect anns.texts(css(".outcome")) == ["accepted"]
+    expect anns.texts(css(".settled li"))
+      == ["1.25 lb of steak for 4.00 lb of ground beef Offered by Lees to Okafors accepted"]
 
     anns.click("Share")
     expect anns.texts(css(".balance .figure")) == ["5.25 lb left", "3.01 lb left", "2.00 lb left"]
     expect anns.texts(css(".beef-steak .sums")) == ["Share 4.00 lb Traded +1.25 lb Taken 0.00 lb"]
+    expect anns.attribute(css(".beef-ground .gauge div"), "style")?.contains("100%") == true
+
     bos.visit("/orders/{steer.id}")
     expect bos.texts(css(".beef-steak .sums")) == ["Share 2.00 lb Traded -1.25 lb Taken 0.00 lb"]
     expect bos.is_visible("You've taken 0.00 lb of your 9.25 lb.")
