@@ -3,8 +3,3 @@ label { display: flex; align-items: center; gap: 0.75rem; cursor: pointer }
 .package > .muted { font-weight: 400 }
 .facts { font-weight: 400; white-space: normal }
 .buttons { display: flex; align-items: center; justify-content: end; gap: 0.25rem }
-
-/* On a phone, the room is better spent on packages than on a way to sort them. */
-@media (width < 48rem) {
-  .shelf :global(thead) { display: none }
-}

@@ -73,12 +73,7 @@ pub view Shelf(
     if is_ticked { _ = @ticks.add(number) } else { _ = @ticks.swap_remove(number) }
   }
 
-  <DataTable
-    table={@table}
-    class="shelf"
-    label="Packages in the freezer"
-    empty="There's nothing in the freezer."
-  >
+  <DataTable table={@table} label="Packages in the freezer" empty="There's nothing in the freezer.">
     view cell(row, field) {
       item = @by_number.get(row.number) else return
       match field {
