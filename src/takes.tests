@@ -35,8 +35,8 @@ test "packages that fit one by one, but not together, are all left in the freeze
 
 test "of three households that reach for one package at once, one gets it" {
   play(() => {
+    steer = stocked()
     simulate(only: [], () => {
-      steer = stocked()
       rivals = [(copy steer.ann, okafors.id), (copy steer.bo, lees.id), (copy steer.cy, parks.id)]
       ribeye = steer.items([1])
       replies = tasks.map_index(
@@ -51,8 +51,8 @@ test "of three households that reach for one package at once, one gets it" {
 
 test "two takes at once can't both spend the same share" {
   play(() => {
+    steer = stocked()
     simulate(only: [], () => {
-      steer = stocked()
       takers = [(copy steer.ann, steer.items([1])), (copy steer.bo, steer.items([2]))]
       _ = tasks.map_index(
         2,

@@ -88,8 +88,8 @@ test "an offer can't be accepted once either side has taken what it would give" 
 
 test "steak that's offered to two households, who accept at once, goes to one" {
   play(() => {
+    steer = stocked()
     simulate(only: [], () => {
-      steer = stocked()
       rivals = [
         (copy steer.ann, bo_offers(steer, okafors)),
         (copy steer.cy, bo_offers(steer, parks)),
