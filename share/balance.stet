@@ -12,4 +12,8 @@ pub fn Balance.owed(self) -> Pounds { @share + @traded }
 pub fn Balance.left(self) -> Pounds { @owed() - @taken }
 
 // How far over its share the household would be after taking this much. Zero means that it fits.
-pub fn Balance.excess(self, weight: Pounds) -> Pounds { max(weight - @left(), 0) }
+pub fn Balance.excess(self, weight: Pounds) -> Pounds {
+  claim result.units == max(@taken.units + weight.units - @share.units - @traded.units, 0)
+
+  max(weight - @left(), 0)
+}

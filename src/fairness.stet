@@ -11,7 +11,20 @@ spec fn left(ledger: Ledger, household_id: HouseholdId, class: Class) -> Int {
 }
 
 spec fn traded(ledger: Ledger, household_id: HouseholdId, class: Class) -> Int {
-  ledger.trades.sum(trade => weight_gained(trade, household_id, class).units)
+  ledger.trades.sum(trade => moved(trade, household_id, class))
+}
+
+spec fn moved(trade: Trade, household_id: HouseholdId, class: Class) -> Int {
+  if trade.status == :accepted { promised(trade, household_id, class) } else { 0 }
+}
+
+// A trade's terms, as the four entries that they call for. This shares no code with the ledger.
+spec fn promised(trade: Trade, household_id: HouseholdId, class: Class) -> Int {
+  if household_id == trade.from and class == trade.gives.class { return -trade.gives.weight.units }
+  if household_id == trade.to and class == trade.gives.class { return trade.gives.weight.units }
+  if household_id == trade.from and class == trade.gets.class { return trade.gets.weight.units }
+  if household_id == trade.to and class == trade.gets.class { return -trade.gets.weight.units }
+  0
 }
 
 // With no household, this is what's still in the freezer.
@@ -22,6 +35,28 @@ spec fn taken_by(ledger: Ledger, household_id: HouseholdId?, class: Class) -> In
 spec fn counted(package: Package, household_id: HouseholdId?, class: Class) -> Int {
   is_counted = package.taken?.household_id == household_id and package.label.class == class
   if is_counted { package.label.weight.units } else { 0 }
+}
+
+// Accepting an offer moves just what it promised, and so nothing for a third household or in a
+// third class. Any other answer moves nothing.
+pub proof fn a_trade_moves_exactly_its_terms(
+  before: Ledger,
+  after: Ledger,
+  position: Int,
+  answer: TradeStatus,
+  household_id: HouseholdId,
+  class: Class,
+) {
+  require 0 <= position < before.trades.size
+
+  spec offer = before.trades[position]
+
+  require offer.status == :offered
+  require after.households == before.households and after.packages == before.packages
+  require after.trades == before.trades.with_item_at(position, Trade { ..offer, status: answer })
+
+  claim left(after, household_id, class) - left(before, household_id, class)
+    == if answer == :accepted { promised(offer, household_id, class) } else { 0 }
 }
 
 // However many trades there are, the households are owed exactly the weight that the class has.
@@ -75,7 +110,7 @@ proof fn trades_cancel_out(ledger: Ledger, class: Class) {
   claim ledger.households.sum(it => traded(ledger, it.id, class)) == 0
 
   prove every trade in ledger.trades {
-    ledger.households.sum(it => weight_gained(trade, it.id, class).units) == 0
+    ledger.households.sum(it => moved(trade, it.id, class)) == 0
   } by {
     one_trade(ledger.households, trade, class)
   }
@@ -83,16 +118,16 @@ proof fn trades_cancel_out(ledger: Ledger, class: Class) {
   sum_by_rows_or_columns(
     ledger.households,
     ledger.trades,
-    (household, trade) => weight_gained(trade, household.id, class).units,
+    (household, trade) => moved(trade, household.id, class),
     household => traded(ledger, household.id, class),
     _ => 0,
   )
 }
 
 proof fn one_trade(households: [Household], trade: Trade, class: Class) {
-  claim households.sum(it => weight_gained(trade, it.id, class).units)
-    == households.count(it => it.id == trade.from) * weight_gained(trade, trade.from, class).units
-      + households.count(it => it.id == trade.to) * weight_gained(trade, trade.to, class).units
+  claim households.sum(it => moved(trade, it.id, class))
+    == households.count(it => it.id == trade.from) * moved(trade, trade.from, class)
+      + households.count(it => it.id == trade.to) * moved(trade, trade.to, class)
 }
 
 proof fn takes_add_up(ledger: Ledger, class: Class) {

@@ -5,11 +5,12 @@ part fairness
 import ../share/balance { Balance }
 import ../share/beef { Class, Portion }
 import ../share/weights { Pounds }
-import ./records { Household, HouseholdId, Households, Package, Trade }
+import ./records { Household, HouseholdId, Households, Package, Trade, TradeStatus }
 
 pub data Ledger { households: Households, packages: List<Package>, trades: List<Trade> = [] }
 
 pub fn Ledger.balance(self, household_id: HouseholdId, class: Class) -> Balance {
+  claim result.traded.units == traded(self, household_id, class)
   claim result.owed().units == owed(self, household_id, class)
   claim result.left().units == left(self, household_id, class)
 
@@ -23,6 +24,9 @@ pub fn Ledger.balance(self, household_id: HouseholdId, class: Class) -> Balance 
 
 // The weight of a class, whether it's been taken or not.
 pub fn Ledger.total(self, class: Class) -> Pounds {
+  claim result.units
+    == @packages.filter(it => it.label.class == class).sum(it => it.label.weight.units)
+
   @packages.sum(package => weight_in(package, class))
 }
 

@@ -28,3 +28,17 @@ test "a spare hundredth goes to whoever rounding cost the most, or else to the f
   ledger = Ledger { households: [okafors, lees, parks], packages: [package_of(:steak, 1.02)] }
   expect left_in(ledger, :steak) == [0.51, 0.26, 0.25]
 }
+
+test "only an agreed trade moves anything, and only between its two households" {
+  (gives, gets) = (Portion { class: :steak, weight: 0.75 }, Portion { class: :ground, weight: 2 })
+  (from, to, at) = (lees.id, parks.id, Moment.epoch())
+  trades = TradeStatus.all.map(status => {
+    Trade { id: status.name, from, to, gives, gets, person_id: "bo", note: "", at, status }
+  })
+
+  packages = [package_of(:steak, 4), package_of(:roast, 8), package_of(:ground, 12)]
+  ledger = Ledger { households: [okafors, lees, parks], packages, trades }
+  expect left_in(ledger, :steak) == [2, 0.25, 1.75]
+  expect left_in(ledger, :roast) == [4, 2, 2]
+  expect left_in(ledger, :ground) == [6, 5, 1]
+}
