@@ -140,6 +140,19 @@ pub fn Change.trades_are_covered(self) -> Bool {
   })
 }
 
+// The rule above takes each trade by itself. This one tests what's left afterward, so that a pound
+// can't be spent twice in one change.
+pub fn Change.trades_leave_enough(self) -> Bool {
+  @all_rows(@before.trades, @after.trades, (order_id, _, new_trade) => {
+    trade = new_trade else return true
+    if trade.status != :accepted { return true }
+
+    ledger = ledger_of(@after, order_id)
+    ledger.balance(trade.from, trade.gives.class).left() >= 0
+      and ledger.balance(trade.to, trade.gets.class).left() >= 0
+  })
+}
+
 // ## The ledger
 
 pub fn Change.keeps_ledger_whole(self) -> Bool {

@@ -152,6 +152,10 @@ pub State is saved_state.Stored {
     kept_covered = tx.keeps_rule("nobody trades what they haven't got", change.trades_are_covered())
     proved require kept_covered
 
+    kept_enough =
+      tx.keeps_rule("no trade leaves a giver over their share", change.trades_leave_enough())
+    proved require kept_enough
+
     // fairness.stet's proofs rest on this. It's checked on every change, and isn't proved.
     tx.guard_rule("takes and trades are by the order's households", change.keeps_ledger_whole())
 

@@ -28,8 +28,10 @@ fn sample() -> State {
 
   mark_taken(edit db, 4, parks, at: now - 59m)
   put_trade(edit db, offer("open", "bo"))
+  put_trade(edit db, offer("also open", "bo"))
   put_trade(edit db, offer("by a mover", "cy"))
-  for trade in oversized() { put_trade(edit db, trade) }
+  put_trade(edit db, halves())
+  for trade in oversized() + lopsided() { put_trade(edit db, trade) }
   put_trade(edit db, offer("declined", "bo", status: :declined))
   db.events.put(("fall", "1"), event_by("ann"))
   db
@@ -64,6 +66,19 @@ fn oversized() -> List<Trade> {
   [
     Trade { ..offer("too much steak", "bo"), gives: Portion { class: :steak, weight: 1.01 } },
     Trade { ..offer("too much ground", "bo"), gets: Portion { class: :ground, weight: 2.01 } },
+  ]
+}
+
+// Half of the Lees' steak, for half of the Parks' ground beef.
+fn halves() -> Trade {
+  (gives, gets) = (Portion { class: :steak, weight: 0.5 }, Portion { class: :ground, weight: 1 })
+  Trade { ..offer("halves", "bo"), gives, gets }
+}
+
+fn lopsided() -> List<Trade> {
+  [
+    Trade { ..halves(), id: "more steak", gives: Portion { class: :steak, weight: 0.51 } },
+    Trade { ..halves(), id: "more ground", gets: Portion { class: :ground, weight: 1.01 } },
   ]
 }
 
@@ -224,6 +239,24 @@ test "neither side trades what it hasn't got" {
   for trade in oversized() {
     expect broken_rule("cy", db => put_trade(edit db, Trade { ..trade, status: :accepted }))
       == "nobody trades what they haven't got"
+  }
+}
+
+test "one change can't spend the same pound in two trades" {
+  both_accepted = broken_rule("cy", db => {
+    for id in ["open", "also open"] { put_trade(edit db, offer(id, "bo", status: :accepted)) }
+  })
+
+  expect both_accepted == "no trade leaves a giver over their share"
+
+  // Each of these overdraws only one of the two sides.
+  for second in lopsided() {
+    expect broken_rule("cy", db => put_trade(edit db, Trade { ..second, status: :accepted }))
+      is none
+    expect broken_rule("cy", db => {
+      put_trade(edit db, Trade { ..halves(), status: :accepted })
+      put_trade(edit db, Trade { ..second, status: :accepted })
+    }) == "no trade leaves a giver over their share"
   }
 }
 

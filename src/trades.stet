@@ -93,6 +93,7 @@ export mutation accept(user: User, edit db: State, edit tx: Tx, order_id: Text, 
   trade = viewer.trade_to_answer(db, id)
   if trade.status == :offered { check_covered(db, viewer, trade) }
   settle(edit db, edit tx, viewer, id, trade, :accepted)
+  confirm_not_overdrawn(db, viewer, trade)
 }
 
 export mutation decline(user: User, edit db: State, edit tx: Tx, order_id: Text, id: Text) {
@@ -134,6 +135,18 @@ fn check_covered(db: State, viewer: Viewer, trade: Trade) {
 
   if shortfall(viewer.order(db), viewer.ledger(db), trade) is some(problem) {
     fail calls.invalid(problem)
+  }
+}
+
+// `check_covered` has already seen to this, but a proof can't follow a balance through a saved row.
+fn confirm_not_overdrawn(db: State, viewer: Viewer, trade: Trade) {
+  claim viewer.ledger(db).balance(trade.from, trade.gives.class).left() >= 0
+  claim viewer.ledger(db).balance(trade.to, trade.gets.class).left() >= 0
+
+  ledger = viewer.ledger(db)
+  if ledger.balance(trade.from, trade.gives.class).left() < 0
+      or ledger.balance(trade.to, trade.gets.class).left() < 0 {
+    panic("a trade that was covered leaves neither side over")
   }
 }
 
