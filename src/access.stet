@@ -75,13 +75,13 @@ pub spec fn Viewer.changed_only<K: store.SavedKey, T: Copy + Owned>(
   self,
   before: OrderTable<K, T>,
   after: OrderTable<K, T>,
-  how: fn(T?, T?) -> Bool,
+  how: fn(K, T?, T?) -> Bool,
 ) -> Bool {
   every key: (Text, K) {
     identical(after.row(key), before.row(key))
       or (key.0 == @order_id()
         and (after.row(key) is none or after.row(key)?.owner == @order_id())
-        and how(@open(before.row(key)), @open(after.row(key))))
+        and how(key.1, @open(before.row(key)), @open(after.row(key))))
   }
 }
 
@@ -95,6 +95,12 @@ pub fn Viewer.household(self, db: State, id: HouseholdId) -> Household {
 
 // Each member, with their user id.
 pub fn Viewer.members(self, db: State) -> List<(Text, Member)> {
+  claim every id: Text {
+    if db.members.row((@order_id(), id)) is some(member) {
+      any listed in result { listed.1 == member }
+    }
+  }
+
   db.members.all().under(@order_id()).map(row => (row.key().1, row.value()))
 }
 

@@ -6,6 +6,7 @@ import server/private_rows { Private }
 import ./access { Viewer }
 import ./account
 import ./activity
+import ./integrity
 import ./records { Household, HouseholdId, Households, Member }
 import ./requests
 import ./state { State }
@@ -41,7 +42,13 @@ export mutation set_shares(
     fail calls.invalid("Give each household a different name.")
   }
 
-  for household in order.households {
+  for done, household in order.households {
+    invariant every earlier in order.households[..done] {
+      shares.households.any(kept => kept.id == earlier.id)
+        or (integrity.is_unused(old db, order_id, earlier.id)
+          and db.invitations.row((order_id, earlier.id)) is none)
+    }
+
     if shares.households.any(kept => kept.id == household.id) { continue }
     check_removable(db, viewer, household)
     db.invitations.remove((order_id, household.id))
@@ -49,12 +56,16 @@ export mutation set_shares(
 
   order.households = shares.households
   db.orders.put(order_id, Private(order_id, order))
+  proof integrity.unused_households_can_go(old db, db, order_id)
+
   listed = order.households.map(it => "{it.name} {it.parts}").join(", ")
   activity.record(edit db, edit tx, order_id, :households, "set the shares, in parts: {listed}")
   shares
 }
 
 fn check_removable(db: State, viewer: Viewer, household: Household) {
+  claim if succeeds { integrity.is_unused(db, viewer.order_id(), household.id) }
+
   if viewer.members(db).any(((_, member)) => member.household_id == household.id) {
     fail calls.invalid("{household.name} can't be removed while anyone is in it.")
   }

@@ -19,7 +19,12 @@ import ./state { database }
 
 // An order's rows are opened only for one of its members, for an invitation, which shows two names,
 // or for the rules, which show nothing.
-claim never uses private_rows.read_as except [access.member, access.invitation, state.State.rules]
+claim never uses private_rows.read_as except [
+  access.member,
+  access.invitation,
+  state.State.rules,
+  state.State.invariants,
+]
 
 fn main() {
   system.private_file_modes()  // so that this machine's other users can't read what it saves

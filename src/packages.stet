@@ -42,8 +42,15 @@ export mutation add(
   }
 
   var added = List<Item>()
+  spec last_used = order.last_number
   for weight in listed {
-    invariant viewer.changed_only(old db.packages, db.packages, neither_is_taken)
+    invariant last_used <= order.last_number
+    invariant viewer.changed_only(old db.packages, db.packages, (number, before, after) => {
+      before is none
+        and after?.number == number
+        and after?.taken is none
+        and last_used < number <= order.last_number
+    })
 
     order.last_number += 1
     package = Package { number: order.last_number, label: Label { cut, class, weight } }
@@ -81,7 +88,9 @@ fn spell_out(label: Label) -> Text { "{label.cut} ({lb(label.weight)} of {label.
 export mutation remove(user: User, edit db: State, edit tx: Tx, order_id: Text, items: Selection) {
   viewer = access.organizer(db, user, order_id)
   for item in items {
-    invariant viewer.changed_only(old db.packages, db.packages, neither_is_taken)
+    invariant viewer.changed_only(old db.packages, db.packages, (_, before, after) => {
+      before?.taken is none and after is none
+    })
 
     _ = as_seen(db, viewer, item)
     db.packages.remove((order_id, item.number))
@@ -112,8 +121,4 @@ fn in_freezer(db: State, viewer: Viewer, number: Int) -> Package {
   }
 
   package
-}
-
-spec fn neither_is_taken(before: Package?, after: Package?) -> Bool {
-  before?.taken is none and after?.taken is none
 }

@@ -7,10 +7,11 @@ import ../share/weights { Pounds, lb }
 import ./access { Viewer }
 import ./account
 import ./activity
+import ./integrity
 import ./ledger { Ledger }
 import ./packages
 import ./records { HouseholdId, Note, Package, Request, RequestStatus, Take }
-import ./state { State }
+import ./state { OrderTable, State }
 
 const max_waiting = 10
 
@@ -105,7 +106,8 @@ export mutation approve(
   }
 
   db.packages.put((order_id, request.item.number), Private(order_id, Package { ..package, taken }))
-  settle(edit db, order_id, request, :approved)
+  settle(edit db, order_id, seen.value.id, request, :approved)
+  prove if integrity.has_valid_requests(old db) { integrity.has_valid_requests(db) }
   lapse(edit db, viewer, [request.item])
 
   over = if question.excess > 0 { ", {lb(question.excess)} over their share" } else { "" }
@@ -116,7 +118,7 @@ export mutation approve(
 export mutation decline(user: User, edit db: State, edit tx: Tx, order_id: Text, id: Text) {
   viewer = access.organizer(db, user, order_id)
   request = still_waiting(db, viewer, id)
-  settle(edit db, order_id, request, :declined)
+  settle(edit db, order_id, id, request, :declined)
   activity.record(edit db, edit tx, order_id, :requests, "declined {describe(db, viewer, request)}")
 }
 
@@ -124,23 +126,39 @@ export mutation withdraw(user: User, edit db: State, edit tx: Tx, order_id: Text
   viewer = access.member(db, user, order_id)
   request = still_waiting(db, viewer, id)
   _ = viewer.household_to_take_for(db, request.household_id)
-  settle(edit db, order_id, request, :withdrawn)
+  settle(edit db, order_id, id, request, :withdrawn)
   activity.record(edit db, edit tx, order_id, :requests, "withdrew {describe(db, viewer, request)}")
 }
 
 // Ends the requests for packages that have just been taken, changed or removed.
 pub fn lapse(edit db: State, viewer: Viewer, items: [Item]) {
-  for request in waiting(db, viewer) {
-    invariant viewer.changed_only(
-      old db.requests,
-      db.requests,
-      (_, after) => after?.status == :lapsed,
-    )
+  claim only_lapses(viewer, old db.requests, db.requests)
+  claim if integrity.has_valid_requests(old db) { integrity.has_valid_requests(db) }
 
-    if items.any(item => item.number == request.item.number) {
-      settle(edit db, viewer.order_id(), request, :lapsed)
+  order_id = viewer.order_id()
+  for (_, id) in db.requests.keys_in(:under(order_id)) {
+    invariant only_lapses(viewer, old db.requests, db.requests)
+
+    request = viewer.request(db, id)
+    if request.status == :waiting and items.any(item => item.number == request.item.number) {
+      prove identical(db.requests.row((order_id, id)), (old db.requests).row((order_id, id)))
+      prove viewer.open((old db.requests).row((order_id, id))) == request
+      settle(edit db, order_id, id, request, :lapsed)
+      prove viewer.open(db.requests.row((order_id, id))) == Request { ..request, status: :lapsed }
     }
   }
+}
+
+pub spec fn only_lapses(
+  viewer: Viewer,
+  before: OrderTable<Text, Request>,
+  after: OrderTable<Text, Request>,
+) -> Bool {
+  viewer.changed_only(before, after, (_, old_request, new_request) => {
+    old_request is some(was)
+      and was.status == :waiting
+      and new_request == Request { ..was, status: :lapsed }
+  })
 }
 
 pub fn waiting(db: State, viewer: Viewer) -> List<Request> {
@@ -157,8 +175,8 @@ fn still_waiting(db: State, viewer: Viewer, id: Str) -> Request {
   }
 }
 
-fn settle(edit db: State, order_id: Str, request: Request, status: RequestStatus) {
-  db.requests.put((order_id, request.id), Private(order_id, Request { ..request, status }))
+fn settle(edit db: State, order_id: Str, id: Str, request: Request, status: RequestStatus) {
+  db.requests.put((order_id, id), Private(order_id, Request { ..request, status }))
 }
 
 fn describe(db: State, viewer: Viewer, request: Request) -> Text {

@@ -153,21 +153,6 @@ pub fn Change.trades_leave_enough(self) -> Bool {
   })
 }
 
-// ## The ledger
-
-pub fn Change.keeps_ledger_whole(self) -> Bool {
-  @all_orders(order_id => ledger_of(@after, order_id).is_whole())
-    and @all_rows(
-      @before.trades,
-      @after.trades,
-      (order_id, _, _) => ledger_of(@after, order_id).is_whole(),
-    )
-    and @all_rows(@before.packages, @after.packages, (order_id, _, new_package) => {
-      taken = new_package?.taken else return true
-      open(order_id, @after.orders.get(order_id))?.household(taken.household_id) is not none
-    })
-}
-
 // ## Activity
 
 pub fn Change.is_in_activity(self) -> Bool {
@@ -214,7 +199,7 @@ inline fn Change.all_rows<K: store.SavedKey, T: Copy + Owned + Equal>(
   })
 }
 
-fn open<T: Copy + Owned>(order_id: Str, stored: Private<T>?) -> T? {
+pub fn open<T: Copy + Owned>(order_id: Str, stored: Private<T>?) -> T? {
   state.open(stored, private_rows.read_as(order_id))
 }
 

@@ -4,6 +4,7 @@ import server/members
 import server/private_rows { Private, Reader }
 import server/saved_state
 import server/store
+import ./integrity
 import ./ledger { Ledger }
 import ./records { Event, HouseholdId, Invitation, Member, Order, Package, Request, Trade }
 import ./roles { Role }
@@ -63,6 +64,18 @@ pub fn open_all<K: store.SavedKey, T: Copy + Owned>(
   table: OrderTable<K, T>,
   reader: Reader,
 ) -> List<T> {
+  claim every row in result {
+    any key: (Text, K) {
+      key.0 == reader.owner and identical(open(table.row(key), reader), some(row))
+    }
+  }
+
+  claim every key: (Text, K) {
+    if key.0 == reader.owner and open(table.row(key), reader) is some(row) {
+      any listed in result { identical(listed, row) }
+    }
+  }
+
   table.all().under(reader.owner).values().filter_map(stored => open(stored, reader))
 }
 
@@ -156,13 +169,34 @@ pub State is saved_state.Stored {
       tx.keeps_rule("no trade leaves a giver over their share", change.trades_leave_enough())
     proved require kept_enough
 
-    // fairness.stet's proofs rest on this. It's checked on every change, and isn't proved.
-    tx.guard_rule("takes and trades are by the order's households", change.keeps_ledger_whole())
-
     kept_record = tx.keeps_rule("every change is in the activity", change.is_in_activity())
     proved require kept_record
 
     kept_activity = tx.keeps_rule("the activity is never rewritten", change.activity_is_honest())
     proved require kept_activity
+
+    // No mutation relies on the guards below to keep the rows valid.
+    if not tx.skips_proof {
+      proved require if integrity.is_valid(before) { integrity.has_valid_members(after) }
+      proved require if integrity.is_valid(before) { integrity.has_valid_links(after) }
+      proved require if integrity.is_valid(before) { integrity.has_valid_packages(after) }
+      proved require if integrity.is_valid(before) { integrity.has_valid_requests(after) }
+      proved require if integrity.is_valid(before) { integrity.has_valid_trades(after) }
+    }
+  }
+
+  // These run after every change too, and on all the rows that another release has saved.
+  fn invariants(before: State, after: State, edit checks: saved_state.Checks) {
+    checks.guard_rule(
+      "members and links belong to their order",
+      integrity.people_belong(before, after),
+    )
+    checks.guard_rule("packages belong to their order", integrity.packages_belong(before, after))
+    checks.guard_rule("requests belong to their order", integrity.requests_belong(before, after))
+    checks.guard_rule("trades belong to their order", integrity.trades_belong(before, after))
+    checks.guard_rule(
+      "an order keeps what its rows refer to",
+      integrity.orders_keep_their_rows(before, after),
+    )
   }
 }

@@ -2,19 +2,17 @@
 // would notice if a rule were weakened or removed.
 import ../share/beef { Label, Portion }
 import ./fixtures { lees, okafors, parks }
-import ./records { Household, Take, TradeStatus }
+import ./records { Household, RequestStatus, Take, TradeStatus }
 
 const now = Moment.epoch() + 24h
+const fall = Order { name: "Fall steer", households: [okafors, lees, parks], last_number: 9 }
+const nobody = Household { id: HouseholdId(99), name: "Nobody" }
 
 // Ann Okafor organizes the order "fall", and Bo Lee and Cy Park are in it. The Parks' link has just
 // expired. There are four one-pound steaks, and the Parks have taken their one.
 fn sample() -> State {
   var db = State {}
-  db.orders.put("fall", Private("fall", Order {
-    name: "Fall steer",
-    households: [okafors, lees, parks],
-  }))
-
+  put_order(edit db, fall)
   db.members.put(("fall", "ann"), Member { household_id: okafors.id, is_organizer: true })
   db.members.put(("fall", "bo"), Member { household_id: lees.id })
   db.members.put(("fall", "cy"), Member { household_id: parks.id })
@@ -36,6 +34,8 @@ fn sample() -> State {
   db.events.put(("fall", "1"), event_by("ann"))
   db
 }
+
+fn put_order(edit db: State, order: Order) { db.orders.put("fall", Private("fall", order)) }
 
 fn ribeye(number: Int) -> Package {
   Package { number, label: Label { cut: "Ribeye", class: :steak, weight: 1 } }
@@ -86,6 +86,23 @@ fn put_trade(edit db: State, trade: Trade) {
   db.trades.put(("fall", trade.id), Private("fall", trade))
 }
 
+// Cy asks for a second steak for the Parks.
+fn request(id: Str, status: RequestStatus = :waiting) -> Request {
+  Request {
+    id,
+    item: ribeye(3).item(),
+    household_id: parks.id,
+    person_id: "cy",
+    note: "",
+    at: now,
+    status,
+  }
+}
+
+fn put_request(edit db: State, saved: Request) {
+  db.requests.put(("fall", saved.id), Private("fall", saved))
+}
+
 fn event_by(actor_id: Str) -> Private<Event> {
   Private("fall", Event { at: now, actor_id, topic: :order, text: "did something" })
 }
@@ -93,7 +110,16 @@ fn event_by(actor_id: Str) -> Private<Event> {
 // Returns the name of the first rule that stops this user from making this edit to the sample.
 // The edit comes with a new line in the activity, as a mutation's does.
 fn broken_rule(user_id: Str, role: Int = 0, at: Moment = now, make_edit: fn(edit State)) -> Text? {
-  before = sample()
+  broken_rule_in(sample(), user_id, role, at, make_edit)
+}
+
+fn broken_rule_in(
+  before: State,
+  user_id: Str,
+  role: Int = 0,
+  at: Moment = now,
+  make_edit: fn(edit State),
+) -> Text? {
   var after = copy before, tx = saved_state.fake_tx(user_id, at, role)
   after.events.put(("fall", "new"), event_by(user_id))
   make_edit(edit after)
@@ -108,7 +134,7 @@ test "only staff can set someone else's name" {
 }
 
 test "only an organizer renames an order" {
-  renamed = Private("fall", Order { name: "Mine", households: [okafors, lees, parks] })
+  renamed = Private("fall", Order { ..fall, name: "Mine" })
   expect broken_rule("ann", db => db.orders.put("fall", renamed)) is none
   expect broken_rule(each("bo", "mal"), db => db.orders.put("fall", renamed))
     == "only an organizer runs an order"
@@ -260,19 +286,70 @@ test "one change can't spend the same pound in two trades" {
   }
 }
 
-test "takes and trades are by the order's households" {
-  rule = "takes and trades are by the order's households"
-  without_parks = Private("fall", Order { name: "Fall steer", households: [okafors, lees] })
-  expect broken_rule("ann", db => db.orders.put("fall", without_parks)) == rule
-
-  nobody = Household { id: HouseholdId(99), name: "Nobody" }
-  expect broken_rule("ann", db => mark_taken(edit db, 1, nobody, approver_id: "ann")) == rule
-}
-
 test "a line of the activity is added under its author's name, and then never changes" {
   rule = "the activity is never rewritten"
   expect broken_rule("bo", db => db.events.put(("fall", "2"), event_by("bo"))) is none
   expect broken_rule("bo", db => db.events.put(("fall", "2"), event_by("ann"))) == rule
   expect broken_rule("bo", db => db.events.put(("fall", "1"), event_by("bo"))) == rule
   expect broken_rule("ann", db => db.events.remove(("fall", "1"))) == rule
+}
+
+// ## Invariants
+
+test "nothing is saved for a household that isn't in the order" {
+  link = Invitation { code_hash: [3; 32], expires: now + 1h }
+  expect broken_rule("ann", db => db.invitations.put(("fall", nobody.id), link))
+    == "members and links belong to their order"
+  expect broken_rule("ann", db => mark_taken(edit db, 1, nobody, approver_id: "ann"))
+    == "packages belong to their order"
+
+  asked = Request { ..request("new"), household_id: nobody.id, person_id: "ann" }
+  expect broken_rule("ann", db => put_request(edit db, asked)) == "requests belong to their order"
+  expect broken_rule("bo", db => put_trade(edit db, Trade { ..offer("new", "bo"), to: nobody.id }))
+    == "trades belong to their order"
+
+  var with_stray_link = sample()
+  with_stray_link.invitations.put(("fall", nobody.id), link)
+  stray = Member { household_id: nobody.id }
+  expect broken_rule_in(with_stray_link, "di", db => db.members.put(("fall", "di"), stray))
+    == "members and links belong to their order"
+}
+
+type Tie = member | link | package | request | offer_made | offer_received | agreed_trade
+
+fn tie_to(edit db: State, household: Household, tie: Tie) {
+  id = household.id
+  match tie {
+    :member => db.members.put(("fall", "di"), Member { household_id: id })
+    :link => db.invitations.put(("fall", id), Invitation { code_hash: [3; 32], expires: now })
+    :package => mark_taken(edit db, 1, household)
+    :request => put_request(edit db, Request { ..request("tie"), household_id: id })
+    :offer_made => put_trade(edit db, Trade { ..offer("tie", "di"), from: id })
+    :offer_received => put_trade(edit db, Trade { ..offer("tie", "bo"), to: id })
+    :agreed_trade => put_trade(edit db, Trade { ..offer("tie", "bo", status: :accepted), to: id })
+  }
+}
+
+test "a household is removed only if nothing that still counts refers to it" {
+  var before = sample()
+  put_order(edit before, Order { ..fall, households: [okafors, lees, parks, nobody] })
+  put_request(edit before, Request { ..request("old", :declined), household_id: nobody.id })
+  put_trade(edit before, Trade { ..offer("old", "bo", status: :withdrawn), to: nobody.id })
+  expect broken_rule_in(before, "ann", db => put_order(edit db, fall)) is none
+
+  for tie in Tie.all {
+    var tied = copy before
+    tie_to(edit tied, nobody, tie)
+    expect broken_rule_in(tied, "ann", db => put_order(edit db, fall))
+      == "an order keeps what its rows refer to"
+  }
+}
+
+test "a package keeps its number, and a request or a trade its id" {
+  expect broken_rule("ann", db => db.packages.put(("fall", 1), Private("fall", ribeye(2))))
+    == "packages belong to their order"
+  expect broken_rule("cy", db => db.requests.put(("fall", "a"), Private("fall", request("b"))))
+    == "requests belong to their order"
+  expect broken_rule("bo", db => db.trades.put(("fall", "a"), Private("fall", offer("b", "bo"))))
+    == "trades belong to their order"
 }

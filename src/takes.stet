@@ -50,7 +50,7 @@ export mutation take_out(
   household = viewer.household_to_take_for(db, household_id)
   taken = Take { household_id, person_id: user.id, at: tx.now }
   for item in items {
-    invariant viewer.changed_only(old db.packages, db.packages, (before, after) => {
+    invariant viewer.changed_only(old db.packages, db.packages, (_, before, after) => {
       before is some(was)
         and was.taken is none
         and after == Package { ..was, taken }
@@ -99,7 +99,7 @@ export mutation put_back(
 
   var returned = List<Item>()
   for receipt in receipts {
-    invariant viewer.changed_only(old db.packages, db.packages, (before, after) => {
+    invariant viewer.changed_only(old db.packages, db.packages, (_, before, after) => {
       before is some(was)
         and was.taken is some(undone)
         and viewer.put_back_refusal(undone, tx.now) is none
