@@ -39,7 +39,14 @@ pub spec fn has_valid_trades(db: State) -> Bool {
   every key: (Text, Text) { trade_belongs(order_at(db, key.0), key, db.trades.row(key)) }
 }
 
-pub proof fn a_new_store_is_valid() { claim is_valid(State {}) }
+// An order without one could never be corrected or deleted.
+pub spec fn has_organizers(db: State) -> Bool {
+  every order_id: Text {
+    db.orders.row(order_id) is none or any user_id: Text { db.members.row((order_id, user_id))?.is_organizer == true }
+  }
+}
+
+pub proof fn a_new_store_is_valid() { claim is_valid(State {}) and has_organizers(State {}) }
 
 // This is the condition that fairness.stet's proofs ask for.
 pub proof fn a_saved_ledger_is_whole(db: State, reader: private_rows.Reader) {

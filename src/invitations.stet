@@ -1,5 +1,6 @@
 // Joining an order, by a link that its organizer makes for one household.
 import calls
+import sha256
 import client/new_token { NewToken }
 import server/auth
 import server/backend { After, Now, ShownOnce, Tx, User }
@@ -43,6 +44,13 @@ export query preview(user: User, db: State, now: Now, code: Text) -> Preview {
 }
 
 export mutation accept(user: User, edit db: State, edit tx: Tx, code: Text) {
+  // The rules can't see the code, so this says that it has to be that household's.
+  claim every key: (Text, Text) {
+    if succeeds and (old db).members.row(key) is none and db.members.row(key) is some(member) {
+      db.invitations.row((key.0, member.household_id))?.code_hash == sha256.sha256(code)
+    }
+  }
+
   access.Invited { order_id, household, .. } = access.invitation(db, code, tx.now)
 
   // Otherwise a link that's passed around would let someone move to another household.

@@ -13,8 +13,7 @@ pub data Change { before: read State, after: read State, user_id: Text, now: Mom
 
 // Whoever starts an order is its organizer.
 fn Change.is_by_organizer(self, order_id: Str) -> Bool {
-  is_new = @after.orders.has(order_id) and not @before.orders.has(order_id)
-  is_new or @before.members.get((order_id, @user_id))?.is_organizer == true
+  @starts(order_id) or @before.members.get((order_id, @user_id))?.is_organizer == true
 }
 
 fn Change.is_by_household(self, order_id: Str, household_id: HouseholdId) -> Bool {
@@ -31,8 +30,19 @@ pub fn Change.deletes_only_alone(self) -> Bool {
   })
 }
 
+fn Change.starts(self, order_id: Str) -> Bool {
+  @after.orders.has(order_id) and not @before.orders.has(order_id)
+}
+
 fn Change.deletes(self, order_id: Str) -> Bool {
   @before.orders.has(order_id) and not @after.orders.has(order_id)
+}
+
+// The invariants see to its other rows.
+pub fn Change.deletes_the_activity_too(self) -> Bool {
+  @after.orders.all_changes(@before.orders, (order_id, _, _) => {
+    not @deletes(order_id) or @after.events.count_under(order_id) == 0
+  })
 }
 
 pub fn Change.organizer_admits(self) -> Bool {
@@ -44,10 +54,43 @@ pub fn Change.organizer_admits(self) -> Bool {
     })
 }
 
+// Not even an organizer can add someone else, or move them to another household.
+pub fn Change.people_join_by_invitation(self) -> Bool {
+  @after.members.all_changes(@before.members, (key, old_member, new_member) => {
+    member = new_member else return true
+    if old_member is some(was) { return member.household_id == was.household_id }
+
+    key.1 == @user_id and (@starts(key.0) or @is_invited(key.0, member))
+  })
+}
+
 // A rule can't see a link's code, only that the household has a link that's still good.
 fn Change.is_invited(self, order_id: Str, member: Member) -> Bool {
   invitation = @before.invitations.get((order_id, member.household_id)) else return false
   @now < invitation.expires and not member.is_organizer
+}
+
+// Whoever starts an order, or takes an organizer's place away, is an organizer afterward.
+pub fn Change.keeps_an_organizer(self) -> Bool {
+  @all_orders(order_id => @ends_as_organizer(order_id))
+    and @after.members.all_changes(@before.members, (key, old_member, _) => {
+      old_member?.is_organizer != true or @deletes(key.0) or @ends_as_organizer(key.0)
+    })
+}
+
+fn Change.ends_as_organizer(self, order_id: Str) -> Bool {
+  @after.members.get((order_id, @user_id))?.is_organizer == true
+}
+
+pub fn Change.links_end_in_time(self) -> Bool {
+  @after.invitations.all_changes(@before.invitations, (_, _, new_link) => {
+    link = new_link else return true
+    link.expires <= @now + 14 * 24h
+  })
+    and @after.members.all_changes(@before.members, (key, old_member, new_member) => {
+      is_demoted = old_member?.is_organizer == true and new_member?.is_organizer == false
+      not (new_member is none or is_demoted) or @after.invitations.count_under(key.0) == 0
+    })
 }
 
 // ## Packages
@@ -157,7 +200,9 @@ pub fn Change.trades_leave_enough(self) -> Bool {
 
 pub fn Change.is_in_activity(self) -> Bool {
   @all_orders(order_id => @adds_activity(order_id))
+    and @after.members.all_changes(@before.members, (key, _, _) => @deletes(key.0) or @adds_activity(key.0))
     and @all_rows(@before.packages, @after.packages, (order_id, _, _) => @adds_activity(order_id))
+    and @all_rows(@before.requests, @after.requests, (order_id, _, _) => @adds_activity(order_id))
     and @all_rows(@before.trades, @after.trades, (order_id, _, _) => @adds_activity(order_id))
 }
 
@@ -165,10 +210,17 @@ fn Change.adds_activity(self, order_id: Str) -> Bool {
   @after.events.count_under(order_id) > @before.events.count_under(order_id)
 }
 
-// A line can only be added, and only under the name of whoever adds it.
+// A line can only be added, and only with its true author and time.
 pub fn Change.activity_is_honest(self) -> Bool {
   @all_rows(@before.events, @after.events, (_, old_event, new_event) => {
-    old_event is none and new_event?.actor_id == @user_id
+    old_event is none and new_event?.actor_id == @user_id and new_event?.at == @now
+  })
+}
+
+// Every change to an order's rows, apart from its links, adds a line. So this keeps strangers from making any.
+pub fn Change.only_members_act(self) -> Bool {
+  @all_rows(@before.events, @after.events, (order_id, _, _) => {
+    @before.members.has((order_id, @user_id)) or @after.members.has((order_id, @user_id))
   })
 }
 

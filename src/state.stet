@@ -135,8 +135,22 @@ pub State is saved_state.Stored {
     kept_alone = tx.keeps_rule("only its last member deletes an order", change.deletes_only_alone())
     proved require kept_alone
 
+    kept_gone = tx.keeps_rule("a deleted order leaves nothing", change.deletes_the_activity_too())
+    proved require kept_gone
+
     kept_members = tx.keeps_rule("only an organizer decides who is in", change.organizer_admits())
     proved require kept_members
+
+    kept_invited =
+      tx.keeps_rule("people join only by invitation", change.people_join_by_invitation())
+    proved require kept_invited
+
+    kept_organizer = tx.keeps_rule("an order keeps an organizer", change.keeps_an_organizer())
+    proved require kept_organizer
+
+    kept_links =
+      tx.keeps_rule("links expire, and end with anyone's place", change.links_end_in_time())
+    proved require kept_links
 
     kept_list = tx.keeps_rule("only an organizer lists packages", change.organizer_keeps_list())
     proved require kept_list
@@ -175,6 +189,9 @@ pub State is saved_state.Stored {
     kept_activity = tx.keeps_rule("the activity is never rewritten", change.activity_is_honest())
     proved require kept_activity
 
+    kept_inside = tx.keeps_rule("only its members act in an order", change.only_members_act())
+    proved require kept_inside
+
     // No mutation relies on the guards below to keep the rows valid.
     if not tx.skips_proof {
       proved require if integrity.is_valid(before) { integrity.has_valid_members(after) }
@@ -182,6 +199,7 @@ pub State is saved_state.Stored {
       proved require if integrity.is_valid(before) { integrity.has_valid_packages(after) }
       proved require if integrity.is_valid(before) { integrity.has_valid_requests(after) }
       proved require if integrity.is_valid(before) { integrity.has_valid_trades(after) }
+      proved require if integrity.has_organizers(before) { integrity.has_organizers(after) }
     }
   }
 

@@ -103,8 +103,8 @@ fn put_request(edit db: State, saved: Request) {
   db.requests.put(("fall", saved.id), Private("fall", saved))
 }
 
-fn event_by(actor_id: Str) -> Private<Event> {
-  Private("fall", Event { at: now, actor_id, topic: :order, text: "did something" })
+fn event_by(actor_id: Str, at: Moment = now) -> Private<Event> {
+  Private("fall", Event { at, actor_id, topic: :order, text: "did something" })
 }
 
 // Returns the name of the first rule that stops this user from making this edit to the sample.
@@ -121,7 +121,7 @@ fn broken_rule_in(
   make_edit: fn(edit State),
 ) -> Text? {
   var after = copy before, tx = saved_state.fake_tx(user_id, at, role)
-  after.events.put(("fall", "new"), event_by(user_id))
+  after.events.put(("fall", "new"), event_by(user_id, at))
   make_edit(edit after)
   saved_state.run_rules(before, after, edit tx)
   tx.broken_rule.map(rule => "{rule.text()}")
@@ -143,6 +143,19 @@ test "only an organizer renames an order" {
 test "only its last member deletes an order" {
   expect broken_rule("ann", db => db.orders.remove("fall"))
     == "only its last member deletes an order"
+}
+
+test "an order's activity is deleted with it" {
+  var before = State {}
+  found_order(edit before, is_organizer: true)
+  before.events.put(("fall", "1"), event_by("ann"))
+  (is_erased, broken) = each<(Bool, Text?)>((true, none), (false, "a deleted order leaves nothing"))
+  expect broken_rule_in(before, "ann", db => {
+    db.orders.remove("fall")
+    db.members.remove(("fall", "ann"))
+    db.events.remove(("fall", "new"))
+    if is_erased { db.events.remove(("fall", "1")) }
+  }) == broken
 }
 
 test "nobody makes themselves an organizer" {
@@ -168,6 +181,67 @@ test "someone joins only a household whose link is still good, and only an organ
 
   link = Invitation { code_hash: [3; 32], expires: now + 1h }
   expect broken_rule("bo", db => db.invitations.put(("fall", parks.id), link)) == rule
+}
+
+test "an organizer can't add someone, or move anyone to another household" {
+  rule = "people join only by invitation"
+  as_lee = Member { household_id: lees.id }
+  expect broken_rule("ann", db => db.members.put(("fall", each("di", "cy")), as_lee)) == rule
+  expect broken_rule("ann", db => db.members.put(("fall", "ann"), Member {
+    ..as_lee,
+    is_organizer: true,
+  })) == rule
+
+  with_a_conscript = broken_rule_in(State {}, "ann", db => {
+    found_order(edit db, is_organizer: true)
+    db.members.put(("fall", "bo"), as_lee)
+  })
+
+  expect with_a_conscript == rule
+}
+
+fn found_order(edit db: State, is_organizer: Bool) {
+  put_order(edit db, fall)
+  db.members.put(("fall", "ann"), Member { household_id: okafors.id, is_organizer })
+}
+
+fn end_links(edit db: State) { _ = db.invitations.remove_range(:under("fall")) }
+
+test "an order starts with an organizer, and keeps one" {
+  rule = "an order keeps an organizer"
+  expect broken_rule_in(State {}, "ann", db => found_order(edit db, is_organizer: true)) is none
+  expect broken_rule_in(State {}, "ann", db => found_order(edit db, is_organizer: false)) == rule
+  expect broken_rule_in(State {}, "ann", db => put_order(edit db, fall)) == rule
+
+  expect broken_rule("ann", db => db.members.remove(("fall", "ann"))) == rule
+  expect broken_rule("ann", db => db.members.put(("fall", "ann"), Member {
+    household_id: okafors.id,
+  })) == rule
+}
+
+test "a link lasts 14 days at most, and ends when anyone is demoted or removed" {
+  rule = "links expire, and end with anyone's place"
+  (lifetime, broken) = each<(Duration, Text?)>((336h, none), (336h + 1s, rule))
+  link = Invitation { code_hash: [3; 32], expires: now + lifetime }
+  expect broken_rule("ann", db => db.invitations.put(("fall", parks.id), link)) == broken
+
+  var before = sample()
+  before.members.put(("fall", "bo"), Member { household_id: lees.id, is_organizer: true })
+  demoted = Member { household_id: lees.id }
+  expect broken_rule_in(before, "ann", db => db.members.put(("fall", "bo"), demoted)) == rule
+  expect broken_rule("ann", db => db.members.remove(("fall", "cy"))) == rule
+  expect broken_rule("ann", db => {
+    db.members.remove(("fall", "cy"))
+    end_links(edit db)
+  }) is none
+}
+
+test "nobody joins or is promoted in secret" {
+  (user_id, person_id, is_organizer) = each(("di", "di", false), ("ann", "bo", true))
+  expect broken_rule(user_id, db => {
+    db.members.put(("fall", person_id), Member { household_id: lees.id, is_organizer })
+    db.events.remove(("fall", "new"))
+  }) == "every change is in the activity"
 }
 
 test "only an organizer lists packages, and not in secret" {
@@ -292,6 +366,11 @@ test "a line of the activity is added under its author's name, and then never ch
   expect broken_rule("bo", db => db.events.put(("fall", "2"), event_by("ann"))) == rule
   expect broken_rule("bo", db => db.events.put(("fall", "1"), event_by("bo"))) == rule
   expect broken_rule("ann", db => db.events.remove(("fall", "1"))) == rule
+  expect broken_rule("bo", db => db.events.put(("fall", "2"), event_by("bo", now - 1s))) == rule
+}
+
+test "a stranger can't add a line to the activity" {
+  expect broken_rule("mal", _ => {}) == "only its members act in an order"
 }
 
 // ## Invariants
