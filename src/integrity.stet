@@ -42,7 +42,8 @@ pub spec fn has_valid_trades(db: State) -> Bool {
 // An order without one could never be corrected or deleted.
 pub spec fn has_organizers(db: State) -> Bool {
   every order_id: Text {
-    db.orders.row(order_id) is none or any user_id: Text { db.members.row((order_id, user_id))?.is_organizer == true }
+    db.orders.row(order_id) is none
+      or any user_id: Text { db.members.row((order_id, user_id))?.is_organizer == true }
   }
 }
 

@@ -77,7 +77,7 @@ export mutation relabel(
   if label == package.label { return label }
 
   db.packages.put((order_id, number), Private(order_id, Package { number, label }))
-  requests.lapse(edit db, viewer, [package.item()])
+  requests.lapse(edit db, viewer, [Item { number, label }])
   text = "changed #{number} from {spell_out(package.label)} to {spell_out(label)}"
   activity.record(edit db, edit tx, order_id, :packages, text)
   label
@@ -87,7 +87,12 @@ fn spell_out(label: Label) -> Text { "{label.cut} ({lb(label.weight)} of {label.
 
 export mutation remove(user: User, edit db: State, edit tx: Tx, order_id: Text, items: Selection) {
   viewer = access.organizer(db, user, order_id)
-  for item in items {
+  for done, item in items {
+    invariant every earlier in items[..done] {
+      viewer.open((old db.packages).row((order_id, earlier.number))) is not none
+        and db.packages.row((order_id, earlier.number)) is none
+    }
+
     invariant viewer.changed_only(old db.packages, db.packages, (_, before, after) => {
       before?.taken is none and after is none
     })

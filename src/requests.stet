@@ -7,7 +7,6 @@ import ../share/weights { Pounds, lb }
 import ./access { Viewer }
 import ./account
 import ./activity
-import ./integrity
 import ./ledger { Ledger }
 import ./packages
 import ./records { HouseholdId, Note, Package, Request, RequestStatus, Take }
@@ -106,9 +105,10 @@ export mutation approve(
   }
 
   db.packages.put((order_id, request.item.number), Private(order_id, Package { ..package, taken }))
-  settle(edit db, order_id, seen.value.id, request, :approved)
-  prove if integrity.has_valid_requests(old db) { integrity.has_valid_requests(db) }
+
+  // Every request for the package ends, and this one ends as approved.
   lapse(edit db, viewer, [request.item])
+  settle(edit db, order_id, seen.value.id, request, :approved)
 
   over = if question.excess > 0 { ", {lb(question.excess)} over their share" } else { "" }
   text = "approved {beef.describe([request.item])} for {household.name}{over}"
@@ -132,12 +132,11 @@ export mutation withdraw(user: User, edit db: State, edit tx: Tx, order_id: Text
 
 // Ends the requests for packages that have just been taken, changed or removed.
 pub fn lapse(edit db: State, viewer: Viewer, items: [Item]) {
-  claim only_lapses(viewer, old db.requests, db.requests)
-  claim if integrity.has_valid_requests(old db) { integrity.has_valid_requests(db) }
+  claim only_lapses(viewer, items, old db.requests, db.requests)
 
   order_id = viewer.order_id()
   for (_, id) in db.requests.keys_in(:under(order_id)) {
-    invariant only_lapses(viewer, old db.requests, db.requests)
+    invariant only_lapses(viewer, items, old db.requests, db.requests)
 
     request = viewer.request(db, id)
     if request.status == :waiting and items.any(item => item.number == request.item.number) {
@@ -151,12 +150,14 @@ pub fn lapse(edit db: State, viewer: Viewer, items: [Item]) {
 
 pub spec fn only_lapses(
   viewer: Viewer,
+  items: [Item],
   before: OrderTable<Text, Request>,
   after: OrderTable<Text, Request>,
 ) -> Bool {
   viewer.changed_only(before, after, (_, old_request, new_request) => {
     old_request is some(was)
       and was.status == :waiting
+      and items.any(item => item.number == was.item.number)
       and new_request == Request { ..was, status: :lapsed }
   })
 }

@@ -3,7 +3,7 @@
 import server/private_rows { Private }
 import server/store
 import ./ledger { Ledger }
-import ./records { HouseholdId, Member, Trade }
+import ./records { HouseholdId, Member, Request, Take, Trade }
 import ./state { OrderTable, State }
 
 // The data before and after one change, and who made it when.
@@ -140,6 +140,84 @@ pub fn Change.puts_back_in_time(self) -> Bool {
   })
 }
 
+// A number is written on its package, so a second package mustn't get it.
+pub fn Change.numbers_are_new(self) -> Bool {
+  @all_orders(order_id => last_number(@before, order_id) <= last_number(@after, order_id))
+    and @all_rows(@before.packages, @after.packages, (order_id, old_package, new_package) => {
+      package = new_package else return true
+      old_package is not none or package.number > last_number(@before, order_id)
+    })
+}
+
+fn last_number(db: State, order_id: Str) -> Int {
+  open(order_id, db.orders.get(order_id))?.last_number else 0
+}
+
+// A take names whoever recorded it, or if it was approved, whoever asked.
+pub fn Change.takes_name_their_taker(self) -> Bool {
+  @after.packages.all_changes(@before.packages, (key, _, new_row) => {
+    taken = open(key.0, new_row)?.taken else return true
+    if taken.approver_id is none { return taken.person_id == @user_id }
+
+    @approves_request_for(key.0, key.1, taken)
+  })
+}
+
+// ## Requests
+
+fn Change.approves_request_for(self, order_id: Str, number: Int, taken: Take) -> Bool {
+  claim result == any id: Text { @approves(order_id, id, number, taken) }
+
+  @after.requests.keys_in(:under(order_id)).any(key => @approves(order_id, key.1, number, taken))
+}
+
+fn Change.approves(self, order_id: Str, id: Str, number: Int, taken: Take) -> Bool {
+  request = open(order_id, @after.requests.get((order_id, id))) else return false
+  request.status == :approved
+    and request.item.number == number
+    and is_for(request, taken)
+    and open(order_id, @before.requests.get((order_id, id)))?.status == :waiting
+}
+
+fn is_for(request: Request, taken: Take) -> Bool {
+  taken.household_id == request.household_id and taken.person_id == request.person_id
+}
+
+pub fn Change.asks_for_own(self) -> Bool {
+  @all_rows(@before.requests, @after.requests, (order_id, old_request, new_request) => {
+    request = new_request else return true
+    is_theirs = @is_by_household(order_id, request.household_id) or @is_by_organizer(order_id)
+    if old_request is none {
+      return is_theirs and request.status == :waiting and request.person_id == @user_id
+    }
+
+    request.status != :withdrawn or is_theirs
+  })
+}
+
+pub fn Change.requests_are_final(self) -> Bool {
+  @all_rows(@before.requests, @after.requests, (_, old_request, new_request) => {
+    asked = old_request else return true
+    answered = new_request else return false
+    asked.status == :waiting and answered == Request { ..asked, status: answered.status }
+  })
+}
+
+// An approval takes the package there and then. A lapse needs a cause, or it would be a way to
+// withdraw another household's request.
+pub fn Change.requests_follow_their_package(self) -> Bool {
+  @all_rows(@before.requests, @after.requests, (order_id, _, new_request) => {
+    request = new_request else return true
+    package = open(order_id, @after.packages.get((order_id, request.item.number)))
+    match request.status {
+      :approved =>
+        package?.taken is some(taken) and is_for(request, taken) and taken.approver_id == @user_id
+      :lapsed => package != open(order_id, @before.packages.get((order_id, request.item.number)))
+      else => true
+    }
+  })
+}
+
 pub fn Change.organizer_answers(self) -> Bool {
   @all_rows(@before.requests, @after.requests, (order_id, _, new_request) => {
     is_answered = new_request?.status is some(:approved | :declined)
@@ -161,6 +239,17 @@ pub fn Change.both_households_agree(self) -> Bool {
 
     trade.status != :accepted
       or (trade.person_id != @user_id and @is_by_household(order_id, trade.to))
+  })
+}
+
+pub fn Change.only_its_sides_end_an_offer(self) -> Bool {
+  @all_rows(@before.trades, @after.trades, (order_id, _, new_trade) => {
+    trade = new_trade else return true
+    match trade.status {
+      :declined => @is_by_household(order_id, trade.to)
+      :withdrawn => @is_by_household(order_id, trade.from)
+      :offered | :accepted => true
+    }
   })
 }
 
@@ -200,7 +289,10 @@ pub fn Change.trades_leave_enough(self) -> Bool {
 
 pub fn Change.is_in_activity(self) -> Bool {
   @all_orders(order_id => @adds_activity(order_id))
-    and @after.members.all_changes(@before.members, (key, _, _) => @deletes(key.0) or @adds_activity(key.0))
+    and @after.members.all_changes(
+      @before.members,
+      (key, _, _) => @deletes(key.0) or @adds_activity(key.0),
+    )
     and @all_rows(@before.packages, @after.packages, (order_id, _, _) => @adds_activity(order_id))
     and @all_rows(@before.requests, @after.requests, (order_id, _, _) => @adds_activity(order_id))
     and @all_rows(@before.trades, @after.trades, (order_id, _, _) => @adds_activity(order_id))
@@ -217,7 +309,8 @@ pub fn Change.activity_is_honest(self) -> Bool {
   })
 }
 
-// Every change to an order's rows, apart from its links, adds a line. So this keeps strangers from making any.
+// Every change to an order's rows, apart from its links, adds a line. So this keeps strangers from
+// making any.
 pub fn Change.only_members_act(self) -> Bool {
   @all_rows(@before.events, @after.events, (order_id, _, _) => {
     @before.members.has((order_id, @user_id)) or @after.members.has((order_id, @user_id))

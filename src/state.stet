@@ -155,6 +155,9 @@ pub State is saved_state.Stored {
     kept_list = tx.keeps_rule("only an organizer lists packages", change.organizer_keeps_list())
     proved require kept_list
 
+    kept_numbers = tx.keeps_rule("a number is never used again", change.numbers_are_new())
+    proved require kept_numbers
+
     kept_once = tx.keeps_rule("a package is taken only once", change.takes_only_once())
     proved require kept_once
 
@@ -167,11 +170,28 @@ pub State is saved_state.Stored {
     kept_hour = tx.keeps_rule("a household puts back within an hour", change.puts_back_in_time())
     proved require kept_hour
 
+    kept_taker = tx.keeps_rule("a take names its taker", change.takes_name_their_taker())
+    proved require kept_taker
+
     kept_answer = tx.keeps_rule("only an organizer answers a request", change.organizer_answers())
     proved require kept_answer
 
+    kept_asker = tx.keeps_rule("a member asks only for their household", change.asks_for_own())
+    proved require kept_asker
+
+    kept_settled = tx.keeps_rule("a request and its answer are final", change.requests_are_final())
+    proved require kept_settled
+
+    kept_outcome =
+      tx.keeps_rule("a request follows its package", change.requests_follow_their_package())
+    proved require kept_outcome
+
     kept_agreed = tx.keeps_rule("a trade needs both households", change.both_households_agree())
     proved require kept_agreed
+
+    kept_sides =
+      tx.keeps_rule("only its own sides end an offer", change.only_its_sides_end_an_offer())
+    proved require kept_sides
 
     kept_final = tx.keeps_rule("a trade's terms and answer are final", change.trades_are_final())
     proved require kept_final

@@ -24,7 +24,9 @@ fn sample() -> State {
     label: Label { cut: "Patties", class: :ground, weight: 8 },
   })
 
-  mark_taken(edit db, 4, parks, at: now - 59m)
+  mark_taken(edit db, 4, parks, "cy", at: now - 59m)
+  put_request(edit db, request("waiting"))
+  put_request(edit db, request("declined", :declined))
   put_trade(edit db, offer("open", "bo"))
   put_trade(edit db, offer("also open", "bo"))
   put_trade(edit db, offer("by a mover", "cy"))
@@ -49,10 +51,11 @@ fn mark_taken(
   edit db: State,
   number: Int,
   household: Household,
+  person_id: Str,
   at: Moment = now,
   approver_id: Text? = none,
 ) {
-  taken = Take { household_id: household.id, person_id: "someone", at, approver_id }
+  taken = Take { household_id: household.id, person_id, at, approver_id }
   put_package(edit db, Package { ..ribeye(number), taken })
 }
 
@@ -101,6 +104,12 @@ fn request(id: Str, status: RequestStatus = :waiting) -> Request {
 
 fn put_request(edit db: State, saved: Request) {
   db.requests.put(("fall", saved.id), Private("fall", saved))
+}
+
+// Ann approves Cy's request for #3, and records this take.
+fn approve_as(edit db: State, number: Int, household: Household, person_id: Str) {
+  put_request(edit db, request("waiting", :approved))
+  mark_taken(edit db, number, household, person_id, approver_id: "ann")
 }
 
 fn event_by(actor_id: Str, at: Moment = now) -> Private<Event> {
@@ -245,14 +254,18 @@ test "nobody joins or is promoted in secret" {
 }
 
 test "only an organizer lists packages, and not in secret" {
-  expect broken_rule("ann", db => put_package(edit db, ribeye(5))) is none
+  expect broken_rule("ann", db => {
+    put_order(edit db, Order { ..fall, last_number: 10 })
+    put_package(edit db, ribeye(10))
+  }) is none
+
   expect broken_rule("bo", db => put_package(edit db, ribeye(5)))
     == "only an organizer lists packages"
   expect broken_rule("bo", db => db.packages.remove(("fall", 1)))
     == "only an organizer lists packages"
 
   in_secret = broken_rule("ann", db => {
-    put_package(edit db, ribeye(5))
+    db.packages.remove(("fall", 1))
     db.events.remove(("fall", "new"))
   })
 
@@ -261,27 +274,29 @@ test "only an organizer lists packages, and not in secret" {
 
 test "a package is taken only once" {
   rule = "a package is taken only once"
-  expect broken_rule("ann", db => mark_taken(edit db, 4, okafors)) == rule
+  expect broken_rule("ann", db => mark_taken(edit db, 4, okafors, "ann")) == rule
   expect broken_rule("ann", db => db.packages.remove(("fall", 4))) == rule
 }
 
 test "a take fits, or an organizer approves" {
   rule = "a take fits, or an organizer approves"
-  expect broken_rule("bo", db => mark_taken(edit db, 1, lees)) is none
+  expect broken_rule("bo", db => mark_taken(edit db, 1, lees, "bo")) is none
   expect broken_rule("bo", db => {
-    for number in 1..=2 { mark_taken(edit db, number, lees) }
+    for number in 1..=2 { mark_taken(edit db, number, lees, "bo") }
   }) == rule
 
-  expect broken_rule(each("ann", "cy"), db => mark_taken(edit db, 1, parks)) == rule
-  expect broken_rule("ann", db => mark_taken(edit db, 1, parks, approver_id: "ann")) is none
+  taker = each("ann", "cy")
+  expect broken_rule(taker, db => mark_taken(edit db, 1, parks, taker)) == rule
+  expect broken_rule("ann", db => approve_as(edit db, 3, parks, "cy")) is none
 
   forged = each("ann", "cy")
-  expect broken_rule("cy", db => mark_taken(edit db, 1, parks, approver_id: forged)) == rule
+  expect broken_rule("cy", db => mark_taken(edit db, 1, parks, "cy", approver_id: forged)) == rule
 }
 
 test "a member takes only for their household" {
-  expect broken_rule("ann", db => mark_taken(edit db, 1, lees)) is none
-  expect broken_rule(each("cy", "mal"), db => mark_taken(edit db, 1, lees))
+  expect broken_rule("ann", db => mark_taken(edit db, 1, lees, "ann")) is none
+  outsider = each("cy", "mal")
+  expect broken_rule(outsider, db => mark_taken(edit db, 1, lees, outsider))
     == "a member takes only for their household"
 }
 
@@ -290,24 +305,87 @@ test "a household puts back only its own package, and only within an hour" {
   expect broken_rule("cy", db => put_package(edit db, ribeye(4))) is none
   expect broken_rule("bo", db => put_package(edit db, ribeye(4))) == rule
   expect broken_rule("cy", at: now + 1m, db => put_package(edit db, ribeye(4))) == rule
-  expect broken_rule("bo", db => mark_taken(edit db, 1, lees, at: now + 24h)) == rule
+  expect broken_rule("bo", db => mark_taken(edit db, 1, lees, "bo", at: now + 24h)) == rule
   expect broken_rule("ann", at: now + 1m, db => put_package(edit db, ribeye(4))) is none
 }
 
-test "only an organizer answers a request" {
-  asked = Request {
-    id: "1",
-    item: ribeye(1).item(),
-    household_id: parks.id,
-    person_id: "cy",
-    note: "",
-    at: now,
-  }
+test "a number is never used again" {
+  rule = "a number is never used again"
+  expect broken_rule("ann", db => put_package(edit db, ribeye(5))) == rule
 
-  answered = Private("fall", Request { ..asked, status: each(:approved, :declined) })
-  expect broken_rule("ann", db => db.requests.put(("fall", "1"), answered)) is none
-  expect broken_rule("cy", db => db.requests.put(("fall", "1"), answered))
-    == "only an organizer answers a request"
+  var before = sample()
+  before.packages.remove(("fall", 9))
+  expect broken_rule_in(before, "ann", db => put_package(edit db, ribeye(9))) == rule
+  expect broken_rule_in(before, "ann", db => put_order(edit db, Order { ..fall, last_number: 8 }))
+    == rule
+  expect broken_rule("ann", db => put_package(edit db, ribeye(10)))
+    == "packages belong to their order"
+}
+
+test "a take names whoever recorded it, or whoever asked for it" {
+  rule = "a take names its taker"
+  expect broken_rule(each("ann", "bo"), db => mark_taken(edit db, 1, lees, "cy")) == rule
+  expect broken_rule("ann", db => mark_taken(edit db, 3, parks, "cy", approver_id: "ann")) == rule
+  expect broken_rule("ann", db => approve_as(edit db, 3, parks, "bo")) == rule
+  expect broken_rule("ann", db => approve_as(edit db, 3, lees, "cy")) == rule
+  expect broken_rule("ann", db => approve_as(edit db, 2, parks, "cy")) == rule
+
+  var approved_once = sample()
+  put_request(edit approved_once, request("waiting", :approved))
+  expect broken_rule_in(approved_once, "ann", db => approve_as(edit db, 3, parks, "cy")) == rule
+}
+
+test "only an organizer answers a request" {
+  rule = "only an organizer answers a request"
+  expect broken_rule("ann", db => put_request(edit db, request("waiting", :declined))) is none
+  expect broken_rule("ann", db => approve_as(edit db, 3, parks, "cy")) is none
+  expect broken_rule(
+    "cy",
+    db => put_request(edit db, request("waiting", each(:approved, :declined))),
+  ) == rule
+}
+
+test "a request is made, in their own name, and withdrawn by its household or an organizer" {
+  rule = "a member asks only for their household"
+  (user_id, broken) = each<(Text, Text?)>(("cy", none), ("ann", none), ("bo", rule), ("mal", rule))
+  expect broken_rule(user_id, db => put_request(edit db, Request {
+    ..request("new"),
+    person_id: user_id,
+  })) == broken
+
+  expect broken_rule(user_id, db => put_request(edit db, request("waiting", :withdrawn))) == broken
+  expect broken_rule("ann", db => put_request(edit db, request("new"))) == rule
+  expect broken_rule("cy", db => put_request(edit db, request("new", :withdrawn))) == rule
+}
+
+test "a request and its answer are final" {
+  rule = "a request and its answer are final"
+  swapped = Request { ..request("waiting"), item: ribeye(1).item() }
+  expect broken_rule("cy", db => put_request(edit db, swapped)) == rule
+  expect broken_rule("ann", db => db.requests.remove(("fall", "declined"))) == rule
+  for status in RequestStatus.all.filter(it => it != :declined) {
+    expect broken_rule("ann", db => put_request(edit db, request("declined", status))) == rule
+  }
+}
+
+test "a request is approved only with its take, and lapses only if its package changes" {
+  rule = "a request follows its package"
+  expect broken_rule("ann", db => put_request(edit db, request("waiting", :approved))) == rule
+
+  (number, broken) = each<(Int, Text?)>((3, none), (2, rule))
+  expect broken_rule("bo", db => {
+    mark_taken(edit db, number, lees, "bo")
+    put_request(edit db, request("waiting", :lapsed))
+  }) == broken
+}
+
+test "only the household that was asked declines an offer, and only the one that made it withdraws it" {
+  rule = "only its own sides end an offer"
+  (declined, withdrawn) = (offer("open", "bo", :declined), offer("open", "bo", :withdrawn))
+  expect broken_rule("cy", db => put_trade(edit db, declined)) is none
+  expect broken_rule(each("ann", "bo"), db => put_trade(edit db, declined)) == rule
+  expect broken_rule("bo", db => put_trade(edit db, withdrawn)) is none
+  expect broken_rule(each("ann", "cy"), db => put_trade(edit db, withdrawn)) == rule
 }
 
 test "a trade needs both households, and two people" {
@@ -379,18 +457,22 @@ test "nothing is saved for a household that isn't in the order" {
   link = Invitation { code_hash: [3; 32], expires: now + 1h }
   expect broken_rule("ann", db => db.invitations.put(("fall", nobody.id), link))
     == "members and links belong to their order"
-  expect broken_rule("ann", db => mark_taken(edit db, 1, nobody, approver_id: "ann"))
-    == "packages belong to their order"
 
   asked = Request { ..request("new"), household_id: nobody.id, person_id: "ann" }
   expect broken_rule("ann", db => put_request(edit db, asked)) == "requests belong to their order"
   expect broken_rule("bo", db => put_trade(edit db, Trade { ..offer("new", "bo"), to: nobody.id }))
     == "trades belong to their order"
 
-  var with_stray_link = sample()
-  with_stray_link.invitations.put(("fall", nobody.id), link)
+  var with_strays = sample()
+  with_strays.invitations.put(("fall", nobody.id), link)
+  put_request(edit with_strays, asked)
+  expect broken_rule_in(with_strays, "ann", db => {
+    put_request(edit db, Request { ..asked, status: :approved })
+    mark_taken(edit db, 3, nobody, "ann", approver_id: "ann")
+  }) == "packages belong to their order"
+
   stray = Member { household_id: nobody.id }
-  expect broken_rule_in(with_stray_link, "di", db => db.members.put(("fall", "di"), stray))
+  expect broken_rule_in(with_strays, "di", db => db.members.put(("fall", "di"), stray))
     == "members and links belong to their order"
 }
 
@@ -401,7 +483,7 @@ fn tie_to(edit db: State, household: Household, tie: Tie) {
   match tie {
     :member => db.members.put(("fall", "di"), Member { household_id: id })
     :link => db.invitations.put(("fall", id), Invitation { code_hash: [3; 32], expires: now })
-    :package => mark_taken(edit db, 1, household)
+    :package => mark_taken(edit db, 1, household, "di")
     :request => put_request(edit db, Request { ..request("tie"), household_id: id })
     :offer_made => put_trade(edit db, Trade { ..offer("tie", "di"), from: id })
     :offer_received => put_trade(edit db, Trade { ..offer("tie", "bo"), to: id })

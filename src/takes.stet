@@ -49,7 +49,12 @@ export mutation take_out(
   viewer = access.member(db, user, order_id)
   household = viewer.household_to_take_for(db, household_id)
   taken = Take { household_id, person_id: user.id, at: tx.now }
-  for item in items {
+  for done, item in items {
+    invariant every earlier in items[..done] {
+      viewer.open((old db.packages).row((order_id, earlier.number)))?.taken is none
+        and viewer.open(db.packages.row((order_id, earlier.number)))?.taken is not none
+    }
+
     invariant viewer.changed_only(old db.packages, db.packages, (_, before, after) => {
       before is some(was)
         and was.taken is none
