@@ -1,0 +1,411 @@
+// A plain model of an order, written from NOTES.md, and a comparison of the server with it. The
+// model shares no code with the ledger or the rules. Its weights are in hundredths of a pound.
+import calls { Edit, Seen }
+import server/scenarios { kill, start, wait }
+import ../share/beef { Class, Item, Label, Portion }
+import ../share/weights { Pounds }
+import ./balances
+import ./fixtures { Steer, lees, okafors, parks, set_shares, stocked }
+import ./main { play }
+import ./packages
+import ./records { Household, RequestStatus, TradeStatus }
+import ./requests { Question }
+import ./takes { Receipt }
+import ./trades
+
+with scenarios
+
+// Ann Okafor, who organizes, Bo Lee and Cy Park. The same number stands for their household.
+type Who = Int where 0 <= it <= 2
+const organizer = 0
+const homes = [okafors, lees, parks]
+
+type Number = Int where 1 <= it <= 14
+type Numbers = List<Number> where 1 <= it.size <= 3
+type Hundredths = Int where 1 <= it <= 400
+type FewParts = Int where 1 <= it <= 7
+
+// Counts back from the newest request, offer or take, and wraps round.
+type Age = Int where 0 <= it <= 2
+
+// With only three classes, steps often meet in one.
+type Stocked = steak | roast | ground
+data Amount { class: Stocked, weight: Hundredths }
+
+// A trade is of steak and ground beef. It's drawn as what each side would keep, so that many offers
+// only just fit, and then stop fitting while they wait.
+type Kept = Int where -1 <= it <= 300
+data Terms { we_keep: Kept, they_keep: Kept, is_to_next: Bool = true, gives_steak: Bool = true }
+
+type Answer = yes | no | withdraw
+
+type Action =
+  | take_out(home: Who, numbers: Numbers)
+  | put_back(age: Age)
+  | ask(home: Who, number: Number)
+  | answer_request(age: Age, answer: Answer)
+  | offer(from: Who, terms: Terms)
+  | answer_offer(age: Age, answer: Answer)
+  | set_parts(home: Who, parts: FewParts)
+  | add(amount: Amount)
+  | relabel(number: Number, amount: Amount)
+  | remove(numbers: Numbers)
+  | pause(restarts: Bool)
+
+// With no `by`, it's done by the person who usually would.
+data Step { action: Action, by: Who? = none }
+
+// ## The model
+
+data Line { label: Label, is_listed: Bool = true, taker: Who? = none, taken_minute: Int = 0 }
+data Asked { home: Who, item: Item, status: RequestStatus = :waiting }
+data Deal { from: Who, to: Who, gives: Portion, gets: Portion, status: TradeStatus = :offered }
+
+data Tally {
+  lines: List<Line>,  // Package #1 is first.
+  parts: List<Int> = [2, 1, 1],
+  takes: List<Int> = [],  // These are numbers, and stay here when they're put back.
+  asked: List<Asked> = [],
+  deals: List<Deal> = [],
+  minute: Int = 0,
+}
+
+fn Amount.label(self) -> Label {
+  class = Class.from_name(@class.name) else panic("each is named for a class")
+  Label { cut: "Some cut", class, weight: Pounds.units(@weight) }
+}
+
+fn position(size: Int, age: Age) -> Int? {
+  if size > 0 { size - 1 - age % size } else { none }
+}
+
+fn Tally.deal(self, from: Who, terms: Terms) -> Deal {
+  to = (from + (if terms.is_to_next { 1 } else { 2 })) % 3
+  (given, wanted) = if terms.gives_steak {
+    (Class.steak, Class.ground)
+  } else {
+    (Class.ground, Class.steak)
+  }
+
+  Deal {
+    from,
+    to,
+    gives: @all_but(terms.we_keep, from, given),
+    gets: @all_but(terms.they_keep, to, wanted),
+  }
+}
+
+fn Tally.all_but(self, kept: Kept, home: Who, class: Class) -> Portion {
+  Portion { class, weight: Pounds.units(max(@left(home, class) - kept, 1)) }
+}
+
+fn Tally.item(self, number: Int) -> Item {
+  Item { number, label: @lines.get(number - 1)?.label else @lines[0].label }
+}
+
+fn Tally.is_in_freezer(self, number: Int) -> Bool {
+  @lines.get(number - 1) is some(line) and line.is_listed and line.taker is none
+}
+
+fn Tally.share(self, home: Who, class: Class) -> Int {
+  total =
+    @lines.filter(it => it.is_listed and it.label.class == class).sum(it => it.label.weight.units)
+  rounded_down = @parts.map(parts => total * parts / @parts.sum())
+  most_shorted = [0, 1, 2].sorted_by(who => -(total * @parts[who] % @parts.sum()))
+  gets_a_spare = most_shorted[..total - rounded_down.sum()].has(home)
+  rounded_down[home] + (if gets_a_spare { 1 } else { 0 })
+}
+
+fn Tally.left(self, home: Who, class: Class) -> Int {
+  var left = @share(home, class)
+  for line in @lines {
+    if line.taker == home and line.label.class == class { left -= line.label.weight.units }
+  }
+
+  for deal in @deals.filter(it => it.status == :accepted) {
+    for (giver, receiver, portion) in [
+      (deal.from, deal.to, deal.gives),
+      (deal.to, deal.from, deal.gets),
+    ] {
+      if portion.class == class and giver == home { left -= portion.weight.units }
+      if portion.class == class and receiver == home { left += portion.weight.units }
+    }
+  }
+
+  left
+}
+
+fn Tally.covers(self, deal: Deal) -> Bool {
+  deal.gives.weight.units <= @left(deal.from, deal.gives.class)
+    and deal.gets.weight.units <= @left(deal.to, deal.gets.class)
+}
+
+fn Tally.lapse(edit self, number: Int) {
+  for edit it in @asked {
+    if it.item.number == number and it.status == :waiting { it.status = :lapsed }
+  }
+}
+
+fn Tally.hand_over(edit self, number: Int, home: Who) {
+  @lines[number - 1].taker = home
+  @lines[number - 1].taken_minute = @minute
+  @takes.push(number)
+  @lapse(number)
+}
+
+// Returns none if there's no take, request or offer for the action to be about.
+fn Tally.usual_actor(self, action: Action) -> Who? {
+  match action {
+    :take_out(home, _) | :ask(home, _) | :offer(home, _) => home
+    :put_back(age) => @lines[@takes[try position(@takes.size, age)] - 1].taker else organizer
+    :answer_request(age, answer) => {
+      home = @asked[try position(@asked.size, age)].home
+      if answer == :withdraw { home } else { organizer }
+    }
+    :answer_offer(age, answer) => {
+      deal = @deals[try position(@deals.size, age)]
+      if answer == :withdraw { deal.from } else { deal.to }
+    }
+    else => organizer
+  }
+}
+
+// Returns none if the action isn't allowed.
+fn Tally.after(self, action: Action, by: Who) -> Tally? {
+  var next = copy self
+  match action {
+    :take_out(home, numbers) => for number in numbers {
+      label = @item(number).label
+      if (by != home and by != organizer) or not next.is_in_freezer(number) { return none }
+      if label.weight.units > next.left(home, label.class) { return none }
+      next.hand_over(number, home)
+    }
+    :put_back(age) => {
+      edit line = next.lines[@takes[try position(@takes.size, age)] - 1]
+      is_in_time = by == (try line.taker) and @minute - line.taken_minute < 60
+      if not is_in_time and by != organizer { return none }
+      line.taker = none
+    }
+    :ask(home, number) => {
+      waiting = @asked.filter(it => it.home == home and it.status == :waiting)
+      if (by != home and by != organizer) or not @is_in_freezer(number) { return none }
+      if waiting.size == 10 or waiting.any(it => it.item.number == number) { return none }
+      next.asked.push(Asked { home, item: @item(number) })
+    }
+    :answer_request(age, answer) => {
+      at = try position(@asked.size, age)
+      Asked { home, item, status } = @asked[at]
+      may_answer = by == organizer or (by == home and answer == :withdraw)
+      if status != :waiting or not may_answer { return none }
+      next.asked[at].status = match answer {
+        :yes => :approved
+        :no => :declined
+        :withdraw => :withdrawn
+      }
+
+      if answer == :yes { next.hand_over(item.number, home) }
+    }
+    :offer(_, terms) => {
+      deal = @deal(by, terms)
+      if not @covers(deal) or @deals.count(it => it.from == by and it.status == :offered) == 10 {
+        return none
+      }
+
+      next.deals.push(deal)
+    }
+    :answer_offer(age, answer) => {
+      edit deal = next.deals[try position(@deals.size, age)]
+      side = if answer == :withdraw { deal.from } else { deal.to }
+      if deal.status != :offered or by != side or (answer == :yes and not @covers(deal)) {
+        return none
+      }
+
+      deal.status = match answer {
+        :yes => :accepted
+        :no => :declined
+        :withdraw => :withdrawn
+      }
+    }
+    :pause(_) => next.minute += 31
+    _ if by != organizer => return none
+    :set_parts(home, parts) => next.parts[home] = parts
+    :add(amount) => next.lines.push(Line { label: amount.label() })
+    :relabel(number, amount) => {
+      if not @is_in_freezer(number) { return none }
+      next.lines[number - 1].label = amount.label()
+      if amount.label() != @item(number).label { next.lapse(number) }
+    }
+    :remove(numbers) => for number in numbers {
+      if not next.is_in_freezer(number) { return none }
+      next.lines[number - 1].is_listed = false
+      next.lapse(number)
+    }
+  }
+
+  next
+}
+
+// ## The server
+
+// The ids and times that the server has given out, which the model doesn't know.
+data Issued {
+  requests: List<Text> = [],
+  offers: List<Text> = [],
+  taken_at: Map<Int, Moment> = Map(),
+}
+
+fn perform(steer: Steer, tally: Tally, edit issued: Issued, action: Action, by: Who) {
+  (id, person) = (copy steer.id, copy [copy steer.ann, copy steer.bo, copy steer.cy][by])
+  match action {
+    :take_out(home, numbers) =>
+      _ = person.send(Server.takes.take_out(id, homes[home].id, numbers.map(it => tally.item(it))))
+    :put_back(age) => {
+      number = tally.takes[position(tally.takes.size, age) else return]
+      at = issued.taken_at.get(number) else panic("it has been listed as taken")
+      person.send(Server.takes.put_back(id, [Receipt { number, at }]))
+    }
+    :ask(home, number) => {
+      person.send(Server.requests.ask(id, homes[home].id, tally.item(number), ""))
+      issued.requests.push(person.send(Server.requests.list(id))[0].question.id)
+    }
+    :answer_request(age, answer) => {
+      at = position(tally.asked.size, age) else return
+      Asked { home, item, .. } = tally.asked[at]
+      excess = max(item.label.weight.units - tally.left(home, item.label.class), 0)
+      question = Question { id: issued.requests[at], item, excess: Pounds.units(excess) }
+      match answer {
+        :yes => person.send(Server.requests.approve(id, Seen.of(question)))
+        :no => person.send(Server.requests.decline(id, question.id))
+        :withdraw => person.send(Server.requests.withdraw(id, question.id))
+      }
+    }
+    :offer(_, terms) => {
+      deal = tally.deal(by, terms)
+      person.send(Server.trades.offer(id, homes[deal.to].id, deal.gives, deal.gets, ""))
+      issued.offers.push(person.send(Server.trades.list(id))[0].id)
+    }
+    :answer_offer(age, answer) => {
+      offer_id = issued.offers[position(tally.deals.size, age) else return]
+      match answer {
+        :yes => person.send(Server.trades.accept(id, offer_id))
+        :no => person.send(Server.trades.decline(id, offer_id))
+        :withdraw => person.send(Server.trades.withdraw(id, offer_id))
+      }
+    }
+    :set_parts(home, parts) => set_shares(person, id, List.filled_by(3, who => {
+      Household { ..homes[who], parts: if who == home { parts } else { tally.parts[who] } }
+    }))
+    :add(amount) => {
+      Label { cut, class, weight } = amount.label()
+      _ = person.send(Server.packages.add(id, cut, class, "{weight}"))
+    }
+    :relabel(number, amount) => {
+      change = Edit.of(tally.item(number).label, amount.label())
+      _ = person.send(Server.packages.relabel(id, number, change))
+    }
+    :remove(numbers) => person.send(Server.packages.remove(id, numbers.map(it => tally.item(it))))
+    :pause(restarts) => {
+      if restarts { kill() }
+      wait(31m)
+      if restarts { start([]) }
+    }
+  }
+}
+
+// ## The comparison
+
+fn expect_same(steer: Steer, tally: Tally, edit issued: Issued) {
+  Steer { id, cy, .. } = steer
+  balances = cy.send(Server.balances.everyone(id)).map(standing => {
+    standing.balances.map(it => (it.share.units, it.left().units))
+  })
+
+  expect balances == List.filled_by(
+    3,
+    home => Class.all.map(class => (tally.share(home, class), tally.left(home, class))),
+  )
+
+  items = List.filled_by(tally.lines.size, at => tally.item(at + 1))
+  expect cy.send(Server.packages.list(id)) == items.filter(it => tally.is_in_freezer(it.number))
+
+  taken = cy.send(Server.takes.list(id))
+  for it in taken { issued.taken_at[it.item.number] = it.at }
+  expect taken.map(it => (it.item, it.household)) == items.filter_map(
+    it => tally.lines[it.number - 1].taker.map(home => (it, Text(homes[home].name)))
+  )
+
+  // The server lists only the latest 30 of those that are settled.
+  expect latest(cy.send(Server.requests.list(id)).map(it => it.status))
+    == latest(tally.asked.reversed().map(it => it.status))
+  expect latest(cy.send(Server.trades.list(id)).map(it => it.status))
+    == latest(tally.deals.reversed().map(it => it.status))
+}
+
+fn latest<T: Copy + Owned>(take newest_first: List<T>) -> List<T> {
+  newest_first.truncate(30)
+  newest_first
+}
+
+// Returns the positions of the steps that were refused.
+fn compare(steps: [Step]) -> List<Int> {
+  steer = stocked()
+  var tally = Tally {
+    lines: steer.ann.send(Server.packages.list(steer.id)).map(it => Line { label: it.label }),
+  }
+
+  var issued = Issued {}, refused = List<Int>()
+  for at, step in steps {
+    usual = tally.usual_actor(step.action) else continue
+    by = step.by else usual
+    if tally.after(step.action, by) is some(next) {
+      perform(steer, tally, edit issued, step.action, by)
+      tally = next
+    } else {
+      // A panic or a broken rule doesn't count as a refusal.
+      expect perform(steer, tally, edit issued, step.action, by) fails e
+        and e.kind is :invalid | :forbidden | :not_found
+      refused.push(at)
+    }
+
+    expect_same(steer, tally, edit issued)
+  }
+
+  refused
+}
+
+test "the server allows just what the tally does, and agrees with it after each step" (
+  steps: [Step; 60],
+) {
+  set_time_limit(5m)
+  play(() => { _ = compare(steps) })
+}
+
+test "offers and requests that wait while the shares and the list change" {
+  actions: List<Action> = [
+    :offer(1, Terms { we_keep: 50, they_keep: 200 }),
+    :offer(1, Terms { we_keep: 50, they_keep: 200, is_to_next: false }),
+    :ask(2, 4),
+    :ask(1, 4),
+    :set_parts(0, 7),
+    :answer_offer(1, :yes),  // The Lees now have only 0.89 lb of steak.
+    :add(Amount { class: :steak, weight: 400 }),
+    :relabel(1, Amount { class: :steak, weight: 250 }),
+    :answer_offer(1, :yes),  // They have exactly 1.50 lb.
+    :answer_offer(0, :yes),
+    :take_out(2, [7, 2]),
+    :take_out(0, [7, 2, 8]),
+    :answer_request(1, :yes),
+    :answer_request(0, :yes),
+    :pause(false),
+    :pause(true),
+    :put_back(0),
+    :remove([3, 4]),
+    :ask(2, 13),
+    :remove([3, 13]),
+    :answer_offer(0, :withdraw),
+  ]
+
+  play(() => {
+    expect compare(actions.map(action => Step { action })) == [5, 9, 10, 13, 16, 17]
+  })
+}
