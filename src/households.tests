@@ -1,10 +1,12 @@
 import tasks
 import test_tabs { css }
 import server/scenarios { TestClient }
-import ./fixtures { admit, lees, okafors, parks, start_order, stocked }
+import ../share/beef { Portion }
+import ./fixtures { Steer, admit, lees, okafors, parks, start_order, stocked }
 import ./main { play }
 import ./orders { Details }
 import ./invitations
+import ./trades
 
 with scenarios
 
@@ -58,6 +60,27 @@ test "a household that has taken something can't be removed, even with nobody in
     steer.ann.send(Server.households.remove_person(steer.id, id_of(steer.ann, steer.id, "cy")))
     expect fixtures.set_shares(steer.ann, steer.id, [okafors, lees]) fails e
       and e.message.starts_with("Parks can't be removed, since it has taken")
+  })
+}
+
+test "a household can't be removed while a request or an offer waits, and then it can" {
+  play(() => {
+    steer = stocked()
+    Steer { id, ann, bo, cy } = steer
+    (steak, ground) = (Portion { class: :steak, weight: 1 }, Portion { class: :ground, weight: 1 })
+    bo.send(Server.trades.offer(id, parks.id, steak, ground, ""))
+    cy.send(Server.requests.ask(id, parks.id, steer.item(4), ""))
+    ann.send(Server.households.remove_person(id, id_of(ann, id, "cy")))
+
+    expect fixtures.set_shares(ann, id, [okafors, lees]) fails e
+      and e.message.ends_with("or is in a trade.")
+    bo.send(Server.trades.withdraw(id, bo.send(Server.trades.list(id))[0].id))
+    expect fixtures.set_shares(ann, id, [okafors, lees]) fails e
+      and e.message == "Parks can't be removed while it has a request waiting."
+    ann.send(Server.requests.decline(id, ann.send(Server.requests.list(id))[0].question.id))
+
+    fixtures.set_shares(ann, id, [okafors, lees])
+    expect bo.send(Server.trades.list(id))[0].to == "a former household"
   })
 }
 

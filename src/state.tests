@@ -506,6 +506,24 @@ test "a household is removed only if nothing that still counts refers to it" {
   }
 }
 
+test "a deleted order's links, packages, requests and trades go with it" {
+  var before = State {}
+  found_order(edit before, is_organizer: true)
+  tie = each(Tie.link, :package, :request, :agreed_trade)
+  tie_to(edit before, okafors, tie)
+  rule = if tie == :link {
+    "links expire, and end with anyone's place"
+  } else {
+    "an order keeps what its rows refer to"
+  }
+
+  expect broken_rule_in(before, "ann", db => {
+    db.orders.remove("fall")
+    db.members.remove(("fall", "ann"))
+    db.events.remove(("fall", "new"))
+  }) == rule
+}
+
 test "a package keeps its number, and a request or a trade its id" {
   expect broken_rule("ann", db => db.packages.put(("fall", 1), Private("fall", ribeye(2))))
     == "packages belong to their order"
