@@ -34,19 +34,25 @@ An *order* is one bulk purchase. Whoever starts it is its first *organizer*. Eac
    changed or removed.
 2. A household takes a package only if it fits what they have left in its class, or an organizer
    approves.
-3. Only its own members or an organizer can record that a household took something.
+3. Only its own members or an organizer can record that a household took something. A take names
+   whoever recorded it, or if it was approved, whoever asked.
 4. A household can put a package back only within an hour. After that it takes an organizer.
 5. A trade counts only once someone in each of the two households has agreed to it, and those are
    two different people. An organizer can't agree for another household.
-6. A trade's terms never change, and its answer is final.
-7. Nobody trades away more than they have left.
-8. A trade never changes the total owed in any class.
+6. A trade's terms never change, and its answer is final. Only the household that offered it can
+   withdraw it, and only the other can decline it.
+7. Nobody trades away more than they have left, in one trade or in several at once.
+8. An agreed trade moves exactly its terms, and never changes the total owed in any class.
 9. In every class, what the households have left adds up to exactly what's in the freezer.
 10. Only an organizer sets shares, lists packages, invites people and answers requests.
 11. Nobody sees or changes an order that they aren't in, and nobody gets in without an invitation.
-12. Every change to a share, a package or a trade is in the activity, under the name of whoever made
-    it, and the activity is never rewritten.
-13. An order is deleted only by an organizer who is the last person in it.
+    Not even an organizer can add someone, or move them to another household.
+12. Every change to a share, a member, a package, a request or a trade is in the activity, under the
+    name of whoever made it, and the activity is never rewritten.
+13. An order always has an organizer, and is deleted only by one who is the last person in it.
+14. Only its own members or an organizer can make or withdraw a household's request. Once a request
+    has been answered or withdrawn, or has lapsed, it never changes.
+15. A package keeps its number, and a number is never used again.
 
 ## Other rules
 
@@ -61,7 +67,7 @@ An *order* is one bulk purchase. Whoever starts it is its first *organizer*. Eac
 - An organizer can promote, demote or remove anyone but themselves. Demoting or removing someone
   ends all of the order's invitation links.
 - An order has up to 24 households and 2,000 packages, each of up to 50 lb. Packages are numbered as
-  they're listed, and a number is never used again.
+  they're listed.
 - Up to 100 packages can be taken at once. They have to fit together, or none is taken. Being over
   in one class doesn't stop a household from taking its share of another.
 - Approving a request takes the package for that household there and then. A request lapses if its

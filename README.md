@@ -14,28 +14,47 @@ These need Node 22.15 or later, and one script needs Python 3. Create an account
 
 ## What's proved
 
-These hold for every mutation, including any that's added later (src/state.stet and src/rules.stet). Deleting an order is the one way past them, since all of its rows go with it.
+The proofs are about calls that return. They trust Stet's store, and that signing in finds the right person.
 
-- A package that has been taken can't be taken again, changed or removed until it's put back.
+**For every mutation,** including any that's added later (src/state.stet and src/rules.stet). Deleting an order is the one way past these, since all of its rows go with it.
+
+- A package that has been taken can't be taken again, changed or removed until it's put back. It keeps its number, which is never used again.
 - A take never leaves a household over its share of that class, unless an organizer approves it. That's checked on every call, and the proof is that no mutation skips the check.
-- Only a household's own members, or an organizer, can take for it or put its package back. After an hour, only an organizer can put it back.
-- A trade is offered by someone in one household, and can only be accepted by someone else in the other, when both sides have that much left. Its terms never change, and its answer is final.
-- Only an organizer changes the shares or the list, makes invitation links, or answers a request. Only one who is alone in an order can delete it.
-- Each change to a share, a package or a trade adds a line to the activity, under its author's name, and no line ever changes. What the line says is only tested.
+- Only a household's own members, or an organizer, can take for it or put its package back. After an hour, only an organizer can put it back. A take names whoever recorded it, or whoever made the request that was approved.
+- Only those same people can make or withdraw a household's request, and only an organizer can answer it. An approval takes the package, and a request lapses only if its package changes. However a request ends, that's final.
+- A trade is offered by someone in one household, and can only be accepted by someone else in the other. Only the first household can withdraw it, and only the second can decline it. Its terms never change, and its answer is final.
+- Both sides have enough left before a trade, and neither is over afterward in the class that it gave, however many trades one change accepts. That's checked on every call too.
+- Only an organizer changes the shares or the list, or makes invitation links. Only one who is alone in an order can delete it, and until then it always has an organizer.
+- Someone gets into an order only by starting it, or by adding themselves to a household whose link is still good. Nobody can be moved to another household, and a stranger can change nothing else. A link lasts 14 days at most, and ends when anyone is demoted or removed.
+- Each change to a share, a member, a package, a request or a trade adds a line to the activity, with its true author and time, and no line ever changes.
+- Every member, link, take, waiting request, and open or agreed trade belongs to a household that's in the order (src/integrity.stet).
 
-These hold for any households, packages and trades (src/fairness.stet). The first two assume that each take and trade is by households in the order, which is checked on every change.
+**For any households, packages and trades** (src/fairness.stet). The second and third need each take and agreed trade to be by households in the order, which is proved above.
 
+- Accepting an offer moves exactly its terms, each from its giver to the other side. It moves nothing for a third household or in a third class, and any other answer moves nothing at all.
 - However many trades there are, the total owed in a class is exactly that class's weight.
 - What the households have left in a class adds up to what's in the freezer, where being over counts as less than nothing.
 - Each share is within a hundredth of a pound of the household's exact fraction.
 
-The compiler also checks that an order's details, packages, requests, trades and activity can only be opened through a membership, an invitation or the rules (src/main.stet). The proofs are about calls that return, and trust Stet's store.
+**For today's code,** so a new export isn't covered until it has a claim of its own.
+
+- Whatever a stranger asks of an order by its id, they get the same refusal, whatever is in it and whether or not it exists (src/privacy.stet). This leaves out asking for an invitation link, which is only tested.
+- Accepting an invitation takes that household's code.
+- A balance is worked out from all of its order's packages and trades, and from no others. That none is counted twice is only tested.
+
+The compiler also checks that an order's details, packages, requests, trades and activity can only be opened through a membership, an invitation, or the rules and invariants (src/main.stet).
+
+## What's only checked as it runs
+
+- That only staff set someone else's name.
+- That the rows which another release saved belong to their orders and households. A release tests that before it starts on them. It doesn't test that each order has an organizer.
 
 ## What's only tested
 
-- That the right rows are gathered to work out a balance, and that what's allowed does succeed. One test compares the server with a plain tally, on generated steps.
-- That strangers, the site's admins and people who were removed learn nothing of an order, and that joining one takes a link's code.
-- Who may make or withdraw a request, and who may decline or withdraw an offer.
+- That what's allowed does succeed, and that a request does lapse when its package changes. src/tally.tests compares the server with a plain model after each of 60 generated steps, which include changing the shares and the list while offers and requests wait.
+- That each rule refuses a bad change (src/state.tests).
+- That nothing of an order leaks into an outsider's other replies, such as those about an order of their own (src/privacy.tests and src/access.tests), and that members aren't sent email addresses. How long a reply takes is neither tested nor proved.
+- What each line of the activity says, and the limits on packages, requests and offers.
 - Screens that are out of date, people who act at once, lost replies, crashes and restarts.
 - Everything on the page, and the accounts.
 

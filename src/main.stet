@@ -19,7 +19,7 @@ import ./routes
 import ./state { database }
 
 // An order's rows are opened only for one of its members, for an invitation, which shows two names,
-// or for the rules, which show nothing.
+// or for the rules and invariants, which show nothing.
 claim never uses private_rows.read_as except [
   access.member,
   access.invitation,
