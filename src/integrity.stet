@@ -55,6 +55,15 @@ pub proof fn a_saved_ledger_is_whole(db: State, reader: private_rows.Reader) {
   claim if db.ledger(reader) returns ledger { ledger.is_whole() }
 }
 
+// The rules and the mutations both call `State.ledger`, so only this would notice a lost row.
+pub proof fn a_ledger_has_its_orders_rows(db: State, reader: private_rows.Reader) {
+  claim if db.ledger(reader) returns ledger {
+    ledger.households == order_at(db, reader.owner)?.households
+      and identical(ledger.packages, state.open_all(db.packages, reader))
+      and identical(ledger.trades, state.open_all(db.trades, reader))
+  }
+}
+
 // ## One row
 
 fn order_at(db: State, order_id: Str) -> Order? { open(order_id, db.orders.get(order_id)) }
