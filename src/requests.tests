@@ -1,6 +1,7 @@
 import test_tabs { css }
 import server/scenarios { TestClient, becomes_true, wait }
 import ./fixtures { Steer, lees, parks, stocked }
+import ./households { id_of }
 import ./main { play }
 import ./records { Household }
 
@@ -145,5 +146,22 @@ test "the asker can withdraw, the organizer can decline, and others only watch" 
 
     phone.visit("/orders/{steer.id}/freezer")
     expect phone.is_visible("Ask for #4 Porterhouse") and not phone.is_visible("Asked")
+  })
+}
+
+test "a request can't be approved once whoever made it has been removed" with test_tabs {
+  play(() => {
+    steer = stocked()
+    question = ask_for(steer, steer.bo, lees, 4)
+    steer.ann.send(Server.households.remove_person(steer.id, id_of(steer.ann, steer.id, "bo")))
+
+    refusal = "This was asked for by bo, who can no longer take for Lees."
+    expect steer.ann.send(Server.requests.approve(steer.id, Seen.of(question))) fails e
+      and e.message == refusal
+
+    desk = steer.ann.open_tab("/orders/{steer.id}/requests")
+    expect desk.is_visible(refusal) and desk.is_disabled("Approve #4 Porterhouse for Lees")
+    desk.click("Decline #4 Porterhouse for Lees")
+    expect statuses(steer) == [:declined]
   })
 }

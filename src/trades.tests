@@ -129,6 +129,22 @@ test "someone who comes back in the other household can't accept their own offer
   })
 }
 
+test "an offer can't be accepted once whoever made it has been removed" {
+  play(() => {
+    steer = stocked()
+    crumb = Portion { class: :ground, weight: 0.01 }
+    mal = admit(steer.ann, steer.id, lees, "mal")
+    mal.send(Server.trades.offer(steer.id, parks.id, steak, crumb, ""))
+    steer.ann.send(Server.households.remove_person(steer.id, id_of(steer.ann, steer.id, "mal")))
+
+    refusal = "This was offered by mal, who is no longer in Lees."
+    listed = copy steer.cy.send(Server.trades.list(steer.id))[0]
+    expect steer.cy.send(Server.trades.accept(steer.id, listed.id)) fails e and e.message == refusal
+    expect listed.problem == refusal and left_in(steer, :steak) == [4, 2, 2]
+    steer.bo.send(Server.trades.withdraw(steer.id, listed.id))
+  })
+}
+
 test "a household can have ten offers open" {
   play(() => {
     steer = stocked()
