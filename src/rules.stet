@@ -93,6 +93,22 @@ pub fn Change.links_end_in_time(self) -> Bool {
     })
 }
 
+// An offer or a request can wait for months, and its author may have been removed meanwhile.
+pub fn Change.authors_still_have_a_say(self) -> Bool {
+  @all_rows(@before.trades, @after.trades, (order_id, _, new_trade) => {
+    trade = new_trade else return true
+    author = @before.members.get((order_id, trade.person_id))
+    trade.status != :accepted or author?.household_id == trade.from
+  })
+    and @all_rows(@before.requests, @after.requests, (order_id, _, new_request) => {
+      request = new_request else return true
+      author = @before.members.get((order_id, request.person_id))
+      request.status != :approved
+        or author?.household_id == request.household_id
+        or author?.is_organizer == true
+    })
+}
+
 // ## Packages
 
 pub fn Change.organizer_keeps_list(self) -> Bool {

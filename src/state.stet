@@ -189,6 +189,10 @@ pub State is saved_state.Stored {
     kept_agreed = tx.keeps_rule("a trade needs both households", change.both_households_agree())
     proved require kept_agreed
 
+    kept_say =
+      tx.keeps_rule("a person's say ends with their place", change.authors_still_have_a_say())
+    proved require kept_say
+
     kept_sides =
       tx.keeps_rule("only its own sides end an offer", change.only_its_sides_end_an_offer())
     proved require kept_sides

@@ -404,6 +404,29 @@ test "a trade needs both households, and two people" {
     == rule
 }
 
+test "an offer or a request takes effect only while its author could still make it" {
+  rule = "a person's say ends with their place"
+  (place, if_accepted, if_approved) = each<(Member?, Text?, Text?)>(
+    (Member { household_id: lees.id }, none, none),
+    (none, rule, rule),
+    (Member { household_id: parks.id }, rule, rule),
+    (Member { household_id: okafors.id, is_organizer: true }, rule, none),
+  )
+
+  asked = Request { ..request("by di"), household_id: lees.id, person_id: "di" }
+  var before = sample()
+  put_request(edit before, asked)
+  put_trade(edit before, offer("by di", "di"))
+  if place is some(member) { before.members.put(("fall", "di"), member) }
+
+  expect broken_rule_in(before, "cy", db => put_trade(edit db, offer("by di", "di", :accepted)))
+    == if_accepted
+  expect broken_rule_in(before, "ann", db => {
+    put_request(edit db, Request { ..asked, status: :approved })
+    mark_taken(edit db, 3, lees, "di", approver_id: "ann")
+  }) == if_approved
+}
+
 test "a trade's terms and answer are final" {
   rule = "a trade's terms and answer are final"
   cheaper = Trade { ..offer("open", "bo"), gives: Portion { class: :steak, weight: 0.5 } }
