@@ -53,6 +53,8 @@ An *order* is one bulk purchase. Whoever starts it is its first *organizer*. Eac
 14. Only its own members or an organizer can make or withdraw a household's request. Once a request
     has been answered or withdrawn, or has lapsed, it never changes.
 15. A package keeps its number, and a number is never used again.
+16. An offer can be accepted, or a request approved, only while whoever made it could still make it.
+    It can still be declined or withdrawn.
 
 ## Other rules
 

@@ -23,6 +23,7 @@ The proofs are about calls that return. They trust Stet's store, and that signin
 - Only a household's own members, or an organizer, can take for it or put its package back. After an hour, only an organizer can put it back. A take names whoever recorded it, or whoever made the request that was approved.
 - Only those same people can make or withdraw a household's request, and only an organizer can answer it. An approval takes the package, and a request lapses only if its package changes. However a request ends, that's final.
 - A trade is offered by someone in one household, and can only be accepted by someone else in the other. Only the first household can withdraw it, and only the second can decline it. Its terms never change, and its answer is final.
+- An offer is accepted only while its author is still in the household that made it. A request is approved only while its author is in that household, or is an organizer.
 - Both sides have enough left before a trade, and neither is over afterward in the class that it gave, however many trades one change accepts. That's checked on every call too.
 - Only an organizer changes the shares or the list, or makes invitation links. Only one who is alone in an order can delete it, and until then it always has an organizer.
 - Someone gets into an order only by starting it, or by adding themselves to a household whose link is still good. Nobody can be moved to another household, and a stranger can change nothing else. A link lasts 14 days at most, and ends when anyone is demoted or removed.

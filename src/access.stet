@@ -141,6 +141,11 @@ pub fn Viewer.household_to_take_for(self, db: State, id: HouseholdId) -> Househo
   @household(db, id)
 }
 
+pub fn Viewer.author_may_still_ask(self, db: State, request: Request) -> Bool {
+  asker = db.members.get((@order_id(), request.person_id)) else return false
+  asker.household_id == request.household_id or asker.is_organizer
+}
+
 // An hour is enough to mend a slip, and too short to eat the steak and have the share back.
 pub fn Viewer.put_back_refusal(self, taken: Take, now: Moment) -> Str? {
   put_back_rules(
@@ -166,6 +171,10 @@ pub fn Viewer.may_answer(self, trade: Trade) -> Bool {
 }
 
 pub fn Viewer.may_withdraw(self, trade: Trade) -> Bool { trade.from == @household_id }
+
+pub fn Viewer.author_may_still_offer(self, db: State, trade: Trade) -> Bool {
+  db.members.get((@order_id(), trade.person_id))?.household_id == trade.from
+}
 
 pub fn Viewer.trade_to_answer(self, db: State, id: Str) -> Trade {
   trade = @trade(db, id)

@@ -17,6 +17,7 @@ const max_waiting = 10
 // What an organizer's answer depends on. `excess` is how far over its share the household would be.
 pub data Question { id: Text, item: Item, excess: Pounds }
 
+// `problem` says why a waiting request can't be approved.
 pub data ListedRequest {
   question: Question,
   household_id: HouseholdId,
@@ -25,6 +26,7 @@ pub data ListedRequest {
   note: Text,
   at: Moment,
   status: RequestStatus,
+  problem: Text?,
 }
 
 fn Question.new(request: Request, ledger: Ledger) -> Question {
@@ -48,6 +50,7 @@ export query list(user: User, db: State, order_id: Text) -> List<ListedRequest> 
       note: request.note,
       at: request.at,
       status: request.status,
+      problem: if request.status == :waiting { obstacle(db, viewer, request) } else { none },
     })
   }
 
@@ -92,6 +95,8 @@ export mutation approve(
 ) {
   viewer = access.organizer(db, user, order_id)
   request = still_waiting(db, viewer, seen.value.id)
+  if obstacle(db, viewer, request) is some(problem) { fail calls.invalid(problem) }
+
   question = Question(request, viewer.ledger(db))
   seen.check_unchanged(question)
 
@@ -174,6 +179,14 @@ fn still_waiting(db: State, viewer: Viewer, id: Str) -> Request {
       fail calls.invalid("{request.item.title()} has since been taken, changed or removed.")
     else => fail calls.invalid("That request has already been {request.status.name}.")
   }
+}
+
+fn obstacle(db: State, viewer: Viewer, request: Request) -> Text? {
+  if viewer.author_may_still_ask(db, request) { return none }
+
+  author = account.name_of(db, request.person_id)
+  household = viewer.order(db).name_of(request.household_id)
+  "This was asked for by {author}, who can no longer take for {household}."
 }
 
 fn settle(edit db: State, order_id: Str, id: Str, request: Request, status: RequestStatus) {

@@ -47,7 +47,7 @@ export query list(user: User, db: State, order_id: Text) -> List<ListedTrade> {
       note: trade.note,
       at: trade.at,
       status: trade.status,
-      problem: if is_open { shortfall(order, ledger, trade) } else { none },
+      problem: if is_open { obstacle(db, viewer, ledger, trade) } else { none },
       may_answer: is_open and viewer.may_answer(trade),
       may_withdraw: is_open and viewer.may_withdraw(trade),
     })
@@ -82,7 +82,7 @@ export mutation offer(
   }
 
   trade = Trade { id: tx.new_id(), from, to, gives, gets, person_id: user.id, note, at: tx.now }
-  check_covered(db, viewer, trade)
+  check_acceptable(db, viewer, trade)
   db.trades.insert((order_id, trade.id), Private(order_id, trade))
   activity.record(edit db, edit tx, order_id, :trades, describe(viewer.order(db), trade))
 }
@@ -91,7 +91,7 @@ export mutation offer(
 export mutation accept(user: User, edit db: State, edit tx: Tx, order_id: Text, id: Text) {
   viewer = access.member(db, user, order_id)
   trade = viewer.trade_to_answer(db, id)
-  if trade.status == :offered { check_covered(db, viewer, trade) }
+  if trade.status == :offered { check_acceptable(db, viewer, trade) }
   settle(edit db, edit tx, viewer, id, trade, :accepted)
   confirm_not_overdrawn(db, viewer, trade)
 }
@@ -128,17 +128,16 @@ fn describe(order: Order, trade: Trade) -> Text {
 }
 
 // An offer holds nothing back, so this is tested again when it's accepted.
-fn check_covered(db: State, viewer: Viewer, trade: Trade) {
+fn check_acceptable(db: State, viewer: Viewer, trade: Trade) {
   claim succeeds
-    == (trade.gives.weight <= viewer.ledger(db).balance(trade.from, trade.gives.class).left()
+    == (viewer.author_may_still_offer(db, trade)
+      and trade.gives.weight <= viewer.ledger(db).balance(trade.from, trade.gives.class).left()
       and trade.gets.weight <= viewer.ledger(db).balance(trade.to, trade.gets.class).left())
 
-  if shortfall(viewer.order(db), viewer.ledger(db), trade) is some(problem) {
-    fail calls.invalid(problem)
-  }
+  if obstacle(db, viewer, viewer.ledger(db), trade) is some(problem) { fail calls.invalid(problem) }
 }
 
-// `check_covered` has already seen to this, but a proof can't follow a balance through a saved row.
+// `check_acceptable` has seen to this, but a proof can't follow a balance through a saved row.
 fn confirm_not_overdrawn(db: State, viewer: Viewer, trade: Trade) {
   claim viewer.ledger(db).balance(trade.from, trade.gives.class).left() >= 0
   claim viewer.ledger(db).balance(trade.to, trade.gets.class).left() >= 0
@@ -150,7 +149,13 @@ fn confirm_not_overdrawn(db: State, viewer: Viewer, trade: Trade) {
   }
 }
 
-fn shortfall(order: Order, ledger: Ledger, trade: Trade) -> Text? {
+fn obstacle(db: State, viewer: Viewer, ledger: Ledger, trade: Trade) -> Text? {
+  order = viewer.order(db)
+  if not viewer.author_may_still_offer(db, trade) {
+    author = account.name_of(db, trade.person_id)
+    return "This was offered by {author}, who is no longer in {order.name_of(trade.from)}."
+  }
+
   if lacks(order, ledger, trade.from, trade.gives) is some(problem) { return problem }
   lacks(order, ledger, trade.to, trade.gets)
 }

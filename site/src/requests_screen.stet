@@ -56,7 +56,9 @@ view RequestCard(order: Summary, request: ListedRequest) {
       </p>
     </hgroup>
     if not request.note.is_blank() { <q>{request.note}</q> }
-    if @excess > 0 {
+    if request.problem is some(problem) {
+      <p class="alert warning">{problem}</p>
+    } else if @excess > 0 {
       <p class="alert warning">
         "This would put them {lb(@excess)} over in {@item.label.class.noun}."
       </p>
@@ -76,6 +78,7 @@ view RequestButtons(order: Summary, request: ListedRequest) {
       <button
         class="primary"
         aria-label="Approve {@what}"
+        disabled={request.problem is not none}
         on.click={
           news = "Approved {@what}."
           await Server.requests.approve(order.id, @decision.seen)
