@@ -225,6 +225,26 @@ test "ticks last from one search to the next, as someone looks up what's in thei
   })
 }
 
+test "someone who ticks 101 packages is told the limit, and can take 100" with test_tabs {
+  set_time_limit(3m)
+  play(() => {
+    steer = stocked()
+    _ = steer.ann.send(Server.packages.add(steer.id, "Shank", :stew, "101x0.1 50"))
+    tab = steer.ann.open_tab("/orders/{steer.id}/freezer?filter=class:stew")
+    for count in 1..=101 {
+      tab.click("Select #{12 + count} Shank")
+      if count % 25 == 0 { tab.click("Next page") }
+    }
+
+    expect tab.is_disabled("Take these") and tab.is_disabled("Remove from list")
+    expect tab.is_visible("Tick up to 100 packages at a time.")
+
+    tab.click("Select #113 Shank")
+    tab.click("Take these")
+    expect steer.taken_numbers().size == 100
+  })
+}
+
 test "of two people who both see a package as free, the slower is told who has it" with test_tabs {
   play(() => {
     steer = stocked()
