@@ -1,4 +1,6 @@
 // The table of packages that are still in the freezer.
+must only panic explicitly
+
 import fields
 import icons { Icon }
 import extra/data_table { DataTable, FilterOption, Query, column }

@@ -1,4 +1,6 @@
 // The buttons that take one package, or all those that are ticked.
+must only panic explicitly
+
 import widgets/toasts
 import ../../share/beef { Class, Item }
 import ../../share/weights { Pounds, lb }
