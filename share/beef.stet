@@ -28,6 +28,9 @@ pub data Item { key number: Int, label: Label }
 
 pub fn Item.title(self) -> Text { "#{@number} {@label.cut}" }
 
+// How many packages can be taken or removed at once.
+pub const max_selection = 100
+
 // Gives "#4 Ribeye (1.25 lb)" for one package, and "3 packages (4.10 lb)" for several.
 pub fn describe(items: [Item]) -> Text {
   what = if items is [only] { only.title() } else { "{items.size} packages" }

@@ -2,7 +2,7 @@
 import calls { Edit }
 import server/backend { Tx, User }
 import server/private_rows { Private }
-import ../share/beef { Class, Cut, Item, Label }
+import ../share/beef { Class, Cut, Item, Label, max_selection }
 import ../share/weights { lb }
 import ./access { Viewer }
 import ./activity
@@ -13,7 +13,8 @@ import ./state { State }
 // A steer is about 300 packages, and each screen reads them all.
 const max_packages = 2_000
 
-pub type Selection = List<Item> where 1 <= it.size <= 100, "Choose from 1 to 100 packages."
+pub type Selection = List<Item>
+  where 1 <= it.size <= max_selection, "Choose from 1 to 100 packages."
 
 // The packages that are still in the freezer.
 export query list(user: User, db: State, order_id: Text) -> List<Item> {

@@ -10,7 +10,7 @@ import ../../share/beef { Class, Item }
 import ../../share/weights { Pounds, lb }
 import ../../src/balances { Standing }
 import ../../src/orders { Summary }
-import ../../src/packages
+import ../../src/packages { Selection }
 import ./ask_dialog { AskDialog }
 import ./classes { ClassName, class_column }
 import ./package_forms { PackageEditor }
@@ -101,7 +101,7 @@ pub view Shelf(
   if not @ticked.is_empty() {
     <Basket order_id={order.id} taker={taker} items={@ticked} on.clear={@ticks = Set()}>
       if order.is_organizer {
-        <button on.click={remove(order.id, @ticked)}>"Remove from list"</button>
+        <RemoveButton order_id={order.id} selection={Selection.of(@ticked)}/>
       }
     </Basket>
   }
@@ -165,7 +165,16 @@ view PackageMenu(order_id: Text, item: Item) {
   }
 }
 
-action remove(order_id: Text, items: List<Item>) {
+view RemoveButton(order_id: Text, selection: Selection?) {
+  <button
+    disabled={selection is none}
+    on.click={if selection is some(items) { remove(order_id, items) }}
+  >
+    "Remove from list"
+  </button>
+}
+
+action remove(order_id: Text, items: Selection) {
   skip if running
 
   detail = "This is for what was listed by mistake, or has spoiled. Every household's share shrinks to match."

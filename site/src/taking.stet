@@ -5,6 +5,7 @@ import widgets/toasts
 import ../../share/beef { Class, Item }
 import ../../share/weights { Pounds, lb }
 import ../../src/balances { Standing }
+import ../../src/packages { Selection }
 import ../../src/takes { Receipt }
 import ./standings { balance_in }
 
@@ -17,7 +18,7 @@ data RecentTake { order_id: Text, news: Text, receipts: List<Receipt> }
 // This is outside any view, since a package's row goes as soon as it's taken.
 var recent: RecentTake? = none
 
-fn take_out(order_id: Text, taker: Standing, items: List<Item>) {
+fn take_out(order_id: Text, taker: Standing, items: Selection) {
   receipts = await Server.takes.take_out(order_id, taker.id, copy items)
   @recent = RecentTake { order_id, news: "Took {beef.describe(items)} for {taker.name}.", receipts }
 }
@@ -49,11 +50,14 @@ pub view TakeButton(order_id: Text, taker: Standing, item: Item) {
 // The bar that adds up the ticked packages. `children` is for any more buttons.
 pub view Basket(order_id: Text, taker: Standing, items: List<Item>, on.clear, children: view()) {
   live overs = Class.all.filter_map(class => over_in(class, items, taker))
+  live selection = Selection.of(items)
 
   <div class="card row basket">
     <p role="status">
       <strong>{beef.itemize(items)}</strong>
-      if not @overs.is_empty() {
+      if @selection is none {
+        <small class="danger">"Tick up to {beef.max_selection} packages at a time."</small>
+      } else if not @overs.is_empty() {
         <small class="danger">"That's {@overs.join(", and ")}."</small>
       }
     </p>
@@ -62,9 +66,10 @@ pub view Basket(order_id: Text, taker: Standing, items: List<Item>, on.clear, ch
       children()
       <button
         class="primary"
-        disabled={not @overs.is_empty()}
+        disabled={@selection is none or not @overs.is_empty()}
         on.click={
-          await take_out(order_id, taker, items)
+          chosen = copy @selection else return
+          await take_out(order_id, taker, chosen)
           await on.clear()
         }
       >
