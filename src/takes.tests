@@ -3,7 +3,8 @@ import tasks
 import test_tabs { css }
 import server/scenarios { becomes_true, kill, start, wait }
 import ../share/beef { Label }
-import ./fixtures { lees, okafors, parks, stocked }
+import ./fixtures { Steer, lees, okafors, parks, stocked }
+import ./households { id_of }
 import ./main { play }
 
 with scenarios
@@ -187,6 +188,26 @@ test "each package says whether it fits, for whichever household an organizer pi
     tab.type("Taking for", "Lees")
     tab.click("Take #2 Ribeye")
     expect steer.latest_event() == "ann took #2 Ribeye (1.50 lb) for Lees"
+  })
+}
+
+fn make_bo_organizer(steer: Steer, is_organizer: Bool) {
+  bo_id = id_of(steer.ann, steer.id, "bo")
+  steer.ann.send(Server.households.set_organizer(steer.id, bo_id, is_organizer))
+}
+
+test "an organizer who is demoted while taking for others is shown their own share" with test_tabs {
+  play(() => {
+    steer = stocked()
+    make_bo_organizer(steer, true)
+    tab = steer.bo.open_tab("/orders/{steer.id}/freezer")
+    tab.type("Taking for", "Okafors")
+    make_bo_organizer(steer, false)
+    wait(5s)
+    expect tab.texts(css(".class-chips strong")) == ["2.00 lb left", "1.50 lb left", "3.00 lb left"]
+
+    tab.click("Take #1 Ribeye")
+    expect steer.latest_event() == "bo took #1 Ribeye (1.00 lb) for Lees"
   })
 }
 
