@@ -3,7 +3,7 @@ import tasks
 import test_tabs { css }
 import server/scenarios { becomes_true, kill, start, wait }
 import ../share/beef { Label }
-import ./fixtures { Steer, lees, okafors, parks, stocked }
+import ./fixtures { Steer, lees, okafors, parks, set_shares, stocked }
 import ./households { id_of }
 import ./main { play }
 
@@ -208,6 +208,36 @@ test "an organizer who is demoted while taking for others is shown their own sha
 
     tab.click("Take #1 Ribeye")
     expect steer.latest_event() == "bo took #1 Ribeye (1.00 lb) for Lees"
+  })
+}
+
+test "a freezer that's left open shows what a newly opened one would" with test_tabs {
+  play(() => {
+    steer = stocked()
+    gran = Household { id: HouseholdId(4), name: "Gran", parts: 3 }
+    set_shares(steer.ann, steer.id, [okafors, lees, parks, gran])
+    make_bo_organizer(steer, true)
+    steer.bo.send(Server.requests.ask(steer.id, lees.id, steer.item(4), ""))
+
+    (address, choice) = ("/orders/{steer.id}/freezer", each("Lees", "Okafors", "Gran"))
+    left_open = steer.bo.open_tab(address)
+    left_open.type("Taking for", choice)
+
+    still_organizes = each(true, false)
+    remaining = each<List<Household>>([okafors, lees, parks], [gran, okafors, lees, parks])
+    make_bo_organizer(steer, still_organizes)
+    set_shares(steer.ann, steer.id, remaining)
+    wait(5s)
+
+    fresh = steer.bo.open_tab(address)
+    if still_organizes and remaining.any(it => it.name == choice) {
+      fresh.type("Taking for", choice)
+    }
+
+    expect left_open.screen() == fresh.screen()
+    if still_organizes {
+      expect left_open.value("Taking for") == fresh.value("Taking for")
+    }
   })
 }
 
