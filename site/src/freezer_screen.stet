@@ -30,8 +30,12 @@ view FreezerScreen(
   live everyone = await Server.balances.everyone(order_id)
   live all_requests = await Server.requests.list(order_id)
   live weight = @stock.sum(item => item.label.weight)
-  var taker_id = @order.household_id
+  var chosen_id = @order.household_id
   var is_adding = false
+
+  // While the screen is open, its user may be demoted, or the chosen household removed.
+  live is_choice_valid = @order.is_organizer and @order.households.any(it => it.id == @chosen_id)
+  live taker_id = if @is_choice_valid { @chosen_id } else { @order.household_id }
   live taker = standing_of(@everyone, @taker_id)
   live asked = @all_requests
     .filter(request => request.status == :waiting and request.household_id == @taker_id)
@@ -46,7 +50,11 @@ view FreezerScreen(
     if @order.is_organizer {
       <div class="row tools">
         if @tab == :stock {
-          <TakerChoice households={@order.households} taker_id={edit @taker_id}/>
+          <TakerChoice
+            households={@order.households}
+            taker_id={@taker_id}
+            on.choose={@chosen_id = value}
+          />
         }
         <button on.click={@is_adding = true}><Icon name={icons.plus}/>"Add packages"</button>
       </div>
@@ -74,10 +82,10 @@ view FreezerScreen(
   }
 }
 
-view TakerChoice(households: [Household], edit taker_id: HouseholdId) {
+view TakerChoice(households: [Household], taker_id: HouseholdId, on.choose: HouseholdId) {
   <label>
     <small class="muted">"Taking for"</small>
-    <select value={edit @taker_id}>
+    <select value={taker_id} on.change={on.choose(value)}>
       for household in households { <option value={household.id}>{household.name}</option> }
     </select>
   </label>
