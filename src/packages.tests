@@ -1,4 +1,4 @@
-import test_tabs { css }
+import test_tabs { BrowserTab, css }
 import server/scenarios
 import ./fixtures { start_order, stocked }
 import ./main { play }
@@ -77,6 +77,21 @@ test "an organizer lists a delivery, and a well-known cut picks its own class" w
     tab.click("Done")
     expect tab.is_visible("3 packages, 10.70 lb")
     expect tab.count(css("tbody tr", showing: "3.10 lb")) == 2
+  })
+}
+
+fn open_add_form() -> BrowserTab {
+  (ann, id) = start_order()
+  tab = ann.open_tab("/orders/{id}/freezer")
+  tab.click("Add packages")
+  tab
+}
+
+test "flanken ribs don't count as steak for having begun with Flank" with test_tabs {
+  play(() => {
+    tab = open_add_form()
+    tab.type("Cut", "Flanken ribs")
+    expect tab.value("Counts as") == ""
   })
 }
 
