@@ -95,6 +95,41 @@ test "flanken ribs don't count as steak for having begun with Flank" with test_t
   })
 }
 
+table TypedCut      | text: Str           | usual_class: Str {
+  blank             | ""                  | ""
+  sirloin           | "Sirloin"           | "steak"
+  sirloin_tip       | "Sirloin tip"       | ""
+  sirloin_tip_roast | "Sirloin tip roast" | "roast"
+  liver             | "liver "            | "bones"
+}
+
+type FormEdit = name(TypedCut) | choose(Class)
+
+test "the class is the one that the organizer chose, or else that of the name as it now stands" (
+  edits: [FormEdit; 6],
+) with test_tabs {
+  set_time_limit(3m)
+  play(() => {
+    tab = open_add_form()
+    var chosen: Class? = none, cut = TypedCut.blank
+    for step in edits {
+      match step {
+        :name(typed) => {
+          tab.type("Cut", typed.text)
+          cut = typed
+        }
+        // A browser says nothing when someone picks the option that's already shown.
+        :choose(class) => if tab.value("Counts as") != class.name {
+          tab.type("Counts as", class.name)
+          chosen = class
+        }
+      }
+
+      expect tab.value("Counts as") == (chosen?.name else cut.usual_class)
+    }
+  })
+}
+
 test "an organizer corrects one label, and removes another package" with test_tabs {
   play(() => {
     steer = stocked()
