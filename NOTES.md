@@ -62,6 +62,8 @@ An *order* is one bulk purchase. Whoever starts it is its first *organizer*. Eac
   two quarters. A hundredth that doesn't divide goes to the household that rounding cost the most,
   or else to the one that was added first.
 - The classes are steak, roast, ribs and brisket, stew, ground, and bones and organs.
+- A new package gets the class that the organizer chose, or else the usual one if its whole name is
+  that of a well-known cut.
 - Shares are worked out from all the packages listed, taken or not. So changing a share or the list
   changes what everyone has left, and can leave a household over its share.
 - A household has one invitation link at a time, which any number of people can use for 14 days.

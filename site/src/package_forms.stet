@@ -14,6 +14,7 @@ pub view AddPackages(order_id: Text, on.close) {
   var chosen_class: Class? = none
   var typed_weights = ""
   var added = List<Item>()
+  live shown_class = if @chosen_class is none { cuts.class_of(@typed_cut) } else { @chosen_class }
 
   action add(cut: Cut, class: Class, weight_list: Text) {
     skip if running
@@ -21,11 +22,6 @@ pub view AddPackages(order_id: Text, on.close) {
     @added = await Server.packages.add(order_id, cut.trim(), class, weight_list)
     (@typed_cut, @chosen_class, @typed_weights) = ("", none, "")
     Window.focus("cut")
-  }
-
-  fn set_cut(name: Str) {
-    @typed_cut = name
-    if cuts.class_of(name) is some(class) { @chosen_class = class }
   }
 
   <FormDialog title="Add packages" on.close={on.close()}>
@@ -38,8 +34,8 @@ pub view AddPackages(order_id: Text, on.close) {
           text={@typed_cut}
           options={cuts.matching(@typed_cut)}
           placeholder="Ribeye"
-          on.input={set_cut(value)}
-          on.pick={set_cut(value.name)}
+          on.input={@typed_cut = value}
+          on.pick={@typed_cut = value.name}
         >
           view row(cut) {
             {cut.name} <small class="end"><ClassName of={cut.class}/></small>
@@ -48,7 +44,7 @@ pub view AddPackages(order_id: Text, on.close) {
       </div>
       <label>
         "Counts as"
-        <select name="class" value={edit @chosen_class} required>
+        <select name="class" value={@shown_class} on.change={@chosen_class = value} required>
           <option value="">"Choose a class"</option>
           <ClassOptions/>
         </select>
