@@ -55,17 +55,31 @@ def fill_order():
     change = {"was": {"households": alone}, "now": {"households": everyone}}
     call("households/set_shares", order_id=order_id, change=change)
 
-    patties = {"order_id": order_id, "cut": "Patties", "class": "ground"}
+    patties = {"order_id": order_id, "cut": "Quarter-pound patties, in a sealed pouch", "class": "ground"}
     for batch in ["500x1", "500x50", "500x50", "500x19"]:
         call("packages/add", **patties, weight_list=batch)
     assert refusal("packages/add", **patties, weight_list="1") == "An order can have up to 2,000 packages."
     return order_id
 
 
+def time_take(order_id, items):
+    started = time.monotonic()
+    receipts = call("takes/take_out", order_id=order_id, household_id=1, items=items)
+    seconds = time.monotonic() - started
+    call("takes/put_back", order_id=order_id, receipts=receipts)
+    return seconds
+
+
 with server():
     call("account/sign_in", **ACCOUNT)
     order_id = fill_order()
     items = call("packages/list", order_id=order_id)[:100]
+
+    # Every other order's writes wait for a take, so it mustn't read the order again for each package.
+    tries = [(time_take(order_id, items[:1]), time_take(order_id, items)) for _ in range(10)]
+    one, hundred = map(min, zip(*tries))
+    assert hundred < 5 * one, f"100 packages took {hundred / one:.0f} times as long as one"
+
     call("takes/take_out", order_id=order_id, household_id=1, items=items)
 
 with server():
