@@ -2,8 +2,9 @@
 // through access.stet, so that a mistake there can't also weaken a rule.
 import server/private_rows { Private }
 import server/store
+import ../share/beef { Class }
 import ./ledger { Ledger }
-import ./records { HouseholdId, Member, Request, Take, Trade }
+import ./records { HouseholdId, Member, Package, Request, Take, Trade }
 import ./state { OrderTable, State }
 
 // The data before and after one change, and who made it when.
@@ -126,16 +127,21 @@ pub fn Change.takes_only_once(self) -> Bool {
 }
 
 // This tests what's left afterward, so that packages which are taken together have to fit together.
+// They share a take, so `all_new_values` reads the ledger for each class, and not for each package.
 pub fn Change.takes_what_fits(self) -> Bool {
-  @all_rows(@before.packages, @after.packages, (order_id, _, new_package) => {
-    package = new_package else return true
-    taken = package.taken else return true
+  @after.packages.all_new_values(@before.packages, charge_for, found => {
+    (order_id, taken, class) = found else return true
     if taken.approver_id is some(approver_id) {
       return approver_id == @user_id and @is_by_organizer(order_id)
     }
 
-    ledger_of(@after, order_id).balance(taken.household_id, package.label.class).left() >= 0
+    ledger_of(@after, order_id).balance(taken.household_id, class).left() >= 0
   })
+}
+
+fn charge_for(stored: Private<Package>) -> (Text, Take, Class)? {
+  package = try open(stored.owner, stored)
+  (stored.owner, try package.taken, package.label.class)
 }
 
 pub fn Change.takes_for_own(self) -> Bool {

@@ -276,6 +276,10 @@ test "a package is taken only once" {
   rule = "a package is taken only once"
   expect broken_rule("ann", db => mark_taken(edit db, 4, okafors, "ann")) == rule
   expect broken_rule("ann", db => db.packages.remove(("fall", 4))) == rule
+
+  var heavier = rules.open("fall", sample().packages.get(("fall", 4))) else panic("it's listed")
+  heavier.label.weight = 2
+  expect broken_rule("ann", db => put_package(edit db, heavier)) == rule
 }
 
 test "a take fits, or an organizer approves" {

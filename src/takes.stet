@@ -2,7 +2,7 @@
 import calls
 import server/backend { Now, Tx, User }
 import server/private_rows { Private }
-import ../share/beef { Item }
+import ../share/beef { Class, Item }
 import ../share/weights { lb }
 import ./access { Viewer }
 import ./account
@@ -81,8 +81,9 @@ fn check_within_share(db: State, viewer: Viewer, household: Household, items: [I
   }
 
   ledger = viewer.ledger(db)
-  for item in items {
-    class = item.label.class
+  for class in Class.all {
+    if not items.any(item => item.label.class == class) { continue }
+
     left = ledger.balance(household.id, class).left()
     if left < 0 {
       fail calls.invalid(
