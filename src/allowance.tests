@@ -1,9 +1,14 @@
 import server/scenarios { TestClient, wait }
+import ../share/beef { Portion }
 import ./account { joined }
-import ./fixtures { lees, stocked }
+import ./fixtures { Steer, lees, okafors, parks, set_shares, stocked }
+import ./households { id_of }
 import ./main { play }
 import ./orders
 import ./packages
+import ./requests
+import ./takes { Receipt }
+import ./trades
 
 with scenarios
 
@@ -32,5 +37,41 @@ test "someone who fills order after order is stopped for the day, and nobody els
 
     wait(24h)
     _ = start_with(mal, 2_000)
+  })
+}
+
+test "one person can list and take the largest order in a day, but every kind of change runs out" {
+  set_time_limit(3m)
+  play(() => {
+    steer = stocked()  // Ann starts it, sets its shares and lists 12 packages.
+    Steer { id, ann, .. } = steer
+    herd = start_with(ann, 2_000)
+    var receipts = List<Receipt>()
+    for bag in ann.send(Server.packages.list(herd)).chunks(100) {
+      receipts.append(ann.send(Server.takes.take_out(herd, okafors.id, copy bag)))
+    }
+
+    left = 5_000 - 14 - 1 - 2_000 - 2_000
+    expect ann.send(Server.takes.put_back(herd, copy receipts[..left + 1])) fails e
+      and e.message == refusal
+    ann.send(Server.takes.put_back(herd, copy receipts[..left]))
+
+    (steak, ground) = (Portion { class: :steak, weight: 1 }, Portion { class: :ground, weight: 1 })
+    replies = [
+      ann.post_call(Server.orders.start("Another", "Okafors")),
+      ann.post_call(Server.households.set_organizer(id, id_of(ann, id, "bo"), true)),
+      ann.post_call(Server.packages.add(id, "Liver", :bones, "1")),
+      ann.post_call(Server.packages.remove(id, steer.items([1]))),
+      ann.post_call(Server.takes.take_out(id, okafors.id, steer.items([1]))),
+      ann.post_call(Server.requests.ask(id, okafors.id, steer.item(6), "")),
+      ann.post_call(Server.trades.offer(id, lees.id, steak, ground, "")),
+    ]
+    expect replies.all(reply => reply.contains(refusal))
+    expect steer.reweigh(1, 2) fails e and e.message == refusal
+    expect set_shares(ann, id, [parks, lees, okafors]) fails e and e.message == refusal
+
+    // She can still delete an order, but that earns nothing back.
+    ann.send(Server.orders.delete(herd))
+    expect start_with(ann, 0) fails e and e.message == refusal
   })
 }
