@@ -72,8 +72,11 @@ An *order* is one bulk purchase. Whoever starts it is its first *organizer*. Eac
   ends all of the order's invitation links.
 - An order has up to 24 households and 2,000 packages, each of up to 50 lb. Packages are numbered as
   they're listed.
-- Up to 100 packages can be taken at once. They have to fit together, or none is taken. Being over
-  in one class doesn't stop a household from taking its share of another.
+- A person can make 5,000 changes a day (UTC), across all their orders. One that lists, takes, puts
+  back or removes several packages counts once for each. Making a link and deleting an order don't
+  count, and a restart of the server begins the count again.
+- Up to 100 packages can be taken or removed at once. They have to fit together, or none is taken.
+  Being over in one class doesn't stop a household from taking its share of another.
 - Approving a request takes the package for that household there and then. A request lapses if its
   package is taken, corrected or removed first. A household can have ten requests waiting.
 - A trade is between two different classes, at whatever rate the households like. An offer holds

@@ -4,6 +4,7 @@ import server/members
 import server/private_rows { Private, Reader }
 import server/saved_state
 import server/store
+import ./allowance { Spent }
 import ./integrity
 import ./ledger { Ledger }
 import ./records { Event, HouseholdId, Invitation, Member, Order, Package, Request, Trade }
@@ -33,6 +34,9 @@ pub type State {
   pub requests: OrderTable<Text, Request> = store.Table(),
   pub trades: OrderTable<Text, Trade> = store.Table(),
   pub events: OrderTable<Text, Event> = store.Table(),
+
+  // By user id. A restart forgets it.
+  pub spent: store.Table<Text, Spent, store.Unsaved> = store.Table(),
 }
 
 pub type OrderTable<K: store.SavedKey, T: Copy + Owned> = store.Table<(Text, K), Private<T>>
@@ -106,6 +110,10 @@ pub State is saved_state.Stored {
   keeps_jobs = true
   staff_role = Role.staff.rank()  // The lowest rank for an export that takes `Staff`.
 
+  fn add_to_change(before: State, edit after: State, edit tx: saved_state.Tx) {
+    allowance.spend(before, edit after, tx.user_id, tx.now)
+  }
+
   // This runs after every change, and nothing is saved if a rule is broken. Each `proved require`
   // also shows that no mutation can break its rule. rules.stet says what each one tests.
   fn rules(before: State, after: State, edit tx: saved_state.Tx) {
@@ -119,6 +127,7 @@ pub State is saved_state.Stored {
       requests: _,
       trades: _,
       events: _,
+      spent: _,
     } = after
 
     change = Change { before, after, user_id: tx.user_id, now: tx.now }
