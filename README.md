@@ -21,7 +21,7 @@ The proofs are about calls that return. They trust Stet's store, and that signin
 - A package that has been taken can't be taken again, changed or removed until it's put back. It keeps its number, which is never used again.
 - A take never leaves a household over its share of that class, unless an organizer approves it. That's checked on every call, and the proof is that no mutation skips the check.
 - Only a household's own members, or an organizer, can take for it or put its package back. After an hour, only an organizer can put it back. A take names whoever recorded it, or whoever made the request that was approved.
-- Only those same people can make or withdraw a household's request, and only an organizer can answer it. An approval takes the package, and a request lapses only if its package changes. However a request ends, that's final.
+- Only those same people can make or withdraw a household's request, and only an organizer can answer it. An approval takes the package, with the label that was asked for, and a request lapses only if its package changes. However a request ends, that's final.
 - A trade is offered by someone in one household, and can only be accepted by someone else in the other. Only the first household can withdraw it, and only the second can decline it. Its terms never change, and its answer is final.
 - An offer is accepted only while its author is still in the household that made it. A request is approved only while its author is in that household, or is an organizer.
 - Both sides have enough left before a trade, and neither is over afterward in the class that it gave, however many trades one change accepts. That's checked on every call too.

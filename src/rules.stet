@@ -232,8 +232,10 @@ pub fn Change.requests_follow_their_package(self) -> Bool {
     request = new_request else return true
     package = open(order_id, @after.packages.get((order_id, request.item.number)))
     match request.status {
-      :approved =>
-        package?.taken is some(taken) and is_for(request, taken) and taken.approver_id == @user_id
+      :approved => package?.taken is some(taken)
+        and is_for(request, taken)
+        and taken.approver_id == @user_id
+        and package?.label == request.item.label
       :lapsed => package != open(order_id, @before.packages.get((order_id, request.item.number)))
       else => true
     }

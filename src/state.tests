@@ -383,6 +383,18 @@ test "a request is approved only with its take, and lapses only if its package c
   }) == broken
 }
 
+test "an approval takes only the package that the organizer was shown" {
+  bigger = Package { number: 3, label: Label { cut: "Ribeye", class: :steak, weight: 4 } }
+  var before = sample()
+  put_package(edit before, bigger)
+
+  taken = Take { household_id: parks.id, person_id: "cy", at: now, approver_id: "ann" }
+  expect broken_rule_in(before, "ann", db => {
+    put_request(edit db, request("waiting", :approved))
+    put_package(edit db, Package { ..bigger, taken })
+  }) == "a request follows its package"
+}
+
 test "only the household that was asked declines an offer, and only the one that made it withdraws it" {
   rule = "only its own sides end an offer"
   (declined, withdrawn) = (offer("open", "bo", :declined), offer("open", "bo", :withdrawn))
