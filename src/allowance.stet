@@ -2,6 +2,7 @@
 // server's memory.
 import error
 import time
+import server/store
 import ./state { State }
 
 // This is enough to list the largest order and take all of it.
@@ -9,32 +10,30 @@ const changes_a_day = 5_000
 
 pub data Spent { day: time.Date, changes: Int }
 
-// Adds a change to what its author has spent today, or fails if that would be too much.
-pub fn spend(before: State, edit after: State, user_id: Str, now: Moment) {
+pub type Spending = store.Table<Text, Spent, store.Unsaved>
+
+// A change counts once, or once for each of its packages.
+pub fn cost(before: State, after: State) -> Int {
   // Whatever can pile up in an order comes with a line of activity.
-  if after.events.size() <= before.events.size() { return }
+  if after.events.size() <= before.events.size() { return 0 }
 
-  day = time.date(now)
-  earlier = if before.spent.get(user_id) is some(spent) and spent.day == day {
-    spent.changes
-  } else {
-    0
-  }
-
-  changes = earlier + max(packages_changed(before, after), 1)
-  if changes > changes_a_day {
-    fail error.conflict("That would be over 5,000 changes in a day. Try again tomorrow.")
-  }
-
-  after.spent.put(user_id, Spent { day, changes })
-}
-
-fn packages_changed(before: State, after: State) -> Int {
-  var count = 0
+  var packages_changed = 0
   _ = after.packages.all_changes(before.packages, (_, _, _) => {
-    count += 1
+    packages_changed += 1
     true
   })
 
-  count
+  max(packages_changed, 1)
+}
+
+pub fn spend(edit spending: Spending, user_id: Str, now: Moment, changes: Int) {
+  if changes == 0 { return }
+
+  day = time.date(now)
+  earlier = if spending.get(user_id) is some(it) and it.day == day { it.changes } else { 0 }
+  if earlier + changes > changes_a_day {
+    fail error.conflict("That would be over 5,000 changes in a day. Try again tomorrow.")
+  }
+
+  spending.put(user_id, Spent { day, changes: earlier + changes })
 }

@@ -111,7 +111,8 @@ pub State is saved_state.Stored {
   staff_role = Role.staff.rank()  // The lowest rank for an export that takes `Staff`.
 
   fn add_to_change(before: State, edit after: State, edit tx: saved_state.Tx) {
-    allowance.spend(before, edit after, tx.user_id, tx.now)
+    changes = allowance.cost(before, after)
+    allowance.spend(edit after.spent, tx.user_id, tx.now, changes)
   }
 
   // This runs after every change, and nothing is saved if a rule is broken. Each `proved require`
