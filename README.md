@@ -40,7 +40,7 @@ The proofs are about calls that return. They trust Stet's store, and that signin
 **For today's code,** so a new export isn't covered until it has a claim of its own.
 
 - Whatever a stranger asks of an order by its id, they get the same refusal, whatever is in it and whether or not it exists (src/privacy.stet). This leaves out asking for an invitation link, which is only tested.
-- Accepting an invitation takes that household's code.
+- Accepting an invitation takes that household's code, and a code finds a household only while its link is good.
 - A balance is worked out from all of its order's packages and trades, and from no others. That none is counted twice is only tested.
 
 The compiler also checks that an order's details, packages, requests, trades and activity can only be opened through a membership, an invitation, or the rules and invariants (src/main.stet).

@@ -51,6 +51,12 @@ pub fn order_ids(db: State, user: User) -> List<Text> {
 pub data Invited { order_id: Text, order_name: Text, household: Household }
 
 pub fn invitation(db: State, code: Str, now: Moment) -> Invited {
+  claim if succeeds {
+    db.invitations.row((result.order_id, result.household.id)) is some(link)
+      and link.code_hash == sha256.sha256(code)
+      and now < link.expires
+  }
+
   find_invitation(db, code, now) else fail calls.not_found(
     "That invitation has expired or been replaced. Ask the organizer for a new one."
   )
