@@ -48,7 +48,7 @@ The compiler also checks that an order's details, packages, requests, trades and
 ## What's only checked as it runs
 
 - That only staff set someone else's name.
-- That the rows which another release saved belong to their orders and households. A release tests that before it starts on them. It doesn't test that each order has an organizer.
+- That the rows which another release saved belong to their orders and households, and that each of its orders has an organizer. A release tests that before it starts on them.
 
 ## What's only tested
 

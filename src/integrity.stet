@@ -130,6 +130,13 @@ pub fn trades_belong(before: State, after: State) -> Bool {
   )
 }
 
+// `has_organizers` is proved of this build's changes, and this tests what another release saved.
+pub fn new_orders_have_organizers(before: State, after: State) -> Bool {
+  after.orders.all_changes(before.orders, (order_id, old_order, _) => {
+    old_order is not none or after.members.all().under(order_id).values().any(it => it.is_organizer)
+  })
+}
+
 // A row that's left alone can stop belonging too, if its order changes.
 pub fn orders_keep_their_rows(before: State, after: State) -> Bool {
   after.orders.all_changes(before.orders, (order_id, _, _) => all_belong(after, order_id))

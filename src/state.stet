@@ -243,6 +243,10 @@ pub State is saved_state.Stored {
       "members and links belong to their order",
       integrity.people_belong(before, after),
     )
+    checks.guard_rule(
+      "every order has an organizer",
+      integrity.new_orders_have_organizers(before, after),
+    )
     checks.guard_rule("packages belong to their order", integrity.packages_belong(before, after))
     checks.guard_rule("requests belong to their order", integrity.requests_belong(before, after))
     checks.guard_rule("trades belong to their order", integrity.trades_belong(before, after))

@@ -515,6 +515,14 @@ test "nothing is saved for a household that isn't in the order" {
     == "members and links belong to their order"
 }
 
+test "a release starts only on orders that each have an organizer" {
+  var saved = sample()
+  is_organizer = each(true, false)
+  saved.orders.put("spring", Private("spring", fall))
+  saved.members.put(("spring", "bo"), Member { household_id: lees.id, is_organizer })
+  expect integrity.new_orders_have_organizers(State {}, saved) == is_organizer
+}
+
 type Tie = member | link | package | request | offer_made | offer_received | agreed_trade
 
 fn tie_to(edit db: State, household: Household, tie: Tie) {
