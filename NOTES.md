@@ -4,7 +4,8 @@
 
 - **May a take be undone?** The brief says that a package is taken only once, but people press the
   wrong row. A household can put its package back for an hour, and an organizer can at any time. It
-  can then be taken again. Both the take and the putting back stay in the activity.
+  can then be taken again. Nobody confirms that it's really back, but both the take and the putting
+  back stay in the activity.
 - **May an organizer approve their own household's request?** Yes, since an order may have only one
   organizer. Everyone sees who approved it.
 - **Does a request hold the package?** No. Otherwise a household that's over its share could keep a
@@ -13,9 +14,23 @@
   household that wants a different mix trades for it.
 - **What if an approval leaves too little for the others?** They're still owed as much, and the
   household shows as over its share. The app doesn't settle that, but a trade can.
+- **May a household trade what it's owed when the freezer has none left?** Yes, with no warning. So
+  after an approval has used up the steak, a third household can pay ground beef for steak that it
+  can never take. The alternative is to refuse that, unless it goes to a household that's over.
+- **Should being over in one class count against the others?** It doesn't, so the total weight isn't
+  enforced. The overall figure does subtract it, and can say that nothing is left while a class
+  still has some. The alternative is that a take has to fit the total too.
+- **Who bears it if beef spoils after a trade?** The trade stands in full. So its giver can be over
+  without having taken anything, and the others are then owed more than there is. The alternative
+  is to shrink the trade with the shares.
 - **How far is an organizer trusted?** They make the invitation links, so they could join another
-  household with a second account and agree to a trade there. Nothing stops that, but everyone sees
-  who joins and who agrees.
+  household with a second account and agree to a trade there. Nothing stops that. The activity
+  shows who joins and who agrees, but only by a name that they chose, which can be another member's.
+  The alternative is that a household's own members admit its newcomers.
+- **Should disabling an account end its place in orders?** It doesn't. Its links, offers and requests
+  still work, and if it's an order's only organizer, nobody can run that order until it's enabled.
+- **Should anyone be able to make an account?** They can. The daily limit on changes is for each
+  account and there's none on the total, so many accounts, or one over weeks, could fill the server.
 
 ## Rules that always hold
 
