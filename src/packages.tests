@@ -103,28 +103,17 @@ table TypedCut      | text: Str           | usual_class: Str {
   liver             | "liver "            | "bones"
 }
 
-type FormEdit = name(TypedCut) | choose(Class)
-
-test "the class is the one that the organizer chose, or else that of the name as it now stands" (
-  edits: [FormEdit; 6],
-) with test_tabs {
+test "the class is the one that the organizer chose, or else that of the name as it now stands"
+    with test_tabs {
   set_time_limit(3m)
   play(() => {
     tab = open_add_form()
-    var chosen: Class? = none, cut = TypedCut.blank
-    for step in edits {
-      match step {
-        :name(typed) => {
-          tab.type("Cut", typed.text)
-          cut = typed
-        }
-        // A browser says nothing when someone picks the option that's already shown.
-        :choose(class) => if tab.value("Counts as") != class.name {
-          tab.type("Counts as", class.name)
-          chosen = class
-        }
-      }
+    tab.type("Cut", TypedCut.all[each(0..TypedCut.all.size)].text)
+    chosen = each<Class?>(none, :ground)
+    if chosen is some(class) { tab.type("Counts as", class.name) }
 
+    for cut in each<List<TypedCut>>(copy TypedCut.all, TypedCut.all.reversed()) {
+      tab.type("Cut", cut.text)
       expect tab.value("Counts as") == (chosen?.name else cut.usual_class)
     }
   })
