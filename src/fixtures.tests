@@ -1,5 +1,5 @@
 // The order that most scenes begin with.
-import calls { Edit }
+import calls { Edit, Seen }
 import server/scenarios { TestClient }
 import ../share/beef { Item, Label }
 import ../share/weights { Weight }
@@ -10,6 +10,7 @@ import ./invitations
 import ./orders
 import ./packages
 import ./records { Household, HouseholdId }
+import ./requests
 import ./takes { Receipt }
 
 pub const okafors: Household = Household { id: HouseholdId(1), name: "Okafors", parts: 2 }
@@ -55,6 +56,30 @@ pub fn stocked() -> Steer {
   Steer { id, ann, bo, cy }
 }
 
+pub const house_a: Household = Household { id: HouseholdId(1), name: "A" }
+pub const house_b: Household = Household { id: HouseholdId(2), name: "B" }
+pub const house_c: Household = Household { id: HouseholdId(3), name: "C" }
+
+// Ann, Bo and Cy are in the equal households A, B and C. #1–3 are steaks, and #4–21 are a pound of
+// ground beef each. So each household is owed 4 lb of steak and 6 lb of ground beef.
+pub fn in_thirds(steaks: Str = "4 4 4") -> Steer {
+  (ann, id) = start_order()
+  set_shares(ann, id, [house_a, house_b, house_c])
+  (bo, cy) = (admit(ann, id, house_b, "bo"), admit(ann, id, house_c, "cy"))
+  _ = ann.send(Server.packages.add(id, "Sirloin", :steak, steaks))
+  _ = ann.send(Server.packages.add(id, "Ground beef", :ground, "18x1"))
+  Steer { id, ann, bo, cy }
+}
+
+// A is 4 lb over in steak, with 2 lb left in total, and B is still owed 4 lb of steak.
+pub fn with_steak_gone() -> Steer {
+  steer = in_thirds()
+  _ = steer.take_for(steer.ann, house_a, [1])
+  steer.approve_for(house_a, 2)
+  _ = steer.take_for(steer.cy, house_c, [3])
+  steer
+}
+
 // These packages, as a screen would show them now.
 pub fn Steer.items(self, numbers: [Int]) -> List<Item> {
   listed = @ann.send(Server.packages.list(@id))
@@ -75,6 +100,12 @@ pub fn Steer.take_for(
   numbers: [Int],
 ) -> List<Receipt> {
   person.send(Server.takes.take_out(@id, household.id, @items(numbers)))
+}
+
+// Ann asks for a package, and approves that.
+pub fn Steer.approve_for(self, household: Household, number: Int) {
+  @ann.send(Server.requests.ask(@id, household.id, @item(number), ""))
+  @ann.send(Server.requests.approve(@id, Seen.of(@ann.send(Server.requests.list(@id))[0].question)))
 }
 
 pub fn Steer.taken_numbers(self) -> List<Int> {

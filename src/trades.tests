@@ -1,27 +1,37 @@
 import tasks
 import test_tabs { css }
-import server/scenarios { TestClient }
-import ../share/beef { Class }
+import server/scenarios { TestClient, wait }
+import ../share/beef { Class, TradedWeight }
 import ../share/weights { Pounds }
 import ./balances
-import ./fixtures { Steer, admit, lees, okafors, parks, stocked }
+import ./fixtures {
+  Steer, admit, house_a, house_b, house_c, in_thirds, lees, okafors, parks, stocked,
+  with_steak_gone,
+}
 import ./households { id_of }
 import ./invitations
 import ./main { play }
 import ./records { Household }
+import ./takes { Receipt }
 
 with scenarios
 
 const steak = Portion { class: :steak, weight: 1.5 }
 const ground = Portion { class: :ground, weight: 3 }
 
-// Bo offers a pound and a half of the Lees' steak for three of ground beef. Returns the trade's id.
-fn bo_offers(steer: Steer, to: Household) -> Text {
-  steer.bo.send(Server.trades.offer(steer.id, to.id, steak, ground, ""))
+// Bo offers some of his household's steak for ground beef. Returns the trade's id.
+fn bo_offers(
+  steer: Steer,
+  to: Household,
+  gives: TradedWeight = 1.5,
+  gets: TradedWeight = 3,
+) -> Text {
+  (given, wanted) = (Portion { ..steak, weight: gives }, Portion { ..ground, weight: gets })
+  steer.bo.send(Server.trades.offer(steer.id, to.id, given, wanted, ""))
   copy steer.bo.send(Server.trades.list(steer.id))[0].id
 }
 
-// What the Okafors, the Lees and the Parks have left.
+// What each household has left.
 fn left_in(steer: Steer, class: Class) -> List<Pounds> {
   steer.ann.send(Server.balances.everyone(steer.id)).map(it => it.balances[Int(class)].left())
 }
@@ -153,6 +163,20 @@ test "a household can have ten offers open" {
   })
 }
 
+test "steak that's gone can't be offered or asked for" {
+  play(() => {
+    steer = with_steak_gone()
+    expect bo_offers(steer, house_c, gives: 4, gets: 4) fails e
+      and e.message
+        == "The freezer holds 0.00 lb of steak, but this would leave C with 4.00 lb to take."
+
+    (pound, crumb) = (Portion { ..ground, weight: 1 }, Portion { ..steak, weight: 0.01 })
+    expect steer.cy.send(Server.trades.offer(steer.id, house_b.id, pound, crumb, "")) fails e
+      and e.message
+        == "The freezer holds 0.00 lb of steak, but this would leave C with 0.01 lb to take."
+  })
+}
+
 // ## Through the page
 
 test "one household offers, the other accepts, and both see their new balances" with test_tabs {
@@ -214,5 +238,48 @@ test "an offer that can no longer be met says so, and a third household only wat
     expect cys.is_disabled("Accept")
     cys.click("Decline")
     expect cys.texts(css(".outcome")) == ["declined"] and left_in(steer, :ground) == [6, 3, 3]
+  })
+}
+
+test "an offer can't be accepted while its steak is gone, and can once that's put back"
+    with test_tabs {
+  play(() => {
+    steer = in_thirds()
+    _ = steer.take_for(steer.ann, house_a, [1])
+    _ = steer.take_for(steer.cy, house_c, [3])
+    id = bo_offers(steer, house_c, gives: 4, gets: 4)
+    steer.approve_for(house_a, 2)
+
+    refusal = "The freezer holds 0.00 lb of steak, but this would leave C with 4.00 lb to take."
+    cys = steer.cy.open_tab("/orders/{steer.id}/trades")
+    expect cys.texts(css(".proposal .alert")) == [refusal, "The freezer is 4.00 lb short of steak."]
+    expect cys.is_disabled("Accept") and cys.is_enabled("Decline")
+    expect steer.cy.send(Server.trades.accept(steer.id, id)) fails e and e.message == refusal
+
+    at = steer.ann.send(Server.takes.list(steer.id))[1].at
+    steer.ann.send(Server.takes.put_back(steer.id, [Receipt { number: 2, at }]))
+    wait(5s)
+    expect cys.count(css(".proposal .alert")) == 0
+    cys.click("Accept")
+    cys.click("Make the trade")
+    expect left_in(steer, :steak) == [0, 0, 4]
+  })
+}
+
+test "a household can trade for all that the freezer holds, and is told that it's short"
+    with test_tabs {
+  play(() => {
+    steer = in_thirds(steaks: "4 6 2")
+    steer.approve_for(house_a, 2)
+    expect bo_offers(steer, house_c, gives: 2.01, gets: 1) fails e
+      and e.message
+        == "The freezer holds 6.00 lb of steak, but this would leave C with 6.01 lb to take."
+
+    _ = bo_offers(steer, house_c, gives: 2, gets: 1)
+    cys = steer.cy.open_tab("/orders/{steer.id}/trades")
+    expect cys.texts(css(".proposal .alert")) == ["The freezer is 2.00 lb short of steak."]
+    cys.click("Accept")
+    cys.click("Make the trade")
+    expect left_in(steer, :steak) == [-2, 2, 6]
   })
 }
