@@ -30,6 +30,13 @@ pub fn Ledger.total(self, class: Class) -> Pounds {
   @packages.sum(package => weight_in(package, class))
 }
 
+// The weight of a class that nobody has taken.
+pub fn Ledger.in_freezer(self, class: Class) -> Pounds {
+  claim result.units == taken_by(self, none, class)
+
+  @packages.sum(package => weight_taken(package, none, class))
+}
+
 // Whether every take and every agreed trade is by households that are in the order.
 pub fn Ledger.is_whole(self) -> Bool {
   @packages.all(package => if package.taken is some(taken) {
@@ -67,7 +74,7 @@ fn weight_in(package: Package, class: Class) -> Pounds {
   if package.label.class == class { package.label.weight } else { 0 }
 }
 
-fn weight_taken(package: Package, household_id: HouseholdId, class: Class) -> Pounds {
+fn weight_taken(package: Package, household_id: HouseholdId?, class: Class) -> Pounds {
   if package.taken?.household_id == household_id { weight_in(package, class) } else { 0 }
 }
 

@@ -309,6 +309,18 @@ pub fn Change.trades_leave_enough(self) -> Bool {
   })
 }
 
+// What a household is owed may be more than there is, if another has gone over its share.
+pub fn Change.trades_are_in_the_freezer(self) -> Bool {
+  @all_rows(@before.trades, @after.trades, (order_id, _, new_trade) => {
+    trade = new_trade else return true
+    if trade.status != :accepted { return true }
+
+    ledger = ledger_of(@after, order_id)
+    ledger.balance(trade.from, trade.gets.class).left() <= ledger.in_freezer(trade.gets.class)
+      and ledger.balance(trade.to, trade.gives.class).left() <= ledger.in_freezer(trade.gives.class)
+  })
+}
+
 // ## Activity
 
 pub fn Change.is_in_activity(self) -> Bool {

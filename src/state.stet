@@ -217,6 +217,10 @@ pub State is saved_state.Stored {
       tx.keeps_rule("no trade leaves a giver over their share", change.trades_leave_enough())
     proved require kept_enough
 
+    kept_stock =
+      tx.keeps_rule("no trade is for beef that's gone", change.trades_are_in_the_freezer())
+    proved require kept_stock
+
     kept_record = tx.keeps_rule("every change is in the activity", change.is_in_activity())
     proved require kept_record
 

@@ -1,6 +1,7 @@
 // These tests break each rule in `State.rules` on purpose. The mutations never do, so nothing else
 // would notice if a rule were weakened or removed.
 import ../share/beef { Label, Portion }
+import ../share/weights { Weight }
 import ./fixtures { lees, okafors, parks }
 import ./records { Household, RequestStatus, Take, TradeStatus }
 
@@ -475,6 +476,30 @@ test "one change can't spend the same pound in two trades" {
       put_trade(edit db, Trade { ..second, status: :accepted })
     }) == "no trade leaves a giver over their share"
   }
+}
+
+test "no trade leaves either side with more to take than the freezer holds" {
+  rule = "no trade is for beef that's gone"
+
+  // The Okafors have taken the other three steaks, and so the one that the Lees are owed.
+  var no_steak = sample()
+  for number in 1..=3 { mark_taken(edit no_steak, number, okafors, "ann") }
+  expect broken_rule_in(no_steak, "cy", db => put_trade(edit db, offer("open", "bo", :accepted)))
+    == rule
+
+  // The trade would leave the Lees with 4 lb of ground beef, and the Okafors took the rest of 8 lb.
+  (remaining, broken) = each<(Weight, Text?)>((4, none), (3.99, rule))
+  patties = Label { cut: "Patties", class: :ground, weight: remaining }
+  var before = sample()
+  put_package(edit before, Package { number: 9, label: patties })
+  put_package(edit before, Package {
+    number: 8,
+    label: Label { ..patties, weight: 8 - remaining },
+    taken: Take { household_id: okafors.id, person_id: "ann", at: now },
+  })
+
+  expect broken_rule_in(before, "cy", db => put_trade(edit db, offer("open", "bo", :accepted)))
+    == broken
 }
 
 test "a line of the activity is added under its author's name, and then never changes" {

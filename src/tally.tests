@@ -135,9 +135,21 @@ fn Tally.left(self, home: Who, class: Class) -> Int {
   left
 }
 
-fn Tally.covers(self, deal: Deal) -> Bool {
-  deal.gives.weight.units <= @left(deal.from, deal.gives.class)
-    and deal.gets.weight.units <= @left(deal.to, deal.gets.class)
+fn Tally.in_freezer(self, class: Class) -> Int {
+  @lines
+    .filter(it => it.is_listed and it.taker is none and it.label.class == class)
+    .sum(it => it.label.weight.units)
+}
+
+// This makes the trade, and looks at where that leaves each side.
+fn Tally.allows(self, deal: Deal) -> Bool {
+  var then = copy self
+  then.deals.push(Deal { ..deal, status: :accepted })
+  [(deal.from, deal.gives, deal.gets), (deal.to, deal.gets, deal.gives)].all(
+    ((home, given, got)) => {
+      then.left(home, given.class) >= 0 and then.left(home, got.class) <= then.in_freezer(got.class)
+    }
+  )
 }
 
 fn Tally.lapse(edit self, number: Int) {
@@ -207,7 +219,7 @@ fn Tally.after(self, action: Action, by: Who) -> Tally? {
     }
     :offer(_, terms) => {
       deal = @deal(by, terms)
-      if not @covers(deal) or @deals.count(it => it.from == by and it.status == :offered) == 10 {
+      if not @allows(deal) or @deals.count(it => it.from == by and it.status == :offered) == 10 {
         return none
       }
 
@@ -216,7 +228,7 @@ fn Tally.after(self, action: Action, by: Who) -> Tally? {
     :answer_offer(age, answer) => {
       edit deal = next.deals[try position(@deals.size, age)]
       side = if answer == :withdraw { deal.from } else { deal.to }
-      if deal.status != :offered or by != side or (answer == :yes and not @covers(deal)) {
+      if deal.status != :offered or by != side or (answer == :yes and not @allows(deal)) {
         return none
       }
 
@@ -334,6 +346,10 @@ fn expect_same(steer: Steer, tally: Tally, edit issued: Issued) {
     it => tally.lines[it.number - 1].taker.map(home => (it, Text(homes[home].name)))
   )
 
+  open_offers = cy.send(Server.trades.list(id)).filter(it => it.status == :offered)
+  open_deals = tally.deals.reversed().filter(it => it.status == :offered)
+  expect open_offers.map(it => it.problem is none) == open_deals.map(it => tally.allows(it))
+
   // The server lists only the latest 30 of those that are settled.
   expect latest(cy.send(Server.requests.list(id)).map(it => it.status))
     == latest(tally.asked.reversed().map(it => it.status))
@@ -408,4 +424,18 @@ test "offers and requests that wait while the shares and the list change" {
   play(() => {
     expect compare(actions.map(action => Step { action })) == [5, 9, 10, 13, 16, 17]
   })
+}
+
+test "the server agrees with the tally on any offers, once approvals have left the freezer short" (
+  offers: [(Who, Terms); 8],
+) {
+  set_time_limit(5m)
+
+  // The Parks end up 3.50 lb over in steak, and the freezer holds 2.50 lb.
+  var actions: List<Action> = [:take_out(2, [3]), :ask(2, 4), :answer_request(0, :yes)]
+  for (from, terms) in offers {
+    actions.extend([:offer(from, terms), :answer_offer(0, :yes)])
+  }
+
+  play(() => { _ = compare(actions.map(action => Step { action })) })
 }
