@@ -14,9 +14,6 @@
   household that wants a different mix trades for it.
 - **What if an approval leaves too little for the others?** They're still owed as much, and the
   household shows as over its share. The app doesn't settle that, but a trade can.
-- **May a household trade what it's owed when the freezer has none left?** Yes, with no warning. So
-  after an approval has used up the steak, a third household can pay ground beef for steak that it
-  can never take. The alternative is to refuse that, unless it goes to a household that's over.
 - **Should being over in one class count against the others?** It doesn't, so the total weight isn't
   enforced. The overall figure does subtract it, and can say that nothing is left while a class
   still has some. The alternative is that a take has to fit the total too.
@@ -70,6 +67,7 @@ An *order* is one bulk purchase. Whoever starts it is its first *organizer*. Eac
 15. A package keeps its number, and a number is never used again.
 16. An offer can be accepted, or a request approved, only while whoever made it could still make it.
     It can still be declined or withdrawn.
+17. No trade leaves a household with more left of what it gets than the freezer holds.
 
 ## Other rules
 
@@ -95,7 +93,9 @@ An *order* is one bulk purchase. Whoever starts it is its first *organizer*. Eac
 - Approving a request takes the package for that household there and then. A request lapses if its
   package is taken, corrected or removed first. A household can have ten requests waiting.
 - A trade is between two different classes, at whatever rate the households like. An offer holds
-  nothing back and doesn't expire, but can't be accepted while either side has too little left. A
-  household can have ten offers open.
+  nothing back and doesn't expire. A household can have ten offers open.
+- A trade is judged when it's offered, and again when it's accepted. An open offer that can't be
+  accepted says why. Any open offer says how short the freezer is in each of its two classes, which
+  is what the households that are over there are over by, added up.
 - A household can't be removed while it has members, packages, a waiting request, or a trade that's
   open or agreed.

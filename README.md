@@ -25,16 +25,18 @@ The proofs are about calls that return. They trust Stet's store, and that signin
 - A trade is offered by someone in one household, and can only be accepted by someone else in the other. Only the first household can withdraw it, and only the second can decline it. Its terms never change, and its answer is final.
 - An offer is accepted only while its author is still in the household that made it. A request is approved only while its author is in that household, or is an organizer.
 - Both sides have enough left before a trade, and neither is over afterward in the class that it gave, however many trades one change accepts. That's checked on every call too.
+- No trade leaves either side with more left, in the class that it gets, than the freezer holds. That's checked on every call too.
 - Only an organizer changes the shares or the list, or makes invitation links. Only one who is alone in an order can delete it, and until then it always has an organizer.
 - Someone gets into an order only by starting it, or by adding themselves to a household whose link is still good. Nobody can be moved to another household, and a stranger can change nothing else. A link lasts 14 days at most, and ends when anyone is demoted or removed.
 - Each change to a share, a member, a package, a request or a trade adds a line to the activity, with its true author and time, and no line ever changes.
 - Every member, link, take, waiting request, and open or agreed trade belongs to a household that's in the order (src/integrity.stet).
 
-**For any households, packages and trades** (src/fairness.stet). The second and third need each take and agreed trade to be by households in the order, which is proved above.
+**For any households, packages and trades** (src/fairness.stet). The second, third and fourth need each take and agreed trade to be by households in the order, which is proved above.
 
 - Accepting an offer moves exactly its terms, each from its giver to the other side. It moves nothing for a third household or in a third class, and any other answer moves nothing at all.
 - However many trades there are, the total owed in a class is exactly that class's weight.
 - What the households have left in a class adds up to what's in the freezer, where being over counts as less than nothing.
+- The shortage in a class is what its households are over by, added up. That's exactly how much less the freezer holds than the others have left.
 - Each share is within a hundredth of a pound of the household's exact fraction.
 
 **For today's code,** so a new export isn't covered until it has a claim of its own.

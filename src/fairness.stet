@@ -78,6 +78,15 @@ pub proof fn what_is_left_is_in_the_freezer(ledger: Ledger, class: Class) {
   takes_add_up(ledger, class)
 }
 
+// The shortage that an offer warns of is just what the households are owed and can't have.
+pub proof fn a_shortage_is_what_is_missing(ledger: Ledger, class: Class) {
+  require ledger.is_whole()
+  claim ledger.households.sum(it => max(left(ledger, it.id, class), 0))
+    == ledger.in_freezer(class).units + ledger.shortage(class).units
+
+  what_is_left_is_in_the_freezer(ledger, class)
+}
+
 // A share is less than a hundredth of a pound from the household's exact fraction of the class.
 pub proof fn shares_follow_the_parts(ledger: Ledger, class: Class, position: Int) {
   require 0 <= position < ledger.households.size

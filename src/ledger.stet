@@ -37,6 +37,13 @@ pub fn Ledger.in_freezer(self, class: Class) -> Pounds {
   @packages.sum(package => weight_taken(package, none, class))
 }
 
+// What the households that are over in a class are over by, added up.
+pub fn Ledger.shortage(self, class: Class) -> Pounds {
+  claim result.units == @households.sum(it => max(-left(self, it.id, class), 0))
+
+  @households.sum(household => @balance(household.id, class).excess(0))
+}
+
 // Whether every take and every agreed trade is by households that are in the order.
 pub fn Ledger.is_whole(self) -> Bool {
   @packages.all(package => if package.taken is some(taken) {

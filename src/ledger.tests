@@ -29,6 +29,18 @@ test "a spare hundredth goes to whoever rounding cost the most, or else to the f
   expect left_in(ledger, :steak) == [0.51, 0.26, 0.25]
 }
 
+test "a shortage adds up those that are over, and isn't offset by those with some left" {
+  packages = [
+    package_of(:steak, 2.5, taker: lees.id),
+    package_of(:steak, 3.25, taker: parks.id),
+    package_of(:steak, 2.25),
+    package_of(:ground, 10),
+  ]
+  ledger = Ledger { households: [okafors, lees, parks], packages }
+  expect ledger.shortage(:steak) == 1.75 and ledger.in_freezer(:steak) == 2.25
+  expect ledger.shortage(:ground) == 0 and ledger.in_freezer(:ground) == 10
+}
+
 test "only an agreed trade moves anything, and only between its two households" {
   (gives, gets) = (Portion { class: :steak, weight: 0.75 }, Portion { class: :ground, weight: 2 })
   (from, to, at) = (lees.id, parks.id, Moment.epoch())

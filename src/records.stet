@@ -1,5 +1,5 @@
 // The rows that the server saves. A form shows the message that follows each `where`.
-import ../share/beef { Item, Label, Portion }
+import ../share/beef { Class, Item, Label, Portion }
 
 pub type Name = Text
   where not it.is_blank() and it.char_count() <= 60, "Enter a name of up to 60 characters."
@@ -70,6 +70,8 @@ pub data Trade {
   at: Moment,
   status: TradeStatus = :offered,
 } where from != to and gives.class != gets.class
+
+pub fn Trade.is_in(self, class: Class) -> Bool { class == @gives.class or class == @gets.class }
 
 pub type Topic = order | households | packages | takes | requests | trades
 

@@ -141,6 +141,13 @@ fn Tally.in_freezer(self, class: Class) -> Int {
     .sum(it => it.label.weight.units)
 }
 
+fn Tally.shortages(self, deal: Deal) -> List<(Class, Int)> {
+  Class.all.filter(it => it == deal.gives.class or it == deal.gets.class).filter_map(class => {
+    overs = [0, 1, 2].map(home => -@left(home, class)).filter(it => it > 0)
+    if overs.is_empty() { none } else { (class, overs.sum()) }
+  })
+}
+
 // This makes the trade, and looks at where that leaves each side.
 fn Tally.allows(self, deal: Deal) -> Bool {
   var then = copy self
@@ -349,6 +356,8 @@ fn expect_same(steer: Steer, tally: Tally, edit issued: Issued) {
   open_offers = cy.send(Server.trades.list(id)).filter(it => it.status == :offered)
   open_deals = tally.deals.reversed().filter(it => it.status == :offered)
   expect open_offers.map(it => it.problem is none) == open_deals.map(it => tally.allows(it))
+  expect open_offers.map(offer => offer.shortages.map(it => (it.class, it.weight.units)))
+    == open_deals.map(it => tally.shortages(it))
 
   // The server lists only the latest 30 of those that are settled.
   expect latest(cy.send(Server.requests.list(id)).map(it => it.status))

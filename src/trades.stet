@@ -2,8 +2,8 @@
 import calls
 import server/backend { Tx, User }
 import server/private_rows { Private }
-import ../share/beef { Portion }
-import ../share/weights { lb }
+import ../share/beef { Class, Portion }
+import ../share/weights { Pounds, lb }
 import ./access { Viewer }
 import ./account
 import ./activity
@@ -13,7 +13,10 @@ import ./state { State }
 
 const max_open = 10
 
-// `problem` says why an offer can't be accepted as things stand.
+pub data Shortage { key class: Class, weight: Pounds }
+
+// `problem` says why an offer can't be accepted as things stand. `shortages` has those of an open
+// offer's classes that the freezer is short of.
 pub data ListedTrade {
   key id: Text,
   from: Text,
@@ -25,6 +28,7 @@ pub data ListedTrade {
   at: Moment,
   status: TradeStatus,
   problem: Text?,
+  shortages: List<Shortage>,
   may_answer: Bool,
   may_withdraw: Bool,
 }
@@ -33,6 +37,7 @@ pub data ListedTrade {
 export query list(user: User, db: State, order_id: Text) -> List<ListedTrade> {
   viewer = access.member(db, user, order_id)
   (order, ledger) = (viewer.order(db), viewer.ledger(db))
+  shortages = shortages_for_offers(ledger)
   var listed = List<ListedTrade>()
   for trade in ledger.trades.reversed() {
     if trade.status is :declined | :withdrawn and listed.size >= 30 { continue }
@@ -48,12 +53,21 @@ export query list(user: User, db: State, order_id: Text) -> List<ListedTrade> {
       at: trade.at,
       status: trade.status,
       problem: if is_open { obstacle(db, viewer, ledger, trade) } else { none },
+      shortages: shortages.filter(it => is_open and trade.is_in(it.class)),
       may_answer: is_open and viewer.may_answer(trade),
       may_withdraw: is_open and viewer.may_withdraw(trade),
     })
   }
 
   listed
+}
+
+// Each is worked out once, since it takes every household's balance.
+fn shortages_for_offers(ledger: Ledger) -> List<Shortage> {
+  Class.all
+    .filter(class => ledger.trades.any(it => it.status == :offered and it.is_in(class)))
+    .map(class => Shortage { class, weight: ledger.shortage(class) })
+    .filter(it => it.weight > 0)
 }
 
 // An offer is always from the user's own household, and is that household's agreement.
@@ -93,7 +107,7 @@ export mutation accept(user: User, edit db: State, edit tx: Tx, order_id: Text, 
   trade = viewer.trade_to_answer(db, id)
   if trade.status == :offered { check_acceptable(db, viewer, trade) }
   settle(edit db, edit tx, viewer, id, trade, :accepted)
-  confirm_not_overdrawn(db, viewer, trade)
+  confirm_outcome(db, viewer, trade)
 }
 
 export mutation decline(user: User, edit db: State, edit tx: Tx, order_id: Text, id: Text) {
@@ -131,22 +145,33 @@ fn describe(order: Order, trade: Trade) -> Text {
 fn check_acceptable(db: State, viewer: Viewer, trade: Trade) {
   claim succeeds
     == (viewer.author_may_still_offer(db, trade)
-      and trade.gives.weight <= viewer.ledger(db).balance(trade.from, trade.gives.class).left()
-      and trade.gets.weight <= viewer.ledger(db).balance(trade.to, trade.gets.class).left())
+      and may_swap(viewer.ledger(db), trade.from, trade.gives, trade.gets)
+      and may_swap(viewer.ledger(db), trade.to, trade.gets, trade.gives))
 
   if obstacle(db, viewer, viewer.ledger(db), trade) is some(problem) { fail calls.invalid(problem) }
 }
 
+spec fn may_swap(ledger: Ledger, side: HouseholdId, gives: Portion, gets: Portion) -> Bool {
+  gives.weight <= ledger.balance(side, gives.class).left()
+    and ledger.balance(side, gets.class).left().units + gets.weight.units
+      <= ledger.in_freezer(gets.class).units
+}
+
 // `check_acceptable` has seen to this, but a proof can't follow a balance through a saved row.
-fn confirm_not_overdrawn(db: State, viewer: Viewer, trade: Trade) {
-  claim viewer.ledger(db).balance(trade.from, trade.gives.class).left() >= 0
-  claim viewer.ledger(db).balance(trade.to, trade.gets.class).left() >= 0
+fn confirm_outcome(db: State, viewer: Viewer, trade: Trade) {
+  claim ends_well(viewer.ledger(db), trade.from, trade.gives, trade.gets)
+  claim ends_well(viewer.ledger(db), trade.to, trade.gets, trade.gives)
 
   ledger = viewer.ledger(db)
-  if ledger.balance(trade.from, trade.gives.class).left() < 0
-      or ledger.balance(trade.to, trade.gets.class).left() < 0 {
-    panic("a trade that was covered leaves neither side over")
+  if not ends_well(ledger, trade.from, trade.gives, trade.gets)
+      or not ends_well(ledger, trade.to, trade.gets, trade.gives) {
+    panic("a trade that was acceptable leaves both sides within the rules")
   }
+}
+
+fn ends_well(ledger: Ledger, side: HouseholdId, gave: Portion, got: Portion) -> Bool {
+  ledger.balance(side, gave.class).left() >= 0
+    and ledger.balance(side, got.class).left() <= ledger.in_freezer(got.class)
 }
 
 fn obstacle(db: State, viewer: Viewer, ledger: Ledger, trade: Trade) -> Text? {
@@ -157,7 +182,9 @@ fn obstacle(db: State, viewer: Viewer, ledger: Ledger, trade: Trade) -> Text? {
   }
 
   if lacks(order, ledger, trade.from, trade.gives) is some(problem) { return problem }
-  lacks(order, ledger, trade.to, trade.gets)
+  if lacks(order, ledger, trade.to, trade.gets) is some(problem) { return problem }
+  if exceeds_freezer(order, ledger, trade.to, trade.gives) is some(problem) { return problem }
+  exceeds_freezer(order, ledger, trade.from, trade.gets)
 }
 
 fn lacks(order: Order, ledger: Ledger, giver: HouseholdId, portion: Portion) -> Text? {
@@ -166,4 +193,12 @@ fn lacks(order: Order, ledger: Ledger, giver: HouseholdId, portion: Portion) -> 
 
   amount = if left > 0 { "only {lb(left)} of" } else { "no" }
   "There's {amount} {portion.class.noun} left for {order.name_of(giver)} to trade."
+}
+
+fn exceeds_freezer(order: Order, ledger: Ledger, receiver: HouseholdId, portion: Portion) -> Text? {
+  left = ledger.balance(receiver, portion.class).left() + portion.weight
+  held = ledger.in_freezer(portion.class)
+  if left <= held { return none }
+
+  "The freezer holds {lb(held)} of {portion.class.noun}, but this would leave {order.name_of(receiver)} with {lb(left)} to take."
 }

@@ -77,6 +77,11 @@ view OfferCard(order_id: Text, trade: ListedTrade) {
     </div>
     if not trade.note.is_blank() { <q>{trade.note}</q> }
     if trade.problem is some(problem) { <p class="alert warning">{problem}</p> }
+    for shortage in trade.shortages {
+      <p class="alert warning">
+        "The freezer is {lb(shortage.weight)} short of {shortage.class.noun}."
+      </p>
+    }
     <OfferButtons order_id={order_id} trade={trade}/>
   </article>
 }
