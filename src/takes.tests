@@ -2,10 +2,11 @@ import calls { Edit }
 import tasks
 import test_tabs { css }
 import server/scenarios { becomes_true, kill, start, wait }
-import ../share/beef { Label }
-import ./fixtures { Steer, lees, okafors, parks, set_shares, stocked }
+import ../share/beef { Label, Portion }
+import ./fixtures { Steer, house_a, lees, okafors, parks, set_shares, stocked, with_steak_gone }
 import ./households { id_of }
 import ./main { play }
+import ./trades
 
 with scenarios
 
@@ -31,6 +32,38 @@ test "packages that fit one by one, but not together, are all left in the freeze
       and e.message.contains("0.50 lb over in steak")
     expect steer.take_for(steer.bo, lees, [1, 1]) fails e and e.kind is :invalid
     expect steer.taken_numbers() == []
+  })
+}
+
+test "a household that's over in steak gets only as much ground beef as fits its total" {
+  play(() => {
+    steer = with_steak_gone()
+    refusal =
+      "That would put A 1.00 lb over their total. Take less, trade for more, or ask the organizer."
+    expect steer.take_for(steer.ann, house_a, [4, 5, 6]) fails e and e.message == refusal
+    expect steer.taken_numbers() == [1, 2, 3]
+
+    _ = steer.take_for(steer.ann, house_a, [4, 5])
+    expect steer.take_for(steer.ann, house_a, [6]) fails e and e.message == refusal
+  })
+}
+
+test "a take and a trade at once can't both spend the same total" {
+  play(() => {
+    steer = with_steak_gone()
+    (steak, ground) = (Portion { class: :steak, weight: 1 }, Portion { class: :ground, weight: 3 })
+    steer.bo.send(Server.trades.offer(steer.id, house_a.id, steak, ground, ""))
+    (offer, items) = (copy steer.bo.send(Server.trades.list(steer.id))[0], steer.items([4]))
+    simulate(only: [], () => {
+      replies = tasks.map_index(2, i => if i == 0 {
+        steer.ann.post_call(Server.trades.accept(steer.id, offer.id))
+      } else {
+        steer.ann.post_call(Server.takes.take_out(steer.id, house_a.id, items))
+      })
+
+      expect replies.count(reply => reply.status() == 200) == 1
+      expect replies.count(reply => reply.contains("1.00 lb over their total")) == 1
+    })
   })
 }
 

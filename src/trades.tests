@@ -177,6 +177,32 @@ test "steak that's gone can't be offered or asked for" {
   })
 }
 
+test "a household that's over can trade back to zero, but not go over its total" {
+  play(() => {
+    steer = with_steak_gone()
+    expect bo_offers(steer, house_a, gives: 3.99, gets: 6) fails e
+      and e.message == "That would put A 0.01 lb over their total."
+
+    steer.ann.send(Server.trades.accept(steer.id, bo_offers(steer, house_a, gives: 4, gets: 6)))
+    expect left_in(steer, :steak) == [0, 0, 0] and left_in(steer, :ground) == [0, 12, 6]
+  })
+}
+
+test "the weight that a trade costs has to fit the total when it's accepted, too" {
+  play(() => {
+    steer = with_steak_gone()
+    (costly, even) =
+      (bo_offers(steer, house_a, gives: 1, gets: 3), bo_offers(steer, house_a, gives: 1, gets: 1))
+    for number in 4..=6 { steer.approve_for(house_a, number) }
+    expect steer.ann.send(Server.trades.accept(steer.id, costly)) fails e
+      and e.message == "That would put A 3.00 lb over their total."
+
+    // A is 1 lb over in total, which doesn't stop a trade that costs it no weight.
+    steer.ann.send(Server.trades.accept(steer.id, even))
+    expect left_in(steer, :steak) == [-3, 3, 0] and left_in(steer, :ground) == [2, 7, 6]
+  })
+}
+
 // ## Through the page
 
 test "one household offers, the other accepts, and both see their new balances" with test_tabs {
