@@ -10,6 +10,10 @@ spec fn left(ledger: Ledger, household_id: HouseholdId, class: Class) -> Int {
   owed(ledger, household_id, class) - taken_by(ledger, household_id, class)
 }
 
+spec fn left_in_all(ledger: Ledger, household_id: HouseholdId) -> Int {
+  Class.all.sum(class => left(ledger, household_id, class))
+}
+
 spec fn traded(ledger: Ledger, household_id: HouseholdId, class: Class) -> Int {
   ledger.trades.sum(trade => moved(trade, household_id, class))
 }
@@ -76,6 +80,17 @@ pub proof fn what_is_left_is_in_the_freezer(ledger: Ledger, class: Class) {
 
   trades_never_change_the_total(ledger, class)
   takes_add_up(ledger, class)
+}
+
+// A household that isn't over its total has carried off no more beef than it's owed, whatever the
+// classes were.
+pub proof fn a_total_counts_every_package(ledger: Ledger, household_id: HouseholdId) {
+  spec carried_off = ledger.packages.sum(
+    it => if it.taken?.household_id == household_id { it.label.weight.units } else { 0 }
+  )
+
+  claim left_in_all(ledger, household_id)
+    == Class.all.sum(class => owed(ledger, household_id, class)) - carried_off
 }
 
 // The shortage that an offer warns of is just what the households are owed and can't have.

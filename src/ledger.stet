@@ -22,6 +22,13 @@ pub fn Ledger.balance(self, household_id: HouseholdId, class: Class) -> Balance 
   }
 }
 
+// Being over in a class counts as less than nothing.
+pub fn Ledger.total_left(self, household_id: HouseholdId) -> Pounds {
+  claim result.units == left_in_all(self, household_id)
+
+  Class.all.sum(class => @balance(household_id, class).left())
+}
+
 // The weight of a class, whether it's been taken or not.
 pub fn Ledger.total(self, class: Class) -> Pounds {
   claim result.units

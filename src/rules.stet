@@ -135,7 +135,9 @@ pub fn Change.takes_what_fits(self) -> Bool {
       return approver_id == @user_id and @is_by_organizer(order_id)
     }
 
-    ledger_of(@after, order_id).balance(taken.household_id, class).left() >= 0
+    ledger = ledger_of(@after, order_id)
+    ledger.balance(taken.household_id, class).left() >= 0
+      and ledger.total_left(taken.household_id) >= 0
   })
 }
 
@@ -306,6 +308,17 @@ pub fn Change.trades_leave_enough(self) -> Bool {
     ledger = ledger_of(@after, order_id)
     ledger.balance(trade.from, trade.gives.class).left() >= 0
       and ledger.balance(trade.to, trade.gets.class).left() >= 0
+  })
+}
+
+// A side that gets as many pounds as it gives may already be over its total.
+pub fn Change.trades_fit_the_total(self) -> Bool {
+  @all_rows(@before.trades, @after.trades, (order_id, _, new_trade) => {
+    trade = new_trade else return true
+    if trade.status != :accepted or trade.gives.weight == trade.gets.weight { return true }
+
+    payer = if trade.gives.weight > trade.gets.weight { trade.from } else { trade.to }
+    ledger_of(@after, order_id).total_left(payer) >= 0
   })
 }
 

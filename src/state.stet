@@ -217,6 +217,9 @@ pub State is saved_state.Stored {
       tx.keeps_rule("no trade leaves a giver over their share", change.trades_leave_enough())
     proved require kept_enough
 
+    kept_total = tx.keeps_rule("what a trade costs fits the total", change.trades_fit_the_total())
+    proved require kept_total
+
     kept_stock =
       tx.keeps_rule("no trade is for beef that's gone", change.trades_are_in_the_freezer())
     proved require kept_stock

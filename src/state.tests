@@ -298,6 +298,32 @@ test "a take fits, or an organizer approves" {
   expect broken_rule("cy", db => mark_taken(edit db, 1, parks, "cy", approver_id: forged)) == rule
 }
 
+// The household has taken the order's only roast, of which its share is a quarter.
+fn over_in_roast(household: Household, weight: Weight) -> State {
+  var db = sample()
+  put_package(edit db, Package {
+    number: 8,
+    label: Label { cut: "Chuck roast", class: :roast, weight },
+    taken: Take { household_id: household.id, person_id: "ann", at: now },
+  })
+
+  db
+}
+
+test "a take fits the household's total too, or an organizer approves" {
+  // The Lees are 2.00 or 2.01 lb over in roast, and have 3 lb left in other classes.
+  (roast, broken) =
+    each<(Weight, Text?)>((2.67, none), (2.68, "a take fits, or an organizer approves"))
+  taker = each("ann", "bo")
+  expect broken_rule_in(
+    over_in_roast(lees, roast),
+    taker,
+    db => mark_taken(edit db, 1, lees, taker),
+  ) == broken
+  expect broken_rule_in(over_in_roast(parks, 4), "ann", db => approve_as(edit db, 3, parks, "cy"))
+    is none
+}
+
 test "a member takes only for their household" {
   expect broken_rule("ann", db => mark_taken(edit db, 1, lees, "ann")) is none
   outsider = each("cy", "mal")
@@ -476,6 +502,27 @@ test "one change can't spend the same pound in two trades" {
       put_trade(edit db, Trade { ..second, status: :accepted })
     }) == "no trade leaves a giver over their share"
   }
+}
+
+test "the weight that a trade costs either side fits its total" {
+  rule = "what a trade costs fits the total"
+  (household, roast, ground, broken) = each<(Household, Weight, Weight, Text?)>(
+    (parks, 1.33, 2, none),  // They have 1.00 lb left in total, and give 2 lb for 1 lb.
+    (parks, 1.34, 2, rule),
+    (lees, 3.99, 0.99, none),  // They have 0.01 lb left in total, and give 1 lb for 0.99 lb.
+    (lees, 4, 0.99, rule),
+    (lees, 8, 1, none),  // Each is over its total, but loses no weight.
+    (lees, 8, 1.01, none),
+    (parks, 8, 1, none),
+  )
+
+  trade = Trade { ..offer("new", "bo"), gets: Portion { class: :ground, weight: ground } }
+  var before = over_in_roast(household, roast)
+  put_trade(edit before, trade)
+  expect broken_rule_in(before, "cy", db => put_trade(edit db, Trade {
+    ..trade,
+    status: :accepted,
+  })) == broken
 }
 
 test "no trade leaves either side with more to take than the freezer holds" {

@@ -135,6 +135,8 @@ fn Tally.left(self, home: Who, class: Class) -> Int {
   left
 }
 
+fn Tally.total_left(self, home: Who) -> Int { Class.all.sum(class => @left(home, class)) }
+
 fn Tally.in_freezer(self, class: Class) -> Int {
   @lines
     .filter(it => it.is_listed and it.taker is none and it.label.class == class)
@@ -154,7 +156,9 @@ fn Tally.allows(self, deal: Deal) -> Bool {
   then.deals.push(Deal { ..deal, status: :accepted })
   [(deal.from, deal.gives, deal.gets), (deal.to, deal.gets, deal.gives)].all(
     ((home, given, got)) => {
-      then.left(home, given.class) >= 0 and then.left(home, got.class) <= then.in_freezer(got.class)
+      then.left(home, given.class) >= 0
+        and then.left(home, got.class) <= then.in_freezer(got.class)
+        and then.total_left(home) >= min(@total_left(home), 0)
     }
   )
 }
@@ -197,6 +201,7 @@ fn Tally.after(self, action: Action, by: Who) -> Tally? {
       label = @item(number).label
       if (by != home and by != organizer) or not next.is_in_freezer(number) { return none }
       if label.weight.units > next.left(home, label.class) { return none }
+      if label.weight.units > next.total_left(home) { return none }
       next.hand_over(number, home)
     }
     :put_back(age) => {
@@ -435,15 +440,18 @@ test "offers and requests that wait while the shares and the list change" {
   })
 }
 
-test "the server agrees with the tally on any offers, once approvals have left the freezer short" (
-  offers: [(Who, Terms); 8],
+data Round { from: Who, terms: Terms, taker: Who, numbers: Numbers }
+
+test "the server agrees with the tally on any trades and takes, once a household is well over" (
+  rounds: [Round; 8],
 ) {
   set_time_limit(5m)
 
-  // The Parks end up 3.50 lb over in steak, and the freezer holds 2.50 lb.
+  // The Parks end up 3.50 lb over in steak, with 1 lb left in total. The freezer has 2.50 lb of
+  // steak.
   var actions: List<Action> = [:take_out(2, [3]), :ask(2, 4), :answer_request(0, :yes)]
-  for (from, terms) in offers {
-    actions.extend([:offer(from, terms), :answer_offer(0, :yes)])
+  for Round { from, terms, taker, numbers } in rounds {
+    actions.extend([:offer(from, terms), :take_out(taker, numbers), :answer_offer(0, :yes)])
   }
 
   play(() => { _ = compare(actions.map(action => Step { action })) })
