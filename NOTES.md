@@ -14,9 +14,6 @@
   household that wants a different mix trades for it.
 - **What if an approval leaves too little for the others?** They're still owed as much, and the
   household shows as over its share. The app doesn't settle that, but a trade can.
-- **Should being over in one class count against the others?** It doesn't, so the total weight isn't
-  enforced. The overall figure does subtract it, and can say that nothing is left while a class
-  still has some. The alternative is that a take has to fit the total too.
 - **Who bears it if beef spoils after a trade?** The trade stands in full. So its giver can be over
   without having taken anything, and the others are then owed more than there is. The alternative
   is to shrink the trade with the shares.
@@ -32,7 +29,8 @@
 ## Rules that always hold
 
 An *order* is one bulk purchase. Whoever starts it is its first *organizer*. Each person in it is a
-*member* of one *household*.
+*member* of one *household*. A household's *total* is what it has left in all classes, added up,
+where being over counts as less than nothing.
 
 | Who | May see | May do |
 |-|-|-|
@@ -44,8 +42,8 @@ An *order* is one bulk purchase. Whoever starts it is its first *organizer*. Eac
 
 1. A package is taken only once. Until it's put back, nobody else can take it, and it can't be
    changed or removed.
-2. A household takes a package only if it fits what they have left in its class, or an organizer
-   approves.
+2. A household takes a package only if it fits both what they have left in its class and their
+   total, or an organizer approves.
 3. Only its own members or an organizer can record that a household took something. A take names
    whoever recorded it, or if it was approved, whoever asked.
 4. A household can put a package back only within an hour. After that it takes an organizer.
@@ -68,6 +66,7 @@ An *order* is one bulk purchase. Whoever starts it is its first *organizer*. Eac
 16. An offer can be accepted, or a request approved, only while whoever made it could still make it.
     It can still be declined or withdrawn.
 17. No trade leaves a household with more left of what it gets than the freezer holds.
+18. No trade in which a household gives more pounds than it gets leaves it over its total.
 
 ## Other rules
 
@@ -89,7 +88,7 @@ An *order* is one bulk purchase. Whoever starts it is its first *organizer*. Eac
   back or removes several packages counts once for each. Making a link and deleting an order don't
   count, and a restart of the server begins the count again.
 - Up to 100 packages can be taken or removed at once. They have to fit together, or none is taken.
-  Being over in one class doesn't stop a household from taking its share of another.
+- A household that's over its total can still make a trade in which it loses no weight.
 - Approving a request takes the package for that household there and then. A request lapses if its
   package is taken, corrected or removed first. A household can have ten requests waiting.
 - A trade is between two different classes, at whatever rate the households like. An offer holds

@@ -19,13 +19,13 @@ The proofs are about calls that return. They trust Stet's store, and that signin
 **For every mutation,** including any that's added later (src/state.stet and src/rules.stet). Deleting an order is the one way past these, since all of its rows go with it.
 
 - A package that has been taken can't be taken again, changed or removed until it's put back. It keeps its number, which is never used again.
-- A take never leaves a household over its share of that class, unless an organizer approves it. That's checked on every call, and the proof is that no mutation skips the check.
+- A take never leaves a household over its share of that class, or over its total, unless an organizer approves it. That's checked on every call, and the proof is that no mutation skips the check.
 - Only a household's own members, or an organizer, can take for it or put its package back. After an hour, only an organizer can put it back. A take names whoever recorded it, or whoever made the request that was approved.
 - Only those same people can make or withdraw a household's request, and only an organizer can answer it. An approval takes the package, with the label that was asked for, and a request lapses only if its package changes. However a request ends, that's final.
 - A trade is offered by someone in one household, and can only be accepted by someone else in the other. Only the first household can withdraw it, and only the second can decline it. Its terms never change, and its answer is final.
 - An offer is accepted only while its author is still in the household that made it. A request is approved only while its author is in that household, or is an organizer.
 - Both sides have enough left before a trade, and neither is over afterward in the class that it gave, however many trades one change accepts. That's checked on every call too.
-- No trade leaves either side with more left, in the class that it gets, than the freezer holds. That's checked on every call too.
+- No trade leaves either side with more left, in the class that it gets, than the freezer holds. A side that gives more pounds than it gets isn't over its total afterward. Both are checked on every call too.
 - Only an organizer changes the shares or the list, or makes invitation links. Only one who is alone in an order can delete it, and until then it always has an organizer.
 - Someone gets into an order only by starting it, or by adding themselves to a household whose link is still good. Nobody can be moved to another household, and a stranger can change nothing else. A link lasts 14 days at most, and ends when anyone is demoted or removed.
 - Each change to a share, a member, a package, a request or a trade adds a line to the activity, with its true author and time, and no line ever changes.
@@ -37,6 +37,7 @@ The proofs are about calls that return. They trust Stet's store, and that signin
 - However many trades there are, the total owed in a class is exactly that class's weight.
 - What the households have left in a class adds up to what's in the freezer, where being over counts as less than nothing.
 - The shortage in a class is what its households are over by, added up. That's exactly how much less the freezer holds than the others have left.
+- A household's total is all that it's owed, less the weight of every package that it has taken.
 - Each share is within a hundredth of a pound of the household's exact fraction.
 
 **For today's code,** so a new export isn't covered until it has a claim of its own.

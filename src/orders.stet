@@ -2,7 +2,6 @@
 import calls { Edit }
 import server/backend { Tx, User }
 import server/private_rows { Private }
-import ../share/beef { Class }
 import ../share/weights { Pounds }
 import ./access
 import ./activity
@@ -36,7 +35,7 @@ export query mine(user: User, db: State) -> List<ListedOrder> {
       id,
       name: order.name,
       household: order.name_of(viewer.household_id),
-      left: Class.all.sum(class => ledger.balance(viewer.household_id, class).left()),
+      left: ledger.total_left(viewer.household_id),
       is_organizer: viewer.is_organizer,
     }
   })

@@ -32,7 +32,7 @@ test "approving gives the package to one household, and ends the other's request
   })
 }
 
-test "a household that's over in steak can take no more of it, but still gets its ground beef" {
+test "a household that's over in steak can take no more of it, but still gets ground beef that fits" {
   play(() => {
     steer = stocked()
     steer.ann.send(Server.requests.approve(steer.id, Seen.of(ask_for(steer, steer.bo, lees, 4))))

@@ -74,23 +74,29 @@ export mutation take_out(
 }
 
 // This runs once the packages are marked as taken, and its refusal undoes that. Being over in some
-// other class doesn't stop a take.
+// other class counts only against the total.
 fn check_within_share(db: State, viewer: Viewer, household: Household, items: [Item]) {
-  claim succeeds == every item in items {
-    viewer.ledger(db).balance(household.id, item.label.class).left() >= 0
-  }
+  claim succeeds
+    == (viewer.ledger(db).total_left(household.id) >= 0 and every item in items {
+      viewer.ledger(db).balance(household.id, item.label.class).left() >= 0
+    })
 
   ledger = viewer.ledger(db)
   for class in Class.all {
     if not items.any(item => item.label.class == class) { continue }
 
     left = ledger.balance(household.id, class).left()
-    if left < 0 {
-      fail calls.invalid(
-        "That would put {household.name} {lb(-left)} over in {class.noun}. Take less, trade for more, or ask the organizer."
-      )
-    }
+    if left < 0 { fail too_much(household, "{lb(-left)} over in {class.noun}") }
   }
+
+  total = ledger.total_left(household.id)
+  if total < 0 { fail too_much(household, "{lb(-total)} over their total") }
+}
+
+fn too_much(household: Household, over: Str) -> calls.CallError {
+  calls.invalid(
+    "That would put {household.name} {over}. Take less, trade for more, or ask the organizer."
+  )
 }
 
 export mutation put_back(

@@ -155,6 +155,7 @@ spec fn may_swap(ledger: Ledger, side: HouseholdId, gives: Portion, gets: Portio
   gives.weight <= ledger.balance(side, gives.class).left()
     and ledger.balance(side, gets.class).left().units + gets.weight.units
       <= ledger.in_freezer(gets.class).units
+    and gives.weight.units - gets.weight.units <= max(ledger.total_left(side).units, 0)
 }
 
 // `check_acceptable` has seen to this, but a proof can't follow a balance through a saved row.
@@ -172,6 +173,7 @@ fn confirm_outcome(db: State, viewer: Viewer, trade: Trade) {
 fn ends_well(ledger: Ledger, side: HouseholdId, gave: Portion, got: Portion) -> Bool {
   ledger.balance(side, gave.class).left() >= 0
     and ledger.balance(side, got.class).left() <= ledger.in_freezer(got.class)
+    and (gave.weight <= got.weight or ledger.total_left(side) >= 0)
 }
 
 fn obstacle(db: State, viewer: Viewer, ledger: Ledger, trade: Trade) -> Text? {
@@ -184,7 +186,8 @@ fn obstacle(db: State, viewer: Viewer, ledger: Ledger, trade: Trade) -> Text? {
   if lacks(order, ledger, trade.from, trade.gives) is some(problem) { return problem }
   if lacks(order, ledger, trade.to, trade.gets) is some(problem) { return problem }
   if exceeds_freezer(order, ledger, trade.to, trade.gives) is some(problem) { return problem }
-  exceeds_freezer(order, ledger, trade.from, trade.gets)
+  if exceeds_freezer(order, ledger, trade.from, trade.gets) is some(problem) { return problem }
+  exceeds_total(order, ledger, trade)
 }
 
 fn lacks(order: Order, ledger: Ledger, giver: HouseholdId, portion: Portion) -> Text? {
@@ -201,4 +204,18 @@ fn exceeds_freezer(order: Order, ledger: Ledger, receiver: HouseholdId, portion:
   if left <= held { return none }
 
   "The freezer holds {lb(held)} of {portion.class.noun}, but this would leave {order.name_of(receiver)} with {lb(left)} to take."
+}
+
+// Only the side that gives more pounds than it gets can be held back by its total.
+fn exceeds_total(order: Order, ledger: Ledger, trade: Trade) -> Text? {
+  difference = trade.gives.weight - trade.gets.weight
+  if difference == 0 { return none }
+
+  (payer, cost) = if difference > 0 { (trade.from, difference) } else { (trade.to, -difference) }
+  over = cost - ledger.total_left(payer)
+  if over > 0 {
+    "That would put {order.name_of(payer)} {lb(over)} over their total."
+  } else {
+    none
+  }
 }
