@@ -89,6 +89,8 @@ where being over counts as less than nothing.
   count, and a restart of the server begins the count again.
 - Up to 100 packages can be taken or removed at once. They have to fit together, or none is taken.
 - A household that's over its total can still make a trade in which it loses no weight.
+- A request, and its approval's line in the activity, say how far over the package puts the
+  household, in its class and in its total.
 - Approving a request takes the package for that household there and then. A request lapses if its
   package is taken, corrected or removed first. A household can have ten requests waiting.
 - A trade is between two different classes, at whatever rate the households like. An offer holds

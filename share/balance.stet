@@ -1,6 +1,6 @@
 // What a household is owed and has left. The server works this out, and the page draws it.
 import ./beef { Class }
-import ./weights { Pounds }
+import ./weights { Pounds, lb }
 
 // One household's account in one class. `traded` is what trades have brought, less what they've
 // cost.
@@ -16,4 +16,25 @@ pub fn Balance.excess(self, weight: Pounds) -> Pounds {
   claim result.units == max(@taken.units + weight.units - @share.units - @traded.units, 0)
 
   max(weight - @left(), 0)
+}
+
+// How far over a package would put a household, in its class and in its total.
+pub data Excess { in_class: Pounds, in_total: Pounds }
+
+pub fn Excess.new(balance: Balance, total_left: Pounds, weight: Pounds) -> Excess {
+  claim result.in_class == balance.excess(weight)
+  claim result.in_total.units == max(weight.units - total_left.units, 0)
+  claim result.fits() == (weight <= balance.left() and weight <= total_left)
+
+  Excess { in_class: balance.excess(weight), in_total: max(weight - total_left, 0) }
+}
+
+pub fn Excess.fits(self) -> Bool { @in_class == 0 and @in_total == 0 }
+
+// Gives "1.50 lb over in steak, and 0.50 lb over their total", or whichever half applies.
+pub fn Excess.in_words(self, class: Class) -> Text {
+  var overs = List<Text>()
+  if @in_class > 0 { overs.push("{lb(@in_class)} over in {class.noun}") }
+  if @in_total > 0 { overs.push("{lb(@in_total)} over their total") }
+  overs.join(", and ")
 }

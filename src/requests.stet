@@ -2,8 +2,9 @@
 import calls { Seen }
 import server/backend { Tx, User }
 import server/private_rows { Private }
+import ../share/balance { Excess }
 import ../share/beef { Item }
-import ../share/weights { Pounds, lb }
+import ../share/weights { lb }
 import ./access { Viewer }
 import ./account
 import ./activity
@@ -15,7 +16,7 @@ import ./state { OrderTable, State }
 const max_waiting = 10
 
 // What an organizer's answer depends on. `excess` is how far over its share the household would be.
-pub data Question { id: Text, item: Item, excess: Pounds }
+pub data Question { id: Text, item: Item, excess: Excess }
 
 // `problem` says why a waiting request can't be approved.
 pub data ListedRequest {
@@ -30,8 +31,8 @@ pub data ListedRequest {
 }
 
 fn Question.new(request: Request, ledger: Ledger) -> Question {
-  label = request.item.label
-  excess = ledger.balance(request.household_id, label.class).excess(label.weight)
+  (id, label) = (request.household_id, request.item.label)
+  excess = Excess(ledger.balance(id, label.class), ledger.total_left(id), label.weight)
   Question { id: request.id, item: request.item, excess }
 }
 
@@ -115,9 +116,14 @@ export mutation approve(
   lapse(edit db, viewer, [request.item])
   settle(edit db, order_id, seen.value.id, request, :approved)
 
-  over = if question.excess > 0 { ", {lb(question.excess)} over their share" } else { "" }
-  text = "approved {beef.describe([request.item])} for {household.name}{over}"
+  text = "approved {beef.describe([request.item])} for {household.name}{how_far_over(question)}"
   activity.record(edit db, edit tx, order_id, :requests, text)
+}
+
+fn how_far_over(question: Question) -> Text {
+  excess = question.excess
+  if excess.in_total > 0 { return ", {excess.in_words(question.item.label.class)}" }
+  if excess.in_class > 0 { ", {lb(excess.in_class)} over their share" } else { "" }
 }
 
 export mutation decline(user: User, edit db: State, edit tx: Tx, order_id: Text, id: Text) {

@@ -1,6 +1,6 @@
 import test_tabs { css }
 import server/scenarios { TestClient, becomes_true, wait }
-import ./fixtures { Steer, lees, parks, stocked }
+import ./fixtures { Steer, house_a, lees, parks, stocked, with_steak_gone }
 import ./households { id_of }
 import ./main { play }
 import ./records { Household }
@@ -46,6 +46,17 @@ test "an organizer doesn't approve a larger excess than the one they were shown"
     steer = stocked()
     seen = ask_for(steer, steer.bo, lees, 4)
     _ = steer.take_for(steer.bo, lees, [3])
+    expect steer.ann.send(Server.requests.approve(steer.id, Seen.of(seen))) fails e
+      and e.code == "changed_elsewhere"
+  })
+}
+
+test "an organizer doesn't approve more over the total than they were shown" {
+  play(() => {
+    steer = stocked()
+    seen = ask_for(steer, steer.bo, lees, 4)
+    _ = steer.take_for(steer.bo, lees, [7])
+    steer.approve_for(lees, 5)
     expect steer.ann.send(Server.requests.approve(steer.id, Seen.of(seen))) fails e
       and e.code == "changed_elsewhere"
   })
@@ -127,6 +138,38 @@ test "a member asks, the organizer is shown that and approves, and the package i
 
     phone.click("Taken")
     expect phone.is_visible("bo, approved by ann")
+  })
+}
+
+test "a package that fits its class but not the total can be asked for and approved"
+    with test_tabs {
+  play(() => {
+    steer = with_steak_gone()
+    _ = steer.take_for(steer.ann, house_a, [4, 5])
+    _ = ask_for(steer, steer.ann, house_a, 7)
+    desk = steer.ann.open_tab("/orders/{steer.id}/requests")
+    expect desk.texts(css(".proposal .alert")) == ["This would put them 1.00 lb over their total."]
+
+    desk.click("Approve #7 Ground beef for A")
+    expect steer.latest_event()
+      == "ann approved #7 Ground beef (1.00 lb) for A, 1.00 lb over their total"
+    desk.visit("/orders/{steer.id}")
+    expect desk.texts(css("h1")) == ["1.00 lb over"]
+    expect desk.texts(css(".balance .figure")) == ["4.00 lb over", "3.00 lb left"]
+  })
+}
+
+test "a request that's over in both its class and the total gives both" with test_tabs {
+  play(() => {
+    steer = stocked()
+    steer.approve_for(lees, 4)
+    _ = ask_for(steer, steer.bo, lees, 6)
+    over = "2.01 lb over in roast, and 0.51 lb over their total"
+    desk = steer.ann.open_tab("/orders/{steer.id}/requests")
+    expect desk.texts(css(".proposal .alert")) == ["This would put them {over}."]
+
+    desk.click("Approve #6 Chuck roast for Lees")
+    expect steer.latest_event() == "ann approved #6 Chuck roast (3.51 lb) for Lees, {over}"
   })
 }
 

@@ -2,6 +2,7 @@
 // model shares no code with the ledger or the rules. Its weights are in hundredths of a pound.
 import calls { Edit, Seen }
 import server/scenarios { kill, start, wait }
+import ../share/balance { Excess }
 import ../share/beef { Class, Item, Label, Portion }
 import ../share/weights { Pounds }
 import ./balances
@@ -136,6 +137,13 @@ fn Tally.left(self, home: Who, class: Class) -> Int {
 }
 
 fn Tally.total_left(self, home: Who) -> Int { Class.all.sum(class => @left(home, class)) }
+
+fn Tally.excess(self, home: Who, label: Label) -> Excess {
+  Excess {
+    in_class: Pounds.units(max(label.weight.units - @left(home, label.class), 0)),
+    in_total: Pounds.units(max(label.weight.units - @total_left(home), 0)),
+  }
+}
 
 fn Tally.in_freezer(self, class: Class) -> Int {
   @lines
@@ -295,8 +303,7 @@ fn perform(steer: Steer, tally: Tally, edit issued: Issued, action: Action, by: 
     :answer_request(age, answer) => {
       at = position(tally.asked.size, age) else return
       Asked { home, item, .. } = tally.asked[at]
-      excess = max(item.label.weight.units - tally.left(home, item.label.class), 0)
-      question = Question { id: issued.requests[at], item, excess: Pounds.units(excess) }
+      question = Question { id: issued.requests[at], item, excess: tally.excess(home, item.label) }
       match answer {
         :yes => person.send(Server.requests.approve(id, Seen.of(question)))
         :no => person.send(Server.requests.decline(id, question.id))

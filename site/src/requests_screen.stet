@@ -3,7 +3,6 @@ import calls
 import widgets/relative_time { RelativeTime }
 import widgets/toasts
 import ../../share/beef
-import ../../share/weights { lb }
 import ../../src/orders { Summary }
 import ../../src/records { RequestStatus }
 import ../../src/requests { ListedRequest }
@@ -58,10 +57,8 @@ view RequestCard(order: Summary, request: ListedRequest) {
     if not request.note.is_blank() { <q>{request.note}</q> }
     if request.problem is some(problem) {
       <p class="alert warning">{problem}</p>
-    } else if @excess > 0 {
-      <p class="alert warning">
-        "This would put them {lb(@excess)} over in {@item.label.class.noun}."
-      </p>
+    } else if not @excess.fits() {
+      <p class="alert warning">"This would put them {@excess.in_words(@item.label.class)}."</p>
     } else {
       <p class="alert success">"This now fits their share."</p>
     }
