@@ -88,6 +88,9 @@ where being over counts as less than nothing.
   back or removes several packages counts once for each. Making a link and deleting an order don't
   count, and a restart of the server begins the count again.
 - Up to 100 packages can be taken or removed at once. They have to fit together, or none is taken.
+- Wherever a screen says that packages fit, they fit both their class and the total. A package's
+  badge gives the larger of the two excesses. The share screen says why, whenever a household is
+  over in one class and has some left in another.
 - A household that's over its total can still make a trade in which it loses no weight.
 - A request, and its approval's line in the activity, say how far over the package puts the
   household, in its class and in its total.

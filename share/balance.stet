@@ -15,8 +15,10 @@ pub fn Balance.left(self) -> Pounds { @owed() - @taken }
 pub fn Balance.excess(self, weight: Pounds) -> Pounds {
   claim result.units == max(@taken.units + weight.units - @share.units - @traded.units, 0)
 
-  max(weight - @left(), 0)
+  excess_over(@left(), weight)
 }
+
+pub fn excess_over(left: Pounds, weight: Pounds) -> Pounds { max(weight - left, 0) }
 
 // How far over a package would put a household, in its class and in its total.
 pub data Excess { in_class: Pounds, in_total: Pounds }
@@ -26,10 +28,12 @@ pub fn Excess.new(balance: Balance, total_left: Pounds, weight: Pounds) -> Exces
   claim result.in_total.units == max(weight.units - total_left.units, 0)
   claim result.fits() == (weight <= balance.left() and weight <= total_left)
 
-  Excess { in_class: balance.excess(weight), in_total: max(weight - total_left, 0) }
+  Excess { in_class: balance.excess(weight), in_total: excess_over(total_left, weight) }
 }
 
 pub fn Excess.fits(self) -> Bool { @in_class == 0 and @in_total == 0 }
+
+pub fn Excess.largest(self) -> Pounds { max(@in_class, @in_total) }
 
 // Gives "1.50 lb over in steak, and 0.50 lb over their total", or whichever half applies.
 pub fn Excess.in_words(self, class: Class) -> Text {

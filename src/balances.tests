@@ -1,7 +1,9 @@
 // fixtures.tests has the packages and the shares.
 import test_tabs { css }
 import server/scenarios { becomes_true }
-import ./fixtures { admit, lees, okafors, parks, set_shares, start_order, stocked }
+import ./fixtures {
+  admit, house_a, lees, okafors, parks, set_shares, start_order, stocked, with_steak_gone,
+}
 import ./main { play }
 import ./records { Household }
 
@@ -32,6 +34,30 @@ test "a household sees what it has left in each class, and how many packages wou
     expect cys_tab.texts(css(".balance .figure"))
       == ["2.00 lb left", "1.50 lb left", "1.00 lb left"]
     expect cys_tab.texts(css(".beef-steak .fitting")) == ["2 to choose from"]
+  })
+}
+
+test "a household is told when being over in one class holds back the others" with test_tabs {
+  play(() => {
+    steer = with_steak_gone()
+    cause = "You're 4.00 lb over in steak, which counts against your total."
+    tab = steer.ann.open_tab("/orders/{steer.id}")
+    expect tab.texts(css(".fitting")) == ["None in the freezer", "18 to choose from"]
+    expect tab.texts(css(".held-back"))
+      == ["{cause} So although you have 6.00 lb left in other classes, only 2.00 lb of that fits."]
+
+    _ = steer.take_for(steer.ann, house_a, [4, 5])
+    tab.reload()
+    expect tab.texts(css(".balance .figure")) == ["4.00 lb over", "4.00 lb left"]
+    expect tab.texts(css(".fitting")) == ["None in the freezer", "Nothing fits"]
+    expect tab.texts(css(".held-back"))
+      == ["{cause} So although you have 4.00 lb left in other classes, nothing fits."]
+
+    // Nothing is held back from a household that isn't over, or that has nothing else left.
+    expect steer.bo.open_tab("/orders/{steer.id}").count(css(".held-back")) == 0
+    for number in 6..=9 { steer.approve_for(house_a, number) }
+    tab.reload()
+    expect tab.count(css(".held-back")) == 0
   })
 }
 

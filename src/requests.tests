@@ -131,7 +131,7 @@ test "a member asks, the organizer is shown that and approves, and the package i
     desk.click("Approve #4 Porterhouse for Lees")
     expect desk.texts(css(".settled .badge")) == ["Approved"] and desk.count(css("nav .count")) == 0
 
-    // Being over in steak doesn't stop a basket of something else.
+    // Being over in steak doesn't stop a basket of something else that fits the total.
     wait(1s)
     phone.click("Select #7 Ground beef")
     expect phone.is_enabled("Take it")

@@ -293,6 +293,46 @@ test "ticked packages are added up, and are taken once whatever the network does
   })
 }
 
+test "the freezer's ticks, badges, filter and buttons all go by the total too" with test_tabs {
+  play(() => {
+    steer = with_steak_gone()
+    tab = steer.ann.open_tab("/orders/{steer.id}/freezer?filter=fit:fits")
+    for number in 4..=6 { tab.click("Select #{number} Ground beef") }
+    expect tab.is_visible("That's 1.00 lb over the total for A.") and tab.is_disabled("Take these")
+
+    tab.click("Select #6 Ground beef")
+    tab.click("Take these")
+    expect steer.taken_numbers() == [1, 2, 3, 4, 5] and tab.count(css(".package")) == 0
+
+    tab.visit("/orders/{steer.id}/freezer?filter=fit:over")
+    expect tab.texts(css(".fit")) == List.filled(16, "1.00 lb over total")
+    expect not tab.is_visible("Take #6 Ground beef")
+    tab.click("Ask for #7 Ground beef")
+    expect tab.has_text(css("dialog"), "This would put A 1.00 lb over their total.")
+    tab.click("Send the request")
+    expect tab.is_visible("Asked")
+
+    tab.resize(390, 800)
+    expect tab.texts(css(".facts .warning")) == List.filled(16, "· 1.00 over total")
+  })
+}
+
+test "a package that's over in both its class and the total shows the larger" with test_tabs {
+  play(() => {
+    steer = stocked()
+    for number in [4, 5] { steer.approve_for(lees, number) }
+
+    // The Lees are over by 1.50 lb in steak and 1.00 lb in roast, with 0.50 lb left in total.
+    tab = steer.bo.open_tab("/orders/{steer.id}/freezer")
+    expect tab.texts(css(".fit"))[..5]
+      == ["2.50 lb over", "3.00 lb over", "3.50 lb over", "4.51 lb over", "1.50 lb over total"]
+    for number in 7..=8 { tab.click("Select #{number} Ground beef") }
+    expect tab.is_visible(
+      "That's 1.00 lb over in ground beef, and 3.50 lb over the total for Lees."
+    )
+  })
+}
+
 test "ticks last from one search to the next, as someone looks up what's in their bag"
     with test_tabs {
   play(() => {

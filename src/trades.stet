@@ -2,6 +2,7 @@
 import calls
 import server/backend { Tx, User }
 import server/private_rows { Private }
+import ../share/balance { excess_over }
 import ../share/beef { Class, Portion }
 import ../share/weights { Pounds, lb }
 import ./access { Viewer }
@@ -212,7 +213,7 @@ fn exceeds_total(order: Order, ledger: Ledger, trade: Trade) -> Text? {
   if difference == 0 { return none }
 
   (payer, cost) = if difference > 0 { (trade.from, difference) } else { (trade.to, -difference) }
-  over = cost - ledger.total_left(payer)
+  over = excess_over(ledger.total_left(payer), cost)
   if over > 0 {
     "That would put {order.name_of(payer)} {lb(over)} over their total."
   } else {

@@ -1,16 +1,15 @@
 // The form that asks the organizer for a package.
 import widgets/toasts
 import ../../share/beef { Item }
-import ../../share/weights { lb }
 import ../../src/balances { Standing }
 import ../../src/requests
 import ./forms { Field, FormButtons, FormDialog }
-import ./taking { excess_of }
+import ./standings { excess_of }
 
 pub view AskDialog(order_id: Text, taker: Standing, item: Item, on.close) {
   <FormDialog title="Ask for {beef.describe([item])}" on.close={on.close()}>
     <p>
-      "This would put {taker.name} {lb(excess_of(item, taker))} over in {item.label.class.noun}. Until the organizer approves, another household can still take it."
+      "This would put {taker.name} {excess_of(item, taker).in_words(item.label.class)}. Until the organizer approves, another household can still take it."
     </p>
     <form
       on.submit={

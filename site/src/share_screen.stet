@@ -12,7 +12,7 @@ import ./classes { ClassName }
 import ./layout { OrderLayout }
 import ./order_editor { OrderEditor }
 import ./standings {
-  StandingsTable, balance_in, classes_in_use, left_or_over, percent_left, standing_of, total_left,
+  StandingsTable, balance_in, classes_in_use, excess_of, left_or_over, percent_left, standing_of, total_left,
 }
 import ./steer { Steer }
 
@@ -32,9 +32,10 @@ view ShareScreen(order_id: Text) at "/orders/{order_id}" in OrderLayout {
   if @in_use.is_empty() {
     <NothingListed order={@order}/>
   } else {
+    <HeldBack ours={@ours}/>
     <div class="balances">
       for class in @in_use {
-        <BalanceCard order_id={order_id} balance={balance_in(@ours, class)} stock={@stock}/>
+        <BalanceCard order_id={order_id} balance={balance_in(@ours, class)} ours={@ours} stock={@stock}/>
       }
     </div>
     <section>
@@ -101,10 +102,25 @@ view NothingListed(order: Summary) {
   </div>
 }
 
-view BalanceCard(order_id: Text, balance: Balance, stock: [Item]) {
+// Says why a household can't take all that the cards below show as left.
+view HeldBack(ours: Standing) {
+  live overs = ours.balances.filter(it => it.left() < 0)
+    .map(it => "{left_or_over(it.left())} in {it.class.noun}")
+  live elsewhere = ours.balances.filter(it => it.left() > 0).sum(it => it.left())
+  live total = total_left(ours)
+
+  if not @overs.is_empty() and @elsewhere > 0 {
+    outcome = if @total > 0 { "only {lb(@total)} of that fits" } else { "nothing fits" }
+    <p class="alert warning held-back">
+      "You're {@overs.join(", and ")}, which counts against your total. So although you have {lb(@elsewhere)} left in other classes, {outcome}."
+    </p>
+  }
+}
+
+view BalanceCard(order_id: Text, balance: Balance, ours: Standing, stock: [Item]) {
   live class = balance.class
   live in_class = stock.filter(item => item.label.class == @class)
-  live fitting = @in_class.count(item => balance.excess(item.label.weight) == 0)
+  live fitting = @in_class.count(item => excess_of(item, ours).fits())
   live filter = if @fitting > 0 { "class:{@class.name},fit:fits" } else { "class:{@class.name}" }
 
   <article class="card balance beef-{@class.name}">

@@ -6,6 +6,7 @@ import icons { Icon }
 import extra/data_table { DataTable, FilterOption, Query, column }
 import widgets/dialog
 import widgets/menus
+import ../../share/balance { Excess }
 import ../../share/beef { Class, Item }
 import ../../share/weights { Pounds, lb }
 import ../../src/balances { Standing }
@@ -14,7 +15,8 @@ import ../../src/packages { Selection }
 import ./ask_dialog { AskDialog }
 import ./classes { ClassName, class_column }
 import ./package_forms { PackageEditor }
-import ./taking { Basket, TakeButton, excess_of }
+import ./standings { excess_of }
+import ./taking { Basket, TakeButton }
 
 type Fit = fits | over
 
@@ -24,7 +26,7 @@ data Row { number: Int, title: Text, class: Class, weight: Pounds, fit: Fit }
 Row is fields.Fields
 
 fn to_row(item: Item, taker: Standing) -> Row {
-  fit: Fit = if excess_of(item, taker) == 0 { :fits } else { :over }
+  fit: Fit = if excess_of(item, taker).fits() { :fits } else { :over }
   Row {
     number: item.number,
     title: item.title(),
@@ -111,7 +113,7 @@ pub view Shelf(
 }
 
 // A phone has no room for the other columns, so there they're summed up under the name.
-view PackageName(item: Item, excess: Pounds, is_ticked: Bool, on.tick: Bool) {
+view PackageName(item: Item, excess: Excess, is_ticked: Bool, on.tick: Bool) {
   <label>
     <input
       type="checkbox"
@@ -123,23 +125,28 @@ view PackageName(item: Item, excess: Pounds, is_ticked: Bool, on.tick: Bool) {
       <span class="package"><span class="muted">"#{item.number}"</span>" {item.label.cut}"</span>
       <small class="facts narrow-only">
         <ClassName of={item.label.class}/>" · {lb(item.label.weight)}"
-        if excess > 0 { <span class="warning">" · {excess} over"</span> }
+        if not excess.fits() { <span class="warning">" · {excess.largest()} {over_what(excess)}"</span> }
       </small>
     </span>
   </label>
 }
 
-view FitBadge(excess: Pounds) {
-  if excess == 0 {
+view FitBadge(excess: Excess) {
+  if excess.fits() {
     <span class="fit badge success">"Fits"</span>
   } else {
-    <span class="fit badge warning">"{lb(excess)} over"</span>
+    <span class="fit badge warning">"{lb(excess.largest())} {over_what(excess)}"</span>
   }
+}
+
+// A row has room for only the larger of the two excesses.
+fn over_what(excess: Excess) -> Str {
+  if excess.in_total > excess.in_class { "over total" } else { "over" }
 }
 
 view RowButtons(order: Summary, taker: Standing, item: Item, is_asked: Bool, on.ask) {
   <div class="buttons">
-    if excess_of(item, taker) == 0 {
+    if excess_of(item, taker).fits() {
       <TakeButton order_id={order.id} taker={taker} item={item}/>
     } else if is_asked {
       <a href="/orders/{order.id}/requests">"Asked"</a>

@@ -1,8 +1,8 @@
 // Reading and drawing households' balances.
 import fields
 import extra/data_table { column }
-import ../../share/balance { Balance }
-import ../../share/beef { Class }
+import ../../share/balance { Balance, Excess }
+import ../../share/beef { Class, Item }
 import ../../share/weights { Pounds, lb }
 import ../../src/balances { Standing }
 import ../../src/records { HouseholdId }
@@ -17,6 +17,10 @@ pub fn balance_in(standing: Standing, class: Class) -> Balance {
 }
 
 pub fn total_left(standing: Standing) -> Pounds { standing.balances.sum(it => it.left()) }
+
+pub fn excess_of(item: Item, taker: Standing) -> Excess {
+  Excess(balance_in(taker, item.label.class), total_left(taker), item.label.weight)
+}
 
 // An order needn't have every class.
 pub fn classes_in_use(everyone: [Standing]) -> List<Class> {

@@ -2,16 +2,13 @@
 must only panic explicitly
 
 import widgets/toasts
+import ../../share/balance { excess_over }
 import ../../share/beef { Class, Item }
-import ../../share/weights { Pounds, lb }
+import ../../share/weights { lb }
 import ../../src/balances { Standing }
 import ../../src/packages { Selection }
 import ../../src/takes { Receipt }
-import ./standings { balance_in }
-
-pub fn excess_of(item: Item, taker: Standing) -> Pounds {
-  balance_in(taker, item.label.class).excess(item.label.weight)
-}
+import ./standings { balance_in, total_left }
 
 data RecentTake { order_id: Text, news: Text, receipts: List<Receipt> }
 
@@ -49,7 +46,7 @@ pub view TakeButton(order_id: Text, taker: Standing, item: Item) {
 
 // The bar that adds up the ticked packages. `children` is for any more buttons.
 pub view Basket(order_id: Text, taker: Standing, items: List<Item>, on.clear, children: view()) {
-  live overs = Class.all.filter_map(class => over_in(class, items, taker))
+  live overs = overs_of(items, taker)
   live selection = Selection.of(items)
 
   <div class="card row basket">
@@ -77,6 +74,13 @@ pub view Basket(order_id: Text, taker: Standing, items: List<Item>, on.clear, ch
       </button>
     </div>
   </div>
+}
+
+fn overs_of(items: [Item], taker: Standing) -> List<Text> {
+  var overs = Class.all.filter_map(class => over_in(class, items, taker))
+  excess = excess_over(total_left(taker), items.sum(item => item.label.weight))
+  if excess > 0 { overs.push("{lb(excess)} over the total for {taker.name}") }
+  overs
 }
 
 fn over_in(class: Class, items: [Item], taker: Standing) -> Text? {
