@@ -27,7 +27,7 @@ data NewLink { order_id: Text, household_id: HouseholdId, code: NewToken }
 NewLink is backend.Change {
   fn save(self, user: User, edit db: State, edit tx: Tx) -> ShownOnce {
     household = access.organizer(db, user, @order_id).household(db, @household_id)
-    invitation = Invitation { code_hash: @code.hash, expires: tx.now + lifetime }
+    invitation = Invitation { code_hash: @code.hash, expires: tx.now + lifetime, maker_id: user.id }
     db.invitations.put((@order_id, household.id), invitation)
     backend.show_once(@code)
   }

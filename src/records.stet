@@ -34,7 +34,8 @@ pub fn Order.name_of(self, id: HouseholdId) -> Text {
 
 pub data Member { household_id: HouseholdId, is_organizer: Bool = false }
 
-pub data Invitation { code_hash: [u8; 32], expires: Moment }
+// `maker_id` is none for a link from before that was saved.
+pub data Invitation { code_hash: [u8; 32], expires: Moment, maker_id: Text? = none }
 
 // `approver_id` is the organizer who let the package go whether or not it fit.
 pub data Take { household_id: HouseholdId, person_id: Text, at: Moment, approver_id: Text? = none }

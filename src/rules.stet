@@ -1,5 +1,6 @@
 // What each rule in `State.rules` tests. These look people and rows up for themselves, and not
 // through access.stet, so that a mistake there can't also weaken a rule.
+import server/members { Members }
 import server/private_rows { Private }
 import server/store
 import ../share/beef { Class }
@@ -107,6 +108,31 @@ pub fn Change.authors_still_have_a_say(self) -> Bool {
       request.status != :approved
         or author?.household_id == request.household_id
         or author?.is_organizer == true
+    })
+}
+
+pub fn Change.links_name_their_maker(self) -> Bool {
+  @after.invitations.all_changes(@before.invitations, (_, _, new_link) => {
+    new_link is none or new_link?.maker_id == @user_id
+  })
+}
+
+// Disabling an account leaves its places in orders, and whatever it has waiting there.
+pub fn Change.disabled_have_no_say(self, accounts: Members) -> Bool {
+  @all_rows(@before.trades, @after.trades, (_, _, new_trade) => {
+    trade = new_trade else return true
+    trade.status != :accepted or accounts.get(trade.person_id)?.disabled != true
+  })
+    and @all_rows(@before.requests, @after.requests, (_, _, new_request) => {
+      request = new_request else return true
+      request.status != :approved or accounts.get(request.person_id)?.disabled != true
+    })
+    and @after.members.all_changes(@before.members, (key, old_member, new_member) => {
+      member = new_member else return true
+      if old_member is not none or @starts(key.0) { return true }
+
+      maker_id = @before.invitations.get((key.0, member.household_id))?.maker_id else return true
+      accounts.get(maker_id)?.disabled != true
     })
 }
 

@@ -162,6 +162,9 @@ pub State is saved_state.Stored {
       tx.keeps_rule("links expire, and end with anyone's place", change.links_end_in_time())
     proved require kept_links
 
+    kept_maker = tx.keeps_rule("a link names its maker", change.links_name_their_maker())
+    proved require kept_maker
+
     kept_list = tx.keeps_rule("only an organizer lists packages", change.organizer_keeps_list())
     proved require kept_list
 
@@ -202,6 +205,10 @@ pub State is saved_state.Stored {
     kept_say =
       tx.keeps_rule("a person's say ends with their place", change.authors_still_have_a_say())
     proved require kept_say
+
+    has_no_say = change.disabled_have_no_say(tx.members)
+    kept_disabled = tx.keeps_rule("a disabled account has no say", has_no_say)
+    proved require kept_disabled
 
     kept_sides =
       tx.keeps_rule("only its own sides end an offer", change.only_its_sides_end_an_offer())

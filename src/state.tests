@@ -130,8 +130,12 @@ fn broken_rule_in(
   at: Moment = now,
   make_edit: fn(edit State),
 ) -> Text? {
-  var after = copy before, tx = saved_state.fake_tx(user_id, at, role)
-  after.events.put(("fall", "new"), event_by(user_id, at))
+  broken_rule_by(saved_state.fake_tx(user_id, at, role), before, make_edit)
+}
+
+fn broken_rule_by(take tx: saved_state.Tx, before: State, make_edit: fn(edit State)) -> Text? {
+  var after = copy before
+  after.events.put(("fall", "new"), event_by(tx.user_id, tx.now))
   make_edit(edit after)
   saved_state.run_rules(before, after, edit tx)
   tx.broken_rule.map(rule => "{rule.text()}")
@@ -232,7 +236,7 @@ test "an order starts with an organizer, and keeps one" {
 test "a link lasts 14 days at most, and ends when anyone is demoted or removed" {
   rule = "links expire, and end with anyone's place"
   (lifetime, broken) = each<(Duration, Text?)>((336h, none), (336h + 1s, rule))
-  link = Invitation { code_hash: [3; 32], expires: now + lifetime }
+  link = Invitation { code_hash: [3; 32], expires: now + lifetime, maker_id: "ann" }
   expect broken_rule("ann", db => db.invitations.put(("fall", parks.id), link)) == broken
 
   var before = sample()
@@ -244,6 +248,13 @@ test "a link lasts 14 days at most, and ends when anyone is demoted or removed" 
     db.members.remove(("fall", "cy"))
     end_links(edit db)
   }) is none
+}
+
+test "a link names whoever made it" {
+  rule = "a link names its maker"
+  (maker_id, broken) = each<(Text?, Text?)>(("ann", none), ("bo", rule), (none, rule))
+  link = Invitation { code_hash: [3; 32], expires: now + 1h, maker_id }
+  expect broken_rule("ann", db => db.invitations.put(("fall", parks.id), link)) == broken
 }
 
 test "nobody joins or is promoted in secret" {
@@ -470,6 +481,56 @@ test "an offer or a request takes effect only while its author could still make 
   }) == if_approved
 }
 
+// Returns the user's Tx, and the id of another account that it knows of.
+fn tx_knowing_di(user_id: Str, is_disabled: Bool) -> (saved_state.Tx, Text) {
+  var tx = saved_state.fake_tx(user_id, now)
+  di = members.add_account(edit tx, "di@example.com", members.no_password(), database).to_member()
+  if is_disabled {
+    members.disable(edit tx, di.id, members.allowed_by_app(), database)
+  }
+
+  (tx, di.id)
+}
+
+test "a disabled account's offer can't be accepted, but can be declined" {
+  (is_disabled, answer, broken) = each<(Bool, TradeStatus, Text?)>(
+    (false, :accepted, none),
+    (true, :accepted, "a disabled account has no say"),
+    (true, :declined, none),
+  )
+
+  (tx, di) = tx_knowing_di("cy", is_disabled)
+  var before = sample()
+  before.members.put(("fall", di), Member { household_id: lees.id })
+  put_trade(edit before, offer("by di", di))
+  expect broken_rule_by(tx, before, db => put_trade(edit db, offer("by di", di, answer))) == broken
+}
+
+test "a disabled account's request can't be approved" {
+  (is_disabled, broken) =
+    each<(Bool, Text?)>((false, none), (true, "a disabled account has no say"))
+  (tx, di) = tx_knowing_di("ann", is_disabled)
+  asked = Request { ..request("by di"), person_id: di }
+  var before = sample()
+  before.members.put(("fall", di), Member { household_id: parks.id })
+  put_request(edit before, asked)
+  expect broken_rule_by(tx, before, db => {
+    put_request(edit db, Request { ..asked, status: :approved })
+    mark_taken(edit db, 3, parks, di, approver_id: "ann")
+  }) == broken
+}
+
+test "a disabled account's link lets nobody in" {
+  (is_disabled, broken) =
+    each<(Bool, Text?)>((false, none), (true, "a disabled account has no say"))
+  (tx, di) = tx_knowing_di("ed", is_disabled)
+  var before = sample()
+  link = Invitation { code_hash: [1; 32], expires: now + 1h, maker_id: di }
+  before.invitations.put(("fall", lees.id), link)
+  as_lee = Member { household_id: lees.id }
+  expect broken_rule_by(tx, before, db => db.members.put(("fall", "ed"), as_lee)) == broken
+}
+
 test "a trade's terms and answer are final" {
   rule = "a trade's terms and answer are final"
   cheaper = Trade { ..offer("open", "bo"), gives: Portion { class: :steak, weight: 0.5 } }
@@ -565,7 +626,7 @@ test "a stranger can't add a line to the activity" {
 // ## Invariants
 
 test "nothing is saved for a household that isn't in the order" {
-  link = Invitation { code_hash: [3; 32], expires: now + 1h }
+  link = Invitation { code_hash: [3; 32], expires: now + 1h, maker_id: "ann" }
   expect broken_rule("ann", db => db.invitations.put(("fall", nobody.id), link))
     == "members and links belong to their order"
 

@@ -5,10 +5,12 @@ import server/scenarios { kill, start, wait }
 import ../share/balance { Excess }
 import ../share/beef { Class, Item, Label, Portion }
 import ../share/weights { Pounds }
+import ./account { signed_in }
 import ./balances
 import ./fixtures { Steer, lees, okafors, parks, set_shares, stocked }
 import ./main { play }
 import ./packages
+import ./people { disable_or_enable }
 import ./records { Household, RequestStatus, TradeStatus }
 import ./requests { Question }
 import ./takes { Receipt }
@@ -20,6 +22,7 @@ with scenarios
 type Who = Int where 0 <= it <= 2
 const organizer = 0
 const homes = [okafors, lees, parks]
+const names: [Str] = ["ann", "bo", "cy"]
 
 type Number = Int where 1 <= it <= 14
 type Numbers = List<Number> where 1 <= it.size <= 3
@@ -53,13 +56,14 @@ type Action =
   | remove(numbers: Numbers)
   | pause(restarts: Bool)
 
-// With no `by`, it's done by the person who usually would.
-data Step { action: Action, by: Who? = none }
+// With no `by`, it's done by the person who usually would. If it's an answer, someone else's
+// account may be `disabled` while it's given.
+data Step { action: Action, by: Who? = none, disabled: Who? = none }
 
 // ## The model
 
 data Line { label: Label, is_listed: Bool = true, taker: Who? = none, taken_minute: Int = 0 }
-data Asked { home: Who, item: Item, status: RequestStatus = :waiting }
+data Asked { home: Who, asker: Who, item: Item, status: RequestStatus = :waiting }
 data Deal { from: Who, to: Who, gives: Portion, gets: Portion, status: TradeStatus = :offered }
 
 data Tally {
@@ -202,7 +206,7 @@ fn Tally.usual_actor(self, action: Action) -> Who? {
 }
 
 // Returns none if the action isn't allowed.
-fn Tally.after(self, action: Action, by: Who) -> Tally? {
+fn Tally.after(self, action: Action, by: Who, disabled: Who?) -> Tally? {
   var next = copy self
   match action {
     :take_out(home, numbers) => for number in numbers {
@@ -222,13 +226,14 @@ fn Tally.after(self, action: Action, by: Who) -> Tally? {
       waiting = @asked.filter(it => it.home == home and it.status == :waiting)
       if (by != home and by != organizer) or not @is_in_freezer(number) { return none }
       if waiting.size == 10 or waiting.any(it => it.item.number == number) { return none }
-      next.asked.push(Asked { home, item: @item(number) })
+      next.asked.push(Asked { home, asker: by, item: @item(number) })
     }
     :answer_request(age, answer) => {
       at = try position(@asked.size, age)
-      Asked { home, item, status } = @asked[at]
+      Asked { home, asker, item, status } = @asked[at]
       may_answer = by == organizer or (by == home and answer == :withdraw)
       if status != :waiting or not may_answer { return none }
+      if answer == :yes and asker == disabled { return none }
       next.asked[at].status = match answer {
         :yes => :approved
         :no => :declined
@@ -248,9 +253,8 @@ fn Tally.after(self, action: Action, by: Who) -> Tally? {
     :answer_offer(age, answer) => {
       edit deal = next.deals[try position(@deals.size, age)]
       side = if answer == :withdraw { deal.from } else { deal.to }
-      if deal.status != :offered or by != side or (answer == :yes and not @allows(deal)) {
-        return none
-      }
+      if deal.status != :offered or by != side { return none }
+      if answer == :yes and (deal.from == disabled or not @allows(deal)) { return none }
 
       deal.status = match answer {
         :yes => :accepted
@@ -343,6 +347,16 @@ fn perform(steer: Steer, tally: Tally, edit issued: Issued, action: Action, by: 
   }
 }
 
+fn let_back_in(edit steer: Steer, who: Who) {
+  disable_or_enable(names[who], is_disabled: false)
+  client = signed_in(names[who])
+  match who {
+    0 => steer.ann = client
+    1 => steer.bo = client
+    else => steer.cy = client
+  }
+}
+
 // ## The comparison
 
 fn expect_same(steer: Steer, tally: Tally, edit issued: Issued) {
@@ -385,7 +399,7 @@ fn latest<T: Copy + Owned>(take newest_first: List<T>) -> List<T> {
 
 // Returns the positions of the steps that were refused.
 fn compare(steps: [Step]) -> List<Int> {
-  steer = stocked()
+  var steer = stocked()
   var tally = Tally {
     lines: steer.ann.send(Server.packages.list(steer.id)).map(it => Line { label: it.label }),
   }
@@ -394,7 +408,10 @@ fn compare(steps: [Step]) -> List<Int> {
   for at, step in steps {
     usual = tally.usual_actor(step.action) else continue
     by = step.by else usual
-    if tally.after(step.action, by) is some(next) {
+    is_answer = step.action is :answer_request(_, _) | :answer_offer(_, _)
+    disabled = if is_answer and step.disabled != by { step.disabled } else { none }
+    if disabled is some(who) { disable_or_enable(names[who], is_disabled: true) }
+    if tally.after(step.action, by, disabled) is some(next) {
       perform(steer, tally, edit issued, step.action, by)
       tally = next
     } else {
@@ -404,6 +421,7 @@ fn compare(steps: [Step]) -> List<Int> {
       refused.push(at)
     }
 
+    if disabled is some(who) { let_back_in(edit steer, who) }
     expect_same(steer, tally, edit issued)
   }
 
@@ -445,6 +463,21 @@ test "offers and requests that wait while the shares and the list change" {
   play(() => {
     expect compare(actions.map(action => Step { action })) == [5, 9, 10, 13, 16, 17]
   })
+}
+
+test "any answer, while anyone else's account is disabled" {
+  (answer, disabled) = (each(Answer.all), each<Who>(0, 1, 2))
+  steps = [
+    Step { action: :offer(1, Terms { we_keep: 50, they_keep: 200 }) },
+    Step { action: :answer_offer(0, answer), disabled },
+    Step { action: :ask(1, 4) },
+    Step { action: :answer_request(0, answer), disabled },
+    Step { action: :ask(1, 5), by: organizer },
+    Step { action: :answer_request(0, answer), disabled },
+  ]
+
+  refused: List<Int> = if answer == :yes and disabled == 1 { [1, 3] } else { [] }
+  play(() => { expect compare(steps) == refused })
 }
 
 data Round { from: Who, terms: Terms, taker: Who, numbers: Numbers }
