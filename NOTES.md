@@ -21,8 +21,6 @@
   household with a second account and agree to a trade there. Nothing stops that. The activity
   shows who joins and who agrees, but only by a name that they chose, which can be another member's.
   The alternative is that a household's own members admit its newcomers.
-- **Should disabling an account end its place in orders?** It doesn't. Its links, offers and requests
-  still work, and if it's an order's only organizer, nobody can run that order until it's enabled.
 - **Should anyone be able to make an account?** They can. The daily limit on changes is for each
   account and there's none on the total, so many accounts, or one over weeks, could fill the server.
 
@@ -67,6 +65,7 @@ where being over counts as less than nothing.
     It can still be declined or withdrawn.
 17. No trade leaves a household with more left of what it gets than the freezer holds.
 18. No trade in which a household gives more pounds than it gets leaves it over its total.
+19. Nothing offered or asked for by a disabled account goes through, and its links let nobody in.
 
 ## Other rules
 
@@ -82,6 +81,10 @@ where being over counts as less than nothing.
   To change households, someone has to be removed and invited again.
 - An organizer can promote, demote or remove anyone but themselves. Demoting or removing someone
   ends all of the order's invitation links.
+- A disabled account keeps its place in its orders. Its offers and requests say why they're stuck,
+  and can be declined or withdrawn, and its links answer as expired ones. Enabling it makes them all
+  work again, if they otherwise would. A link from before links named their maker works until it
+  expires. An order whose only organizer is disabled waits until they're enabled.
 - An order has up to 24 households and 2,000 packages, each of up to 50 lb. Packages are numbered as
   they're listed.
 - A person can make 5,000 changes a day (UTC), across all their orders. One that lists, takes, puts

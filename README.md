@@ -24,6 +24,7 @@ The proofs are about calls that return. They trust Stet's store, and that signin
 - Only those same people can make or withdraw a household's request, and only an organizer can answer it. An approval takes the package, with the label that was asked for, and a request lapses only if its package changes. However a request ends, that's final.
 - A trade is offered by someone in one household, and can only be accepted by someone else in the other. Only the first household can withdraw it, and only the second can decline it. Its terms never change, and its answer is final.
 - An offer is accepted only while its author is still in the household that made it. A request is approved only while its author is in that household, or is an organizer.
+- While an account is disabled, no offer of its is accepted, no request of its is approved, and nobody joins by a link that it made. Each new link names its maker. One that an earlier release made doesn't, and works until it expires.
 - Both sides have enough left before a trade, and neither is over afterward in the class that it gave, however many trades one change accepts. That's checked on every call too.
 - No trade leaves either side with more left, in the class that it gets, than the freezer holds. A side that gives more pounds than it gets isn't over its total afterward. Both are checked on every call too.
 - Only an organizer changes the shares or the list, or makes invitation links. Only one who is alone in an order can delete it, and until then it always has an organizer.
@@ -42,8 +43,8 @@ The proofs are about calls that return. They trust Stet's store, and that signin
 
 **For today's code,** so a new export isn't covered until it has a claim of its own.
 
-- Whatever a stranger asks of an order by its id, they get the same refusal, whatever is in it and whether or not it exists (src/privacy.stet). This leaves out asking for an invitation link, which is only tested.
-- Accepting an invitation takes that household's code, and a code finds a household only while its link is good.
+- Whatever a stranger asks of an order by its id, they get the same refusal, whatever is in it and whether or not it exists (src/privacy.stet). This leaves out asking for an invitation link, and the two lines with which the lists of requests and trades fetch the data that they're made from. Those are only tested.
+- Accepting an invitation takes that household's code, and a code finds a household only while its link is good and its maker isn't disabled.
 - A balance is worked out from all of its order's packages and trades, and from no others. That none is counted twice is only tested.
 
 The compiler also checks that an order's details, packages, requests, trades and activity can only be opened through a membership, an invitation, or the rules and invariants (src/main.stet).

@@ -3,6 +3,7 @@
 import calls
 import sha256
 import server/backend { User }
+import server/members { Members }
 import server/private_rows { Private, Reader }
 import server/store
 import ./ledger { Ledger }
@@ -45,27 +46,34 @@ pub fn order_ids(db: State, user: User) -> List<Text> {
   db.members.all_with_key(it => it.user, user.id).reversed().map(row => row.key().0)
 }
 
+// Such a person keeps their place, but nothing that they offered, asked for or sent goes through.
+pub fn is_disabled(accounts: Members, user_id: Str) -> Bool {
+  accounts.get(user_id)?.disabled == true
+}
+
 // ## Invitations
 
 // All that an invitation's code shows of its order.
 pub data Invited { order_id: Text, order_name: Text, household: Household }
 
-pub fn invitation(db: State, code: Str, now: Moment) -> Invited {
+pub fn invitation(db: State, accounts: Members, code: Str, now: Moment) -> Invited {
   claim if succeeds {
     db.invitations.row((result.order_id, result.household.id)) is some(link)
       and link.code_hash == sha256.sha256(code)
       and now < link.expires
+      and if link.maker_id is some(id) { accounts.get(id)?.disabled != true }
   }
 
-  find_invitation(db, code, now) else fail calls.not_found(
+  find_invitation(db, accounts, code, now) else fail calls.not_found(
     "That invitation has expired or been replaced. Ask the organizer for a new one."
   )
 }
 
-fn find_invitation(db: State, code: Str, now: Moment) -> Invited? {
+fn find_invitation(db: State, accounts: Members, code: Str, now: Moment) -> Invited? {
   ((order_id, household_id), invitation) =
     try db.invitations.find(it => it.code_hash, sha256.sha256(code))
   if now >= invitation.expires { return none }
+  if invitation.maker_id is some(id) and is_disabled(accounts, id) { return none }
 
   order = try state.open(db.orders.get(order_id), private_rows.read_as(order_id))
   Invited { order_id, order_name: order.name, household: try order.household(household_id) }

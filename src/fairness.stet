@@ -85,9 +85,11 @@ pub proof fn what_is_left_is_in_the_freezer(ledger: Ledger, class: Class) {
 // A household that isn't over its total has carried off no more beef than it's owed, whatever the
 // classes were.
 pub proof fn a_total_counts_every_package(ledger: Ledger, household_id: HouseholdId) {
-  spec carried_off = ledger.packages.sum(
-    it => if it.taken?.household_id == household_id { it.label.weight.units } else { 0 }
-  )
+  spec carried_off = ledger.packages.sum(it => if it.taken?.household_id == household_id {
+    it.label.weight.units
+  } else {
+    0
+  })
 
   claim left_in_all(ledger, household_id)
     == Class.all.sum(class => owed(ledger, household_id, class)) - carried_off

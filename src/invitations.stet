@@ -3,11 +3,11 @@ import calls
 import sha256
 import client/new_token { NewToken }
 import server/auth
-import server/backend { After, Now, ShownOnce, Tx, User }
+import server/backend { After, Now, Request, ShownOnce, Tx, User }
 import ./access
 import ./activity
 import ./records { HouseholdId, Invitation, Member }
-import ./state { State }
+import ./state { database, State }
 
 const lifetime = 14 * 24h
 
@@ -33,14 +33,17 @@ NewLink is backend.Change {
   }
 }
 
-export query preview(user: User, db: State, now: Now, code: Text) -> Preview {
-  invited = access.invitation(db, code, now)
-  Preview {
-    order_id: invited.order_id,
-    order: invited.order_name,
-    household: invited.household.name,
-    is_member: access.order_ids(db, user).has(invited.order_id),
-  }
+export query preview(user: User, request: Request, now: Now, code: Text) -> Preview {
+  accounts = database.members()
+  database.read(request, db => {
+    invited = access.invitation(db, accounts, code, now)
+    Preview {
+      order_id: invited.order_id,
+      order: invited.order_name,
+      household: invited.household.name,
+      is_member: access.order_ids(db, user).has(invited.order_id),
+    }
+  })
 }
 
 export mutation accept(user: User, edit db: State, edit tx: Tx, code: Text) {
@@ -51,7 +54,7 @@ export mutation accept(user: User, edit db: State, edit tx: Tx, code: Text) {
     }
   }
 
-  access.Invited { order_id, household, .. } = access.invitation(db, code, tx.now)
+  access.Invited { order_id, household, .. } = access.invitation(db, tx.members, code, tx.now)
 
   // Otherwise a link that's passed around would let someone move to another household.
   if db.members.has((order_id, user.id)) { fail calls.invalid("You're already in this order.") }

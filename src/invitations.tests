@@ -6,7 +6,8 @@ import ./main { play }
 
 with scenarios
 
-pub const dead_link = "That invitation has expired or been replaced. Ask the organizer for a new one."
+pub const dead_link =
+  "That invitation has expired or been replaced. Ask the organizer for a new one."
 
 test "someone with no account follows a link into their household" with test_tabs {
   play(() => {

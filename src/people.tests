@@ -1,4 +1,5 @@
 import calls { Seen }
+import tasks
 import test_tabs { css, open_tab }
 import server/scenarios { TestClient, anonymous, checkpoint, kill, start, wait }
 import ../share/beef { Portion }
@@ -105,6 +106,26 @@ test "a disabled account's offer waits until it's enabled" with scenarios {
 
     disable_or_enable("bo", is_disabled: false)
     steer.cy.send(accepting)
+  })
+}
+
+test "an offer that's accepted just as its author is disabled is either made or refused"
+    with scenarios {
+  play(() => {
+    Pending { steer, offer_id, .. } = left_by_bo()
+    admin = signed_in("admin")
+    bo_id = id_of(admin, "bo")
+    simulate(only: [], () => {
+      replies = tasks.map_index(2, i => if i == 0 {
+        steer.cy.post_call(Server.trades.accept(steer.id, offer_id))
+      } else {
+        admin.post_call(Server.people.set_disabled(bo_id, true))
+      })
+
+      is_made = steer.cy.send(Server.trades.list(steer.id))[0].status == :accepted
+      expect replies[1].status() == 200
+      expect if is_made { replies[0].status() == 200 } else { replies[0].contains(offer_refusal) }
+    })
   })
 }
 

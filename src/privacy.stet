@@ -15,7 +15,8 @@ import ./takes { Receipt }
 import ./trades
 
 // Each export that takes an order's id and the store, with its other arguments. Add a case for each
-// new one.
+// new one. A claim can't cover a query that fetches the store for itself, so the two lists that do
+// are here by the function that they hand it to.
 pub type Call =
   | activity(before: Text?)
   | balances
@@ -91,9 +92,9 @@ fn make(edit db: State, edit tx: Tx, user: User, now: Now, order_id: Text, call:
     :summary => _ = orders.summary(user, db, order_id)
     :waiting => _ = orders.waiting(user, db, order_id)
     :packages => _ = packages.list(user, db, order_id)
-    :requests => _ = requests.list(user, db, order_id)
+    :requests => _ = requests.list_from(user, db, tx.members, order_id)
     :takes => _ = takes.list(user, db, now, order_id)
-    :trades => _ = trades.list(user, db, order_id)
+    :trades => _ = trades.list_from(user, db, tx.members, order_id)
     :update_order(change) => _ = orders.update(user, edit db, edit tx, order_id, change)
     :delete_order => orders.delete(user, edit db, order_id)
     :set_shares(change) => _ = households.set_shares(user, edit db, edit tx, order_id, change)

@@ -1,6 +1,7 @@
 // Asking an organizer for a package that doesn't fit.
 import calls { Seen }
 import server/backend { Tx, User }
+import server/members { Members }
 import server/private_rows { Private }
 import ../share/balance { Excess }
 import ../share/beef { Item }
@@ -11,7 +12,7 @@ import ./activity
 import ./ledger { Ledger }
 import ./packages
 import ./records { HouseholdId, Note, Package, Request, RequestStatus, Take }
-import ./state { OrderTable, State }
+import ./state { database, OrderTable, State }
 
 const max_waiting = 10
 
@@ -36,8 +37,14 @@ fn Question.new(request: Request, ledger: Ledger) -> Question {
   Question { id: request.id, item: request.item, excess }
 }
 
+// A query that takes `db` can't read the accounts.
+export query list(user: User, call: backend.Request, order_id: Text) -> List<ListedRequest> {
+  accounts = database.members()
+  database.read(call, db => list_from(user, db, accounts, order_id))
+}
+
 // Gives the newest first. Of those that are settled, it leaves out all but the latest few.
-export query list(user: User, db: State, order_id: Text) -> List<ListedRequest> {
+pub fn list_from(user: User, db: State, accounts: Members, order_id: Str) -> List<ListedRequest> {
   viewer = access.member(db, user, order_id)
   (order, ledger) = (viewer.order(db), viewer.ledger(db))
   var listed = List<ListedRequest>()
@@ -51,7 +58,11 @@ export query list(user: User, db: State, order_id: Text) -> List<ListedRequest> 
       note: request.note,
       at: request.at,
       status: request.status,
-      problem: if request.status == :waiting { obstacle(db, viewer, request) } else { none },
+      problem: if request.status == :waiting {
+        obstacle(db, accounts, viewer, request)
+      } else {
+        none
+      },
     })
   }
 
@@ -96,7 +107,7 @@ export mutation approve(
 ) {
   viewer = access.organizer(db, user, order_id)
   request = still_waiting(db, viewer, seen.value.id)
-  if obstacle(db, viewer, request) is some(problem) { fail calls.invalid(problem) }
+  if obstacle(db, tx.members, viewer, request) is some(problem) { fail calls.invalid(problem) }
 
   question = Question(request, viewer.ledger(db))
   seen.check_unchanged(question)
@@ -187,12 +198,15 @@ fn still_waiting(db: State, viewer: Viewer, id: Str) -> Request {
   }
 }
 
-fn obstacle(db: State, viewer: Viewer, request: Request) -> Text? {
-  if viewer.author_may_still_ask(db, request) { return none }
-
+fn obstacle(db: State, accounts: Members, viewer: Viewer, request: Request) -> Text? {
   author = account.name_of(db, request.person_id)
-  household = viewer.order(db).name_of(request.household_id)
-  "This was asked for by {author}, who can no longer take for {household}."
+  if not viewer.author_may_still_ask(db, request) {
+    household = viewer.order(db).name_of(request.household_id)
+    return "This was asked for by {author}, who can no longer take for {household}."
+  }
+
+  if not access.is_disabled(accounts, request.person_id) { return none }
+  "This was asked for by {author}, whose account is disabled."
 }
 
 fn settle(edit db: State, order_id: Str, id: Str, request: Request, status: RequestStatus) {

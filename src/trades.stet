@@ -1,6 +1,7 @@
 // One household offers some of one class for some of another, and the other household answers.
 import calls
 import server/backend { Tx, User }
+import server/members { Members }
 import server/private_rows { Private }
 import ../share/balance { excess_over }
 import ../share/beef { Class, Portion }
@@ -8,9 +9,10 @@ import ../share/weights { Pounds, lb }
 import ./access { Viewer }
 import ./account
 import ./activity
+import ./integrity
 import ./ledger { Ledger }
 import ./records { HouseholdId, Note, Order, Trade, TradeStatus }
-import ./state { State }
+import ./state { database, State }
 
 const max_open = 10
 
@@ -34,8 +36,14 @@ pub data ListedTrade {
   may_withdraw: Bool,
 }
 
+// A query that takes `db` can't read the accounts.
+export query list(user: User, call: backend.Request, order_id: Text) -> List<ListedTrade> {
+  accounts = database.members()
+  database.read(call, db => list_from(user, db, accounts, order_id))
+}
+
 // Gives the newest first. Of the offers that came to nothing, it leaves out all but the latest few.
-export query list(user: User, db: State, order_id: Text) -> List<ListedTrade> {
+pub fn list_from(user: User, db: State, accounts: Members, order_id: Str) -> List<ListedTrade> {
   viewer = access.member(db, user, order_id)
   (order, ledger) = (viewer.order(db), viewer.ledger(db))
   shortages = shortages_for_offers(ledger)
@@ -53,7 +61,7 @@ export query list(user: User, db: State, order_id: Text) -> List<ListedTrade> {
       note: trade.note,
       at: trade.at,
       status: trade.status,
-      problem: if is_open { obstacle(db, viewer, ledger, trade) } else { none },
+      problem: if is_open { obstacle(db, accounts, viewer, ledger, trade) } else { none },
       shortages: shortages.filter(it => is_open and trade.is_in(it.class)),
       may_answer: is_open and viewer.may_answer(trade),
       may_withdraw: is_open and viewer.may_withdraw(trade),
@@ -97,7 +105,7 @@ export mutation offer(
   }
 
   trade = Trade { id: tx.new_id(), from, to, gives, gets, person_id: user.id, note, at: tx.now }
-  check_acceptable(db, viewer, trade)
+  check_acceptable(db, tx.members, viewer, trade)
   db.trades.insert((order_id, trade.id), Private(order_id, trade))
   activity.record(edit db, edit tx, order_id, :trades, describe(viewer.order(db), trade))
 }
@@ -106,7 +114,7 @@ export mutation offer(
 export mutation accept(user: User, edit db: State, edit tx: Tx, order_id: Text, id: Text) {
   viewer = access.member(db, user, order_id)
   trade = viewer.trade_to_answer(db, id)
-  if trade.status == :offered { check_acceptable(db, viewer, trade) }
+  if trade.status == :offered { check_acceptable(db, tx.members, viewer, trade) }
   settle(edit db, edit tx, viewer, id, trade, :accepted)
   confirm_outcome(db, viewer, trade)
 }
@@ -128,6 +136,10 @@ pub fn open_offers(db: State, viewer: Viewer) -> List<Trade> {
 }
 
 fn settle(edit db: State, edit tx: Tx, viewer: Viewer, id: Str, trade: Trade, status: TradeStatus) {
+  claim if succeeds and viewer.open((old db).trades.row((viewer.order_id(), id))) == trade {
+    if integrity.has_valid_trades(old db) { integrity.has_valid_trades(db) }
+  }
+
   if trade.status != :offered {
     fail calls.invalid("That offer has already been {trade.status.name}.")
   }
@@ -143,13 +155,16 @@ fn describe(order: Order, trade: Trade) -> Text {
 }
 
 // An offer holds nothing back, so this is tested again when it's accepted.
-fn check_acceptable(db: State, viewer: Viewer, trade: Trade) {
+fn check_acceptable(db: State, accounts: Members, viewer: Viewer, trade: Trade) {
   claim succeeds
     == (viewer.author_may_still_offer(db, trade)
+      and not access.is_disabled(accounts, trade.person_id)
       and may_swap(viewer.ledger(db), trade.from, trade.gives, trade.gets)
       and may_swap(viewer.ledger(db), trade.to, trade.gets, trade.gives))
 
-  if obstacle(db, viewer, viewer.ledger(db), trade) is some(problem) { fail calls.invalid(problem) }
+  if obstacle(db, accounts, viewer, viewer.ledger(db), trade) is some(problem) {
+    fail calls.invalid(problem)
+  }
 }
 
 spec fn may_swap(ledger: Ledger, side: HouseholdId, gives: Portion, gets: Portion) -> Bool {
@@ -177,11 +192,14 @@ fn ends_well(ledger: Ledger, side: HouseholdId, gave: Portion, got: Portion) -> 
     and (gave.weight <= got.weight or ledger.total_left(side) >= 0)
 }
 
-fn obstacle(db: State, viewer: Viewer, ledger: Ledger, trade: Trade) -> Text? {
-  order = viewer.order(db)
+fn obstacle(db: State, accounts: Members, viewer: Viewer, ledger: Ledger, trade: Trade) -> Text? {
+  (order, author) = (viewer.order(db), account.name_of(db, trade.person_id))
   if not viewer.author_may_still_offer(db, trade) {
-    author = account.name_of(db, trade.person_id)
     return "This was offered by {author}, who is no longer in {order.name_of(trade.from)}."
+  }
+
+  if access.is_disabled(accounts, trade.person_id) {
+    return "This was offered by {author}, whose account is disabled."
   }
 
   if lacks(order, ledger, trade.from, trade.gives) is some(problem) { return problem }

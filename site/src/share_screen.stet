@@ -12,7 +12,8 @@ import ./classes { ClassName }
 import ./layout { OrderLayout }
 import ./order_editor { OrderEditor }
 import ./standings {
-  StandingsTable, balance_in, classes_in_use, excess_of, left_or_over, percent_left, standing_of, total_left,
+  StandingsTable, balance_in, classes_in_use, excess_of, left_or_over, percent_left, standing_of,
+  total_left,
 }
 import ./steer { Steer }
 
@@ -35,7 +36,12 @@ view ShareScreen(order_id: Text) at "/orders/{order_id}" in OrderLayout {
     <HeldBack ours={@ours}/>
     <div class="balances">
       for class in @in_use {
-        <BalanceCard order_id={order_id} balance={balance_in(@ours, class)} ours={@ours} stock={@stock}/>
+        <BalanceCard
+          order_id={order_id}
+          balance={balance_in(@ours, class)}
+          ours={@ours}
+          stock={@stock}
+        />
       }
     </div>
     <section>
@@ -104,7 +110,8 @@ view NothingListed(order: Summary) {
 
 // Says why a household can't take all that the cards below show as left.
 view HeldBack(ours: Standing) {
-  live overs = ours.balances.filter(it => it.left() < 0)
+  live overs = ours.balances
+    .filter(it => it.left() < 0)
     .map(it => "{left_or_over(it.left())} in {it.class.noun}")
   live elsewhere = ours.balances.filter(it => it.left() > 0).sum(it => it.left())
   live total = total_left(ours)

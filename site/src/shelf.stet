@@ -125,7 +125,9 @@ view PackageName(item: Item, excess: Excess, is_ticked: Bool, on.tick: Bool) {
       <span class="package"><span class="muted">"#{item.number}"</span>" {item.label.cut}"</span>
       <small class="facts narrow-only">
         <ClassName of={item.label.class}/>" · {lb(item.label.weight)}"
-        if not excess.fits() { <span class="warning">" · {excess.largest()} {over_what(excess)}"</span> }
+        if not excess.fits() {
+          <span class="warning">" · {excess.largest()} {over_what(excess)}"</span>
+        }
       </small>
     </span>
   </label>
