@@ -1,6 +1,8 @@
 import test_tabs { css }
 import server/scenarios { TestClient, becomes_true, wait }
-import ./fixtures { Steer, house_a, lees, parks, stocked, with_steak_gone }
+import ./fixtures {
+  Steer, house_a, house_b, house_c, in_thirds, lees, parks, stocked, with_steak_gone,
+}
 import ./households { id_of }
 import ./main { play }
 import ./records { Household }
@@ -206,5 +208,20 @@ test "a request can't be approved once whoever made it has been removed" with te
     expect desk.is_visible(refusal) and desk.is_disabled("Approve #4 Porterhouse for Lees")
     desk.click("Decline #4 Porterhouse for Lees")
     expect statuses(steer) == [:declined]
+  })
+}
+
+test "a request that's declined after 30 newer ones were settled is listed first" with test_tabs {
+  play(() => {
+    steer = in_thirds()
+    oldest = ask_for(steer, steer.bo, house_b, 1)
+    for _ in 1..=30 {
+      steer.cy.send(Server.requests.withdraw(steer.id, ask_for(steer, steer.cy, house_c, 2).id))
+    }
+
+    steer.ann.send(Server.requests.decline(steer.id, oldest.id))
+    expect steer.bo.open_tab("/orders/{steer.id}/requests").texts(css(".settled li"))
+      == ["#1 Sirloin (4.00 lb) For B Declined"]
+        + List<Text>.filled(29, "#2 Sirloin (4.00 lb) For C Withdrawn")
   })
 }

@@ -309,3 +309,17 @@ test "a household can trade for all that the freezer holds, and is told that it'
     expect left_in(steer, :steak) == [-2, 2, 6]
   })
 }
+
+test "an offer that's declined after 30 newer ones were withdrawn is listed first" with test_tabs {
+  play(() => {
+    steer = in_thirds()
+    oldest = bo_offers(steer, house_c)
+    for _ in 1..=30 {
+      steer.bo.send(Server.trades.withdraw(steer.id, bo_offers(steer, house_a)))
+    }
+
+    steer.cy.send(Server.trades.decline(steer.id, oldest))
+    expect steer.bo.open_tab("/orders/{steer.id}/trades").texts(css(".settled .outcome"))
+      == ["declined"] + List<Text>.filled(29, "withdrawn")
+  })
+}
