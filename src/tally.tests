@@ -72,6 +72,10 @@ data Tally {
   takes: List<Int> = [],  // These are numbers, and stay here when they're put back.
   asked: List<Asked> = [],
   deals: List<Deal> = [],
+
+  // The positions in `asked` and `deals` of those that are settled, with the latest first.
+  settled_requests: List<Int> = [],
+  settled_deals: List<Int> = [],
   minute: Int = 0,
 }
 
@@ -278,6 +282,15 @@ fn Tally.after(self, action: Action, by: Who, disabled: Who?) -> Tally? {
     }
   }
 
+  // Of those that one step settles, the one that was made last comes first.
+  for at, it in @asked {
+    if it.status != next.asked[at].status { next.settled_requests.insert(0, at) }
+  }
+
+  for at, it in @deals {
+    if it.status != next.deals[at].status { next.settled_deals.insert(0, at) }
+  }
+
   next
 }
 
@@ -385,16 +398,25 @@ fn expect_same(steer: Steer, tally: Tally, edit issued: Issued) {
   expect open_offers.map(offer => offer.shortages.map(it => (it.class, it.weight.units)))
     == open_deals.map(it => tally.shortages(it))
 
-  // The server lists only the latest 30 of those that are settled.
-  expect latest(cy.send(Server.requests.list(id)).map(it => it.status))
-    == latest(tally.asked.reversed().map(it => it.status))
-  expect latest(cy.send(Server.trades.list(id)).map(it => it.status))
-    == latest(tally.deals.reversed().map(it => it.status))
+  // The server lists only the latest 30 of those that are settled. settled.tests has more than
+  // that.
+  waiting =
+    List.filled_by(tally.asked.size, at => at).filter(at => tally.asked[at].status == :waiting)
+  expect cy.send(Server.requests.list(id)).map(it => (it.question.id, it.status))
+    == (waiting.reversed() + latest(tally.settled_requests)).map(
+      at => (issued.requests[at], tally.asked[at].status)
+    )
+
+  fruitless = latest(tally.settled_deals.filter(at => tally.deals[at].status != :accepted))
+  shown = tally.settled_deals.filter(at => tally.deals[at].status == :accepted or fruitless.has(at))
+  open = List.filled_by(tally.deals.size, at => at).filter(at => tally.deals[at].status == :offered)
+  expect cy.send(Server.trades.list(id)).map(it => (it.id, it.status))
+    == (open.reversed() + shown).map(at => (issued.offers[at], tally.deals[at].status))
 }
 
-fn latest<T: Copy + Owned>(take newest_first: List<T>) -> List<T> {
-  newest_first.truncate(30)
-  newest_first
+fn latest(take latest_first: List<Int>) -> List<Int> {
+  latest_first.truncate(30)
+  latest_first
 }
 
 // Returns the positions of the steps that were refused.

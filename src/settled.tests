@@ -1,0 +1,102 @@
+// Which requests and offers are listed, and in what order, once there are too many to show.
+import calls { Seen }
+import server/scenarios { kill, start }
+import ../share/beef { Portion }
+import ./fixtures { Steer, house_b, house_c, in_thirds }
+import ./main { play }
+import ./requests
+import ./takes
+import ./trades
+
+with scenarios
+
+// Five are kept waiting. Each turn ends one of them, and makes another.
+type Position = Int where 0 <= it <= 4
+data Turn<Ending> { position: Position, ending: Ending }
+
+type RequestEnding = approved | declined | withdrawn | lapsed
+type OfferEnding = accepted | declined | withdrawn
+
+// Bo asks for a package that he isn't already waiting for. Returns the request's id.
+fn ask(steer: Steer) -> Text {
+  asked = steer.bo.send(Server.requests.list(steer.id)).filter(it => it.status == :waiting)
+  item = steer.items([4, 5, 6, 7, 8]).first_where(item => asked.all(it => it.question.item != item))
+    else panic("four at most are waiting")
+  steer.bo.send(Server.requests.ask(steer.id, house_b.id, item, ""))
+  copy steer.bo.send(Server.requests.list(steer.id))[0].question.id
+}
+
+// Whatever is taken is put back, so that it can be asked for again.
+fn end_request(steer: Steer, request_id: Text, ending: RequestEnding) {
+  Steer { id, ann, bo, cy } = steer
+  question = ann.send(Server.requests.list(id))
+      .map(it => it.question)
+      .first_where(it => it.id == request_id)
+    else panic("a waiting request is always listed")
+  match ending {
+    :approved => ann.send(Server.requests.approve(id, Seen.of(question)))
+    :declined => ann.send(Server.requests.decline(id, request_id))
+    :withdrawn => bo.send(Server.requests.withdraw(id, request_id))
+    :lapsed => _ = steer.take_for(cy, house_c, [question.item.number])
+  }
+
+  taken = ann.send(Server.takes.list(id))
+  ann.send(Server.takes.put_back(id, taken.map(it => takes.Receipt {
+    number: it.item.number,
+    at: it.at,
+  })))
+}
+
+test "every waiting request is listed, and then the 30 that were settled last" (
+  turns: [Turn<RequestEnding>; 36],
+) {
+  set_time_limit(5m)
+  play(() => {
+    steer = in_thirds()
+    var waiting = List.filled_by(5, _ => ask(steer)), settled = List<Text>()
+    for turn in turns {
+      settled.insert(0, waiting.remove(turn.position))
+      end_request(steer, settled[0], turn.ending)
+      waiting.push(ask(steer))
+    }
+
+    kill()
+    start([])
+    expect steer.cy.send(Server.requests.list(steer.id)).map(it => it.question.id)
+      == waiting.reversed() + settled[..30]
+  })
+}
+
+fn offer(steer: Steer) -> Text {
+  (steak, ground) =
+    (Portion { class: :steak, weight: 0.01 }, Portion { class: :ground, weight: 0.01 })
+  steer.bo.send(Server.trades.offer(steer.id, house_c.id, steak, ground, ""))
+  copy steer.bo.send(Server.trades.list(steer.id))[0].id
+}
+
+test "every open offer and agreed trade is listed, and the 30 others that were settled last" (
+  turns: [Turn<OfferEnding>; 70],
+) {
+  set_time_limit(5m)
+  play(() => {
+    steer = in_thirds()
+    var open = List.filled_by(5, _ => offer(steer))
+    var settled = List<Text>(), came_to_nothing = List<Text>()
+    for turn in turns {
+      id = open.remove(turn.position)
+      match turn.ending {
+        :accepted => steer.cy.send(Server.trades.accept(steer.id, id))
+        :declined => steer.cy.send(Server.trades.decline(steer.id, id))
+        :withdrawn => steer.bo.send(Server.trades.withdraw(steer.id, id))
+      }
+
+      settled.insert(0, id)
+      if turn.ending != :accepted { came_to_nothing.push(id) }
+      open.push(offer(steer))
+    }
+
+    too_old = came_to_nothing[..max(came_to_nothing.size - 30, 0)]
+    expect steer.cy.send(Server.trades.list(steer.id)).map(it => it.id)
+      == open.reversed() + settled.filter(id => not too_old.has(id))
+  })
+}
