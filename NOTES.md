@@ -104,5 +104,8 @@ where being over counts as less than nothing.
 - A trade is judged when it's offered, and again when it's accepted. An open offer that can't be
   accepted says why. Any open offer says how short the freezer is in each of its two classes, which
   is what the households that are over there are over by, added up.
+- Every waiting request, open offer and agreed trade is listed. So are the 30 requests, and the 30
+  declined or withdrawn offers, that were settled last. What's settled is listed latest first, and
+  what an earlier release settled comes after the rest, by when it was made.
 - A household can't be removed while it has members, packages, a waiting request, or a trade that's
   open or agreed.

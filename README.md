@@ -59,6 +59,7 @@ The compiler also checks that an order's details, packages, requests, trades and
 - That what's allowed does succeed, and that a request does lapse when its package changes. src/tally.tests compares the server with a plain model after each of 60 generated steps, which include changing the shares and the list while offers and requests wait.
 - That each rule refuses a bad change (src/state.tests).
 - That nothing of an order leaks into an outsider's other replies, such as those about an order of their own (src/privacy.tests and src/access.tests), and that members aren't sent email addresses. How long a reply takes is neither tested nor proved.
+- Which settled requests and offers are listed, and in what order (src/settled.tests).
 - What each line of the activity says, and the limits on packages, requests, offers and a person's changes in a day.
 - Screens that are out of date, people who act at once, lost replies, crashes and restarts.
 - Everything on the page, and the accounts.

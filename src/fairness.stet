@@ -48,6 +48,7 @@ pub proof fn a_trade_moves_exactly_its_terms(
   after: Ledger,
   position: Int,
   answer: TradeStatus,
+  settled_after: Int,
   household_id: HouseholdId,
   class: Class,
 ) {
@@ -57,7 +58,8 @@ pub proof fn a_trade_moves_exactly_its_terms(
 
   require offer.status == :offered
   require after.households == before.households and after.packages == before.packages
-  require after.trades == before.trades.with_item_at(position, Trade { ..offer, status: answer })
+  require after.trades
+    == before.trades.with_item_at(position, Trade { ..offer, status: answer, settled_after })
 
   claim left(after, household_id, class) - left(before, household_id, class)
     == if answer == :accepted { promised(offer, household_id, class) } else { 0 }

@@ -47,6 +47,8 @@ pub fn Package.item(self) -> Item { Item { number: @number, label: @label } }
 // A request has `lapsed` if its package was taken, changed or removed before anyone answered.
 pub type RequestStatus = waiting | approved | declined | withdrawn | lapsed
 
+// `settled_after` is how many lines the order's activity had when it was settled, which orders the
+// answers whatever the clock does. It's 0 until then, and in those from before it was saved.
 pub data Request {
   id: Text,
   item: Item,
@@ -55,6 +57,7 @@ pub data Request {
   note: Note,
   at: Moment,
   status: RequestStatus = :waiting,
+  settled_after: Int = 0,
 }
 
 pub type TradeStatus = offered | accepted | declined | withdrawn
@@ -70,6 +73,7 @@ pub data Trade {
   note: Note,
   at: Moment,
   status: TradeStatus = :offered,
+  settled_after: Int = 0,  // This is as in a Request.
 } where from != to and gives.class != gets.class
 
 pub fn Trade.is_in(self, class: Class) -> Bool { class == @gives.class or class == @gets.class }

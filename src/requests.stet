@@ -12,9 +12,10 @@ import ./activity
 import ./ledger { Ledger }
 import ./packages
 import ./records { HouseholdId, Note, Package, Request, RequestStatus, Take }
-import ./state { database, OrderTable, State }
+import ./state { database, State }
 
 const max_waiting = 10
+const max_settled_shown = 30
 
 // What an organizer's answer depends on. `excess` is how far over its share the household would be.
 pub data Question { id: Text, item: Item, excess: Excess }
@@ -43,13 +44,16 @@ export query list(user: User, call: backend.Request, order_id: Text) -> List<Lis
   database.read(call, db => list_from(user, db, accounts, order_id))
 }
 
-// Gives the newest first. Of those that are settled, it leaves out all but the latest few.
+// Gives those that are waiting and then the last few to be settled, each with the latest first.
 pub fn list_from(user: User, db: State, accounts: Members, order_id: Str) -> List<ListedRequest> {
   viewer = access.member(db, user, order_id)
   (order, ledger) = (viewer.order(db), viewer.ledger(db))
+  var in_order = viewer.requests(db).reversed()
+  in_order.sort_by(it => (it.status != :waiting, -it.settled_after))
+  in_order.truncate(in_order.count(it => it.status == :waiting) + max_settled_shown)
+
   var listed = List<ListedRequest>()
-  for request in viewer.requests(db).reversed() {
-    if request.status != :waiting and listed.size >= 30 { continue }
+  for request in in_order {
     listed.push(ListedRequest {
       question: Question(request, ledger),
       household_id: request.household_id,
@@ -154,33 +158,30 @@ export mutation withdraw(user: User, edit db: State, edit tx: Tx, order_id: Text
 
 // Ends the requests for packages that have just been taken, changed or removed.
 pub fn lapse(edit db: State, viewer: Viewer, items: [Item]) {
-  claim only_lapses(viewer, items, old db.requests, db.requests)
+  claim only_lapses(viewer, items, old db, db)
 
   order_id = viewer.order_id()
   for (_, id) in db.requests.keys_in(:under(order_id)) {
-    invariant only_lapses(viewer, items, old db.requests, db.requests)
+    invariant only_lapses(viewer, items, old db, db)
 
     request = viewer.request(db, id)
     if request.status == :waiting and items.any(item => item.number == request.item.number) {
       prove identical(db.requests.row((order_id, id)), (old db.requests).row((order_id, id)))
       prove viewer.open((old db.requests).row((order_id, id))) == request
       settle(edit db, order_id, id, request, :lapsed)
-      prove viewer.open(db.requests.row((order_id, id))) == Request { ..request, status: :lapsed }
     }
   }
 }
 
-pub spec fn only_lapses(
-  viewer: Viewer,
-  items: [Item],
-  before: OrderTable<Text, Request>,
-  after: OrderTable<Text, Request>,
-) -> Bool {
-  viewer.changed_only(before, after, (_, old_request, new_request) => {
+pub spec fn only_lapses(viewer: Viewer, items: [Item], before: State, after: State) -> Bool {
+  lines = before.events.count_in(:under(viewer.order_id()))
+  viewer.changed_only(before.requests, after.requests, (_, old_request, new_request) => {
     old_request is some(was)
       and was.status == :waiting
       and items.any(item => item.number == was.item.number)
-      and new_request == Request { ..was, status: :lapsed }
+      and new_request is some(lapsed)
+      and lapsed.settled_after == lines
+      and lapsed == Request { ..was, status: :lapsed, settled_after: lapsed.settled_after }
   })
 }
 
@@ -210,7 +211,8 @@ fn obstacle(db: State, accounts: Members, viewer: Viewer, request: Request) -> T
 }
 
 fn settle(edit db: State, order_id: Str, id: Str, request: Request, status: RequestStatus) {
-  db.requests.put((order_id, id), Private(order_id, Request { ..request, status }))
+  settled = Request { ..request, status, settled_after: db.events.count_under(order_id) }
+  db.requests.put((order_id, id), Private(order_id, settled))
 }
 
 fn describe(db: State, viewer: Viewer, request: Request) -> Text {

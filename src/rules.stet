@@ -246,10 +246,13 @@ pub fn Change.asks_for_own(self) -> Bool {
 }
 
 pub fn Change.requests_are_final(self) -> Bool {
-  @all_rows(@before.requests, @after.requests, (_, old_request, new_request) => {
+  @all_rows(@before.requests, @after.requests, (order_id, old_request, new_request) => {
     asked = old_request else return true
-    answered = new_request else return false
-    asked.status == :waiting and answered == Request { ..asked, status: answered.status }
+    status = new_request?.status else return false
+    settled_after = @before.events.count_under(order_id)
+    asked.status == :waiting
+      and status != :waiting
+      and new_request == Request { ..asked, status, settled_after }
   })
 }
 
@@ -306,10 +309,13 @@ pub fn Change.only_its_sides_end_an_offer(self) -> Bool {
 }
 
 pub fn Change.trades_are_final(self) -> Bool {
-  @all_rows(@before.trades, @after.trades, (_, old_trade, new_trade) => {
+  @all_rows(@before.trades, @after.trades, (order_id, old_trade, new_trade) => {
     offer = old_trade else return true
-    answered = new_trade else return false
-    offer.status == :offered and answered == Trade { ..offer, status: answered.status }
+    status = new_trade?.status else return false
+    settled_after = @before.events.count_under(order_id)
+    offer.status == :offered
+      and status != :offered
+      and new_trade == Trade { ..offer, status, settled_after }
   })
 }
 

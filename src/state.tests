@@ -86,8 +86,10 @@ fn lopsided() -> List<Trade> {
   ]
 }
 
-fn put_trade(edit db: State, trade: Trade) {
-  db.trades.put(("fall", trade.id), Private("fall", trade))
+// The sample's activity has one line, which is what an answer comes after.
+fn put_trade(edit db: State, trade: Trade, answered_after: Int = 1) {
+  settled_after = if trade.status == :offered { 0 } else { answered_after }
+  db.trades.put(("fall", trade.id), Private("fall", Trade { ..trade, settled_after }))
 }
 
 // Cy asks for a second steak for the Parks.
@@ -103,8 +105,9 @@ fn request(id: Str, status: RequestStatus = :waiting) -> Request {
   }
 }
 
-fn put_request(edit db: State, saved: Request) {
-  db.requests.put(("fall", saved.id), Private("fall", saved))
+fn put_request(edit db: State, saved: Request, answered_after: Int = 1) {
+  settled_after = if saved.status == :waiting { 0 } else { answered_after }
+  db.requests.put(("fall", saved.id), Private("fall", Request { ..saved, settled_after }))
 }
 
 // Ann approves Cy's request for #3, and records this take.
@@ -538,6 +541,27 @@ test "a trade's terms and answer are final" {
   expect broken_rule("cy", db => put_trade(edit db, offer("declined", "bo", status: :accepted)))
     == rule
   expect broken_rule("ann", db => db.trades.remove(("fall", "declined"))) == rule
+}
+
+test "an answer keeps its true place among the others" {
+  answered_after = each(0, 2)
+  expect broken_rule(
+    "ann",
+    db => put_request(edit db, request("waiting", :declined), answered_after),
+  ) == "a request and its answer are final"
+  expect broken_rule("cy", db => put_trade(edit db, offer("open", "bo", :declined), answered_after))
+    == "a trade's terms and answer are final"
+}
+
+test "an answer can't change what was asked for or offered" {
+  swapped = Request { ..request("waiting", :declined), item: ribeye(1).item() }
+  expect broken_rule("ann", db => put_request(edit db, swapped))
+    == "a request and its answer are final"
+  expect broken_rule("cy", db => put_trade(edit db, Trade {
+    ..halves(),
+    id: "open",
+    status: :accepted,
+  })) == "a trade's terms and answer are final"
 }
 
 test "neither side trades what it hasn't got" {

@@ -15,6 +15,7 @@ import ./records { HouseholdId, Note, Order, Trade, TradeStatus }
 import ./state { database, State }
 
 const max_open = 10
+const max_fruitless_shown = 30
 
 pub data Shortage { key class: Class, weight: Pounds }
 
@@ -42,14 +43,22 @@ export query list(user: User, call: backend.Request, order_id: Text) -> List<Lis
   database.read(call, db => list_from(user, db, accounts, order_id))
 }
 
-// Gives the newest first. Of the offers that came to nothing, it leaves out all but the latest few.
+// Gives the open offers and then those that are settled, each with the latest first. Of the offers
+// that came to nothing, it leaves out all but the last few.
 pub fn list_from(user: User, db: State, accounts: Members, order_id: Str) -> List<ListedTrade> {
   viewer = access.member(db, user, order_id)
   (order, ledger) = (viewer.order(db), viewer.ledger(db))
   shortages = shortages_for_offers(ledger)
-  var listed = List<ListedTrade>()
-  for trade in ledger.trades.reversed() {
-    if trade.status is :declined | :withdrawn and listed.size >= 30 { continue }
+  var in_order = ledger.trades.reversed()
+  in_order.sort_by(it => (it.status != :offered, -it.settled_after))
+
+  var listed = List<ListedTrade>(), fruitless = 0
+  for trade in in_order {
+    if trade.status is :declined | :withdrawn {
+      fruitless += 1
+      if fruitless > max_fruitless_shown { continue }
+    }
+
     is_open = trade.status == :offered
     listed.push(ListedTrade {
       id: trade.id,
@@ -107,6 +116,7 @@ export mutation offer(
   trade = Trade { id: tx.new_id(), from, to, gives, gets, person_id: user.id, note, at: tx.now }
   check_acceptable(db, tx.members, viewer, trade)
   db.trades.insert((order_id, trade.id), Private(order_id, trade))
+  prove if integrity.is_valid(old db) { integrity.has_valid_trades(db) }
   activity.record(edit db, edit tx, order_id, :trades, describe(viewer.order(db), trade))
 }
 
@@ -116,6 +126,7 @@ export mutation accept(user: User, edit db: State, edit tx: Tx, order_id: Text, 
   trade = viewer.trade_to_answer(db, id)
   if trade.status == :offered { check_acceptable(db, tx.members, viewer, trade) }
   settle(edit db, edit tx, viewer, id, trade, :accepted)
+  prove if integrity.is_valid(old db) { integrity.has_valid_trades(db) }
   confirm_outcome(db, viewer, trade)
 }
 
@@ -136,15 +147,12 @@ pub fn open_offers(db: State, viewer: Viewer) -> List<Trade> {
 }
 
 fn settle(edit db: State, edit tx: Tx, viewer: Viewer, id: Str, trade: Trade, status: TradeStatus) {
-  claim if succeeds and viewer.open((old db).trades.row((viewer.order_id(), id))) == trade {
-    if integrity.has_valid_trades(old db) { integrity.has_valid_trades(db) }
-  }
-
   if trade.status != :offered {
     fail calls.invalid("That offer has already been {trade.status.name}.")
   }
 
-  (order_id, settled) = (viewer.order_id(), Trade { ..trade, status })
+  order_id = viewer.order_id()
+  settled = Trade { ..trade, status, settled_after: db.events.count_under(order_id) }
   db.trades.put((order_id, id), Private(order_id, settled))
   activity.record(edit db, edit tx, order_id, :trades, describe(viewer.order(db), settled))
 }
