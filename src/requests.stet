@@ -5,7 +5,7 @@ import server/members { Members }
 import server/private_rows { Private }
 import ../share/balance { Excess }
 import ../share/beef { Item }
-import ../share/weights { lb }
+import ../share/weights { Pounds, lb }
 import ./access { Viewer }
 import ./account
 import ./activity
@@ -32,9 +32,9 @@ pub data ListedRequest {
   problem: Text?,
 }
 
-fn Question.new(request: Request, ledger: Ledger) -> Question {
-  (id, label) = (request.household_id, request.item.label)
-  excess = Excess(ledger.balance(id, label.class), ledger.total_left(id), label.weight)
+fn Question.new(request: Request, ledger: Ledger, total_left: Pounds) -> Question {
+  label = request.item.label
+  excess = Excess(ledger.balance(request.household_id, label.class), total_left, label.weight)
   Question { id: request.id, item: request.item, excess }
 }
 
@@ -52,10 +52,15 @@ pub fn list_from(user: User, db: State, accounts: Members, order_id: Str) -> Lis
   in_order.sort_by(it => (it.status != :waiting, -it.settled_after))
   in_order.truncate(in_order.count(it => it.status == :waiting) + max_settled_shown)
 
+  // A total takes six balances, so each household's is worked out once.
+  askers = Set.of(in_order.map(it => it.household_id))
+  totals = Map.of(askers.keys(), id => (id, ledger.total_left(id)))
+
   var listed = List<ListedRequest>()
   for request in in_order {
+    total_left = totals.get(request.household_id) else panic("each asker has a total")
     listed.push(ListedRequest {
-      question: Question(request, ledger),
+      question: Question(request, ledger, total_left),
       household_id: request.household_id,
       household: order.name_of(request.household_id),
       person: account.name_of(db, request.person_id),
@@ -113,7 +118,8 @@ export mutation approve(
   request = still_waiting(db, viewer, seen.value.id)
   if obstacle(db, tx.members, viewer, request) is some(problem) { fail calls.invalid(problem) }
 
-  question = Question(request, viewer.ledger(db))
+  ledger = viewer.ledger(db)
+  question = Question(request, ledger, ledger.total_left(request.household_id))
   seen.check_unchanged(question)
 
   household = viewer.household(db, request.household_id)

@@ -398,6 +398,12 @@ fn expect_same(steer: Steer, tally: Tally, edit issued: Issued) {
   expect open_offers.map(offer => offer.shortages.map(it => (it.class, it.weight.units)))
     == open_deals.map(it => tally.shortages(it))
 
+  questions = cy.send(Server.requests.list(id)).filter(it => it.status == :waiting)
+  expect questions.map(it => it.question.excess)
+    == tally.asked.reversed()
+      .filter(it => it.status == :waiting)
+      .map(it => tally.excess(it.home, it.item.label))
+
   // The server lists only the latest 30 of those that are settled. settled.tests has more than
   // that.
   waiting =
