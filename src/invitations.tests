@@ -1,8 +1,11 @@
 import test_tabs { css, open_tab }
+import server/private_rows { Private }
+import server/saved_state
 import server/scenarios { becomes_true, wait }
 import ./account { join_by_form, joined, signed_in }
 import ./fixtures { admit, lees, okafors, parks, set_shares, start_order }
 import ./main { play }
+import ./records { Order }
 
 with scenarios
 
@@ -68,4 +71,15 @@ test "a household's link ends when the household is removed" {
     set_shares(ann, id, [okafors, lees, parks])
     expect joined("cy").send(Server.invitations.accept(code)) fails e and e.message == dead_link
   })
+}
+
+test "a link that an earlier release made, with no maker, works until it expires" {
+  var db = State {}
+  expires = Moment.epoch() + 1h
+  db.orders.put("fall", Private("fall", Order { name: "Fall steer", households: [lees] }))
+  db.invitations.put(("fall", lees.id), Invitation { code_hash: sha256.sha256("code"), expires })
+
+  tx = saved_state.fake_tx("di", expires)
+  expect access.invitation(db, tx.members, "code", expires - 1s).household == lees
+  expect access.invitation(db, tx.members, "code", expires) fails e and e.message == dead_link
 }

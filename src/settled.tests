@@ -1,10 +1,15 @@
 // Which requests and offers are listed, and in what order, once there are too many to show.
 import calls { Seen }
+import server/backend
+import server/private_rows { Private }
+import server/saved_state
 import server/scenarios { kill, start }
-import ../share/beef { Portion }
+import ../share/beef { Item, Label, Portion }
 import ./fixtures { Steer, house_b, house_c, in_thirds }
 import ./main { play }
+import ./records { Member, Order, Request, Trade }
 import ./requests
+import ./state { State }
 import ./takes
 import ./trades
 
@@ -99,4 +104,34 @@ test "every open offer and agreed trade is listed, and the 30 others that were s
     expect steer.cy.send(Server.trades.list(steer.id)).map(it => it.id)
       == open.reversed() + settled.filter(id => not too_old.has(id))
   })
+}
+
+test "what an earlier release settled comes last, by when it was made" {
+  var db = State {}
+  db.orders.put("fall", Private("fall", Order { name: "Fall", households: [house_b, house_c] }))
+  db.members.put(("fall", "bo"), Member { household_id: house_b.id })
+
+  (steak, ground) = (Portion { class: :steak, weight: 1 }, Portion { class: :ground, weight: 1 })
+  item = Item { number: 1, label: Label { cut: "Sirloin", class: :steak, weight: 4 } }
+  (from, to, at) = (house_b.id, house_c.id, Moment.epoch())
+  for (id, settled_after) in [("a", 9), ("b", 0), ("c", 8), ("d", 0)] {
+    request = Request { id, item, household_id: from, person_id: "bo", note: "", at }
+    trade = Trade { id, from, to, gives: steak, gets: ground, person_id: "bo", note: "", at }
+    db.requests.put(("fall", id), Private("fall", Request {
+      ..request,
+      status: :declined,
+      settled_after,
+    }))
+
+    db.trades.put(("fall", id), Private("fall", Trade {
+      ..trade,
+      status: :declined,
+      settled_after,
+    }))
+  }
+
+  (bo, tx) = (backend.fake_user("bo"), saved_state.fake_tx("bo", at))
+  expect requests.list_from(bo, db, tx.members, "fall").map(it => it.question.id)
+    == ["a", "c", "d", "b"]
+  expect trades.list_from(bo, db, tx.members, "fall").map(it => it.id) == ["a", "c", "d", "b"]
 }
