@@ -2,27 +2,7 @@
 
 ## Open questions
 
-- **May a take be undone?** The brief says that a package is taken only once, but people press the
-  wrong row. A household can put its package back for an hour, and an organizer can at any time. It
-  can then be taken again. Nobody confirms that it's really back, but both the take and the putting
-  back stay in the activity.
-- **May an organizer approve their own household's request?** Yes, since an order may have only one
-  organizer. Everyone sees who approved it.
-- **Does a request hold the package?** No. Otherwise a household that's over its share could keep a
-  package from one that's owed it.
-- **Is a share a fraction of every class, or a weight in each?** A fraction of every class. A
-  household that wants a different mix trades for it.
-- **What if an approval leaves too little for the others?** They're still owed as much, and the
-  household shows as over its share. The app doesn't settle that, but a trade can.
-- **Who bears it if beef spoils after a trade?** The trade stands in full. So its giver can be over
-  without having taken anything, and the others are then owed more than there is. The alternative
-  is to shrink the trade with the shares.
-- **How far is an organizer trusted?** They make the invitation links, so they could join another
-  household with a second account and agree to a trade there. Nothing stops that. The activity
-  shows who joins and who agrees, but only by a name that they chose, which can be another member's.
-  The alternative is that a household's own members admit its newcomers.
-- **Should anyone be able to make an account?** They can. The daily limit on changes is for each
-  account and there's none on the total, so many accounts, or one over weeks, could fill the server.
+None. Those that the owner has decided are under "Decided by the owner", below.
 
 ## Rules that always hold
 
@@ -84,7 +64,7 @@ where being over counts as less than nothing.
 - A disabled account keeps its place in its orders. Its offers and requests say why they're stuck,
   and can be declined or withdrawn, and its links answer as expired ones. Enabling it makes them all
   work again, if they otherwise would. A link from before links named their maker works until it
-  expires. An order whose only organizer is disabled waits until they're enabled.
+  expires.
 - An order has up to 24 households and 2,000 packages, each of up to 50 lb. Packages are numbered as
   they're listed.
 - A person can make 5,000 changes a day (UTC), across all their orders. One that lists, takes, puts
@@ -109,3 +89,21 @@ where being over counts as less than nothing.
   what an earlier release settled comes after the rest, by when it was made.
 - A household can't be removed while it has members, packages, a waiting request, or a trade that's
   open or agreed.
+
+### Decided by the owner
+
+- The hour to put a package back needs no confirmation. It can then be taken again, and both the
+  take and the putting back stay in the activity.
+- An organizer may approve their own household's request. Everyone sees who approved it.
+- A request doesn't hold its package. Otherwise a household that's over its share could keep one
+  from a household that's owed it.
+- A share is a fraction of every class. A household that wants a different mix trades for it.
+- If an approval leaves too little for the others, they're still owed as much. The app doesn't
+  settle that, but a trade with the household that's over can.
+- An agreed trade stands in full if beef spoils. So its giver can be over without having taken
+  anything, and the others are then owed more than there is.
+- Organizers are trusted with the invitation links, though one could join another household with a
+  second account and agree to a trade there. The activity shows who joins and who agrees, but only
+  by a name that they chose.
+- Anyone may sign up. The daily limit on changes is for each account, and there's none on the total.
+- An order whose only organizer is disabled waits until they're enabled.

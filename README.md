@@ -1,8 +1,8 @@
 # Our Share of the Steer
 
-A shared freezer list for households that bought beef together. Each household is owed its share of every class, so nobody ends up with all the ground beef and none of the ribeyes.
+A shared freezer list for households that bought beef together. Each household is owed its share of every class, so nobody ends up with all the ground beef and none of the ribeyes. Going over in one class counts against its total weight.
 
-Whoever starts an order is its organizer. They enter the shares, list the packages, and send each household an invitation link. Members see what they have left and which packages fit, record what they take, ask for a package that doesn't fit, and trade one class for another. [NOTES.md](NOTES.md) has the rules, and the questions that the brief left open.
+Whoever starts an order is its organizer. They enter the shares, list the packages, and send each household an invitation link. Members see what they have left and which packages fit, record what they take, ask for a package that doesn't fit, and trade one class for another. [NOTES.md](NOTES.md) has the rules, and what was decided where the brief left a question open.
 
 ## Starting it
 
@@ -56,7 +56,7 @@ The compiler also checks that an order's details, packages, requests, trades and
 
 ## What's only tested
 
-- That what's allowed does succeed, and that a request does lapse when its package changes. src/tally.tests compares the server with a plain model after each of 60 generated steps, which include changing the shares and the list while offers and requests wait.
+- That what's allowed does succeed, and that a request does lapse when its package changes. src/tally.tests compares the server with a plain model after each of 60 generated steps, which include changing the shares and the list, and disabling accounts, while offers and requests wait. That includes whether each offer is shown as acceptable, its shortages, and how far over each request goes.
 - That each rule refuses a bad change (src/state.tests).
 - That nothing of an order leaks into an outsider's other replies, such as those about an order of their own (src/privacy.tests and src/access.tests), and that members aren't sent email addresses. How long a reply takes is neither tested nor proved.
 - Which settled requests and offers are listed, and in what order (src/settled.tests).
