@@ -118,8 +118,7 @@ export mutation approve(
   request = still_waiting(db, viewer, seen.value.id)
   if obstacle(db, tx.members, viewer, request) is some(problem) { fail calls.invalid(problem) }
 
-  ledger = viewer.ledger(db)
-  question = Question(request, ledger, ledger.total_left(request.household_id))
+  question = question_now(db, viewer, request)
   seen.check_unchanged(question)
 
   household = viewer.household(db, request.household_id)
@@ -139,6 +138,13 @@ export mutation approve(
 
   text = "approved {beef.describe([request.item])} for {household.name}{how_far_over(question)}"
   activity.record(edit db, edit tx, order_id, :requests, text)
+}
+
+fn question_now(db: State, viewer: Viewer, request: Request) -> Question {
+  claim result.id == request.id and result.item == request.item
+
+  ledger = viewer.ledger(db)
+  Question(request, ledger, ledger.total_left(request.household_id))
 }
 
 fn how_far_over(question: Question) -> Text {
