@@ -8,14 +8,15 @@ None. Those that the owner has decided are under "Decided by the owner", below.
 
 An *order* is one bulk purchase. Whoever starts it is its first *organizer*. Each person in it is a
 *member* of one *household*. A household's *total* is what it has left in all classes, added up,
-where being over counts as less than nothing.
+where being over counts as less than nothing. What it's *owed* in a class is its share, counting
+its trades. An order has six *standard* classes, and may have classes of its *own*.
 
 | Who | May see | May do |
 |-|-|-|
 | A visitor | Nothing | Create an account, and sign in |
 | Anyone signed in | The names of the order and the household that an invitation of theirs is to | Start an order, and join one by an invitation |
 | A member | All of their order, apart from email addresses | For their own household: take packages, ask for those that don't fit, and offer and answer trades |
-| An organizer | The same | Also set shares, list packages, invite and remove people, answer requests, and record or undo any household's take |
+| An organizer | The same | Also set shares and classes, list packages, invite and remove people, answer requests, and record or undo any household's take |
 | The site's staff and admins | Each account's name and address, and no order that they aren't in | Invite and disable accounts |
 
 1. A package is taken only once. Until it's put back, nobody else can take it, and it can't be
@@ -32,11 +33,11 @@ where being over counts as less than nothing.
 7. Nobody trades away more than they have left, in one trade or in several at once.
 8. An agreed trade moves exactly its terms, and never changes the total owed in any class.
 9. In every class, what the households have left adds up to exactly what's in the freezer.
-10. Only an organizer sets shares, lists packages, invites people and answers requests.
+10. Only an organizer sets shares and classes, lists packages, invites people and answers requests.
 11. Nobody sees or changes an order that they aren't in, and nobody gets in without an invitation.
     Not even an organizer can add someone, or move them to another household.
-12. Every change to a share, a member, a package, a request or a trade is in the activity, under the
-    name of whoever made it, and the activity is never rewritten.
+12. Every change to a share, a class, a member, a package, a request or a trade is in the activity,
+    under the name of whoever made it, and the activity is never rewritten.
 13. An order always has an organizer, and is deleted only by one who is the last person in it.
 14. Only its own members or an organizer can make or withdraw a household's request. Once a request
     has been answered or withdrawn, or has lapsed, it never changes.
@@ -46,15 +47,37 @@ where being over counts as less than nothing.
 17. No trade leaves a household with more left of what it gets than the freezer holds.
 18. No trade in which a household gives more pounds than it gets leaves it over its total.
 19. Nothing offered or asked for by a disabled account goes through, and its links let nobody in.
+20. Every package, taken or not, counts in exactly one class. That's the one that names its cut if
+    any does, or else the one that it's listed under.
+21. A change of classes never alters who took what, a request or a trade's terms.
+22. No change of classes lowers what a household is owed in a class to less than nothing.
+23. Once a change of classes has moved a package into or out of a class that an open offer names,
+    that offer is never accepted. It can still be declined or withdrawn.
+24. A class can't be removed while an open offer or an agreed trade names it.
 
 ## Other rules
 
 - Weights are in pounds, to a hundredth. A share is a number of parts, so 2, 1 and 1 are a half and
   two quarters. A hundredth that doesn't divide goes to the household that rounding cost the most,
   or else to the one that was added first.
-- The classes are steak, roast, ribs and brisket, stew, ground, and bones and organs.
-- A new package gets the class that the organizer chose, or else the usual one if its whole name is
-  that of a well-known cut.
+- The standard classes are steak, roast, ribs and brisket, stew, ground, and bones and organs. Every
+  package is listed under one of them, and the forms for listing and correcting say where it will
+  count.
+- An order can have ten classes of its own, each with a name of up to 20 characters and from 1 to 20
+  cuts, which needn't be listed yet. They come after the six, in the order that they were added, and
+  each keeps its color until it's removed.
+- Classes' names and cuts are compared whole, ignoring capitals and spaces at either end. No two
+  classes have the same name or the same cut, and a cut that's entered twice counts once. A standard
+  class has both of the names that the screens use for it, such as "Ground" and "ground beef".
+- Before a class is added, changed or removed, the organizer sees what each household would have
+  left in each class where anyone's share or takes would change. Saving is refused if those figures
+  are different by then, or if someone else has changed that class.
+- A change of classes can leave a household over, and waiting requests go on waiting. If a household
+  is already owed less than nothing in a class, a change is refused only if it lowers that further.
+- Offers and trades show a class by its present name, or by its last if it has been removed. A line
+  of the activity keeps the name that it was written with.
+- A new package is listed under the class that the organizer chose, or else the usual one if its
+  whole name is that of a well-known cut.
 - Shares are worked out from all the packages listed, taken or not. So changing a share or the list
   changes what everyone has left, and can leave a household over its share.
 - A household has one invitation link at a time, which any number of people can use for 14 days.
