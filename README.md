@@ -43,7 +43,7 @@ The proofs are about calls that return. They trust Stet's store, and that signin
 
 **For today's code,** so a new export isn't covered until it has a claim of its own.
 
-- Whatever a stranger asks of an order by its id, they get the same refusal, whatever is in it and whether or not it exists (src/privacy.stet). This leaves out asking for an invitation link, and the two lines with which the lists of requests and trades fetch the data that they're made from. Those are only tested.
+- Whatever a stranger asks of an order by its id, they get the same refusal, whatever is in it and whether or not it exists (src/privacy.stet). This leaves out asking for an invitation link, which is only tested.
 - Accepting an invitation takes that household's code, and a code finds a household only while its link is good and its maker isn't disabled.
 - A balance is worked out from all of its order's packages and trades, and from no others. That none is counted twice is only tested.
 

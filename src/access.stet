@@ -24,15 +24,17 @@ pub fn member(db: State, user: User, order_id: Str) -> Viewer {
   claim succeeds == db.members.has((order_id, user.id))
   claim if succeeds { result.reader.owner == order_id }
 
-  saved = db.members.get((order_id, user.id))
-    else fail calls.not_found("You aren't in this order. Ask its organizer for an invitation.")
-
+  saved = db.members.get((order_id, user.id)) else fail refusal_for_strangers()
   Viewer {
     reader: private_rows.read_as(order_id),
     user_id: user.id,
     household_id: saved.household_id,
     is_organizer: saved.is_organizer,
   }
+}
+
+pub fn refusal_for_strangers() -> calls.CallError {
+  calls.not_found("You aren't in this order. Ask its organizer for an invitation.")
 }
 
 pub fn organizer(db: State, user: User, order_id: Str) -> Viewer {

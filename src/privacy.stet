@@ -2,7 +2,9 @@
 // anything that's saved. Nothing calls this code.
 import calls { CallError, Edit, Seen }
 import server/backend { Now, Tx, User }
+import server/saved_state { Database }
 import ../share/beef { Class, Cut, Item, Label, Portion }
+import ./access
 import ./activity
 import ./balances
 import ./households { Shares }
@@ -10,13 +12,13 @@ import ./orders { Details }
 import ./packages { Selection }
 import ./records { HouseholdId, Note }
 import ./requests { Question }
-import ./state { State }
+import ./state { database, State }
 import ./takes { Receipt }
 import ./trades
 
 // Each export that takes an order's id and the store, with its other arguments. Add a case for each
-// new one. A claim can't cover a query that fetches the store for itself, so the two lists that do
-// are here by the function that they hand it to.
+// new one. The two lists that fetch the store for themselves are here by the function that they
+// hand it to, and have a claim of their own below.
 pub type Call =
   | activity(before: Text?)
   | balances
@@ -63,7 +65,38 @@ pub fn strangers_get_one_refusal(
 
   first = refusal_of(edit one, edit tx, user, now, order_id, call)
   second = refusal_of(edit other, edit tx, user, now, order_id, call)
-  proof_only(first is not none and identical(first, second))
+  proof_only(first == access.refusal_for_strangers() and identical(first, second))
+}
+
+// Each export that takes an order's id, and fetches the store for itself.
+pub type FetchingCall = requests | trades
+
+// This covers those exports from their first line, whatever the store and the accounts hold.
+pub fn strangers_get_that_refusal_from_lists(
+  user: User,
+  request: backend.Request,
+  order_id: Text,
+  call: FetchingCall,
+) -> CallError? {
+  claim if every Database<State>.state(_) returned db { not db.members.has((order_id, user.id)) } {
+    result == access.refusal_for_strangers()
+  }
+
+  fetch(user, request, order_id, call) catch failure {
+    return match failure {
+      CallError(refusal) => refusal
+      else => none
+    }
+  }
+
+  none
+}
+
+fn fetch(user: User, request: backend.Request, order_id: Text, call: FetchingCall) {
+  match call {
+    :requests => _ = requests.list(user, request, order_id)
+    :trades => _ = trades.list(user, request, order_id)
+  }
 }
 
 fn refusal_of(

@@ -38,8 +38,10 @@ fn Question.new(request: Request, ledger: Ledger, total_left: Pounds) -> Questio
   Question { id: request.id, item: request.item, excess }
 }
 
-// A query that takes `db` can't read the accounts.
+// A query that takes `db` can't read the accounts. A stranger is refused before `database.read`,
+// which has failures of its own, so that privacy.stet can prove what they get.
 export query list(user: User, call: backend.Request, order_id: Text) -> List<ListedRequest> {
+  _ = access.member(database.state(), user, order_id)
   accounts = database.members()
   database.read(call, db => list_from(user, db, accounts, order_id))
 }
