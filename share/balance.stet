@@ -36,9 +36,9 @@ pub fn Excess.fits(self) -> Bool { @in_class == 0 and @in_total == 0 }
 pub fn Excess.largest(self) -> Pounds { max(@in_class, @in_total) }
 
 // Gives "1.50 lb over in steak, and 0.50 lb over their total", or whichever half applies.
-pub fn Excess.in_words(self, class: Class) -> Text {
+pub fn Excess.in_words(self, class_noun: Str) -> Text {
   var overs = List<Text>()
-  if @in_class > 0 { overs.push("{lb(@in_class)} over in {class.noun}") }
+  if @in_class > 0 { overs.push("{lb(@in_class)} over in {class_noun}") }
   if @in_total > 0 { overs.push("{lb(@in_total)} over their total") }
   overs.join(", and ")
 }

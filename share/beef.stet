@@ -1,27 +1,36 @@
 // The classes that beef is shared by, and what a package's label says.
 import ./weights { Pounds, Weight }
 
-// `noun` is for the middle of a sentence.
-pub table Class | title: Str       | noun: Str {
-  steak         | "Steak"          | "steak"
-  roast         | "Roast"          | "roast"
-  ribs          | "Ribs & brisket" | "ribs and brisket"
-  stew          | "Stew"           | "stew meat"
-  ground        | "Ground"         | "ground beef"
-  bones         | "Bones & organs" | "bones and organs"
+pub type ClassId = distinct Int
+
+// What a package counts in, and what's shared and traded. An order's `Classes` has their names.
+pub type Class = steak | roast | ribs | stew | ground | bones | own(ClassId)
+
+// The six that every order has. `noun` is for the middle of a sentence.
+pub table StandardClass | title: Str       | noun: Str          | class: Class {
+  steak                 | "Steak"          | "steak"            | :steak
+  roast                 | "Roast"          | "roast"            | :roast
+  ribs                  | "Ribs & brisket" | "ribs and brisket" | :ribs
+  stew                  | "Stew"           | "stew meat"        | :stew
+  ground                | "Ground"         | "ground beef"      | :ground
+  bones                 | "Bones & organs" | "bones and organs" | :bones
+}
+
+// This is none for one of an order's own.
+pub fn Class.standard(self) -> StandardClass? {
+  StandardClass.all.first_where(standard => standard.class == self)
 }
 
 pub type Cut = Text
   where not it.is_blank() and it.char_count() <= 40, "Name the cut, in up to 40 characters."
 
-pub data Label { cut: Cut, class: Class, weight: Weight }
+// `class` is what it's listed under. A `Sorter` says what it counts in.
+pub data Label { cut: Cut, class: StandardClass, weight: Weight }
 
 pub type TradedWeight = Pounds where 0.01 <= it <= 9_999, "Enter a weight from 0.01 to 9,999 lb."
 
 // One side of a trade.
 pub data Portion { class: Class, weight: TradedWeight }
-
-pub fn Portion.in_words(self) -> Text { "{weights.lb(@weight)} of {@class.noun}" }
 
 // A package as people know it, by its label and the number that's written on it.
 pub data Item { key number: Int, label: Label }

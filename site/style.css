@@ -40,6 +40,16 @@ h2 { font-size: 1.2rem }
 .beef-stew { --class-color: light-dark(#5f7d3c, #9dbb76) }
 .beef-ground { --class-color: light-dark(#3e7489, #7db4c9) }
 .beef-bones { --class-color: light-dark(#8c7c63, #c0b094) }
+.beef-own1 { --class-color: light-dark(#a68500, #e8cc4a) }
+.beef-own2 { --class-color: light-dark(#3d4fb5, #8f9df5) }
+.beef-own3 { --class-color: light-dark(#c93d8a, #f58fc4) }
+.beef-own4 { --class-color: light-dark(#0b8f7b, #4fd6bf) }
+.beef-own5 { --class-color: light-dark(#8447d1, #bb8ff7) }
+.beef-own6 { --class-color: light-dark(#2a9c2f, #62d967) }
+.beef-own7 { --class-color: light-dark(#1b93e0, #4aaeff) }
+.beef-own8 { --class-color: light-dark(#5a3417, #b07a4d) }
+.beef-own9 { --class-color: light-dark(#f0643c, #ffc2ad) }
+.beef-own10 { --class-color: light-dark(#2f3640, #e4e8ee) }
 
 .class-name { white-space: nowrap }
 

@@ -1,7 +1,6 @@
 // What each household has left. Every member sees everyone's, so that they can tell it's fair.
 import server/backend { User }
 import ../share/balance { Balance }
-import ../share/beef { Class }
 import ./access
 import ./records { HouseholdId }
 import ./state { State }
@@ -14,6 +13,6 @@ export query everyone(user: User, db: State, order_id: Text) -> List<Standing> {
   ledger.households.map(household => Standing {
     id: household.id,
     name: household.name,
-    balances: Class.all.map(class => ledger.balance(household.id, class)),
+    balances: ledger.classes.map(class => ledger.balance(household.id, class)),
   })
 }

@@ -11,7 +11,7 @@ spec fn left(ledger: Ledger, household_id: HouseholdId, class: Class) -> Int {
 }
 
 spec fn left_in_all(ledger: Ledger, household_id: HouseholdId) -> Int {
-  Class.all.sum(class => left(ledger, household_id, class))
+  ledger.classes.sum(class => left(ledger, household_id, class))
 }
 
 spec fn traded(ledger: Ledger, household_id: HouseholdId, class: Class) -> Int {
@@ -36,9 +36,9 @@ spec fn taken_by(ledger: Ledger, household_id: HouseholdId?, class: Class) -> In
   ledger.packages.sum(package => counted(package, household_id, class))
 }
 
-spec fn counted(package: Package, household_id: HouseholdId?, class: Class) -> Int {
-  is_counted = package.taken?.household_id == household_id and package.label.class == class
-  if is_counted { package.label.weight.units } else { 0 }
+spec fn counted(package: Entry, household_id: HouseholdId?, class: Class) -> Int {
+  is_counted = package.taker == household_id and package.class == class
+  if is_counted { package.weight.units } else { 0 }
 }
 
 // Accepting an offer moves just what it promised, and so nothing for a third household or in a
@@ -87,14 +87,11 @@ pub proof fn what_is_left_is_in_the_freezer(ledger: Ledger, class: Class) {
 // A household that isn't over its total has carried off no more beef than it's owed, whatever the
 // classes were.
 pub proof fn a_total_counts_every_package(ledger: Ledger, household_id: HouseholdId) {
-  spec carried_off = ledger.packages.sum(it => if it.taken?.household_id == household_id {
-    it.label.weight.units
-  } else {
-    0
-  })
+  spec carried_off =
+    ledger.packages.sum(it => if it.taker == household_id { it.weight.units } else { 0 })
 
   claim left_in_all(ledger, household_id)
-    == Class.all.sum(class => owed(ledger, household_id, class)) - carried_off
+    == ledger.classes.sum(class => owed(ledger, household_id, class)) - carried_off
 }
 
 // The shortage that an offer warns of is just what the households are owed and can't have.
@@ -179,10 +176,10 @@ proof fn takes_add_up(ledger: Ledger, class: Class) {
   )
 }
 
-proof fn one_package(households: [Household], package: Package, class: Class) {
+proof fn one_package(households: [Household], package: Entry, class: Class) {
   claim households.sum(it => counted(package, it.id, class))
-    == if package.taken is some(taken) {
-      households.count(it => it.id == taken.household_id) * weight_in(package, class).units
+    == if package.taker is some(taker) {
+      households.count(it => it.id == taker) * weight_in(package, class).units
     } else {
       0
     }

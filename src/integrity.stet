@@ -1,6 +1,7 @@
 // How an order's rows have to agree with each other, whoever saved them. The proofs in
 // fairness.stet rest on this, and so do some of the rules.
 import server/private_rows { Private }
+import ./ledger { Ledger }
 import ./records { HouseholdId, Member, Order, Package, Request, Trade }
 import ./rules { open }
 import ./state { State }
@@ -58,9 +59,11 @@ pub proof fn a_saved_ledger_is_whole(db: State, reader: private_rows.Reader) {
 // The rules and the mutations both call `State.ledger`, so only this would notice a lost row.
 pub proof fn a_ledger_has_its_orders_rows(db: State, reader: private_rows.Reader) {
   claim if db.ledger(reader) returns ledger {
-    ledger.households == order_at(db, reader.owner)?.households
-      and identical(ledger.packages, state.open_all(db.packages, reader))
-      and identical(ledger.trades, state.open_all(db.trades, reader))
+    order_at(db, reader.owner) is some(order)
+      and identical(
+        ledger,
+        Ledger(order, state.open_all(db.packages, reader), state.open_all(db.trades, reader)),
+      )
   }
 }
 

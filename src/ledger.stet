@@ -4,10 +4,32 @@ part fairness
 
 import ../share/balance { Balance }
 import ../share/beef { Class, Portion }
-import ../share/weights { Pounds }
-import ./records { Household, HouseholdId, Households, Package, Trade, TradeStatus }
+import ../share/weights { Pounds, Weight }
+import ./records { Household, HouseholdId, Households, Order, Package, Trade, TradeStatus }
 
-pub data Ledger { households: Households, packages: List<Package>, trades: List<Trade> = [] }
+// A package, by the class that it counts in.
+pub data Entry { class: Class, weight: Weight, taker: HouseholdId? }
+
+pub data Ledger {
+  households: Households,
+  classes: List<Class>,
+  packages: List<Entry>,
+  trades: List<Trade>,
+}
+
+pub fn Ledger.new(order: Order, packages: [Package], take trades: List<Trade>) -> Ledger {
+  sorter = order.classes.sorter()
+  Ledger {
+    households: order.households,
+    classes: order.classes.all(),
+    packages: packages.map(package => Entry {
+      class: sorter.class_of(package.label),
+      weight: package.label.weight,
+      taker: package.taken?.household_id,
+    }),
+    trades,
+  }
+}
 
 pub fn Ledger.balance(self, household_id: HouseholdId, class: Class) -> Balance {
   claim result.traded.units == traded(self, household_id, class)
@@ -26,13 +48,12 @@ pub fn Ledger.balance(self, household_id: HouseholdId, class: Class) -> Balance 
 pub fn Ledger.total_left(self, household_id: HouseholdId) -> Pounds {
   claim result.units == left_in_all(self, household_id)
 
-  Class.all.sum(class => @balance(household_id, class).left())
+  @classes.sum(class => @balance(household_id, class).left())
 }
 
 // The weight of a class, whether it's been taken or not.
 pub fn Ledger.total(self, class: Class) -> Pounds {
-  claim result.units
-    == @packages.filter(it => it.label.class == class).sum(it => it.label.weight.units)
+  claim result.units == @packages.filter(it => it.class == class).sum(it => it.weight.units)
 
   @packages.sum(package => weight_in(package, class))
 }
@@ -53,11 +74,8 @@ pub fn Ledger.shortage(self, class: Class) -> Pounds {
 
 // Whether every take and every agreed trade is by households that are in the order.
 pub fn Ledger.is_whole(self) -> Bool {
-  @packages.all(package => if package.taken is some(taken) {
-    @has(taken.household_id)
-  } else {
-    true
-  }) and @trades.all(trade => trade.status != :accepted or (@has(trade.from) and @has(trade.to)))
+  @packages.all(package => if package.taker is some(taker) { @has(taker) } else { true })
+    and @trades.all(trade => trade.status != :accepted or (@has(trade.from) and @has(trade.to)))
 }
 
 fn Ledger.has(self, household_id: HouseholdId) -> Bool {
@@ -66,7 +84,7 @@ fn Ledger.has(self, household_id: HouseholdId) -> Bool {
 
 // Removing such a household would leave weight that nobody accounts for.
 pub fn Ledger.involves(self, household_id: HouseholdId) -> Bool {
-  @packages.any(package => package.taken?.household_id == household_id)
+  @packages.any(package => package.taker == household_id)
     or @trades.any(
       trade => trade.status is :offered | :accepted
         and (trade.from == household_id or trade.to == household_id)
@@ -84,12 +102,12 @@ fn Ledger.shares(self, class: Class) -> List<Pounds> {
   @total(class).split_by_weights(parts) else panic("every household has at least one part")
 }
 
-fn weight_in(package: Package, class: Class) -> Pounds {
-  if package.label.class == class { package.label.weight } else { 0 }
+fn weight_in(package: Entry, class: Class) -> Pounds {
+  if package.class == class { package.weight } else { 0 }
 }
 
-fn weight_taken(package: Package, household_id: HouseholdId?, class: Class) -> Pounds {
-  if package.taken?.household_id == household_id { weight_in(package, class) } else { 0 }
+fn weight_taken(package: Entry, household_id: HouseholdId?, class: Class) -> Pounds {
+  if package.taker == household_id { weight_in(package, class) } else { 0 }
 }
 
 // What one side of a trade gains, the other loses.

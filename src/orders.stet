@@ -2,6 +2,7 @@
 import calls { Edit }
 import server/backend { Tx, User }
 import server/private_rows { Private }
+import ../share/class_list { Classes }
 import ../share/weights { Pounds }
 import ./access
 import ./activity
@@ -18,6 +19,7 @@ pub data Summary {
   id: Text,
   details: Details,
   households: Households,
+  classes: Classes,
   user_id: Text,
   household_id: HouseholdId,
   is_organizer: Bool,
@@ -48,6 +50,7 @@ export query summary(user: User, db: State, order_id: Text) -> Summary {
     id: order_id,
     details: Details(order),
     households: order.households,
+    classes: order.classes,
     user_id: user.id,
     household_id: viewer.household_id,
     is_organizer: viewer.is_organizer,

@@ -2,7 +2,8 @@
 import calls { Edit }
 import server/backend { Tx, User }
 import server/private_rows { Private }
-import ../share/beef { Class, Cut, Item, Label, max_selection }
+import ../share/beef { Cut, Item, Label, StandardClass, max_selection }
+import ../share/class_list { Classes }
 import ../share/weights { lb }
 import ./access { Viewer }
 import ./activity
@@ -29,7 +30,7 @@ export mutation add(
   edit tx: Tx,
   order_id: Text,
   cut: Cut,
-  class: Class,
+  class: StandardClass,
   weight_list: Text,
 ) -> List<Item> {
   viewer = access.organizer(db, user, order_id)
@@ -79,12 +80,17 @@ export mutation relabel(
 
   db.packages.put((order_id, number), Private(order_id, Package { number, label }))
   requests.lapse(edit db, viewer, [Item { number, label }])
-  text = "changed #{number} from {spell_out(package.label)} to {spell_out(label)}"
+  classes = viewer.order(db).classes
+  text = "changed #{number} from {spell_out(classes, package.label)} to {spell_out(classes, label)}"
   activity.record(edit db, edit tx, order_id, :packages, text)
   label
 }
 
-fn spell_out(label: Label) -> Text { "{label.cut} ({lb(label.weight)} of {label.class.noun})" }
+fn spell_out(classes: Classes, label: Label) -> Text {
+  class = classes.sorter().class_of(label)
+  listing = if class is :own(_) { ", listed as {label.class.noun}" } else { "" }
+  "{label.cut} ({lb(label.weight)} of {classes.noun(class)}{listing})"
+}
 
 export mutation remove(user: User, edit db: State, edit tx: Tx, order_id: Text, items: Selection) {
   viewer = access.organizer(db, user, order_id)
@@ -111,9 +117,8 @@ export mutation remove(user: User, edit db: State, edit tx: Tx, order_id: Text, 
 pub fn as_seen(db: State, viewer: Viewer, item: Item) -> Package {
   package = in_freezer(db, viewer, item.number)
   if package.label != item.label {
-    fail calls.invalid(
-      "#{item.number} has just been changed to {spell_out(package.label)}. Check it, and try again."
-    )
+    label = spell_out(viewer.order(db).classes, package.label)
+    fail calls.invalid("#{item.number} has just been changed to {label}. Check it, and try again.")
   }
 
   package

@@ -109,7 +109,7 @@ test "the class is the one that the organizer chose, or else that of the name as
   play(() => {
     tab = open_add_form()
     tab.type("Cut", TypedCut.all[each(0..TypedCut.all.size)].text)
-    chosen = each<Class?>(none, :ground)
+    chosen = each<StandardClass?>(none, :ground)
     if chosen is some(class) { tab.type("Counts as", class.name) }
 
     for cut in each<List<TypedCut>>(copy TypedCut.all, TypedCut.all.reversed()) {

@@ -3,7 +3,7 @@
 import calls { CallError, Edit, Seen }
 import server/backend { Now, Tx, User }
 import server/saved_state { Database }
-import ../share/beef { Class, Cut, Item, Label, Portion }
+import ../share/beef { Cut, Item, Label, Portion, StandardClass }
 import ./access
 import ./activity
 import ./balances
@@ -34,7 +34,7 @@ pub type Call =
   | set_shares(Edit<Shares>)
   | set_organizer(person_id: Text, is_organizer: Bool)
   | remove_person(person_id: Text)
-  | add_packages(cut: Cut, class: Class, weights: Text)
+  | add_packages(cut: Cut, class: StandardClass, weights: Text)
   | relabel(number: Int, change: Edit<Label>)
   | remove_packages(Selection)
   | take_out(household_id: HouseholdId, items: Selection)

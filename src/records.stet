@@ -1,5 +1,6 @@
 // The rows that the server saves. A form shows the message that follows each `where`.
 import ../share/beef { Class, Item, Label, Portion }
+import ../share/class_list { Classes }
 
 pub type Name = Text
   where not it.is_blank() and it.char_count() <= 60, "Enter a name of up to 60 characters."
@@ -22,6 +23,7 @@ pub data Order {
   directions: Note = "",
   households: Households,
   last_number: Int = 0,  // This is the highest that any of its packages has had.
+  classes: Classes = Classes {},
 }
 
 pub fn Order.household(self, id: HouseholdId) -> Household? {

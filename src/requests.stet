@@ -4,7 +4,8 @@ import server/backend { Tx, User }
 import server/members { Members }
 import server/private_rows { Private }
 import ../share/balance { Excess }
-import ../share/beef { Item }
+import ../share/beef { Class, Item }
+import ../share/class_list { Classes, Sorter }
 import ../share/weights { Pounds, lb }
 import ./access { Viewer }
 import ./account
@@ -17,8 +18,9 @@ import ./state { database, State }
 const max_waiting = 10
 const max_settled_shown = 30
 
-// What an organizer's answer depends on. `excess` is how far over its share the household would be.
-pub data Question { id: Text, item: Item, excess: Excess }
+// What an organizer's answer depends on. `class` is the one that the package counts in, and
+// `excess` is how far over its share the household would be.
+pub data Question { id: Text, item: Item, class: Class, excess: Excess }
 
 // `problem` says why a waiting request can't be approved.
 pub data ListedRequest {
@@ -32,10 +34,11 @@ pub data ListedRequest {
   problem: Text?,
 }
 
-fn Question.new(request: Request, ledger: Ledger, total_left: Pounds) -> Question {
+fn Question.new(request: Request, sorter: Sorter, ledger: Ledger, total_left: Pounds) -> Question {
   label = request.item.label
-  excess = Excess(ledger.balance(request.household_id, label.class), total_left, label.weight)
-  Question { id: request.id, item: request.item, excess }
+  class = sorter.class_of(label)
+  excess = Excess(ledger.balance(request.household_id, class), total_left, label.weight)
+  Question { id: request.id, item: request.item, class, excess }
 }
 
 // A query that takes `db` can't read the accounts. A stranger is refused before `database.read`,
@@ -54,15 +57,16 @@ pub fn list_from(user: User, db: State, accounts: Members, order_id: Str) -> Lis
   in_order.sort_by(it => (it.status != :waiting, -it.settled_after))
   in_order.truncate(in_order.count(it => it.status == :waiting) + max_settled_shown)
 
-  // A total takes six balances, so each household's is worked out once.
+  // A total takes a balance for each class, so each household's is worked out once.
   askers = Set.of(in_order.map(it => it.household_id))
   totals = Map.of(askers.keys(), id => (id, ledger.total_left(id)))
 
+  sorter = order.classes.sorter()
   var listed = List<ListedRequest>()
   for request in in_order {
     total_left = totals.get(request.household_id) else panic("each asker has a total")
     listed.push(ListedRequest {
-      question: Question(request, ledger, total_left),
+      question: Question(request, sorter, ledger, total_left),
       household_id: request.household_id,
       household: order.name_of(request.household_id),
       person: account.name_of(db, request.person_id),
@@ -138,20 +142,21 @@ export mutation approve(
   lapse(edit db, viewer, [request.item])
   settle(edit db, order_id, seen.value.id, request, :approved)
 
-  text = "approved {beef.describe([request.item])} for {household.name}{how_far_over(question)}"
+  over = how_far_over(viewer.order(db).classes, question)
+  text = "approved {beef.describe([request.item])} for {household.name}{over}"
   activity.record(edit db, edit tx, order_id, :requests, text)
 }
 
 fn question_now(db: State, viewer: Viewer, request: Request) -> Question {
   claim result.id == request.id and result.item == request.item
 
-  ledger = viewer.ledger(db)
-  Question(request, ledger, ledger.total_left(request.household_id))
+  (sorter, ledger) = (viewer.order(db).classes.sorter(), viewer.ledger(db))
+  Question(request, sorter, ledger, ledger.total_left(request.household_id))
 }
 
-fn how_far_over(question: Question) -> Text {
+fn how_far_over(classes: Classes, question: Question) -> Text {
   excess = question.excess
-  if excess.in_total > 0 { return ", {excess.in_words(question.item.label.class)}" }
+  if excess.in_total > 0 { return ", {excess.in_words(classes.noun(question.class))}" }
   if excess.in_class > 0 { ", {lb(excess.in_class)} over their share" } else { "" }
 }
 

@@ -3,7 +3,7 @@
 import server/members { Members }
 import server/private_rows { Private }
 import server/store
-import ../share/beef { Class }
+import ../share/class_list { Classes }
 import ./ledger { Ledger }
 import ./records { HouseholdId, Member, Package, Request, Take, Trade }
 import ./state { OrderTable, State }
@@ -153,23 +153,27 @@ pub fn Change.takes_only_once(self) -> Bool {
 }
 
 // This tests what's left afterward, so that packages which are taken together have to fit together.
-// They share a take, so `all_new_values` reads the ledger for each class, and not for each package.
+// They share a take, so `all_new_values` reads the ledger once, and not for each package.
 pub fn Change.takes_what_fits(self) -> Bool {
   @after.packages.all_new_values(@before.packages, charge_for, found => {
-    (order_id, taken, class) = found else return true
+    (order_id, taken) = found else return true
     if taken.approver_id is some(approver_id) {
       return approver_id == @user_id and @is_by_organizer(order_id)
     }
 
-    ledger = ledger_of(@after, order_id)
-    ledger.balance(taken.household_id, class).left() >= 0
-      and ledger.total_left(taken.household_id) >= 0
+    (ledger, sorter) = (ledger_of(@after, order_id), classes_of(@after, order_id).sorter())
+    ledger.total_left(taken.household_id) >= 0
+      and @after.packages.all_changes(@before.packages, (_, _, new_row) => {
+        package = open(order_id, new_row) else return true
+        package.taken != taken
+          or ledger.balance(taken.household_id, sorter.class_of(package.label)).left() >= 0
+      })
   })
 }
 
-fn charge_for(stored: Private<Package>) -> (Text, Take, Class)? {
+fn charge_for(stored: Private<Package>) -> (Text, Take)? {
   package = try open(stored.owner, stored)
-  (stored.owner, try package.taken, package.label.class)
+  (stored.owner, try package.taken)
 }
 
 pub fn Change.takes_for_own(self) -> Bool {
@@ -427,6 +431,10 @@ inline fn Change.all_rows<K: store.SavedKey, T: Copy + Owned + Equal>(
 
 pub fn open<T: Copy + Owned>(order_id: Str, stored: Private<T>?) -> T? {
   state.open(stored, private_rows.read_as(order_id))
+}
+
+fn classes_of(db: State, order_id: Str) -> Classes {
+  open(order_id, db.orders.get(order_id))?.classes else Classes {}
 }
 
 fn ledger_of(db: State, order_id: Str) -> Ledger { db.ledger(private_rows.read_as(order_id)) }

@@ -86,11 +86,7 @@ pub fn open_all<K: store.SavedKey, T: Copy + Owned>(
 pub fn State.ledger(self, reader: Reader) -> Ledger {
   order =
     open(@orders.get(reader.owner), reader) else panic("an order lasts as long as its rows do")
-  Ledger {
-    households: order.households,
-    packages: open_all(@packages, reader),
-    trades: open_all(@trades, reader),
-  }
+  Ledger(order, open_all(@packages, reader), open_all(@trades, reader))
 }
 
 pub const database = saved_state.Database<State>.new()

@@ -2,7 +2,7 @@
 import calls
 import server/backend { Now, Tx, User }
 import server/private_rows { Private }
-import ../share/beef { Class, Item }
+import ../share/beef { Item }
 import ../share/weights { lb }
 import ./access { Viewer }
 import ./account
@@ -59,7 +59,7 @@ export mutation take_out(
       before is some(was)
         and was.taken is none
         and after == Package { ..was, taken }
-        and items.any(it => it.label.class == was.label.class)
+        and items.any(it => it.label == was.label)
     })
 
     package = packages.as_seen(db, viewer, item)
@@ -76,17 +76,18 @@ export mutation take_out(
 // This runs once the packages are marked as taken, and its refusal undoes that. Being over in some
 // other class counts only against the total.
 fn check_within_share(db: State, viewer: Viewer, household: Household, items: [Item]) {
+  spec sorter = viewer.order(db).classes.sorter()
   claim succeeds
     == (viewer.ledger(db).total_left(household.id) >= 0 and every item in items {
-      viewer.ledger(db).balance(household.id, item.label.class).left() >= 0
+      viewer.ledger(db).balance(household.id, sorter.class_of(item.label)).left() >= 0
     })
 
-  ledger = viewer.ledger(db)
-  for class in Class.all {
-    if not items.any(item => item.label.class == class) { continue }
-
+  (classes, ledger) = (viewer.order(db).classes, viewer.ledger(db))
+  for class in classes.counting(items.map(item => item.label)) {
     left = ledger.balance(household.id, class).left()
-    if left < 0 { fail too_much(household, "{lb(-left)} over in {class.noun}") }
+    if left < 0 {
+      fail too_much(household, "{lb(-left)} over in {classes.noun(class)}")
+    }
   }
 
   total = ledger.total_left(household.id)

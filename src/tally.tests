@@ -3,7 +3,7 @@
 import calls { Edit, Seen }
 import server/scenarios { kill, start, wait }
 import ../share/balance { Excess }
-import ../share/beef { Class, Item, Label, Portion }
+import ../share/beef { Class, Item, Label, Portion, StandardClass }
 import ../share/weights { Pounds }
 import ./account { signed_in }
 import ./balances
@@ -23,6 +23,8 @@ type Who = Int where 0 <= it <= 2
 const organizer = 0
 const homes = [okafors, lees, parks]
 const names: [Str] = ["ann", "bo", "cy"]
+
+const all_classes: List<Class> = [:steak, :roast, :ribs, :stew, :ground, :bones]
 
 type Number = Int where 1 <= it <= 14
 type Numbers = List<Number> where 1 <= it.size <= 3
@@ -80,7 +82,7 @@ data Tally {
 }
 
 fn Amount.label(self) -> Label {
-  class = Class.from_name(@class.name) else panic("each is named for a class")
+  class = StandardClass.from_name(@class.name) else panic("each is named for a class")
   Label { cut: "Some cut", class, weight: Pounds.units(@weight) }
 }
 
@@ -117,8 +119,9 @@ fn Tally.is_in_freezer(self, number: Int) -> Bool {
 }
 
 fn Tally.share(self, home: Who, class: Class) -> Int {
-  total =
-    @lines.filter(it => it.is_listed and it.label.class == class).sum(it => it.label.weight.units)
+  total = @lines
+    .filter(it => it.is_listed and it.label.class.class == class)
+    .sum(it => it.label.weight.units)
   rounded_down = @parts.map(parts => total * parts / @parts.sum())
   most_shorted = [0, 1, 2].sorted_by(who => -(total * @parts[who] % @parts.sum()))
   gets_a_spare = most_shorted[..total - rounded_down.sum()].has(home)
@@ -128,7 +131,7 @@ fn Tally.share(self, home: Who, class: Class) -> Int {
 fn Tally.left(self, home: Who, class: Class) -> Int {
   var left = @share(home, class)
   for line in @lines {
-    if line.taker == home and line.label.class == class { left -= line.label.weight.units }
+    if line.taker == home and line.label.class.class == class { left -= line.label.weight.units }
   }
 
   for deal in @deals.filter(it => it.status == :accepted) {
@@ -144,23 +147,23 @@ fn Tally.left(self, home: Who, class: Class) -> Int {
   left
 }
 
-fn Tally.total_left(self, home: Who) -> Int { Class.all.sum(class => @left(home, class)) }
+fn Tally.total_left(self, home: Who) -> Int { all_classes.sum(class => @left(home, class)) }
 
 fn Tally.excess(self, home: Who, label: Label) -> Excess {
   Excess {
-    in_class: Pounds.units(max(label.weight.units - @left(home, label.class), 0)),
+    in_class: Pounds.units(max(label.weight.units - @left(home, label.class.class), 0)),
     in_total: Pounds.units(max(label.weight.units - @total_left(home), 0)),
   }
 }
 
 fn Tally.in_freezer(self, class: Class) -> Int {
   @lines
-    .filter(it => it.is_listed and it.taker is none and it.label.class == class)
+    .filter(it => it.is_listed and it.taker is none and it.label.class.class == class)
     .sum(it => it.label.weight.units)
 }
 
 fn Tally.shortages(self, deal: Deal) -> List<(Class, Int)> {
-  Class.all.filter(it => it == deal.gives.class or it == deal.gets.class).filter_map(class => {
+  all_classes.filter(it => it == deal.gives.class or it == deal.gets.class).filter_map(class => {
     overs = [0, 1, 2].map(home => -@left(home, class)).filter(it => it > 0)
     if overs.is_empty() { none } else { (class, overs.sum()) }
   })
@@ -216,7 +219,7 @@ fn Tally.after(self, action: Action, by: Who, disabled: Who?) -> Tally? {
     :take_out(home, numbers) => for number in numbers {
       label = @item(number).label
       if (by != home and by != organizer) or not next.is_in_freezer(number) { return none }
-      if label.weight.units > next.left(home, label.class) { return none }
+      if label.weight.units > next.left(home, label.class.class) { return none }
       if label.weight.units > next.total_left(home) { return none }
       next.hand_over(number, home)
     }
@@ -320,7 +323,13 @@ fn perform(steer: Steer, tally: Tally, edit issued: Issued, action: Action, by: 
     :answer_request(age, answer) => {
       at = position(tally.asked.size, age) else return
       Asked { home, item, .. } = tally.asked[at]
-      question = Question { id: issued.requests[at], item, excess: tally.excess(home, item.label) }
+      question = Question {
+        id: issued.requests[at],
+        item,
+        class: item.label.class.class,
+        excess: tally.excess(home, item.label),
+      }
+
       match answer {
         :yes => person.send(Server.requests.approve(id, Seen.of(question)))
         :no => person.send(Server.requests.decline(id, question.id))
@@ -380,7 +389,7 @@ fn expect_same(steer: Steer, tally: Tally, edit issued: Issued) {
 
   expect balances == List.filled_by(
     3,
-    home => Class.all.map(class => (tally.share(home, class), tally.left(home, class))),
+    home => all_classes.map(class => (tally.share(home, class), tally.left(home, class))),
   )
 
   items = List.filled_by(tally.lines.size, at => tally.item(at + 1))

@@ -84,7 +84,7 @@ pub fn list_from(user: User, db: State, accounts: Members, order_id: Str) -> Lis
 
 // Each is worked out once, since it takes every household's balance.
 fn shortages_for_offers(ledger: Ledger) -> List<Shortage> {
-  Class.all
+  ledger.classes
     .filter(class => ledger.trades.any(it => it.status == :offered and it.is_in(class)))
     .map(class => Shortage { class, weight: ledger.shortage(class) })
     .filter(it => it.weight > 0)
@@ -160,8 +160,9 @@ fn settle(edit db: State, edit tx: Tx, viewer: Viewer, id: Str, trade: Trade, st
 }
 
 fn describe(order: Order, trade: Trade) -> Text {
-  given = "{trade.gives.in_words()} from {order.name_of(trade.from)}"
-  "{trade.status.name} a trade of {given} for {trade.gets.in_words()} from {order.name_of(trade.to)}"
+  given = "{order.classes.in_words(trade.gives)} from {order.name_of(trade.from)}"
+  wanted = "{order.classes.in_words(trade.gets)} from {order.name_of(trade.to)}"
+  "{trade.status.name} a trade of {given} for {wanted}"
 }
 
 // An offer holds nothing back, so this is tested again when it's accepted.
@@ -224,7 +225,7 @@ fn lacks(order: Order, ledger: Ledger, giver: HouseholdId, portion: Portion) -> 
   if portion.weight <= left { return none }
 
   amount = if left > 0 { "only {lb(left)} of" } else { "no" }
-  "There's {amount} {portion.class.noun} left for {order.name_of(giver)} to trade."
+  "There's {amount} {order.classes.noun(portion.class)} left for {order.name_of(giver)} to trade."
 }
 
 fn exceeds_freezer(order: Order, ledger: Ledger, receiver: HouseholdId, portion: Portion) -> Text? {
@@ -232,7 +233,7 @@ fn exceeds_freezer(order: Order, ledger: Ledger, receiver: HouseholdId, portion:
   held = ledger.in_freezer(portion.class)
   if left <= held { return none }
 
-  "The freezer holds {lb(held)} of {portion.class.noun}, but this would leave {order.name_of(receiver)} with {lb(left)} to take."
+  "The freezer holds {lb(held)} of {order.classes.noun(portion.class)}, but this would leave {order.name_of(receiver)} with {lb(left)} to take."
 }
 
 // Only the side that gives more pounds than it gets can be held back by its total.

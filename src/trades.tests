@@ -33,7 +33,9 @@ fn bo_offers(
 
 // What each household has left.
 fn left_in(steer: Steer, class: Class) -> List<Pounds> {
-  steer.ann.send(Server.balances.everyone(steer.id)).map(it => it.balances[Int(class)].left())
+  steer.ann.send(Server.balances.everyone(steer.id)).flat_map(standing => {
+    standing.balances.filter(it => it.class == class).map(it => it.left())
+  })
 }
 
 test "an offer moves nothing until it's accepted, and then a bigger steak fits" {

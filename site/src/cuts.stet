@@ -1,10 +1,10 @@
 // The cuts on a typical butcher's sheet, which save the organizer some typing.
 import text_search
-import ../../share/beef { Class }
+import ../../share/beef { StandardClass }
 
-pub data CommonCut { name: Text, class: Class }
+pub data CommonCut { name: Text, class: StandardClass }
 
-table names_in(class: Class) -> Str {
+table names_in(class: StandardClass) -> Str {
   :steak  => "Ribeye,New York strip,T-bone,Porterhouse,Filet mignon,Sirloin,Flank,Skirt,Flat iron"
   :roast  => "Chuck roast,Arm roast,Rump roast,Round roast,Sirloin tip roast,Tri-tip,Prime rib"
   :ribs   => "Brisket,Short ribs,Back ribs"
@@ -15,7 +15,7 @@ table names_in(class: Class) -> Str {
 
 pub fn matching(typed: Str) -> List<CommonCut> {
   var found = List<CommonCut>()
-  for class in Class.all {
+  for class in StandardClass.all {
     for name in names_in(class).split(',') {
       if text_search.contains(name, typed) { found.push(CommonCut { name, class }) }
     }
@@ -24,7 +24,7 @@ pub fn matching(typed: Str) -> List<CommonCut> {
   found
 }
 
-pub fn class_of(typed: Str) -> Class? {
+pub fn class_of(typed: Str) -> StandardClass? {
   name = typed.trim()
   matching(name).first_where(cut => cut.name.equals_no_case_ascii(name))?.class
 }

@@ -8,6 +8,7 @@ import ../../src/packages
 import ../../src/records { Household, HouseholdId }
 import ../../src/requests
 import ./class_chips { ClassChips }
+import ./classes { sort_stock }
 import ./layout { OrderLayout }
 import ./package_forms { AddPackages }
 import ./shelf { Shelf }
@@ -71,14 +72,25 @@ view FreezerScreen(
   </tabs.Tabs>
   <tabs.Panel id="packages">
     if @tab == :taken {
-      <TakenTable order_id={order_id}/>
+      <TakenTable order_id={order_id} classes={@order.classes}/>
     } else {
-      <ClassChips choices={classes_in_use(@everyone)} standing={@taker} filter={edit @filter}/>
-      <Shelf order={@order} stock={@stock} taker={@taker} asked={@asked} filter={edit @filter}/>
+      <ClassChips
+        classes={@order.classes}
+        choices={classes_in_use(@everyone)}
+        standing={@taker}
+        filter={edit @filter}
+      />
+      <Shelf
+        order={@order}
+        stock={sort_stock(@order.classes, @stock)}
+        taker={@taker}
+        asked={@asked}
+        filter={edit @filter}
+      />
     }
   </tabs.Panel>
   if @is_adding {
-    <AddPackages order_id={order_id} on.close={@is_adding = false}/>
+    <AddPackages order_id={order_id} classes={@order.classes} on.close={@is_adding = false}/>
   }
 }
 

@@ -1,23 +1,54 @@
 // The form that offers another household a trade.
-import ../../share/beef { Class }
+import calls
+import ../../share/beef { Class, Portion, TradedWeight }
+import ../../share/class_list { Classes }
 import ../../src/balances { Standing }
-import ../../src/records { HouseholdId }
+import ../../src/records { HouseholdId, Note }
 import ../../src/trades
-import ./classes { ClassOptions }
 import ./forms { Field, FormButtons, FormDialog }
 import ./standings { balance_in, classes_in_use, left_or_over }
 
-pub view OfferForm(order_id: Text, ours: Standing, everyone: List<Standing>, on.close) {
+// A select gives text, so `class` is what `option_for` made.
+data TypedPortion { class: Text, weight: TradedWeight }
+
+fn option_for(class: Class) -> Text {
+  if class is :own(id) {
+    "own-{id}"
+  } else {
+    class.standard()?.name else panic("it's one of the six")
+  }
+}
+
+fn class_for(option: Str, choices: [Class]) -> Class? {
+  choices.first_where(class => option_for(class) == option)
+}
+
+fn read(typed: TypedPortion, choices: [Class]) -> Portion {
+  class = class_for(typed.class, choices) else fail calls.invalid("Choose a class.")
+  Portion { class, weight: typed.weight }
+}
+
+pub view OfferForm(
+  order_id: Text,
+  classes: Classes,
+  ours: Standing,
+  everyone: List<Standing>,
+  on.close,
+) {
   var partner_id: HouseholdId? = none
   live partner = everyone.first_where(it => it.id == @partner_id)
   live choices = classes_in_use(everyone)
+
+  fn send(to: HouseholdId, gives: TypedPortion, gets: TypedPortion, note: Note) {
+    await Server.trades.offer(order_id, to, read(gives, @choices), read(gets, @choices), note)
+    await on.close()
+  }
 
   <FormDialog title="Offer a trade" on.close={on.close()}>
     <form
       on.submit={
         // allow(unchecked-edit): an offer is always new, and its fields start out blank.
-        await Server.trades.offer(order_id, form)
-        on.close()
+        await send(form)
       }
     >
       <label>
@@ -29,16 +60,22 @@ pub view OfferForm(order_id: Text, ours: Standing, everyone: List<Standing>, on.
           }
         </select>
       </label>
-      <PortionFields name="gives" verb="give" giver={copy ours} choices={@choices}/>
-      <PortionFields name="gets" verb="get" giver={@partner} choices={@choices}/>
+      <PortionFields
+        name="gives"
+        verb="give"
+        giver={copy ours}
+        classes={classes}
+        choices={@choices}
+      />
+      <PortionFields name="gets" verb="get" giver={@partner} classes={classes} choices={@choices}/>
       <Field label="Note, if you like" name="note" autocomplete="off"/>
       <FormButtons submit="Send the offer" on.cancel={on.close()}/>
     </form>
   </FormDialog>
 }
 
-view PortionFields(name: Literal, verb: Str, giver: Standing?, choices: [Class]) {
-  var chosen: Class? = none
+view PortionFields(name: Literal, verb: Str, giver: Standing?, classes: Classes, choices: [Class]) {
+  var chosen = ""
 
   <div class="portion">
     <div class="field">
@@ -46,10 +83,12 @@ view PortionFields(name: Literal, verb: Str, giver: Standing?, choices: [Class])
         "We {verb}"
         <select name="{name}.class" value={edit @chosen} required>
           <option value="">"Choose a class"</option>
-          <ClassOptions choices={choices}/>
+          for choice in choices key choice {
+            <option value={option_for(choice)}>{classes.title(choice)}</option>
+          }
         </select>
       </label>
-      if giver is some(household) and @chosen is some(class) {
+      if giver is some(household) and class_for(@chosen, choices) is some(class) {
         <small class="muted">
           "{household.name}: {left_or_over(balance_in(household, class).left())}"
         </small>

@@ -1,22 +1,23 @@
 // The organizer's forms for adding packages and correcting one.
 import editing { Draft }
 import widgets/combobox { Combobox }
-import ../../share/beef { Class, Cut, Item }
+import ../../share/beef { Cut, Item, StandardClass }
+import ../../share/class_list { Classes }
 import ../../share/weights { lb }
 import ../../src/packages
-import ./classes { ClassName, ClassOptions }
+import ./classes { ClassName, StandardOptions }
 import ./cuts
 import ./forms { Field, FormButtons, FormDialog }
 
 // This stays open after each cut, since a whole delivery is listed in one sitting.
-pub view AddPackages(order_id: Text, on.close) {
+pub view AddPackages(order_id: Text, classes: Classes, on.close) {
   var typed_cut = ""
-  var chosen_class: Class? = none
+  var chosen_class: StandardClass? = none
   var typed_weights = ""
   var added = List<Item>()
   live shown_class = if @chosen_class is none { cuts.class_of(@typed_cut) } else { @chosen_class }
 
-  action add(cut: Cut, class: Class, weight_list: Text) {
+  action add(cut: Cut, class: StandardClass, weight_list: Text) {
     skip if running
 
     @added = await Server.packages.add(order_id, cut.trim(), class, weight_list)
@@ -38,7 +39,9 @@ pub view AddPackages(order_id: Text, on.close) {
           on.pick={@typed_cut = value.name}
         >
           view row(cut) {
-            {cut.name} <small class="end"><ClassName of={cut.class}/></small>
+            {cut.name} <small class="end">
+              <ClassName of={cut.class.class} classes={classes}/>
+            </small>
           }
         </Combobox>
       </div>
@@ -46,7 +49,7 @@ pub view AddPackages(order_id: Text, on.close) {
         "Counts as"
         <select name="class" value={@shown_class} on.change={@chosen_class = value} required>
           <option value="">"Choose a class"</option>
-          <ClassOptions/>
+          <StandardOptions/>
         </select>
       </label>
       <Field
@@ -93,7 +96,7 @@ pub view PackageEditor(order_id: Text, item: Item, on.close) {
       }
     >
       <Field label="Name of the cut" value={edit @draft.cut} required/>
-      <label>"Counts as" <select value={edit @draft.class}><ClassOptions/></select></label>
+      <label>"Counts as" <select value={edit @draft.class}><StandardOptions/></select></label>
       <Field label="Weight in pounds" inputmode="decimal" value={edit @draft.weight} required/>
       <FormButtons submit="Save" on.cancel={on.close()}/>
     </form>

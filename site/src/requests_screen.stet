@@ -58,7 +58,8 @@ view RequestCard(order: Summary, request: ListedRequest) {
     if request.problem is some(problem) {
       <p class="alert warning">{problem}</p>
     } else if not @excess.fits() {
-      <p class="alert warning">"This would put them {@excess.in_words(@item.label.class)}."</p>
+      noun = order.classes.noun(request.question.class)
+      <p class="alert warning">"This would put them {@excess.in_words(noun)}."</p>
     } else {
       <p class="alert success">"This now fits their share."</p>
     }

@@ -1,14 +1,14 @@
 // An order's first screen: what this household has left, and how everyone else stands.
 import icons { Icon }
 import ../../share/balance { Balance }
-import ../../share/beef { Item }
+import ../../share/class_list { Classes }
 import ../../share/weights { lb }
 import ../../src/activity
 import ../../src/balances { Standing }
 import ../../src/orders { Summary }
 import ../../src/packages
 import ./activity_screen { EventList }
-import ./classes { ClassName }
+import ./classes { ClassName, Stocked, slot_of, sort_stock }
 import ./layout { OrderLayout }
 import ./order_editor { OrderEditor }
 import ./standings {
@@ -20,10 +20,11 @@ import ./steer { Steer }
 view ShareScreen(order_id: Text) at "/orders/{order_id}" in OrderLayout {
   live order = await Server.orders.summary(order_id)
   live everyone = await Server.balances.everyone(order_id)
-  live stock = await Server.packages.list(order_id)
+  live items = await Server.packages.list(order_id)
   live lately = await Server.activity.newest(order_id, none)
   live waiting = await Server.orders.waiting(order_id)
   live ours = standing_of(@everyone, @order.household_id)
+  live stock = sort_stock(@order.classes, @items)
   live in_use = classes_in_use(@everyone)
 
   <title>"Our share · {@order.details.name}"</title>
@@ -33,11 +34,12 @@ view ShareScreen(order_id: Text) at "/orders/{order_id}" in OrderLayout {
   if @in_use.is_empty() {
     <NothingListed order={@order}/>
   } else {
-    <HeldBack ours={@ours}/>
+    <HeldBack classes={@order.classes} ours={@ours}/>
     <div class="balances">
-      for class in @in_use {
+      for class in @in_use key class {
         <BalanceCard
           order_id={order_id}
+          classes={@order.classes}
           balance={balance_in(@ours, class)}
           ours={@ours}
           stock={@stock}
@@ -46,7 +48,7 @@ view ShareScreen(order_id: Text) at "/orders/{order_id}" in OrderLayout {
     </div>
     <section>
       <h2>"What everyone has left"</h2>
-      <StandingsTable everyone={@everyone}/>
+      <StandingsTable classes={@order.classes} everyone={@everyone}/>
     </section>
   }
   <section>
@@ -109,10 +111,10 @@ view NothingListed(order: Summary) {
 }
 
 // Says why a household can't take all that the cards below show as left.
-view HeldBack(ours: Standing) {
+view HeldBack(classes: Classes, ours: Standing) {
   live overs = ours.balances
     .filter(it => it.left() < 0)
-    .map(it => "{left_or_over(it.left())} in {it.class.noun}")
+    .map(it => "{left_or_over(it.left())} in {classes.noun(it.class)}")
   live elsewhere = ours.balances.filter(it => it.left() > 0).sum(it => it.left())
   live total = total_left(ours)
 
@@ -124,14 +126,21 @@ view HeldBack(ours: Standing) {
   }
 }
 
-view BalanceCard(order_id: Text, balance: Balance, ours: Standing, stock: [Item]) {
+view BalanceCard(
+  order_id: Text,
+  classes: Classes,
+  balance: Balance,
+  ours: Standing,
+  stock: [Stocked],
+) {
   live class = balance.class
-  live in_class = stock.filter(item => item.label.class == @class)
-  live fitting = @in_class.count(item => excess_of(item, ours).fits())
-  live filter = if @fitting > 0 { "class:{@class.name},fit:fits" } else { "class:{@class.name}" }
+  live slot = slot_of(classes, @class)
+  live in_class = stock.filter(package => package.class == @class)
+  live fitting = @in_class.count(package => excess_of(package, ours).fits())
+  live filter = if @fitting > 0 { "class:{@slot.name},fit:fits" } else { "class:{@slot.name}" }
 
-  <article class="card balance beef-{@class.name}">
-    <h2><ClassName of={@class}/></h2>
+  <article class="card balance beef-{@slot.name}">
+    <h2><ClassName of={@class} classes={classes}/></h2>
     <p class="figure" class.danger={balance.left() < 0}>{left_or_over(balance.left())}</p>
     <div class="gauge"><div style.width="{percent_left(balance)}%"></div></div>
     <Sums balance={balance}/>

@@ -7,13 +7,14 @@ import extra/data_table { DataTable, FilterOption, Query, column }
 import widgets/dialog
 import widgets/menus
 import ../../share/balance { Excess }
-import ../../share/beef { Class, Item }
+import ../../share/beef { Item }
+import ../../share/class_list { Classes }
 import ../../share/weights { Pounds, lb }
 import ../../src/balances { Standing }
 import ../../src/orders { Summary }
 import ../../src/packages { Selection }
 import ./ask_dialog { AskDialog }
-import ./classes { ClassName, class_column }
+import ./classes { ClassName, Slot, Stocked, class_column, slot_of }
 import ./package_forms { PackageEditor }
 import ./standings { excess_of }
 import ./taking { Basket, TakeButton }
@@ -21,16 +22,17 @@ import ./taking { Basket, TakeButton }
 type Fit = fits | over
 
 // The table sorts and filters by these fields.
-data Row { number: Int, title: Text, class: Class, weight: Pounds, fit: Fit }
+data Row { number: Int, title: Text, class: Slot, weight: Pounds, fit: Fit }
 
 Row is fields.Fields
 
-fn to_row(item: Item, taker: Standing) -> Row {
-  fit: Fit = if excess_of(item, taker).fits() { :fits } else { :over }
+fn to_row(package: Stocked, classes: Classes, taker: Standing) -> Row {
+  item = package.item
+  fit: Fit = if excess_of(package, taker).fits() { :fits } else { :over }
   Row {
     number: item.number,
     title: item.title(),
-    class: item.label.class,
+    class: slot_of(classes, package.class),
     weight: item.label.weight,
     fit,
   }
@@ -45,18 +47,18 @@ const fit_options = [
 // that it has asked for.
 pub view Shelf(
   order: Summary,
-  stock: List<Item>,
+  stock: List<Stocked>,
   taker: Standing,
   asked: List<Int>,
   edit filter: Text,
 ) {
   var query = Query {}
   var asking_for: Int? = none
-  live by_number = Map.of(stock, item => (item.number, item))
-  live rows = stock.map(item => to_row(item, taker))
+  live by_number = Map.of(stock, package => (package.item.number, package))
+  live rows = stock.map(package => to_row(package, order.classes, taker))
   live columns = [
     column("title", "Package"),
-    class_column(cell_class: "wide-only"),
+    class_column(order.classes, cell_class: "wide-only"),
     column("weight", "Weight", cell_class: "wide-only"),
     column("fit", "Fit", options: fit_options, cell_class: "wide-only"),
     data_table.actions_column("Actions", width: 120),
@@ -71,7 +73,7 @@ pub view Shelf(
 
   // The table's own selection ends at each search, and people search for one package after another.
   var ticks = Set<Int>()
-  live ticked = stock.filter(item => @ticks.has(item.number))
+  live ticked = stock.filter(package => @ticks.has(package.item.number))
 
   fn set_tick(number: Int, is_ticked: Bool) {
     if is_ticked { _ = @ticks.add(number) } else { _ = @ticks.swap_remove(number) }
@@ -79,21 +81,23 @@ pub view Shelf(
 
   <DataTable table={@table} label="Packages in the freezer" empty="There's nothing in the freezer.">
     view cell(row, field) {
-      item = @by_number.get(row.number) else return
+      package = @by_number.get(row.number) else return
+      item = package.item
       match field {
         "title" => <PackageName
-          item={item}
-          excess={excess_of(item, taker)}
+          package={package}
+          classes={order.classes}
+          excess={excess_of(package, taker)}
           is_ticked={@ticks.has(item.number)}
           on.tick={set_tick(item.number, value)}
         />
-        "class" => <ClassName of={row.class}/>
+        "class" => <ClassName of={package.class} classes={order.classes}/>
         "weight" => "{lb(row.weight)}"
-        "fit" => <FitBadge excess={excess_of(item, taker)}/>
+        "fit" => <FitBadge excess={excess_of(package, taker)}/>
         else => <RowButtons
           order={order}
           taker={taker}
-          item={item}
+          package={package}
           is_asked={asked.has(item.number)}
           on.ask={@asking_for = item.number}
         />
@@ -101,30 +105,50 @@ pub view Shelf(
     }
   </DataTable>
   if not @ticked.is_empty() {
-    <Basket order_id={order.id} taker={taker} items={@ticked} on.clear={@ticks = Set()}>
+    <Basket
+      order_id={order.id}
+      classes={order.classes}
+      taker={taker}
+      ticked={@ticked}
+      on.clear={@ticks = Set()}
+    >
       if order.is_organizer {
-        <RemoveButton order_id={order.id} selection={Selection.of(@ticked)}/>
+        <RemoveButton order_id={order.id} selection={Selection.of(@ticked.map(it => it.item))}/>
       }
     </Basket>
   }
-  if @asking_for is some(number) and @by_number.get(number) is some(item) {
-    <AskDialog order_id={order.id} taker={taker} item={item} on.close={@asking_for = none}/>
+  if @asking_for is some(number) and @by_number.get(number) is some(package) {
+    <AskDialog
+      order_id={order.id}
+      classes={order.classes}
+      taker={taker}
+      package={package}
+      on.close={@asking_for = none}
+    />
   }
 }
 
 // A phone has no room for the other columns, so there they're summed up under the name.
-view PackageName(item: Item, excess: Excess, is_ticked: Bool, on.tick: Bool) {
+view PackageName(
+  package: Stocked,
+  classes: Classes,
+  excess: Excess,
+  is_ticked: Bool,
+  on.tick: Bool,
+) {
   <label>
     <input
       type="checkbox"
-      aria-label="Select {item.title()}"
+      aria-label="Select {package.item.title()}"
       checked={is_ticked}
       on.change={on.tick(checked)}
     />
     <span>
-      <span class="package"><span class="muted">"#{item.number}"</span>" {item.label.cut}"</span>
+      <span class="package">
+        <span class="muted">"#{package.item.number}"</span>" {package.item.label.cut}"
+      </span>
       <small class="facts narrow-only">
-        <ClassName of={item.label.class}/>" · {lb(item.label.weight)}"
+        <ClassName of={package.class} classes={classes}/>" · {lb(package.item.label.weight)}"
         if not excess.fits() {
           <span class="warning">" · {excess.largest()} {over_what(excess)}"</span>
         }
@@ -146,9 +170,10 @@ fn over_what(excess: Excess) -> Str {
   if excess.in_total > excess.in_class { "over total" } else { "over" }
 }
 
-view RowButtons(order: Summary, taker: Standing, item: Item, is_asked: Bool, on.ask) {
+view RowButtons(order: Summary, taker: Standing, package: Stocked, is_asked: Bool, on.ask) {
   <div class="buttons">
-    if excess_of(item, taker).fits() {
+    item = package.item
+    if excess_of(package, taker).fits() {
       <TakeButton order_id={order.id} taker={taker} item={item}/>
     } else if is_asked {
       <a href="/orders/{order.id}/requests">"Asked"</a>

@@ -2,10 +2,12 @@
 import fields
 import extra/data_table { column }
 import ../../share/balance { Balance, Excess }
-import ../../share/beef { Class, Item }
+import ../../share/beef { Class }
+import ../../share/class_list { Classes }
 import ../../share/weights { Pounds, lb }
 import ../../src/balances { Standing }
 import ../../src/records { HouseholdId }
+import ./classes { Stocked }
 
 // A household that has just been removed has nothing.
 pub fn standing_of(everyone: [Standing], id: HouseholdId) -> Standing {
@@ -18,15 +20,16 @@ pub fn balance_in(standing: Standing, class: Class) -> Balance {
 
 pub fn total_left(standing: Standing) -> Pounds { standing.balances.sum(it => it.left()) }
 
-pub fn excess_of(item: Item, taker: Standing) -> Excess {
-  Excess(balance_in(taker, item.label.class), total_left(taker), item.label.weight)
+pub fn excess_of(package: Stocked, taker: Standing) -> Excess {
+  Excess(balance_in(taker, package.class), total_left(taker), package.item.label.weight)
 }
 
 // An order needn't have every class.
 pub fn classes_in_use(everyone: [Standing]) -> List<Class> {
-  Class.all.filter(
-    class => everyone.any(standing => balance_in(standing, class) != Balance { class })
-  )
+  balances = everyone.first()?.balances else return []
+  balances
+    .map(it => it.class)
+    .filter(class => everyone.any(standing => balance_in(standing, class) != Balance { class }))
 }
 
 pub fn left_or_over(left: Pounds) -> Text {
@@ -42,22 +45,26 @@ data Row { position: Int, name: Text, total: Pounds }
 
 Row is fields.Fields
 
-pub view StandingsTable(everyone: List<Standing>) {
+pub view StandingsTable(classes: Classes, everyone: List<Standing>) {
   live rows = List.filled_by(everyone.size, position => Row {
     position,
     name: everyone[position].name,
     total: total_left(everyone[position]),
   })
 
-  live class_columns = classes_in_use(everyone)
-    .map(class => column(class.name, class.title, numeric: true, has_data: false))
+  // Such a column's field is its class's position.
+  live in_use = classes_in_use(everyone)
+  live class_columns = List.filled_by(@in_use.size, at => {
+    column("{at}", classes.title(@in_use[at]), numeric: true, has_data: false)
+  })
+
   live columns = [column("name", "Household")] + @class_columns + [column("total", "In all")]
   live table = data_table.table(@rows, row => row.name, @columns)
 
   <data_table.Table table={@table} label="What everyone has left" class="standings">
     view cell(row, field) {
       standing = everyone.get(row.position) else return
-      if Class.from_name(field) is some(class) {
+      if field.to_int() is some(at) and @in_use.get(at) is some(class) {
         <Amount left={balance_in(standing, class).left()}/>
       } else if field == "total" {
         <strong><Amount left={row.total}/></strong>

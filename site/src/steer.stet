@@ -1,10 +1,11 @@
-// A butcher's chart of a steer, in which each class's color drains away as it's used up.
-import ../../share/beef { Class }
+// A butcher's chart of a steer, in which each class's color drains away as it's used up. It
+// leaves out an order's own classes.
+import ../../share/beef { Class, StandardClass }
 
 // A class's part of the drawing. The steer's outline cuts it to shape.
 data Region { x: Int, y: Int, width: Int, height: Int }
 
-table region_of(class: Class) -> Region {
+table region_of(class: StandardClass) -> Region {
   :stew   => Region { x: 72, y: 30, width: 48, height: 76 }
   :roast  => Region { x: 120, y: 30, width: 68, height: 76 }
   :steak  => Region { x: 188, y: 30, width: 112, height: 76 }
@@ -31,14 +32,16 @@ pub view Steer(percents: Map<Class, Int>, label: Str) {
     <path class="hide" d={tail}/>
     <path class="hide" d={outline}/>
     <g clip-path="url(#steer-outline)">
-      for class in Class.all { <Cut of={class} percent={percents.get(class) else 0}/> }
+      for class in StandardClass.all {
+        <Cut of={class} percent={percents.get(class.class) else 0}/>
+      }
     </g>
     <path class="hide" d={ear}/>
     <circle class="eye" cx="44" cy="68" r="2.6"/>
   </svg>
 }
 
-view Cut(of: Class, percent: Int) {
+view Cut(of: StandardClass, percent: Int) {
   live region = region_of(of)
   live filled = (@region.height * percent).ceil_div(100)
 

@@ -3,15 +3,15 @@ import fields
 import locale
 import extra/data_table { DataTable, column }
 import widgets/dialog
-import ../../share/beef { Class }
+import ../../share/class_list { Classes, Sorter }
 import ../../share/weights { Pounds, lb }
 import ../../src/takes { ListedTake, Receipt }
-import ./classes { ClassName, class_column }
+import ./classes { ClassName, Slot, class_column, slot_of }
 
 data Row {
   number: Int,
   title: Text,
-  class: Class,
+  class: Slot,
   weight: Pounds,
   household: Text,
   person: Text,
@@ -21,13 +21,13 @@ data Row {
 
 Row is fields.Fields
 
-fn to_row(taken: ListedTake) -> Row {
+fn to_row(taken: ListedTake, classes: Classes, sorter: Sorter) -> Row {
   ListedTake { item, at, household, person, approver, may_put_back } = taken
   approval = if approver is some(name) { ", approved by {name}" } else { "" }
   Row {
     number: item.number,
     title: item.title(),
-    class: item.label.class,
+    class: slot_of(classes, sorter.class_of(item.label)),
     weight: item.label.weight,
     household,
     person: "{person}{approval}",
@@ -36,12 +36,13 @@ fn to_row(taken: ListedTake) -> Row {
   }
 }
 
-pub view TakenTable(order_id: Text) {
+pub view TakenTable(order_id: Text, classes: Classes) {
   live taken = Server.takes.list(order_id)
-  live rows = @taken?.map(to_row)
+  live sorter = classes.sorter()
+  live rows = @taken?.map(it => to_row(it, classes, @sorter))
   live columns = [
     column("title", "Package"),
-    class_column(),
+    class_column(classes),
     column("weight", "Weight"),
     column("household", "Household", filter: true),
     column("person", "Taken by", cell_class: "wrap"),
@@ -60,7 +61,10 @@ pub view TakenTable(order_id: Text) {
     >
       view cell(row, field) {
         match field {
-          "class" => <ClassName of={row.class}/>
+          "class" => if classes.all().first_where(it => slot_of(classes, it) == row.class)
+              is some(class) {
+            <ClassName of={class} classes={classes}/>
+          }
           "weight" => "{lb(row.weight)}"
           "at" => "{locale.moment_date(row.at)}"
           "actions" => if row.may_put_back { <PutBackButton order_id={order_id} row={row}/> }

@@ -4,10 +4,12 @@ must only panic explicitly
 import widgets/toasts
 import ../../share/balance { excess_over }
 import ../../share/beef { Class, Item }
+import ../../share/class_list { Classes }
 import ../../share/weights { lb }
 import ../../src/balances { Standing }
 import ../../src/packages { Selection }
 import ../../src/takes { Receipt }
+import ./classes { Stocked }
 import ./standings { balance_in, total_left }
 
 data RecentTake { order_id: Text, news: Text, receipts: List<Receipt> }
@@ -45,13 +47,21 @@ pub view TakeButton(order_id: Text, taker: Standing, item: Item) {
 }
 
 // The bar that adds up the ticked packages. `children` is for any more buttons.
-pub view Basket(order_id: Text, taker: Standing, items: List<Item>, on.clear, children: view()) {
-  live overs = overs_of(items, taker)
-  live selection = Selection.of(items)
+pub view Basket(
+  order_id: Text,
+  classes: Classes,
+  taker: Standing,
+  ticked: List<Stocked>,
+  on.clear,
+  children: view(),
+) {
+  live items = ticked.map(it => it.item)
+  live overs = overs_of(classes, ticked, taker)
+  live selection = Selection.of(@items)
 
   <div class="card row basket">
     <p role="status">
-      <strong>{beef.itemize(items)}</strong>
+      <strong>{beef.itemize(@items)}</strong>
       if @selection is none {
         <small class="danger">"Tick up to {beef.max_selection} packages at a time."</small>
       } else if not @overs.is_empty() {
@@ -70,21 +80,21 @@ pub view Basket(order_id: Text, taker: Standing, items: List<Item>, on.clear, ch
           await on.clear()
         }
       >
-        if items.size == 1 { "Take it" } else { "Take these" }
+        if @items.size == 1 { "Take it" } else { "Take these" }
       </button>
     </div>
   </div>
 }
 
-fn overs_of(items: [Item], taker: Standing) -> List<Text> {
-  var overs = Class.all.filter_map(class => over_in(class, items, taker))
-  excess = excess_over(total_left(taker), items.sum(item => item.label.weight))
+fn overs_of(classes: Classes, ticked: [Stocked], taker: Standing) -> List<Text> {
+  var overs = classes.all().filter_map(class => over_in(classes, class, ticked, taker))
+  excess = excess_over(total_left(taker), ticked.sum(it => it.item.label.weight))
   if excess > 0 { overs.push("{lb(excess)} over the total for {taker.name}") }
   overs
 }
 
-fn over_in(class: Class, items: [Item], taker: Standing) -> Text? {
-  weight = items.filter(item => item.label.class == class).sum(item => item.label.weight)
+fn over_in(classes: Classes, class: Class, ticked: [Stocked], taker: Standing) -> Text? {
+  weight = ticked.filter(it => it.class == class).sum(it => it.item.label.weight)
   excess = balance_in(taker, class).excess(weight)
-  if weight > 0 and excess > 0 { "{lb(excess)} over in {class.noun}" } else { none }
+  if weight > 0 and excess > 0 { "{lb(excess)} over in {classes.noun(class)}" } else { none }
 }

@@ -2,11 +2,12 @@
 import widgets/dialog
 import widgets/relative_time { RelativeTime }
 import ../../share/beef { Portion }
+import ../../share/class_list { Classes }
 import ../../share/weights { lb }
 import ../../src/balances
 import ../../src/orders
 import ../../src/trades { ListedTrade }
-import ./classes { ClassName }
+import ./classes { ClassName, slot_of }
 import ./layout { OrderLayout }
 import ./offer_form { OfferForm }
 import ./standings { standing_of }
@@ -36,20 +37,23 @@ view TradesScreen(order_id: Text) at "/orders/{order_id}/trades" in OrderLayout 
     </p>
   } else {
     <div class="cards">
-      for trade in @offers { <OfferCard order_id={order_id} trade={trade}/> }
+      for trade in @offers {
+        <OfferCard order_id={order_id} classes={@order.classes} trade={trade}/>
+      }
     </div>
   }
   if not @settled.is_empty() {
     <section>
       <h2>"Settled"</h2>
       <ul class="list settled">
-        for trade in @settled { <SettledRow trade={trade}/> }
+        for trade in @settled { <SettledRow classes={@order.classes} trade={trade}/> }
       </ul>
     </section>
   }
   if @is_offering {
     <OfferForm
       order_id={order_id}
+      classes={@order.classes}
       ours={standing_of(@everyone, @order.household_id)}
       everyone={@everyone}
       on.close={@is_offering = false}
@@ -57,7 +61,7 @@ view TradesScreen(order_id: Text) at "/orders/{order_id}/trades" in OrderLayout 
   }
 }
 
-view OfferCard(order_id: Text, trade: ListedTrade) {
+view OfferCard(order_id: Text, classes: Classes, trade: ListedTrade) {
   <article class="card proposal">
     <hgroup>
       <h2>
@@ -68,10 +72,12 @@ view OfferCard(order_id: Text, trade: ListedTrade) {
     <div class="sides">
       <Side
         caption={caption_for(trade.from, is_ours: trade.may_withdraw, is_for_us: trade.may_answer)}
+        classes={classes}
         portion={trade.gives}
       />
       <Side
         caption={caption_for(trade.to, is_ours: trade.may_answer, is_for_us: trade.may_withdraw)}
+        classes={classes}
         portion={trade.gets}
       />
     </div>
@@ -79,10 +85,10 @@ view OfferCard(order_id: Text, trade: ListedTrade) {
     if trade.problem is some(problem) { <p class="alert warning">{problem}</p> }
     for shortage in trade.shortages {
       <p class="alert warning">
-        "The freezer is {lb(shortage.weight)} short of {shortage.class.noun}."
+        "The freezer is {lb(shortage.weight)} short of {classes.noun(shortage.class)}."
       </p>
     }
-    <OfferButtons order_id={order_id} trade={trade}/>
+    <OfferButtons order_id={order_id} classes={classes} trade={trade}/>
   </article>
 }
 
@@ -90,19 +96,19 @@ fn caption_for(giver: Str, is_ours: Bool, is_for_us: Bool) -> Text {
   if is_ours { "You give" } else if is_for_us { "You get" } else { "From {giver}" }
 }
 
-view Side(caption: Str, portion: Portion) {
-  <div class="trade-side beef-{portion.class.name}">
+view Side(caption: Str, classes: Classes, portion: Portion) {
+  <div class="trade-side beef-{slot_of(classes, portion.class).name}">
     <small class="muted">{caption}</small>
     <p class="figure">{lb(portion.weight)}</p>
-    <ClassName of={portion.class}/>
+    <ClassName of={portion.class} classes={classes}/>
   </div>
 }
 
-view OfferButtons(order_id: Text, trade: ListedTrade) {
+view OfferButtons(order_id: Text, classes: Classes, trade: ListedTrade) {
   action accept() {
     skip if running
 
-    detail = "You give {trade.gets.in_words()}, and get {trade.gives.in_words()}. Only another trade can undo that."
+    detail = "You give {classes.in_words(trade.gets)}, and get {classes.in_words(trade.gives)}. Only another trade can undo that."
     if await dialog.confirm("Trade with {trade.from}?", detail, accept: "Make the trade") {
       await Server.trades.accept(order_id, trade.id)
     }
@@ -121,10 +127,10 @@ view OfferButtons(order_id: Text, trade: ListedTrade) {
   </footer>
 }
 
-view SettledRow(trade: ListedTrade) {
+view SettledRow(classes: Classes, trade: ListedTrade) {
   <li>
     <div>
-      "{trade.gives.in_words()} for {trade.gets.in_words()}"
+      "{classes.in_words(trade.gives)} for {classes.in_words(trade.gets)}"
       <small>"Offered by {trade.from} to {trade.to}"</small>
     </div>
     <span class="badge outcome" class.success={trade.status == :accepted}>{trade.status.name}</span>

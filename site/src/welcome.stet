@@ -1,6 +1,6 @@
 // What a visitor sees, at whatever address they came to.
 import router
-import ../../share/beef { Class }
+import ../../share/beef { StandardClass }
 import ./sign_in { SignInForm }
 import ./steer { Steer }
 
@@ -8,7 +8,7 @@ pub view Welcome() {
   <main class="welcome">
     <div class="stack">
       <Steer
-        percents={Map.of(Class.all, class => (class, 100))}
+        percents={Map.of(StandardClass.all, it => (it.class, 100))}
         label="A butcher's chart of a steer"
       />
       <h1>"Our Share of the Steer"</h1>

@@ -1,0 +1,76 @@
+// An order's classes, what they're called, and which one each package counts in.
+import unicode
+import ./beef { Class, ClassId, Cut, Label, Portion, StandardClass }
+import ./weights { lb }
+
+pub const max_own = 10
+pub const max_cuts = 20
+
+pub type OwnName = Text where not it.is_blank() and it.char_count() <= 20
+pub type Cuts = List<Cut> where 1 <= it.size <= max_cuts
+
+// This is a number among the colors that the page has for an order's own classes.
+pub type Color = Int where 1 <= it <= max_own
+
+pub data OwnClass { key id: ClassId, name: OwnName, cuts: Cuts, color: Color }
+
+pub fn OwnClass.names_cut(self, cut: Str) -> Bool {
+  @cuts.any(named => unicode.name_key(named) == unicode.name_key(cut))
+}
+
+pub type OwnClasses = List<OwnClass>
+  where it.size <= max_own and it.all(one => it.count(other => other.id == one.id) == 1)
+
+// The standard six, and those that an order has added.
+pub data Classes { own: OwnClasses = [] }
+
+pub fn Classes.all(self) -> List<Class> {
+  StandardClass.all.map(it => it.class) + @own.map(it => Class.own(it.id))
+}
+
+pub fn Classes.find(self, class: Class) -> read OwnClass? {
+  @own.first_where(it => class == :own(it.id))
+}
+
+pub fn Classes.title(self, class: Class) -> Text {
+  if class.standard() is some(standard) { standard.title } else { @own_name(class) }
+}
+
+// This is for the middle of a sentence.
+pub fn Classes.noun(self, class: Class) -> Text {
+  if class.standard() is some(standard) { standard.noun } else { @own_name(class) }
+}
+
+fn Classes.own_name(self, class: Class) -> Text { @find(class)?.name else "a former class" }
+
+pub fn Classes.in_words(self, portion: Portion) -> Text {
+  "{lb(portion.weight)} of {@noun(portion.class)}"
+}
+
+// Says which class a package counts in. Making one reads every cut, so use it for many packages.
+pub type Sorter { by_cut: Map<Text, ClassId> }
+
+pub fn Classes.sorter(self) -> Sorter {
+  var by_cut = Map<Text, ClassId>()
+  for class in @own {
+    for cut in class.cuts { by_cut[unicode.name_key(cut)] = class.id }
+  }
+
+  Sorter { by_cut }
+}
+
+// The classes that any of these packages count in.
+pub fn Classes.counting(self, labels: [Label]) -> List<Class> {
+  sorter = @sorter()
+  found = labels.map(label => sorter.class_of(label))
+  @all().filter(class => found.has(class))
+}
+
+pub fn Sorter.class_of(self, label: Label) -> Class {
+  if @own_class_for(label.cut) is some(id) { :own(id) } else { label.class.class }
+}
+
+pub fn Sorter.own_class_for(self, cut: Str) -> ClassId? {
+  if @by_cut.is_empty() { return none }  // Most orders then do no work for each package.
+  @by_cut.get(unicode.name_key(cut))
+}
