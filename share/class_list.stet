@@ -22,7 +22,11 @@ pub type OwnClasses = List<OwnClass>
   where it.size <= max_own and it.all(one => it.count(other => other.id == one.id) == 1)
 
 // The standard six, and those that an order has added.
-pub data Classes { own: OwnClasses = [] }
+pub data Classes {
+  own: OwnClasses = [],
+  // No id is used again, so a screen that's out of date can't mean another class.
+  last_id: Int = 0,
+}
 
 pub fn Classes.all(self) -> List<Class> {
   StandardClass.all.map(it => it.class) + @own.map(it => Class.own(it.id))

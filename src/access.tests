@@ -8,6 +8,7 @@ import ./fixtures { Steer, admit, lees, okafors, parks, set_shares, stocked }
 import ./households
 import ./main { play }
 import ./orders { Details }
+import ./own_classes { Definition }
 import ./packages
 import ./people { invited }
 import ./requests
@@ -79,8 +80,8 @@ const only_for_admins = """
 
 const only_for_organizers = """
   /_calls/orders/update /_calls/orders/delete /_calls/invitations/create /_calls/households/*
-  /_calls/packages/* /_calls/requests/* except /_calls/households/people /_calls/packages/list
-  /_calls/requests/list /_calls/requests/ask /_calls/requests/withdraw
+  /_calls/own_classes/* /_calls/packages/* /_calls/requests/* except /_calls/households/people
+  /_calls/packages/list /_calls/requests/list /_calls/requests/ask /_calls/requests/withdraw
   """
 
 // This is called for each of two users, on one server. If the test can't make an export work, it
@@ -129,6 +130,7 @@ fn set_up_order(organizer: TestClient, name: Str) -> Steer {
 fn use_everything(steer: Steer, name: Str) {
   Steer { id, ann, bo, .. } = steer
   steer.reweigh(1, 1.5)
+  _ = steer.add_class(Definition { name: "{name}'s best", cuts: ["{name} tongue"] })
   ann.send(Server.packages.remove(id, steer.items([16])))
   bo.send(Server.takes.put_back(id, steer.take_for(bo, lees, [9])))
   _ = steer.take_for(bo, lees, [2])

@@ -1,13 +1,16 @@
 // The order that most scenes begin with.
 import calls { Edit, Seen }
 import server/scenarios { TestClient }
-import ../share/beef { Item, Label }
-import ../share/weights { Weight }
+import ../share/beef { Class, Item, Label }
+import ../share/class_list { OwnClass }
+import ../share/weights { Pounds, Weight }
 import ./account { joined }
 import ./activity
+import ./balances
 import ./households { Shares }
 import ./invitations
 import ./orders
+import ./own_classes { ClassChange, Definition }
 import ./packages
 import ./records { Household, HouseholdId }
 import ./requests
@@ -78,6 +81,46 @@ pub fn with_steak_gone() -> Steer {
   steer.approve_for(house_a, 2)
   _ = steer.take_for(steer.cy, house_c, [3])
   steer
+}
+
+// A, B and C are each owed 9 lb of steak and 6 lb of ground beef.
+//
+// Steak    #1–3 Ribeye 2.00, #4–6 Filet 1.00, #7–15 Round steak 2.00
+// Ground   #16–33 Ground beef 1.00
+pub fn with_prized_cuts() -> Steer {
+  (ann, id) = start_order()
+  set_shares(ann, id, [house_a, house_b, house_c])
+  (bo, cy) = (admit(ann, id, house_b, "bo"), admit(ann, id, house_c, "cy"))
+  _ = ann.send(Server.packages.add(id, "Ribeye", :steak, "3x2"))
+  _ = ann.send(Server.packages.add(id, "Filet", :steak, "3x1"))
+  _ = ann.send(Server.packages.add(id, "Round steak", :steak, "9x2"))
+  _ = ann.send(Server.packages.add(id, "Ground beef", :ground, "18x1"))
+  Steer { id, ann, bo, cy }
+}
+
+pub const prime: Definition = Definition { name: "Prime", cuts: ["Ribeye", "Filet"] }
+
+// Ann looks at the figures, and saves.
+pub fn Steer.change_classes(self, change: ClassChange) {
+  figures = @ann.send(Server.own_classes.preview(@id, change))
+  @ann.send(Server.own_classes.save(@id, change, Seen.of(figures)))
+}
+
+pub fn Steer.add_class(self, definition: Definition) -> Class {
+  @change_classes(:add(definition))
+  :own(@own_class(definition.name).id)
+}
+
+pub fn Steer.own_class(self, name: Str) -> OwnClass {
+  @ann.send(Server.orders.summary(@id)).classes.own.first_where(it => it.name == name)
+    else panic("there's no such class")
+}
+
+// What each household has left.
+pub fn Steer.left_in(self, class: Class) -> List<Pounds> {
+  @ann.send(Server.balances.everyone(@id)).flat_map(standing => {
+    standing.balances.filter(it => it.class == class).map(it => it.left())
+  })
 }
 
 // These packages, as a screen would show them now.

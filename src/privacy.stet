@@ -9,6 +9,7 @@ import ./activity
 import ./balances
 import ./households { Shares }
 import ./orders { Details }
+import ./own_classes { ClassChange, Figures }
 import ./packages { Selection }
 import ./records { HouseholdId, Note }
 import ./requests { Question }
@@ -34,6 +35,8 @@ pub type Call =
   | set_shares(Edit<Shares>)
   | set_organizer(person_id: Text, is_organizer: Bool)
   | remove_person(person_id: Text)
+  | preview_classes(ClassChange)
+  | save_classes(change: ClassChange, seen: Seen<List<Figures>>)
   | add_packages(cut: Cut, class: StandardClass, weights: Text)
   | relabel(number: Int, change: Edit<Label>)
   | remove_packages(Selection)
@@ -134,6 +137,8 @@ fn make(edit db: State, edit tx: Tx, user: User, now: Now, order_id: Text, call:
     :set_organizer(id, is_organizer) =>
       households.set_organizer(user, edit db, edit tx, order_id, id, is_organizer)
     :remove_person(id) => households.remove_person(user, edit db, edit tx, order_id, id)
+    :preview_classes(change) => _ = own_classes.preview(user, db, order_id, change)
+    :save_classes(change, seen) => own_classes.save(user, edit db, edit tx, order_id, change, seen)
     :add_packages(cut, class, listed) =>
       _ = packages.add(user, edit db, edit tx, order_id, cut, class, listed)
     :relabel(number, change) =>

@@ -3,9 +3,10 @@ import server/scenarios { Reply, TestClient }
 import server/two_worlds
 import ../share/beef { Item, Label, Portion }
 import ./account { signed_in }
-import ./fixtures { Steer, admit, lees, okafors, parks, set_shares, stocked }
+import ./fixtures { Steer, admit, lees, okafors, parks, prime, set_shares, stocked }
 import ./households { Shares, id_of }
 import ./main { play }
+import ./own_classes { Definition }
 import ./records { Household }
 import ./takes { Receipt }
 
@@ -28,6 +29,7 @@ fn have_a_busy_day(steer: Steer) -> Reply {
   steer.reweigh(2, 1.25)
   ann.send(Server.packages.remove(id, steer.items([5])))
   set_shares(ann, id, [okafors, Household { ..lees, parts: 5 }, parks])
+  _ = steer.add_class(Definition { name: "Roasts", cuts: ["Chuck roast"] })
   ann.post_call(Server.packages.add(id, "Oxtail", :bones, "2x1"))
 }
 
@@ -54,6 +56,8 @@ fn probe(outsider: TestClient, id: Str, ribeye: Item) {
     outsider.post_call(Server.takes.put_back(id, [Receipt { number: 1, at: Moment.epoch() }])),
     outsider.post_call(Server.takes.take_out(id, lees.id, [ribeye])),
     outsider.post_call(Server.packages.remove(id, [ribeye])),
+    outsider.post_call(Server.own_classes.preview(id, :add(prime))),
+    outsider.post_call(Server.own_classes.save(id, :add(prime), Seen.of([]))),
   ]
 }
 

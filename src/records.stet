@@ -80,7 +80,7 @@ pub data Trade {
 
 pub fn Trade.is_in(self, class: Class) -> Bool { class == @gives.class or class == @gets.class }
 
-pub type Topic = order | households | packages | takes | requests | trades
+pub type Topic = order | households | packages | takes | requests | trades | classes
 
 // One line of an order's activity. `text` is written at the time, so it keeps the names and the
 // weights as they were then.

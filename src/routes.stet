@@ -8,6 +8,7 @@ import ./balances
 import ./households
 import ./invitations
 import ./orders
+import ./own_classes
 import ./packages
 import ./people
 import ./requests
@@ -30,6 +31,7 @@ pub fn add(edit router: backend.Router) {
   households.add_routes(edit router)
   invitations.add_routes(edit router)
   orders.add_routes(edit router)
+  own_classes.add_routes(edit router)
   packages.add_routes(edit router)
   people.add_routes(edit router)
   requests.add_routes(edit router)

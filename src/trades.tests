@@ -1,9 +1,7 @@
 import tasks
 import test_tabs { css }
 import server/scenarios { TestClient, wait }
-import ../share/beef { Class, TradedWeight }
-import ../share/weights { Pounds }
-import ./balances
+import ../share/beef { TradedWeight }
 import ./fixtures {
   Steer, admit, house_a, house_b, house_c, in_thirds, lees, okafors, parks, stocked,
   with_steak_gone,
@@ -31,21 +29,14 @@ fn bo_offers(
   copy steer.bo.send(Server.trades.list(steer.id))[0].id
 }
 
-// What each household has left.
-fn left_in(steer: Steer, class: Class) -> List<Pounds> {
-  steer.ann.send(Server.balances.everyone(steer.id)).flat_map(standing => {
-    standing.balances.filter(it => it.class == class).map(it => it.left())
-  })
-}
-
 test "an offer moves nothing until it's accepted, and then a bigger steak fits" {
   play(() => {
     steer = stocked()
     id = bo_offers(steer, parks)
-    expect left_in(steer, :steak) == [4, 2, 2]
+    expect steer.left_in(:steak) == [4, 2, 2]
 
     steer.cy.send(Server.trades.accept(steer.id, id))
-    expect left_in(steer, :steak) == [4, 0.5, 3.5] and left_in(steer, :ground) == [6, 6, 0]
+    expect steer.left_in(:steak) == [4, 0.5, 3.5] and steer.left_in(:ground) == [6, 6, 0]
     expect steer.latest_event()
       == "cy accepted a trade of 1.50 lb of steak from Lees for 3.00 lb of ground beef from Parks"
 
@@ -109,7 +100,7 @@ test "steak that's offered to two households, who accept at once, goes to one" {
       replies =
         tasks.map_index(2, i => rivals[i].0.post_call(Server.trades.accept(steer.id, rivals[i].1)))
       expect replies.count(reply => reply.status() == 200) == 1
-      expect left_in(steer, :steak)[1] == 0.5 and left_in(steer, :steak).sum() == 8
+      expect steer.left_in(:steak)[1] == 0.5 and steer.left_in(:steak).sum() == 8
     })
   })
 }
@@ -152,7 +143,7 @@ test "an offer can't be accepted once whoever made it has been removed" {
     refusal = "This was offered by mal, who is no longer in Lees."
     listed = copy steer.cy.send(Server.trades.list(steer.id))[0]
     expect steer.cy.send(Server.trades.accept(steer.id, listed.id)) fails e and e.message == refusal
-    expect listed.problem == refusal and left_in(steer, :steak) == [4, 2, 2]
+    expect listed.problem == refusal and steer.left_in(:steak) == [4, 2, 2]
     steer.bo.send(Server.trades.withdraw(steer.id, listed.id))
   })
 }
@@ -186,7 +177,7 @@ test "a household that's over can trade back to zero, but not go over its total"
       and e.message == "That would put A 0.01 lb over their total."
 
     steer.ann.send(Server.trades.accept(steer.id, bo_offers(steer, house_a, gives: 4, gets: 6)))
-    expect left_in(steer, :steak) == [0, 0, 0] and left_in(steer, :ground) == [0, 12, 6]
+    expect steer.left_in(:steak) == [0, 0, 0] and steer.left_in(:ground) == [0, 12, 6]
   })
 }
 
@@ -201,7 +192,7 @@ test "the weight that a trade costs has to fit the total when it's accepted, too
 
     // A is 1 lb over in total, which doesn't stop a trade that costs it no weight.
     steer.ann.send(Server.trades.accept(steer.id, even))
-    expect left_in(steer, :steak) == [-3, 3, 0] and left_in(steer, :ground) == [2, 7, 6]
+    expect steer.left_in(:steak) == [-3, 3, 0] and steer.left_in(:ground) == [2, 7, 6]
   })
 }
 
@@ -265,7 +256,7 @@ test "an offer that can no longer be met says so, and a third household only wat
     expect cys.is_visible("There's only 1.00 lb of steak left for Lees to trade.")
     expect cys.is_disabled("Accept")
     cys.click("Decline")
-    expect cys.texts(css(".outcome")) == ["declined"] and left_in(steer, :ground) == [6, 3, 3]
+    expect cys.texts(css(".outcome")) == ["declined"] and steer.left_in(:ground) == [6, 3, 3]
   })
 }
 
@@ -290,7 +281,7 @@ test "an offer can't be accepted while its steak is gone, and can once that's pu
     expect cys.count(css(".proposal .alert")) == 0
     cys.click("Accept")
     cys.click("Make the trade")
-    expect left_in(steer, :steak) == [0, 0, 4]
+    expect steer.left_in(:steak) == [0, 0, 4]
   })
 }
 
@@ -308,7 +299,7 @@ test "a household can trade for all that the freezer holds, and is told that it'
     expect cys.texts(css(".proposal .alert")) == ["The freezer is 2.00 lb short of steak."]
     cys.click("Accept")
     cys.click("Make the trade")
-    expect left_in(steer, :steak) == [-2, 2, 6]
+    expect steer.left_in(:steak) == [-2, 2, 6]
   })
 }
 

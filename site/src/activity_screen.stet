@@ -36,6 +36,7 @@ pub view EventList(events: [ListedEvent]) {
             :takes => <Icon name={icons.shopping_basket}/>
             :requests => <Icon name={icons.hand}/>
             :trades => <Icon name={icons.arrow_left_right}/>
+            :classes => <Icon name={icons.tags}/>
           }
         </span>
         <div>

@@ -1,0 +1,168 @@
+// The classes that an order adds for the cuts that it prizes. A change is saved in the order's own
+// row, and touches no package, since the ledger works out what each one counts in.
+import calls { Seen }
+import unicode
+import server/backend { Tx, User }
+import server/private_rows { Private }
+import ../share/beef { ClassId, Cut, StandardClass }
+import ../share/class_list {
+  Classes, Color, Cuts, OwnClass, OwnClasses, OwnName, max_cuts, max_own,
+}
+import ../share/weights { Pounds }
+import ./access { Viewer }
+import ./activity
+import ./ledger { Ledger }
+import ./records { HouseholdId, Order }
+import ./state { State }
+
+// A class as the organizer typed it.
+pub data Definition { name: Text, cuts: List<Text> }
+
+// `was` is the class as their screen showed it.
+pub type ClassChange = add(Definition) | update(was: OwnClass, now: Definition)
+
+// What each household would have left in one class. That's one of the six, or else the one that's
+// being changed, since no cut can come from another of the order's own.
+pub data Figures { class: StandardClass?, left: List<Left> }
+pub data Left { key household_id: HouseholdId, weight: Pounds }
+
+// Gives the classes whose figures would change, or refuses as saving would.
+export query preview(user: User, db: State, order_id: Text, change: ClassChange) -> List<Figures> {
+  plan(db, access.organizer(db, user, order_id), change).figures
+}
+
+export mutation save(
+  user: User,
+  edit db: State,
+  edit tx: Tx,
+  order_id: Text,
+  change: ClassChange,
+  seen: Seen<List<Figures>>,
+) {
+  viewer = access.organizer(db, user, order_id)
+  (before, Plan { order, figures }) = (viewer.order(db).classes, plan(db, viewer, change))
+  seen.check_unchanged(figures, "The figures have changed. Check the new ones, and save again.")
+  if order.classes == before { return }
+
+  db.orders.put(order_id, Private(order_id, order))
+  activity.record(edit db, edit tx, order_id, :classes, describe(change))
+}
+
+// The order as a change would leave it.
+data Plan { order: Order, figures: List<Figures> }
+
+fn plan(db: State, viewer: Viewer, change: ClassChange) -> Plan {
+  (order, packages, trades) = (viewer.order(db), viewer.packages(db), viewer.trades(db))
+  next = Order { ..order, classes: apply(order.classes, change) }
+  (before, after) = (Ledger(order, packages, trades), Ledger(next, packages, trades))
+  Plan { order: next, figures: changed_figures(before, after) }
+}
+
+fn changed_figures(before: Ledger, after: Ledger) -> List<Figures> {
+  after.classes
+    .filter(
+      class => after.households.any(
+        it => after.balance(it.id, class) != before.balance(it.id, class)
+      )
+    )
+    .map(class => Figures {
+      class: class.standard(),
+      left: after.households.map(it => Left {
+        household_id: it.id,
+        weight: after.balance(it.id, class).left(),
+      }),
+    })
+}
+
+// ## The list of classes
+
+fn apply(classes: Classes, change: ClassChange) -> Classes {
+  var own: List<OwnClass> = copy classes.own, last_id = classes.last_id
+  match change {
+    :add(typed) => {
+      if own.size >= max_own {
+        fail calls.invalid("An order can have up to {max_own} classes of its own.")
+      }
+
+      last_id += 1
+      (name, cuts) = tidy(typed)
+      check_free(own, name, cuts)
+      own.push(OwnClass { id: ClassId(last_id), name, cuts, color: free_color(own) })
+    }
+    :update(was, now) => {
+      position = position_of(own, was)
+      (name, cuts) = tidy(now)
+      check_free(own.filter(other => other.id != was.id), name, cuts)
+      own[position] = OwnClass { ..was, name, cuts }
+    }
+  }
+
+  Classes { ..classes, own: OwnClasses.of(own) else panic("each class has a new id"), last_id }
+}
+
+// Another organizer may have changed the class since this one's screen showed it.
+fn position_of(own: [OwnClass], shown: OwnClass) -> Int {
+  position = own.find_where(it => it.id == shown.id)
+    else fail calls.not_found("{shown.name} has been removed.")
+  if own[position] != shown {
+    fail calls.invalid("{shown.name} has just been changed. Close this, check it, and try again.")
+  }
+
+  position
+}
+
+fn tidy(typed: Definition) -> (OwnName, Cuts) {
+  name = OwnName.of(unicode.trim(typed.name))
+    else fail calls.invalid("Enter a name of up to 20 characters.", field: "name")
+
+  var cuts = List<Cut>(), keys = Set<Text>()
+  for entered in typed.cuts {
+    cut = Cut.of(unicode.trim(entered))
+      else fail calls.invalid("Name each cut, in up to 40 characters.", field: "cuts")
+    if keys.add(unicode.name_key(cut)) { cuts.push(cut) }
+  }
+
+  (name, Cuts.of(cuts) else fail calls.invalid("Choose from 1 to {max_cuts} cuts.", field: "cuts"))
+}
+
+fn check_free(others: [OwnClass], name: Str, cuts: [Cut]) {
+  standard_names = StandardClass.all.flat_map(it => [Text(it.title), Text(it.noun)])
+  for used in standard_names + others.map(it => Text(it.name)) {
+    if unicode.name_key(used) == unicode.name_key(name) {
+      fail calls.invalid("There's already a class called {used}.", field: "name")
+    }
+  }
+
+  for cut in cuts {
+    if others.first_where(other => other.names_cut(cut)) is some(other) {
+      fail calls.invalid("{cut} is already in {other.name}.", field: "cuts")
+    }
+  }
+}
+
+fn free_color(own: [OwnClass]) -> Color {
+  for color in 1..=max_own {
+    if not own.any(it => it.color == color) { return color }
+  }
+
+  panic("there's a color for each class")
+}
+
+fn describe(change: ClassChange) -> Text {
+  match change {
+    :add(typed) => {
+      (name, cuts) = tidy(typed)
+      "added the class {name}, for {cuts.join(", ")}"
+    }
+    :update(was, now) => {
+      (name, cuts) = tidy(now)
+      var changes = List<Text>()
+      if name != was.name { changes.push("renamed the class {was.name} to {name}") }
+      if cuts != was.cuts {
+        changes.push("changed the cuts of {name} from {was.cuts.join(", ")} to {cuts.join(", ")}")
+      }
+
+      changes.join(", and ")
+    }
+  }
+}

@@ -1,0 +1,198 @@
+// fixtures.tests has the packages and the shares.
+import calls { Edit }
+import tasks
+import server/scenarios
+import ../share/beef { Label }
+import ./fixtures { Steer, house_a, house_b, house_c, prime, with_prized_cuts }
+import ./main { play }
+import ./takes { Receipt }
+import ./balances
+import ./packages
+import ./requests
+import ./orders
+
+with scenarios
+
+fn total_left(steer: Steer, position: Int) -> Pounds {
+  steer.ann.send(Server.balances.everyone(steer.id))[position].balances.sum(it => it.left())
+}
+
+fn weights_of(figures: [Figures]) -> List<(StandardClass?, List<Pounds>)> {
+  figures.map(it => (it.class, it.left.map(left => left.weight)))
+}
+
+fn correct_cut(steer: Steer, number: Int, cut: Cut) {
+  label = steer.item(number).label
+  _ = steer.ann.send(Server.packages.relabel(steer.id, number, Edit.of(label, Label {
+    ..label,
+    cut,
+  })))
+}
+
+test "a class has shares of its own, which takes and requests go by" {
+  play(() => {
+    steer = with_prized_cuts()
+    class = steer.add_class(prime)
+    expect steer.latest_event() == "ann added the class Prime, for Ribeye, Filet"
+    expect steer.left_in(class) == [3, 3, 3]
+    expect steer.left_in(:steak) == [6, 6, 6] and steer.left_in(:ground) == [6, 6, 6]
+
+    _ = steer.take_for(steer.bo, house_b, [1, 4])
+    expect steer.take_for(steer.bo, house_b, [5]) fails e
+      and e.message.starts_with("That would put B 1.00 lb over in Prime.")
+    _ = steer.take_for(steer.bo, house_b, [7])
+
+    steer.bo.send(Server.requests.ask(steer.id, house_b.id, steer.item(5), ""))
+    question = steer.ann.send(Server.requests.list(steer.id))[0].question
+    steer.ann.send(Server.requests.approve(steer.id, Seen.of(question)))
+    expect steer.left_in(class) == [3, -1, 3] and total_left(steer, 1) == 9
+  })
+}
+
+test "takes stand, and saving is refused if the figures have changed since they were shown" {
+  play(() => {
+    steer = with_prized_cuts()
+    Steer { id, ann, cy, .. } = steer
+    receipts = steer.take_for(ann, house_a, [1, 2, 3])
+    shown = ann.send(Server.own_classes.preview(id, :add(prime)))
+    expect weights_of(shown) == [(:steak, [6, 6, 6]), (none, [-3, 3, 3])]
+
+    _ = steer.take_for(cy, house_c, [4])
+    expect ann.send(Server.own_classes.save(id, :add(prime), Seen.of(shown))) fails e
+      and e.message.starts_with("The figures have changed.")
+    expect ann.send(Server.orders.summary(id)).classes.own.is_empty()
+    again = ann.send(Server.own_classes.preview(id, :add(prime)))
+    expect weights_of(again) == [(:steak, [6, 6, 6]), (none, [-3, 3, 2])]
+
+    // Neither of these changes a figure that she was shown.
+    _ = steer.take_for(cy, house_c, [16])
+    _ = steer.add_class(Definition { name: "Odd bits", cuts: ["Tongue"] })
+    ann.send(Server.own_classes.save(id, :add(prime), Seen.of(again)))
+    expect steer.taken_numbers() == [1, 2, 3, 4, 16] and total_left(steer, 0) == 9
+
+    ann.send(Server.takes.put_back(id, [receipts[2]]))
+    expect steer.left_in(:own(steer.own_class("Prime").id)) == [-1, 3, 2]
+  })
+}
+
+test "a package that's listed or corrected later counts by its cut" {
+  play(() => {
+    steer = with_prized_cuts()
+    class = steer.add_class(prime)
+    _ = steer.ann.send(Server.packages.add(steer.id, "ribeye", :roast, "3"))
+    expect steer.left_in(class) == [4, 4, 4] and steer.left_in(:roast) == [0, 0, 0]
+
+    correct_cut(steer, 7, "Filet")
+    expect steer.latest_event()
+      == "ann changed #7 from Round steak (2.00 lb of steak) to Filet (2.00 lb of Prime, listed as steak)"
+    expect steer.left_in(class) == [4.67, 4.67, 4.66]
+    expect steer.left_in(:steak) == [5.34, 5.33, 5.33]
+
+    before = steer.ann.send(Server.balances.everyone(steer.id))
+    correct_cut(steer, 8, "Ribeye cap")
+    expect steer.ann.send(Server.balances.everyone(steer.id)) == before
+  })
+}
+
+test "a member can see a class's cuts, but can't add or change one" {
+  play(() => {
+    steer = with_prized_cuts()
+    _ = steer.add_class(prime)
+    expect steer.bo.send(Server.orders.summary(steer.id)).classes.own[0].cuts == ["Ribeye", "Filet"]
+
+    other = Definition { name: "Odd bits", cuts: ["Tongue"] }
+    changes: List<ClassChange> = [:add(other), :update(steer.own_class("Prime"), other)]
+    for change in changes {
+      seen = Seen.of(steer.ann.send(Server.own_classes.preview(steer.id, change)))
+      expect steer.bo.send(Server.own_classes.save(steer.id, change, seen)) fails e
+        and e.kind is :forbidden
+      expect steer.bo.send(Server.own_classes.preview(steer.id, change)) fails e
+        and e.kind is :forbidden
+    }
+  })
+}
+
+fn numbered_cuts(count: Int) -> List<Text> { List.filled_by(count, at => "Cut {at}") }
+
+test "a class needs a name and cuts that no other has" {
+  (name, cuts, refusal) = each<(Text, List<Text>, Text)>(
+    (" prime", ["Tongue"], "There's already a class called Prime."),
+    ("STEAK", ["Tongue"], "There's already a class called Steak."),
+    ("Ground Beef", ["Tongue"], "There's already a class called ground beef."),
+    (" \u{a0}", ["Tongue"], "Enter a name of up to 20 characters."),
+    ("é".repeat(21), ["Tongue"], "Enter a name of up to 20 characters."),
+    ("Odd bits", [], "Choose from 1 to 20 cuts."),
+    ("Odd bits", numbered_cuts(21), "Choose from 1 to 20 cuts."),
+    ("Odd bits", ["Tongue", " "], "Name each cut, in up to 40 characters."),
+    ("Odd bits", ["Tongue", "FILET "], "FILET is already in Prime."),
+  )
+
+  play(() => {
+    steer = with_prized_cuts()
+    _ = steer.add_class(prime)
+    _ = steer.add_class(Definition { name: "Offal", cuts: ["Liver"] })
+    typed = Definition { name, cuts }
+    changes: List<ClassChange> = [:add(typed), :update(steer.own_class("Offal"), typed)]
+    for change in changes {
+      expect steer.ann.send(Server.own_classes.save(steer.id, change, Seen.of([]))) fails e
+        and e.message == refusal
+    }
+  })
+}
+
+test "an order has up to ten classes of its own, each with a color and up to 20 different cuts" {
+  play(() => {
+    steer = with_prized_cuts()
+    steer.change_classes(:add(Definition {
+      name: " {"é".repeat(20)} ",
+      cuts: numbered_cuts(20) + [" CUT 0"],
+    }))
+
+    expect steer.own_class("é".repeat(20)).cuts.map(it => Text(it)) == numbered_cuts(20)
+
+    for n in 2..=10 {
+      _ = steer.add_class(Definition { name: "Class {n}", cuts: ["Other {n}"] })
+    }
+
+    expect Set.of(
+      steer.ann.send(Server.orders.summary(steer.id)).classes.own.map(it => it.color)
+    ).size == 10
+    expect steer.add_class(prime) fails e
+      and e.message == "An order can have up to 10 classes of its own."
+  })
+}
+
+test "a dropped cut counts where it's listed again, and a new name changes no figure" {
+  play(() => {
+    steer = with_prized_cuts()
+    class = steer.add_class(prime)
+    renaming = ClassChange.update(steer.own_class("Prime"), Definition { ..prime, name: "PRIME" })
+    expect steer.ann.send(Server.own_classes.preview(steer.id, renaming)).is_empty()
+    steer.change_classes(renaming)
+    expect steer.latest_event() == "ann renamed the class Prime to PRIME"
+    expect steer.change_classes(renaming) fails e
+      and e.message.starts_with("Prime has just been changed.")
+
+    best = Definition { name: "Best", cuts: ["Ribeye"] }
+    for name in ["PRIME", "Best"] { steer.change_classes(:update(steer.own_class(name), best)) }
+    expect steer.latest_event()
+      == "ann renamed the class PRIME to Best, and changed the cuts of Best from Ribeye, Filet to Ribeye"
+    expect steer.left_in(class) == [2, 2, 2] and steer.left_in(:steak) == [7, 7, 7]
+  })
+}
+
+test "of three classes that are added for one cut at once, one is saved" {
+  play(() => {
+    steer = with_prized_cuts()
+    seen = Seen.of(steer.ann.send(Server.own_classes.preview(steer.id, :add(prime))))
+    simulate(only: [], () => {
+      replies = tasks.map_index(3, i => {
+        change = ClassChange.add(Definition { ..prime, name: "Prime {i}" })
+        steer.ann.post_call(Server.own_classes.save(steer.id, change, seen))
+      })
+
+      expect replies.count(reply => reply.status() == 200) == 1
+      expect replies.count(reply => reply.contains("Ribeye is already in Prime")) == 2
+    })
+  })
+}
