@@ -70,6 +70,21 @@ pub fn Classes.counting(self, labels: [Label]) -> List<Class> {
   @all().filter(class => found.has(class))
 }
 
+// The classes that any of these packages would move into or out of.
+pub fn Classes.disturbed_by(self, next: Classes, labels: [Label]) -> Set<Class> {
+  (before, after) = (@sorter(), next.sorter())
+  var disturbed = Set<Class>()
+  for label in labels {
+    (from, to) = (before.class_of(label), after.class_of(label))
+    if from != to {
+      _ = disturbed.add(from)
+      _ = disturbed.add(to)
+    }
+  }
+
+  disturbed
+}
+
 pub fn Sorter.class_of(self, label: Label) -> Class {
   if @own_class_for(label.cut) is some(id) { :own(id) } else { label.class.class }
 }

@@ -1,7 +1,7 @@
 // The order that most scenes begin with.
 import calls { Edit, Seen }
 import server/scenarios { TestClient }
-import ../share/beef { Class, Item, Label }
+import ../share/beef { Class, Item, Label, Portion }
 import ../share/class_list { OwnClass }
 import ../share/weights { Pounds, Weight }
 import ./account { joined }
@@ -15,6 +15,7 @@ import ./packages
 import ./records { Household, HouseholdId }
 import ./requests
 import ./takes { Receipt }
+import ./trades { ListedTrade }
 
 pub const okafors: Household = Household { id: HouseholdId(1), name: "Okafors", parts: 2 }
 pub const lees: Household = Household { id: HouseholdId(2), name: "Lees", parts: 1 }
@@ -114,6 +115,16 @@ pub fn Steer.add_class(self, definition: Definition) -> Class {
 pub fn Steer.own_class(self, name: Str) -> OwnClass {
   @ann.send(Server.orders.summary(@id)).classes.own.first_where(it => it.name == name)
     else panic("there's no such class")
+}
+
+// Bo offers C a trade.
+pub fn Steer.offer_to_c(self, gives: Portion, gets: Portion) -> Text {
+  @bo.send(Server.trades.offer(@id, house_c.id, gives, gets, ""))
+  copy @bo.send(Server.trades.list(@id))[0].id
+}
+
+pub fn Steer.trade(self, trade_id: Str) -> ListedTrade {
+  @cy.send(Server.trades.list(@id)).first_where(it => it.id == trade_id) else panic("it isn't listed")
 }
 
 // What each household has left.

@@ -8,11 +8,11 @@ import ../share/beef { ClassId, Cut, StandardClass }
 import ../share/class_list {
   Classes, Color, Cuts, OwnClass, OwnClasses, OwnName, max_cuts, max_own,
 }
-import ../share/weights { Pounds }
+import ../share/weights { Pounds, lb }
 import ./access { Viewer }
 import ./activity
 import ./ledger { Ledger }
-import ./records { HouseholdId, Order }
+import ./records { HouseholdId, Order, Package, Trade }
 import ./state { State }
 
 // A class as the organizer typed it.
@@ -53,9 +53,37 @@ data Plan { order: Order, figures: List<Figures> }
 
 fn plan(db: State, viewer: Viewer, change: ClassChange) -> Plan {
   (order, packages, trades) = (viewer.order(db), viewer.packages(db), viewer.trades(db))
-  next = Order { ..order, classes: apply(order.classes, change) }
+  classes = apply(order.classes, change)
+  next = Order { ..order, classes, outdated_offers: outdated_by(classes, order, packages, trades) }
   (before, after) = (Ledger(order, packages, trades), Ledger(next, packages, trades))
+  check_owed(order, before, after)
   Plan { order: next, figures: changed_figures(before, after) }
+}
+
+fn outdated_by(next: Classes, order: Order, packages: [Package], trades: [Trade]) -> List<Text> {
+  disturbed = order.classes.disturbed_by(next, packages.map(it => it.label))
+  trades
+    .filter(
+      trade => trade.status == :offered
+        and (order.outdated_offers.has(trade.id)
+          or disturbed.has(trade.gives.class)
+          or disturbed.has(trade.gets.class))
+    )
+    .map(trade => trade.id)
+}
+
+// A household may be owed less than nothing already, if beef that it traded away has spoiled.
+fn check_owed(order: Order, before: Ledger, after: Ledger) {
+  for household in order.households {
+    for class in order.classes.all() {
+      owed = after.balance(household.id, class).owed()
+      if owed < 0 and owed < before.balance(household.id, class).owed() {
+        fail calls.invalid(
+          "{household.name} would be owed {lb(-owed)} less than nothing in {order.classes.noun(class)}, because of what they've traded away."
+        )
+      }
+    }
+  }
 }
 
 fn changed_figures(before: Ledger, after: Ledger) -> List<Figures> {

@@ -2,10 +2,11 @@
 import calls { Edit }
 import tasks
 import server/scenarios
-import ../share/beef { Label }
+import ../share/beef { Class, Label, Portion, TradedWeight }
 import ./fixtures { Steer, house_a, house_b, house_c, prime, with_prized_cuts }
 import ./main { play }
 import ./takes { Receipt }
+import ./trades
 import ./balances
 import ./packages
 import ./requests
@@ -193,6 +194,135 @@ test "of three classes that are added for one cut at once, one is saved" {
 
       expect replies.count(reply => reply.status() == 200) == 1
       expect replies.count(reply => reply.contains("Ribeye is already in Prime")) == 2
+    })
+  })
+}
+
+// ## Trades
+
+const odd_bits = Definition { name: "Odd bits", cuts: ["Tongue"] }
+
+fn pounds(weight: TradedWeight, class: Class) -> Portion { Portion { class, weight } }
+
+fn agree(steer: Steer, gives: Portion, gets: Portion) {
+  steer.cy.send(Server.trades.accept(steer.id, steer.offer_to_c(gives, gets)))
+}
+
+test "no change leaves a household owed less than nothing" {
+  play(() => {
+    steer = with_prized_cuts()
+    agree(steer, pounds(6.01, :steak), pounds(1, :ground))
+    refusal =
+      "B would be owed 0.01 lb less than nothing in steak, because of what they've traded away."
+    expect steer.add_class(prime) fails e and e.message == refusal
+    expect steer.ann.send(Server.own_classes.save(steer.id, :add(prime), Seen.of([]))) fails e
+      and e.message == refusal
+  })
+}
+
+test "an agreed trade stands in the classes that it names" {
+  play(() => {
+    steer = with_prized_cuts()
+    agree(steer, pounds(6, :steak), pounds(1, :ground))
+    expect steer.left_in(steer.add_class(prime)) == [3, 3, 3]
+    expect steer.left_in(:steak) == [6, 0, 12]
+  })
+}
+
+test "a household that's already owed less than nothing stops only a change that makes it worse" {
+  play(() => {
+    steer = with_prized_cuts()
+    agree(steer, pounds(9, :steak), pounds(1, :ground))
+    steer.ann.send(Server.packages.remove(steer.id, steer.items([13, 14, 15])))
+    expect steer.left_in(:steak) == [7, -2, 16]
+    expect steer.add_class(prime) fails e and e.message.starts_with("B would be owed 5.00 lb less")
+
+    _ = steer.ann.send(Server.packages.add(steer.id, "Tongue", :bones, "3"))
+    expect steer.left_in(steer.add_class(odd_bits)) == [1, 1, 1]
+  })
+}
+
+test "a request goes on waiting, and an offer ends only if packages move in one of its classes" {
+  play(() => {
+    steer = with_prized_cuts()
+    Steer { id, bo, cy, .. } = steer
+    _ = steer.ann.send(Server.packages.add(id, "Shank", :stew, "3"))
+    _ = steer.take_for(bo, house_b, [1])
+    bo.send(Server.requests.ask(id, house_b.id, steer.item(2), ""))
+    giving = steer.offer_to_c(pounds(1, :steak), pounds(1, :ground))
+    getting = steer.offer_to_c(pounds(1, :ground), pounds(1, :steak))
+    unrelated = steer.offer_to_c(pounds(1, :stew), pounds(1, :ground))
+    _ = steer.add_class(odd_bits)
+    expect steer.trade(giving).problem is none
+
+    class = steer.add_class(prime)
+    request = copy bo.send(Server.requests.list(id))[0]
+    expect request.status == :waiting
+    expect request.question.class == class and request.question.excess.in_class == 1
+
+    // Putting the packages back where they were doesn't revive it.
+    steer.change_classes(:update(steer.own_class("Prime"), Definition { ..prime, cuts: ["Cheek"] }))
+    steer.change_classes(:update(steer.own_class("Prime"), Definition {
+      name: "Cheek",
+      cuts: ["Cheek"],
+    }))
+
+    for offer in [copy giving, copy getting] {
+      problem = steer.trade(offer).problem else ""
+      expect problem.ends_with("so it no longer means what it did.")
+      expect cy.send(Server.trades.accept(id, offer)) fails e and e.message == problem
+    }
+
+    cy.send(Server.trades.decline(id, giving))
+    bo.send(Server.trades.withdraw(id, getting))
+    cy.send(Server.trades.accept(id, unrelated))
+    agree(steer, pounds(1, :steak), pounds(1, :ground))
+  })
+}
+
+test "an offer ends when taken packages move, even if no figure changes" {
+  play(() => {
+    steer = with_prized_cuts()
+    _ = steer.ann.send(Server.packages.add(steer.id, "Flank", :steak, "1"))
+    _ = steer.ann.send(Server.packages.add(steer.id, "Skirt", :steak, "1"))
+    _ = steer.take_for(steer.ann, house_a, [34, 35])
+    _ = steer.add_class(Definition { name: "Thin", cuts: ["Flank"] })
+    offer = steer.offer_to_c(pounds(1, :steak), pounds(1, :ground))
+
+    swap = ClassChange.update(steer.own_class("Thin"), Definition { name: "Thin", cuts: ["Skirt"] })
+    expect steer.ann.send(Server.own_classes.preview(steer.id, swap)).is_empty()
+    steer.change_classes(swap)
+    expect steer.trade(offer).problem is not none
+  })
+}
+
+test "listing, correcting and removing packages doesn't end an offer" {
+  play(() => {
+    steer = with_prized_cuts()
+    offer = steer.offer_to_c(pounds(1, steer.add_class(prime)), pounds(1, :steak))
+    _ = steer.ann.send(Server.packages.add(steer.id, "Filet", :steak, "1"))
+    correct_cut(steer, 7, "Filet")
+    steer.ann.send(Server.packages.remove(steer.id, steer.items([1])))
+    steer.cy.send(Server.trades.accept(steer.id, offer))
+  })
+}
+
+test "of a change of classes and the acceptance of an offer that it would end, one goes through" {
+  play(() => {
+    steer = with_prized_cuts()
+    offer = steer.offer_to_c(pounds(1, :steak), pounds(1, :ground))
+    seen = Seen.of(steer.ann.send(Server.own_classes.preview(steer.id, :add(prime))))
+    simulate(only: [], () => {
+      replies = tasks.map_index(2, i => if i == 0 {
+        steer.ann.post_call(Server.own_classes.save(steer.id, :add(prime), seen))
+      } else {
+        steer.cy.post_call(Server.trades.accept(steer.id, offer))
+      })
+
+      expect replies.count(reply => reply.status() == 200) == 1
+      expect replies.count(
+        reply => reply.contains("have changed") or reply.contains("no longer means")
+      ) == 1
     })
   })
 }

@@ -24,6 +24,10 @@ pub data Order {
   households: Households,
   last_number: Int = 0,  // This is the highest that any of its packages has had.
   classes: Classes = Classes {},
+
+  // The ids of the offers that no longer mean what they did, since a change of classes has moved
+  // packages. One that has been settled is dropped at the next such change.
+  outdated_offers: List<Text> = [],
 }
 
 pub fn Order.household(self, id: HouseholdId) -> Household? {

@@ -168,7 +168,8 @@ fn describe(order: Order, trade: Trade) -> Text {
 // An offer holds nothing back, so this is tested again when it's accepted.
 fn check_acceptable(db: State, accounts: Members, viewer: Viewer, trade: Trade) {
   claim succeeds
-    == (viewer.author_may_still_offer(db, trade)
+    == (not viewer.order(db).outdated_offers.has(trade.id)
+      and viewer.author_may_still_offer(db, trade)
       and not access.is_disabled(accounts, trade.person_id)
       and may_swap(viewer.ledger(db), trade.from, trade.gives, trade.gets)
       and may_swap(viewer.ledger(db), trade.to, trade.gets, trade.gives))
@@ -205,6 +206,10 @@ fn ends_well(ledger: Ledger, side: HouseholdId, gave: Portion, got: Portion) -> 
 
 fn obstacle(db: State, accounts: Members, viewer: Viewer, ledger: Ledger, trade: Trade) -> Text? {
   (order, author) = (viewer.order(db), account.name_of(db, trade.person_id))
+  if order.outdated_offers.has(trade.id) {
+    return "A change of classes has moved packages into or out of a class that this names, so it no longer means what it did."
+  }
+
   if not viewer.author_may_still_offer(db, trade) {
     return "This was offered by {author}, who is no longer in {order.name_of(trade.from)}."
   }
