@@ -21,15 +21,23 @@ pub fn OwnClass.names_cut(self, cut: Str) -> Bool {
 pub type OwnClasses = List<OwnClass>
   where it.size <= max_own and it.all(one => it.count(other => other.id == one.id) == 1)
 
+// A class that has been removed, and that a declined or withdrawn offer names.
+pub data FormerClass { id: ClassId, name: OwnName }
+
 // The standard six, and those that an order has added.
 pub data Classes {
   own: OwnClasses = [],
+  former: List<FormerClass> = [],
   // No id is used again, so a screen that's out of date can't mean another class.
   last_id: Int = 0,
 }
 
 pub fn Classes.all(self) -> List<Class> {
   StandardClass.all.map(it => it.class) + @own.map(it => Class.own(it.id))
+}
+
+pub fn Classes.has(self, class: Class) -> Bool {
+  if class is :own(id) { @own.any(it => it.id == id) } else { true }
 }
 
 pub fn Classes.find(self, class: Class) -> read OwnClass? {
@@ -45,7 +53,10 @@ pub fn Classes.noun(self, class: Class) -> Text {
   if class.standard() is some(standard) { standard.noun } else { @own_name(class) }
 }
 
-fn Classes.own_name(self, class: Class) -> Text { @find(class)?.name else "a former class" }
+fn Classes.own_name(self, class: Class) -> Text {
+  if @find(class) is some(own) { return own.name }
+  @former.first_where(it => class == :own(it.id))?.name else "a former class"
+}
 
 pub fn Classes.in_words(self, portion: Portion) -> Text {
   "{lb(portion.weight)} of {@noun(portion.class)}"

@@ -95,8 +95,15 @@ fn request_belongs(order: Order?, key: (Text, Text), stored: Private<Request>?) 
 fn trade_belongs(order: Order?, key: (Text, Text), stored: Private<Trade>?) -> Bool {
   trade = open(key.0, stored) else return stored is none
   has_both = includes(order, trade.from) and includes(order, trade.to)
-  if trade.status is :offered | :accepted and not has_both { return false }
+  if trade.status is :offered | :accepted and not (has_both and has_classes(order, trade)) {
+    return false
+  }
+
   trade.id == key.1 and order is not none
+}
+
+fn has_classes(order: Order?, trade: Trade) -> Bool {
+  order is some(found) and found.classes.has(trade.gives.class) and found.classes.has(trade.gets.class)
 }
 
 // ## The guards in `State.invariants`
@@ -193,6 +200,7 @@ pub spec fn is_unused(db: State, order_id: Str, id: HouseholdId) -> Bool {
 pub proof fn unused_households_can_go(before: State, after: State, order_id: Str) {
   require after.orders.differs_only_at(before.orders, order_id)
   require order_at(after, order_id)?.last_number == order_at(before, order_id)?.last_number
+  require order_at(after, order_id)?.classes == order_at(before, order_id)?.classes
   require identical(after.members, before.members) and identical(after.packages, before.packages)
   require identical(after.requests, before.requests) and identical(after.trades, before.trades)
   require every id: HouseholdId {

@@ -6,7 +6,7 @@ import server/backend { Tx, User }
 import server/private_rows { Private }
 import ../share/beef { ClassId, Cut, StandardClass }
 import ../share/class_list {
-  Classes, Color, Cuts, OwnClass, OwnClasses, OwnName, max_cuts, max_own,
+  Classes, Color, Cuts, FormerClass, OwnClass, OwnClasses, OwnName, max_cuts, max_own,
 }
 import ../share/weights { Pounds, lb }
 import ./access { Viewer }
@@ -19,7 +19,10 @@ import ./state { State }
 pub data Definition { name: Text, cuts: List<Text> }
 
 // `was` is the class as their screen showed it.
-pub type ClassChange = add(Definition) | update(was: OwnClass, now: Definition)
+pub type ClassChange =
+  | add(Definition)
+  | update(was: OwnClass, now: Definition)
+  | remove(was: OwnClass)
 
 // What each household would have left in one class. That's one of the six, or else the one that's
 // being changed, since no cut can come from another of the order's own.
@@ -53,7 +56,7 @@ data Plan { order: Order, figures: List<Figures> }
 
 fn plan(db: State, viewer: Viewer, change: ClassChange) -> Plan {
   (order, packages, trades) = (viewer.order(db), viewer.packages(db), viewer.trades(db))
-  classes = apply(order.classes, change)
+  classes = apply(order.classes, change, trades)
   next = Order { ..order, classes, outdated_offers: outdated_by(classes, order, packages, trades) }
   (before, after) = (Ledger(order, packages, trades), Ledger(next, packages, trades))
   check_owed(order, before, after)
@@ -87,7 +90,9 @@ fn check_owed(order: Order, before: Ledger, after: Ledger) {
 }
 
 fn changed_figures(before: Ledger, after: Ledger) -> List<Figures> {
-  after.classes
+  // The longer list has the class that's being added or removed.
+  classes = if before.classes.size > after.classes.size { before.classes } else { after.classes }
+  classes
     .filter(
       class => after.households.any(
         it => after.balance(it.id, class) != before.balance(it.id, class)
@@ -104,8 +109,9 @@ fn changed_figures(before: Ledger, after: Ledger) -> List<Figures> {
 
 // ## The list of classes
 
-fn apply(classes: Classes, change: ClassChange) -> Classes {
-  var own: List<OwnClass> = copy classes.own, last_id = classes.last_id
+fn apply(classes: Classes, change: ClassChange, trades: [Trade]) -> Classes {
+  var own: List<OwnClass> = copy classes.own
+  var former = copy classes.former, last_id = classes.last_id
   match change {
     :add(typed) => {
       if own.size >= max_own {
@@ -123,9 +129,20 @@ fn apply(classes: Classes, change: ClassChange) -> Classes {
       check_free(own.filter(other => other.id != was.id), name, cuts)
       own[position] = OwnClass { ..was, name, cuts }
     }
+    :remove(was) => {
+      _ = own.remove(position_of(own, was))
+      naming = trades.filter(trade => trade.is_in(:own(was.id)))
+      if naming.any(trade => trade.status is :offered | :accepted) {
+        fail calls.invalid(
+          "{was.name} can't be removed while an open offer or an agreed trade names it."
+        )
+      }
+
+      if not naming.is_empty() { former.push(FormerClass { id: was.id, name: was.name }) }
+    }
   }
 
-  Classes { ..classes, own: OwnClasses.of(own) else panic("each class has a new id"), last_id }
+  Classes { own: OwnClasses.of(own) else panic("each class has a new id"), former, last_id }
 }
 
 // Another organizer may have changed the class since this one's screen showed it.
@@ -192,5 +209,6 @@ fn describe(change: ClassChange) -> Text {
 
       changes.join(", and ")
     }
+    :remove(was) => "removed the class {was.name}"
   }
 }

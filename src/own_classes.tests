@@ -1,7 +1,8 @@
 // fixtures.tests has the packages and the shares.
 import calls { Edit }
 import tasks
-import server/scenarios
+import test_tabs { css }
+import server/scenarios { kill, start }
 import ../share/beef { Class, Label, Portion, TradedWeight }
 import ./fixtures { Steer, house_a, house_b, house_c, prime, with_prized_cuts }
 import ./main { play }
@@ -92,17 +93,26 @@ test "a package that's listed or corrected later counts by its cut" {
     before = steer.ann.send(Server.balances.everyone(steer.id))
     correct_cut(steer, 8, "Ribeye cap")
     expect steer.ann.send(Server.balances.everyone(steer.id)) == before
+
+    removal = ClassChange.remove(steer.own_class("Prime"))
+    expect weights_of(steer.ann.send(Server.own_classes.preview(steer.id, removal)))
+      == [(:steak, [9, 9, 9]), (:roast, [1, 1, 1]), (none, [0, 0, 0])]
+    steer.change_classes(removal)
+    expect steer.latest_event() == "ann removed the class Prime"
+    expect steer.left_in(:steak) == [9, 9, 9] and steer.left_in(:roast) == [1, 1, 1]
+    expect steer.change_classes(removal) fails e and e.message == "Prime has been removed."
   })
 }
 
-test "a member can see a class's cuts, but can't add or change one" {
+test "a member can see a class's cuts, but can't add, change or remove one" {
   play(() => {
     steer = with_prized_cuts()
     _ = steer.add_class(prime)
     expect steer.bo.send(Server.orders.summary(steer.id)).classes.own[0].cuts == ["Ribeye", "Filet"]
 
     other = Definition { name: "Odd bits", cuts: ["Tongue"] }
-    changes: List<ClassChange> = [:add(other), :update(steer.own_class("Prime"), other)]
+    was = steer.own_class("Prime")
+    changes: List<ClassChange> = [:add(other), :update(was, other), :remove(was)]
     for change in changes {
       seen = Seen.of(steer.ann.send(Server.own_classes.preview(steer.id, change)))
       expect steer.bo.send(Server.own_classes.save(steer.id, change, seen)) fails e
@@ -261,12 +271,8 @@ test "a request goes on waiting, and an offer ends only if packages move in one 
     expect request.question.class == class and request.question.excess.in_class == 1
 
     // Putting the packages back where they were doesn't revive it.
-    steer.change_classes(:update(steer.own_class("Prime"), Definition { ..prime, cuts: ["Cheek"] }))
-    steer.change_classes(:update(steer.own_class("Prime"), Definition {
-      name: "Cheek",
-      cuts: ["Cheek"],
-    }))
-
+    steer.change_classes(:remove(steer.own_class("Prime")))
+    steer.change_classes(:remove(steer.own_class("Odd bits")))
     for offer in [copy giving, copy getting] {
       problem = steer.trade(offer).problem else ""
       expect problem.ends_with("so it no longer means what it did.")
@@ -324,5 +330,52 @@ test "of a change of classes and the acceptance of an offer that it would end, o
         reply => reply.contains("have changed") or reply.contains("no longer means")
       ) == 1
     })
+  })
+}
+
+test "a class that a trade names can be renamed and changed, but not removed" {
+  play(() => {
+    steer = with_prized_cuts()
+    class = steer.add_class(prime)
+    offer = steer.offer_to_c(pounds(1, class), pounds(3, :ground))
+    refusal = "can't be removed while an open offer or an agreed trade names it."
+    expect steer.change_classes(:remove(steer.own_class("Prime"))) fails e
+      and e.message == "Prime {refusal}"
+
+    steer.change_classes(:update(steer.own_class("Prime"), Definition { ..prime, name: "Best" }))
+    expect steer.cy.send(Server.activity.newest(steer.id, none)).events[1].text
+      == "offered a trade of 1.00 lb of Prime from B for 3.00 lb of ground beef from C"
+    steer.cy.send(Server.trades.accept(steer.id, offer))
+    expect steer.latest_event().starts_with("cy accepted a trade of 1.00 lb of Best from B")
+    expect steer.change_classes(:remove(steer.own_class("Best"))) fails e
+      and e.message == "Best {refusal}"
+
+    steer.change_classes(:update(steer.own_class("Best"), Definition {
+      name: "Best",
+      cuts: ["Ribeye"],
+    }))
+
+    expect steer.left_in(class) == [2, 1, 3] and steer.left_in(:steak) == [7, 7, 7]
+
+    emptied = Definition { name: "Best", cuts: ["Tongue"] }
+    expect steer.change_classes(:update(steer.own_class("Best"), emptied)) fails e
+      and e.message.starts_with("B would be owed 1.00 lb less than nothing in Best")
+  })
+}
+
+test "a declined offer keeps the name of a class that's removed, which can't be offered again"
+    with test_tabs {
+  play(() => {
+    steer = with_prized_cuts()
+    gives = pounds(1, steer.add_class(prime))
+    steer.cy.send(Server.trades.decline(steer.id, steer.offer_to_c(gives, pounds(3, :ground))))
+    steer.change_classes(:remove(steer.own_class("Prime")))
+    _ = steer.add_class(odd_bits)
+    kill()
+    start([])
+    expect steer.cy.open_tab("/orders/{steer.id}/trades")
+      .has_text(css(".settled"), "1.00 lb of Prime for 3.00 lb of ground beef")
+    expect steer.offer_to_c(gives, pounds(3, :ground)) fails e
+      and e.message == "That class is no longer in this order."
   })
 }

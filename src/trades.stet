@@ -107,6 +107,11 @@ export mutation offer(
     fail calls.invalid("Choose a household other than your own.", field: "to")
   }
 
+  classes = viewer.order(db).classes
+  if not classes.has(gives.class) or not classes.has(gets.class) {
+    fail calls.not_found("That class is no longer in this order.")
+  }
+
   if gives.class == gets.class {
     fail calls.invalid("Trade one class for a different one.", field: "gets.class")
   }
