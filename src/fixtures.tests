@@ -124,7 +124,8 @@ pub fn Steer.offer_to_c(self, gives: Portion, gets: Portion) -> Text {
 }
 
 pub fn Steer.trade(self, trade_id: Str) -> ListedTrade {
-  @cy.send(Server.trades.list(@id)).first_where(it => it.id == trade_id) else panic("it isn't listed")
+  @cy.send(Server.trades.list(@id)).first_where(it => it.id == trade_id)
+    else panic("it isn't listed")
 }
 
 // What each household has left.

@@ -103,7 +103,9 @@ fn trade_belongs(order: Order?, key: (Text, Text), stored: Private<Trade>?) -> B
 }
 
 fn has_classes(order: Order?, trade: Trade) -> Bool {
-  order is some(found) and found.classes.has(trade.gives.class) and found.classes.has(trade.gets.class)
+  order is some(found)
+    and found.classes.has(trade.gives.class)
+    and found.classes.has(trade.gets.class)
 }
 
 // ## The guards in `State.invariants`

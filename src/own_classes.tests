@@ -1,8 +1,8 @@
 // fixtures.tests has the packages and the shares.
 import calls { Edit }
 import tasks
-import test_tabs { css }
-import server/scenarios { kill, start }
+import test_tabs { BrowserTab, css }
+import server/scenarios { kill, start, wait }
 import ../share/beef { Class, Label, Portion, TradedWeight }
 import ./fixtures { Steer, house_a, house_b, house_c, prime, with_prized_cuts }
 import ./main { play }
@@ -377,5 +377,102 @@ test "a declined offer keeps the name of a class that's removed, which can't be 
       .has_text(css(".settled"), "1.00 lb of Prime for 3.00 lb of ground beef")
     expect steer.offer_to_c(gives, pounds(3, :ground)) fails e
       and e.message == "That class is no longer in this order."
+  })
+}
+
+// ## The page
+
+fn fill_in(tab: BrowserTab, name: Str, cuts: [Str]) {
+  tab.type("Name of the class", name)
+  for cut in cuts {
+    tab.type("Cuts", cut)
+    tab.press_in("Cuts", "enter")
+  }
+
+  tab.click("See the figures")
+}
+
+test "an organizer sees the figures before saving, and again if they change" with test_tabs {
+  play(() => {
+    steer = with_prized_cuts()
+    _ = steer.take_for(steer.ann, house_a, [1, 2, 3])
+    tab = steer.ann.open_tab("/orders/{steer.id}")
+    tab.click("Classes")
+    tab.click("Add a class")
+    fill_in(tab, "Prime", ["Ribeye", "Filet"])
+    expect tab.texts(css(".figures thead tr")) == ["Household Steak Prime"]
+    expect tab.texts(css(".figures tbody tr"))
+      == ["A 6.00 lb 3.00 lb over", "B 6.00 lb 3.00 lb", "C 6.00 lb 3.00 lb"]
+    expect tab.texts(css(".figures .danger")) == ["3.00 lb over"]
+
+    // She's stopped once, whether or not the new figures have reached her screen.
+    is_behind = each(false, true)
+    if is_behind { tab.set_network(:offline) }
+    _ = steer.take_for(steer.cy, house_c, [4])
+    wait(3s)
+    expect tab.has_text(css(".figures"), "2.00 lb") != is_behind
+    tab.set_network(:ok)
+    tab.click("Save")
+    expect steer.latest_event().starts_with("cy took #4")
+    expect tab.count(css(".form-error")) == 1
+    expect tab.texts(css(".figures tbody tr"))[2] == "C 6.00 lb 2.00 lb"
+
+    wait(1s)
+    tab.click("Save")
+    expect steer.latest_event() == "ann added the class Prime, for Ribeye, Filet"
+    expect tab.count(css("dialog[open]")) == 0 and tab.texts(css(".cuts li")) == ["Ribeye", "Filet"]
+  })
+}
+
+test "the form suggests the order's cuts, taken or not, and says what's wrong" with test_tabs {
+  play(() => {
+    steer = with_prized_cuts()
+    _ = steer.take_for(steer.ann, house_a, [1, 2, 3])
+    _ = steer.ann.send(Server.packages.add(steer.id, "round steak ", :steak, "1"))
+    _ = steer.add_class(Definition { name: "Tender", cuts: ["filet"] })
+    tab = steer.ann.open_tab("/orders/{steer.id}/classes")
+    tab.click("Add a class")
+    tab.type("Cuts", "r")
+    expect tab.texts(css("[role=option]"))
+      == ["r Not listed yet", "Ground beef", "Ribeye", "round steak"]
+    tab.click(css("[role=option]", text: "Ribeye"))
+
+    fill_in(tab, "STEAK", ["Tongue"])
+    expect tab.texts(css(".field-error")) == ["There's already a class called Steak."]
+    fill_in(tab, "Prime", [])
+    tab.click("Back")
+    fill_in(tab, "Prime", ["FILET"])
+    expect tab.texts(css(".field-error")) == ["FILET is already in Tender."]
+
+    // What's typed is kept, though a cut that's listed has it.
+    fill_in(tab, "Prime", ["Round"])
+    expect tab.texts(css(".chip")) == ["Ribeye ×", "Tongue ×", "FILET ×", "Round ×"]
+  })
+}
+
+test "an organizer renames a class and removes it, while a member only sees it" with test_tabs {
+  play(() => {
+    steer = with_prized_cuts()
+    offer = steer.offer_to_c(pounds(1, steer.add_class(prime)), pounds(3, :ground))
+    members_tab = steer.bo.open_tab("/orders/{steer.id}/classes")
+    expect members_tab.texts(css(".own-class")) == ["Prime Ribeye Filet"]
+    expect not members_tab.is_visible("Add a class")
+
+    tab = steer.ann.open_tab("/orders/{steer.id}/classes")
+    tab.click("Change Prime")
+    fill_in(tab, "Best", [])
+    expect tab.is_visible("No household's figures will change.")
+    tab.click("Save")
+    expect steer.cy.open_tab("/orders/{steer.id}/trades").texts(css(".trade-side .class-name"))
+      == ["Best", "Ground"]
+
+    tab.click("Remove Best")
+    expect tab.is_visible("Best can't be removed while an open offer or an agreed trade names it.")
+    tab.click("Back")
+    steer.bo.send(Server.trades.withdraw(steer.id, offer))
+    tab.click("Remove Best")
+    expect tab.texts(css(".figures tbody tr"))[0] == "A 9.00 lb 0.00 lb"
+    tab.click("Remove the class")
+    expect tab.count(css("dialog[open]")) == 0 and tab.count(css(".own-class")) == 0
   })
 }

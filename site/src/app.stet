@@ -5,6 +5,7 @@ import site
 import ./layout { Layout }
 import ./account_screen
 import ./activity_screen
+import ./classes_screen
 import ./freezer_screen
 import ./home_screen
 import ./households_screen

@@ -83,6 +83,9 @@ view Headline(order: Summary, ours: Standing) {
       }
       <div class="row">
         <a class="button primary" href="/orders/{order.id}/freezer">"Open the freezer"</a>
+        <a class="button ghost" href="/orders/{order.id}/classes">
+          <Icon name={icons.tags}/>"Classes"
+        </a>
         if order.is_organizer {
           <button class="ghost" on.click={@is_editing = true}>
             <Icon name={icons.pencil}/>"Edit the order"

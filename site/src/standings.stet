@@ -75,6 +75,6 @@ pub view StandingsTable(classes: Classes, everyone: List<Standing>) {
   </data_table.Table>
 }
 
-view Amount(left: Pounds) {
+pub view Amount(left: Pounds) {
   if left < 0 { <span class="danger">"{lb(-left)} over"</span> } else { "{lb(left)}" }
 }

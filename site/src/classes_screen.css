@@ -1,0 +1,5 @@
+.own-class { display: flex; flex-direction: column; gap: 0.9rem }
+.own-class > * { margin-block: 0 }
+.own-class > footer { margin-top: auto }
+.cuts { display: flex; flex-wrap: wrap; gap: 0.35rem; padding: 0; list-style: none }
+.cuts > li { white-space: normal; overflow-wrap: anywhere }
