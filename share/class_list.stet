@@ -97,10 +97,10 @@ pub fn Classes.disturbed_by(self, next: Classes, labels: [Label]) -> Set<Class> 
 }
 
 pub fn Sorter.class_of(self, label: Label) -> Class {
-  if @own_class_for(label.cut) is some(id) { :own(id) } else { label.class.class }
+  @own_class_for(label.cut) else label.class.class
 }
 
-pub fn Sorter.own_class_for(self, cut: Str) -> ClassId? {
+pub fn Sorter.own_class_for(self, cut: Str) -> Class? {
   if @by_cut.is_empty() { return none }  // Most orders then do no work for each package.
-  @by_cut.get(unicode.name_key(cut))
+  Class.own(try @by_cut.get(unicode.name_key(cut)))
 }

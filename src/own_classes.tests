@@ -476,3 +476,94 @@ test "an organizer renames a class and removes it, while a member only sees it" 
     expect tab.count(css("dialog[open]")) == 0 and tab.count(css(".own-class")) == 0
   })
 }
+
+test "the forms for listing and correcting say where a package will count" with test_tabs {
+  play(() => {
+    steer = with_prized_cuts()
+    class = steer.add_class(prime)
+    tab = steer.ann.open_tab("/orders/{steer.id}/freezer")
+    tab.click("Add packages")
+    tab.type("Listed under", "roast")
+    for (cut, title) in [("Ribeye cap", "Roast"), (" ribeye", "Prime")] {
+      tab.type("Cut", cut)
+      expect tab.texts(css(".counts-in")) == ["It will count in {title}"]
+    }
+
+    tab.type("Weight of each, in pounds", "3")
+    tab.click("Add")
+    tab.click("Done")
+    expect steer.item(34).label.class == :roast and steer.left_in(class) == [4, 4, 4]
+
+    tab.click("Manage #7 Round steak")
+    tab.click("Correct the label")
+    expect tab.texts(css(".counts-in")) == ["It will count in Steak"]
+    tab.type("Name of the cut", "Filet")
+    expect tab.texts(css(".counts-in")) == ["It will count in Prime"]
+  })
+}
+
+test "a class has its card, column and filter, and the freezer goes by its share" with test_tabs {
+  play(() => {
+    steer = with_prized_cuts()
+    _ = steer.add_class(prime)
+    _ = steer.take_for(steer.bo, house_b, [1, 4])
+    tab = steer.bo.open_tab("/orders/{steer.id}")
+    expect tab.texts(css(".balance h2")) == ["Steak", "Ground", "Prime"]
+    expect tab.texts(css(".balance .figure")) == ["6.00 lb left", "6.00 lb left", "0.00 lb left"]
+    expect tab.texts(css(".fitting")) == ["9 to choose from", "18 to choose from", "Nothing fits"]
+    expect tab.texts(css(".standings thead tr")) == ["Household Steak Ground Prime In all"]
+    expect tab.texts(css(".standings tbody tr"))[1] == "B 6.00 lb 6.00 lb 0.00 lb 12.00 lb"
+
+    tab.click("Nothing fits")
+    expect tab.texts(css(".package")) == ["#2 Ribeye", "#3 Ribeye", "#5 Filet", "#6 Filet"]
+    expect tab.texts(css(".fit"))
+      == ["2.00 lb over", "2.00 lb over", "1.00 lb over", "1.00 lb over"]
+    expect tab.texts(css("tbody .class-name")) == ["Prime", "Prime", "Prime", "Prime"]
+    expect tab.texts(css(".class-chips [aria-pressed=true]")) == ["Prime 0.00 lb left"]
+    tab.click("Select #5 Filet")
+    expect tab.is_visible("That's 1.00 lb over in Prime.")
+
+    tab.click("Ask for #5 Filet")
+    expect tab.has_text(css("dialog[open]"), "This would put B 1.00 lb over in Prime.")
+    tab.click("Send the request")
+    tab.visit("/orders/{steer.id}/requests")
+    expect tab.is_visible("This would put them 1.00 lb over in Prime.")
+    tab.visit("/orders/{steer.id}/freezer?tab=taken")
+    expect tab.texts(css("tbody .class-name")) == ["Prime", "Prime"]
+  })
+}
+
+test "the freezer's search finds a class by its name" with test_tabs {
+  play(() => {
+    steer = with_prized_cuts()
+    _ = steer.add_class(prime)
+    tab = steer.bo.open_tab("/orders/{steer.id}/freezer")
+    for (word, found) in [("prime", 6), ("steak", 9), ("own", 0)] {
+      tab.type(css("input[type=search]"), word)
+      wait(1s)
+      expect tab.count(css(".package")) == found
+    }
+  })
+}
+
+test "a class can be offered, and an offer that a change has ended says why" with test_tabs {
+  play(() => {
+    steer = with_prized_cuts()
+    _ = steer.add_class(prime)
+    tab = steer.bo.open_tab("/orders/{steer.id}/trades")
+    tab.click("Offer a trade")
+    tab.type("Trade with", "C")
+    tab.type("We give", "Prime")
+    tab.type("Pounds we give", "1")
+    tab.type("We get", "Ground")
+    tab.type("Pounds we get", "3")
+    expect tab.is_visible("B: 3.00 lb left")
+    tab.click("Send the offer")
+    expect steer.latest_event().starts_with("bo offered a trade of 1.00 lb of Prime from B")
+
+    steer.change_classes(:update(steer.own_class("Prime"), Definition { ..prime, cuts: ["Filet"] }))
+    cys_tab = steer.cy.open_tab("/orders/{steer.id}/trades")
+    expect cys_tab.has_text(css(".proposal .alert"), "no longer means what it did")
+    expect cys_tab.is_disabled("Accept") and not cys_tab.is_disabled("Decline")
+  })
+}

@@ -67,9 +67,12 @@ view CutsField(order: Summary, was: OwnClass?, edit chosen: List<Option>) {
       + (@taken?.map(it => Text(it.item.label.cut)) else [])
   )
   live sorter = order.classes.sorter()
-  live free = @listed.filter(
-    cut => @sorter.own_class_for(cut) is none or @sorter.own_class_for(cut) == was?.id
-  )
+  live free = @listed.filter(cut => if @sorter.own_class_for(cut) is some(:own(id)) {
+    id == was?.id
+  } else {
+    true
+  })
+
   live options =
     suggestions(@free, unicode.trim(@typed)).map(cut => Option { value: cut, label: cut })
 

@@ -16,6 +16,7 @@ pub view AddPackages(order_id: Text, classes: Classes, on.close) {
   var typed_weights = ""
   var added = List<Item>()
   live shown_class = if @chosen_class is none { cuts.class_of(@typed_cut) } else { @chosen_class }
+  live sorter = classes.sorter()
 
   action add(cut: Cut, class: StandardClass, weight_list: Text) {
     skip if running
@@ -40,18 +41,20 @@ pub view AddPackages(order_id: Text, classes: Classes, on.close) {
         >
           view row(cut) {
             {cut.name} <small class="end">
-              <ClassName of={cut.class.class} classes={classes}/>
+              <ClassName
+                of={@sorter.own_class_for(cut.name) else cut.class.class}
+                classes={classes}
+              />
             </small>
           }
         </Combobox>
       </div>
-      <label>
-        "Counts as"
+      <ClassField classes={classes} cut={@typed_cut} listed={@shown_class}>
         <select name="class" value={@shown_class} on.change={@chosen_class = value} required>
           <option value="">"Choose a class"</option>
           <StandardOptions/>
         </select>
-      </label>
+      </ClassField>
       <Field
         label="Weight of each, in pounds"
         name="weight_list"
@@ -75,6 +78,25 @@ pub view AddPackages(order_id: Text, classes: Classes, on.close) {
   </FormDialog>
 }
 
+// `children` is the select for one of the six. In an order with classes of its own, that may not be
+// where the package counts.
+view ClassField(classes: Classes, cut: Str, listed: StandardClass?, children: view()) {
+  live sorter = classes.sorter()
+  live class = if @sorter.own_class_for(cut) is some(own) { some(own) } else { listed?.class }
+
+  <div class="field">
+    <label>
+      if classes.own.is_empty() { "Counts as" } else { "Listed under" }
+      children()
+    </label>
+    if not classes.own.is_empty() and @class is some(counted) {
+      <small class="counts-in" role="status">
+        "It will count in " <ClassName of={counted} classes={classes}/>
+      </small>
+    }
+  </div>
+}
+
 fn weights_hint(typed: Str) -> Text {
   listed = weights.read_list(typed) catch _ {
     return "Put spaces between them. For twenty packages of a pound, write 20x1."
@@ -83,7 +105,7 @@ fn weights_hint(typed: Str) -> Text {
   "That's {listed.size.with_noun("package", "packages")}, {lb(listed.sum())} in all."
 }
 
-pub view PackageEditor(order_id: Text, item: Item, on.close) {
+pub view PackageEditor(order_id: Text, classes: Classes, item: Item, on.close) {
   var draft = Draft.of(item.label)
 
   <FormDialog title="Correct #{item.number}" on.close={on.close()}>
@@ -96,7 +118,9 @@ pub view PackageEditor(order_id: Text, item: Item, on.close) {
       }
     >
       <Field label="Name of the cut" value={edit @draft.cut} required/>
-      <label>"Counts as" <select value={edit @draft.class}><StandardOptions/></select></label>
+      <ClassField classes={classes} cut={@draft.cut.text()} listed={@draft.class.value()}>
+        <select value={edit @draft.class}><StandardOptions/></select>
+      </ClassField>
       <Field label="Weight in pounds" inputmode="decimal" value={edit @draft.weight} required/>
       <FormButtons submit="Save" on.cancel={on.close()}/>
     </form>

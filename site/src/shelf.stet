@@ -182,11 +182,13 @@ view RowButtons(order: Summary, taker: Standing, package: Stocked, is_asked: Boo
         "Ask"
       </button>
     }
-    if order.is_organizer { <PackageMenu order_id={order.id} item={item}/> }
+    if order.is_organizer {
+      <PackageMenu order_id={order.id} classes={order.classes} item={item}/>
+    }
   </div>
 }
 
-view PackageMenu(order_id: Text, item: Item) {
+view PackageMenu(order_id: Text, classes: Classes, item: Item) {
   var is_editing = false
 
   <menus.Menu aria-label="Manage {item.title()}" class="ghost icon small">
@@ -195,7 +197,12 @@ view PackageMenu(order_id: Text, item: Item) {
     <menus.MenuItem on.click={remove(order_id, [item])}>"Remove from the list"</menus.MenuItem>
   </menus.Menu>
   if @is_editing {
-    <PackageEditor order_id={order_id} item={item} on.close={@is_editing = false}/>
+    <PackageEditor
+      order_id={order_id}
+      classes={classes}
+      item={item}
+      on.close={@is_editing = false}
+    />
   }
 }
 
