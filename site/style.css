@@ -14,6 +14,7 @@
 
 h1 { font-size: 1.9rem }
 h2 { font-size: 1.2rem }
+dialog h2 { overflow-wrap: anywhere }
 .brand { min-width: 0; font-family: var(--font-heading) }
 .brand > span { max-width: 16rem; overflow: hidden; text-overflow: ellipsis; white-space: nowrap }
 
@@ -52,6 +53,13 @@ h2 { font-size: 1.2rem }
 .beef-own10 { --class-color: light-dark(#2f3640, #e4e8ee) }
 
 .class-name { white-space: nowrap }
+
+/* The name of an order's own class may be wider than its place on a phone. */
+.class-name[class*=beef-own] { white-space: normal; overflow-wrap: anywhere }
+
+@media (width >= 48rem) {
+  td > .class-name[class*=beef-own] { white-space: nowrap }
+}
 
 .class-name::before {
   content: "";

@@ -567,3 +567,55 @@ test "a class can be offered, and an offer that a change has ended says why" wit
     expect cys_tab.is_disabled("Accept") and not cys_tab.is_disabled("Decline")
   })
 }
+
+// Each class has a package of 30 lb. Half of the names have nowhere to break.
+fn with_sixteen_classes() -> Steer {
+  steer = with_prized_cuts()
+  for standard in StandardClass.all {
+    _ = steer.ann.send(Server.packages.add(steer.id, "Plain cut", standard, "30"))
+  }
+
+  for n in 0..10 {
+    name = if n % 2 == 0 { "{"W".repeat(19)}{n}" } else { "Sunday best steaks {n}" }
+    _ = steer.add_class(Definition { name, cuts: ["Cut {n}"] })
+    _ = steer.ann.send(Server.packages.add(steer.id, "Cut {n}", :steak, "30"))
+  }
+
+  steer
+}
+
+test "with sixteen classes and long names, nothing spills out on a phone" with test_tabs {
+  set_time_limit(3m)
+  play(() => {
+    steer = with_sixteen_classes()
+    (wide, wordy) = ("{"W".repeat(19)}0", "Sunday best steaks 1")
+    tab = steer.bo.open_tab("/orders/{steer.id}")
+    tab.resize(360, 740)
+    spilling = css("html, .card, .class-chips, .class-chips button, td, dialog[open], .trade-side")
+    expect tab.count(css(".balance")) == 16 and not tab.overflows_horizontally(spilling)
+
+    tab.visit("/orders/{steer.id}/freezer")
+    expect tab.count(css(".class-chips button")) == 16
+    tab.click(css(".class-chips .class-name", text: wide))
+    expect tab.texts(css(".facts .class-name")) == [wide]
+      and not tab.overflows_horizontally(spilling)
+
+    tab.visit("/orders/{steer.id}/trades")
+    tab.click("Offer a trade")
+    tab.type("Trade with", "C")
+    for (verb, name) in [("give", wide), ("get", wordy)] {
+      tab.type("We {verb}", name)
+      tab.type("Pounds we {verb}", "1")
+    }
+
+    expect not tab.overflows_horizontally(spilling)
+    tab.click("Send the offer")
+    expect tab.texts(css(".trade-side .class-name")) == [wide, wordy]
+    expect not tab.overflows_horizontally(spilling)
+
+    anns_tab = steer.ann.open_tab("/orders/{steer.id}/classes")
+    anns_tab.resize(360, 740)
+    anns_tab.click("Remove {"W".repeat(19)}2")
+    expect anns_tab.is_visible("Remove the class") and not anns_tab.overflows_horizontally(spilling)
+  })
+}

@@ -3,6 +3,7 @@
 button {
   display: grid;
   justify-content: start;
+  align-content: space-between;
   gap: 0.1rem;
   width: auto;
   padding: 0.5rem 0.75rem;

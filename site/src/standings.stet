@@ -61,7 +61,7 @@ pub view StandingsTable(classes: Classes, everyone: List<Standing>) {
   live columns = [column("name", "Household")] + @class_columns + [column("total", "In all")]
   live table = data_table.table(@rows, row => row.name, @columns)
 
-  <data_table.Table table={@table} label="What everyone has left" class="standings">
+  <data_table.Table table={@table} label="What everyone has left" class="standings pin-first">
     view cell(row, field) {
       standing = everyone.get(row.position) else return
       if field.to_int() is some(at) and @in_use.get(at) is some(class) {

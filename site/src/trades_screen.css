@@ -2,7 +2,8 @@
 
 .trade-side {
   display: grid;
-  grid-template-rows: 1fr auto auto;
+  grid-row: span 3;
+  grid-template-rows: subgrid;
   gap: 0.25rem;
   padding: 0.75rem;
   border-radius: var(--radius);
