@@ -3,12 +3,13 @@
 import calls { Edit, Seen }
 import server/scenarios { kill, start, wait }
 import ../share/balance { Excess }
-import ../share/beef { Class, Item, Label, Portion, StandardClass }
+import ../share/beef { Class, ClassId, Item, Label, Portion, StandardClass }
 import ../share/weights { Pounds }
 import ./account { signed_in }
 import ./balances
 import ./fixtures { Steer, lees, okafors, parks, set_shares, stocked }
 import ./main { play }
+import ./own_classes { ClassChange, Definition, Figures, Left }
 import ./packages
 import ./people { disable_or_enable }
 import ./records { Household, RequestStatus, TradeStatus }
@@ -24,8 +25,6 @@ const organizer = 0
 const homes = [okafors, lees, parks]
 const names: [Str] = ["ann", "bo", "cy"]
 
-const all_classes: List<Class> = [:steak, :roast, :ribs, :stew, :ground, :bones]
-
 type Number = Int where 1 <= it <= 14
 type Numbers = List<Number> where 1 <= it.size <= 3
 type Hundredths = Int where 1 <= it <= 400
@@ -36,12 +35,31 @@ type Age = Int where 0 <= it <= 2
 
 // With only three classes, steps often meet in one.
 type Stocked = steak | roast | ground
-data Amount { class: Stocked, weight: Hundredths }
+data Amount { class: Stocked, weight: Hundredths, cut: Named = :other }
 
-// A trade is of steak and ground beef. It's drawn as what each side would keep, so that many offers
-// only just fit, and then stop fitting while they wait.
+table Named   | text: Str {
+  ribeye      | "RIBEYE"
+  porterhouse | "porterhouse"
+  chuck       | "Chuck Roast"
+  other       | "Some cut"
+}
+
+// The order has up to two classes of its own. Giving one no cuts removes it.
+type Prize = prime | choice
+type PrizedCuts = List<Named> where it.size <= 2
+
+// A trade is of steak, or of the first of the order's own classes, and ground beef. It's drawn as
+// what each side would keep, so that many offers only just fit, and then stop fitting while they
+// wait.
 type Kept = Int where -1 <= it <= 300
-data Terms { we_keep: Kept, they_keep: Kept, is_to_next: Bool = true, gives_steak: Bool = true }
+
+data Terms {
+  we_keep: Kept,
+  they_keep: Kept,
+  is_to_next: Bool = true,
+  gives_steak: Bool = true,
+  is_prized: Bool = false,
+}
 
 type Answer = yes | no | withdraw
 
@@ -56,6 +74,7 @@ type Action =
   | add(amount: Amount)
   | relabel(number: Number, amount: Amount)
   | remove(numbers: Numbers)
+  | set_class(prize: Prize, cuts: PrizedCuts)
   | pause(restarts: Bool)
 
 // With no `by`, it's done by the person who usually would. If it's an answer, someone else's
@@ -66,7 +85,17 @@ data Step { action: Action, by: Who? = none, disabled: Who? = none }
 
 data Line { label: Label, is_listed: Bool = true, taker: Who? = none, taken_minute: Int = 0 }
 data Asked { home: Who, asker: Who, item: Item, status: RequestStatus = :waiting }
-data Deal { from: Who, to: Who, gives: Portion, gets: Portion, status: TradeStatus = :offered }
+
+data Deal {
+  from: Who,
+  to: Who,
+  gives: Portion,
+  gets: Portion,
+  status: TradeStatus = :offered,
+  is_outdated: Bool = false,
+}
+
+data Prized { prize: Prize, class: Class, cuts: PrizedCuts }
 
 data Tally {
   lines: List<Line>,  // Package #1 is first.
@@ -74,6 +103,8 @@ data Tally {
   takes: List<Int> = [],  // These are numbers, and stay here when they're put back.
   asked: List<Asked> = [],
   deals: List<Deal> = [],
+  prized: List<Prized> = [],
+  classes_added: Int = 0,
 
   // The positions in `asked` and `deals` of those that are settled, with the latest first.
   settled_requests: List<Int> = [],
@@ -83,20 +114,30 @@ data Tally {
 
 fn Amount.label(self) -> Label {
   class = StandardClass.from_name(@class.name) else panic("each is named for a class")
-  Label { cut: "Some cut", class, weight: Pounds.units(@weight) }
+  Label { cut: @cut.text, class, weight: Pounds.units(@weight) }
 }
 
 fn position(size: Int, age: Age) -> Int? {
   if size > 0 { size - 1 - age % size } else { none }
 }
 
+fn Tally.classes(self) -> List<Class> {
+  six: List<Class> = [:steak, :roast, :ribs, :stew, :ground, :bones]
+  six + @prized.map(it => it.class)
+}
+
+fn Tally.class_of(self, label: Label) -> Class {
+  for it in @prized {
+    if it.cuts.any(cut => cut.text.equals_no_case_ascii(label.cut)) { return it.class }
+  }
+
+  label.class.class
+}
+
 fn Tally.deal(self, from: Who, terms: Terms) -> Deal {
   to = (from + (if terms.is_to_next { 1 } else { 2 })) % 3
-  (given, wanted) = if terms.gives_steak {
-    (Class.steak, Class.ground)
-  } else {
-    (Class.ground, Class.steak)
-  }
+  steak = if terms.is_prized and @prized.first() is some(it) { it.class } else { Class.steak }
+  (given, wanted) = if terms.gives_steak { (steak, Class.ground) } else { (Class.ground, steak) }
 
   Deal {
     from,
@@ -120,7 +161,7 @@ fn Tally.is_in_freezer(self, number: Int) -> Bool {
 
 fn Tally.share(self, home: Who, class: Class) -> Int {
   total = @lines
-    .filter(it => it.is_listed and it.label.class.class == class)
+    .filter(it => it.is_listed and @class_of(it.label) == class)
     .sum(it => it.label.weight.units)
   rounded_down = @parts.map(parts => total * parts / @parts.sum())
   most_shorted = [0, 1, 2].sorted_by(who => -(total * @parts[who] % @parts.sum()))
@@ -128,42 +169,46 @@ fn Tally.share(self, home: Who, class: Class) -> Int {
   rounded_down[home] + (if gets_a_spare { 1 } else { 0 })
 }
 
-fn Tally.left(self, home: Who, class: Class) -> Int {
-  var left = @share(home, class)
-  for line in @lines {
-    if line.taker == home and line.label.class.class == class { left -= line.label.weight.units }
-  }
+fn Tally.left(self, home: Who, class: Class) -> Int { @owed(home, class) - @taken(home, class) }
 
+fn Tally.taken(self, home: Who, class: Class) -> Int {
+  @lines
+    .filter(it => it.taker == home and @class_of(it.label) == class)
+    .sum(it => it.label.weight.units)
+}
+
+fn Tally.owed(self, home: Who, class: Class) -> Int {
+  var owed = @share(home, class)
   for deal in @deals.filter(it => it.status == :accepted) {
     for (giver, receiver, portion) in [
       (deal.from, deal.to, deal.gives),
       (deal.to, deal.from, deal.gets),
     ] {
-      if portion.class == class and giver == home { left -= portion.weight.units }
-      if portion.class == class and receiver == home { left += portion.weight.units }
+      if portion.class == class and giver == home { owed -= portion.weight.units }
+      if portion.class == class and receiver == home { owed += portion.weight.units }
     }
   }
 
-  left
+  owed
 }
 
-fn Tally.total_left(self, home: Who) -> Int { all_classes.sum(class => @left(home, class)) }
+fn Tally.total_left(self, home: Who) -> Int { @classes().sum(class => @left(home, class)) }
 
 fn Tally.excess(self, home: Who, label: Label) -> Excess {
   Excess {
-    in_class: Pounds.units(max(label.weight.units - @left(home, label.class.class), 0)),
+    in_class: Pounds.units(max(label.weight.units - @left(home, @class_of(label)), 0)),
     in_total: Pounds.units(max(label.weight.units - @total_left(home), 0)),
   }
 }
 
 fn Tally.in_freezer(self, class: Class) -> Int {
   @lines
-    .filter(it => it.is_listed and it.taker is none and it.label.class.class == class)
+    .filter(it => it.is_listed and it.taker is none and @class_of(it.label) == class)
     .sum(it => it.label.weight.units)
 }
 
 fn Tally.shortages(self, deal: Deal) -> List<(Class, Int)> {
-  all_classes.filter(it => it == deal.gives.class or it == deal.gets.class).filter_map(class => {
+  @classes().filter(it => it == deal.gives.class or it == deal.gets.class).filter_map(class => {
     overs = [0, 1, 2].map(home => -@left(home, class)).filter(it => it > 0)
     if overs.is_empty() { none } else { (class, overs.sum()) }
   })
@@ -171,6 +216,8 @@ fn Tally.shortages(self, deal: Deal) -> List<(Class, Int)> {
 
 // This makes the trade, and looks at where that leaves each side.
 fn Tally.allows(self, deal: Deal) -> Bool {
+  if deal.is_outdated { return false }
+
   var then = copy self
   then.deals.push(Deal { ..deal, status: :accepted })
   [(deal.from, deal.gives, deal.gets), (deal.to, deal.gets, deal.gives)].all(
@@ -193,6 +240,58 @@ fn Tally.hand_over(edit self, number: Int, home: Who) {
   @lines[number - 1].taken_minute = @minute
   @takes.push(number)
   @lapse(number)
+}
+
+// Returns none if that isn't allowed.
+fn Tally.with_class(self, prize: Prize, cuts: PrizedCuts) -> Tally? {
+  if @prized.any(it => it.prize != prize and it.cuts.any(cut => cuts.has(cut))) { return none }
+
+  var next = copy self
+  if @prized.find_where(it => it.prize == prize) is some(at) {
+    next.prized[at].cuts = cuts
+  } else {
+    if cuts.is_empty() { return none }
+    next.classes_added += 1
+    next.prized.push(Prized { prize, class: :own(ClassId(next.classes_added)), cuts })
+  }
+
+  next.prized.retain(it => not it.cuts.is_empty())
+  for at, deal in @deals {
+    for class in [deal.gives.class, deal.gets.class] {
+      if deal.status is :offered | :accepted and not next.classes().has(class) { return none }
+      if @numbers_in(class) != next.numbers_in(class) { next.deals[at].is_outdated = true }
+    }
+  }
+
+  for class in @classes() {
+    if [0, 1, 2].any(home => next.owed(home, class) < min(@owed(home, class), 0)) { return none }
+  }
+
+  next
+}
+
+fn Tally.numbers_in(self, class: Class) -> List<Int> {
+  List
+    .filled_by(@lines.size, at => at + 1)
+    .filter(number => @lines[number - 1].is_listed and @class_of(@lines[number - 1].label) == class)
+}
+
+// What the organizer should be shown before a change of classes.
+fn Tally.figures_for(self, next: Tally) -> List<Figures> {
+  (@classes() + next.classes().filter(it => not @classes().has(it)))
+    .filter(
+      class => [0, 1, 2].any(
+        home => @share(home, class) != next.share(home, class)
+          or @taken(home, class) != next.taken(home, class)
+      )
+    )
+    .map(class => Figures {
+      class: class.standard(),
+      left: [0, 1, 2].map(home => Left {
+        household_id: homes[home].id,
+        weight: Pounds.units(next.left(home, class)),
+      }),
+    })
 }
 
 // Returns none if there's no take, request or offer for the action to be about.
@@ -219,7 +318,7 @@ fn Tally.after(self, action: Action, by: Who, disabled: Who?) -> Tally? {
     :take_out(home, numbers) => for number in numbers {
       label = @item(number).label
       if (by != home and by != organizer) or not next.is_in_freezer(number) { return none }
-      if label.weight.units > next.left(home, label.class.class) { return none }
+      if label.weight.units > next.left(home, @class_of(label)) { return none }
       if label.weight.units > next.total_left(home) { return none }
       next.hand_over(number, home)
     }
@@ -272,6 +371,7 @@ fn Tally.after(self, action: Action, by: Who, disabled: Who?) -> Tally? {
     :pause(_) => next.minute += 31
     _ if by != organizer => return none
     :set_parts(home, parts) => next.parts[home] = parts
+    :set_class(prize, cuts) => next = try @with_class(prize, cuts)
     :add(amount) => next.lines.push(Line { label: amount.label() })
     :relabel(number, amount) => {
       if not @is_in_freezer(number) { return none }
@@ -326,7 +426,7 @@ fn perform(steer: Steer, tally: Tally, edit issued: Issued, action: Action, by: 
       question = Question {
         id: issued.requests[at],
         item,
-        class: item.label.class.class,
+        class: tally.class_of(item.label),
         excess: tally.excess(home, item.label),
       }
 
@@ -361,6 +461,25 @@ fn perform(steer: Steer, tally: Tally, edit issued: Issued, action: Action, by: 
       _ = person.send(Server.packages.relabel(id, number, change))
     }
     :remove(numbers) => person.send(Server.packages.remove(id, numbers.map(it => tally.item(it))))
+    :set_class(prize, cuts) => {
+      now = Definition { name: prize.name, cuts: cuts.map(it => Text(it.text)) }
+      change: ClassChange = if not tally.prized.any(it => it.prize == prize) {
+        :add(now)
+      } else if cuts.is_empty() {
+        :remove(steer.own_class(prize.name))
+      } else {
+        :update(steer.own_class(prize.name), now)
+      }
+
+      // If the tally refuses it, the server's own figures leave that as the only reason.
+      figures = if tally.with_class(prize, cuts) is some(next) {
+        tally.figures_for(next)
+      } else {
+        person.send(Server.own_classes.preview(id, change))
+      }
+
+      person.send(Server.own_classes.save(id, change, Seen.of(figures)))
+    }
     :pause(restarts) => {
       if restarts { kill() }
       wait(31m)
@@ -389,7 +508,7 @@ fn expect_same(steer: Steer, tally: Tally, edit issued: Issued) {
 
   expect balances == List.filled_by(
     3,
-    home => all_classes.map(class => (tally.share(home, class), tally.left(home, class))),
+    home => tally.classes().map(class => (tally.share(home, class), tally.left(home, class))),
   )
 
   items = List.filled_by(tally.lines.size, at => tally.item(at + 1))
@@ -532,4 +651,52 @@ test "the server agrees with the tally on any trades and takes, once a household
   }
 
   play(() => { _ = compare(actions.map(action => Step { action })) })
+}
+
+data Reclassing {
+  prize: Prize,
+  cuts: PrizedCuts,
+  from: Who,
+  terms: Terms,
+  age: Age,
+  answer: Answer,
+  numbers: Numbers,
+}
+
+test "the server agrees with the tally on any changes of classes, among offers and takes" (
+  rounds: [Reclassing; 10],
+) {
+  set_time_limit(5m)
+  var actions: List<Action> = [:set_class(:prime, [:ribeye]), :ask(1, 4)]
+  for Reclassing { prize, cuts, from, terms, age, answer, numbers } in rounds {
+    actions.extend([
+      :offer(from, terms),
+      :answer_offer(age, answer),
+      :set_class(prize, cuts),
+      :take_out(from, numbers),
+    ])
+  }
+
+  play(() => { _ = compare(actions.map(action => Step { action })) })
+}
+
+test "offers and trades that wait while the classes change" {
+  prized = Terms { we_keep: 50, they_keep: 200, is_prized: true }
+  actions: List<Action> = [
+    :offer(1, Terms { we_keep: 150, they_keep: 200 }),
+    :set_class(:prime, [:ribeye]),
+    :answer_offer(0, :yes),  // The ribeyes have left steak.
+    :set_class(:choice, [:ribeye]),
+    :offer(1, prized),
+    :set_class(:prime, []),
+    :set_class(:choice, [:chuck]),
+    :answer_offer(0, :yes),
+    :set_class(:prime, [:other]),  // The Lees have traded away some of it.
+    :set_class(:prime, [:porterhouse]),
+    :set_class(:choice, []),
+  ]
+
+  play(() => {
+    expect compare(actions.map(action => Step { action })) == [2, 3, 5, 8]
+  })
 }
