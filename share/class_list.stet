@@ -74,6 +74,12 @@ pub fn Classes.sorter(self) -> Sorter {
   Sorter { by_cut }
 }
 
+// Whether no cut is named by two classes.
+pub fn Classes.are_apart(self) -> Bool {
+  sorter = @sorter()
+  @own.all(class => class.cuts.all(cut => sorter.own_class_for(cut) == Class.own(class.id)))
+}
+
 // The classes that any of these packages count in.
 pub fn Classes.counting(self, labels: [Label]) -> List<Class> {
   sorter = @sorter()

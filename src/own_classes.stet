@@ -12,7 +12,7 @@ import ../share/weights { Pounds, lb }
 import ./access { Viewer }
 import ./activity
 import ./ledger { Ledger }
-import ./records { HouseholdId, Order, Package, Trade }
+import ./records { HouseholdId, Order, Package, Trade, labels_of }
 import ./state { State }
 
 // A class as the organizer typed it.
@@ -59,12 +59,12 @@ fn plan(db: State, viewer: Viewer, change: ClassChange) -> Plan {
   classes = apply(order.classes, change, trades)
   next = Order { ..order, classes, outdated_offers: outdated_by(classes, order, packages, trades) }
   (before, after) = (Ledger(order, packages, trades), Ledger(next, packages, trades))
-  check_owed(order, before, after)
+  check_owed(classes, before, after)
   Plan { order: next, figures: changed_figures(before, after) }
 }
 
 fn outdated_by(next: Classes, order: Order, packages: [Package], trades: [Trade]) -> List<Text> {
-  disturbed = order.classes.disturbed_by(next, packages.map(it => it.label))
+  disturbed = order.classes.disturbed_by(next, labels_of(packages))
   trades
     .filter(
       trade => trade.status == :offered
@@ -76,13 +76,13 @@ fn outdated_by(next: Classes, order: Order, packages: [Package], trades: [Trade]
 }
 
 // A household may be owed less than nothing already, if beef that it traded away has spoiled.
-fn check_owed(order: Order, before: Ledger, after: Ledger) {
-  for household in order.households {
-    for class in order.classes.all() {
+fn check_owed(classes: Classes, before: Ledger, after: Ledger) {
+  for household in after.households {
+    for class in after.classes {
       owed = after.balance(household.id, class).owed()
       if owed < 0 and owed < before.balance(household.id, class).owed() {
         fail calls.invalid(
-          "{household.name} would be owed {lb(-owed)} less than nothing in {order.classes.noun(class)}, because of what they've traded away."
+          "{household.name} would be owed {lb(-owed)} less than nothing in {classes.noun(class)}, because of what they've traded away."
         )
       }
     }

@@ -50,6 +50,8 @@ pub data Package { number: Int, label: Label, taken: Take? = none }
 
 pub fn Package.item(self) -> Item { Item { number: @number, label: @label } }
 
+pub fn labels_of(packages: [Package]) -> List<Label> { packages.map(package => package.label) }
+
 // A request has `lapsed` if its package was taken, changed or removed before anyone answered.
 pub type RequestStatus = waiting | approved | declined | withdrawn | lapsed
 

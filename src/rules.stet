@@ -5,7 +5,7 @@ import server/private_rows { Private }
 import server/store
 import ../share/class_list { Classes }
 import ./ledger { Ledger }
-import ./records { HouseholdId, Member, Package, Request, Take, Trade }
+import ./records { HouseholdId, Member, Package, Request, Take, Trade, labels_of }
 import ./state { OrderTable, State }
 
 // The data before and after one change, and who made it when.
@@ -367,6 +367,72 @@ pub fn Change.trades_are_in_the_freezer(self) -> Bool {
     ledger = ledger_of(@after, order_id)
     ledger.balance(trade.from, trade.gets.class).left() <= ledger.in_freezer(trade.gets.class)
       and ledger.balance(trade.to, trade.gives.class).left() <= ledger.in_freezer(trade.gives.class)
+  })
+}
+
+// ## Classes
+
+fn Change.changes_classes(self, order_id: Str) -> Bool {
+  classes_of(@before, order_id) != classes_of(@after, order_id)
+}
+
+// Otherwise a package of that cut could count in either.
+pub fn Change.classes_share_no_cut(self) -> Bool {
+  @all_orders(order_id => {
+    not @changes_classes(order_id)
+      or classes_of(@after, order_id).are_apart()
+      or not classes_of(@before, order_id).are_apart()
+  })
+}
+
+pub fn Change.classes_change_nothing_else(self) -> Bool {
+  @all_orders(order_id => {
+    if not @changes_classes(order_id) { return true }
+
+    @after.packages.all_changes(@before.packages, (key, _, _) => key.0 != order_id)
+      and @after.requests.all_changes(@before.requests, (key, _, _) => key.0 != order_id)
+      and @after.trades.all_changes(@before.trades, (key, _, _) => key.0 != order_id)
+  })
+}
+
+// A household may be owed less than nothing already, and then it mustn't be owed any less.
+pub fn Change.classes_leave_something_owed(self) -> Bool {
+  @all_orders(order_id => {
+    if @starts(order_id) or not @changes_classes(order_id) { return true }
+
+    (before, after) = (ledger_of(@before, order_id), ledger_of(@after, order_id))
+    after.households.all(household => after.classes.all(class => {
+      after.balance(household.id, class).owed()
+        >= min(before.balance(household.id, class).owed(), 0)
+    }))
+  })
+}
+
+// An open offer becomes outdated just when a change of classes moves a package in one of its own,
+// and then stays so.
+pub fn Change.moved_packages_outdate_offers(self) -> Bool {
+  @all_orders(order_id => {
+    was = open(order_id, @before.orders.get(order_id)) else return true
+    order = open(order_id, @after.orders.get(order_id)) else return false
+    if order.classes == was.classes and order.outdated_offers == was.outdated_offers { return true }
+
+    reader = private_rows.read_as(order_id)
+    disturbed =
+      was.classes.disturbed_by(order.classes, labels_of(state.open_all(@after.packages, reader)))
+    state.open_all(@after.trades, reader).all(trade => {
+      is_outdated = was.outdated_offers.has(trade.id)
+        or disturbed.has(trade.gives.class)
+        or disturbed.has(trade.gets.class)
+      trade.status != :offered or order.outdated_offers.has(trade.id) == is_outdated
+    })
+  })
+}
+
+pub fn Change.outdated_offers_are_not_accepted(self) -> Bool {
+  @all_rows(@before.trades, @after.trades, (order_id, _, new_trade) => {
+    trade = new_trade else return true
+    trade.status != :accepted
+      or open(order_id, @before.orders.get(order_id))?.outdated_offers.has(trade.id) == false
   })
 }
 

@@ -227,6 +227,33 @@ pub State is saved_state.Stored {
       tx.keeps_rule("no trade is for beef that's gone", change.trades_are_in_the_freezer())
     proved require kept_stock
 
+    kept_apart = tx.keeps_rule("no two classes name one cut", change.classes_share_no_cut())
+    proved require kept_apart
+
+    kept_rows = tx.keeps_rule(
+      "a change of classes alters no take or trade",
+      change.classes_change_nothing_else(),
+    )
+    proved require kept_rows
+
+    kept_owed = tx.keeps_rule(
+      "no change of classes leaves less than nothing owed",
+      change.classes_leave_something_owed(),
+    )
+    proved require kept_owed
+
+    kept_outdated = tx.keeps_rule(
+      "an offer is outdated once its packages move",
+      change.moved_packages_outdate_offers(),
+    )
+    proved require kept_outdated
+
+    kept_current = tx.keeps_rule(
+      "an outdated offer is never accepted",
+      change.outdated_offers_are_not_accepted(),
+    )
+    proved require kept_current
+
     kept_record = tx.keeps_rule("every change is in the activity", change.is_in_activity())
     proved require kept_record
 

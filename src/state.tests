@@ -1,6 +1,7 @@
 // These tests break each rule in `State.rules` on purpose. The mutations never do, so nothing else
 // would notice if a rule were weakened or removed.
-import ../share/beef { Label, Portion }
+import ../share/beef { ClassId, Cut, Label, Portion }
+import ../share/class_list { Classes, OwnClass, OwnClasses }
 import ../share/weights { Weight }
 import ./fixtures { lees, okafors, parks }
 import ./records { Household, RequestStatus, Take, TradeStatus }
@@ -647,7 +648,108 @@ test "a stranger can't add a line to the activity" {
   expect broken_rule("mal", _ => {}) == "only its members act in an order"
 }
 
+// ## Classes
+
+fn class_for(id: Int, cut: Cut) -> OwnClass {
+  OwnClass { id: ClassId(id), name: "Class {id}", cuts: [cut], color: 1 }
+}
+
+fn put_classes(edit db: State, own: OwnClasses, outdated_offers: List<Text> = []) {
+  put_order(edit db, Order { ..fall, classes: Classes { own }, outdated_offers })
+}
+
+// Each of these is for steak.
+fn open_offers() -> List<Text> {
+  open_all(sample().trades, private_rows.read_as("fall"))
+    .filter(it => it.status == :offered)
+    .map(it => it.id)
+}
+
+test "only an organizer changes the classes, and no two name one cut" {
+  (user_id, cut, broken) = each<(Text, Cut, Text?)>(
+    ("ann", "Liver", none),
+    ("bo", "Liver", "only an organizer runs an order"),
+    ("ann", " TONGUE", "no two classes name one cut"),
+  )
+
+  expect broken_rule(user_id, db => put_classes(edit db, [
+    class_for(1, "Tongue"),
+    class_for(2, cut),
+  ])) == broken
+}
+
+test "a take fits the class that its package counts in" {
+  var before = sample()
+  put_classes(edit before, [class_for(1, "Filet")])
+  filet = Package { number: 5, label: Label { cut: "Filet", class: :steak, weight: 1 } }
+  put_package(edit before, filet)
+  taken = Take { household_id: lees.id, person_id: "bo", at: now }
+  expect broken_rule_in(before, "bo", db => put_package(edit db, Package { ..filet, taken }))
+    == "a take fits, or an organizer approves"
+  expect broken_rule_in(before, "bo", db => mark_taken(edit db, 1, lees, "bo")) is none
+}
+
+test "a change of classes alters no package, request or trade" {
+  row = each("package", "request", "trade")
+  expect broken_rule("ann", db => {
+    put_classes(edit db, [class_for(1, "Tongue")])
+    match row {
+      "package" => put_package(edit db, ribeye(4))
+      "request" => put_request(edit db, request("waiting", :declined))
+      else => put_trade(edit db, Trade { ..offer("new", "ann"), from: okafors.id })
+    }
+  }) == "a change of classes alters no take or trade"
+}
+
+test "no change of classes lowers what a household is owed to less than nothing" {
+  // The Lees have traded away 1.01 lb of steak, which is more than their share.
+  var before = sample()
+  put_trade(edit before, Trade { ..oversized()[0], id: "agreed", status: :accepted })
+  expect broken_rule_in(before, "ann", db => put_classes(edit db, [class_for(1, "Tongue")])) is none
+  expect broken_rule_in(
+    before,
+    "ann",
+    db => put_classes(edit db, [class_for(1, "Ribeye")], open_offers()),
+  ) == "no change of classes leaves less than nothing owed"
+}
+
+test "an offer is outdated just when packages move in one of its classes, and stays so" {
+  rule = "an offer is outdated once its packages move"
+  moving = class_for(1, each("Ribeye", "Patties"))
+  expect broken_rule("ann", db => put_classes(edit db, [moving], open_offers())) is none
+  expect broken_rule("ann", db => put_classes(edit db, [moving], open_offers()[1..])) == rule
+  expect broken_rule("ann", db => put_classes(edit db, [class_for(1, "Tongue")], ["open"])) == rule
+
+  var before = sample()
+  put_classes(edit before, [], ["open"])
+  expect broken_rule_in(before, "ann", db => put_classes(edit db, [])) == rule
+}
+
+test "an outdated offer can be declined, but not accepted" {
+  (answer, broken) = each<(TradeStatus, Text?)>(
+    (:declined, none),
+    (:accepted, "an outdated offer is never accepted"),
+  )
+  var before = sample()
+  put_classes(edit before, [], ["open"])
+  expect broken_rule_in(before, "cy", db => put_trade(edit db, offer("open", "bo", answer)))
+    == broken
+}
+
 // ## Invariants
+
+test "an open offer or an agreed trade names only classes that are in the order" {
+  gives = Portion { class: :own(ClassId(1)), weight: 1 }
+  expect broken_rule("bo", db => put_trade(edit db, Trade { ..offer("new", "bo"), gives }))
+    == "trades belong to their order"
+
+  status = each(TradeStatus.all)
+  var before = sample()
+  put_classes(edit before, [class_for(1, "Tongue")])
+  put_trade(edit before, Trade { ..offer("old", "bo", status), gives })
+  expect broken_rule_in(before, "ann", db => put_classes(edit db, []))
+    == if status is :offered | :accepted { "an order keeps what its rows refer to" } else { none }
+}
 
 test "nothing is saved for a household that isn't in the order" {
   link = Invitation { code_hash: [3; 32], expires: now + 1h, maker_id: "ann" }
