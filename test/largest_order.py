@@ -11,6 +11,7 @@ import uuid
 
 URL = os.environ["URL"]
 ACCOUNT = {"email": "ann@example.com", "password": "a-long-password"}
+CUT = "Quarter-pound patties, in a sealed pouch"
 browser = urllib.request.build_opener(
     urllib.request.ProxyHandler({}), urllib.request.HTTPCookieProcessor()
 )
@@ -55,11 +56,27 @@ def fill_order():
     change = {"was": {"households": alone}, "now": {"households": everyone}}
     call("households/set_shares", order_id=order_id, change=change)
 
-    patties = {"order_id": order_id, "cut": "Quarter-pound patties, in a sealed pouch", "class": "ground"}
+    patties = {"order_id": order_id, "cut": CUT, "class": "ground"}
     for batch in ["500x1", "500x50", "500x50", "500x19"]:
         call("packages/add", **patties, weight_list=batch)
     assert refusal("packages/add", **patties, weight_list="1") == "An order can have up to 2,000 packages."
     return order_id
+
+
+def change_classes(order_id, change):
+    figures = call("own_classes/preview", order_id=order_id, change=change)
+    call("own_classes/save", order_id=order_id, change=change, seen=figures)
+    return figures
+
+
+def add_every_class(order_id):
+    """The last of them takes all the packages."""
+    for n in range(10):
+        cuts = [f"Entrecôte {n}.{at}".ljust(40, "é") for at in range(20)]
+        if n == 9:
+            cuts[-1] = CUT.upper()
+        figures = change_classes(order_id, {"add": {"name": f"Class {n}".ljust(20, "é"), "cuts": cuts}})
+    assert [[it["weight"] for it in column["left"]] for column in figures] == [[0] * 24, [2_400] + [2_500] * 23]
 
 
 def time_take(order_id, items):
@@ -70,20 +87,35 @@ def time_take(order_id, items):
     return seconds
 
 
-with server():
-    call("account/sign_in", **ACCOUNT)
-    order_id = fill_order()
-    items = call("packages/list", order_id=order_id)[:100]
-
-    # Every other order's writes wait for a take, so it mustn't read the order again for each package.
+def check_take_speed(order_id, items):
+    """Every other order's writes wait for a take, so it mustn't read the order again for each package."""
     tries = [(time_take(order_id, items[:1]), time_take(order_id, items)) for _ in range(10)]
     one, hundred = map(min, zip(*tries))
     assert hundred < 5 * one, f"100 packages took {hundred / one:.0f} times as long as one"
 
+
+def shares_and_takes(order_id, wanted):
+    standings = call("balances/everyone", order_id=order_id)
+    return [(it["share"], it["taken"]) for standing in standings for it in standing["balances"] if it["class"] == wanted]
+
+
+with server():
+    call("account/sign_in", **ACCOUNT)
+    order_id = fill_order()
+    items = call("packages/list", order_id=order_id)[:100]
+    check_take_speed(order_id, items)
     call("takes/take_out", order_id=order_id, household_id=1, items=items)
 
 with server():
+    expected = [(2_500, 100)] + [(2_500, 0)] * 23
     assert len(call("packages/list", order_id=order_id)) == 1_900
-    standings = call("balances/everyone", order_id=order_id)
-    ground = [it for standing in standings for it in standing["balances"] if it["class"] == "ground"]
-    assert [(it["share"], it["taken"]) for it in ground] == [(2_500, 100)] + [(2_500, 0)] * 23
+    assert shares_and_takes(order_id, "ground") == expected
+
+    add_every_class(order_id)
+    check_take_speed(order_id, call("packages/list", order_id=order_id)[:100])
+
+with server():
+    last = call("orders/summary", order_id=order_id)["classes"]["own"][9]
+    assert shares_and_takes(order_id, {"own": last["id"]}) == expected
+    change_classes(order_id, {"remove": last})
+    assert shares_and_takes(order_id, "ground") == expected
