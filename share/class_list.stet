@@ -33,6 +33,10 @@ pub data Classes {
 }
 
 pub fn Classes.all(self) -> List<Class> {
+  claim every class: Class {
+    result.count(it => it == class) == if @has(class) { 1 } else { 0 }
+  }
+
   StandardClass.all.map(it => it.class) + @own.map(it => Class.own(it.id))
 }
 
@@ -66,6 +70,16 @@ pub fn Classes.in_words(self, portion: Portion) -> Text {
 pub type Sorter { by_cut: Map<Text, ClassId> }
 
 pub fn Classes.sorter(self) -> Sorter {
+  claim every key, id in result.by_cut {
+    any class in @own {
+      class.id == id and class.cuts.any(cut => unicode.name_key(cut) == key)
+    }
+  }
+
+  claim every class in @own {
+    every cut in class.cuts { result.by_cut.has(unicode.name_key(cut)) }
+  }
+
   var by_cut = Map<Text, ClassId>()
   for class in @own {
     for cut in class.cuts { by_cut[unicode.name_key(cut)] = class.id }
@@ -76,12 +90,16 @@ pub fn Classes.sorter(self) -> Sorter {
 
 // Whether no cut is named by two classes.
 pub fn Classes.are_apart(self) -> Bool {
-  sorter = @sorter()
-  @own.all(class => class.cuts.all(cut => sorter.own_class_for(cut) == Class.own(class.id)))
+  keys = @own.map(class => (class.id, class.cuts.map(cut => unicode.name_key(cut))))
+  keys.all(one => keys.all(other => one.0 == other.0 or not one.1.any(key => other.1.has(key))))
 }
 
 // The classes that any of these packages count in.
 pub fn Classes.counting(self, labels: [Label]) -> List<Class> {
+  claim every class: Class {
+    result.has(class) == any label in labels { @sorter().class_of(label) == class }
+  }
+
   sorter = @sorter()
   found = labels.map(label => sorter.class_of(label))
   @all().filter(class => found.has(class))
@@ -89,6 +107,12 @@ pub fn Classes.counting(self, labels: [Label]) -> List<Class> {
 
 // The classes that any of these packages would move into or out of.
 pub fn Classes.disturbed_by(self, next: Classes, labels: [Label]) -> Set<Class> {
+  claim every class: Class {
+    result.has(class) == any label in labels {
+      (@sorter().class_of(label) == class) != (next.sorter().class_of(label) == class)
+    }
+  }
+
   (before, after) = (@sorter(), next.sorter())
   var disturbed = Set<Class>()
   for label in labels {
@@ -109,4 +133,20 @@ pub fn Sorter.class_of(self, label: Label) -> Class {
 pub fn Sorter.own_class_for(self, cut: Str) -> Class? {
   if @by_cut.is_empty() { return none }  // Most orders then do no work for each package.
   Class.own(try @by_cut.get(unicode.name_key(cut)))
+}
+
+// A package counts in the class that names its cut if one does, and otherwise where it's listed.
+pub proof fn a_package_counts_by_its_cut(classes: Classes, label: Label) {
+  require classes.are_apart()
+
+  claim if classes.sorter() returns sorter and sorter.class_of(label) returns class {
+    (every own in classes.own { (class == :own(own.id)) == own.names_cut(label.cut) })
+      and (class is :own(_) or class == label.class.class)
+  }
+}
+
+pub proof fn a_package_counts_in_one_class(classes: Classes, label: Label) {
+  claim if classes.sorter() returns sorter and sorter.class_of(label) returns class {
+    classes.all().count(it => it == class) == 1
+  }
 }

@@ -84,14 +84,35 @@ pub proof fn what_is_left_is_in_the_freezer(ledger: Ledger, class: Class) {
   takes_add_up(ledger, class)
 }
 
+// Whatever its classes are, an order's ledger counts each package in exactly one of them.
+pub proof fn every_ledger_is_sorted(order: Order, packages: [Package], trades: List<Trade>) {
+  claim if Ledger(order, packages, trades) returns ledger { ledger.is_sorted() }
+
+  prove every package in packages {
+    order.classes.all().count(it => it == order.classes.sorter().class_of(package.label)) == 1
+  } by {
+    class_list.a_package_counts_in_one_class(order.classes, package.label)
+  }
+}
+
 // A household that isn't over its total has carried off no more beef than it's owed, whatever the
 // classes were.
 pub proof fn a_total_counts_every_package(ledger: Ledger, household_id: HouseholdId) {
+  require ledger.is_sorted()
+
   spec carried_off =
     ledger.packages.sum(it => if it.taker == household_id { it.weight.units } else { 0 })
 
   claim left_in_all(ledger, household_id)
     == ledger.classes.sum(class => owed(ledger, household_id, class)) - carried_off
+
+  sum_by_rows_or_columns(
+    ledger.classes,
+    ledger.packages,
+    (class, package) => counted(package, household_id, class),
+    class => taken_by(ledger, household_id, class),
+    package => if package.taker == household_id { package.weight.units } else { 0 },
+  )
 }
 
 // The shortage that an offer warns of is just what the households are owed and can't have.

@@ -1,7 +1,7 @@
 // How an order's rows have to agree with each other, whoever saved them. The proofs in
 // fairness.stet rest on this, and so do some of the rules.
 import server/private_rows { Private }
-import ./ledger { Ledger }
+import ../share/class_list { Classes }
 import ./records { HouseholdId, Member, Order, Package, Request, Trade }
 import ./rules { open }
 import ./state { State }
@@ -60,9 +60,10 @@ pub proof fn a_saved_ledger_is_whole(db: State, reader: private_rows.Reader) {
 pub proof fn a_ledger_has_its_orders_rows(db: State, reader: private_rows.Reader) {
   claim if db.ledger(reader) returns ledger {
     order_at(db, reader.owner) is some(order)
-      and identical(
-        ledger,
-        Ledger(order, state.open_all(db.packages, reader), state.open_all(db.trades, reader)),
+      and ledger.is_drawn_from(
+        order,
+        state.open_all(db.packages, reader),
+        state.open_all(db.trades, reader),
       )
   }
 }
@@ -214,5 +215,36 @@ pub proof fn unused_households_can_go(before: State, after: State, order_id: Str
   claim if has_valid_members(before) { has_valid_members(after) }
   claim if has_valid_packages(before) { has_valid_packages(after) }
   claim if has_valid_requests(before) { has_valid_requests(after) }
+  claim if has_valid_trades(before) { has_valid_trades(after) }
+}
+
+// ## Removing a class
+
+pub spec fn keeps_traded_classes(before: Classes, after: Classes, trades: [Trade]) -> Bool {
+  opaque
+
+  every trade in trades {
+    if trade.status is :offered | :accepted
+        and before.has(trade.gives.class)
+        and before.has(trade.gets.class) {
+      after.has(trade.gives.class) and after.has(trade.gets.class)
+    }
+  }
+}
+
+pub proof fn untraded_classes_can_go(before: State, after: State, order_id: Str, trades: [Trade]) {
+  require after.orders.differs_only_at(before.orders, order_id)
+    and identical(after.trades, before.trades)
+  require every key: (Text, Text) {
+    if key.0 == order_id and open(key.0, before.trades.row(key)) is some(trade) {
+      any listed in trades { identical(listed, trade) }
+    }
+  }
+
+  require order_at(before, order_id) is some(was)
+    and order_at(after, order_id) is some(order)
+    and identical(order.households, was.households)
+    and keeps_traded_classes(was.classes, order.classes, trades)
+
   claim if has_valid_trades(before) { has_valid_trades(after) }
 }

@@ -4,6 +4,7 @@ part fairness
 
 import ../share/balance { Balance }
 import ../share/beef { Class, Portion }
+import ../share/class_list
 import ../share/weights { Pounds, Weight }
 import ./records { Household, HouseholdId, Households, Order, Package, Trade, TradeStatus }
 
@@ -18,6 +19,8 @@ pub data Ledger {
 }
 
 pub fn Ledger.new(order: Order, packages: [Package], take trades: List<Trade>) -> Ledger {
+  claim result.is_drawn_from(order, packages, old trades)
+
   sorter = order.classes.sorter()
   Ledger {
     households: order.households,
@@ -29,6 +32,21 @@ pub fn Ledger.new(order: Order, packages: [Package], take trades: List<Trade>) -
     }),
     trades,
   }
+}
+
+// Whether this has each of the order's packages once, and its trades.
+pub spec fn Ledger.is_drawn_from(self, order: Order, packages: [Package], trades: [Trade]) -> Bool {
+  opaque
+
+  @households == order.households
+    and @classes == order.classes.all()
+    and @trades == trades
+    and @packages.size == packages.size
+    and every at in 0..packages.size {
+      @packages[at].class == order.classes.sorter().class_of(packages[at].label)
+        and @packages[at].weight == packages[at].label.weight
+        and @packages[at].taker == packages[at].taken?.household_id
+    }
 }
 
 pub fn Ledger.balance(self, household_id: HouseholdId, class: Class) -> Balance {
@@ -76,6 +94,11 @@ pub fn Ledger.shortage(self, class: Class) -> Pounds {
 pub fn Ledger.is_whole(self) -> Bool {
   @packages.all(package => if package.taker is some(taker) { @has(taker) } else { true })
     and @trades.all(trade => trade.status != :accepted or (@has(trade.from) and @has(trade.to)))
+}
+
+// Whether each package counts in just one of the classes.
+pub spec fn Ledger.is_sorted(self) -> Bool {
+  every package in @packages { @classes.count(class => class == package.class) == 1 }
 }
 
 fn Ledger.has(self, household_id: HouseholdId) -> Bool {

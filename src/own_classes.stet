@@ -4,15 +4,17 @@ import calls { Seen }
 import unicode
 import server/backend { Tx, User }
 import server/private_rows { Private }
-import ../share/beef { ClassId, Cut, StandardClass }
+import ../share/beef { Class, ClassId, Cut, StandardClass }
 import ../share/class_list {
   Classes, Color, Cuts, FormerClass, OwnClass, OwnClasses, OwnName, max_cuts, max_own,
 }
 import ../share/weights { Pounds, lb }
-import ./access { Viewer }
+import ./access
 import ./activity
+import ./integrity
 import ./ledger { Ledger }
 import ./records { HouseholdId, Order, Package, Trade, labels_of }
+import ./rules
 import ./state { State }
 
 // A class as the organizer typed it.
@@ -31,7 +33,8 @@ pub data Left { key household_id: HouseholdId, weight: Pounds }
 
 // Gives the classes whose figures would change, or refuses as saving would.
 export query preview(user: User, db: State, order_id: Text, change: ClassChange) -> List<Figures> {
-  plan(db, access.organizer(db, user, order_id), change).figures
+  viewer = access.organizer(db, user, order_id)
+  plan(viewer.order(db), viewer.packages(db), viewer.trades(db), change).figures
 }
 
 export mutation save(
@@ -43,40 +46,72 @@ export mutation save(
   seen: Seen<List<Figures>>,
 ) {
   viewer = access.organizer(db, user, order_id)
-  (before, Plan { order, figures }) = (viewer.order(db).classes, plan(db, viewer, change))
+  was = viewer.order(db)
+  Plan { order, figures, news } = plan(was, viewer.packages(db), viewer.trades(db), change)
   seen.check_unchanged(figures, "The figures have changed. Check the new ones, and save again.")
-  if order.classes == before { return }
+  if order.classes == was.classes { return }
 
+  spec saved = order
   db.orders.put(order_id, Private(order_id, order))
-  activity.record(edit db, edit tx, order_id, :classes, describe(change))
+  prove identical(rules.open(order_id, db.orders.row(order_id)), some(saved))
+  prove identical(rules.open(order_id, (old db).orders.row(order_id)), some(was))
+  prove if integrity.has_valid_trades(old db) { integrity.has_valid_trades(db) } by {
+    integrity.untraded_classes_can_go(old db, db, order_id, viewer.trades(old db))
+  }
+
+  prove if viewer.ledger(old db) returns before and viewer.ledger(db) returns after {
+    if rules.leaves_something_owed(before, after) returns is_kept { is_kept }
+  }
+
+  activity.record(edit db, edit tx, order_id, :classes, news)
 }
 
-// The order as a change would leave it.
-data Plan { order: Order, figures: List<Figures> }
+// The order as a change would leave it. `news` is its line in the activity.
+data Plan { order: Order, figures: List<Figures>, news: Text }
 
-fn plan(db: State, viewer: Viewer, change: ClassChange) -> Plan {
-  (order, packages, trades) = (viewer.order(db), viewer.packages(db), viewer.trades(db))
+fn plan(order: Order, packages: [Package], trades: List<Trade>, change: ClassChange) -> Plan {
+  claim if succeeds {
+    identical(result.order.households, order.households)
+      and result.order.last_number == order.last_number
+      and result.order.classes.are_apart()
+      and integrity.keeps_traded_classes(order.classes, result.order.classes, trades)
+      and rules.leaves_something_owed(
+        Ledger(order, packages, trades),
+        Ledger(result.order, packages, trades),
+      )
+      and rules.outdates_offers(order, result.order, packages, trades)
+  }
+
   classes = apply(order.classes, change, trades)
-  next = Order { ..order, classes, outdated_offers: outdated_by(classes, order, packages, trades) }
+  if not classes.are_apart() { panic("a cut that another class names has been refused") }
+
+  disturbed = order.classes.disturbed_by(classes, labels_of(packages))
+  next = Order { ..order, classes, outdated_offers: outdated_offers(order, disturbed, trades) }
   (before, after) = (Ledger(order, packages, trades), Ledger(next, packages, trades))
   check_owed(classes, before, after)
-  Plan { order: next, figures: changed_figures(before, after) }
+  Plan { order: next, figures: changed_figures(before, after), news: describe(change) }
 }
 
-fn outdated_by(next: Classes, order: Order, packages: [Package], trades: [Trade]) -> List<Text> {
-  disturbed = order.classes.disturbed_by(next, labels_of(packages))
+fn outdated_offers(order: Order, disturbed: Set<Class>, trades: [Trade]) -> List<Text> {
+  claim every trade in trades {
+    if trade.status == :offered and is_outdated(trade, order, disturbed) { result.has(trade.id) }
+  }
+
   trades
-    .filter(
-      trade => trade.status == :offered
-        and (order.outdated_offers.has(trade.id)
-          or disturbed.has(trade.gives.class)
-          or disturbed.has(trade.gets.class))
-    )
+    .filter(trade => trade.status == :offered and is_outdated(trade, order, disturbed))
     .map(trade => trade.id)
+}
+
+fn is_outdated(trade: Trade, order: Order, disturbed: Set<Class>) -> Bool {
+  order.outdated_offers.has(trade.id)
+    or disturbed.has(trade.gives.class)
+    or disturbed.has(trade.gets.class)
 }
 
 // A household may be owed less than nothing already, if beef that it traded away has spoiled.
 fn check_owed(classes: Classes, before: Ledger, after: Ledger) {
+  claim succeeds == rules.leaves_something_owed(before, after)
+
   for household in after.households {
     for class in after.classes {
       owed = after.balance(household.id, class).owed()
@@ -110,6 +145,8 @@ fn changed_figures(before: Ledger, after: Ledger) -> List<Figures> {
 // ## The list of classes
 
 fn apply(classes: Classes, change: ClassChange, trades: [Trade]) -> Classes {
+  claim if succeeds { integrity.keeps_traded_classes(classes, result, trades) }
+
   var own: List<OwnClass> = copy classes.own
   var former = copy classes.former, last_id = classes.last_id
   match change {

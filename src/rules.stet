@@ -5,7 +5,7 @@ import server/private_rows { Private }
 import server/store
 import ../share/class_list { Classes }
 import ./ledger { Ledger }
-import ./records { HouseholdId, Member, Package, Request, Take, Trade, labels_of }
+import ./records { HouseholdId, Member, Order, Package, Request, Take, Trade, labels_of }
 import ./state { OrderTable, State }
 
 // The data before and after one change, and who made it when.
@@ -379,9 +379,7 @@ fn Change.changes_classes(self, order_id: Str) -> Bool {
 // Otherwise a package of that cut could count in either.
 pub fn Change.classes_share_no_cut(self) -> Bool {
   @all_orders(order_id => {
-    not @changes_classes(order_id)
-      or classes_of(@after, order_id).are_apart()
-      or not classes_of(@before, order_id).are_apart()
+    not @changes_classes(order_id) or classes_of(@after, order_id).are_apart()
   })
 }
 
@@ -395,21 +393,23 @@ pub fn Change.classes_change_nothing_else(self) -> Bool {
   })
 }
 
-// A household may be owed less than nothing already, and then it mustn't be owed any less.
 pub fn Change.classes_leave_something_owed(self) -> Bool {
   @all_orders(order_id => {
-    if @starts(order_id) or not @changes_classes(order_id) { return true }
-
-    (before, after) = (ledger_of(@before, order_id), ledger_of(@after, order_id))
-    after.households.all(household => after.classes.all(class => {
-      after.balance(household.id, class).owed()
-        >= min(before.balance(household.id, class).owed(), 0)
-    }))
+    @starts(order_id)
+      or not @changes_classes(order_id)
+      or leaves_something_owed(ledger_of(@before, order_id), ledger_of(@after, order_id))
   })
 }
 
-// An open offer becomes outdated just when a change of classes moves a package in one of its own,
-// and then stays so.
+// A household may be owed less than nothing already, and then it mustn't be owed any less.
+pub fn leaves_something_owed(before: Ledger, after: Ledger) -> Bool {
+  after.households.all(household => after.classes.all(class => {
+    after.balance(household.id, class).owed() >= min(before.balance(household.id, class).owed(), 0)
+  }))
+}
+
+// An open offer becomes outdated when a change of classes moves a package in one of its own, and
+// then stays so.
 pub fn Change.moved_packages_outdate_offers(self) -> Bool {
   @all_orders(order_id => {
     was = open(order_id, @before.orders.get(order_id)) else return true
@@ -417,14 +417,22 @@ pub fn Change.moved_packages_outdate_offers(self) -> Bool {
     if order.classes == was.classes and order.outdated_offers == was.outdated_offers { return true }
 
     reader = private_rows.read_as(order_id)
-    disturbed =
-      was.classes.disturbed_by(order.classes, labels_of(state.open_all(@after.packages, reader)))
-    state.open_all(@after.trades, reader).all(trade => {
-      is_outdated = was.outdated_offers.has(trade.id)
-        or disturbed.has(trade.gives.class)
-        or disturbed.has(trade.gets.class)
-      trade.status != :offered or order.outdated_offers.has(trade.id) == is_outdated
-    })
+    outdates_offers(
+      was,
+      order,
+      state.open_all(@after.packages, reader),
+      state.open_all(@after.trades, reader),
+    )
+  })
+}
+
+pub fn outdates_offers(was: Order, order: Order, packages: [Package], trades: [Trade]) -> Bool {
+  disturbed = was.classes.disturbed_by(order.classes, labels_of(packages))
+  trades.all(trade => {
+    is_outdated = was.outdated_offers.has(trade.id)
+      or disturbed.has(trade.gives.class)
+      or disturbed.has(trade.gets.class)
+    trade.status != :offered or not is_outdated or order.outdated_offers.has(trade.id)
   })
 }
 

@@ -713,12 +713,12 @@ test "no change of classes lowers what a household is owed to less than nothing"
   ) == "no change of classes leaves less than nothing owed"
 }
 
-test "an offer is outdated just when packages move in one of its classes, and stays so" {
+test "an offer is outdated when packages move in one of its classes, and stays so" {
   rule = "an offer is outdated once its packages move"
   moving = class_for(1, each("Ribeye", "Patties"))
   expect broken_rule("ann", db => put_classes(edit db, [moving], open_offers())) is none
   expect broken_rule("ann", db => put_classes(edit db, [moving], open_offers()[1..])) == rule
-  expect broken_rule("ann", db => put_classes(edit db, [class_for(1, "Tongue")], ["open"])) == rule
+  expect broken_rule("ann", db => put_classes(edit db, [class_for(1, "Tongue")])) is none
 
   var before = sample()
   put_classes(edit before, [], ["open"])

@@ -134,6 +134,10 @@ export mutation accept(user: User, edit db: State, edit tx: Tx, order_id: Text, 
   if trade.status == :offered { check_acceptable(db, tx.members, viewer, trade) }
   settle(edit db, edit tx, viewer, id, trade, :accepted)
   prove if integrity.is_valid(old db) { integrity.has_valid_trades(db) }
+  prove db.trades.differs_only_at((old db).trades, (order_id, id))
+  prove viewer.open(db.trades.row((order_id, id))) is some(agreed)
+    and agreed.settled_after == (old db).events.count_in(:under(order_id))
+    and agreed == Trade { ..trade, status: :accepted, settled_after: agreed.settled_after }
   confirm_outcome(db, viewer, trade)
 }
 
@@ -185,6 +189,8 @@ fn check_acceptable(db: State, accounts: Members, viewer: Viewer, trade: Trade) 
 }
 
 spec fn may_swap(ledger: Ledger, side: HouseholdId, gives: Portion, gets: Portion) -> Bool {
+  opaque
+
   gives.weight <= ledger.balance(side, gives.class).left()
     and ledger.balance(side, gets.class).left().units + gets.weight.units
       <= ledger.in_freezer(gets.class).units
