@@ -64,8 +64,8 @@ its trades. An order has six *standard* classes, and may have classes of its *ow
   package is listed under one of them, and the forms for listing and correcting say where it will
   count.
 - An order can have ten classes of its own, each with a name of up to 20 characters and from 1 to 20
-  cuts, which needn't be listed yet. They come after the six, in the order that they were added, and
-  each keeps its color until it's removed.
+  cuts, which needn't be listed yet. Their cards come after the six, in the order that they were
+  added, and each keeps its color until it's removed.
 - Classes' names and cuts are compared whole, ignoring capitals and spaces at either end. No two
   classes have the same name or the same cut, and a cut that's entered twice counts once. A standard
   class has both of the names that the screens use for it, such as "Ground" and "ground beef".

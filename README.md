@@ -2,6 +2,8 @@
 
 A shared freezer list for households that bought beef together. Each household is owed its share of every class, so nobody ends up with all the ground beef and none of the ribeyes. Going over in one class counts against its total weight.
 
+There are six standard classes. Under Classes, on the share screen, an organizer can add up to ten more for the cuts that the group prizes, even after the taking has begun.
+
 Whoever starts an order is its organizer. They enter the shares, list the packages, and send each household an invitation link. Members see what they have left and which packages fit, record what they take, ask for a package that doesn't fit, and trade one class for another. [NOTES.md](NOTES.md) has the rules, and what was decided where the brief left a question open.
 
 ## Starting it
@@ -27,13 +29,17 @@ The proofs are about calls that return. They trust Stet's store, and that signin
 - While an account is disabled, no offer of its is accepted, no request of its is approved, and nobody joins by a link that it made. Each new link names its maker. One that an earlier release made doesn't, and works until it expires.
 - Both sides have enough left before a trade, and neither is over afterward in the class that it gave, however many trades one change accepts. That's checked on every call too.
 - No trade leaves either side with more left, in the class that it gets, than the freezer holds. A side that gives more pounds than it gets isn't over its total afterward. Both are checked on every call too.
-- Only an organizer changes the shares or the list, or makes invitation links. Only one who is alone in an order can delete it, and until then it always has an organizer.
+- A change of classes alters no package, take, request or trade.
+- No change of classes lowers what a household is owed in a class to less than nothing, or leaves two classes naming one cut. Both are checked on every call too.
+- Once a change of classes has moved a package into or out of a class that an open offer names, that offer is never accepted.
+- Only an organizer changes the shares, the classes or the list, or makes invitation links. Only one who is alone in an order can delete it, and until then it always has an organizer.
 - Someone gets into an order only by starting it, or by adding themselves to a household whose link is still good. Nobody can be moved to another household, and a stranger can change nothing else. A link lasts 14 days at most, and ends when anyone is demoted or removed.
-- Each change to a share, a member, a package, a request or a trade adds a line to the activity, with its true author and time, and no line ever changes.
-- Every member, link, take, waiting request, and open or agreed trade belongs to a household that's in the order (src/integrity.stet).
+- Each change to a share, a class, a member, a package, a request or a trade adds a line to the activity, with its true author and time, and no line ever changes.
+- Every member, link, take, waiting request, and open or agreed trade belongs to a household that's in the order. An open or agreed trade names only classes that are in it, so those can't be removed (src/integrity.stet).
 
-**For any households, packages and trades** (src/fairness.stet). The second, third and fourth need each take and agreed trade to be by households in the order, which is proved above.
+**For any households, classes, packages and trades** (src/fairness.stet and share/class_list.stet), and so after any change of classes. The first needs no two classes to name one cut, and the third, fourth and fifth need each take and agreed trade to be by households in the order. Both are proved above.
 
+- Every package, taken or not, counts in exactly one of its order's classes. That's the one that names its cut if any does, or else the one that it's listed under. That cuts match in spite of capitals and spaces is only tested.
 - Accepting an offer moves exactly its terms, each from its giver to the other side. It moves nothing for a third household or in a third class, and any other answer moves nothing at all.
 - However many trades there are, the total owed in a class is exactly that class's weight.
 - What the households have left in a class adds up to what's in the freezer, where being over counts as less than nothing.
@@ -43,7 +49,7 @@ The proofs are about calls that return. They trust Stet's store, and that signin
 
 **For today's code,** so a new export isn't covered until it has a claim of its own.
 
-- Whatever a stranger asks of an order by its id, they get the same refusal, whatever is in it and whether or not it exists (src/privacy.stet). This leaves out asking for an invitation link, which is only tested.
+- Whatever a stranger asks of an order by its id, they get the same refusal, whatever is in it and whether or not it exists (src/privacy.stet). That includes the whole of the lists of requests and trades, and previewing and saving a change of classes. It leaves out asking for an invitation link, which is only tested.
 - Accepting an invitation takes that household's code, and a code finds a household only while its link is good and its maker isn't disabled.
 - A balance is worked out from all of its order's packages and trades, and from no others. That none is counted twice is only tested.
 
@@ -56,7 +62,8 @@ The compiler also checks that an order's details, packages, requests, trades and
 
 ## What's only tested
 
-- That what's allowed does succeed, and that a request does lapse when its package changes. src/tally.tests compares the server with a plain model after each of 60 generated steps, which include changing the shares and the list, and disabling accounts, while offers and requests wait. That includes whether each offer is shown as acceptable, its shortages, and how far over each request goes.
+- That what's allowed does succeed, and that a request does lapse when its package changes. src/tally.tests compares the server with a plain model after each of 60 generated steps, which include changing the shares, the classes and the list, and disabling accounts, while offers and requests wait. That includes whether each offer is shown as acceptable, its shortages, how far over each request goes, and the figures that are shown before a change of classes.
+- That a change of classes is refused if its figures have changed, that classes have different names, and that a removed class's name is kept (src/own_classes.tests).
 - That each rule refuses a bad change (src/state.tests).
 - That nothing of an order leaks into an outsider's other replies, such as those about an order of their own (src/privacy.tests and src/access.tests), and that members aren't sent email addresses. How long a reply takes is neither tested nor proved.
 - Which settled requests and offers are listed, and in what order (src/settled.tests).
@@ -66,7 +73,7 @@ The compiler also checks that an order's details, packages, requests, trades and
 
 ## Finding your way
 
-src/ is the server. Start with records.stet for the data, ledger.stet for the arithmetic, and access.stet for who may do what. site/src/ is the page, and share/ has what both use. Most scenes begin from the order in src/fixtures.tests.
+src/ is the server. Start with records.stet for the data, ledger.stet for the arithmetic, and access.stet for who may do what. site/src/ is the page, and share/ has what both use, such as class_list.stet, which says what a package counts in. Most scenes begin from the order in src/fixtures.tests.
 
 The page uses Stet's look, data tables, dialogs, menus, tabs, toasts, combobox and icons. It leaves the data table's own row selection, which ends at each search, because people look up one package after another and then take them together. Stet has no part for charts, so the steer is drawn by hand.
 
