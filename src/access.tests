@@ -130,7 +130,6 @@ fn set_up_order(organizer: TestClient, name: Str) -> Steer {
 fn use_everything(steer: Steer, name: Str) {
   Steer { id, ann, bo, .. } = steer
   steer.reweigh(1, 1.5)
-  _ = steer.add_class(Definition { name: "{name}'s best", cuts: ["{name} tongue"] })
   ann.send(Server.packages.remove(id, steer.items([16])))
   bo.send(Server.takes.put_back(id, steer.take_for(bo, lees, [9])))
   _ = steer.take_for(bo, lees, [2])
@@ -138,6 +137,13 @@ fn use_everything(steer: Steer, name: Str) {
 
   (steak, ground) =
     (Portion { class: :steak, weight: 0.1 }, Portion { class: :ground, weight: 0.2 })
+  bo.send(Server.trades.offer(id, okafors.id, steak, ground, "{name} offers in vain"))
+  ann.send(Server.trades.decline(id, ann.send(Server.trades.list(id))[0].id))
   bo.send(Server.trades.offer(id, okafors.id, steak, ground, "{name} offers"))
   ann.send(Server.trades.offer(id, lees.id, steak, ground, "{name} offers too"))
+
+  // A preview has only numbers, so the weight is different for each customer.
+  _ = ann.send(Server.packages.add(id, "{name} tongue", :bones, "{name.size}.37"))
+  _ = steer.add_class(Definition { name: "{name}'s best", cuts: ["{name} tongue", "{name} cheek"] })
+  _ = ann.send(Server.own_classes.preview(id, :remove(steer.own_class("{name}'s best"))))
 }
