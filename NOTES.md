@@ -2,7 +2,13 @@
 
 ## Open questions
 
-None. Those that the owner has decided are under "Decided by the owner", below.
+- Should renaming a cut reach packages that have been taken? Its ticket says "every package of that
+  cut in the order", but rule 1 says that a taken package can't be changed, and the ticket doesn't
+  lift that. So a taken package keeps its name and the class that it counts in, and the form says
+  so. To mend one, put it back, rename it and record the take again, or add the misspelled cut to
+  the class.
+
+Those that the owner has decided are under "Decided by the owner", below.
 
 ## Rules that always hold
 
@@ -54,6 +60,9 @@ its trades. An order has six *standard* classes, and may have classes of its *ow
 23. Once a change of classes has moved a package into or out of a class that an open offer names,
     that offer is never accepted. It can still be declined or withdrawn.
 24. A class can't be removed while an open offer or an agreed trade names it.
+25. Renaming a cut never changes a package's number, its weight or what it's listed under, nor any
+    package of another cut.
+26. A renaming that's refused changes nothing.
 
 ## Other rules
 
@@ -78,6 +87,15 @@ its trades. An order has six *standard* classes, and may have classes of its *ow
   of the activity keeps the name that it was written with.
 - A new package is listed under the class that the organizer chose, or else the usual one if its
   whole name is that of a well-known cut.
+- An organizer can rename a cut on all of its packages that are in the freezer, whatever they're
+  listed under. They're matched as a class's cuts are. The new name loses any spaces at either end,
+  and then has from 1 to 40 characters. Other packages may have it already.
+- Before a renaming, the form says how many packages will change, and which of the order's own
+  classes they'll count in, if any. It stays for the cut that it was opened on. Saving renames the
+  packages that have that cut by then, and is refused if none in the freezer has.
+- A renaming corrects each package that doesn't have exactly the new name, and changes no class's
+  cuts. It adds one line to the activity, with their numbers, the new name, and the old one as the
+  first of them spelled it. If none would change, it adds no line.
 - Shares are worked out from all the packages listed, taken or not. So changing a share or the list
   changes what everyone has left, and can leave a household over its share.
 - A household has one invitation link at a time, which any number of people can use for 14 days.
@@ -90,9 +108,9 @@ its trades. An order has six *standard* classes, and may have classes of its *ow
   expires.
 - An order has up to 24 households and 2,000 packages, each of up to 50 lb. Packages are numbered as
   they're listed.
-- A person can make 5,000 changes a day (UTC), across all their orders. One that lists, takes, puts
-  back or removes several packages counts once for each. Making a link and deleting an order don't
-  count, and a restart of the server begins the count again.
+- A person can make 5,000 changes a day (UTC), across all their orders. One that lists, renames,
+  takes, puts back or removes several packages counts once for each. Making a link and deleting an
+  order don't count, and a restart of the server begins the count again.
 - Up to 100 packages can be taken or removed at once. They have to fit together, or none is taken.
 - Wherever a screen says that packages fit, they fit both their class and the total. A package's
   badge gives the larger of the two excesses. The share screen says why, whenever a household is
