@@ -1,4 +1,5 @@
 // The classes that beef is shared by, and what a package's label says.
+import unicode
 import ./weights { Pounds, Weight }
 
 pub type ClassId = distinct Int
@@ -23,6 +24,10 @@ pub fn Class.standard(self) -> StandardClass? {
 
 pub type Cut = Text
   where not it.is_blank() and it.char_count() <= 40, "Name the cut, in up to 40 characters."
+
+pub fn is_same_cut(one: Str, other: Str) -> Bool {
+  unicode.name_key(one) == unicode.name_key(other)
+}
 
 // `class` is what it's listed under. A `Sorter` says what it counts in.
 pub data Label { cut: Cut, class: StandardClass, weight: Weight }
@@ -50,16 +55,19 @@ pub fn describe(items: [Item]) -> Text {
 pub fn itemize(items: [Item]) -> Text {
   if items.size == 1 { return describe(items) }
 
-  listed = runs_of(items).map(run => {
-    ending = if run.last > run.first { "–{run.last}" } else { "" }
-    "{run.cut} #{run.first}{ending}"
-  })
-
+  listed = runs_of(items).map(run => "{run.cut} {run.numbers()}")
   "{describe(items)}: {listed.join(", ")}"
 }
 
+// Gives "#1–3, #34" for packages of one cut.
+pub fn numbers_of(items: [Item]) -> Text { runs_of(items).map(run => run.numbers()).join(", ") }
+
 // Packages of one cut whose numbers follow each other.
 data Run { cut: Text, first: Int, last: Int }
+
+fn Run.numbers(self) -> Text {
+  if @last > @first { "#{@first}–{@last}" } else { "#{@first}" }
+}
 
 fn runs_of(items: [Item]) -> List<Run> {
   var runs = List<Run>()

@@ -130,6 +130,7 @@ fn set_up_order(organizer: TestClient, name: Str) -> Steer {
 fn use_everything(steer: Steer, name: Str) {
   Steer { id, ann, bo, .. } = steer
   steer.reweigh(1, 1.5)
+  steer.rename("{name} patties", "{name} burgers")
   ann.send(Server.packages.remove(id, steer.items([16])))
   bo.send(Server.takes.put_back(id, steer.take_for(bo, lees, [9])))
   _ = steer.take_for(bo, lees, [2])

@@ -61,6 +61,7 @@ test "one person can list and take the largest order in a day, but every kind of
       ann.post_call(Server.orders.start("Another", "Okafors")),
       ann.post_call(Server.households.set_organizer(id, id_of(ann, id, "bo"), true)),
       ann.post_call(Server.packages.add(id, "Liver", :bones, "1")),
+      ann.post_call(Server.packages.rename_cut(id, "Porterhouse", "T-bone")),
       ann.post_call(Server.packages.remove(id, steer.items([1]))),
       ann.post_call(Server.takes.take_out(id, okafors.id, steer.items([1]))),
       ann.post_call(Server.requests.ask(id, okafors.id, steer.item(6), "")),

@@ -1,7 +1,7 @@
 // The order that most scenes begin with.
 import calls { Edit, Seen }
 import server/scenarios { TestClient }
-import ../share/beef { Class, Item, Label, Portion }
+import ../share/beef { Class, Cut, Item, Label, Portion }
 import ../share/class_list { OwnClass }
 import ../share/weights { Pounds, Weight }
 import ./account { joined }
@@ -88,11 +88,11 @@ pub fn with_steak_gone() -> Steer {
 //
 // Steak    #1–3 Ribeye 2.00, #4–6 Filet 1.00, #7–15 Round steak 2.00
 // Ground   #16–33 Ground beef 1.00
-pub fn with_prized_cuts() -> Steer {
+pub fn with_prized_cuts(ribeye: Cut = "Ribeye") -> Steer {
   (ann, id) = start_order()
   set_shares(ann, id, [house_a, house_b, house_c])
   (bo, cy) = (admit(ann, id, house_b, "bo"), admit(ann, id, house_c, "cy"))
-  _ = ann.send(Server.packages.add(id, "Ribeye", :steak, "3x2"))
+  _ = ann.send(Server.packages.add(id, ribeye, :steak, "3x2"))
   _ = ann.send(Server.packages.add(id, "Filet", :steak, "3x1"))
   _ = ann.send(Server.packages.add(id, "Round steak", :steak, "9x2"))
   _ = ann.send(Server.packages.add(id, "Ground beef", :ground, "18x1"))
@@ -146,6 +146,10 @@ pub fn Steer.item(self, number: Int) -> Item { @items([number])[0] }
 pub fn Steer.reweigh(self, number: Int, weight: Weight) {
   label = @item(number).label
   _ = @ann.send(Server.packages.relabel(@id, number, Edit.of(label, Label { ..label, weight })))
+}
+
+pub fn Steer.rename(self, cut: Cut, new_name: Str) {
+  @ann.send(Server.packages.rename_cut(@id, cut, new_name))
 }
 
 pub fn Steer.take_for(

@@ -1,8 +1,9 @@
 // The list of packages, which the organizer keeps.
 import calls { Edit }
+import unicode
 import server/backend { Tx, User }
 import server/private_rows { Private }
-import ../share/beef { Cut, Item, Label, StandardClass, max_selection }
+import ../share/beef { Cut, Item, Label, StandardClass, is_same_cut, max_selection }
 import ../share/class_list { Classes }
 import ../share/weights { lb }
 import ./access { Viewer }
@@ -90,6 +91,50 @@ fn spell_out(classes: Classes, label: Label) -> Text {
   class = classes.sorter().class_of(label)
   listing = if class is :own(_) { ", listed as {label.class.noun}" } else { "" }
   "{label.cut} ({lb(label.weight)} of {classes.noun(class)}{listing})"
+}
+
+// Corrects every package of a cut, apart from those that have been taken, which can't be changed.
+export mutation rename_cut(
+  user: User,
+  edit db: State,
+  edit tx: Tx,
+  order_id: Text,
+  cut: Cut,
+  new_name: Text,
+) {
+  viewer = access.organizer(db, user, order_id)
+  new_cut = Cut.of(unicode.trim(new_name))
+    else fail calls.invalid("Name the cut, in up to 40 characters.", field: "new_name")
+  check_in_freezer(viewer.packages(db), cut)
+
+  var renamed = List<Item>()
+  var old_name: Cut? = none
+  for (_, number) in db.packages.keys_in(:under(order_id)) {
+    package = viewer.package(db, number)
+    was = package.label
+    if package.taken is none and is_same_cut(was.cut, cut) and was.cut != new_cut {
+      label = Label { ..was, cut: new_cut }
+      db.packages.put((order_id, number), Private(order_id, Package { ..package, label }))
+      renamed.push(Item { number, label })
+      if old_name is none { old_name = was.cut }
+    }
+  }
+
+  from = old_name else return
+  requests.lapse(edit db, viewer, renamed)
+  text = "renamed the cut {from} to {new_cut} on {beef.numbers_of(renamed)}"
+  activity.record(edit db, edit tx, order_id, :packages, text)
+}
+
+fn check_in_freezer(packages: [Package], cut: Str) {
+  if packages.any(it => it.taken is none and is_same_cut(it.label.cut, cut)) { return }
+  if packages.any(it => is_same_cut(it.label.cut, cut)) {
+    fail calls.invalid(
+      "Every package that's still called {cut} has been taken, and keeps its name."
+    )
+  }
+
+  fail calls.invalid("No package is called {cut} any more. Someone may have just renamed it.")
 }
 
 export mutation remove(user: User, edit db: State, edit tx: Tx, order_id: Text, items: Selection) {

@@ -39,6 +39,7 @@ pub type Call =
   | save_classes(change: ClassChange, seen: Seen<List<Figures>>)
   | add_packages(cut: Cut, class: StandardClass, weights: Text)
   | relabel(number: Int, change: Edit<Label>)
+  | rename_cut(cut: Cut, new_name: Text)
   | remove_packages(Selection)
   | take_out(household_id: HouseholdId, items: Selection)
   | put_back(List<Receipt>)
@@ -143,6 +144,7 @@ fn make(edit db: State, edit tx: Tx, user: User, now: Now, order_id: Text, call:
       _ = packages.add(user, edit db, edit tx, order_id, cut, class, listed)
     :relabel(number, change) =>
       _ = packages.relabel(user, edit db, edit tx, order_id, number, change)
+    :rename_cut(cut, name) => packages.rename_cut(user, edit db, edit tx, order_id, cut, name)
     :remove_packages(items) => packages.remove(user, edit db, edit tx, order_id, items)
     :take_out(id, items) => _ = takes.take_out(user, edit db, edit tx, order_id, id, items)
     :put_back(receipts) => takes.put_back(user, edit db, edit tx, order_id, receipts)

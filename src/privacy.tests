@@ -27,6 +27,7 @@ fn have_a_busy_day(steer: Steer) -> Reply {
   ann.send(Server.requests.approve(id, Seen.of(ann.send(Server.requests.list(id))[0].question)))
 
   steer.reweigh(2, 1.25)
+  steer.rename("Ribeye", "Rib steak")
   ann.send(Server.packages.remove(id, steer.items([5])))
   set_shares(ann, id, [okafors, Household { ..lees, parts: 5 }, parks])
   _ = steer.add_class(Definition { name: "Roasts", cuts: ["Chuck roast"] })
@@ -56,6 +57,7 @@ fn probe(outsider: TestClient, id: Str, ribeye: Item) {
     outsider.post_call(Server.takes.put_back(id, [Receipt { number: 1, at: Moment.epoch() }])),
     outsider.post_call(Server.takes.take_out(id, lees.id, [ribeye])),
     outsider.post_call(Server.packages.remove(id, [ribeye])),
+    outsider.post_call(Server.packages.rename_cut(id, "Ribeye", "Delmonico")),
     outsider.post_call(Server.own_classes.preview(id, :add(prime))),
     outsider.post_call(Server.own_classes.save(id, :add(prime), Seen.of([]))),
   ]

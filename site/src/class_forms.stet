@@ -6,6 +6,7 @@ import text_search
 import unicode
 import extra/data_table { column }
 import widgets/combobox { MultiSelect, Option }
+import ../../share/beef { is_same_cut }
 import ../../share/class_list { OwnClass }
 import ../../src/orders { Summary }
 import ../../src/own_classes { ClassChange, Definition, Figures }
@@ -107,8 +108,6 @@ fn suggestions(cuts: [Text], typed: Str) -> List<Text> {
 
   found
 }
-
-fn is_same_cut(one: Str, other: Str) -> Bool { unicode.name_key(one) == unicode.name_key(other) }
 
 fn distinct_cuts(cuts: [Text]) -> List<Text> {
   by_key = Map.of(cuts, cut => (unicode.name_key(cut), Text(unicode.trim(cut))))
