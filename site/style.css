@@ -14,7 +14,7 @@
 
 h1 { font-size: 1.9rem }
 h2 { font-size: 1.2rem }
-dialog h2 { overflow-wrap: anywhere }
+dialog h2, dialog .form-error { overflow-wrap: anywhere }
 .brand { min-width: 0; font-family: var(--font-heading) }
 .brand > span { max-width: 16rem; overflow: hidden; text-overflow: ellipsis; white-space: nowrap }
 

@@ -1,6 +1,7 @@
 // Renaming a cut on all of its packages. fixtures.tests has the packages and the shares.
 import tasks
-import server/scenarios { kill, start }
+import test_tabs { BrowserTab, css }
+import server/scenarios { TestClient, kill, start, wait }
 import ../share/beef { Class, Item, Label, Portion }
 import ./activity
 import ./fixtures { Steer, house_b, house_c, prime, with_prized_cuts }
@@ -215,5 +216,145 @@ test "2,000 packages are renamed in one go, and each counts toward the day's cha
     events = ann.send(Server.activity.newest(id, none)).events
     expect events[0].topic == :requests and events[2..] == earlier
     expect events[1].text == "renamed the cut Grund beef to Ground beef on #1–2000"
+  })
+}
+
+// ## Through the page
+
+fn open_form(tab: BrowserTab, package: Str) {
+  tab.click("Manage {package}")
+  tab.click("Rename this cut")
+}
+
+fn preview(tab: BrowserTab) -> List<Text> { tab.texts(css(".renaming p")) }
+
+test "on a phone, an organizer sees how many packages will change, and where they'll count"
+    with test_tabs {
+  set_time_limit(3m)
+  play(() => {
+    (steer, class) = with_a_slip()
+    lines = count_lines(steer)
+    tab = steer.ann.open_tab("/orders/{steer.id}/freezer")
+    tab.resize(360, 740)
+    open_form(tab, "#2 Ribye")
+    tab.type("New name", "Ribeye")
+    expect preview(tab) == ["3 packages will change. They'll count in Prime."]
+    expect not tab.overflows_horizontally(css("html, dialog[open]"))
+
+    tab.click("Save")
+    expect tab.count(css("dialog[open]")) == 0
+    expect tab.texts(css(".package"))[..3] == ["#1 Ribeye", "#2 Ribeye", "#3 Ribeye"]
+    expect steer.items([1, 2, 3])
+      .all(it => it.label == Label { cut: "Ribeye", class: :steak, weight: 2 })
+    expect steer.left_in(class) == [3, 3, 3] and steer.left_in(:steak) == [6, 6, 6]
+    expect count_lines(steer) == lines + 1
+
+    tab.visit("/orders/{steer.id}/activity")
+    expect tab.texts(css(".events p"))[0] == "ann renamed the cut Ribye to Ribeye on #1–3"
+  })
+}
+
+test "the form counts just the packages that will change, and says what's wrong" with test_tabs {
+  play(() => {
+    (steer, _) = with_a_slip()
+    _ = steer.ann.send(Server.packages.add(steer.id, "FILET", :roast, "3"))
+    _ = steer.ann.send(Server.packages.add(steer.id, "Filet tips", :stew, "3"))
+    tab = steer.ann.open_tab("/orders/{steer.id}/freezer")
+    open_form(tab, "#4 Filet")
+    expect tab.value("New name") == "Filet"
+    expect preview(tab) == ["1 package will change. It will count in Prime."]
+    tab.type("New name", " FILET ")
+    expect preview(tab) == ["3 packages will change. They'll count in Prime."]
+    tab.type("New name", "Tenderloin")
+    expect preview(tab) == ["4 packages will change."]
+
+    for name in [" ", "x".repeat(41)] {
+      tab.type("New name", name)
+      tab.click("Save")
+      expect preview(tab).is_empty()
+      expect tab.texts(css(".field-error")) == ["Name the cut, in up to 40 characters."]
+    }
+
+    // What was typed for one cut isn't offered for the next.
+    tab.click("Cancel")
+    lines = count_lines(steer)
+    open_form(tab, "#1 Ribye")
+    expect tab.value("New name") == "Ribye" and preview(tab) == ["0 packages will change."]
+    tab.click("Save")
+    expect tab.count(css("dialog[open]")) == 0 and count_lines(steer) == lines
+  })
+}
+
+test "the form says that taken packages keep their name, even the one that it was opened on"
+    with test_tabs {
+  play(() => {
+    (steer, _) = with_a_slip()
+    _ = steer.take_for(steer.bo, house_b, [3, 7])
+    tab = steer.ann.open_tab("/orders/{steer.id}/freezer")
+    open_form(tab, "#1 Ribye")
+    tab.type("New name", "Rib steak")
+    expect preview(tab)
+      == ["2 packages will change.", "1 package has been taken, so it keeps its name."]
+
+    _ = steer.take_for(steer.cy, house_c, [1])
+    wait(3s)
+    expect preview(tab)
+      == ["1 package will change.", "2 packages have been taken, so they keep their name."]
+    tab.click("Save")
+    expect steer.latest_event() == "ann renamed the cut Ribye to Rib steak on #2"
+  })
+}
+
+test "a member isn't shown the way to rename a cut" with test_tabs {
+  play(() => {
+    (steer, _) = with_a_slip()
+    tab = steer.bo.open_tab("/orders/{steer.id}/freezer")
+    expect tab.is_visible("Take #1 Ribye") and not tab.is_visible("Manage #1 Ribye")
+    expect not tab.screen().contains("Rename this cut")
+  })
+}
+
+test "a form stays for its cut, and is refused once another organizer has renamed that"
+    with test_tabs {
+  play(() => {
+    (steer, _) = with_a_slip()
+    promote_bo(steer)
+    anns_tab = steer.ann.open_tab("/orders/{steer.id}/freezer")
+    bos_tab = steer.bo.open_tab("/orders/{steer.id}/freezer")
+
+    // With this search, his row goes once it's renamed.
+    if each(false, true) {
+      bos_tab.type(css("input[type=search]"), "Ribye")
+      wait(1s)
+    }
+
+    open_form(anns_tab, "#1 Ribye")
+    open_form(bos_tab, "#1 Ribye")
+    if each(false, true) { bos_tab.set_network(:offline) }
+    anns_tab.type("New name", "Ribeye")
+    anns_tab.click("Save")
+    wait(3s)
+
+    bos_tab.set_network(:ok)
+    bos_tab.type("New name", "Rib steak")
+    bos_tab.click("Save")
+    expect bos_tab.texts(css("dialog[open] h2")) == ["Rename Ribye"]
+    expect bos_tab.texts(css(".form-error"))
+      == ["No package is called Ribye any more. Someone may have just renamed it."]
+    expect cuts_of(steer, [1, 2, 3]) == ["Ribeye", "Ribeye", "Ribeye"]
+  })
+}
+
+test "a renaming whose reply is lost is saved once, and isn't then refused" with test_tabs {
+  play(() => {
+    (steer, _) = with_a_slip()
+    lines = count_lines(steer)
+    tab = steer.ann.open_tab("/orders/{steer.id}/freezer")
+    open_form(tab, "#1 Ribye")
+    tab.type("New name", "Ribeye")
+    tab.set_network(:lost_reply(1))
+    tab.click("Save")
+    wait(1m)
+    expect tab.count(css("dialog[open]")) == 0 and count_lines(steer) == lines + 1
   })
 }

@@ -1,11 +1,13 @@
-// The organizer's forms for adding packages and correcting one.
+// The organizer's forms for adding packages, correcting one and renaming a cut.
 import editing { Draft }
+import unicode
 import widgets/combobox { Combobox }
-import ../../share/beef { Cut, Item, StandardClass }
+import ../../share/beef { Cut, Item, StandardClass, is_same_cut }
 import ../../share/class_list { Classes }
 import ../../share/weights { lb }
 import ../../src/packages
-import ./classes { ClassName, StandardOptions }
+import ../../src/takes
+import ./classes { ClassName, StandardOptions, Stocked }
 import ./cuts
 import ./forms { Field, FormButtons, FormDialog }
 
@@ -122,6 +124,44 @@ pub view PackageEditor(order_id: Text, classes: Classes, item: Item, on.close) {
         <select value={edit @draft.class}><StandardOptions/></select>
       </ClassField>
       <Field label="Weight in pounds" inputmode="decimal" value={edit @draft.weight} required/>
+      <FormButtons submit="Save" on.cancel={on.close()}/>
+    </form>
+  </FormDialog>
+}
+
+pub view CutRenamer(order_id: Text, classes: Classes, stock: List<Stocked>, cut: Cut, on.close) {
+  var typed: Text = cut
+  live labels = stock.map(it => it.item.label).filter(label => is_same_cut(label.cut, cut))
+  live taken = Server.takes.list(order_id)
+  live taken_count = @taken?.count(it => is_same_cut(it.item.label.cut, cut)) else 0
+  live sorter = classes.sorter()
+
+  <FormDialog title="Rename {cut}" on.close={on.close()}>
+    <form
+      key={cut}
+      on.submit={
+        await Server.packages.rename_cut(order_id, cut, form)
+        on.close()
+      }
+    >
+      <Field label="New name" name="new_name" value={edit @typed} autocomplete="off"/>
+      <div class="renaming" role="status">
+        if Cut.of(unicode.trim(@typed)) is some(new_cut) {
+          changing = @labels.count(label => label.cut != new_cut)
+          <p>
+            "{changing.with_noun("package", "packages")} will change."
+            if changing > 0 and @sorter.own_class_for(new_cut) is some(class) {
+              if changing == 1 { " It will count in " } else { " They'll count in " }
+              <ClassName of={class} classes={classes}/>"."
+            }
+          </p>
+        }
+        if @taken_count == 1 {
+          <p class="muted">"1 package has been taken, so it keeps its name."</p>
+        } else if @taken_count > 1 {
+          <p class="muted">"{@taken_count} packages have been taken, so they keep their name."</p>
+        }
+      </div>
       <FormButtons submit="Save" on.cancel={on.close()}/>
     </form>
   </FormDialog>

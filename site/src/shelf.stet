@@ -7,7 +7,7 @@ import extra/data_table { DataTable, FilterOption, Query, column }
 import widgets/dialog
 import widgets/menus
 import ../../share/balance { Excess }
-import ../../share/beef { Item }
+import ../../share/beef { Cut, Item }
 import ../../share/class_list { Classes }
 import ../../share/weights { Pounds, lb }
 import ../../src/balances { Standing }
@@ -15,7 +15,7 @@ import ../../src/orders { Summary }
 import ../../src/packages { Selection }
 import ./ask_dialog { AskDialog }
 import ./classes { ClassName, Slot, Stocked, class_column, slot_of }
-import ./package_forms { PackageEditor }
+import ./package_forms { CutRenamer, PackageEditor }
 import ./standings { excess_of }
 import ./taking { Basket, TakeButton }
 
@@ -54,6 +54,9 @@ pub view Shelf(
 ) {
   var query = Query {}
   var asking_for: Int? = none
+
+  // This is a cut and not a package, so the form still means the same if its row changes or goes.
+  var renaming: Cut? = none
   live by_number = Map.of(stock, package => (package.item.number, package))
   live rows = stock.map(package => to_row(package, order.classes, taker))
   live columns = [
@@ -100,6 +103,7 @@ pub view Shelf(
           package={package}
           is_asked={asked.has(item.number)}
           on.ask={@asking_for = item.number}
+          on.rename={@renaming = item.label.cut}
         />
       }
     }
@@ -124,6 +128,15 @@ pub view Shelf(
       taker={taker}
       package={package}
       on.close={@asking_for = none}
+    />
+  }
+  if order.is_organizer and @renaming is some(cut) {
+    <CutRenamer
+      order_id={order.id}
+      classes={order.classes}
+      stock={stock}
+      cut={cut}
+      on.close={@renaming = none}
     />
   }
 }
@@ -170,7 +183,7 @@ fn over_what(excess: Excess) -> Str {
   if excess.in_total > excess.in_class { "over total" } else { "over" }
 }
 
-view RowButtons(order: Summary, taker: Standing, package: Stocked, is_asked: Bool, on.ask) {
+view RowButtons(order: Summary, taker: Standing, package: Stocked, is_asked: Bool, on.ask, on.rename) {
   <div class="buttons">
     item = package.item
     if excess_of(package, taker).fits() {
@@ -183,17 +196,18 @@ view RowButtons(order: Summary, taker: Standing, package: Stocked, is_asked: Boo
       </button>
     }
     if order.is_organizer {
-      <PackageMenu order_id={order.id} classes={order.classes} item={item}/>
+      <PackageMenu order_id={order.id} classes={order.classes} item={item} on.rename={on.rename()}/>
     }
   </div>
 }
 
-view PackageMenu(order_id: Text, classes: Classes, item: Item) {
+view PackageMenu(order_id: Text, classes: Classes, item: Item, on.rename) {
   var is_editing = false
 
   <menus.Menu aria-label="Manage {item.title()}" class="ghost icon small">
     view label() { <Icon name={icons.ellipsis}/> }
     <menus.MenuItem on.click={@is_editing = true}>"Correct the label"</menus.MenuItem>
+    <menus.MenuItem on.click={on.rename()}>"Rename this cut"</menus.MenuItem>
     <menus.MenuItem on.click={remove(order_id, [item])}>"Remove from the list"</menus.MenuItem>
   </menus.Menu>
   if @is_editing {
