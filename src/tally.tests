@@ -73,6 +73,7 @@ type Action =
   | set_parts(home: Who, parts: FewParts)
   | add(amount: Amount)
   | relabel(number: Number, amount: Amount)
+  | rename(cut_of: Number, to: Named)
   | remove(numbers: Numbers)
   | set_class(prize: Prize, cuts: PrizedCuts)
   | pause(restarts: Bool)
@@ -378,6 +379,18 @@ fn Tally.after(self, action: Action, by: Who, disabled: Who?) -> Tally? {
       next.lines[number - 1].label = amount.label()
       if amount.label() != @item(number).label { next.lapse(number) }
     }
+    :rename(cut_of, to) => {
+      numbers = List.filled_by(@lines.size, at => at + 1).filter(number => {
+        @is_in_freezer(number)
+          and @item(number).label.cut.equals_no_case_ascii(@item(cut_of).label.cut)
+      })
+
+      if numbers.is_empty() { return none }
+      for number in numbers {
+        next.lines[number - 1].label.cut = to.text
+        if @item(number).label.cut != to.text { next.lapse(number) }
+      }
+    }
     :remove(numbers) => for number in numbers {
       if not next.is_in_freezer(number) { return none }
       next.lines[number - 1].is_listed = false
@@ -460,6 +473,8 @@ fn perform(steer: Steer, tally: Tally, edit issued: Issued, action: Action, by: 
       change = Edit.of(tally.item(number).label, amount.label())
       _ = person.send(Server.packages.relabel(id, number, change))
     }
+    :rename(cut_of, to) =>
+      person.send(Server.packages.rename_cut(id, tally.item(cut_of).label.cut, to.text))
     :remove(numbers) => person.send(Server.packages.remove(id, numbers.map(it => tally.item(it))))
     :set_class(prize, cuts) => {
       now = Definition { name: prize.name, cuts: cuts.map(it => Text(it.text)) }
@@ -698,5 +713,29 @@ test "offers and trades that wait while the classes change" {
 
   play(() => {
     expect compare(actions.map(action => Step { action })) == [2, 3, 5, 8]
+  })
+}
+
+test "requests, takes and offers that wait while cuts are renamed" {
+  actions: List<Action> = [
+    :set_class(:prime, [:porterhouse]),
+    :take_out(1, [1]),
+    :ask(2, 2),
+    :ask(2, 4),
+    :offer(0, Terms { we_keep: 50, they_keep: 200 }),
+    :offer(2, Terms { we_keep: 0, they_keep: 200, is_prized: true }),
+    :rename(2, :porterhouse),
+    :answer_request(1, :yes),  // #2 has been renamed.
+    :answer_offer(1, :yes),    // The Okafors now have only 0.50 lb of steak.
+    :answer_offer(0, :yes),
+    :rename(1, :other),  // The only ribeye has been taken.
+    :rename(2, :porterhouse),
+    :answer_request(0, :yes),  // That changed the capitals on #4.
+    :put_back(0),
+    :rename(1, :other),
+  ]
+
+  play(() => {
+    expect compare(actions.map(action => Step { action })) == [7, 8, 10, 12]
   })
 }
