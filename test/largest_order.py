@@ -99,6 +99,20 @@ def shares_and_takes(order_id, wanted):
     return [(it["share"], it["taken"]) for standing in standings for it in standing["balances"] if it["class"] == wanted]
 
 
+def check_renaming(order_id):
+    """Every household has its ten requests waiting, and the taken packages are put back first."""
+    taken = call("takes/list", order_id=order_id)
+    call("takes/put_back", order_id=order_id, receipts=[{"number": it["item"]["number"], "at": it["at"]} for it in taken])
+    for at, item in enumerate(call("packages/list", order_id=order_id)[-240:]):
+        call("requests/ask", order_id=order_id, household_id=1 + at % 24, item=item, note="")
+
+    new_name = "Bœuf haché".ljust(40, "é")
+    call("packages/rename_cut", order_id=order_id, cut=CUT, new_name=new_name)
+    assert [it["label"]["cut"] for it in call("packages/list", order_id=order_id)] == [new_name] * 2_000
+    assert {it["status"] for it in call("requests/list", order_id=order_id)} == {"lapsed"}
+    assert call("activity/newest", order_id=order_id, before=None)["events"][0]["text"].endswith("on #1–2000")
+
+
 with server():
     call("account/sign_in", **ACCOUNT)
     order_id = fill_order()
@@ -119,3 +133,4 @@ with server():
     assert shares_and_takes(order_id, {"own": last["id"]}) == expected
     change_classes(order_id, {"remove": last})
     assert shares_and_takes(order_id, "ground") == expected
+    check_renaming(order_id)
