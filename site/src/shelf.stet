@@ -183,7 +183,14 @@ fn over_what(excess: Excess) -> Str {
   if excess.in_total > excess.in_class { "over total" } else { "over" }
 }
 
-view RowButtons(order: Summary, taker: Standing, package: Stocked, is_asked: Bool, on.ask, on.rename) {
+view RowButtons(
+  order: Summary,
+  taker: Standing,
+  package: Stocked,
+  is_asked: Bool,
+  on.ask,
+  on.rename,
+) {
   <div class="buttons">
     item = package.item
     if excess_of(package, taker).fits() {
