@@ -8,8 +8,10 @@ import ../share/class_list { Classes }
 import ../share/weights { lb }
 import ./access { Viewer }
 import ./activity
+import ./integrity
 import ./records { Package }
 import ./requests
+import ./rules
 import ./state { State }
 
 // A steer is about 300 packages, and each screen reads them all.
@@ -102,28 +104,116 @@ export mutation rename_cut(
   cut: Cut,
   new_name: Text,
 ) {
+  claim if succeeds {
+    is_renamed(old db, db, order_id, cut, unicode.trim(new_name))
+  }
+
+  claim changes_only_names(old db, db, order_id, cut)
+  claim identical(db.orders, old db.orders) and identical(db.trades, old db.trades)
+  claim if fails and integrity.is_valid(old db) { identical(db, old db) }
+
   viewer = access.organizer(db, user, order_id)
   new_cut = Cut.of(unicode.trim(new_name))
     else fail calls.invalid("Name the cut, in up to 40 characters.", field: "new_name")
   check_in_freezer(viewer.packages(db), cut)
 
-  var renamed = List<Item>()
-  var old_name: Cut? = none
-  for (_, number) in db.packages.keys_in(:under(order_id)) {
-    package = viewer.package(db, number)
-    was = package.label
-    if package.taken is none and is_same_cut(was.cut, cut) and was.cut != new_cut {
-      label = Label { ..was, cut: new_cut }
-      db.packages.put((order_id, number), Private(order_id, Package { ..package, label }))
-      renamed.push(Item { number, label })
-      if old_name is none { old_name = was.cut }
-    }
+  numbers = numbers_to_rename(db, viewer, cut, new_cut)
+  first = numbers.first() else return
+  old_name = viewer.package(db, first).label.cut
+  renamed = set_cut(edit db, viewer, numbers, new_cut)
+
+  // A request may lapse only if its package has changed.
+  prove every item in renamed {
+    viewer.open(db.packages.row((order_id, item.number)))
+      != viewer.open((old db.packages).row((order_id, item.number)))
   }
 
-  from = old_name else return
   requests.lapse(edit db, viewer, renamed)
-  text = "renamed the cut {from} to {new_cut} on {beef.numbers_of(renamed)}"
+  text = "renamed the cut {old_name} to {new_cut} on {beef.numbers_of(renamed)}"
   activity.record(edit db, edit tx, order_id, :packages, text)
+
+  // The rule that the activity is never rewritten needs this spelled out.
+  prove viewer.changed_only(old db.events, db.events, (_, before, after) => {
+    before is none and after?.actor_id == tx.user_id and after?.at == tx.now
+  })
+}
+
+fn numbers_to_rename(db: State, viewer: Viewer, cut: Cut, new_cut: Cut) -> List<Int> {
+  claim every number in result { needs_renaming(db, viewer, number, cut, new_cut) }
+  claim every number: Int {
+    if needs_renaming(db, viewer, number, cut, new_cut) { result.has(number) }
+  }
+
+  keys = db.packages.keys_in(:under(viewer.order_id()))
+  prove every number: Int {
+    db.packages.row((viewer.order_id(), number)) is none or keys.has((viewer.order_id(), number))
+  }
+
+  keys.map(key => key.1).filter(number => needs_renaming(db, viewer, number, cut, new_cut))
+}
+
+fn needs_renaming(db: State, viewer: Viewer, number: Int, cut: Cut, new_cut: Cut) -> Bool {
+  package = viewer.open(db.packages.get((viewer.order_id(), number))) else return false
+  package.taken is none and package.label.cut != new_cut and is_same_cut(package.label.cut, cut)
+}
+
+// Returns the packages as they now are.
+fn set_cut(edit db: State, viewer: Viewer, numbers: [Int], cut: Cut) -> List<Item> {
+  claim has_set_cut(viewer, numbers, cut, old db, db)
+  claim every item in result { numbers.has(item.number) }
+
+  order_id = viewer.order_id()
+  var renamed = List<Item>()
+  for done, number in numbers {
+    invariant has_set_cut(viewer, numbers[..done], cut, old db, db)
+    invariant every item in renamed { numbers.has(item.number) }
+
+    package = viewer.open(db.packages.get((order_id, number))) else panic("it has just been found")
+    label = Label { ..package.label, cut }
+    db.packages.put((order_id, number), Private(order_id, Package { ..package, label }))
+    renamed.push(Item { number, label })
+  }
+
+  renamed
+}
+
+spec fn has_set_cut(viewer: Viewer, numbers: [Int], cut: Cut, before: State, after: State) -> Bool {
+  viewer.changed_only(before.packages, after.packages, (number, old_package, new_package) => {
+    numbers.has(number)
+      and old_package is some(was)
+      and new_package == Package { ..was, label: Label { ..was.label, cut } }
+  })
+    and every number in numbers {
+      viewer.open(after.packages.row((viewer.order_id(), number))) is some(it)
+        and it.label.cut == cut
+    }
+}
+
+// Whether each package of the cut that was in the freezer now has the name.
+spec fn is_renamed(before: State, after: State, order_id: Str, cut: Str, name: Str) -> Bool {
+  every number: Int {
+    if rules.open(order_id, before.packages.row((order_id, number))) is some(was)
+        and was.taken is none
+        and unicode.name_key(was.label.cut) == unicode.name_key(cut) {
+      rules.open(order_id, after.packages.row((order_id, number))) is some(now)
+        and now.label.cut == name
+    }
+  }
+}
+
+// Whether every package of every order is as it was, apart from the names of this order's cut.
+spec fn changes_only_names(before: State, after: State, order_id: Str, cut: Str) -> Bool {
+  every key: (Text, Int) {
+    identical(after.packages.row(key), before.packages.row(key))
+      or (key.0 == order_id
+        and rules.open(order_id, before.packages.row(key)) is some(was)
+        and rules.open(order_id, after.packages.row(key)) is some(now)
+        and unicode.name_key(was.label.cut) == unicode.name_key(cut)
+        and now.number == was.number
+        and now.label.weight == was.label.weight
+        and now.label.class == was.label.class
+        and now.taken == was.taken)
+  }
 }
 
 fn check_in_freezer(packages: [Package], cut: Str) {

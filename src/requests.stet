@@ -10,6 +10,7 @@ import ../share/weights { Pounds, lb }
 import ./access { Viewer }
 import ./account
 import ./activity
+import ./integrity
 import ./ledger { Ledger }
 import ./packages
 import ./records { HouseholdId, Note, Package, Request, RequestStatus, Take }
@@ -178,6 +179,7 @@ export mutation withdraw(user: User, edit db: State, edit tx: Tx, order_id: Text
 // Ends the requests for packages that have just been taken, changed or removed.
 pub fn lapse(edit db: State, viewer: Viewer, items: [Item]) {
   claim only_lapses(viewer, items, old db, db)
+  claim if integrity.has_valid_requests(old db) { succeeds }
 
   order_id = viewer.order_id()
   for (_, id) in db.requests.keys_in(:under(order_id)) {
