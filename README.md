@@ -2,7 +2,7 @@
 
 A shared freezer list for households that bought beef together. Each household is owed its share of every class, so nobody ends up with all the ground beef and none of the ribeyes. Going over in one class counts against its total weight.
 
-There are six standard classes. Under Classes, on the share screen, an organizer can add up to ten more for the cuts that the group prizes, even after the taking has begun.
+There are six standard classes. Under Classes, on the share screen, an organizer can add up to ten more for the cuts that the group prizes, even after the taking has begun. If a cut was misspelled, "Rename this cut", in a package's menu, corrects all of its packages that are still in the freezer.
 
 Whoever starts an order is its organizer. They enter the shares, list the packages, and send each household an invitation link. Members see what they have left and which packages fit, record what they take, ask for a package that doesn't fit, and trade one class for another. [NOTES.md](NOTES.md) has the rules, and what was decided where the brief left a question open.
 
@@ -50,6 +50,8 @@ The proofs are about calls that return. They trust Stet's store, and that signin
 **For today's code,** so a new export isn't covered until it has a claim of its own.
 
 - Whatever a stranger asks of an order by its id, they get the same refusal, whatever is in it and whether or not it exists (src/privacy.stet). That includes the whole of the lists of requests and trades, and previewing and saving a change of classes. It leaves out asking for an invitation link, which is only tested.
+- Renaming a cut gives the new name, without spaces at either end, to every package of that cut in the freezer. It changes no package's number, weight or take, or what it's listed under, no package of another cut or order, and no class or trade (src/packages.stet). That cuts match in spite of capitals and spaces is only tested.
+- A renaming that's refused for its sender, its old name or its new one changes nothing. One that passes the day's limit is undone by the store, which is only tested.
 - Accepting an invitation takes that household's code, and a code finds a household only while its link is good and its maker isn't disabled.
 - A balance is worked out from all of its order's packages and trades, and from no others. That none is counted twice is only tested.
 
@@ -62,8 +64,9 @@ The compiler also checks that an order's details, packages, requests, trades and
 
 ## What's only tested
 
-- That what's allowed does succeed, and that a request does lapse when its package changes. src/tally.tests compares the server with a plain model after each of 60 generated steps, which include changing the shares, the classes and the list, and disabling accounts, while offers and requests wait. That includes whether each offer is shown as acceptable, its shortages, how far over each request goes, and the figures that are shown before a change of classes.
+- That what's allowed does succeed, and that a request does lapse when its package changes. src/tally.tests compares the server with a plain model after each of 60 generated steps, which include changing the shares, the classes and the list, renaming cuts, and disabling accounts, while offers and requests wait. That includes whether each offer is shown as acceptable, its shortages, how far over each request goes, and the figures that are shown before a change of classes.
 - That a change of classes is refused if its figures have changed, that classes have different names, and that a removed class's name is kept (src/own_classes.tests).
+- When a renaming is refused, that it adds just one line to the activity, or none if no package changes, and the counts that its form shows (src/renaming.tests).
 - That each rule refuses a bad change (src/state.tests).
 - That nothing of an order leaks into an outsider's other replies, such as those about an order of their own (src/privacy.tests and src/access.tests), and that members aren't sent email addresses. How long a reply takes is neither tested nor proved.
 - Which settled requests and offers are listed, and in what order (src/settled.tests).
