@@ -16,44 +16,76 @@ These need Node 22.15 or later, and one script needs Python 3. Create an account
 
 ## What's proved
 
-The proofs are about calls that return. They trust Stet's store, and that signing in finds the right person.
+The proofs are about the server, and about calls that return. They trust Stet's store, and that signing in finds the right account. They can't tell if one person has two accounts.
 
-**For every mutation,** including any that's added later (src/state.stet and src/rules.stet). Deleting an order is the one way past these, since all of its rows go with it.
+These parts of the rules below are only tested:
 
-- A package that has been taken can't be taken again, changed or removed until it's put back. It keeps its number, which is never used again.
-- A take never leaves a household over its share of that class, or over its total, unless an organizer approves it. That's checked on every call, and the proof is that no mutation skips the check.
-- Only a household's own members, or an organizer, can take for it or put its package back. After an hour, only an organizer can put it back. A take names whoever recorded it, or whoever made the request that was approved.
-- Only those same people can make or withdraw a household's request, and only an organizer can answer it. An approval takes the package, with the label that was asked for, and a request lapses only if its package changes. However a request ends, that's final.
+- That what a rule allows does succeed.
+- That two spellings are the same cut if they differ only in capitals, or in spaces at either end.
+- That no package or trade is read twice when a balance is worked out.
+- That the screens show the figures that were proved, and say correctly which packages fit.
+
+### For every change
+
+These hold for every mutation, including any that's added later (src/state.stet and src/rules.stet). The one exception is deleting an order, which deletes everything in it. A rule marked † is checked on every call, and the proof is that no mutation skips the check.
+
+**Taking and asking**
+
+- A package that has been taken can't be taken again, changed or removed until it's put back. A package keeps its number, which is never used again.
+- A take never leaves a household over its share of that class, or over its total, unless an organizer approves it. †
+- Only a household's own members, or an organizer, can take a package for it, put one back, or make or withdraw its request. An hour after a take, only an organizer can put the package back.
+- A take names whoever recorded it, or if it was approved, whoever asked.
+- Only an organizer can answer a request. An approval takes the package, with the label that was asked for. A request lapses only if its package is taken, changed or removed. However a request ends, that's final.
+
+**Trading**
+
 - A trade is offered by someone in one household, and can only be accepted by someone else in the other. Only the first household can withdraw it, and only the second can decline it. Its terms never change, and its answer is final.
+- Nobody trades away more than they have left in a class, in one trade or in several at once. †
+- No trade leaves either side with more left, in the class that it gets, than the freezer holds. †
+- A side that gives more pounds than it gets isn't over its total afterward. †
+
+**Adding, changing or removing a class**
+
+- It alters no package's label, and no take, request or trade.
+- It never lowers what a household is owed in a class to less than nothing, or leaves two classes naming one cut. †
+- If it moves a package into or out of a class that an open offer names, that offer is never accepted.
+- A class can't be removed while an open offer or an agreed trade names it (src/integrity.stet).
+
+Those rules cover only changes to the classes themselves. Changing the shares or the list, which includes renaming a cut, can leave a household over, or owed less than nothing, and it ends no offer.
+
+**People**
+
+- Only an organizer changes the shares, the classes or the list, or makes invitation links.
+- An order always has an organizer, though their account may be disabled. They can delete the order only when they're alone in it, but they can remove everyone else first.
+- Someone gets into an order only by starting it, or by joining a household whose link is still good. A stranger can change nothing else, and nobody can be moved to another household.
+- A link lasts 14 days at most, and ends when anyone in the order is demoted or removed.
 - An offer is accepted only while its author is still in the household that made it. A request is approved only while its author is in that household, or is an organizer.
-- While an account is disabled, no offer of its is accepted, no request of its is approved, and nobody joins by a link that it made. Each new link names its maker. One that an earlier release made doesn't, and works until it expires.
-- Both sides have enough left before a trade, and neither is over afterward in the class that it gave, however many trades one change accepts. That's checked on every call too.
-- No trade leaves either side with more left, in the class that it gets, than the freezer holds. A side that gives more pounds than it gets isn't over its total afterward. Both are checked on every call too.
-- A change of classes alters no package, take, request or trade.
-- No change of classes lowers what a household is owed in a class to less than nothing, or leaves two classes naming one cut. Both are checked on every call too.
-- Once a change of classes has moved a package into or out of a class that an open offer names, that offer is never accepted.
-- Only an organizer changes the shares, the classes or the list, or makes invitation links. Only one who is alone in an order can delete it, and until then it always has an organizer.
-- Someone gets into an order only by starting it, or by adding themselves to a household whose link is still good. Nobody can be moved to another household, and a stranger can change nothing else. A link lasts 14 days at most, and ends when anyone is demoted or removed.
-- Each change to a share, a class, a member, a package, a request or a trade adds a line to the activity, with its true author and time, and no line ever changes.
-- Every member, link, take, waiting request, and open or agreed trade belongs to a household that's in the order. An open or agreed trade names only classes that are in it, so those can't be removed (src/integrity.stet).
+- While an account is disabled, its offers can't be accepted, its requests can't be approved, and its links let nobody in. A link from before links named their maker works until it expires.
+- Every member, link, take, waiting request, open offer and agreed trade belongs to a household that's in the order (src/integrity.stet).
+- Each change to a share, a class, a member, a package, a request or a trade adds a line to the activity, with its true author and time. No line ever changes.
 
-**For any households, classes, packages and trades** (src/fairness.stet and share/class_list.stet), and so after any change of classes. The first needs no two classes to name one cut, and the third, fourth and fifth need each take and agreed trade to be by households in the order. Both are proved above.
+### The arithmetic
 
-- Every package, taken or not, counts in exactly one of its order's classes. That's the one that names its cut if any does, or else the one that it's listed under. That cuts match in spite of capitals and spaces is only tested.
-- Accepting an offer moves exactly its terms, each from its giver to the other side. It moves nothing for a third household or in a third class, and any other answer moves nothing at all.
+These hold for any order that the rules above allow (src/fairness.stet and share/class_list.stet).
+
+- A balance is worked out from all of its order's packages and trades, and from no others.
+- Every package, taken or not, counts in exactly one of its order's classes. That's the one that names its cut if any does, or else the one that it's listed under.
+- Each share is within a hundredth of a pound of the household's exact fraction of the class.
+- Accepting an offer moves exactly its terms, each from its giver to the other side. It moves nothing for a third household or in a third class. Any other answer moves nothing at all.
 - However many trades there are, the total owed in a class is exactly that class's weight.
 - What the households have left in a class adds up to what's in the freezer, where being over counts as less than nothing.
-- The shortage in a class is what its households are over by, added up. That's exactly how much less the freezer holds than the others have left.
+- The shortage in a class is what its households are over by, added up. The other households have exactly that much more left than the freezer holds.
 - A household's total is all that it's owed, less the weight of every package that it has taken.
-- Each share is within a hundredth of a pound of the household's exact fraction.
 
-**For today's code,** so a new export isn't covered until it has a claim of its own.
+### For today's code
 
-- Whatever a stranger asks of an order by its id, they get the same refusal, whatever is in it and whether or not it exists (src/privacy.stet). That includes the whole of the lists of requests and trades, and previewing and saving a change of classes. It leaves out asking for an invitation link, which is only tested.
-- Renaming a cut gives the new name, without spaces at either end, to every package of that cut in the freezer. It changes no package's number, weight or take, or what it's listed under, no package of another cut or order, and no class or trade (src/packages.stet). That cuts match in spite of capitals and spaces is only tested.
-- A renaming that's refused for its sender, its old name or its new one changes nothing. One that passes the day's limit is undone by the store, which is only tested.
-- Accepting an invitation takes that household's code, and a code finds a household only while its link is good and its maker isn't disabled.
-- A balance is worked out from all of its order's packages and trades, and from no others. That none is counted twice is only tested.
+A new export isn't covered by these until it has a claim of its own.
+
+- Whatever a stranger asks of an order by its id, they get the same refusal, whatever is in it and whether or not it exists (src/privacy.stet). For asking for an invitation link, that's only tested.
+- Joining a household takes the code from its own link. A code works only while that link is good and its maker isn't disabled.
+- Renaming a cut gives the new name, without spaces at either end, to every package of that cut that's still in the freezer (src/packages.stet). The new name can move them to another class, while those that were taken stay where they were.
+- A renaming changes no package's number, weight or take, or what it's listed under. It changes no package of another cut or order, no class's list of cuts, and no trade.
+- A renaming that's refused changes nothing. If it's refused for going over the day's limit on changes, that's only tested.
 
 The compiler also checks that an order's details, packages, requests, trades and activity can only be opened through a membership, an invitation, or the rules and invariants (src/main.stet).
 
