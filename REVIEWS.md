@@ -72,3 +72,83 @@ These are all deliberate, or named in README.md or NOTES.md, but each could hurt
 4. **Should an organizer be able to delete an order that others were using?** Only its last member
    can delete it, but Ann can remove Bo and Cy without their consent, and then do so. All its takes
    and activity go, while there's still beef in the freezer, and Bo is told only that he isn't in it.
+
+## 2027-01-08, at 57a3799
+
+The code is the same as in the review above, so its bugs and questions still stand. I looked where
+it hadn't, with the built program over HTTP and in Chromium. These all held up:
+
+- Saved data: upgrading from the builds at 38e008b, 97c55de and 081f4b4, with takes, trades, offers,
+  a request and a link in place, and then going back and forward again. A second server on the same
+  folder is refused, as is a journal that's empty or has a flipped bit. One that's cut short starts
+  from what's left, and logs that.
+- The network: a take while offline, a restart under an open page, and lost replies to making a link
+  and to adding packages. Those were added once, even when Ann pressed Add again after a restart.
+- People: signing up from a link, an address that's taken or invited, a session that ends, being
+  removed with a screen open and joining again, and two organizers in the shares form.
+- The page: rows and cards that move just before a press, odd numbers in shares and offers, going
+  back from one order to another, searching, odd households' names, and paging through the activity.
+
+I found no wrong figure, no lost saved data and no fault in who may do what. The four bugs are all on
+the page, and none is grave. Cases start from the order above, with #1–3 spelled Ribeye, unless they
+say otherwise. A phone is Chromium's emulation of one, at 390 × 800 with touch.
+
+### Bugs
+
+**4. On a phone, a long link in the directions or in a note pushes the navigation off the screen.**
+
+- Input: Ann sets "Where the freezer is" to
+  `https://www.google.com/maps/place/12+Maple+St/@40.7127753,-74.0059728,17z`, and opens the share
+  screen on a phone.
+- Right answer: the screen fits the phone, with the navigation along the bottom, as it does for "In
+  our garage." A link to a map is an ordinary thing to put there, and is well within 300 characters.
+- What it did: the page became 627 px wide, and the order's first screen opened with no navigation
+  in sight. It was 1,231 px down, and took a swipe to find. "Edit the order" opened with its buttons
+  nearly all below the screen's edge.
+- Also: any member can do this to everyone's Trades or Requests screen, with the note
+  `https://www.example.com/recipes/2027/reverse_seared_ribeye_with_garlic_butter`. When Cy pressed
+  Accept on such an offer, the confirmation's terms and "Make the trade" ran off the right edge.
+
+**5. On a phone, the list of ticked packages grows until it covers the ones still to tick.**
+
+- Input: a new order with A, B and C, and `180x1` of Ground beef. On a phone, Bo collects B's 60 lb
+  by ticking #1, #4, #7 and every third one after that, a page at a time.
+- Right answer: he can tick all 60. They fit, and NOTES.md allows 100 at once.
+- What it did: the bar with "Take these" covered over half of the screen after 30 ticks. After 51 it
+  filled the space between the header and the navigation. No scrolling then uncovered the search
+  field, or the boxes for #154, #157 and #178, so he could take only 57 in that go. At 390 × 664 the
+  first box was out of reach after 42 ticks.
+
+**6. Packages that are ticked while a take is being saved lose their ticks.**
+
+- Input: with 2 s of latency, Bo ticks #7, presses "Take it", and ticks #8 and #9 before the reply.
+- Right answer: #7 is taken, and #8 and #9 stay ticked, since he neither took nor cleared them.
+- What it did: the bar read "3 packages (6.00 lb): Round steak #7–9", and then went away with all
+  the ticks. Only #7 was taken. The message named #7, and said nothing of the other two.
+
+**7. "Correct the label" closes when someone else puts back a different package.**
+
+- Input: Bo takes #16. Ann opens "Correct the label" on #26, the last row of the first page, and
+  types the name `Sliders`. Bo puts #16 back.
+- Right answer: her form stays open. #26 hasn't changed, and is still in the freezer.
+- What it did: #26 moved to the second page, and the form closed unsaved. A notice did quote what
+  she had typed, but she has to find the package and begin again.
+
+### For the owner to decide
+
+These follow from README.md or NOTES.md, but each could hurt someone.
+
+5. **Should a change of shares show what it will leave?** B trades 3 lb of Prime to C for 6 lb of
+   ground. Ann then sets the parts to 2, 1 and 1, and the form shows only percentages. B is now
+   0.75 lb over in Prime, and C 1.50 lb over in ground, though nobody has taken anything. A change of
+   classes shows such figures first, and rule 22 would refuse them.
+6. **Should spaces inside a cut's name count?** Prime is for "Filet mignon", and three of 1 lb are
+   listed. Ann lists three more with two spaces between the words. The list draws all six names
+   alike, but the new ones count as plain steak, and Bo took four of the six with no approval. The
+   form and the list do say Steak, but nothing shows why.
+7. **Should demoting someone warn that it ends the links?** Ann makes C's link, and is told that it
+   works for 14 days or until she makes another. She makes Bo, an organizer, an ordinary member, and
+   the link stops working. Nothing on the page tells her, though it does before she removes someone.
+8. **Should an organizer be able to end an offer that nobody can answer?** Bo offers a trade to D, a
+   household that nobody has joined. Ann can't decline or withdraw it, and so can't remove D. Offers
+   don't expire, so she has to wait for B to withdraw it, or get someone to join D.
