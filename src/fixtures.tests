@@ -1,5 +1,6 @@
 // The order that most scenes begin with.
 import calls { Edit, Seen }
+import test_tabs { BrowserTab, open_blank_tab }
 import server/scenarios { TestClient }
 import ../share/beef { Class, Cut, Item, Label, Portion }
 import ../share/class_list { OwnClass }
@@ -174,4 +175,12 @@ pub fn Steer.taken_numbers(self) -> List<Int> {
 pub fn Steer.latest_event(self) -> Text {
   event = @cy.send(Server.activity.newest(@id, none)).events[0]
   "{event.actor} {event.text}"
+}
+
+// The phone has a touch screen of 390 by 800.
+pub fn open_on_phone(person: TestClient, address: Str, phone: Str = "phone") -> BrowserTab {
+  open_blank_tab(phone).add_touch_screen()
+  tab = person.open_tab(address, browser: phone)
+  tab.resize(390, 800)
+  tab
 }
