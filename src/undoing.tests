@@ -60,3 +60,61 @@ test "Take these is in full view while Undo is offered, and Undo says what it pu
     expect steer.left_in(:ground) == [6, 5, 6]
   })
 }
+
+// After each of these, an Undo may come to be where the finger is.
+table Press  | button: Str            | ticked: List<Int> | taken: List<Int> {
+  own_button | "Take #17 Ground beef" | []                | [17]
+  take_it    | "Take it"              | [17]              | [17]
+  take_these | "Take these"           | [17, 18]          | [17, 18]
+  clear      | "Clear"                | [17]              | []
+}
+
+test "for a second and a half, no tap on the same spot undoes anything, and then Undo works" {
+  set_time_limit(5m)
+  play(() => {
+    (steer, tab) = bo_at_the_freezer()
+    press = each(Press.all)
+    tab.tap("Take #16 Ground beef")
+    if press == :own_button {
+      undo = middle_of(tab, "Undo")
+      tab.tap("Dismiss")
+      tab.scroll_by(css("html"), 0.0, middle_of(tab, press.button).y - undo.y)
+    }
+
+    tick(tab, press.ticked)
+    box = tab.bounding_box(press.button)
+    spot = Spot { x: box.x + box.width * each(0.1, 0.5, 0.9), y: box.y + box.height / 2.0 }
+    tap_at(tab, spot)
+    for _ in 0..3 {
+      wait(500ms)
+      tap_at(tab, spot)
+      expect steer.taken_numbers() == [16] + press.taken
+    }
+
+    wait(1.5s)
+    tab.tap("Undo")
+    expect steer.taken_numbers().size == if press == :clear { 0 } else { 1 }
+  })
+}
+
+test "no toast covers a button for the ticked packages, whatever the screen and the list" {
+  set_time_limit(5m)
+  play(() => {
+    (steer, _) = bo_at_the_freezer()
+    tab = open_on_phone(steer.ann, "/orders/{steer.id}/freezer", phone: "ann's phone")
+    (width, height) = each((390, 800), (320, 568), (800, 390), (1280, 800))
+    tab.resize(width, height)
+    if each(false, true) {
+      tab.type("Search", "Filet")
+      wait(1s)
+    }
+
+    tab.tap("Take #4 Filet")
+    tab.tap("Select #5 Filet")
+    for distance in [-9_999.0, 9_999.0] {
+      tab.scroll_by(css(".basket"), 0.0, distance)
+      toast = tab.bounding_box(css(".toast"))
+      expect not tab.bounding_boxes(css(".basket button")).any(button => button.overlaps(toast))
+    }
+  })
+}
