@@ -112,6 +112,9 @@ its trades. An order has six *standard* classes, and may have classes of its *ow
   takes, puts back or removes several packages counts once for each. Making a link and deleting an
   order don't count, and a restart of the server begins the count again.
 - Up to 100 packages can be taken or removed at once. They have to fit together, or none is taken.
+- After a take, Undo is offered for ten seconds, and says what it put back. For two seconds after a
+  tap, another within a finger's width of it presses no button in a message, such as Undo. While
+  packages are ticked, messages are at the top of the screen, clear of the button that takes them.
 - Wherever a screen says that packages fit, they fit both their class and the total. A package's
   badge gives the larger of the two excesses. The share screen says why, whenever a household is
   over in one class and has some left in another.

@@ -82,11 +82,13 @@ test "for a second and a half, no tap on the same spot undoes anything, and then
     }
 
     tick(tab, press.ticked)
+    wait(1s)
     box = tab.bounding_box(press.button)
     spot = Spot { x: box.x + box.width * each(0.1, 0.5, 0.9), y: box.y + box.height / 2.0 }
+    began = scenarios.now()
     tap_at(tab, spot)
-    for _ in 0..3 {
-      wait(500ms)
+    for later in [500, 1_000, 1_500] {
+      wait(Duration.from_ms(began + later - scenarios.now()))
       tap_at(tab, spot)
       expect steer.taken_numbers() == [16] + press.taken
     }
@@ -94,6 +96,19 @@ test "for a second and a half, no tap on the same spot undoes anything, and then
     wait(1.5s)
     tab.tap("Undo")
     expect steer.taken_numbers().size == if press == :clear { 0 } else { 1 }
+  })
+}
+
+test "Undo works at once by the keyboard, or from another spot" {
+  play(() => {
+    (steer, tab) = bo_at_the_freezer()
+    tab.tap("Take #1 Ribeye")
+    tab.tap("Undo")
+    expect tab.is_visible("Put back #1 Ribeye (2.00 lb).")
+
+    tab.press_in("Take #4 Filet", "enter")
+    tab.press_in("Undo", "enter")
+    expect steer.latest_event() == "bo put back #4 Filet (1.00 lb)"
   })
 }
 

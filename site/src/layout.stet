@@ -4,9 +4,9 @@ import icons { Icon }
 import router
 import widgets/dialog
 import widgets/menus
-import widgets/toasts
 import ../../src/account
 import ../../src/orders
+import ./notices { WithToasts }
 import ./sign_in { SignInAgain }
 
 // Goes around every screen.
@@ -15,9 +15,10 @@ pub view Layout(children: view()) {
   if Server.session_ended { <SignInAgain/> }
 
   // An invisible screen keeps its typing and its scroll position.
-  <div class.signed-out={Server.session_ended}>children()</div>
-  <dialog.ConfirmDialog/>
-  <toasts.ToastList/>
+  <WithToasts>
+    <div class.signed-out={Server.session_ended}>children()</div>
+    <dialog.ConfirmDialog/>
+  </WithToasts>
 
   // The last title wins, and the screen's may be private.
   if Server.session_ended { <title>"Sign in again"</title> }

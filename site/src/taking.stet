@@ -12,14 +12,15 @@ import ../../src/takes { Receipt }
 import ./classes { Stocked }
 import ./standings { balance_in, total_left }
 
-data RecentTake { order_id: Text, news: Text, receipts: List<Receipt> }
+data RecentTake { order_id: Text, news: Text, items: List<Item>, receipts: List<Receipt> }
 
 // This is outside any view, since a package's row goes as soon as it's taken.
 var recent: RecentTake? = none
 
 fn take_out(order_id: Text, taker: Standing, items: Selection) {
   receipts = await Server.takes.take_out(order_id, taker.id, copy items)
-  @recent = RecentTake { order_id, news: "Took {beef.describe(items)} for {taker.name}.", receipts }
+  news = "Took {beef.describe(items)} for {taker.name}."
+  @recent = RecentTake { order_id, news, items, receipts }
 }
 
 // If an action did this waiting, someone who closed the page would be warned of an unsaved change.
@@ -34,6 +35,7 @@ action undo(taken: RecentTake) {
   queue if running
 
   await Server.takes.put_back(taken.order_id, copy taken.receipts)
+  toasts.show("Put back {beef.itemize(taken.items)}.")
 }
 
 pub view TakeButton(order_id: Text, taker: Standing, item: Item) {
