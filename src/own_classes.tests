@@ -424,6 +424,34 @@ test "an organizer sees the figures before saving, and again if they change" wit
   })
 }
 
+test "a comma is part of a cut's name, whether it's typed or pasted" with test_tabs {
+  play(() => {
+    steer = with_prized_cuts(ribeye: "Ribeye, bone-in")
+    tab = steer.ann.open_tab("/orders/{steer.id}/classes")
+    tab.click("Add a class")
+    tab.type("Cuts", "Filet")
+    tab.press("enter")
+    if each(false, true) {
+      tab.paste("Cuts", "Ribeye, bone-in")
+    } else {
+      tab.type("Cuts", "Ribeye, bone-in")
+    }
+
+    tab.press("enter")
+    expect tab.texts(css(".chip")) == ["Filet ×", "Ribeye, bone-in ×"]
+    fill_in(tab, "Prime", [])
+    expect tab.is_visible("Prime will be for “Filet”, “Ribeye, bone-in”.")
+    tab.click("Save")
+    expect steer.latest_event() == "ann added the class Prime, for “Filet”, “Ribeye, bone-in”"
+    expect steer.left_in(:own(steer.own_class("Prime").id)) == [3, 3, 3]
+    expect steer.left_in(:steak) == [6, 6, 6]
+
+    _ = steer.take_for(steer.bo, house_b, [1])
+    expect steer.take_for(steer.bo, house_b, [2]) fails e
+      and e.message.starts_with("That would put B 1.00 lb over in Prime.")
+  })
+}
+
 test "the form suggests the order's cuts, taken or not, and says what's wrong" with test_tabs {
   play(() => {
     steer = with_prized_cuts()
