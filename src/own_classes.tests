@@ -4,7 +4,7 @@ import tasks
 import test_tabs { BrowserTab, css }
 import server/scenarios { kill, start, wait }
 import ../share/beef { Class, Label, Portion, TradedWeight }
-import ./fixtures { Steer, house_a, house_b, house_c, prime, with_prized_cuts }
+import ./fixtures { Steer, house_a, house_b, house_c, open_on_phone, prime, with_prized_cuts }
 import ./main { play }
 import ./takes { Receipt }
 import ./trades
@@ -449,6 +449,67 @@ test "a comma is part of a cut's name, whether it's typed or pasted" with test_t
     _ = steer.take_for(steer.bo, house_b, [1])
     expect steer.take_for(steer.bo, house_b, [2]) fails e
       and e.message.starts_with("That would put B 1.00 lb over in Prime.")
+  })
+}
+
+// What a reader sees between each pair of quotation marks.
+fn quoted_in(line: Str) -> List<Text> {
+  line.split_text("“").list()[1..].map(part => Text(part.cut_text("”").0))
+}
+
+type Entry = typed_and_entered | pasted_and_entered | typed_and_left
+
+test "any punctuation is saved as it was entered, and a reader can tell where each cut ends"
+    with test_tabs {
+  set_time_limit(3m)
+  play(() => {
+    steer = with_prized_cuts()
+    cuts: List<Text> = [
+      "Ribeye, bone-in",
+      "Chuck; blade",
+      `T-bone, 1" thick`,
+      `"Denver"`,
+      "Flank”, “Skirt",
+      ",a,b,",
+      `!#$%&'()*+-./:<=>?@[\]^_{|}~`,
+    ]
+
+    entry = each(Entry.all)
+    tab = steer.ann.open_tab("/orders/{steer.id}/classes")
+    tab.click("Add a class")
+    for cut in cuts {
+      if entry == :pasted_and_entered { tab.paste("Cuts", cut) } else { tab.type("Cuts", cut) }
+      tab.press(if entry == :typed_and_left { "tab" } else { "enter" })
+    }
+
+    fill_in(tab, "Prime", [])
+    confirmation = copy tab.texts(css("dialog[open] p"))[0]
+    tab.click("Save")
+    expect steer.own_class("Prime").cuts.map(it => Text(it)) == cuts
+
+    // Quotation marks inside a name are shown straight.
+    shown = cuts.map(cut => cut.replace("“", `"`).replace("”", `"`))
+    expect quoted_in(confirmation) == shown and quoted_in(steer.latest_event()) == shown
+
+    steer.change_classes(:update(steer.own_class("Prime"), Definition { ..prime, cuts: ["a, b"] }))
+    expect quoted_in(steer.latest_event()) == shown + ["a, b"]
+
+    steer.rename("Filet", "Ready to cook, on skewers")
+    expect quoted_in(steer.latest_event()) == ["Filet", "Ready to cook, on skewers"]
+  })
+}
+
+test "a cut that's still in the field counts when the figures are asked for" with test_tabs {
+  play(() => {
+    steer = with_prized_cuts()
+    tab = open_on_phone(steer.ann, "/orders/{steer.id}/classes")
+    tab.click("Add a class")
+    tab.type("Name of the class", "Prime")
+    cut = "Ribeye steak with the bone left in it"
+    tab.type("Cuts", cut)
+    if each(false, true) { tab.tap("See the figures") } else { tab.click("See the figures") }
+    tab.click("Save")
+    expect steer.own_class("Prime").cuts == [cut]
   })
 }
 
