@@ -78,6 +78,9 @@ its trades. An order has six *standard* classes, and may have classes of its *ow
 - Classes' names and cuts are compared whole, ignoring capitals and spaces at either end. No two
   classes have the same name or the same cut, and a cut that's entered twice counts once. A standard
   class has both of the names that the screens use for it, such as "Ground" and "ground beef".
+- A comma, or any other punctuation, is part of a cut's name. A class's confirmation, and a line of
+  the activity about a class or a renaming, put each cut in curly quotes, and show any that are
+  inside it as straight ones. In a class's form, Enter or leaving the field ends a cut.
 - Before a class is added, changed or removed, the organizer sees what each household would have
   left in each class where anyone's share or takes would change. Saving is refused if those figures
   are different by then, or if someone else has changed that class.

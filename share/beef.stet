@@ -29,6 +29,12 @@ pub fn is_same_cut(one: Str, other: Str) -> Bool {
   unicode.name_key(one) == unicode.name_key(other)
 }
 
+// Gives “Filet”, “Ribeye, bone-in”. A name's own curly quotes are made straight, so that none can
+// be taken for its end.
+pub fn quote_cuts(cuts: [Text]) -> Text { cuts.map(cut => quote_cut(cut)).join(", ") }
+
+pub fn quote_cut(cut: Str) -> Text { "“{cut.replace("“", `"`).replace("”", `"`)}”" }
+
 // `class` is what it's listed under. A `Sorter` says what it counts in.
 pub data Label { cut: Cut, class: StandardClass, weight: Weight }
 

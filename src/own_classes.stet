@@ -4,7 +4,7 @@ import calls { Seen }
 import unicode
 import server/backend { Tx, User }
 import server/private_rows { Private }
-import ../share/beef { Class, ClassId, Cut, StandardClass }
+import ../share/beef { Class, ClassId, Cut, StandardClass, quote_cuts }
 import ../share/class_list {
   Classes, Color, Cuts, FormerClass, OwnClass, OwnClasses, OwnName, max_cuts, max_own,
 }
@@ -234,14 +234,14 @@ fn describe(change: ClassChange) -> Text {
   match change {
     :add(typed) => {
       (name, cuts) = tidy(typed)
-      "added the class {name}, for {cuts.join(", ")}"
+      "added the class {name}, for {quote_cuts(cuts)}"
     }
     :update(was, now) => {
       (name, cuts) = tidy(now)
       var changes = List<Text>()
       if name != was.name { changes.push("renamed the class {was.name} to {name}") }
       if cuts != was.cuts {
-        changes.push("changed the cuts of {name} from {was.cuts.join(", ")} to {cuts.join(", ")}")
+        changes.push("changed the cuts of {name} from {quote_cuts(was.cuts)} to {quote_cuts(cuts)}")
       }
 
       changes.join(", and ")

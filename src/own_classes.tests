@@ -35,7 +35,7 @@ test "a class has shares of its own, which takes and requests go by" {
   play(() => {
     steer = with_prized_cuts()
     class = steer.add_class(prime)
-    expect steer.latest_event() == "ann added the class Prime, for Ribeye, Filet"
+    expect steer.latest_event() == "ann added the class Prime, for “Ribeye”, “Filet”"
     expect steer.left_in(class) == [3, 3, 3]
     expect steer.left_in(:steak) == [6, 6, 6] and steer.left_in(:ground) == [6, 6, 6]
 
@@ -187,7 +187,7 @@ test "a dropped cut counts where it's listed again, and a new name changes no fi
     best = Definition { name: "Best", cuts: ["Ribeye"] }
     for name in ["PRIME", "Best"] { steer.change_classes(:update(steer.own_class(name), best)) }
     expect steer.latest_event()
-      == "ann renamed the class PRIME to Best, and changed the cuts of Best from Ribeye, Filet to Ribeye"
+      == "ann renamed the class PRIME to Best, and changed the cuts of Best from “Ribeye”, “Filet” to “Ribeye”"
     expect steer.left_in(class) == [2, 2, 2] and steer.left_in(:steak) == [7, 7, 7]
   })
 }
@@ -419,7 +419,7 @@ test "an organizer sees the figures before saving, and again if they change" wit
 
     wait(1s)
     tab.click("Save")
-    expect steer.latest_event() == "ann added the class Prime, for Ribeye, Filet"
+    expect steer.latest_event() == "ann added the class Prime, for “Ribeye”, “Filet”"
     expect tab.count(css("dialog[open]")) == 0 and tab.texts(css(".cuts li")) == ["Ribeye", "Filet"]
   })
 }
@@ -507,7 +507,15 @@ test "a cut that's still in the field counts when the figures are asked for" wit
     tab.type("Name of the class", "Prime")
     cut = "Ribeye steak with the bone left in it"
     tab.type("Cuts", cut)
-    if each(false, true) { tab.tap("See the figures") } else { tab.click("See the figures") }
+    if each(false, true) {
+      tab.tap("See the figures")
+    } else {
+      tab.point_at("See the figures", 40.0, 3.0)
+      tab.pointer_down()
+      wait(120ms)
+      tab.pointer_up()
+    }
+
     tab.click("Save")
     expect steer.own_class("Prime").cuts == [cut]
   })

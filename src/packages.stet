@@ -3,7 +3,7 @@ import calls { Edit }
 import unicode
 import server/backend { Tx, User }
 import server/private_rows { Private }
-import ../share/beef { Cut, Item, Label, StandardClass, is_same_cut, max_selection }
+import ../share/beef { Cut, Item, Label, StandardClass, is_same_cut, max_selection, quote_cut }
 import ../share/class_list { Classes }
 import ../share/weights { lb }
 import ./access { Viewer }
@@ -129,7 +129,7 @@ export mutation rename_cut(
   }
 
   requests.lapse(edit db, viewer, renamed)
-  text = "renamed the cut {old_name} to {new_cut} on {beef.numbers_of(renamed)}"
+  text = "renamed the cut {quote_cut(old_name)} to {quote_cut(new_cut)} on {beef.numbers_of(renamed)}"
   activity.record(edit db, edit tx, order_id, :packages, text)
 
   // The rule that the activity is never rewritten needs this spelled out.

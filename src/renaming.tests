@@ -53,7 +53,7 @@ test "a cut is matched whole, in spite of capitals and spaces, whatever it's lis
     kill()
     start([])
 
-    expect steer.latest_event() == "ann renamed the cut Ribye to Ribeye on #1–3, #34"
+    expect steer.latest_event() == "ann renamed the cut “Ribye” to “Ribeye” on #1–3, #34"
     expect cuts_of(steer, [1, 2, 3]) == ["Ribeye", "Ribeye", "Ribeye"]
     expect steer.item(34).label == Label { cut: "Ribeye", class: :roast, weight: 3 }
     expect steer.items([35]) == cap
@@ -70,7 +70,7 @@ test "a cut can join another, and no class's cuts change" {
     expect steer.left_in(class) == [0, 0, 0] and steer.left_in(:steak) == [9, 9, 9]
 
     steer.rename("Round steak", "Top round")
-    expect steer.latest_event() == "ann renamed the cut Round steak to Top round on #4–15"
+    expect steer.latest_event() == "ann renamed the cut “Round steak” to “Top round” on #4–15"
     expect steer.bo.send(Server.packages.list(steer.id)).count(it => it.label.cut == "Top round")
       == 12
   })
@@ -119,7 +119,7 @@ test "a package that has exactly the new name is left alone" {
     expect count_lines(steer) == lines and request_statuses(steer) == [(4, :waiting)]
 
     steer.rename("Filet", "FILET")
-    expect steer.latest_event() == "ann renamed the cut Filet to FILET on #4–6"
+    expect steer.latest_event() == "ann renamed the cut “Filet” to “FILET” on #4–6"
     expect cuts_of(steer, [4, 5, 6]) == ["FILET", "FILET", "FILET"]
     expect request_statuses(steer) == [(4, :lapsed)]
     expect steer.left_in(class) == [1, 1, 1] and steer.left_in(:steak) == [8, 8, 8]
@@ -127,7 +127,7 @@ test "a package that has exactly the new name is left alone" {
     _ = steer.ann.send(Server.packages.add(steer.id, "filet", :steak, "1"))
     steer.cy.send(Server.requests.ask(steer.id, house_c.id, steer.item(5), ""))
     steer.rename("FILET", "FILET")
-    expect steer.latest_event() == "ann renamed the cut filet to FILET on #34"
+    expect steer.latest_event() == "ann renamed the cut “filet” to “FILET” on #34"
     expect request_statuses(steer) == [(4, :lapsed), (5, :waiting)]
   })
 }
@@ -138,7 +138,7 @@ test "a package that has been taken keeps its name and its class, until it's put
     taken = steer.items([2])
     receipts = steer.take_for(steer.bo, house_b, [2])
     steer.rename("Ribye", "Ribeye")
-    expect steer.latest_event() == "ann renamed the cut Ribye to Ribeye on #1, #3"
+    expect steer.latest_event() == "ann renamed the cut “Ribye” to “Ribeye” on #1, #3"
     expect steer.cy.send(Server.takes.list(steer.id)).map(it => it.item) == taken
     expect steer.left_in(class) == [2.34, 2.33, 2.33]
       and steer.left_in(:steak) == [6.67, 4.67, 6.66]
@@ -147,7 +147,7 @@ test "a package that has been taken keeps its name and its class, until it's put
 
     steer.bo.send(Server.takes.put_back(steer.id, receipts))
     steer.rename("Ribye", "Ribeye")
-    expect steer.latest_event() == "ann renamed the cut Ribye to Ribeye on #2"
+    expect steer.latest_event() == "ann renamed the cut “Ribye” to “Ribeye” on #2"
   })
 }
 
@@ -215,7 +215,7 @@ test "2,000 packages are renamed in one go, and each counts toward the day's cha
 
     events = ann.send(Server.activity.newest(id, none)).events
     expect events[0].topic == :requests and events[2..] == earlier
-    expect events[1].text == "renamed the cut Grund beef to Ground beef on #1–2000"
+    expect events[1].text == "renamed the cut “Grund beef” to “Ground beef” on #1–2000"
   })
 }
 
@@ -250,7 +250,7 @@ test "on a phone, an organizer sees how many packages will change, and where the
     expect count_lines(steer) == lines + 1
 
     tab.visit("/orders/{steer.id}/activity")
-    expect tab.texts(css(".events p"))[0] == "ann renamed the cut Ribye to Ribeye on #1–3"
+    expect tab.texts(css(".events p"))[0] == "ann renamed the cut “Ribye” to “Ribeye” on #1–3"
   })
 }
 
@@ -301,7 +301,7 @@ test "the form says that taken packages keep their name, even the one that it wa
     expect preview(tab)
       == ["1 package will change.", "2 packages have been taken, so they keep their name."]
     tab.click("Save")
-    expect steer.latest_event() == "ann renamed the cut Ribye to Rib steak on #2"
+    expect steer.latest_event() == "ann renamed the cut “Ribye” to “Rib steak” on #2"
   })
 }
 

@@ -6,7 +6,7 @@ import text_search
 import unicode
 import extra/data_table { column }
 import widgets/combobox { MultiSelect, Option }
-import ../../share/beef { is_same_cut }
+import ../../share/beef { is_same_cut, quote_cuts }
 import ../../share/class_list { OwnClass }
 import ../../src/orders { Summary }
 import ../../src/own_classes { ClassChange, Definition, Figures }
@@ -21,8 +21,22 @@ pub view ClassEditor(order: Summary, was: OwnClass?, on.close) {
   var typed_name: Text = was?.name else ""
   var chosen = was?.cuts.map(cut => Option { value: cut, label: cut }) else []
   var proposed: ClassChange? = none
+  var typed_cut = ""
+  var times_emptied = 0  // Only a new key empties the field for cuts.
 
-  fn propose(typed: Definition) {
+  // A cut counts though Enter wasn't pressed after it.
+  fn choose_typed_cut() {
+    cut = Text(unicode.trim(@typed_cut))
+    if cut.is_empty() { return }
+
+    if not @chosen.any(it => it.value == cut) { @chosen.push(Option { value: cut, label: cut }) }
+    @typed_cut = ""
+    @times_emptied += 1
+  }
+
+  fn propose(name: Text) {
+    choose_typed_cut()
+    typed = Definition { name, cuts: @chosen.map(it => it.value) }
     change: ClassChange = if was is some(class) { :update(class, typed) } else { :add(typed) }
 
     // This refuses it at the field that's wrong.
@@ -35,7 +49,7 @@ pub view ClassEditor(order: Summary, was: OwnClass?, on.close) {
     on.close={on.close()}
   >
     if @proposed is some(change) {
-      <p>"{@typed_name.trim()} will be for {@chosen.map(it => it.label).join(", ")}."</p>
+      <p>"{@typed_name.trim()} will be for {quote_cuts(@chosen.map(it => it.label))}."</p>
       <Review
         order={order}
         change={change}
@@ -52,15 +66,23 @@ pub view ClassEditor(order: Summary, was: OwnClass?, on.close) {
           placeholder="Prime"
           autocomplete="off"
         />
-        <CutsField order={order} was={was} chosen={edit @chosen}/>
-        <FormButtons submit="See the figures" on.cancel={on.close()}/>
+        <CutsField
+          key={@times_emptied}
+          order={order}
+          was={was}
+          chosen={edit @chosen}
+          typed={edit @typed_cut}
+          on.leave={choose_typed_cut()}
+        />
+
+        // If a press took the focus, the new chip would move the button from under it.
+        <FormButtons submit="See the figures" on.cancel={on.close()} on.mousedown={event.prevent_default()}/>
       </form>
     }
   </FormDialog>
 }
 
-view CutsField(order: Summary, was: OwnClass?, edit chosen: List<Option>) {
-  var typed = ""
+view CutsField(order: Summary, was: OwnClass?, edit chosen: List<Option>, edit typed: Text, on.leave) {
   live stock = Server.packages.list(order.id)
   live taken = Server.takes.list(order.id)
   live listed = distinct_cuts(
@@ -79,14 +101,16 @@ view CutsField(order: Summary, was: OwnClass?, edit chosen: List<Option>) {
 
   <div class="field">
     <label for="cuts">"Cuts"</label>
+
+    // `allows_custom` would end a cut at a comma, so what's typed is offered as an option.
     <MultiSelect
       id="cuts"
       name="cuts"
       chosen={@chosen}
       options={@options}
-      allows_custom={true}
       on.search={@typed = value}
       on.change={@chosen = value}
+      on.blur={on.leave()}
     >
       view row(cut) {
         {cut.label}

@@ -19,8 +19,8 @@ pub view FormDialog(title: Str, on.close, children: view()) {
   </dialog.Dialog>
 }
 
-pub view FormButtons(submit: Str, on.cancel) {
-  <footer>
+pub view FormButtons(submit: Str, on.cancel, ...footer) {
+  <footer ...>
     <button type="button" on.click={on.cancel()}>"Cancel"</button>
     <button class="primary">{submit}</button>
   </footer>
