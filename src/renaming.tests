@@ -2,12 +2,14 @@
 import tasks
 import test_tabs { BrowserTab, css }
 import server/scenarios { TestClient, kill, start, wait }
-import ../share/beef { Class, Item, Label, Portion }
+import ../share/beef { Class, Item, Label, Portion, TradedWeight }
 import ./activity
+import ./balances
 import ./fixtures { Steer, house_b, house_c, prime, with_prized_cuts }
 import ./households { id_of }
 import ./main { play }
 import ./orders
+import ./own_classes { Definition }
 import ./packages
 import ./records { RequestStatus }
 import ./requests
@@ -219,6 +221,44 @@ test "2,000 packages are renamed in one go, and each counts toward the day's cha
   })
 }
 
+// ## What's been traded away
+
+// B gives C some of one class, for ground beef.
+fn trade_away(steer: Steer, class: Class, weight: TradedWeight, for_ground: TradedWeight) {
+  offer =
+    steer.offer_to_c(Portion { class, weight }, Portion { class: :ground, weight: for_ground })
+  steer.cy.send(Server.trades.accept(steer.id, offer))
+}
+
+test "a cut can't leave a class that a household has traded away, until the class has its new name" {
+  play(() => {
+    steer = with_prized_cuts()
+    class = steer.add_class(prime)
+    trade_away(steer, class, 3, for_ground: 6)
+    (figures, lines) = (steer.ann.send(Server.balances.everyone(steer.id)), count_lines(steer))
+    expect steer.rename("Ribeye", "Rib eye") fails e
+      and e.message
+        == "B would be owed 2.00 lb less than nothing in Prime, because of what they've traded away."
+    expect cuts_of(steer, [1, 2, 3]) == ["Ribeye", "Ribeye", "Ribeye"]
+    expect count_lines(steer) == lines and steer.left_in(class) == [3, 0, 6]
+
+    wider = Definition { ..prime, cuts: ["Ribeye", "Filet", "Rib eye"] }
+    steer.change_classes(:update(steer.own_class("Prime"), wider))
+    steer.rename("Ribeye", "Rib eye")
+    expect cuts_of(steer, [1, 2, 3]) == ["Rib eye", "Rib eye", "Rib eye"]
+    expect steer.ann.send(Server.balances.everyone(steer.id)) == figures
+  })
+}
+
+test "nor can a cut leave a standard class that has been traded away" {
+  play(() => {
+    (steer, _) = with_a_slip()
+    trade_away(steer, :steak, 7, for_ground: 6)
+    expect steer.rename("Ribye", "Ribeye") fails e
+      and e.message.starts_with("B would be owed 1.00 lb less than nothing in steak")
+  })
+}
+
 // ## Through the page
 
 fn open_form(tab: BrowserTab, package: Str) {
@@ -356,5 +396,32 @@ test "a renaming whose reply is lost is saved once, and isn't then refused" with
     tab.click("Save")
     wait(1m)
     expect tab.count(css("dialog[open]")) == 0 and count_lines(steer) == lines + 1
+  })
+}
+
+test "the form names the class that packages will leave, and one may be owed exactly nothing"
+    with test_tabs {
+  play(() => {
+    steer = with_prized_cuts()
+    class = steer.add_class(prime)
+    trade_away(steer, class, 1, for_ground: 2)
+    tab = steer.ann.open_tab("/orders/{steer.id}/freezer")
+    open_form(tab, "#1 Ribeye")
+    tab.type("New name", "Rib eye")
+    expect preview(tab)
+      == ["3 packages will change.", "3 packages will leave Prime and count in steak."]
+    tab.click("Save")
+    expect steer.left_in(class) == [1, 0, 2] and steer.left_in(:steak) == [8, 8, 8]
+
+    // A correction isn't held to the rule, and then stops only a renaming that makes it worse.
+    steer.reweigh(4, 0.7)
+    expect steer.left_in(class) == [0.9, -0.1, 1.9]
+    steer.rename("Round steak", "Top round")
+    expect cuts_of(steer, [7]) == ["Top round"]
+
+    open_form(tab, "#4 Filet")
+    tab.type("New name", "Tenderloin")
+    tab.click("Save")
+    expect tab.has_text(css(".form-error"), "B would be owed 1.00 lb less than nothing in Prime")
   })
 }
