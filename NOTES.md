@@ -63,6 +63,7 @@ its trades. An order has six *standard* classes, and may have classes of its *ow
 25. Renaming a cut never changes a package's number, its weight or what it's listed under, nor any
     package of another cut.
 26. A renaming that's refused changes nothing.
+27. No renaming lowers what a household is owed in a class to less than nothing.
 
 ## Other rules
 

@@ -108,6 +108,10 @@ export mutation rename_cut(
     is_renamed(old db, db, order_id, cut, unicode.trim(new_name))
   }
 
+  claim if succeeds {
+    rules.leaves_something_owed(rules.ledger_of(old db, order_id), rules.ledger_of(db, order_id))
+  }
+
   claim changes_only_names(old db, db, order_id, cut)
   claim identical(db.orders, old db.orders) and identical(db.trades, old db.trades)
   claim if fails and integrity.is_valid(old db) { identical(db, old db) }

@@ -511,4 +511,4 @@ fn classes_of(db: State, order_id: Str) -> Classes {
   open(order_id, db.orders.get(order_id))?.classes else Classes {}
 }
 
-fn ledger_of(db: State, order_id: Str) -> Ledger { db.ledger(private_rows.read_as(order_id)) }
+pub fn ledger_of(db: State, order_id: Str) -> Ledger { db.ledger(private_rows.read_as(order_id)) }

@@ -264,11 +264,15 @@ fn Tally.with_class(self, prize: Prize, cuts: PrizedCuts) -> Tally? {
     }
   }
 
-  for class in @classes() {
-    if [0, 1, 2].any(home => next.owed(home, class) < min(@owed(home, class), 0)) { return none }
-  }
-
+  if @is_shorted_by(next) { return none }
   next
+}
+
+// Whether what any household is owed in a class would fall, and be less than nothing.
+fn Tally.is_shorted_by(self, next: Tally) -> Bool {
+  @classes().any(class => {
+    [0, 1, 2].any(home => next.owed(home, class) < min(@owed(home, class), 0))
+  })
 }
 
 fn Tally.numbers_in(self, class: Class) -> List<Int> {
@@ -390,6 +394,8 @@ fn Tally.after(self, action: Action, by: Who, disabled: Who?) -> Tally? {
         next.lines[number - 1].label.cut = to.text
         if @item(number).label.cut != to.text { next.lapse(number) }
       }
+
+      if @is_shorted_by(next) { return none }
     }
     :remove(numbers) => for number in numbers {
       if not next.is_in_freezer(number) { return none }
@@ -738,4 +744,23 @@ test "requests, takes and offers that wait while cuts are renamed" {
   play(() => {
     expect compare(actions.map(action => Step { action })) == [7, 8, 10, 12]
   })
+}
+
+// #1–4 are the steaks.
+type Steak = Int where 1 <= it <= 4
+data Renaming { from: Who, terms: Terms, cut_of: Steak, to: Named, weight: Hundredths? }
+
+test "the server agrees with the tally on any renamings, among trades and corrections" (
+  rounds: [Renaming; 10],
+) {
+  set_time_limit(5m)
+  var actions: List<Action> = [:set_class(:prime, [:ribeye])]
+  for Renaming { from, terms, cut_of, to, weight } in rounds {
+    actions.extend([:offer(from, terms), :answer_offer(0, :yes), :rename(cut_of, to)])
+    if weight is some(corrected) {
+      actions.push(:relabel(cut_of, Amount { class: :steak, weight: corrected, cut: to }))
+    }
+  }
+
+  play(() => { _ = compare(actions.map(action => Step { action })) })
 }
