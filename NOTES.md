@@ -86,7 +86,9 @@ its trades. An order has six *standard* classes, and may have classes of its *ow
   left in each class where anyone's share or takes would change. Saving is refused if those figures
   are different by then, or if someone else has changed that class.
 - A change of classes can leave a household over, and waiting requests go on waiting. If a household
-  is already owed less than nothing in a class, a change is refused only if it lowers that further.
+  is already owed less than nothing in a class, a change of classes or a renaming is refused only if
+  it lowers that further. The refusal names the household and the class. Correcting or removing a
+  package is never refused for that.
 - Offers and trades show a class by its present name, or by its last if it has been removed. A line
   of the activity keeps the name that it was written with.
 - A new package is listed under the class that the organizer chose, or else the usual one if its
@@ -94,9 +96,10 @@ its trades. An order has six *standard* classes, and may have classes of its *ow
 - An organizer can rename a cut on all of its packages that are in the freezer, whatever they're
   listed under. They're matched as a class's cuts are. The new name loses any spaces at either end,
   and then has from 1 to 40 characters. Other packages may have it already.
-- Before a renaming, the form says how many packages will change, and which of the order's own
-  classes they'll count in, if any. It stays for the cut that it was opened on. Saving renames the
-  packages that have that cut by then, and is refused if none in the freezer has.
+- Before a renaming, the form says how many packages will change. If any would move, it says which
+  class they'd leave and where they'd count, and otherwise which of the order's own classes they're
+  in, if any. It stays for the cut that it was opened on. Saving renames the packages that have that
+  cut by then, and is refused if none in the freezer has.
 - A renaming corrects each package that doesn't have exactly the new name, and changes no class's
   cuts. It adds one line to the activity, with their numbers, the new name, and the old one as the
   first of them spelled it. If none would change, it adds no line.

@@ -109,7 +109,7 @@ fn is_outdated(trade: Trade, order: Order, disturbed: Set<Class>) -> Bool {
 }
 
 // A household may be owed less than nothing already, if beef that it traded away has spoiled.
-fn check_owed(classes: Classes, before: Ledger, after: Ledger) {
+pub fn check_owed(classes: Classes, before: Ledger, after: Ledger) {
   claim succeeds == rules.leaves_something_owed(before, after)
 
   for household in after.households {

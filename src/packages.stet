@@ -9,6 +9,7 @@ import ../share/weights { lb }
 import ./access { Viewer }
 import ./activity
 import ./integrity
+import ./own_classes
 import ./records { Package }
 import ./requests
 import ./rules
@@ -124,7 +125,12 @@ export mutation rename_cut(
   numbers = numbers_to_rename(db, viewer, cut, new_cut)
   first = numbers.first() else return
   old_name = viewer.package(db, first).label.cut
-  renamed = set_cut(edit db, viewer, numbers, new_cut)
+
+  // It's tried on a copy, so that a refusal has changed nothing.
+  var trial = copy db
+  renamed = set_cut(edit trial, viewer, numbers, new_cut)
+  own_classes.check_owed(viewer.order(db).classes, viewer.ledger(db), viewer.ledger(trial))
+  db.packages = trial.packages
 
   // A request may lapse only if its package has changed.
   prove every item in renamed {

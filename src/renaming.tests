@@ -278,7 +278,8 @@ test "on a phone, an organizer sees how many packages will change, and where the
     tab.resize(360, 740)
     open_form(tab, "#2 Ribye")
     tab.type("New name", "Ribeye")
-    expect preview(tab) == ["3 packages will change. They'll count in Prime."]
+    expect preview(tab)
+      == ["3 packages will change.", "3 packages will leave steak and count in Prime."]
     expect not tab.overflows_horizontally(css("html, dialog[open]"))
 
     tab.click("Save")
@@ -306,7 +307,11 @@ test "the form counts just the packages that will change, and says what's wrong"
     tab.type("New name", " FILET ")
     expect preview(tab) == ["3 packages will change. They'll count in Prime."]
     tab.type("New name", "Tenderloin")
-    expect preview(tab) == ["4 packages will change."]
+    expect preview(tab) == [
+      "4 packages will change.",
+      "3 packages will leave Prime and count in steak.",
+      "1 package will leave Prime and count in roast.",
+    ]
 
     for name in [" ", "x".repeat(41)] {
       tab.type("New name", name)

@@ -2,8 +2,8 @@
 import editing { Draft }
 import unicode
 import widgets/combobox { Combobox }
-import ../../share/beef { Cut, Item, StandardClass, is_same_cut }
-import ../../share/class_list { Classes }
+import ../../share/beef { Class, Cut, Item, Label, StandardClass, is_same_cut }
+import ../../share/class_list { Classes, Sorter }
 import ../../share/weights { lb }
 import ../../src/packages
 import ../../src/takes
@@ -129,6 +129,19 @@ pub view PackageEditor(order_id: Text, classes: Classes, item: Item, on.close) {
   </FormDialog>
 }
 
+data Move { from: Class, to: Class }
+
+// Packages of one cut may be listed under different classes, so they needn't all move alike.
+fn count_moves(sorter: Sorter, labels: [Label], new_cut: Cut) -> Map<Move, Int> {
+  var moves = Map<Move, Int>()
+  for label in labels {
+    (from, to) = (sorter.class_of(label), sorter.class_of(Label { ..label, cut: new_cut }))
+    if from != to { moves.get_or_insert(Move { from, to }, 0) += 1 }
+  }
+
+  moves
+}
+
 pub view CutRenamer(order_id: Text, classes: Classes, stock: List<Stocked>, cut: Cut, on.close) {
   var typed: Text = cut
   live labels = stock.map(it => it.item.label).filter(label => is_same_cut(label.cut, cut))
@@ -148,13 +161,19 @@ pub view CutRenamer(order_id: Text, classes: Classes, stock: List<Stocked>, cut:
       <div class="renaming" role="status">
         if Cut.of(unicode.trim(@typed)) is some(new_cut) {
           changing = @labels.count(label => label.cut != new_cut)
+          moves = count_moves(@sorter, @labels, new_cut)
           <p>
             "{changing.with_noun("package", "packages")} will change."
-            if changing > 0 and @sorter.own_class_for(new_cut) is some(class) {
+            if changing > 0 and moves.is_empty() and @sorter.own_class_for(new_cut) is some(class) {
               if changing == 1 { " It will count in " } else { " They'll count in " }
               <ClassName of={class} classes={classes}/>"."
             }
           </p>
+          for move, count in moves {
+            <p>
+              "{count.with_noun("package", "packages")} will leave {classes.noun(move.from)} and count in {classes.noun(move.to)}."
+            </p>
+          }
         }
         if @taken_count == 1 {
           <p class="muted">"1 package has been taken, so it keeps its name."</p>
