@@ -26,3 +26,5 @@ test "a list reads back as it was written" (first: Weight, runs: List<(u8, Weigh
     expect read_list(text) fails ListProblem.too_many
   }
 }
+
+expect read_list("1\u{a0}1\u{a0}1") == [1, 1, 1]
