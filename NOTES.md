@@ -64,6 +64,9 @@ its trades. An order has six *standard* classes, and may have classes of its *ow
     package of another cut.
 26. A renaming that's refused changes nothing.
 27. No renaming lowers what a household is owed in a class to less than nothing.
+28. Newly entered cuts that differ only in the kind or number of spaces between their words are the
+    same cut.
+29. An order that's already saved keeps every household's figures under a new release.
 
 ## Other rules
 
@@ -79,6 +82,13 @@ its trades. An order has six *standard* classes, and may have classes of its *ow
 - Classes' names and cuts are compared whole, ignoring capitals and spaces at either end. No two
   classes have the same name or the same cut, and a cut that's entered twice counts once. A standard
   class has both of the names that the screens use for it, such as "Ground" and "ground beef".
+- When a cut's name is entered, for a package, a renaming or a class, it loses any spaces at either
+  end, and each run inside it becomes one ordinary space. It then has from 1 to 40 characters, and
+  the forms go by that name. A space is any of Unicode's, including tabs, line breaks and no-break
+  spaces, but not the zero-width U+200B. Any of them also separates weights.
+- A name that was saved with other spaces stays as it is, and is a different cut from the one with
+  single spaces. It's kept when the rest of its label or its class is changed. To mend it, rename
+  the cut, and in a class enter it again.
 - A comma, or any other punctuation, is part of a cut's name. A class's confirmation, and a line of
   the activity about a class or a renaming, put each cut in curly quotes, and show any that are
   inside it as straight ones. In a class's form, Enter or leaving the field ends a cut.
@@ -94,8 +104,7 @@ its trades. An order has six *standard* classes, and may have classes of its *ow
 - A new package is listed under the class that the organizer chose, or else the usual one if its
   whole name is that of a well-known cut.
 - An organizer can rename a cut on all of its packages that are in the freezer, whatever they're
-  listed under. They're matched as a class's cuts are. The new name loses any spaces at either end,
-  and then has from 1 to 40 characters. Other packages may have it already.
+  listed under. They're matched as a class's cuts are. Other packages may have the new name already.
 - Before a renaming, the form says how many packages will change. If any would move, it says which
   class they'd leave and where they'd count, and otherwise which of the order's own classes they're
   in, if any. It stays for the cut that it was opened on. Saving renames the packages that have that

@@ -25,6 +25,15 @@ pub fn Class.standard(self) -> StandardClass? {
 pub type Cut = Text
   where not it.is_blank() and it.char_count() <= 40, "Name the cut, in up to 40 characters."
 
+// What's saved for a name that has been entered. Tabs, line breaks and no-break spaces all count.
+pub fn single_spaced(typed: Str) -> Text { unicode.words(typed).join(" ") }
+
+// The same for a form that began with these names, which an earlier release may have saved with any
+// spaces. One that's sent back untouched hasn't been entered, and respacing it could move packages.
+pub fn as_saved(typed: Str, began_with: [Cut]) -> Text {
+  if began_with.any(cut => cut == typed) { Text(typed) } else { single_spaced(typed) }
+}
+
 pub fn is_same_cut(one: Str, other: Str) -> Bool {
   unicode.name_key(one) == unicode.name_key(other)
 }

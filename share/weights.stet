@@ -1,4 +1,5 @@
 // Weights, and how people type them.
+import unicode
 
 pub type Pounds = Decimal(2)
 
@@ -36,7 +37,7 @@ pub fn read_list(text: Str) -> List<Weight> fails ListProblem {
 
 // Splits the text at its spaces, apart from those around a times sign.
 fn entries(text: Str) -> List<Text> {
-  spaced = text.lower_ascii().replace("×", "x").words().list().join(" ")
+  spaced = unicode.words(text.lower_ascii().replace("×", "x")).join(" ")
   spaced.replace(" x", "x").replace("x ", "x").words().list().map(word => Text(word))
 }
 

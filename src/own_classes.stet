@@ -162,7 +162,7 @@ fn apply(classes: Classes, change: ClassChange, trades: [Trade]) -> Classes {
     }
     :update(was, now) => {
       position = position_of(own, was)
-      (name, cuts) = tidy(now)
+      (name, cuts) = tidy(now, began_with: was.cuts)
       check_free(own.filter(other => other.id != was.id), name, cuts)
       own[position] = OwnClass { ..was, name, cuts }
     }
@@ -193,13 +193,13 @@ fn position_of(own: [OwnClass], shown: OwnClass) -> Int {
   position
 }
 
-fn tidy(typed: Definition) -> (OwnName, Cuts) {
+fn tidy(typed: Definition, began_with: [Cut] = []) -> (OwnName, Cuts) {
   name = OwnName.of(unicode.trim(typed.name))
     else fail calls.invalid("Enter a name of up to 20 characters.", field: "name")
 
   var cuts = List<Cut>(), keys = Set<Text>()
   for entered in typed.cuts {
-    cut = Cut.of(unicode.trim(entered))
+    cut = Cut.of(beef.as_saved(entered, began_with))
       else fail calls.invalid("Name each cut, in up to 40 characters.", field: "cuts")
     if keys.add(unicode.name_key(cut)) { cuts.push(cut) }
   }
@@ -237,7 +237,7 @@ fn describe(change: ClassChange) -> Text {
       "added the class {name}, for {quote_cuts(cuts)}"
     }
     :update(was, now) => {
-      (name, cuts) = tidy(now)
+      (name, cuts) = tidy(now, began_with: was.cuts)
       var changes = List<Text>()
       if name != was.name { changes.push("renamed the class {was.name} to {name}") }
       if cuts != was.cuts {

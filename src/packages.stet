@@ -3,7 +3,9 @@ import calls { Edit }
 import unicode
 import server/backend { Tx, User }
 import server/private_rows { Private }
-import ../share/beef { Cut, Item, Label, StandardClass, is_same_cut, max_selection, quote_cut }
+import ../share/beef {
+  Cut, Item, Label, StandardClass, is_same_cut, max_selection, quote_cut, single_spaced,
+}
 import ../share/class_list { Classes }
 import ../share/weights { lb }
 import ./access { Viewer }
@@ -33,11 +35,12 @@ export mutation add(
   edit db: State,
   edit tx: Tx,
   order_id: Text,
-  cut: Cut,
+  cut: Text,
   class: StandardClass,
   weight_list: Text,
 ) -> List<Item> {
   viewer = access.organizer(db, user, order_id)
+  name = check_cut(single_spaced(cut), field: "cut")
   var order = viewer.order(db)
   listed = weights.read_list(weight_list) catch problem {
     fail calls.invalid(problem.message(), field: "weight_list")
@@ -59,7 +62,7 @@ export mutation add(
     })
 
     order.last_number += 1
-    package = Package { number: order.last_number, label: Label { cut, class, weight } }
+    package = Package { number: order.last_number, label: Label { cut: name, class, weight } }
     db.packages.insert((order_id, package.number), Private(order_id, package))
     added.push(package.item())
   }
@@ -67,6 +70,10 @@ export mutation add(
   db.orders.put(order_id, Private(order_id, order))
   activity.record(edit db, edit tx, order_id, :packages, "listed {beef.itemize(added)}")
   added
+}
+
+fn check_cut(name: Str, field: Str) -> Cut {
+  Cut.of(name) else fail calls.invalid("Name the cut, in up to 40 characters.", field: field)
 }
 
 export mutation relabel(
@@ -79,7 +86,12 @@ export mutation relabel(
 ) -> Label {
   viewer = access.organizer(db, user, order_id)
   package = in_freezer(db, viewer, number)
-  label = change.over(package.label)
+  typed = change.over(package.label)
+  label = Label {
+    ..typed,
+    cut: check_cut(beef.as_saved(typed.cut, [package.label.cut]), field: "cut"),
+  }
+
   if label == package.label { return label }
 
   db.packages.put((order_id, number), Private(order_id, Package { number, label }))
@@ -106,7 +118,7 @@ export mutation rename_cut(
   new_name: Text,
 ) {
   claim if succeeds {
-    is_renamed(old db, db, order_id, cut, unicode.trim(new_name))
+    is_renamed(old db, db, order_id, cut, single_spaced(new_name))
   }
 
   claim if succeeds {
@@ -118,8 +130,7 @@ export mutation rename_cut(
   claim if fails and integrity.is_valid(old db) { identical(db, old db) }
 
   viewer = access.organizer(db, user, order_id)
-  new_cut = Cut.of(unicode.trim(new_name))
-    else fail calls.invalid("Name the cut, in up to 40 characters.", field: "new_name")
+  new_cut = check_cut(single_spaced(new_name), field: "new_name")
   check_in_freezer(viewer.packages(db), cut)
 
   numbers = numbers_to_rename(db, viewer, cut, new_cut)
@@ -139,7 +150,8 @@ export mutation rename_cut(
   }
 
   requests.lapse(edit db, viewer, renamed)
-  text = "renamed the cut {quote_cut(old_name)} to {quote_cut(new_cut)} on {beef.numbers_of(renamed)}"
+  text =
+    "renamed the cut {quote_cut(old_name)} to {quote_cut(new_cut)} on {beef.numbers_of(renamed)}"
   activity.record(edit db, edit tx, order_id, :packages, text)
 
   // The rule that the activity is never rewritten needs this spelled out.

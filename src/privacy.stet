@@ -37,7 +37,7 @@ pub type Call =
   | remove_person(person_id: Text)
   | preview_classes(ClassChange)
   | save_classes(change: ClassChange, seen: Seen<List<Figures>>)
-  | add_packages(cut: Cut, class: StandardClass, weights: Text)
+  | add_packages(cut: Text, class: StandardClass, weights: Text)
   | relabel(number: Int, change: Edit<Label>)
   | rename_cut(cut: Cut, new_name: Text)
   | remove_packages(Selection)

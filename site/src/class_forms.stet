@@ -6,7 +6,7 @@ import text_search
 import unicode
 import extra/data_table { column }
 import widgets/combobox { MultiSelect, Option }
-import ../../share/beef { is_same_cut, quote_cuts }
+import ../../share/beef { is_same_cut, quote_cuts, single_spaced }
 import ../../share/class_list { OwnClass }
 import ../../src/orders { Summary }
 import ../../src/own_classes { ClassChange, Definition, Figures }
@@ -26,10 +26,13 @@ pub view ClassEditor(order: Summary, was: OwnClass?, on.close) {
 
   // A cut counts though Enter wasn't pressed after it.
   fn choose_typed_cut() {
-    cut = Text(unicode.trim(@typed_cut))
+    cut = single_spaced(@typed_cut)
     if cut.is_empty() { return }
 
-    if not @chosen.any(it => it.value == cut) { @chosen.push(Option { value: cut, label: cut }) }
+    if not @chosen.any(it => is_same_cut(it.value, cut)) {
+      @chosen.push(Option { value: cut, label: cut })
+    }
+
     @typed_cut = ""
     @times_emptied += 1
   }
@@ -76,13 +79,23 @@ pub view ClassEditor(order: Summary, was: OwnClass?, on.close) {
         />
 
         // If a press took the focus, the new chip would move the button from under it.
-        <FormButtons submit="See the figures" on.cancel={on.close()} on.mousedown={event.prevent_default()}/>
+        <FormButtons
+          submit="See the figures"
+          on.cancel={on.close()}
+          on.mousedown={event.prevent_default()}
+        />
       </form>
     }
   </FormDialog>
 }
 
-view CutsField(order: Summary, was: OwnClass?, edit chosen: List<Option>, edit typed: Text, on.leave) {
+view CutsField(
+  order: Summary,
+  was: OwnClass?,
+  edit chosen: List<Option>,
+  edit typed: Text,
+  on.leave,
+) {
   live stock = Server.packages.list(order.id)
   live taken = Server.takes.list(order.id)
   live listed = distinct_cuts(
@@ -90,14 +103,15 @@ view CutsField(order: Summary, was: OwnClass?, edit chosen: List<Option>, edit t
       + (@taken?.map(it => Text(it.item.label.cut)) else [])
   )
   live sorter = order.classes.sorter()
-  live free = @listed.filter(cut => if @sorter.own_class_for(cut) is some(:own(id)) {
+  live enterable = distinct_cuts(@listed.map(cut => single_spaced(cut)))
+  live free = @enterable.filter(cut => if @sorter.own_class_for(cut) is some(:own(id)) {
     id == was?.id
   } else {
     true
   })
 
   live options =
-    suggestions(@free, unicode.trim(@typed)).map(cut => Option { value: cut, label: cut })
+    suggestions(@free, single_spaced(@typed)).map(cut => Option { value: cut, label: cut })
 
   <div class="field">
     <label for="cuts">"Cuts"</label>

@@ -24,7 +24,6 @@ pub fn matching(typed: Str) -> List<CommonCut> {
   found
 }
 
-pub fn class_of(typed: Str) -> StandardClass? {
-  name = typed.trim()
+pub fn class_of(name: Str) -> StandardClass? {
   matching(name).first_where(cut => cut.name.equals_no_case_ascii(name))?.class
 }

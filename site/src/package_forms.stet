@@ -1,8 +1,7 @@
 // The organizer's forms for adding packages, correcting one and renaming a cut.
 import editing { Draft }
-import unicode
 import widgets/combobox { Combobox }
-import ../../share/beef { Class, Cut, Item, Label, StandardClass, is_same_cut }
+import ../../share/beef { Class, Cut, Item, Label, StandardClass, is_same_cut, single_spaced }
 import ../../share/class_list { Classes, Sorter }
 import ../../share/weights { lb }
 import ../../src/packages
@@ -17,13 +16,14 @@ pub view AddPackages(order_id: Text, classes: Classes, on.close) {
   var chosen_class: StandardClass? = none
   var typed_weights = ""
   var added = List<Item>()
-  live shown_class = if @chosen_class is none { cuts.class_of(@typed_cut) } else { @chosen_class }
+  live cut_name = single_spaced(@typed_cut)
+  live shown_class = if @chosen_class is none { cuts.class_of(@cut_name) } else { @chosen_class }
   live sorter = classes.sorter()
 
-  action add(cut: Cut, class: StandardClass, weight_list: Text) {
+  action add(cut: Text, class: StandardClass, weight_list: Text) {
     skip if running
 
-    @added = await Server.packages.add(order_id, cut.trim(), class, weight_list)
+    @added = await Server.packages.add(order_id, cut, class, weight_list)
     (@typed_cut, @chosen_class, @typed_weights) = ("", none, "")
     Window.focus("cut")
   }
@@ -36,7 +36,7 @@ pub view AddPackages(order_id: Text, classes: Classes, on.close) {
           id="cut"
           name="cut"
           text={@typed_cut}
-          options={cuts.matching(@typed_cut)}
+          options={cuts.matching(@cut_name)}
           placeholder="Ribeye"
           on.input={@typed_cut = value}
           on.pick={@typed_cut = value.name}
@@ -51,7 +51,7 @@ pub view AddPackages(order_id: Text, classes: Classes, on.close) {
           }
         </Combobox>
       </div>
-      <ClassField classes={classes} cut={@typed_cut} listed={@shown_class}>
+      <ClassField classes={classes} cut={@cut_name} listed={@shown_class}>
         <select name="class" value={@shown_class} on.change={@chosen_class = value} required>
           <option value="">"Choose a class"</option>
           <StandardOptions/>
@@ -109,6 +109,7 @@ fn weights_hint(typed: Str) -> Text {
 
 pub view PackageEditor(order_id: Text, classes: Classes, item: Item, on.close) {
   var draft = Draft.of(item.label)
+  live cut_name = beef.as_saved(@draft.cut.text(), [item.label.cut])
 
   <FormDialog title="Correct #{item.number}" on.close={on.close()}>
     <form
@@ -119,8 +120,14 @@ pub view PackageEditor(order_id: Text, classes: Classes, item: Item, on.close) {
         on.close()
       }
     >
-      <Field label="Name of the cut" value={edit @draft.cut} required/>
-      <ClassField classes={classes} cut={@draft.cut.text()} listed={@draft.class.value()}>
+      // The draft would count spaces that aren't saved toward the name's length.
+      <Field
+        label="Name of the cut"
+        value={edit @draft.cut}
+        required
+        on.change={if Cut.of(@cut_name) is some(cut) { @draft.cut.set(cut) }}
+      />
+      <ClassField classes={classes} cut={@cut_name} listed={@draft.class.value()}>
         <select value={edit @draft.class}><StandardOptions/></select>
       </ClassField>
       <Field label="Weight in pounds" inputmode="decimal" value={edit @draft.weight} required/>
@@ -159,7 +166,7 @@ pub view CutRenamer(order_id: Text, classes: Classes, stock: List<Stocked>, cut:
     >
       <Field label="New name" name="new_name" value={edit @typed} autocomplete="off"/>
       <div class="renaming" role="status">
-        if Cut.of(unicode.trim(@typed)) is some(new_cut) {
+        if Cut.of(single_spaced(@typed)) is some(new_cut) {
           changing = @labels.count(label => label.cut != new_cut)
           moves = count_moves(@sorter, @labels, new_cut)
           <p>
