@@ -1,11 +1,18 @@
 // Whatever people have typed, every screen and dialog has to fit a phone.
 import calls { Edit }
 import test_tabs { BoundingBox, BrowserTab, css }
-import server/scenarios
+import server/scenarios { wait }
 import ../share/beef { Portion }
-import ./fixtures { house_b, house_c, open_on_phone, prime, with_prized_cuts }
+import ./account { joined, signed_in }
+import ./fixtures {
+  Steer, admit, house_b, house_c, open_on_phone, prime, set_shares, with_prized_cuts,
+}
+import ./invitations
 import ./main { play }
 import ./orders { Details }
+import ./own_classes { Definition }
+import ./packages
+import ./records { Household, HouseholdId }
 import ./requests
 import ./trades
 
@@ -24,7 +31,7 @@ fn expect_to_fit(tab: BrowserTab) {
     if tab.is_visible(css(selector)) { expect not tab.overflows_horizontally(css(selector)) }
   }
 
-  floating = css("header nav, dialog[open], .toast, .basket button, [role=listbox]")
+  floating = css("header nav, dialog[open], .toast, .basket, [role=listbox]")
   if tab.is_visible(floating) {
     expect tab.bounding_boxes(floating).all(box => is_on_screen(box))
   }
@@ -62,5 +69,145 @@ test "links in the directions and in notes can be read in full" {
     cys_tab.tap("Accept")
     expect_to_fit(cys_tab)
     expect is_on_screen(cys_tab.bounding_box("Make the trade"))
+  })
+}
+
+// ## Every name and note at its longest
+
+// This has nowhere to break, and is as wide as its length allows.
+fn wide(ending: Str, length: Int) -> Text { ending.pad_start(length, fill: 'W') }
+
+fn home(number: Int) -> Household {
+  Household { id: HouseholdId(number), name: wide("{number}", 60) }
+}
+
+// Ann has an offer and a request to answer, and one of each has been settled. #1–6 are of one cut,
+// which is in a class, and #7–12 of another. Bo has taken #1 and #2, and is over.
+fn with_the_longest_names() -> Steer {
+  ann = joined(wide("a", 60))
+  id = ann.send(Server.orders.start("Fall steer", "A"))
+  longest = Details { name: wide("o", 60), directions: wide("d", 300) }
+  _ = ann.send(Server.orders.update(id, Edit.of(Details { name: "Fall steer" }, longest)))
+  set_shares(ann, id, [home(1), home(2), home(3)])
+  (bo, cy) = (admit(ann, id, home(2), wide("b", 60)), admit(ann, id, home(3), wide("c", 60)))
+  _ = ann.send(Server.packages.add(id, wide("x", 40), :steak, "1 3 1 1 1 5"))
+  _ = ann.send(Server.packages.add(id, wide("y", 40), :ground, "6x2"))
+  _ = ann.send(Server.packages.add(id, wide("z", 40), :steak, "3x1"))
+
+  steer = Steer { id, ann, bo, cy }
+  class = steer.add_class(Definition { name: wide("p", 20), cuts: [wide("x", 40)] })
+  (prized, ground) = (Portion { class, weight: 1 }, Portion { class: :ground, weight: 1 })
+  steer.cy.send(Server.trades.accept(steer.id, steer.offer_to_c(prized, ground)))
+  _ = steer.take_for(steer.bo, home(2), [1])
+  steer.approve_for(home(2), 2)
+  steer.cy.send(Server.trades.offer(steer.id, home(1).id, prized, ground, wide("n", 300)))
+  steer.bo.send(Server.requests.ask(steer.id, home(2).id, steer.item(3), wide("n", 300)))
+  steer
+}
+
+fn press_each(tab: BrowserTab, buttons: [Text]) {
+  for button in buttons {
+    tab.tap(button)
+    expect_to_fit(tab)
+  }
+}
+
+test "every screen of an order fits, and so does each of its dialogs" {
+  set_time_limit(5m)
+  package = "#3 {wide("x", 40)}"
+  (screen, buttons) = each<(Text, List<Text>)>(
+    ("", ["Edit the order", "Delete this order"]),
+    ("/freezer", ["Take {package}", "Select #4 {wide("x", 40)}", "Undo", "Remove from list"]),
+    ("/freezer", ["Ask for #6 {wide("x", 40)}"]),
+    ("/freezer", ["Manage {package}", "Correct the label"]),
+    ("/freezer?tab=taken", ["Put back #1 {wide("x", 40)}"]),
+    ("/trades", ["Accept"]),
+    ("/requests", ["Approve {package} for {home(2).name}"]),
+    ("/households", ["Set the shares"]),
+    ("/households", ["Invite someone to {home(2).name}"]),
+    ("/households", ["Manage {wide("b", 60)}", "Remove from the order"]),
+    ("/classes", ["Remove {wide("p", 20)}"]),
+    ("/activity", []),
+  )
+
+  play(() => {
+    steer = with_the_longest_names()
+    tab = open_on_phone(steer.ann, "/orders/{steer.id}{screen}")
+    expect_to_fit(tab)
+    press_each(tab, buttons)
+  })
+}
+
+test "a form fits with the longest names in its hints, lists and messages" {
+  set_time_limit(5m)
+  play(() => {
+    steer = with_the_longest_names()
+    tab = open_on_phone(steer.ann, "/orders/{steer.id}/freezer")
+    tab.tap("Add packages")
+    tab.type("Cut", wide("x", 40))
+    tab.type("Listed under", "steak")
+    for weights in [wide("1", 40), "1"] {
+      tab.type("Weight of each, in pounds", weights)
+      press_each(tab, ["Add"])
+    }
+
+    press_each(tab, ["Done", "Manage #3 {wide("x", 40)}", "Rename this cut"])
+    tab.type("New name", wide("z", 40))
+    expect_to_fit(tab)
+
+    tab.visit("/orders/{steer.id}/classes")
+    tab.tap("Change {wide("p", 20)}")
+    tab.type("Cuts", wide("z", 40))
+    expect_to_fit(tab)
+    tab.press("enter")
+    expect_to_fit(tab)
+    press_each(tab, ["See the figures"])
+
+    tab.visit("/orders/{steer.id}/trades")
+    tab.tap("Offer a trade")
+    tab.type("Trade with", home(2).name)
+    for (verb, class) in [("give", "Ground"), ("get", "Steak")] {
+      tab.type("We {verb}", class)
+      tab.type("Pounds we {verb}", "9")
+    }
+
+    press_each(tab, ["Send the offer"])
+    expect tab.is_visible(css(".form-error, .field-error"))
+  })
+}
+
+test "the screens outside an order fit too" {
+  set_time_limit(5m)
+  play(() => {
+    steer = with_the_longest_names()
+    code = steer.ann.send(Server.invitations.create(steer.id, home(2).id))
+    (person, address) = each(
+      (copy steer.ann, "/"),
+      (copy steer.ann, "/join#{code}"),
+      (joined("di"), "/join#{code}"),
+      (signed_in("admin"), "/people"),
+    )
+
+    tab = open_on_phone(person, address)
+    expect tab.has_text(css("main"), "WWW")
+    expect_to_fit(tab)
+  })
+}
+
+test "so do the messages that list a dozen packages with the longest names" {
+  set_time_limit(5m)
+  play(() => {
+    steer = with_the_longest_names()
+    _ = steer.ann.send(Server.packages.add(steer.id, wide("s", 40), :stew, "24x0.1 50"))
+    tab = open_on_phone(steer.ann, "/orders/{steer.id}/freezer?filter=class:stew")
+    for number in 16..40 by 2 {
+      tab.tap("Select #{number} {wide("s", 40)}")
+      wait(1s)
+    }
+
+    expect_to_fit(tab)
+    tab.tap("Take these")
+    wait(3s)
+    press_each(tab, ["Undo"])
   })
 }
