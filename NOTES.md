@@ -131,6 +131,9 @@ its trades. An order has six *standard* classes, and may have classes of its *ow
 - After a take, Undo is offered for ten seconds, and says what it put back. For two seconds after a
   tap, another within a finger's width of it presses no button in a message, such as Undo. While
   packages are ticked, messages are at the top of the screen, clear of the button that takes them.
+- Names, notes and directions wrap, inside a word if they must. Only a field, a select and the
+  order's name in the header keep to one line. A message, or the list of ticked packages, scrolls
+  once it's a fifth of the screen high.
 - Wherever a screen says that packages fit, they fit both their class and the total. A package's
   badge gives the larger of the two excesses. The share screen says why, whenever a household is
   over in one class and has some left in another.

@@ -12,9 +12,16 @@
   --font-size: 15px;
 }
 
+/* Any name or note may be a link, or have nowhere else to break. */
+body { overflow-wrap: anywhere }
+nav { overflow-wrap: normal }
+.list small, .chip, .chip *, [role=option] { white-space: normal }
+
+/* A message may list a hundred packages. */
+.toast > :first-child { max-height: 20dvh; overflow-y: auto }
+
 h1 { font-size: 1.9rem }
 h2 { font-size: 1.2rem }
-dialog h2, dialog .form-error { overflow-wrap: anywhere }
 .brand { min-width: 0; font-family: var(--font-heading) }
 .brand > span { max-width: 16rem; overflow: hidden; text-overflow: ellipsis; white-space: nowrap }
 
@@ -59,7 +66,7 @@ dialog h2, dialog .form-error { overflow-wrap: anywhere }
 .class-name { white-space: nowrap }
 
 /* The name of an order's own class may be wider than its place on a phone. */
-.class-name[class*=beef-own] { white-space: normal; overflow-wrap: anywhere }
+.class-name[class*=beef-own] { white-space: normal }
 
 @media (width >= 48rem) {
   td > .class-name[class*=beef-own] { white-space: nowrap }

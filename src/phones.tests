@@ -25,13 +25,13 @@ fn is_on_screen(box: BoundingBox) -> Bool {
 
 // Nothing scrolls sideways, spills out of its box or is cut off, and what floats is all in view.
 fn expect_to_fit(tab: BrowserTab) {
-  boxes = "html, dialog[open], .card, .toast, .chip, .trade-side, [role=listbox], [role=option]"
-  texts = "h1, h2, p, q, li, td, small, button, .button"
+  boxes = "html, dialog[open], .card, .toast, .chip, .trade-side, .floating-panel"
+  texts = "h1, h2, p, q, li, td, small, label, button, .button, .floating-panel *"
   for selector in "{boxes}, {texts}".split_text(", ") {
     if tab.is_visible(css(selector)) { expect not tab.overflows_horizontally(css(selector)) }
   }
 
-  floating = css("header nav, dialog[open], .toast, .basket, [role=listbox]")
+  floating = css("header nav, dialog[open], .toast, .basket, .floating-panel")
   if tab.is_visible(floating) {
     expect tab.bounding_boxes(floating).all(box => is_on_screen(box))
   }
@@ -121,6 +121,7 @@ test "every screen of an order fits, and so does each of its dialogs" {
     ("/freezer", ["Ask for #6 {wide("x", 40)}"]),
     ("/freezer", ["Manage {package}", "Correct the label"]),
     ("/freezer?tab=taken", ["Put back #1 {wide("x", 40)}"]),
+    ("/freezer?tab=taken", [css("button", showing: "Household")]),
     ("/trades", ["Accept"]),
     ("/requests", ["Approve {package} for {home(2).name}"]),
     ("/households", ["Set the shares"]),
@@ -209,5 +210,6 @@ test "so do the messages that list a dozen packages with the longest names" {
     tab.tap("Take these")
     wait(3s)
     press_each(tab, ["Undo"])
+    expect tab.has_text(css(".toast"), "Put back 12 packages")
   })
 }

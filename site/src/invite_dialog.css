@@ -1,1 +1,1 @@
-.invitation { padding: 0.75rem; overflow-wrap: anywhere; user-select: all }
+.invitation { padding: 0.75rem; user-select: all }
