@@ -15,7 +15,7 @@ import ./own_classes
 import ./records { Package }
 import ./requests
 import ./rules
-import ./state { State }
+import ./state { OrderTable, State }
 
 // A steer is about 300 packages, and each screen reads them all.
 const max_packages = 2_000
@@ -117,14 +117,11 @@ export mutation rename_cut(
   cut: Cut,
   new_name: Text,
 ) {
-  claim if succeeds {
-    is_renamed(old db, db, order_id, cut, single_spaced(new_name))
+  claim if succeeds and single_spaced(new_name) returns name {
+    is_renamed(old db, db, order_id, cut, name)
   }
 
-  claim if succeeds {
-    rules.leaves_something_owed(rules.ledger_of(old db, order_id), rules.ledger_of(db, order_id))
-  }
-
+  claim identical(db.packages, old db.packages) or is_fair(old db, db.packages, order_id)
   claim changes_only_names(old db, db, order_id, cut)
   claim identical(db.orders, old db.orders) and identical(db.trades, old db.trades)
   claim if fails and integrity.is_valid(old db) { identical(db, old db) }
@@ -136,12 +133,8 @@ export mutation rename_cut(
   numbers = numbers_to_rename(db, viewer, cut, new_cut)
   first = numbers.first() else return
   old_name = viewer.package(db, first).label.cut
-
-  // It's tried on a copy, so that a refusal has changed nothing.
-  var trial = copy db
-  renamed = set_cut(edit trial, viewer, numbers, new_cut)
-  own_classes.check_owed(viewer.order(db).classes, viewer.ledger(db), viewer.ledger(trial))
-  db.packages = trial.packages
+  renamed = set_cut_if_fair(edit db, viewer, numbers, new_cut)
+  prove changes_only_names(old db, db, order_id, cut)
 
   // A request may lapse only if its package has changed.
   prove every item in renamed {
@@ -162,6 +155,11 @@ export mutation rename_cut(
 
 fn numbers_to_rename(db: State, viewer: Viewer, cut: Cut, new_cut: Cut) -> List<Int> {
   claim every number in result { needs_renaming(db, viewer, number, cut, new_cut) }
+  claim every number in result {
+    viewer.open(db.packages.row((viewer.order_id(), number))) is some(it)
+      and unicode.name_key(it.label.cut) == unicode.name_key(cut)
+  }
+
   claim every number: Int {
     if needs_renaming(db, viewer, number, cut, new_cut) { result.has(number) }
   }
@@ -177,6 +175,33 @@ fn numbers_to_rename(db: State, viewer: Viewer, cut: Cut, new_cut: Cut) -> List<
 fn needs_renaming(db: State, viewer: Viewer, number: Int, cut: Cut, new_cut: Cut) -> Bool {
   package = viewer.open(db.packages.get((viewer.order_id(), number))) else return false
   package.taken is none and package.label.cut != new_cut and is_same_cut(package.label.cut, cut)
+}
+
+// It's tried on a copy, so that a refusal has changed nothing.
+fn set_cut_if_fair(edit db: State, viewer: Viewer, numbers: [Int], cut: Cut) -> List<Item> {
+  claim if succeeds {
+    has_set_cut(viewer, numbers, cut, old db, db)
+      and is_fair(old db, db.packages, viewer.order_id())
+      and every item in result { numbers.has(item.number) }
+  }
+
+  claim if fails { identical(db, old db) }
+
+  var trial = copy db
+  renamed = set_cut(edit trial, viewer, numbers, cut)
+  own_classes.check_owed(viewer.order(db).classes, viewer.ledger(db), viewer.ledger(trial))
+  db.packages = trial.packages
+  renamed
+}
+
+// Whether these packages, in place of the saved ones, lower nothing that's owed to less than nothing.
+spec fn is_fair(db: State, packages: OrderTable<Int, Package>, order_id: Str) -> Bool {
+  opaque
+
+  next = State { ..db, packages }
+  if rules.ledger_of(db, order_id) returns before and rules.ledger_of(next, order_id) returns after {
+    if rules.leaves_something_owed(before, after) returns is_kept { is_kept }
+  }
 }
 
 // Returns the packages as they now are.
