@@ -2,13 +2,7 @@
 
 ## Open questions
 
-- Should renaming a cut reach packages that have been taken? Its ticket says "every package of that
-  cut in the order", but rule 1 says that a taken package can't be changed, and the ticket doesn't
-  lift that. So a taken package keeps its name and the class that it counts in, and the form says
-  so. To mend one, put it back, rename it and record the take again, or add the misspelled cut to
-  the class.
-
-Those that the owner has decided are under "Decided by the owner", below.
+None. Those that the owner has decided are under "Decided by the owner", below.
 
 ## Rules that always hold
 
@@ -170,3 +164,9 @@ its trades. An order has six *standard* classes, and may have classes of its *ow
   by a name that they chose.
 - Anyone may sign up. The daily limit on changes is for each account, and there's none on the total.
 - An order whose only organizer is disabled waits until they're enabled.
+- A taken package keeps its name when its cut is renamed, and so the class that it counts in. To mend
+  one, put it back, rename it and record the take again, or add the misspelled cut to the class. The
+  other rules for renaming, above, stand too.
+- An offer outlasts a renaming, since it's judged again when it's accepted.
+- An organizer may remove everyone and delete the order, but can't end other households' offers.
+- Changing the shares needs no preview, and demoting someone needs no warning.

@@ -22,6 +22,7 @@ These parts of the rules below are only tested:
 
 - That what a rule allows does succeed.
 - That two spellings are the same cut if they differ only in capitals, or in spaces at either end.
+- That a name is saved with one ordinary space between its words, however it's entered, and that names which were already saved count as they did (src/spaces.tests).
 - That no package or trade is read twice when a balance is worked out.
 - That the screens show the figures that were proved, and say correctly which packages fit.
 
@@ -51,7 +52,7 @@ These hold for every mutation, including any that's added later (src/state.stet 
 - If it moves a package into or out of a class that an open offer names, that offer is never accepted.
 - A class can't be removed while an open offer or an agreed trade names it (src/integrity.stet).
 
-Those rules cover only changes to the classes themselves. Changing the shares or the list, which includes renaming a cut, can leave a household over, or owed less than nothing, and it ends no offer.
+Those rules cover only changes to the classes themselves. Changing the shares, or correcting or removing a package, can leave a household over, or owed less than nothing, and it ends no offer. Renaming a cut is under "For today's code".
 
 **People**
 
@@ -83,7 +84,8 @@ A new export isn't covered by these until it has a claim of its own.
 
 - Whatever a stranger asks of an order by its id, they get the same refusal, whatever is in it and whether or not it exists (src/privacy.stet). For asking for an invitation link, that's only tested.
 - Joining a household takes the code from its own link. A code works only while that link is good and its maker isn't disabled.
-- Renaming a cut gives the new name, without spaces at either end, to every package of that cut that's still in the freezer (src/packages.stet). The new name can move them to another class, while those that were taken stay where they were.
+- Renaming a cut gives the new name to every package of that cut that's still in the freezer (src/packages.stet). The new name can move them to another class, while those that were taken stay where they were. How its spaces are tidied is only tested.
+- A renaming never lowers what a household is owed in a class to less than nothing. That's checked on every call. It can still leave a household over, by what it has taken.
 - A renaming changes no package's number, weight or take, or what it's listed under. It changes no package of another cut or order, no class's list of cuts, and no trade.
 - A renaming that's refused changes nothing. If it's refused for going over the day's limit on changes, that's only tested.
 
@@ -98,7 +100,9 @@ The compiler also checks that an order's details, packages, requests, trades and
 
 - That what's allowed does succeed, and that a request does lapse when its package changes. src/tally.tests compares the server with a plain model after each of 60 generated steps, which include changing the shares, the classes and the list, renaming cuts, and disabling accounts, while offers and requests wait. That includes whether each offer is shown as acceptable, its shortages, how far over each request goes, and the figures that are shown before a change of classes.
 - That a change of classes is refused if its figures have changed, that classes have different names, and that a removed class's name is kept (src/own_classes.tests).
-- When a renaming is refused, that it adds just one line to the activity, or none if no package changes, and the counts that its form shows (src/renaming.tests).
+- When a renaming is refused, that it adds just one line to the activity, or none if no package changes, and the counts and classes that its form shows (src/renaming.tests).
+- That a second tap undoes no take, and that Undo covers none of the ticked packages' buttons (src/undoing.tests).
+- That the screens and dialogs fit a phone, with every name and note at its longest (src/phones.tests). The phone in both is Chromium's emulation of one.
 - That each rule refuses a bad change (src/state.tests).
 - That nothing of an order leaks into an outsider's other replies, such as those about an order of their own (src/privacy.tests and src/access.tests), and that members aren't sent email addresses. How long a reply takes is neither tested nor proved.
 - Which settled requests and offers are listed, and in what order (src/settled.tests).
@@ -110,7 +114,7 @@ The compiler also checks that an order's details, packages, requests, trades and
 
 src/ is the server. Start with records.stet for the data, ledger.stet for the arithmetic, and access.stet for who may do what. site/src/ is the page, and share/ has what both use, such as class_list.stet, which says what a package counts in. Most scenes begin from the order in src/fixtures.tests.
 
-The page uses Stet's look, data tables, dialogs, menus, tabs, toasts, combobox and icons. It leaves the data table's own row selection, which ends at each search, because people look up one package after another and then take them together. Stet has no part for charts, so the steer is drawn by hand.
+The page uses Stet's look, data tables, dialogs, menus, tabs, toasts, combobox and icons. It leaves the data table's own row selection, which ends at each search, because people look up one package after another and then take them together. It also leaves MultiSelect's `allows_custom`, which would end a cut's name at a comma. Stet has no part for charts, so the steer is drawn by hand.
 
 Nobody is sent mail about a request or an offer. It shows as a count in the app.
 
