@@ -30,12 +30,12 @@ h2 { font-size: 1.2rem }
 .figure { margin: 0; font: 600 1.75rem / 1.1 var(--font-heading); font-variant-numeric: lining-nums; white-space: nowrap }
 
 /* While packages are ticked, their buttons have the toasts' usual place. */
-:root:has(.basket) .toasts { --toasts-inset: 4rem 1rem auto auto }
+.notices:has(~ * .basket) .toasts { --toasts-inset: 4rem 1rem auto auto }
 
 /* On a phone, the navigation is along the bottom. */
 @media (width < 48rem) {
   .toasts { --toasts-inset: auto 1rem 4.5rem auto }
-  :root:has(.basket) .toasts { --toasts-inset: 0.5rem 1rem auto auto }
+  .notices:has(~ * .basket) .toasts { --toasts-inset: 0.5rem 1rem auto auto }
 }
 
 /* A request or an offer that's waiting for its answer */

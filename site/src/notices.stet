@@ -31,7 +31,8 @@ pub view WithToasts(children: view()) {
   }
 
   <div on.mount={element.on_click(click => stop_if_repeated(click), capture: true)}>
+    // These come first so that style.css can move them for what follows.
+    <div class="notices"><toasts.ToastList/></div>
     children()
-    <toasts.ToastList/>
   </div>
 }
