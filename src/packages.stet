@@ -147,7 +147,15 @@ export mutation rename_cut(
     "renamed the cut {quote_cut(old_name)} to {quote_cut(new_cut)} on {beef.numbers_of(renamed)}"
   activity.record(edit db, edit tx, order_id, :packages, text)
 
-  // The rule that the activity is never rewritten needs this spelled out.
+  // The rules that a request follows its package, and that the activity is never rewritten, need
+  // these spelled out.
+  prove viewer.changed_only(old db.requests, db.requests, (_, _, after) => {
+    after is some(request)
+      and request.status == :lapsed
+      and viewer.open(db.packages.row((order_id, request.item.number)))
+        != viewer.open((old db.packages).row((order_id, request.item.number)))
+  })
+
   prove viewer.changed_only(old db.events, db.events, (_, before, after) => {
     before is none and after?.actor_id == tx.user_id and after?.at == tx.now
   })
@@ -194,12 +202,13 @@ fn set_cut_if_fair(edit db: State, viewer: Viewer, numbers: [Int], cut: Cut) -> 
   renamed
 }
 
-// Whether these packages, in place of the saved ones, lower nothing that's owed to less than nothing.
+// Whether saving these packages would lower no household to being owed less than nothing.
 spec fn is_fair(db: State, packages: OrderTable<Int, Package>, order_id: Str) -> Bool {
   opaque
 
   next = State { ..db, packages }
-  if rules.ledger_of(db, order_id) returns before and rules.ledger_of(next, order_id) returns after {
+  if rules.ledger_of(db, order_id) returns before
+      and rules.ledger_of(next, order_id) returns after {
     if rules.leaves_something_owed(before, after) returns is_kept { is_kept }
   }
 }
