@@ -1,7 +1,6 @@
 import server/scenarios { TestClient, wait }
-import ../share/beef { Portion }
 import ./account { joined }
-import ./fixtures { Steer, lees, okafors, parks, set_shares, stocked }
+import ./fixtures { Steer, lees, okafors, parks, pounds, set_shares, stocked }
 import ./households { id_of }
 import ./main { play }
 import ./orders
@@ -56,7 +55,6 @@ test "one person can list and take the largest order in a day, but every kind of
       and e.message == refusal
     ann.send(Server.takes.put_back(herd, copy receipts[..left]))
 
-    (steak, ground) = (Portion { class: :steak, weight: 1 }, Portion { class: :ground, weight: 1 })
     replies = [
       ann.post_call(Server.orders.start("Another", "Okafors")),
       ann.post_call(Server.households.set_organizer(id, id_of(ann, id, "bo"), true)),
@@ -65,7 +63,7 @@ test "one person can list and take the largest order in a day, but every kind of
       ann.post_call(Server.packages.remove(id, steer.items([1]))),
       ann.post_call(Server.takes.take_out(id, okafors.id, steer.items([1]))),
       ann.post_call(Server.requests.ask(id, okafors.id, steer.item(6), "")),
-      ann.post_call(Server.trades.offer(id, lees.id, steak, ground, "")),
+      ann.post_call(Server.trades.offer(id, lees.id, pounds(1, :steak), pounds(1, :ground), "")),
     ]
     expect replies.all(reply => reply.contains(refusal))
     expect steer.reweigh(1, 2) fails e and e.message == refusal

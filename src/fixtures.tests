@@ -2,7 +2,7 @@
 import calls { Edit, Seen }
 import test_tabs { BrowserTab, open_blank_tab }
 import server/scenarios { TestClient }
-import ../share/beef { Class, Cut, Item, Label, Portion }
+import ../share/beef { Class, Cut, Item, Label, Portion, TradedWeight }
 import ../share/class_list { OwnClass }
 import ../share/weights { Pounds, Weight }
 import ./account { joined }
@@ -118,10 +118,17 @@ pub fn Steer.own_class(self, name: Str) -> OwnClass {
     else panic("there's no such class")
 }
 
-// Bo offers C a trade.
-pub fn Steer.offer_to_c(self, gives: Portion, gets: Portion) -> Text {
-  @bo.send(Server.trades.offer(@id, house_c.id, gives, gets, ""))
+pub fn pounds(weight: TradedWeight, class: Class) -> Portion { Portion { class, weight } }
+
+// Returns the offer's id.
+pub fn Steer.bo_offers(self, to: Household, gives: Portion, gets: Portion) -> Text {
+  @bo.send(Server.trades.offer(@id, to.id, gives, gets, ""))
   copy @bo.send(Server.trades.list(@id))[0].id
+}
+
+// Bo offers this, and Cy accepts it.
+pub fn Steer.bo_trades_with_cy(self, gives: Portion, gets: Portion) {
+  @cy.send(Server.trades.accept(@id, @bo_offers(house_c, gives, gets)))
 }
 
 pub fn Steer.trade(self, trade_id: Str) -> ListedTrade {

@@ -1,8 +1,7 @@
 import tasks
 import test_tabs { css }
 import server/scenarios { TestClient }
-import ../share/beef { Portion }
-import ./fixtures { Steer, admit, lees, okafors, parks, start_order, stocked }
+import ./fixtures { Steer, admit, lees, okafors, parks, pounds, start_order, stocked }
 import ./main { play }
 import ./orders { Details }
 import ./invitations
@@ -67,14 +66,13 @@ test "a household can't be removed while a request or an offer waits, and then i
   play(() => {
     steer = stocked()
     Steer { id, ann, bo, cy } = steer
-    (steak, ground) = (Portion { class: :steak, weight: 1 }, Portion { class: :ground, weight: 1 })
-    bo.send(Server.trades.offer(id, parks.id, steak, ground, ""))
+    offer = steer.bo_offers(parks, pounds(1, :steak), pounds(1, :ground))
     cy.send(Server.requests.ask(id, parks.id, steer.item(4), ""))
     ann.send(Server.households.remove_person(id, id_of(ann, id, "cy")))
 
     expect fixtures.set_shares(ann, id, [okafors, lees]) fails e
       and e.message.ends_with("or is in a trade.")
-    bo.send(Server.trades.withdraw(id, bo.send(Server.trades.list(id))[0].id))
+    bo.send(Server.trades.withdraw(id, offer))
     expect fixtures.set_shares(ann, id, [okafors, lees]) fails e
       and e.message == "Parks can't be removed while it has a request waiting."
     ann.send(Server.requests.decline(id, ann.send(Server.requests.list(id))[0].question.id))

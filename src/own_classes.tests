@@ -4,7 +4,9 @@ import tasks
 import test_tabs { BrowserTab, css }
 import server/scenarios { kill, start, wait }
 import ../share/beef { Class, Label, Portion, TradedWeight }
-import ./fixtures { Steer, house_a, house_b, house_c, open_on_phone, prime, with_prized_cuts }
+import ./fixtures {
+  Steer, house_a, house_b, house_c, open_on_phone, pounds, prime, with_prized_cuts,
+}
 import ./main { play }
 import ./takes { Receipt }
 import ./trades
@@ -212,16 +214,10 @@ test "of three classes that are added for one cut at once, one is saved" {
 
 const odd_bits = Definition { name: "Odd bits", cuts: ["Tongue"] }
 
-fn pounds(weight: TradedWeight, class: Class) -> Portion { Portion { class, weight } }
-
-fn agree(steer: Steer, gives: Portion, gets: Portion) {
-  steer.cy.send(Server.trades.accept(steer.id, steer.offer_to_c(gives, gets)))
-}
-
 test "no change leaves a household owed less than nothing" {
   play(() => {
     steer = with_prized_cuts()
-    agree(steer, pounds(6.01, :steak), pounds(1, :ground))
+    steer.bo_trades_with_cy(pounds(6.01, :steak), pounds(1, :ground))
     refusal =
       "B would be owed 0.01 lb less than nothing in steak, because of what they've traded away."
     expect steer.add_class(prime) fails e and e.message == refusal
@@ -233,7 +229,7 @@ test "no change leaves a household owed less than nothing" {
 test "an agreed trade stands in the classes that it names" {
   play(() => {
     steer = with_prized_cuts()
-    agree(steer, pounds(6, :steak), pounds(1, :ground))
+    steer.bo_trades_with_cy(pounds(6, :steak), pounds(1, :ground))
     expect steer.left_in(steer.add_class(prime)) == [3, 3, 3]
     expect steer.left_in(:steak) == [6, 0, 12]
   })
@@ -242,7 +238,7 @@ test "an agreed trade stands in the classes that it names" {
 test "a household that's already owed less than nothing stops only a change that makes it worse" {
   play(() => {
     steer = with_prized_cuts()
-    agree(steer, pounds(9, :steak), pounds(1, :ground))
+    steer.bo_trades_with_cy(pounds(9, :steak), pounds(1, :ground))
     steer.ann.send(Server.packages.remove(steer.id, steer.items([13, 14, 15])))
     expect steer.left_in(:steak) == [7, -2, 16]
     expect steer.add_class(prime) fails e and e.message.starts_with("B would be owed 5.00 lb less")
@@ -259,9 +255,9 @@ test "a request goes on waiting, and an offer ends only if packages move in one 
     _ = steer.ann.send(Server.packages.add(id, "Shank", :stew, "3"))
     _ = steer.take_for(bo, house_b, [1])
     bo.send(Server.requests.ask(id, house_b.id, steer.item(2), ""))
-    giving = steer.offer_to_c(pounds(1, :steak), pounds(1, :ground))
-    getting = steer.offer_to_c(pounds(1, :ground), pounds(1, :steak))
-    unrelated = steer.offer_to_c(pounds(1, :stew), pounds(1, :ground))
+    giving = steer.bo_offers(house_c, pounds(1, :steak), pounds(1, :ground))
+    getting = steer.bo_offers(house_c, pounds(1, :ground), pounds(1, :steak))
+    unrelated = steer.bo_offers(house_c, pounds(1, :stew), pounds(1, :ground))
     _ = steer.add_class(odd_bits)
     expect steer.trade(giving).problem is none
 
@@ -282,7 +278,7 @@ test "a request goes on waiting, and an offer ends only if packages move in one 
     cy.send(Server.trades.decline(id, giving))
     bo.send(Server.trades.withdraw(id, getting))
     cy.send(Server.trades.accept(id, unrelated))
-    agree(steer, pounds(1, :steak), pounds(1, :ground))
+    steer.bo_trades_with_cy(pounds(1, :steak), pounds(1, :ground))
   })
 }
 
@@ -293,7 +289,7 @@ test "an offer ends when taken packages move, even if no figure changes" {
     _ = steer.ann.send(Server.packages.add(steer.id, "Skirt", :steak, "1"))
     _ = steer.take_for(steer.ann, house_a, [34, 35])
     _ = steer.add_class(Definition { name: "Thin", cuts: ["Flank"] })
-    offer = steer.offer_to_c(pounds(1, :steak), pounds(1, :ground))
+    offer = steer.bo_offers(house_c, pounds(1, :steak), pounds(1, :ground))
 
     swap = ClassChange.update(steer.own_class("Thin"), Definition { name: "Thin", cuts: ["Skirt"] })
     expect steer.ann.send(Server.own_classes.preview(steer.id, swap)).is_empty()
@@ -305,7 +301,7 @@ test "an offer ends when taken packages move, even if no figure changes" {
 test "listing, correcting and removing packages doesn't end an offer" {
   play(() => {
     steer = with_prized_cuts()
-    offer = steer.offer_to_c(pounds(1, steer.add_class(prime)), pounds(1, :steak))
+    offer = steer.bo_offers(house_c, pounds(1, steer.add_class(prime)), pounds(1, :steak))
     _ = steer.ann.send(Server.packages.add(steer.id, "Filet", :steak, "1"))
     correct_cut(steer, 7, "Filet")
     steer.ann.send(Server.packages.remove(steer.id, steer.items([1])))
@@ -316,7 +312,7 @@ test "listing, correcting and removing packages doesn't end an offer" {
 test "of a change of classes and the acceptance of an offer that it would end, one goes through" {
   play(() => {
     steer = with_prized_cuts()
-    offer = steer.offer_to_c(pounds(1, :steak), pounds(1, :ground))
+    offer = steer.bo_offers(house_c, pounds(1, :steak), pounds(1, :ground))
     seen = Seen.of(steer.ann.send(Server.own_classes.preview(steer.id, :add(prime))))
     simulate(only: [], () => {
       replies = tasks.map_index(2, i => if i == 0 {
@@ -337,7 +333,7 @@ test "a class that a trade names can be renamed and changed, but not removed" {
   play(() => {
     steer = with_prized_cuts()
     class = steer.add_class(prime)
-    offer = steer.offer_to_c(pounds(1, class), pounds(3, :ground))
+    offer = steer.bo_offers(house_c, pounds(1, class), pounds(3, :ground))
     refusal = "can't be removed while an open offer or an agreed trade names it."
     expect steer.change_classes(:remove(steer.own_class("Prime"))) fails e
       and e.message == "Prime {refusal}"
@@ -368,14 +364,16 @@ test "a declined offer keeps the name of a class that's removed, which can't be 
   play(() => {
     steer = with_prized_cuts()
     gives = pounds(1, steer.add_class(prime))
-    steer.cy.send(Server.trades.decline(steer.id, steer.offer_to_c(gives, pounds(3, :ground))))
+    steer.cy.send(
+      Server.trades.decline(steer.id, steer.bo_offers(house_c, gives, pounds(3, :ground)))
+    )
     steer.change_classes(:remove(steer.own_class("Prime")))
     _ = steer.add_class(odd_bits)
     kill()
     start([])
     expect steer.cy.open_tab("/orders/{steer.id}/trades")
       .has_text(css(".settled"), "1.00 lb of Prime for 3.00 lb of ground beef")
-    expect steer.offer_to_c(gives, pounds(3, :ground)) fails e
+    expect steer.bo_offers(house_c, gives, pounds(3, :ground)) fails e
       and e.message == "That class is no longer in this order."
   })
 }
@@ -550,7 +548,7 @@ test "the form suggests the order's cuts, taken or not, and says what's wrong" w
 test "an organizer renames a class and removes it, while a member only sees it" with test_tabs {
   play(() => {
     steer = with_prized_cuts()
-    offer = steer.offer_to_c(pounds(1, steer.add_class(prime)), pounds(3, :ground))
+    offer = steer.bo_offers(house_c, pounds(1, steer.add_class(prime)), pounds(3, :ground))
     members_tab = steer.bo.open_tab("/orders/{steer.id}/classes")
     expect members_tab.texts(css(".own-class")) == ["Prime Ribeye Filet"]
     expect not members_tab.is_visible("Add a class")

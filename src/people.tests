@@ -2,9 +2,8 @@ import calls { Seen }
 import tasks
 import test_tabs { css, open_tab }
 import server/scenarios { TestClient, anonymous, checkpoint, kill, start, wait }
-import ../share/beef { Portion }
 import ./account { joined, mailed_code, signed_in }
-import ./fixtures { Steer, admit, house_b, house_c, in_thirds }
+import ./fixtures { Steer, admit, house_b, house_c, in_thirds, pounds }
 import ./households
 import ./invitations { dead_link }
 import ./main { play }
@@ -83,11 +82,9 @@ fn left_by_bo() -> Pending {
   Steer { id, ann, bo, .. } = steer
   ann.send(Server.households.set_organizer(id, households.id_of(ann, id, "bo"), true))
 
-  (steak, ground) = (Portion { class: :steak, weight: 4 }, Portion { class: :ground, weight: 1 })
-  bo.send(Server.trades.offer(id, house_c.id, steak, ground, ""))
   bo.send(Server.requests.ask(id, house_b.id, steer.item(1), ""))
   Pending {
-    offer_id: bo.send(Server.trades.list(id))[0].id,
+    offer_id: steer.bo_offers(house_c, pounds(4, :steak), pounds(1, :ground)),
     question: bo.send(Server.requests.list(id))[0].question,
     code: bo.send(Server.invitations.create(id, house_c.id)),
     steer,

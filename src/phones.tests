@@ -2,10 +2,9 @@
 import calls { Edit }
 import test_tabs { BoundingBox, BrowserTab, css }
 import server/scenarios { wait }
-import ../share/beef { Portion }
 import ./account { joined, signed_in }
 import ./fixtures {
-  Steer, admit, house_b, house_c, open_on_phone, prime, set_shares, with_prized_cuts,
+  Steer, admit, house_b, house_c, open_on_phone, pounds, prime, set_shares, with_prized_cuts,
 }
 import ./invitations
 import ./main { play }
@@ -47,8 +46,7 @@ test "links in the directions and in notes can be read in full" {
     _ = steer.add_class(prime)
     details = Details { name: "Fall steer" }
     _ = ann.send(Server.orders.update(id, Edit.of(details, Details { ..details, directions: map })))
-    (steak, ground) = (Portion { class: :steak, weight: 1 }, Portion { class: :ground, weight: 1 })
-    bo.send(Server.trades.offer(id, house_c.id, steak, ground, recipe))
+    bo.send(Server.trades.offer(id, house_c.id, pounds(1, :steak), pounds(1, :ground), recipe))
     _ = steer.take_for(bo, house_b, [1])
     bo.send(Server.requests.ask(id, house_b.id, steer.item(2), recipe))
 
@@ -96,8 +94,8 @@ fn with_the_longest_names() -> Steer {
 
   steer = Steer { id, ann, bo, cy }
   class = steer.add_class(Definition { name: wide("p", 20), cuts: [wide("x", 40)] })
-  (prized, ground) = (Portion { class, weight: 1 }, Portion { class: :ground, weight: 1 })
-  steer.cy.send(Server.trades.accept(steer.id, steer.offer_to_c(prized, ground)))
+  (prized, ground) = (pounds(1, class), pounds(1, :ground))
+  steer.bo_trades_with_cy(prized, ground)
   _ = steer.take_for(steer.bo, home(2), [1])
   steer.approve_for(home(2), 2)
   steer.cy.send(Server.trades.offer(steer.id, home(1).id, prized, ground, wide("n", 300)))

@@ -5,7 +5,7 @@ import server/scenarios { TestClient, kill, start, wait }
 import ../share/beef { Class, Item, Label, Portion, TradedWeight }
 import ./activity
 import ./balances
-import ./fixtures { Steer, house_b, house_c, prime, with_prized_cuts }
+import ./fixtures { Steer, house_b, house_c, pounds, prime, with_prized_cuts }
 import ./households { id_of }
 import ./main { play }
 import ./orders
@@ -83,8 +83,7 @@ test "requests for the renamed packages lapse, while other requests and offers s
     (steer, _) = with_a_slip()
     steer.bo.send(Server.requests.ask(steer.id, house_b.id, steer.item(1), ""))
     steer.cy.send(Server.requests.ask(steer.id, house_c.id, steer.item(4), ""))
-    offer =
-      steer.offer_to_c(Portion { class: :steak, weight: 1 }, Portion { class: :ground, weight: 1 })
+    offer = steer.bo_offers(house_c, pounds(1, :steak), pounds(1, :ground))
     steer.rename("Ribye", "Ribeye")
     expect request_statuses(steer) == [(1, :lapsed), (4, :waiting)]
 
@@ -223,18 +222,11 @@ test "2,000 packages are renamed in one go, and each counts toward the day's cha
 
 // ## What's been traded away
 
-// B gives C some of one class, for ground beef.
-fn trade_away(steer: Steer, class: Class, weight: TradedWeight, for_ground: TradedWeight) {
-  offer =
-    steer.offer_to_c(Portion { class, weight }, Portion { class: :ground, weight: for_ground })
-  steer.cy.send(Server.trades.accept(steer.id, offer))
-}
-
 test "a cut can't leave a class that a household has traded away, until the class has its new name" {
   play(() => {
     steer = with_prized_cuts()
     class = steer.add_class(prime)
-    trade_away(steer, class, 3, for_ground: 6)
+    steer.bo_trades_with_cy(pounds(3, class), pounds(6, :ground))
     (figures, lines) = (steer.ann.send(Server.balances.everyone(steer.id)), count_lines(steer))
     expect steer.rename("Ribeye", "Rib eye") fails e
       and e.message
@@ -253,7 +245,7 @@ test "a cut can't leave a class that a household has traded away, until the clas
 test "nor can a cut leave a standard class that has been traded away" {
   play(() => {
     (steer, _) = with_a_slip()
-    trade_away(steer, :steak, 7, for_ground: 6)
+    steer.bo_trades_with_cy(pounds(7, :steak), pounds(6, :ground))
     expect steer.rename("Ribye", "Ribeye") fails e
       and e.message.starts_with("B would be owed 1.00 lb less than nothing in steak")
   })
@@ -409,7 +401,7 @@ test "the form names the class that packages will leave, and one may be owed exa
   play(() => {
     steer = with_prized_cuts()
     class = steer.add_class(prime)
-    trade_away(steer, class, 1, for_ground: 2)
+    steer.bo_trades_with_cy(pounds(1, class), pounds(2, :ground))
     tab = steer.ann.open_tab("/orders/{steer.id}/freezer")
     open_form(tab, "#1 Ribeye")
     tab.type("New name", "Rib eye")

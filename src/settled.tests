@@ -5,7 +5,7 @@ import server/private_rows { Private }
 import server/saved_state
 import server/scenarios { kill, start }
 import ../share/beef { Item, Label, Portion }
-import ./fixtures { Steer, house_b, house_c, in_thirds }
+import ./fixtures { Steer, house_b, house_c, in_thirds, pounds }
 import ./main { play }
 import ./records { Member, Order, Request, Trade }
 import ./requests
@@ -72,20 +72,14 @@ test "every waiting request is listed, and then the 30 that were settled last" (
   })
 }
 
-fn offer(steer: Steer) -> Text {
-  (steak, ground) =
-    (Portion { class: :steak, weight: 0.01 }, Portion { class: :ground, weight: 0.01 })
-  steer.bo.send(Server.trades.offer(steer.id, house_c.id, steak, ground, ""))
-  copy steer.bo.send(Server.trades.list(steer.id))[0].id
-}
-
 test "every open offer and agreed trade is listed, and the 30 others that were settled last" (
   turns: [Turn<OfferEnding>; 70],
 ) {
   set_time_limit(5m)
   play(() => {
     steer = in_thirds()
-    var open = List.filled_by(5, _ => offer(steer))
+    (steak, ground) = (pounds(0.01, :steak), pounds(0.01, :ground))
+    var open = List.filled_by(5, _ => steer.bo_offers(house_c, steak, ground))
     var settled = List<Text>(), came_to_nothing = List<Text>()
     for turn in turns {
       id = open.remove(turn.position)
@@ -97,7 +91,7 @@ test "every open offer and agreed trade is listed, and the 30 others that were s
 
       settled.insert(0, id)
       if turn.ending != :accepted { came_to_nothing.push(id) }
-      open.push(offer(steer))
+      open.push(steer.bo_offers(house_c, steak, ground))
     }
 
     too_old = came_to_nothing[..max(came_to_nothing.size - 30, 0)]
@@ -111,7 +105,7 @@ test "what an earlier release settled comes last, by when it was made" {
   db.orders.put("fall", Private("fall", Order { name: "Fall", households: [house_b, house_c] }))
   db.members.put(("fall", "bo"), Member { household_id: house_b.id })
 
-  (steak, ground) = (Portion { class: :steak, weight: 1 }, Portion { class: :ground, weight: 1 })
+  (steak, ground) = (pounds(1, :steak), pounds(1, :ground))
   item = Item { number: 1, label: Label { cut: "Sirloin", class: :steak, weight: 4 } }
   (from, to, at) = (house_b.id, house_c.id, Moment.epoch())
   for (id, settled_after) in [("a", 9), ("b", 0), ("c", 8), ("d", 0)] {

@@ -3,7 +3,9 @@ import tasks
 import test_tabs { css }
 import server/scenarios { becomes_true, kill, start, wait }
 import ../share/beef { Label, Portion }
-import ./fixtures { Steer, house_a, lees, okafors, parks, set_shares, stocked, with_steak_gone }
+import ./fixtures {
+  Steer, house_a, lees, okafors, parks, pounds, set_shares, stocked, with_steak_gone,
+}
 import ./households { id_of }
 import ./main { play }
 import ./trades
@@ -51,12 +53,11 @@ test "a household that's over in steak gets only as much ground beef as fits its
 test "a take and a trade at once can't both spend the same total" {
   play(() => {
     steer = with_steak_gone()
-    (steak, ground) = (Portion { class: :steak, weight: 1 }, Portion { class: :ground, weight: 3 })
-    steer.bo.send(Server.trades.offer(steer.id, house_a.id, steak, ground, ""))
-    (offer, items) = (copy steer.bo.send(Server.trades.list(steer.id))[0], steer.items([4]))
+    offer = steer.bo_offers(house_a, pounds(1, :steak), pounds(3, :ground))
+    items = steer.items([4])
     simulate(only: [], () => {
       replies = tasks.map_index(2, i => if i == 0 {
-        steer.ann.post_call(Server.trades.accept(steer.id, offer.id))
+        steer.ann.post_call(Server.trades.accept(steer.id, offer))
       } else {
         steer.ann.post_call(Server.takes.take_out(steer.id, house_a.id, items))
       })

@@ -1,9 +1,8 @@
 import tasks
 import test_tabs { css }
 import server/scenarios { TestClient, wait }
-import ../share/beef { TradedWeight }
 import ./fixtures {
-  Steer, admit, house_a, house_b, house_c, in_thirds, lees, okafors, parks, stocked,
+  Steer, admit, house_a, house_b, house_c, in_thirds, lees, okafors, parks, pounds, stocked,
   with_steak_gone,
 }
 import ./households { id_of }
@@ -14,25 +13,13 @@ import ./takes { Receipt }
 
 with scenarios
 
-const steak = Portion { class: :steak, weight: 1.5 }
-const ground = Portion { class: :ground, weight: 3 }
-
-// Bo offers some of his household's steak for ground beef. Returns the trade's id.
-fn bo_offers(
-  steer: Steer,
-  to: Household,
-  gives: TradedWeight = 1.5,
-  gets: TradedWeight = 3,
-) -> Text {
-  (given, wanted) = (Portion { ..steak, weight: gives }, Portion { ..ground, weight: gets })
-  steer.bo.send(Server.trades.offer(steer.id, to.id, given, wanted, ""))
-  copy steer.bo.send(Server.trades.list(steer.id))[0].id
-}
+const steak = pounds(1.5, :steak)
+const ground = pounds(3, :ground)
 
 test "an offer moves nothing until it's accepted, and then a bigger steak fits" {
   play(() => {
     steer = stocked()
-    id = bo_offers(steer, parks)
+    id = steer.bo_offers(parks, steak, ground)
     expect steer.left_in(:steak) == [4, 2, 2]
 
     steer.cy.send(Server.trades.accept(steer.id, id))
@@ -48,7 +35,7 @@ test "an offer moves nothing until it's accepted, and then a bigger steak fits" 
 test "only the household that was asked can answer, and not even an organizer can for them" {
   play(() => {
     steer = stocked()
-    id = bo_offers(steer, parks)
+    id = steer.bo_offers(parks, steak, ground)
     for person in [copy steer.ann, copy steer.bo, admit(steer.ann, steer.id, lees, "di")] {
       expect person.send(Server.trades.accept(steer.id, id)) fails e and e.kind is :forbidden
       expect person.send(Server.trades.decline(steer.id, id)) fails e and e.kind is :forbidden
@@ -65,11 +52,7 @@ test "an offer has to be to someone else, between two classes, and for what both
       (lees.id, steak, "Choose a household other than your own."),
       (HouseholdId(99), steak, "That household is no longer in this order."),
       (parks.id, ground, "Trade one class for a different one."),
-      (
-        parks.id,
-        Portion { class: :steak, weight: 2.01 },
-        "There's only 2.00 lb of steak left for Lees to trade.",
-      ),
+      (parks.id, pounds(2.01, :steak), "There's only 2.00 lb of steak left for Lees to trade."),
     )
     expect steer.bo.send(Server.trades.offer(steer.id, to, gives, ground, "")) fails e
       and e.message == refusal
@@ -79,7 +62,7 @@ test "an offer has to be to someone else, between two classes, and for what both
 test "an offer can't be accepted once either side has taken what it would give" {
   play(() => {
     steer = stocked()
-    id = bo_offers(steer, parks)
+    id = steer.bo_offers(parks, steak, ground)
     (household, number, refusal) = each(
       (lees, 3, "There's no steak left for Lees to trade."),
       (parks, 7, "There's only 1.00 lb of ground beef left for Parks to trade."),
@@ -94,8 +77,8 @@ test "steak that's offered to two households, who accept at once, goes to one" {
     steer = stocked()
     simulate(only: [], () => {
       rivals = [
-        (copy steer.ann, bo_offers(steer, okafors)),
-        (copy steer.cy, bo_offers(steer, parks)),
+        (copy steer.ann, steer.bo_offers(okafors, steak, ground)),
+        (copy steer.cy, steer.bo_offers(parks, steak, ground)),
       ]
       replies =
         tasks.map_index(2, i => rivals[i].0.post_call(Server.trades.accept(steer.id, rivals[i].1)))
@@ -108,7 +91,7 @@ test "steak that's offered to two households, who accept at once, goes to one" {
 test "whichever comes first of withdrawing and accepting is final" {
   play(() => {
     steer = stocked()
-    (first, second) = (bo_offers(steer, parks), bo_offers(steer, parks))
+    (first, second) = (steer.bo_offers(parks, steak, ground), steer.bo_offers(parks, steak, ground))
     steer.bo.send(Server.trades.withdraw(steer.id, first))
     expect steer.cy.send(Server.trades.accept(steer.id, first)) fails e
       and e.message == "That offer has already been withdrawn."
@@ -123,7 +106,7 @@ test "whichever comes first of withdrawing and accepting is final" {
 test "someone who comes back in the other household can't accept their own offer" {
   play(() => {
     steer = stocked()
-    id = bo_offers(steer, parks)
+    id = steer.bo_offers(parks, steak, ground)
     steer.ann.send(Server.households.remove_person(steer.id, id_of(steer.ann, steer.id, "bo")))
     steer.bo.send(
       Server.invitations.accept(steer.ann.send(Server.invitations.create(steer.id, parks.id)))
@@ -135,7 +118,7 @@ test "someone who comes back in the other household can't accept their own offer
 test "an offer can't be accepted once whoever made it has been removed" {
   play(() => {
     steer = stocked()
-    crumb = Portion { class: :ground, weight: 0.01 }
+    crumb = pounds(0.01, :ground)
     mal = admit(steer.ann, steer.id, lees, "mal")
     mal.send(Server.trades.offer(steer.id, parks.id, steak, crumb, ""))
     steer.ann.send(Server.households.remove_person(steer.id, id_of(steer.ann, steer.id, "mal")))
@@ -151,19 +134,20 @@ test "an offer can't be accepted once whoever made it has been removed" {
 test "a household can have ten offers open" {
   play(() => {
     steer = stocked()
-    for _ in 1..=10 { _ = bo_offers(steer, parks) }
-    expect bo_offers(steer, okafors) fails e and e.message.contains("Withdraw one first.")
+    for _ in 1..=10 { _ = steer.bo_offers(parks, steak, ground) }
+    expect steer.bo_offers(okafors, steak, ground) fails e
+      and e.message.contains("Withdraw one first.")
   })
 }
 
 test "steak that's gone can't be offered or asked for" {
   play(() => {
     steer = with_steak_gone()
-    expect bo_offers(steer, house_c, gives: 4, gets: 4) fails e
+    expect steer.bo_offers(house_c, pounds(4, :steak), pounds(4, :ground)) fails e
       and e.message
         == "The freezer holds 0.00 lb of steak, but this would leave C with 4.00 lb to take."
 
-    (pound, crumb) = (Portion { ..ground, weight: 1 }, Portion { ..steak, weight: 0.01 })
+    (pound, crumb) = (pounds(1, :ground), pounds(0.01, :steak))
     expect steer.cy.send(Server.trades.offer(steer.id, house_b.id, pound, crumb, "")) fails e
       and e.message
         == "The freezer holds 0.00 lb of steak, but this would leave C with 0.01 lb to take."
@@ -173,10 +157,15 @@ test "steak that's gone can't be offered or asked for" {
 test "a household that's over can trade back to zero, but not go over its total" {
   play(() => {
     steer = with_steak_gone()
-    expect bo_offers(steer, house_a, gives: 3.99, gets: 6) fails e
+    expect steer.bo_offers(house_a, pounds(3.99, :steak), pounds(6, :ground)) fails e
       and e.message == "That would put A 0.01 lb over their total."
 
-    steer.ann.send(Server.trades.accept(steer.id, bo_offers(steer, house_a, gives: 4, gets: 6)))
+    steer.ann.send(
+      Server.trades.accept(
+        steer.id,
+        steer.bo_offers(house_a, pounds(4, :steak), pounds(6, :ground)),
+      )
+    )
     expect steer.left_in(:steak) == [0, 0, 0] and steer.left_in(:ground) == [0, 12, 6]
   })
 }
@@ -184,8 +173,10 @@ test "a household that's over can trade back to zero, but not go over its total"
 test "the weight that a trade costs has to fit the total when it's accepted, too" {
   play(() => {
     steer = with_steak_gone()
-    (costly, even) =
-      (bo_offers(steer, house_a, gives: 1, gets: 3), bo_offers(steer, house_a, gives: 1, gets: 1))
+    (costly, even) = (
+      steer.bo_offers(house_a, pounds(1, :steak), pounds(3, :ground)),
+      steer.bo_offers(house_a, pounds(1, :steak), pounds(1, :ground)),
+    )
     for number in 4..=6 { steer.approve_for(house_a, number) }
     expect steer.ann.send(Server.trades.accept(steer.id, costly)) fails e
       and e.message == "That would put A 3.00 lb over their total."
@@ -244,7 +235,7 @@ test "an offer that can no longer be met says so, and a third household only wat
     with test_tabs {
   play(() => {
     steer = stocked()
-    _ = bo_offers(steer, parks)
+    _ = steer.bo_offers(parks, steak, ground)
     _ = steer.take_for(steer.bo, lees, [1])
 
     anns = steer.ann.open_tab("/orders/{steer.id}/trades")
@@ -266,7 +257,7 @@ test "an offer can't be accepted while its steak is gone, and can once that's pu
     steer = in_thirds()
     _ = steer.take_for(steer.ann, house_a, [1])
     _ = steer.take_for(steer.cy, house_c, [3])
-    id = bo_offers(steer, house_c, gives: 4, gets: 4)
+    id = steer.bo_offers(house_c, pounds(4, :steak), pounds(4, :ground))
     steer.approve_for(house_a, 2)
 
     refusal = "The freezer holds 0.00 lb of steak, but this would leave C with 4.00 lb to take."
@@ -290,11 +281,11 @@ test "a household can trade for all that the freezer holds, and is told that it'
   play(() => {
     steer = in_thirds(steaks: "4 6 2")
     steer.approve_for(house_a, 2)
-    expect bo_offers(steer, house_c, gives: 2.01, gets: 1) fails e
+    expect steer.bo_offers(house_c, pounds(2.01, :steak), pounds(1, :ground)) fails e
       and e.message
         == "The freezer holds 6.00 lb of steak, but this would leave C with 6.01 lb to take."
 
-    _ = bo_offers(steer, house_c, gives: 2, gets: 1)
+    _ = steer.bo_offers(house_c, pounds(2, :steak), pounds(1, :ground))
     cys = steer.cy.open_tab("/orders/{steer.id}/trades")
     expect cys.texts(css(".proposal .alert")) == ["The freezer is 2.00 lb short of steak."]
     cys.click("Accept")
@@ -306,9 +297,9 @@ test "a household can trade for all that the freezer holds, and is told that it'
 test "an offer that's declined after 30 newer ones were withdrawn is listed first" with test_tabs {
   play(() => {
     steer = in_thirds()
-    oldest = bo_offers(steer, house_c)
+    oldest = steer.bo_offers(house_c, steak, ground)
     for _ in 1..=30 {
-      steer.bo.send(Server.trades.withdraw(steer.id, bo_offers(steer, house_a)))
+      steer.bo.send(Server.trades.withdraw(steer.id, steer.bo_offers(house_a, steak, ground)))
     }
 
     steer.cy.send(Server.trades.decline(steer.id, oldest))
