@@ -4,7 +4,7 @@ import server/scenarios { TestClient, anonymous }
 import server/two_worlds
 import ../share/beef { Portion }
 import ./account { joined, signed_in }
-import ./fixtures { Steer, admit, lees, okafors, parks, set_shares, stocked }
+import ./fixtures { Steer, admit, id_of, lees, okafors, parks, set_shares, stocked }
 import ./households
 import ./main { play }
 import ./orders { Details }
@@ -103,7 +103,7 @@ fn set_up_users(name: Str) -> Customer {
 fn set_up_households(name: Str) -> Customer {
   steer = set_up_order(joined(name), name)
   leaver = admit(steer.ann, steer.id, lees, "left-{name}")
-  leaver_id = households.id_of(steer.ann, steer.id, "left-{name}")
+  leaver_id = id_of(steer.ann, steer.id, "left-{name}")
   use_everything(steer, name)
   Customer {
     people: [copy steer.ann, copy steer.bo],
@@ -129,7 +129,7 @@ fn set_up_order(organizer: TestClient, name: Str) -> Steer {
 // Leaves a take, a request and offers both ways, so that each route has something to work on.
 fn use_everything(steer: Steer, name: Str) {
   Steer { id, ann, bo, .. } = steer
-  steer.reweigh(1, 1.5)
+  steer.correct(1, weight: 1.5)
   steer.rename("{name} patties", "{name} burgers")
   ann.send(Server.packages.remove(id, steer.items([16])))
   bo.send(Server.takes.put_back(id, steer.take_for(bo, lees, [9])))

@@ -1,7 +1,7 @@
 import server/scenarios { TestClient, wait }
 import ./account { joined }
-import ./fixtures { Steer, lees, okafors, parks, pounds, set_shares, stocked }
-import ./households { id_of }
+import ./fixtures { Steer, id_of, lees, okafors, parks, pounds, set_shares, stocked }
+import ./households
 import ./main { play }
 import ./orders
 import ./packages
@@ -66,7 +66,7 @@ test "one person can list and take the largest order in a day, but every kind of
       ann.post_call(Server.trades.offer(id, lees.id, pounds(1, :steak), pounds(1, :ground), "")),
     ]
     expect replies.all(reply => reply.contains(refusal))
-    expect steer.reweigh(1, 2) fails e and e.message == refusal
+    expect steer.correct(1, weight: 2) fails e and e.message == refusal
     expect set_shares(ann, id, [parks, lees, okafors]) fails e and e.message == refusal
 
     // She can still delete an order, but that earns nothing back.

@@ -13,8 +13,8 @@ import ./invitations
 import ./orders
 import ./own_classes { ClassChange, Definition }
 import ./packages
-import ./records { Household, HouseholdId }
-import ./requests
+import ./records { Household, HouseholdId, RequestStatus }
+import ./requests { Question }
 import ./takes { Receipt }
 import ./trades { ListedTrade }
 
@@ -42,6 +42,19 @@ pub fn admit(organizer: TestClient, id: Str, household: Household, name: Str) ->
   code = organizer.send(Server.invitations.create(id, household.id))
   newcomer.send(Server.invitations.accept(code))
   newcomer
+}
+
+pub fn id_of(member: TestClient, order_id: Str, name: Str) -> Text {
+  everyone = member.send(Server.households.people(order_id))
+  everyone.first_where(person => person.name == name)?.id else panic("they aren't listed")
+}
+
+pub fn set_organizer(organizer: TestClient, id: Str, name: Str, is_organizer: Bool) {
+  organizer.send(Server.households.set_organizer(id, id_of(organizer, id, name), is_organizer))
+}
+
+pub fn remove_person(organizer: TestClient, id: Str, name: Str) {
+  organizer.send(Server.households.remove_person(id, id_of(organizer, id, name)))
 }
 
 // An order with Ann Okafor, Bo Lee and Cy Park in it.
@@ -151,9 +164,11 @@ pub fn Steer.items(self, numbers: [Int]) -> List<Item> {
 
 pub fn Steer.item(self, number: Int) -> Item { @items([number])[0] }
 
-pub fn Steer.reweigh(self, number: Int, weight: Weight) {
-  label = @item(number).label
-  _ = @ann.send(Server.packages.relabel(@id, number, Edit.of(label, Label { ..label, weight })))
+// Ann corrects a package's label, and keeps whatever isn't given.
+pub fn Steer.correct(self, number: Int, cut: Cut? = none, weight: Weight? = none) {
+  was = @item(number).label
+  now = Label { ..was, cut: cut else was.cut, weight: weight else was.weight }
+  _ = @ann.send(Server.packages.relabel(@id, number, Edit.of(was, now)))
 }
 
 pub fn Steer.rename(self, cut: Cut, new_name: Str) {
@@ -169,10 +184,24 @@ pub fn Steer.take_for(
   person.send(Server.takes.take_out(@id, household.id, @items(numbers)))
 }
 
+// Returns the request as Ann would now see it.
+pub fn Steer.ask_for(self, person: TestClient, household: Household, number: Int) -> Question {
+  person.send(Server.requests.ask(@id, household.id, @item(number), ""))
+  copy @ann.send(Server.requests.list(@id))[0].question
+}
+
+pub fn Steer.approve(self, question: Question) {
+  @ann.send(Server.requests.approve(@id, Seen.of(question)))
+}
+
 // Ann asks for a package, and approves that.
 pub fn Steer.approve_for(self, household: Household, number: Int) {
-  @ann.send(Server.requests.ask(@id, household.id, @item(number), ""))
-  @ann.send(Server.requests.approve(@id, Seen.of(@ann.send(Server.requests.list(@id))[0].question)))
+  @approve(@ask_for(@ann, household, number))
+}
+
+// Each request's package and status, in the order that they're listed.
+pub fn Steer.request_statuses(self) -> List<(Int, RequestStatus)> {
+  @ann.send(Server.requests.list(@id)).map(it => (it.question.item.number, it.status))
 }
 
 pub fn Steer.taken_numbers(self) -> List<Int> {

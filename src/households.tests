@@ -1,7 +1,7 @@
 import tasks
 import test_tabs { css }
 import server/scenarios { TestClient }
-import ./fixtures { Steer, admit, lees, okafors, parks, pounds, start_order, stocked }
+import ./fixtures { Steer, admit, id_of, lees, okafors, parks, pounds, start_order, stocked }
 import ./main { play }
 import ./orders { Details }
 import ./invitations
@@ -56,7 +56,7 @@ test "a household that has taken something can't be removed, even with nobody in
   play(() => {
     steer = stocked()
     _ = steer.take_for(steer.cy, parks, [1])
-    steer.ann.send(Server.households.remove_person(steer.id, id_of(steer.ann, steer.id, "cy")))
+    fixtures.remove_person(steer.ann, steer.id, "cy")
     expect fixtures.set_shares(steer.ann, steer.id, [okafors, lees]) fails e
       and e.message.starts_with("Parks can't be removed, since it has taken")
   })
@@ -67,24 +67,19 @@ test "a household can't be removed while a request or an offer waits, and then i
     steer = stocked()
     Steer { id, ann, bo, cy } = steer
     offer = steer.bo_offers(parks, pounds(1, :steak), pounds(1, :ground))
-    cy.send(Server.requests.ask(id, parks.id, steer.item(4), ""))
-    ann.send(Server.households.remove_person(id, id_of(ann, id, "cy")))
+    request = steer.ask_for(cy, parks, 4)
+    fixtures.remove_person(ann, id, "cy")
 
     expect fixtures.set_shares(ann, id, [okafors, lees]) fails e
       and e.message.ends_with("or is in a trade.")
     bo.send(Server.trades.withdraw(id, offer))
     expect fixtures.set_shares(ann, id, [okafors, lees]) fails e
       and e.message == "Parks can't be removed while it has a request waiting."
-    ann.send(Server.requests.decline(id, ann.send(Server.requests.list(id))[0].question.id))
+    ann.send(Server.requests.decline(id, request.id))
 
     fixtures.set_shares(ann, id, [okafors, lees])
     expect bo.send(Server.trades.list(id))[0].to == "a former household"
   })
-}
-
-pub fn id_of(member: TestClient, order_id: Str, name: Str) -> Text {
-  everyone = member.send(Server.households.people(order_id))
-  everyone.first_where(person => person.name == name)?.id else panic("they aren't listed")
 }
 
 test "an organizer hands the job to someone else, who then removes them" with test_tabs {
@@ -131,9 +126,9 @@ test "an organizer's links end when they're demoted" {
   play(() => {
     (ann, id) = start_order()
     bo = admit(ann, id, lees, "bo")
-    ann.send(Server.households.set_organizer(id, id_of(ann, id, "bo"), true))
+    fixtures.set_organizer(ann, id, "bo", is_organizer: true)
     code = bo.send(Server.invitations.create(id, parks.id))
-    ann.send(Server.households.set_organizer(id, id_of(ann, id, "bo"), false))
+    fixtures.set_organizer(ann, id, "bo", is_organizer: false)
     expect bo.send(Server.invitations.preview(code)) fails e and e.kind is :not_found
   })
 }
@@ -142,8 +137,8 @@ test "if two organizers demote each other at once, one of them is left" {
   play(() => {
     (ann, id) = start_order()
     bo = admit(ann, id, lees, "bo")
-    ann.send(Server.households.set_organizer(id, id_of(ann, id, "bo"), true))
-    expect ann.send(Server.households.remove_person(id, id_of(ann, id, "ann"))) fails e
+    fixtures.set_organizer(ann, id, "bo", is_organizer: true)
+    expect fixtures.remove_person(ann, id, "ann") fails e
       and e.message == "Ask another organizer to change your own place."
 
     rivals = [(copy ann, id_of(ann, id, "bo")), (copy bo, id_of(ann, id, "ann"))]

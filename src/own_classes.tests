@@ -25,14 +25,6 @@ fn weights_of(figures: [Figures]) -> List<(StandardClass?, List<Pounds>)> {
   figures.map(it => (it.class, it.left.map(left => left.weight)))
 }
 
-fn correct_cut(steer: Steer, number: Int, cut: Cut) {
-  label = steer.item(number).label
-  _ = steer.ann.send(Server.packages.relabel(steer.id, number, Edit.of(label, Label {
-    ..label,
-    cut,
-  })))
-}
-
 test "a class has shares of its own, which takes and requests go by" {
   play(() => {
     steer = with_prized_cuts()
@@ -46,9 +38,7 @@ test "a class has shares of its own, which takes and requests go by" {
       and e.message.starts_with("That would put B 1.00 lb over in Prime.")
     _ = steer.take_for(steer.bo, house_b, [7])
 
-    steer.bo.send(Server.requests.ask(steer.id, house_b.id, steer.item(5), ""))
-    question = steer.ann.send(Server.requests.list(steer.id))[0].question
-    steer.ann.send(Server.requests.approve(steer.id, Seen.of(question)))
+    steer.approve(steer.ask_for(steer.bo, house_b, 5))
     expect steer.left_in(class) == [3, -1, 3] and total_left(steer, 1) == 9
   })
 }
@@ -86,14 +76,14 @@ test "a package that's listed or corrected later counts by its cut" {
     _ = steer.ann.send(Server.packages.add(steer.id, "ribeye", :roast, "3"))
     expect steer.left_in(class) == [4, 4, 4] and steer.left_in(:roast) == [0, 0, 0]
 
-    correct_cut(steer, 7, "Filet")
+    steer.correct(7, cut: "Filet")
     expect steer.latest_event()
       == "ann changed #7 from Round steak (2.00 lb of steak) to Filet (2.00 lb of Prime, listed as steak)"
     expect steer.left_in(class) == [4.67, 4.67, 4.66]
     expect steer.left_in(:steak) == [5.34, 5.33, 5.33]
 
     before = steer.ann.send(Server.balances.everyone(steer.id))
-    correct_cut(steer, 8, "Ribeye cap")
+    steer.correct(8, cut: "Ribeye cap")
     expect steer.ann.send(Server.balances.everyone(steer.id)) == before
 
     removal = ClassChange.remove(steer.own_class("Prime"))
@@ -254,7 +244,7 @@ test "a request goes on waiting, and an offer ends only if packages move in one 
     Steer { id, bo, cy, .. } = steer
     _ = steer.ann.send(Server.packages.add(id, "Shank", :stew, "3"))
     _ = steer.take_for(bo, house_b, [1])
-    bo.send(Server.requests.ask(id, house_b.id, steer.item(2), ""))
+    _ = steer.ask_for(bo, house_b, 2)
     giving = steer.bo_offers(house_c, pounds(1, :steak), pounds(1, :ground))
     getting = steer.bo_offers(house_c, pounds(1, :ground), pounds(1, :steak))
     unrelated = steer.bo_offers(house_c, pounds(1, :stew), pounds(1, :ground))
@@ -303,7 +293,7 @@ test "listing, correcting and removing packages doesn't end an offer" {
     steer = with_prized_cuts()
     offer = steer.bo_offers(house_c, pounds(1, steer.add_class(prime)), pounds(1, :steak))
     _ = steer.ann.send(Server.packages.add(steer.id, "Filet", :steak, "1"))
-    correct_cut(steer, 7, "Filet")
+    steer.correct(7, cut: "Filet")
     steer.ann.send(Server.packages.remove(steer.id, steer.items([1])))
     steer.cy.send(Server.trades.accept(steer.id, offer))
   })

@@ -45,7 +45,7 @@ test "a package isn't removed from a screen that shows its old label" {
   play(() => {
     steer = stocked()
     seen = steer.items([1, 2])
-    steer.reweigh(2, 1.75)
+    steer.correct(2, weight: 1.75)
     expect steer.ann.send(Server.packages.remove(steer.id, seen)) fails e
       and e.message
         == "#2 has just been changed to Ribeye (1.75 lb of steak). Check it, and try again."

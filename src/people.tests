@@ -3,8 +3,7 @@ import tasks
 import test_tabs { css, open_tab }
 import server/scenarios { TestClient, anonymous, checkpoint, kill, start, wait }
 import ./account { joined, mailed_code, signed_in }
-import ./fixtures { Steer, admit, house_b, house_c, in_thirds, pounds }
-import ./households
+import ./fixtures { Steer, admit, house_b, house_c, in_thirds, pounds, set_organizer }
 import ./invitations { dead_link }
 import ./main { play }
 import ./people
@@ -80,12 +79,10 @@ data Pending { steer: Steer, offer_id: Text, question: Question, code: Text }
 fn left_by_bo() -> Pending {
   steer = in_thirds()
   Steer { id, ann, bo, .. } = steer
-  ann.send(Server.households.set_organizer(id, households.id_of(ann, id, "bo"), true))
-
-  bo.send(Server.requests.ask(id, house_b.id, steer.item(1), ""))
+  set_organizer(ann, id, "bo", is_organizer: true)
   Pending {
     offer_id: steer.bo_offers(house_c, pounds(4, :steak), pounds(1, :ground)),
-    question: bo.send(Server.requests.list(id))[0].question,
+    question: steer.ask_for(bo, house_b, 1),
     code: bo.send(Server.invitations.create(id, house_c.id)),
     steer,
   }

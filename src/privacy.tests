@@ -3,8 +3,8 @@ import server/scenarios { Reply, TestClient }
 import server/two_worlds
 import ../share/beef { Item, Label, Portion }
 import ./account { signed_in }
-import ./fixtures { Steer, admit, lees, okafors, parks, prime, set_shares, stocked }
-import ./households { Shares, id_of }
+import ./fixtures { Steer, admit, lees, okafors, parks, prime, remove_person, set_shares, stocked }
+import ./households { Shares }
 import ./main { play }
 import ./own_classes { Definition }
 import ./records { Household }
@@ -26,7 +26,7 @@ fn have_a_busy_day(steer: Steer) -> Reply {
   for item in steer.items([3, 4]) { bo.send(Server.requests.ask(id, lees.id, item, "birthday")) }
   ann.send(Server.requests.approve(id, Seen.of(ann.send(Server.requests.list(id))[0].question)))
 
-  steer.reweigh(2, 1.25)
+  steer.correct(2, weight: 1.25)
   steer.rename("Ribeye", "Rib steak")
   ann.send(Server.packages.remove(id, steer.items([5])))
   set_shares(ann, id, [okafors, Household { ..lees, parts: 5 }, parks])
@@ -37,7 +37,7 @@ fn have_a_busy_day(steer: Steer) -> Reply {
 // Mal was once in Ann's order, and now runs one with the same households and first packages.
 fn former_member(steer: Steer) -> (TestClient, Text) {
   mal = admit(steer.ann, steer.id, lees, "mal")
-  steer.ann.send(Server.households.remove_person(steer.id, id_of(steer.ann, steer.id, "mal")))
+  remove_person(steer.ann, steer.id, "mal")
   id = mal.send(Server.orders.start("Spring steer", "Okafors"))
   set_shares(mal, id, [okafors, lees, parks])
   _ = mal.send(Server.packages.add(id, "Ribeye", :steak, "1 1.5 2"))

@@ -5,13 +5,11 @@ import server/scenarios { TestClient, kill, start, wait }
 import ../share/beef { Class, Item, Label, Portion, TradedWeight }
 import ./activity
 import ./balances
-import ./fixtures { Steer, house_b, house_c, pounds, prime, with_prized_cuts }
-import ./households { id_of }
+import ./fixtures { Steer, house_b, house_c, pounds, prime, set_organizer, with_prized_cuts }
 import ./main { play }
 import ./orders
 import ./own_classes { Definition }
 import ./packages
-import ./records { RequestStatus }
 import ./requests
 import ./takes
 import ./trades
@@ -34,16 +32,6 @@ fn cuts_of(steer: Steer, numbers: [Int]) -> List<Text> {
 
 fn count_lines(steer: Steer) -> Int {
   steer.ann.send(Server.activity.newest(steer.id, none)).events.size
-}
-
-fn request_statuses(steer: Steer) -> List<(Int, RequestStatus)> {
-  steer.ann.send(Server.requests.list(steer.id))
-    .map(it => (it.question.item.number, it.status))
-    .sorted_by(it => it.0)
-}
-
-fn promote_bo(steer: Steer) {
-  steer.ann.send(Server.households.set_organizer(steer.id, id_of(steer.ann, steer.id, "bo"), true))
 }
 
 test "a cut is matched whole, in spite of capitals and spaces, whatever it's listed under" {
@@ -81,11 +69,11 @@ test "a cut can join another, and no class's cuts change" {
 test "requests for the renamed packages lapse, while other requests and offers stand" {
   play(() => {
     (steer, _) = with_a_slip()
-    steer.bo.send(Server.requests.ask(steer.id, house_b.id, steer.item(1), ""))
-    steer.cy.send(Server.requests.ask(steer.id, house_c.id, steer.item(4), ""))
+    _ = steer.ask_for(steer.bo, house_b, 1)
+    _ = steer.ask_for(steer.cy, house_c, 4)
     offer = steer.bo_offers(house_c, pounds(1, :steak), pounds(1, :ground))
     steer.rename("Ribye", "Ribeye")
-    expect request_statuses(steer) == [(1, :lapsed), (4, :waiting)]
+    expect steer.request_statuses() == [(4, :waiting), (1, :lapsed)]
 
     steer.cy.send(Server.trades.accept(steer.id, offer))
     expect steer.left_in(:steak) == [6, 5, 7]
@@ -114,22 +102,22 @@ test "a member is refused, and so is a name that's blank or too long" {
 test "a package that has exactly the new name is left alone" {
   play(() => {
     (steer, class) = with_a_slip()
-    steer.cy.send(Server.requests.ask(steer.id, house_c.id, steer.item(4), ""))
+    _ = steer.ask_for(steer.cy, house_c, 4)
     lines = count_lines(steer)
     steer.rename("Filet", "Filet")
-    expect count_lines(steer) == lines and request_statuses(steer) == [(4, :waiting)]
+    expect count_lines(steer) == lines and steer.request_statuses() == [(4, :waiting)]
 
     steer.rename("Filet", "FILET")
     expect steer.latest_event() == "ann renamed the cut “Filet” to “FILET” on #4–6"
     expect cuts_of(steer, [4, 5, 6]) == ["FILET", "FILET", "FILET"]
-    expect request_statuses(steer) == [(4, :lapsed)]
+    expect steer.request_statuses() == [(4, :lapsed)]
     expect steer.left_in(class) == [1, 1, 1] and steer.left_in(:steak) == [8, 8, 8]
 
     _ = steer.ann.send(Server.packages.add(steer.id, "filet", :steak, "1"))
-    steer.cy.send(Server.requests.ask(steer.id, house_c.id, steer.item(5), ""))
+    _ = steer.ask_for(steer.cy, house_c, 5)
     steer.rename("FILET", "FILET")
     expect steer.latest_event() == "ann renamed the cut “filet” to “FILET” on #34"
-    expect request_statuses(steer) == [(4, :lapsed), (5, :waiting)]
+    expect steer.request_statuses() == [(5, :waiting), (4, :lapsed)]
   })
 }
 
@@ -155,7 +143,7 @@ test "a package that has been taken keeps its name and its class, until it's put
 test "of two organizers who rename a cut at once, one is refused" {
   play(() => {
     (steer, _) = with_a_slip()
-    promote_bo(steer)
+    set_organizer(steer.ann, steer.id, "bo", is_organizer: true)
     (rivals, lines) =
       ([(copy steer.ann, "Ribeye"), (copy steer.bo, "Rib steak")], count_lines(steer))
     simulate(only: [], () => {
@@ -355,7 +343,7 @@ test "a form stays for its cut, and is refused once another organizer has rename
     with test_tabs {
   play(() => {
     (steer, _) = with_a_slip()
-    promote_bo(steer)
+    set_organizer(steer.ann, steer.id, "bo", is_organizer: true)
     anns_tab = steer.ann.open_tab("/orders/{steer.id}/freezer")
     bos_tab = steer.bo.open_tab("/orders/{steer.id}/freezer")
 
@@ -411,7 +399,7 @@ test "the form names the class that packages will leave, and one may be owed exa
     expect steer.left_in(class) == [1, 0, 2] and steer.left_in(:steak) == [8, 8, 8]
 
     // A correction isn't held to the rule, and then stops only a renaming that makes it worse.
-    steer.reweigh(4, 0.7)
+    steer.correct(4, weight: 0.7)
     expect steer.left_in(class) == [0.9, -0.1, 1.9]
     steer.rename("Round steak", "Top round")
     expect cuts_of(steer, [7]) == ["Top round"]

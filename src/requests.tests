@@ -1,35 +1,24 @@
 import test_tabs { css }
 import server/scenarios { TestClient, becomes_true, wait }
 import ./fixtures {
-  Steer, house_a, house_b, house_c, in_thirds, lees, parks, stocked, with_steak_gone,
+  Steer, house_a, house_b, house_c, in_thirds, lees, parks, remove_person, stocked, with_steak_gone,
 }
-import ./households { id_of }
 import ./main { play }
-import ./records { Household }
 
 with scenarios
-
-// Returns the request as the organizer would now see it.
-fn ask_for(steer: Steer, person: TestClient, household: Household, number: Int) -> Question {
-  person.send(Server.requests.ask(steer.id, household.id, steer.item(number), ""))
-  copy steer.ann.send(Server.requests.list(steer.id))[0].question
-}
-
-fn statuses(steer: Steer) -> List<RequestStatus> {
-  steer.ann.send(Server.requests.list(steer.id)).map(request => request.status)
-}
 
 test "approving gives the package to one household, and ends the other's request for it" {
   play(() => {
     steer = stocked()
-    (bos, cys) = (ask_for(steer, steer.bo, lees, 4), ask_for(steer, steer.cy, parks, 4))
+    (bos, cys) = (steer.ask_for(steer.bo, lees, 4), steer.ask_for(steer.cy, parks, 4))
     expect steer.taken_numbers() == []
 
-    steer.ann.send(Server.requests.approve(steer.id, Seen.of(bos)))
+    steer.approve(bos)
     expect steer.latest_event()
       == "ann approved #4 Porterhouse (3.50 lb) for Lees, 1.50 lb over their share"
-    expect steer.taken_numbers() == [4] and statuses(steer) == [:lapsed, :approved]
-    expect steer.ann.send(Server.requests.approve(steer.id, Seen.of(cys))) fails e
+    expect steer.taken_numbers() == [4]
+      and steer.request_statuses() == [(4, :lapsed), (4, :approved)]
+    expect steer.approve(cys) fails e
       and e.message == "#4 Porterhouse has since been taken, changed or removed."
   })
 }
@@ -37,7 +26,7 @@ test "approving gives the package to one household, and ends the other's request
 test "a household that's over in steak can take no more of it, but still gets ground beef that fits" {
   play(() => {
     steer = stocked()
-    steer.ann.send(Server.requests.approve(steer.id, Seen.of(ask_for(steer, steer.bo, lees, 4))))
+    steer.approve(steer.ask_for(steer.bo, lees, 4))
     expect steer.take_for(steer.bo, lees, [1]) fails e and e.message.contains("2.50 lb over")
     _ = steer.take_for(steer.bo, lees, [7])
   })
@@ -46,29 +35,27 @@ test "a household that's over in steak can take no more of it, but still gets gr
 test "an organizer doesn't approve a larger excess than the one they were shown" {
   play(() => {
     steer = stocked()
-    seen = ask_for(steer, steer.bo, lees, 4)
+    seen = steer.ask_for(steer.bo, lees, 4)
     _ = steer.take_for(steer.bo, lees, [3])
-    expect steer.ann.send(Server.requests.approve(steer.id, Seen.of(seen))) fails e
-      and e.code == "changed_elsewhere"
+    expect steer.approve(seen) fails e and e.code == "changed_elsewhere"
   })
 }
 
 test "an organizer doesn't approve more over the total than they were shown" {
   play(() => {
     steer = stocked()
-    seen = ask_for(steer, steer.bo, lees, 4)
+    seen = steer.ask_for(steer.bo, lees, 4)
     _ = steer.take_for(steer.bo, lees, [7])
     steer.approve_for(lees, 5)
-    expect steer.ann.send(Server.requests.approve(steer.id, Seen.of(seen))) fails e
-      and e.code == "changed_elsewhere"
+    expect steer.approve(seen) fails e and e.code == "changed_elsewhere"
   })
 }
 
 test "a member can't answer a request, ask twice, or act for another household" {
   play(() => {
     steer = stocked()
-    question = ask_for(steer, steer.bo, lees, 4)
-    expect ask_for(steer, steer.bo, lees, 4) fails e and e.message.contains("already a request")
+    question = steer.ask_for(steer.bo, lees, 4)
+    expect steer.ask_for(steer.bo, lees, 4) fails e and e.message.contains("already a request")
 
     replies = [
       steer.bo.post_call(Server.requests.approve(steer.id, Seen.of(question))),
@@ -83,9 +70,9 @@ test "a member can't answer a request, ask twice, or act for another household" 
 test "a request that has been withdrawn can't be approved" {
   play(() => {
     steer = stocked()
-    question = ask_for(steer, steer.bo, lees, 4)
+    question = steer.ask_for(steer.bo, lees, 4)
     steer.bo.send(Server.requests.withdraw(steer.id, question.id))
-    expect steer.ann.send(Server.requests.approve(steer.id, Seen.of(question))) fails e
+    expect steer.approve(question) fails e
       and e.message == "That request has already been withdrawn."
   })
 }
@@ -93,20 +80,20 @@ test "a request that has been withdrawn can't be approved" {
 test "a request lapses when its package is taken, corrected or removed" {
   play(() => {
     steer = stocked()
-    for number in 3..=6 { _ = ask_for(steer, steer.bo, lees, number) }
+    for number in 3..=6 { _ = steer.ask_for(steer.bo, lees, number) }
     _ = steer.take_for(steer.cy, parks, [3])
-    steer.reweigh(4, 3)
+    steer.correct(4, weight: 3)
     steer.ann.send(Server.packages.remove(steer.id, steer.items([5])))
-    expect statuses(steer) == [:waiting, :lapsed, :lapsed, :lapsed]
+    expect steer.request_statuses() == [(6, :waiting), (5, :lapsed), (4, :lapsed), (3, :lapsed)]
   })
 }
 
 test "a household can have ten requests waiting" {
   play(() => {
     steer = stocked()
-    for number in 1..=10 { _ = ask_for(steer, steer.bo, lees, number) }
-    expect ask_for(steer, steer.bo, lees, 11) fails e and e.message.contains("Withdraw one first.")
-    _ = ask_for(steer, steer.cy, parks, 11)
+    for number in 1..=10 { _ = steer.ask_for(steer.bo, lees, number) }
+    expect steer.ask_for(steer.bo, lees, 11) fails e and e.message.contains("Withdraw one first.")
+    _ = steer.ask_for(steer.cy, parks, 11)
   })
 }
 
@@ -148,7 +135,7 @@ test "a package that fits its class but not the total can be asked for and appro
   play(() => {
     steer = with_steak_gone()
     _ = steer.take_for(steer.ann, house_a, [4, 5])
-    _ = ask_for(steer, steer.ann, house_a, 7)
+    _ = steer.ask_for(steer.ann, house_a, 7)
     desk = steer.ann.open_tab("/orders/{steer.id}/requests")
     expect desk.texts(css(".proposal .alert")) == ["This would put them 1.00 lb over their total."]
 
@@ -165,7 +152,7 @@ test "a request that's over in both its class and the total gives both" with tes
   play(() => {
     steer = stocked()
     steer.approve_for(lees, 4)
-    _ = ask_for(steer, steer.bo, lees, 6)
+    _ = steer.ask_for(steer.bo, lees, 6)
     over = "2.01 lb over in roast, and 0.51 lb over their total"
     desk = steer.ann.open_tab("/orders/{steer.id}/requests")
     expect desk.texts(css(".proposal .alert")) == ["This would put them {over}."]
@@ -178,7 +165,7 @@ test "a request that's over in both its class and the total gives both" with tes
 test "the asker can withdraw, the organizer can decline, and others only watch" with test_tabs {
   play(() => {
     steer = stocked()
-    for number in [4, 5] { _ = ask_for(steer, steer.bo, lees, number) }
+    for number in [4, 5] { _ = steer.ask_for(steer.bo, lees, number) }
     screen = "/orders/{steer.id}/requests"
     expect steer.cy.open_tab(screen).count(css("main button")) == 0
 
@@ -197,26 +184,25 @@ test "the asker can withdraw, the organizer can decline, and others only watch" 
 test "a request can't be approved once whoever made it has been removed" with test_tabs {
   play(() => {
     steer = stocked()
-    question = ask_for(steer, steer.bo, lees, 4)
-    steer.ann.send(Server.households.remove_person(steer.id, id_of(steer.ann, steer.id, "bo")))
+    question = steer.ask_for(steer.bo, lees, 4)
+    remove_person(steer.ann, steer.id, "bo")
 
     refusal = "This was asked for by bo, who can no longer take for Lees."
-    expect steer.ann.send(Server.requests.approve(steer.id, Seen.of(question))) fails e
-      and e.message == refusal
+    expect steer.approve(question) fails e and e.message == refusal
 
     desk = steer.ann.open_tab("/orders/{steer.id}/requests")
     expect desk.is_visible(refusal) and desk.is_disabled("Approve #4 Porterhouse for Lees")
     desk.click("Decline #4 Porterhouse for Lees")
-    expect statuses(steer) == [:declined]
+    expect steer.request_statuses() == [(4, :declined)]
   })
 }
 
 test "a request that's declined after 30 newer ones were settled is listed first" with test_tabs {
   play(() => {
     steer = in_thirds()
-    oldest = ask_for(steer, steer.bo, house_b, 1)
+    oldest = steer.ask_for(steer.bo, house_b, 1)
     for _ in 1..=30 {
-      steer.cy.send(Server.requests.withdraw(steer.id, ask_for(steer, steer.cy, house_c, 2).id))
+      steer.cy.send(Server.requests.withdraw(steer.id, steer.ask_for(steer.cy, house_c, 2).id))
     }
 
     steer.ann.send(Server.requests.decline(steer.id, oldest.id))

@@ -22,13 +22,11 @@ data Turn<Ending> { position: Position, ending: Ending }
 type RequestEnding = approved | declined | withdrawn | lapsed
 type OfferEnding = accepted | declined | withdrawn
 
-// Bo asks for a package that he isn't already waiting for. Returns the request's id.
-fn ask(steer: Steer) -> Text {
-  asked = steer.bo.send(Server.requests.list(steer.id)).filter(it => it.status == :waiting)
-  item = steer.items([4, 5, 6, 7, 8]).first_where(item => asked.all(it => it.question.item != item))
+// One that can be asked for, since no request for it is waiting.
+fn unasked_number(steer: Steer) -> Int {
+  statuses = steer.request_statuses()
+  [4, 5, 6, 7, 8].first_where(number => not statuses.has((number, :waiting)))
     else panic("four at most are waiting")
-  steer.bo.send(Server.requests.ask(steer.id, house_b.id, item, ""))
-  copy steer.bo.send(Server.requests.list(steer.id))[0].question.id
 }
 
 // Whatever is taken is put back, so that it can be asked for again.
@@ -39,7 +37,7 @@ fn end_request(steer: Steer, request_id: Text, ending: RequestEnding) {
       .first_where(it => it.id == request_id)
     else panic("a waiting request is always listed")
   match ending {
-    :approved => ann.send(Server.requests.approve(id, Seen.of(question)))
+    :approved => steer.approve(question)
     :declined => ann.send(Server.requests.decline(id, request_id))
     :withdrawn => bo.send(Server.requests.withdraw(id, request_id))
     :lapsed => _ = steer.take_for(cy, house_c, [question.item.number])
@@ -58,11 +56,12 @@ test "every waiting request is listed, and then the 30 that were settled last" (
   set_time_limit(5m)
   play(() => {
     steer = in_thirds()
-    var waiting = List.filled_by(5, _ => ask(steer)), settled = List<Text>()
+    var waiting = List.filled_by(5, _ => steer.ask_for(steer.bo, house_b, unasked_number(steer)).id)
+    var settled = List<Text>()
     for turn in turns {
       settled.insert(0, waiting.remove(turn.position))
       end_request(steer, settled[0], turn.ending)
-      waiting.push(ask(steer))
+      waiting.push(steer.ask_for(steer.bo, house_b, unasked_number(steer)).id)
     }
 
     kill()

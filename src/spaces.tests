@@ -88,8 +88,7 @@ test "however a cut is entered, it's saved with one space between its words" (
 
     steer.rename("Filet", typed[2])
     _ = ann.send(Server.packages.add(id, typed[3], :steak, spacings[4].around("1", "1,", "2")))
-    label = steer.item(7).label
-    _ = ann.send(Server.packages.relabel(id, 7, Edit.of(label, Label { ..label, cut: typed[5] })))
+    steer.correct(7, cut: typed[5])
     expect steer.items([4, 5, 6, 7, 34, 35, 36]).all(it => it.label.cut == "New York strip")
     expect steer.left_in(class) == [3, 3, 3]
   })

@@ -4,9 +4,8 @@ import test_tabs { css }
 import server/scenarios { becomes_true, kill, start, wait }
 import ../share/beef { Label, Portion }
 import ./fixtures {
-  Steer, house_a, lees, okafors, parks, pounds, set_shares, stocked, with_steak_gone,
+  Steer, house_a, lees, okafors, parks, pounds, set_organizer, set_shares, stocked, with_steak_gone,
 }
-import ./households { id_of }
 import ./main { play }
 import ./trades
 
@@ -15,13 +14,13 @@ with scenarios
 test "a household can take exactly its share of a class, and not a hundredth more" {
   play(() => {
     steer = stocked()
-    steer.reweigh(1, 0.99)
-    steer.reweigh(3, 2.01)
+    steer.correct(1, weight: 0.99)
+    steer.correct(3, weight: 2.01)
     expect steer.take_for(steer.bo, lees, [3]) fails e
       and e.message.starts_with("That would put Lees 0.01 lb over in steak.")
 
-    steer.reweigh(1, 1)
-    steer.reweigh(3, 2)
+    steer.correct(1, weight: 1)
+    steer.correct(3, weight: 2)
     _ = steer.take_for(steer.bo, lees, [3])
     expect steer.latest_event() == "bo took #3 Ribeye (2.00 lb) for Lees"
   })
@@ -225,18 +224,13 @@ test "each package says whether it fits, for whichever household an organizer pi
   })
 }
 
-fn make_bo_organizer(steer: Steer, is_organizer: Bool) {
-  bo_id = id_of(steer.ann, steer.id, "bo")
-  steer.ann.send(Server.households.set_organizer(steer.id, bo_id, is_organizer))
-}
-
 test "an organizer who is demoted while taking for others is shown their own share" with test_tabs {
   play(() => {
     steer = stocked()
-    make_bo_organizer(steer, true)
+    set_organizer(steer.ann, steer.id, "bo", is_organizer: true)
     tab = steer.bo.open_tab("/orders/{steer.id}/freezer")
     tab.type("Taking for", "Okafors")
-    make_bo_organizer(steer, false)
+    set_organizer(steer.ann, steer.id, "bo", is_organizer: false)
     wait(5s)
     expect tab.texts(css(".class-chips strong")) == ["2.00 lb left", "1.50 lb left", "3.00 lb left"]
 
@@ -250,8 +244,8 @@ test "a freezer that's left open shows what a newly opened one would" with test_
     steer = stocked()
     gran = Household { id: HouseholdId(4), name: "Gran", parts: 3 }
     set_shares(steer.ann, steer.id, [okafors, lees, parks, gran])
-    make_bo_organizer(steer, true)
-    steer.bo.send(Server.requests.ask(steer.id, lees.id, steer.item(4), ""))
+    set_organizer(steer.ann, steer.id, "bo", is_organizer: true)
+    _ = steer.ask_for(steer.bo, lees, 4)
 
     (address, choice) = ("/orders/{steer.id}/freezer", each("Lees", "Okafors", "Gran"))
     left_open = steer.bo.open_tab(address)
@@ -259,7 +253,7 @@ test "a freezer that's left open shows what a newly opened one would" with test_
 
     still_organizes = each(true, false)
     remaining = each<List<Household>>([okafors, lees, parks], [gran, okafors, lees, parks])
-    make_bo_organizer(steer, still_organizes)
+    set_organizer(steer.ann, steer.id, "bo", is_organizer: still_organizes)
     set_shares(steer.ann, steer.id, remaining)
     wait(5s)
 

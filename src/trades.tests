@@ -2,10 +2,9 @@ import tasks
 import test_tabs { css }
 import server/scenarios { TestClient, wait }
 import ./fixtures {
-  Steer, admit, house_a, house_b, house_c, in_thirds, lees, okafors, parks, pounds, stocked,
-  with_steak_gone,
+  Steer, admit, house_a, house_b, house_c, in_thirds, lees, okafors, parks, pounds, remove_person,
+  stocked, with_steak_gone,
 }
-import ./households { id_of }
 import ./invitations
 import ./main { play }
 import ./records { Household }
@@ -107,7 +106,7 @@ test "someone who comes back in the other household can't accept their own offer
   play(() => {
     steer = stocked()
     id = steer.bo_offers(parks, steak, ground)
-    steer.ann.send(Server.households.remove_person(steer.id, id_of(steer.ann, steer.id, "bo")))
+    remove_person(steer.ann, steer.id, "bo")
     steer.bo.send(
       Server.invitations.accept(steer.ann.send(Server.invitations.create(steer.id, parks.id)))
     )
@@ -121,7 +120,7 @@ test "an offer can't be accepted once whoever made it has been removed" {
     crumb = pounds(0.01, :ground)
     mal = admit(steer.ann, steer.id, lees, "mal")
     mal.send(Server.trades.offer(steer.id, parks.id, steak, crumb, ""))
-    steer.ann.send(Server.households.remove_person(steer.id, id_of(steer.ann, steer.id, "mal")))
+    remove_person(steer.ann, steer.id, "mal")
 
     refusal = "This was offered by mal, who is no longer in Lees."
     listed = copy steer.cy.send(Server.trades.list(steer.id))[0]
