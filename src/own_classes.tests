@@ -73,7 +73,7 @@ test "a package that's listed or corrected later counts by its cut" {
   play(() => {
     steer = with_prized_cuts()
     class = steer.add_class(prime)
-    _ = steer.ann.send(Server.packages.add(steer.id, "ribeye", :roast, "3"))
+    steer.list("ribeye", :roast, "3")
     expect steer.left_in(class) == [4, 4, 4] and steer.left_in(:roast) == [0, 0, 0]
 
     steer.correct(7, cut: "Filet")
@@ -233,7 +233,7 @@ test "a household that's already owed less than nothing stops only a change that
     expect steer.left_in(:steak) == [7, -2, 16]
     expect steer.add_class(prime) fails e and e.message.starts_with("B would be owed 5.00 lb less")
 
-    _ = steer.ann.send(Server.packages.add(steer.id, "Tongue", :bones, "3"))
+    steer.list("Tongue", :bones, "3")
     expect steer.left_in(steer.add_class(odd_bits)) == [1, 1, 1]
   })
 }
@@ -275,8 +275,8 @@ test "a request goes on waiting, and an offer ends only if packages move in one 
 test "an offer ends when taken packages move, even if no figure changes" {
   play(() => {
     steer = with_prized_cuts()
-    _ = steer.ann.send(Server.packages.add(steer.id, "Flank", :steak, "1"))
-    _ = steer.ann.send(Server.packages.add(steer.id, "Skirt", :steak, "1"))
+    steer.list("Flank", :steak, "1")
+    steer.list("Skirt", :steak, "1")
     _ = steer.take_for(steer.ann, house_a, [34, 35])
     _ = steer.add_class(Definition { name: "Thin", cuts: ["Flank"] })
     offer = steer.bo_offers(house_c, pounds(1, :steak), pounds(1, :ground))
@@ -292,7 +292,7 @@ test "listing, correcting and removing packages doesn't end an offer" {
   play(() => {
     steer = with_prized_cuts()
     offer = steer.bo_offers(house_c, pounds(1, steer.add_class(prime)), pounds(1, :steak))
-    _ = steer.ann.send(Server.packages.add(steer.id, "Filet", :steak, "1"))
+    steer.list("Filet", :steak, "1")
     steer.correct(7, cut: "Filet")
     steer.ann.send(Server.packages.remove(steer.id, steer.items([1])))
     steer.cy.send(Server.trades.accept(steer.id, offer))
@@ -513,7 +513,7 @@ test "the form suggests the order's cuts, taken or not, and says what's wrong" w
   play(() => {
     steer = with_prized_cuts()
     _ = steer.take_for(steer.ann, house_a, [1, 2, 3])
-    _ = steer.ann.send(Server.packages.add(steer.id, "round steak ", :steak, "1"))
+    steer.list("round steak ", :steak, "1")
     _ = steer.add_class(Definition { name: "Tender", cuts: ["filet"] })
     tab = steer.ann.open_tab("/orders/{steer.id}/classes")
     tab.click("Add a class")
@@ -650,57 +650,5 @@ test "a class can be offered, and an offer that a change has ended says why" wit
     cys_tab = steer.cy.open_tab("/orders/{steer.id}/trades")
     expect cys_tab.has_text(css(".proposal .alert"), "no longer means what it did")
     expect cys_tab.is_disabled("Accept") and not cys_tab.is_disabled("Decline")
-  })
-}
-
-// Each class has a package of 30 lb. Half of the names have nowhere to break.
-fn with_sixteen_classes() -> Steer {
-  steer = with_prized_cuts()
-  for standard in StandardClass.all {
-    _ = steer.ann.send(Server.packages.add(steer.id, "Plain cut", standard, "30"))
-  }
-
-  for n in 0..10 {
-    name = if n % 2 == 0 { "{"W".repeat(19)}{n}" } else { "Sunday best steaks {n}" }
-    _ = steer.add_class(Definition { name, cuts: ["Cut {n}"] })
-    _ = steer.ann.send(Server.packages.add(steer.id, "Cut {n}", :steak, "30"))
-  }
-
-  steer
-}
-
-test "with sixteen classes and long names, nothing spills out on a phone" with test_tabs {
-  set_time_limit(3m)
-  play(() => {
-    steer = with_sixteen_classes()
-    (wide, wordy) = ("{"W".repeat(19)}0", "Sunday best steaks 1")
-    tab = steer.bo.open_tab("/orders/{steer.id}")
-    tab.resize(360, 740)
-    spilling = css("html, .card, .class-chips, .class-chips button, td, dialog[open], .trade-side")
-    expect tab.count(css(".balance")) == 16 and not tab.overflows_horizontally(spilling)
-
-    tab.visit("/orders/{steer.id}/freezer")
-    expect tab.count(css(".class-chips button")) == 16
-    tab.click(css(".class-chips .class-name", text: wide))
-    expect tab.texts(css(".facts .class-name")) == [wide]
-      and not tab.overflows_horizontally(spilling)
-
-    tab.visit("/orders/{steer.id}/trades")
-    tab.click("Offer a trade")
-    tab.type("Trade with", "C")
-    for (verb, name) in [("give", wide), ("get", wordy)] {
-      tab.type("We {verb}", name)
-      tab.type("Pounds we {verb}", "1")
-    }
-
-    expect not tab.overflows_horizontally(spilling)
-    tab.click("Send the offer")
-    expect tab.texts(css(".trade-side .class-name")) == [wide, wordy]
-    expect not tab.overflows_horizontally(spilling)
-
-    anns_tab = steer.ann.open_tab("/orders/{steer.id}/classes")
-    anns_tab.resize(360, 740)
-    anns_tab.click("Remove {"W".repeat(19)}2")
-    expect anns_tab.is_visible("Remove the class") and not anns_tab.overflows_horizontally(spilling)
   })
 }

@@ -2,6 +2,7 @@
 import calls { Edit }
 import test_tabs { BoundingBox, BrowserTab, css }
 import server/scenarios { wait }
+import ../share/beef { StandardClass }
 import ./account { joined, signed_in }
 import ./fixtures {
   Steer, admit, house_b, house_c, open_on_phone, pounds, prime, set_shares, with_prized_cuts,
@@ -18,21 +19,31 @@ import ./trades
 with scenarios
 with test_tabs
 
-fn is_on_screen(box: BoundingBox) -> Bool {
-  box.x >= 0.0 and box.x + box.width <= 390.5 and box.y >= 0.0 and box.y + box.height <= 800.5
+data Screen { width: Int, height: Int }
+
+const usual_phone = Screen { width: 390, height: 800 }  // as `open_on_phone` has it
+const small_phone = Screen { width: 360, height: 740 }
+
+fn Screen.holds(self, box: BoundingBox) -> Bool {
+  box.x >= 0.0
+    and box.x + box.width <= F64(@width) + 0.5
+    and box.y >= 0.0
+    and box.y + box.height <= F64(@height) + 0.5
 }
 
 // Nothing scrolls sideways, spills out of its box or is cut off, and what floats is all in view.
-fn expect_to_fit(tab: BrowserTab) {
-  boxes = "html, dialog[open], .card, .toast, .chip, .trade-side, .floating-panel"
+fn expect_to_fit(tab: BrowserTab, screen: Screen = usual_phone, apart_from: Str? = none) {
+  boxes = "html, dialog[open], .card, .toast, .chip, .class-chips, .trade-side, .floating-panel"
   texts = "h1, h2, p, q, li, td, small, label, button, .button, .floating-panel *"
   for selector in "{boxes}, {texts}".split_text(", ") {
-    if tab.is_visible(css(selector)) { expect not tab.overflows_horizontally(css(selector)) }
+    target =
+      css(if apart_from is some(exempt) { "{selector}:not({exempt})" } else { Text(selector) })
+    if tab.is_visible(target) { expect not tab.overflows_horizontally(target) }
   }
 
   floating = css("header nav, dialog[open], .toast, .basket, .floating-panel")
   if tab.is_visible(floating) {
-    expect tab.bounding_boxes(floating).all(box => is_on_screen(box))
+    expect tab.bounding_boxes(floating).all(box => screen.holds(box))
   }
 }
 
@@ -66,7 +77,7 @@ test "links in the directions and in notes can be read in full" {
 
     cys_tab.tap("Accept")
     expect_to_fit(cys_tab)
-    expect is_on_screen(cys_tab.bounding_box("Make the trade"))
+    expect usual_phone.holds(cys_tab.bounding_box("Make the trade"))
   })
 }
 
@@ -197,7 +208,7 @@ test "so do the messages that list a dozen packages with the longest names" {
   set_time_limit(5m)
   play(() => {
     steer = with_the_longest_names()
-    _ = steer.ann.send(Server.packages.add(steer.id, wide("s", 40), :stew, "24x0.1 50"))
+    steer.list(wide("s", 40), :stew, "24x0.1 50")
     tab = open_on_phone(steer.ann, "/orders/{steer.id}/freezer?filter=class:stew")
     for number in 16..40 by 2 {
       tab.tap("Select #{number} {wide("s", 40)}")
@@ -209,5 +220,60 @@ test "so do the messages that list a dozen packages with the longest names" {
     wait(3s)
     press_each(tab, ["Undo"])
     expect tab.has_text(css(".toast"), "Put back 12 packages")
+  })
+}
+
+// ## Sixteen classes
+
+// Each class has a package of 30 lb. Half of the names have nowhere to break.
+fn with_sixteen_classes() -> Steer {
+  steer = with_prized_cuts()
+  for standard in StandardClass.all { steer.list("Plain cut", standard, "30") }
+
+  for n in 0..10 {
+    name = if n % 2 == 0 { wide("{n}", 20) } else { "Sunday best steaks {n}" }
+    _ = steer.add_class(Definition { name, cuts: ["Cut {n}"] })
+    steer.list("Cut {n}", :steak, "30")
+  }
+
+  steer
+}
+
+test "with sixteen classes and long names, nothing spills out on a phone" {
+  set_time_limit(3m)
+  play(() => {
+    steer = with_sixteen_classes()
+    (unbroken, wordy) = (wide("0", 20), "Sunday best steaks 1")
+    tab = steer.bo.open_tab("/orders/{steer.id}")
+    tab.resize(small_phone.width, small_phone.height)
+    expect tab.count(css(".balance")) == 16
+
+    // At this width, "Bones & organs" runs into its card's padding, though not out of the card.
+    expect_to_fit(tab, small_phone, apart_from: ".beef-bones h2")
+
+    tab.visit("/orders/{steer.id}/freezer")
+    expect tab.count(css(".class-chips button")) == 16
+    tab.click(css(".class-chips .class-name", text: unbroken))
+    expect tab.texts(css(".facts .class-name")) == [unbroken]
+    expect_to_fit(tab, small_phone)
+
+    tab.visit("/orders/{steer.id}/trades")
+    tab.click("Offer a trade")
+    tab.type("Trade with", "C")
+    for (verb, name) in [("give", unbroken), ("get", wordy)] {
+      tab.type("We {verb}", name)
+      tab.type("Pounds we {verb}", "1")
+    }
+
+    expect_to_fit(tab, small_phone)
+    tab.click("Send the offer")
+    expect tab.texts(css(".trade-side .class-name")) == [unbroken, wordy]
+    expect_to_fit(tab, small_phone)
+
+    anns_tab = steer.ann.open_tab("/orders/{steer.id}/classes")
+    anns_tab.resize(small_phone.width, small_phone.height)
+    anns_tab.click("Remove {wide("2", 20)}")
+    expect anns_tab.is_visible("Remove the class")
+    expect_to_fit(anns_tab, small_phone)
   })
 }

@@ -37,7 +37,7 @@ fn count_lines(steer: Steer) -> Int {
 test "a cut is matched whole, in spite of capitals and spaces, whatever it's listed under" {
   play(() => {
     (steer, class) = with_a_slip()
-    _ = steer.ann.send(Server.packages.add(steer.id, each("RIBYE", " ribye\u{a0}"), :roast, "3"))
+    steer.list(each("RIBYE", " ribye\u{a0}"), :roast, "3")
     cap = steer.ann.send(Server.packages.add(steer.id, "Ribye cap", :steak, "3"))
     steer.rename("Ribye", " Ribeye ")
     kill()
@@ -113,7 +113,7 @@ test "a package that has exactly the new name is left alone" {
     expect steer.request_statuses() == [(4, :lapsed)]
     expect steer.left_in(class) == [1, 1, 1] and steer.left_in(:steak) == [8, 8, 8]
 
-    _ = steer.ann.send(Server.packages.add(steer.id, "filet", :steak, "1"))
+    steer.list("filet", :steak, "1")
     _ = steer.ask_for(steer.cy, house_c, 5)
     steer.rename("FILET", "FILET")
     expect steer.latest_event() == "ann renamed the cut “filet” to “FILET” on #34"
@@ -278,8 +278,8 @@ test "on a phone, an organizer sees how many packages will change, and where the
 test "the form counts just the packages that will change, and says what's wrong" with test_tabs {
   play(() => {
     (steer, _) = with_a_slip()
-    _ = steer.ann.send(Server.packages.add(steer.id, "FILET", :roast, "3"))
-    _ = steer.ann.send(Server.packages.add(steer.id, "Filet tips", :stew, "3"))
+    steer.list("FILET", :roast, "3")
+    steer.list("Filet tips", :stew, "3")
     tab = steer.ann.open_tab("/orders/{steer.id}/freezer")
     open_form(tab, "#4 Filet")
     expect tab.value("New name") == "Filet"

@@ -348,7 +348,7 @@ test "someone who ticks 101 packages is told the limit, and can take 100" with t
   set_time_limit(3m)
   play(() => {
     steer = stocked()
-    _ = steer.ann.send(Server.packages.add(steer.id, "Shank", :stew, "101x0.1 50"))
+    steer.list("Shank", :stew, "101x0.1 50")
     tab = steer.ann.open_tab("/orders/{steer.id}/freezer?filter=class:stew")
     for count in 1..=101 {
       tab.click("Select #{12 + count} Shank")
