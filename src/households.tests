@@ -1,7 +1,9 @@
 import tasks
 import test_tabs { css }
 import server/scenarios { TestClient }
-import ./fixtures { Steer, admit, id_of, lees, okafors, parks, pounds, start_order, stocked }
+import ./fixtures {
+  Steer, admit, id_of, lees, okafors, parks, pounds, prime, start_order, stocked, with_prized_cuts,
+}
 import ./main { play }
 import ./orders { Details }
 import ./invitations
@@ -99,6 +101,36 @@ test "an organizer hands the job to someone else, who then removes them" with te
     expect bos_tab.texts(css(".people .name")) == ["bo"]
     expect ann.send(Server.orders.summary(id)) fails e and e.kind is :not_found
     expect ann.send(Server.invitations.accept(kept_code)) fails e and e.kind is :not_found
+  })
+}
+
+test "promoting, demoting, removing and new shares are each in the activity" with test_tabs {
+  play(() => {
+    steer = with_prized_cuts()
+    _ = steer.add_class(prime)
+    tab = steer.ann.open_tab("/orders/{steer.id}/households")
+    for choice in ["Make an organizer", "Make an ordinary member"] {
+      tab.click("Manage bo")
+      tab.click(choice)
+    }
+
+    tab.click("Manage cy")
+    tab.click("Remove from the order")
+    tab.click("Remove")
+    expect tab.has_text(css(".household[aria-label=C]"), "Nobody has joined yet.")
+
+    tab.click("Set the shares")
+    tab.type("Parts for household 1", "2")
+    tab.click("Save")
+    tab.click("Activity")
+    expect tab.texts(css(".events p"))[..4] == [
+      "ann set the shares, in parts: A 2, B 1, C 1",
+      "ann removed cy from the order",
+      "ann made bo an ordinary member",
+      "ann made bo an organizer",
+    ]
+
+    expect steer.left_in(:own(steer.own_class("Prime").id)) == [4.5, 2.25, 2.25]
   })
 }
 

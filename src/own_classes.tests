@@ -509,6 +509,25 @@ test "a cut that's still in the field counts when the figures are asked for" wit
   })
 }
 
+test "a class's form drops a cut at Backspace, and doesn't add one that it has" with test_tabs {
+  play(() => {
+    steer = with_prized_cuts()
+    class = steer.add_class(prime)
+    tab = steer.ann.open_tab("/orders/{steer.id}/classes")
+    tab.click("Change Prime")
+    tab.press_in("Cuts", "backspace")
+    tab.type("Cuts", "ribeye")
+    tab.press("tab")
+    expect tab.texts(css(".chip")) == ["Ribeye ×"] and tab.value("Cuts") == ""
+
+    tab.type("Cuts", "Round  steak")
+    tab.click("See the figures")
+    expect tab.is_visible("Prime will be for “Ribeye”, “Round steak”.")
+    tab.click("Save")
+    expect steer.left_in(class) == [8, 8, 8] and steer.left_in(:steak) == [1, 1, 1]
+  })
+}
+
 test "the form suggests the order's cuts, taken or not, and says what's wrong" with test_tabs {
   play(() => {
     steer = with_prized_cuts()

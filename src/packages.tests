@@ -1,6 +1,6 @@
 import test_tabs { BrowserTab, css }
-import server/scenarios
-import ./fixtures { start_order, stocked }
+import server/scenarios { becomes_true }
+import ./fixtures { prime, start_order, stocked, with_prized_cuts }
 import ./main { play }
 
 with scenarios
@@ -139,5 +139,30 @@ test "an organizer corrects one label, and removes another package" with test_ta
     members_tab = steer.bo.open_tab("/orders/{steer.id}/freezer")
     expect not members_tab.is_visible("Add packages")
       and not members_tab.is_visible("Manage #2 Ribeye")
+  })
+}
+
+test "ticked packages are removed together, and an old screen can't then take one" with test_tabs {
+  play(() => {
+    steer = with_prized_cuts()
+    _ = steer.add_class(prime)
+    bos_tab = steer.bo.open_tab("/orders/{steer.id}/freezer")
+    bos_tab.set_network(:offline)
+
+    tab = steer.ann.open_tab("/orders/{steer.id}/freezer")
+    for number in 16..=18 { tab.click("Select #{number} Ground beef") }
+    tab.click("Select #7 Round steak")
+    tab.click("Remove from list")
+    expect tab.is_visible("Remove 4 packages (5.00 lb)?")
+    tab.click("Remove")
+    expect steer.latest_event()
+      == "ann removed 4 packages (5.00 lb): Round steak #7, Ground beef #16–18"
+    expect steer.left_in(:steak) == [5.34, 5.33, 5.33] and steer.left_in(:ground) == [5, 5, 5]
+
+    // His screen would catch up as soon as he was online, so he presses first.
+    bos_tab.click("Take #16 Ground beef")
+    bos_tab.set_network(:ok)
+    expect becomes_true(10s, () => bos_tab.is_visible("#16 is no longer on the list."))
+    expect steer.taken_numbers() == []
   })
 }

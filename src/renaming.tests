@@ -310,6 +310,24 @@ test "the form counts just the packages that will change, and says what's wrong"
   })
 }
 
+test "a cut can move from one of the order's own classes to another" with test_tabs {
+  play(() => {
+    steer = with_prized_cuts()
+    class = steer.add_class(prime)
+    thin = steer.add_class(Definition { name: "Thin", cuts: ["Flank"] })
+    tab = steer.ann.open_tab("/orders/{steer.id}/freezer")
+    open_form(tab, "#4 Filet")
+    tab.type("New name", "flank")
+    expect preview(tab)
+      == ["3 packages will change.", "3 packages will leave Prime and count in Thin."]
+
+    tab.click("Save")
+    expect steer.latest_event() == "ann renamed the cut “Filet” to “flank” on #4–6"
+    expect steer.left_in(class) == [2, 2, 2] and steer.left_in(thin) == [1, 1, 1]
+    expect steer.left_in(:steak) == [6, 6, 6]
+  })
+}
+
 test "the form says that taken packages keep their name, even the one that it was opened on"
     with test_tabs {
   play(() => {

@@ -1,9 +1,11 @@
 import test_tabs { css }
 import server/scenarios { TestClient, becomes_true, wait }
 import ./fixtures {
-  Steer, house_a, house_b, house_c, in_thirds, lees, parks, remove_person, stocked, with_steak_gone,
+  Steer, house_a, house_b, house_c, in_thirds, lees, parks, prime, remove_person, stocked,
+  with_prized_cuts, with_steak_gone,
 }
 import ./main { play }
+import ./takes
 
 with scenarios
 
@@ -209,5 +211,44 @@ test "a request that's declined after 30 newer ones were settled is listed first
     expect steer.bo.open_tab("/orders/{steer.id}/requests").texts(css(".settled li"))
       == ["#1 Sirloin (4.00 lb) For B Declined"]
         + List<Text>.filled(29, "#2 Sirloin (4.00 lb) For C Withdrawn")
+  })
+}
+
+test "a request that has come to fit says so, and is approved with nothing about being over"
+    with test_tabs {
+  play(() => {
+    steer = with_prized_cuts()
+    class = steer.add_class(prime)
+    screen = "/orders/{steer.id}/requests"
+    receipts = steer.take_for(steer.bo, house_b, [1])
+    _ = steer.ask_for(steer.bo, house_b, 2)
+    expect steer.bo.open_tab(screen).texts(css(".proposal .alert"))
+      == ["This would put them 1.00 lb over in Prime."]
+
+    steer.bo.send(Server.takes.put_back(steer.id, receipts))
+    desk = steer.ann.open_tab(screen)
+    expect desk.texts(css(".proposal .alert")) == ["This now fits their share."]
+    desk.click("Approve #2 Ribeye for B")
+    expect steer.latest_event() == "ann approved #2 Ribeye (2.00 lb) for B"
+    expect steer.left_in(class) == [3, 1, 3]
+  })
+}
+
+test "a request that's withdrawn, declined or overtaken says how it ended" with test_tabs {
+  play(() => {
+    steer = with_prized_cuts()
+    _ = steer.add_class(prime)
+    Steer { id, ann, bo, cy } = steer
+    _ = steer.take_for(bo, house_b, [1])
+    bo.send(Server.requests.withdraw(id, steer.ask_for(bo, house_b, 2).id))
+    expect steer.latest_event() == "bo withdrew the request for #2 Ribeye from B"
+    ann.send(Server.requests.decline(id, steer.ask_for(bo, house_b, 2).id))
+    expect steer.latest_event() == "ann declined the request for #2 Ribeye from B"
+
+    _ = steer.ask_for(bo, house_b, 2)
+    _ = steer.take_for(cy, house_c, [2])
+    phone = bo.open_tab("/orders/{id}/requests")
+    expect phone.is_visible("Settled lately")
+    expect phone.texts(css(".settled .badge")) == ["Gone or changed", "Declined", "Withdrawn"]
   })
 }

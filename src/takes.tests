@@ -4,7 +4,8 @@ import test_tabs { css }
 import server/scenarios { becomes_true, kill, start, wait }
 import ../share/beef { Label, Portion }
 import ./fixtures {
-  Steer, house_a, lees, okafors, parks, pounds, set_organizer, set_shares, stocked, with_steak_gone,
+  Steer, house_a, house_b, lees, okafors, parks, pounds, prime, set_organizer, set_shares, stocked,
+  with_prized_cuts, with_steak_gone,
 }
 import ./main { play }
 import ./trades
@@ -325,6 +326,26 @@ test "a package that's over in both its class and the total shows the larger" wi
     expect tab.is_visible(
       "That's 1.00 lb over in ground beef, and 3.50 lb over the total for Lees."
     )
+  })
+}
+
+test "the ticked packages' bar gives every excess, while a refusal gives only the first"
+    with test_tabs {
+  play(() => {
+    steer = with_prized_cuts()
+    _ = steer.add_class(prime)
+    tab = steer.bo.open_tab("/orders/{steer.id}/freezer")
+    for item in steer.items([1, 2, 7, 8, 9, 10]) { tab.click("Select {item.title()}") }
+    expect tab.is_visible("That's 2.00 lb over in steak, and 1.00 lb over in Prime.")
+
+    for number in 16..=19 { tab.click("Select #{number} Ground beef") }
+    expect tab.is_visible(
+      "That's 2.00 lb over in steak, and 1.00 lb over in Prime, and 1.00 lb over the total for B."
+    )
+    expect tab.is_disabled("Take these")
+    expect steer.take_for(steer.bo, house_b, [1, 2, 7, 8, 9, 10, 16, 17, 18, 19]) fails e
+      and e.message
+        == "That would put B 2.00 lb over in steak. Take less, trade for more, or ask the organizer."
   })
 }
 

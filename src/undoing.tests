@@ -112,6 +112,23 @@ test "Undo works at once by the keyboard, or from another spot" {
   })
 }
 
+test "Undo says so if an organizer has already put the package back" {
+  play(() => {
+    (steer, tab) = bo_at_the_freezer()
+    tab.tap("Take #16 Ground beef")
+    desk = steer.ann.open_tab("/orders/{steer.id}/freezer")
+    desk.click("Taken")
+    desk.click("Put back #16 Ground beef")
+    desk.click("Put it back")
+
+    wait(3s)
+    tab.tap("Undo")
+    expect tab.is_visible("#16 is already back in the freezer.")
+    expect steer.latest_event() == "ann put back #16 Ground beef (1.00 lb)"
+    expect steer.left_in(:ground) == [6, 6, 6]
+  })
+}
+
 test "no toast covers a button for the ticked packages, whatever the screen and the list" {
   set_time_limit(5m)
   play(() => {
