@@ -1,5 +1,5 @@
-// The classes that beef is shared by, and what a package's label says.
-import unicode
+// The classes that beef is shared by, what a package's label says, and how packages are described.
+import ./cut_names { Cut }
 import ./weights { Pounds, Weight }
 
 pub type ClassId = distinct Int
@@ -21,28 +21,6 @@ pub table StandardClass | title: Str       | noun: Str          | class: Class {
 pub fn Class.standard(self) -> StandardClass? {
   StandardClass.all.first_where(standard => standard.class == self)
 }
-
-pub type Cut = Text
-  where not it.is_blank() and it.char_count() <= 40, "Name the cut, in up to 40 characters."
-
-// What's saved for a name that has been entered. Tabs, line breaks and no-break spaces all count.
-pub fn single_spaced(typed: Str) -> Text { unicode.words(typed).join(" ") }
-
-// The same for a form that began with these names, which an earlier release may have saved with any
-// spaces. One that's sent back untouched hasn't been entered, and respacing it could move packages.
-pub fn as_saved(typed: Str, began_with: [Cut]) -> Text {
-  if began_with.any(cut => cut == typed) { Text(typed) } else { single_spaced(typed) }
-}
-
-pub fn is_same_cut(one: Str, other: Str) -> Bool {
-  unicode.name_key(one) == unicode.name_key(other)
-}
-
-// Gives “Filet”, “Ribeye, bone-in”. A name's own curly quotes are made straight, so that none can
-// be taken for its end.
-pub fn quote_cuts(cuts: [Text]) -> Text { cuts.map(cut => quote_cut(cut)).join(", ") }
-
-pub fn quote_cut(cut: Str) -> Text { "“{cut.replace("“", `"`).replace("”", `"`)}”" }
 
 // `class` is what it's listed under. A `Sorter` says what it counts in.
 pub data Label { cut: Cut, class: StandardClass, weight: Weight }

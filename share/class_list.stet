@@ -1,6 +1,7 @@
 // An order's classes, what they're called, and which one each package counts in.
 import unicode
-import ./beef { Class, ClassId, Cut, Label, Portion, StandardClass }
+import ./beef { Class, ClassId, Label, Portion, StandardClass }
+import ./cut_names { Cut, cut_key }
 import ./weights { lb }
 
 pub const max_own = 10
@@ -82,7 +83,7 @@ pub fn Classes.sorter(self) -> Sorter {
 
   var by_cut = Map<Text, ClassId>()
   for class in @own {
-    for cut in class.cuts { by_cut[unicode.name_key(cut)] = class.id }
+    for cut in class.cuts { by_cut[cut_key(cut)] = class.id }
   }
 
   Sorter { by_cut }
@@ -132,7 +133,7 @@ pub fn Sorter.class_of(self, label: Label) -> Class {
 
 pub fn Sorter.own_class_for(self, cut: Str) -> Class? {
   if @by_cut.is_empty() { return none }  // Most orders then do no work for each package.
-  Class.own(try @by_cut.get(unicode.name_key(cut)))
+  Class.own(try @by_cut.get(cut_key(cut)))
 }
 
 // A package counts in the class that names its cut if one does, and otherwise where it's listed.

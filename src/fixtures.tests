@@ -3,8 +3,9 @@
 import calls { Edit, Seen }
 import test_tabs { BrowserTab, open_blank_tab }
 import server/scenarios { TestClient }
-import ../share/beef { Class, Cut, Item, Label, Portion, StandardClass, TradedWeight }
+import ../share/beef { Class, Item, Label, Portion, StandardClass, TradedWeight }
 import ../share/class_list { OwnClass }
+import ../share/cut_names { Cut }
 import ../share/weights { Pounds, Weight }
 import ./account { joined }
 import ./activity

@@ -4,10 +4,11 @@ import calls { Seen }
 import unicode
 import server/backend { Tx, User }
 import server/private_rows { Private }
-import ../share/beef { Class, ClassId, Cut, StandardClass, quote_cuts }
+import ../share/beef { Class, ClassId, StandardClass }
 import ../share/class_list {
   Classes, Color, Cuts, FormerClass, OwnClass, OwnClasses, OwnName, max_cuts, max_own,
 }
+import ../share/cut_names { Cut, cut_key, quote_cuts, single_spaced_if_edited }
 import ../share/weights { Pounds, lb }
 import ./access
 import ./activity
@@ -199,9 +200,9 @@ fn tidy(typed: Definition, began_with: [Cut] = []) -> (OwnName, Cuts) {
 
   var cuts = List<Cut>(), keys = Set<Text>()
   for entered in typed.cuts {
-    cut = Cut.of(beef.as_saved(entered, began_with))
+    cut = Cut.of(single_spaced_if_edited(entered, began_with))
       else fail calls.invalid("Name each cut, in up to 40 characters.", field: "cuts")
-    if keys.add(unicode.name_key(cut)) { cuts.push(cut) }
+    if keys.add(cut_key(cut)) { cuts.push(cut) }
   }
 
   (name, Cuts.of(cuts) else fail calls.invalid("Choose from 1 to {max_cuts} cuts.", field: "cuts"))

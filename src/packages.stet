@@ -3,10 +3,11 @@ import calls { Edit }
 import unicode
 import server/backend { Tx, User }
 import server/private_rows { Private }
-import ../share/beef {
-  Cut, Item, Label, StandardClass, is_same_cut, max_selection, quote_cut, single_spaced,
-}
+import ../share/beef { Item, Label, StandardClass, max_selection }
 import ../share/class_list { Classes }
+import ../share/cut_names {
+  Cut, check_cut, is_same_cut, quote_cut, single_spaced, single_spaced_if_edited,
+}
 import ../share/weights { lb }
 import ./access { Viewer }
 import ./activity
@@ -72,10 +73,6 @@ export mutation add(
   added
 }
 
-fn check_cut(name: Str, field: Str) -> Cut {
-  Cut.of(name) else fail calls.invalid("Name the cut, in up to 40 characters.", field: field)
-}
-
 export mutation relabel(
   user: User,
   edit db: State,
@@ -89,7 +86,7 @@ export mutation relabel(
   typed = change.over(package.label)
   label = Label {
     ..typed,
-    cut: check_cut(beef.as_saved(typed.cut, [package.label.cut]), field: "cut"),
+    cut: check_cut(single_spaced_if_edited(typed.cut, [package.label.cut]), field: "cut"),
   }
 
   if label == package.label { return label }

@@ -3,7 +3,8 @@
 import calls { CallError, Edit, Seen }
 import server/backend { Now, Tx, User }
 import server/saved_state { Database }
-import ../share/beef { Cut, Item, Label, Portion, StandardClass }
+import ../share/beef { Item, Label, Portion, StandardClass }
+import ../share/cut_names { Cut }
 import ./access
 import ./activity
 import ./balances

@@ -1,7 +1,8 @@
 // These tests break each rule in `State.rules` on purpose. The mutations never do, so nothing else
 // would notice if a rule were weakened or removed.
-import ../share/beef { ClassId, Cut, Label, Portion }
+import ../share/beef { ClassId, Label, Portion }
 import ../share/class_list { Classes, OwnClass, OwnClasses }
+import ../share/cut_names { Cut }
 import ../share/weights { Weight }
 import ./fixtures { lees, okafors, parks }
 import ./records { Household, RequestStatus, Take, TradeStatus }

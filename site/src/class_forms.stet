@@ -6,8 +6,8 @@ import text_search
 import unicode
 import extra/data_table { column }
 import widgets/combobox { MultiSelect, Option }
-import ../../share/beef { is_same_cut, quote_cuts, single_spaced }
 import ../../share/class_list { OwnClass }
+import ../../share/cut_names { cut_key, is_same_cut, quote_cuts, single_spaced }
 import ../../src/orders { Summary }
 import ../../src/own_classes { ClassChange, Definition, Figures }
 import ../../src/packages
@@ -148,7 +148,7 @@ fn suggestions(cuts: [Text], typed: Str) -> List<Text> {
 }
 
 fn distinct_cuts(cuts: [Text]) -> List<Text> {
-  by_key = Map.of(cuts, cut => (unicode.name_key(cut), Text(unicode.trim(cut))))
+  by_key = Map.of(cuts, cut => (cut_key(cut), Text(unicode.trim(cut))))
   by_key.keys().sorted().filter_map(key => by_key.get(key).map(cut => Text(cut)))
 }
 

@@ -1,8 +1,9 @@
 // The organizer's forms for adding packages, correcting one and renaming a cut.
 import editing { Draft }
 import widgets/combobox { Combobox }
-import ../../share/beef { Class, Cut, Item, Label, StandardClass, is_same_cut, single_spaced }
+import ../../share/beef { Class, Item, Label, StandardClass }
 import ../../share/class_list { Classes, Sorter }
+import ../../share/cut_names { Cut, is_same_cut, single_spaced, single_spaced_if_edited }
 import ../../share/weights { lb }
 import ../../src/packages
 import ../../src/takes
@@ -109,7 +110,7 @@ fn weights_hint(typed: Str) -> Text {
 
 pub view PackageEditor(order_id: Text, classes: Classes, item: Item, on.close) {
   var draft = Draft.of(item.label)
-  live cut_name = beef.as_saved(@draft.cut.text(), [item.label.cut])
+  live cut_name = single_spaced_if_edited(@draft.cut.text(), [item.label.cut])
 
   <FormDialog title="Correct #{item.number}" on.close={on.close()}>
     <form

@@ -7,8 +7,9 @@ import extra/data_table { DataTable, FilterOption, Query, column }
 import widgets/dialog
 import widgets/menus
 import ../../share/balance { Excess }
-import ../../share/beef { Cut, Item }
+import ../../share/beef { Item }
 import ../../share/class_list { Classes }
+import ../../share/cut_names { Cut }
 import ../../share/weights { Pounds, lb }
 import ../../src/balances { Standing }
 import ../../src/orders { Summary }
