@@ -83,14 +83,14 @@ fn plan(order: Order, packages: [Package], trades: List<Trade>, change: ClassCha
       and rules.outdates_offers(order, result.order, packages, trades)
   }
 
-  classes = apply(order.classes, change, trades)
+  (classes, news) = apply(order.classes, change, trades)
   if not classes.are_apart() { panic("a cut that another class names has been refused") }
 
   disturbed = order.classes.disturbed_by(classes, labels_of(packages))
   next = Order { ..order, classes, outdated_offers: outdated_offers(order, disturbed, trades) }
   (before, after) = (Ledger(order, packages, trades), Ledger(next, packages, trades))
   check_owed(classes, before, after)
-  Plan { order: next, figures: changed_figures(before, after), news: describe(change) }
+  Plan { order: next, figures: changed_figures(before, after), news }
 }
 
 fn outdated_offers(order: Order, disturbed: Set<Class>, trades: [Trade]) -> List<Text> {
@@ -145,12 +145,13 @@ fn changed_figures(before: Ledger, after: Ledger) -> List<Figures> {
 
 // ## The list of classes
 
-fn apply(classes: Classes, change: ClassChange, trades: [Trade]) -> Classes {
-  claim if succeeds { integrity.keeps_traded_classes(classes, result, trades) }
+// Returns the classes as the change leaves them, and its line in the activity.
+fn apply(classes: Classes, change: ClassChange, trades: [Trade]) -> (Classes, Text) {
+  claim if succeeds { integrity.keeps_traded_classes(classes, result.0, trades) }
 
   var own: List<OwnClass> = copy classes.own
   var former = copy classes.former, last_id = classes.last_id
-  match change {
+  news = match change {
     :add(typed) => {
       if own.size >= max_own {
         fail calls.invalid("An order can have up to {max_own} classes of its own.")
@@ -160,12 +161,14 @@ fn apply(classes: Classes, change: ClassChange, trades: [Trade]) -> Classes {
       (name, cuts) = tidy(typed)
       check_free(own, name, cuts)
       own.push(OwnClass { id: ClassId(last_id), name, cuts, color: free_color(own) })
+      "added the class {name}, for {quote_cuts(cuts)}"
     }
     :update(was, now) => {
       position = position_of(own, was)
       (name, cuts) = tidy(now, began_with: was.cuts)
       check_free(own.filter(other => other.id != was.id), name, cuts)
       own[position] = OwnClass { ..was, name, cuts }
+      describe_update(was, own[position])
     }
     :remove(was) => {
       _ = own.remove(position_of(own, was))
@@ -177,10 +180,11 @@ fn apply(classes: Classes, change: ClassChange, trades: [Trade]) -> Classes {
       }
 
       if not naming.is_empty() { former.push(FormerClass { id: was.id, name: was.name }) }
+      "removed the class {was.name}"
     }
   }
 
-  Classes { own: OwnClasses.of(own) else panic("each class has a new id"), former, last_id }
+  (Classes { own: OwnClasses.of(own) else panic("each class has a new id"), former, last_id }, news)
 }
 
 // Another organizer may have changed the class since this one's screen showed it.
@@ -231,22 +235,13 @@ fn free_color(own: [OwnClass]) -> Color {
   panic("there's a color for each class")
 }
 
-fn describe(change: ClassChange) -> Text {
-  match change {
-    :add(typed) => {
-      (name, cuts) = tidy(typed)
-      "added the class {name}, for {quote_cuts(cuts)}"
-    }
-    :update(was, now) => {
-      (name, cuts) = tidy(now, began_with: was.cuts)
-      var changes = List<Text>()
-      if name != was.name { changes.push("renamed the class {was.name} to {name}") }
-      if cuts != was.cuts {
-        changes.push("changed the cuts of {name} from {quote_cuts(was.cuts)} to {quote_cuts(cuts)}")
-      }
-
-      changes.join(", and ")
-    }
-    :remove(was) => "removed the class {was.name}"
+fn describe_update(was: OwnClass, now: OwnClass) -> Text {
+  var changes = List<Text>()
+  if now.name != was.name { changes.push("renamed the class {was.name} to {now.name}") }
+  if now.cuts != was.cuts {
+    (from, to) = (quote_cuts(was.cuts), quote_cuts(now.cuts))
+    changes.push("changed the cuts of {now.name} from {from} to {to}")
   }
+
+  changes.join(", and ")
 }
