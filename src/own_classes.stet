@@ -9,11 +9,12 @@ import ../share/class_list {
   Classes, Color, Cuts, FormerClass, OwnClass, OwnClasses, OwnName, max_cuts, max_own,
 }
 import ../share/cut_names { Cut, cut_key, quote_cuts, single_spaced_if_edited }
-import ../share/weights { Pounds, lb }
+import ../share/weights { Pounds }
 import ./access
 import ./activity
 import ./integrity
 import ./ledger { Ledger }
+import ./owing
 import ./records { HouseholdId, Order, Package, Trade, labels_of }
 import ./rules
 import ./state { State }
@@ -89,7 +90,7 @@ fn plan(order: Order, packages: [Package], trades: List<Trade>, change: ClassCha
   disturbed = order.classes.disturbed_by(classes, labels_of(packages))
   next = Order { ..order, classes, outdated_offers: outdated_offers(order, disturbed, trades) }
   (before, after) = (Ledger(order, packages, trades), Ledger(next, packages, trades))
-  check_owed(classes, before, after)
+  owing.check_something_owed(classes, before, after)
   Plan { order: next, figures: changed_figures(before, after), news }
 }
 
@@ -107,22 +108,6 @@ fn is_outdated(trade: Trade, order: Order, disturbed: Set<Class>) -> Bool {
   order.outdated_offers.has(trade.id)
     or disturbed.has(trade.gives.class)
     or disturbed.has(trade.gets.class)
-}
-
-// A household may be owed less than nothing already, if beef that it traded away has spoiled.
-pub fn check_owed(classes: Classes, before: Ledger, after: Ledger) {
-  claim succeeds == rules.leaves_something_owed(before, after)
-
-  for household in after.households {
-    for class in after.classes {
-      owed = after.balance(household.id, class).owed()
-      if owed < 0 and owed < before.balance(household.id, class).owed() {
-        fail calls.invalid(
-          "{household.name} would be owed {lb(-owed)} less than nothing in {classes.noun(class)}, because of what they've traded away."
-        )
-      }
-    }
-  }
 }
 
 fn changed_figures(before: Ledger, after: Ledger) -> List<Figures> {
