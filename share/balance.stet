@@ -1,6 +1,6 @@
 // What a household is owed and has left. The server works this out, and the page draws it.
 import ./beef { Class }
-import ./weights { Pounds, lb }
+import ./weights { Pounds }
 
 // One household's account in one class. `traded` is what trades have brought, less what they've
 // cost.
@@ -34,11 +34,3 @@ pub fn Excess.new(balance: Balance, total_left: Pounds, weight: Pounds) -> Exces
 pub fn Excess.fits(self) -> Bool { @in_class == 0 and @in_total == 0 }
 
 pub fn Excess.largest(self) -> Pounds { max(@in_class, @in_total) }
-
-// Gives "1.50 lb over in steak, and 0.50 lb over their total", or whichever half applies.
-pub fn Excess.in_words(self, class_noun: Str) -> Text {
-  var overs = List<Text>()
-  if @in_class > 0 { overs.push("{lb(@in_class)} over in {class_noun}") }
-  if @in_total > 0 { overs.push("{lb(@in_total)} over their total") }
-  overs.join(", and ")
-}

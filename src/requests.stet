@@ -5,8 +5,9 @@ import server/members { Members }
 import server/private_rows { Private }
 import ../share/balance { Excess }
 import ../share/beef { Class, Item }
-import ../share/class_list { Classes, Sorter }
-import ../share/weights { Pounds, lb }
+import ../share/class_list { Sorter }
+import ../share/overs
+import ../share/weights { Pounds }
 import ./access { Viewer }
 import ./account
 import ./activity
@@ -143,8 +144,9 @@ export mutation approve(
   lapse(edit db, viewer, [request.item])
   settle(edit db, order_id, seen.value.id, request, :approved)
 
-  over = how_far_over(viewer.order(db).classes, question)
-  text = "approved {beef.describe([request.item])} for {household.name}{over}"
+  var text = "approved {beef.describe([request.item])} for {household.name}"
+  noun = viewer.order(db).classes.noun(question.class)
+  if overs.for_approval(question.excess, noun) is some(over) { text.add(", {over}") }
   activity.record(edit db, edit tx, order_id, :requests, text)
 }
 
@@ -153,12 +155,6 @@ fn question_now(db: State, viewer: Viewer, request: Request) -> Question {
 
   (sorter, ledger) = (viewer.order(db).classes.sorter(), viewer.ledger(db))
   Question(request, sorter, ledger, ledger.total_left(request.household_id))
-}
-
-fn how_far_over(classes: Classes, question: Question) -> Text {
-  excess = question.excess
-  if excess.in_total > 0 { return ", {excess.in_words(classes.noun(question.class))}" }
-  if excess.in_class > 0 { ", {lb(excess.in_class)} over their share" } else { "" }
 }
 
 export mutation decline(user: User, edit db: State, edit tx: Tx, order_id: Text, id: Text) {

@@ -3,7 +3,7 @@ import calls
 import server/backend { Now, Tx, User }
 import server/private_rows { Private }
 import ../share/beef { Item }
-import ../share/weights { lb }
+import ../share/overs
 import ./access { Viewer }
 import ./account
 import ./activity
@@ -86,12 +86,12 @@ fn check_within_share(db: State, viewer: Viewer, household: Household, items: [I
   for class in classes.counting(items.map(item => item.label)) {
     left = ledger.balance(household.id, class).left()
     if left < 0 {
-      fail too_much(household, "{lb(-left)} over in {classes.noun(class)}")
+      fail too_much(household, overs.in_class(-left, classes.noun(class)))
     }
   }
 
   total = ledger.total_left(household.id)
-  if total < 0 { fail too_much(household, "{lb(-total)} over their total") }
+  if total < 0 { fail too_much(household, overs.in_total(-total)) }
 }
 
 fn too_much(household: Household, over: Str) -> calls.CallError {

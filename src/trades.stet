@@ -5,6 +5,7 @@ import server/members { Members }
 import server/private_rows { Private }
 import ../share/balance { excess_over }
 import ../share/beef { Class, Portion }
+import ../share/overs
 import ../share/weights { Pounds, lb }
 import ./access { Viewer }
 import ./account
@@ -260,7 +261,7 @@ fn exceeds_total(order: Order, ledger: Ledger, trade: Trade) -> Text? {
   (payer, cost) = if difference > 0 { (trade.from, difference) } else { (trade.to, -difference) }
   over = excess_over(ledger.total_left(payer), cost)
   if over > 0 {
-    "That would put {order.name_of(payer)} {lb(over)} over their total."
+    "That would put {order.name_of(payer)} {overs.in_total(over)}."
   } else {
     none
   }

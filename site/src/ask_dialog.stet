@@ -2,6 +2,7 @@
 import widgets/toasts
 import ../../share/beef
 import ../../share/class_list { Classes }
+import ../../share/overs
 import ../../src/balances { Standing }
 import ../../src/requests
 import ./classes { Stocked }
@@ -10,10 +11,11 @@ import ./standings { excess_of }
 
 pub view AskDialog(order_id: Text, classes: Classes, taker: Standing, package: Stocked, on.close) {
   live item = package.item
+  live over = overs.for_request(excess_of(package, taker), classes.noun(package.class))
 
   <FormDialog title="Ask for {beef.describe([@item])}" on.close={on.close()}>
     <p>
-      "This would put {taker.name} {excess_of(package, taker).in_words(classes.noun(package.class))}. Until the organizer approves, another household can still take it."
+      "This would put {taker.name} {@over}. Until the organizer approves, another household can still take it."
     </p>
     <form
       on.submit={

@@ -3,6 +3,7 @@ import calls
 import widgets/relative_time { RelativeTime }
 import widgets/toasts
 import ../../share/beef
+import ../../share/overs
 import ../../src/orders { Summary }
 import ../../src/records { RequestStatus }
 import ../../src/requests { ListedRequest }
@@ -59,7 +60,7 @@ view RequestCard(order: Summary, request: ListedRequest) {
       <p class="alert warning">{problem}</p>
     } else if not @excess.fits() {
       noun = order.classes.noun(request.question.class)
-      <p class="alert warning">"This would put them {@excess.in_words(noun)}."</p>
+      <p class="alert warning">"This would put them {overs.for_request(@excess, noun)}."</p>
     } else {
       <p class="alert success">"This now fits their share."</p>
     }

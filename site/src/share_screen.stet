@@ -2,6 +2,7 @@
 import icons { Icon }
 import ../../share/balance { Balance }
 import ../../share/class_list { Classes }
+import ../../share/overs
 import ../../share/weights { lb }
 import ../../src/activity
 import ../../src/balances { Standing }
@@ -115,16 +116,16 @@ view NothingListed(order: Summary) {
 
 // Says why a household can't take all that the cards below show as left.
 view HeldBack(classes: Classes, ours: Standing) {
-  live overs = ours.balances
+  live excesses = ours.balances
     .filter(it => it.left() < 0)
-    .map(it => "{left_or_over(it.left())} in {classes.noun(it.class)}")
+    .map(it => overs.in_class(-it.left(), classes.noun(it.class)))
   live elsewhere = ours.balances.filter(it => it.left() > 0).sum(it => it.left())
   live total = total_left(ours)
 
-  if not @overs.is_empty() and @elsewhere > 0 {
+  if not @excesses.is_empty() and @elsewhere > 0 {
     outcome = if @total > 0 { "only {lb(@total)} of that fits" } else { "nothing fits" }
     <p class="alert warning held-back">
-      "You're {@overs.join(", and ")}, which counts against your total. So although you have {lb(@elsewhere)} left in other classes, {outcome}."
+      "You're {@excesses.join(", and ")}, which counts against your total. So although you have {lb(@elsewhere)} left in other classes, {outcome}."
     </p>
   }
 }

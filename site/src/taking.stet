@@ -3,9 +3,10 @@ must only panic explicitly
 
 import widgets/toasts
 import ../../share/balance { excess_over }
-import ../../share/beef { Class, Item }
+import ../../share/beef { Item }
 import ../../share/class_list { Classes }
-import ../../share/weights { lb }
+import ../../share/overs { OverClass }
+import ../../share/weights { Pounds }
 import ../../src/balances { Standing }
 import ../../src/packages { Selection }
 import ../../src/takes { Receipt }
@@ -58,7 +59,7 @@ pub view Basket(
   children: view(),
 ) {
   live items = ticked.map(it => it.item)
-  live overs = overs_of(classes, ticked, taker)
+  live over = how_far_over(classes, ticked, taker)
   live selection = Selection.of(@items)
 
   <div class="card row basket">
@@ -66,8 +67,8 @@ pub view Basket(
       <strong>{beef.itemize(@items)}</strong>
       if @selection is none {
         <small class="danger">"Tick up to {beef.max_selection} packages at a time."</small>
-      } else if not @overs.is_empty() {
-        <small class="danger">"That's {@overs.join(", and ")}."</small>
+      } else if @over is some(over) {
+        <small class="danger">"That's {over}."</small>
       }
     </p>
     <div class="row end">
@@ -75,7 +76,7 @@ pub view Basket(
       children()
       <button
         class="primary"
-        disabled={@selection is none or not @overs.is_empty()}
+        disabled={@selection is none or @over is not none}
         on.click={
           chosen = copy @selection else return
           await take_out(order_id, taker, chosen)
@@ -88,15 +89,19 @@ pub view Basket(
   </div>
 }
 
-fn overs_of(classes: Classes, ticked: [Stocked], taker: Standing) -> List<Text> {
-  var overs = classes.all().filter_map(class => over_in(classes, class, ticked, taker))
-  excess = excess_over(total_left(taker), ticked.sum(it => it.item.label.weight))
-  if excess > 0 { overs.push("{lb(excess)} over the total for {taker.name}") }
-  overs
+// This is none if the packages fit together.
+fn how_far_over(classes: Classes, ticked: [Stocked], taker: Standing) -> Text? {
+  over_classes = classes.all().filter_map(class => {
+    weight = weight_of(ticked.filter(it => it.class == class))
+    excess = balance_in(taker, class).excess(weight)
+    if weight > 0 and excess > 0 {
+      OverClass { noun: classes.noun(class), weight: excess }
+    } else {
+      none
+    }
+  })
+
+  overs.for_ticked(over_classes, excess_over(total_left(taker), weight_of(ticked)), taker.name)
 }
 
-fn over_in(classes: Classes, class: Class, ticked: [Stocked], taker: Standing) -> Text? {
-  weight = ticked.filter(it => it.class == class).sum(it => it.item.label.weight)
-  excess = balance_in(taker, class).excess(weight)
-  if weight > 0 and excess > 0 { "{lb(excess)} over in {classes.noun(class)}" } else { none }
-}
+fn weight_of(stock: [Stocked]) -> Pounds { stock.sum(it => it.item.label.weight) }
