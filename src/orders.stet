@@ -77,6 +77,8 @@ export mutation start(
 ) -> Text {
   order_id = tx.new_id()
   household = Household { id: HouseholdId(1), name: household_name }
+
+  // allow(slow-guard): the test that no two households share an id has just one to look at.
   db.orders.insert(order_id, Private(order_id, Order { name, households: [household] }))
   db.members.insert((order_id, user.id), Member { household_id: household.id, is_organizer: true })
   activity.record(edit db, edit tx, order_id, :order, "started {name}")
