@@ -2,44 +2,25 @@
 // it would leave.
 import calls
 import fields
-import text_search
-import unicode
 import extra/data_table { column }
-import widgets/combobox { MultiSelect, Option }
 import ../../share/class_list { OwnClass }
-import ../../share/cut_names { cut_key, is_same_cut, quote_cuts, single_spaced }
+import ../../share/cut_names { quote_cuts }
 import ../../src/orders { Summary }
 import ../../src/own_classes { ClassChange, Definition, Figures }
-import ../../src/packages
 import ../../src/records { HouseholdId }
-import ../../src/takes
+import ./cuts_field { CutsField, entered_cuts }
 import ./forms { Field, FormButtons, FormDialog }
 import ./standings { Amount }
 
 // `was` is none for a new class.
 pub view ClassEditor(order: Summary, was: OwnClass?, on.close) {
   var typed_name: Text = was?.name else ""
-  var chosen = was?.cuts.map(cut => Option { value: cut, label: cut }) else []
   var proposed: ClassChange? = none
-  var typed_cut = ""
-  var times_emptied = 0  // Only a new key empties the field for cuts.
-
-  // A cut counts though Enter wasn't pressed after it.
-  fn choose_typed_cut() {
-    cut = single_spaced(@typed_cut)
-    if cut.is_empty() { return }
-
-    if not @chosen.any(it => is_same_cut(it.value, cut)) {
-      @chosen.push(Option { value: cut, label: cut })
-    }
-
-    @typed_cut = ""
-    @times_emptied += 1
-  }
+  live cuts = entered_cuts(was)
 
   fn propose(name: Text) {
-    choose_typed_cut()
-    typed = Definition { name, cuts: @chosen.map(it => it.value) }
+    @cuts.finish_typing()
+    typed = Definition { name, cuts: @cuts.chosen }
     change: ClassChange = if was is some(class) { :update(class, typed) } else { :add(typed) }
 
     // This refuses it at the field that's wrong.
@@ -52,7 +33,7 @@ pub view ClassEditor(order: Summary, was: OwnClass?, on.close) {
     on.close={on.close()}
   >
     if @proposed is some(change) {
-      <p>"{@typed_name.trim()} will be for {quote_cuts(@chosen.map(it => it.label))}."</p>
+      <p>"{@typed_name.trim()} will be for {quote_cuts(@cuts.chosen)}."</p>
       <Review
         order={order}
         change={change}
@@ -69,14 +50,7 @@ pub view ClassEditor(order: Summary, was: OwnClass?, on.close) {
           placeholder="Prime"
           autocomplete="off"
         />
-        <CutsField
-          key={@times_emptied}
-          order={order}
-          was={was}
-          chosen={edit @chosen}
-          typed={edit @typed_cut}
-          on.leave={choose_typed_cut()}
-        />
+        <CutsField order={order} was={was} cuts={@cuts}/>
 
         // If a press took the focus, the new chip would move the button from under it.
         <FormButtons
@@ -87,69 +61,6 @@ pub view ClassEditor(order: Summary, was: OwnClass?, on.close) {
       </form>
     }
   </FormDialog>
-}
-
-view CutsField(
-  order: Summary,
-  was: OwnClass?,
-  edit chosen: List<Option>,
-  edit typed: Text,
-  on.leave,
-) {
-  live stock = Server.packages.list(order.id)
-  live taken = Server.takes.list(order.id)
-  live listed = distinct_cuts(
-    (@stock?.map(it => Text(it.label.cut)) else [])
-      + (@taken?.map(it => Text(it.item.label.cut)) else [])
-  )
-  live sorter = order.classes.sorter()
-  live enterable = distinct_cuts(@listed.map(cut => single_spaced(cut)))
-  live free = @enterable.filter(cut => if @sorter.own_class_for(cut) is some(:own(id)) {
-    id == was?.id
-  } else {
-    true
-  })
-
-  live options =
-    suggestions(@free, single_spaced(@typed)).map(cut => Option { value: cut, label: cut })
-
-  <div class="field">
-    <label for="cuts">"Cuts"</label>
-
-    // `allows_custom` would end a cut at a comma, so what's typed is offered as an option.
-    <MultiSelect
-      id="cuts"
-      name="cuts"
-      chosen={@chosen}
-      options={@options}
-      on.search={@typed = value}
-      on.change={@chosen = value}
-      on.blur={on.leave()}
-    >
-      view row(cut) {
-        {cut.label}
-        if not @listed.any(it => is_same_cut(it, cut.value)) {
-          <small class="end muted">"Not listed yet"</small>
-        }
-      }
-    </MultiSelect>
-    <small class="muted">"Pick from this order's cuts, or type one that isn't listed yet."</small>
-  </div>
-}
-
-// Enter picks the first, so that's what was typed, and not a longer cut that has it.
-fn suggestions(cuts: [Text], typed: Str) -> List<Text> {
-  var found = cuts.filter(cut => text_search.contains(cut, typed) and not is_same_cut(cut, typed))
-  if not typed.is_empty() {
-    found.insert(0, cuts.first_where(cut => is_same_cut(cut, typed)) else typed)
-  }
-
-  found
-}
-
-fn distinct_cuts(cuts: [Text]) -> List<Text> {
-  by_key = Map.of(cuts, cut => (cut_key(cut), Text(unicode.trim(cut))))
-  by_key.keys().sorted().filter_map(key => by_key.get(key).map(cut => Text(cut)))
 }
 
 pub view ClassRemoval(order: Summary, was: OwnClass, on.close) {
