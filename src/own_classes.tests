@@ -671,3 +671,26 @@ test "a class can be offered, and an offer that a change has ended says why" wit
     expect cys_tab.is_disabled("Accept") and not cys_tab.is_disabled("Decline")
   })
 }
+
+test "an offer's form doesn't take a new class for a removed one that had its color"
+    with test_tabs {
+  play(() => {
+    steer = with_prized_cuts()
+    _ = steer.add_class(prime)
+    tab = steer.bo.open_tab("/orders/{steer.id}/trades")
+    tab.click("Offer a trade")
+    tab.type("Trade with", "C")
+    for (verb, class) in [("give", "Prime"), ("get", "Ground")] {
+      tab.type("We {verb}", class)
+      tab.type("Pounds we {verb}", "1")
+    }
+
+    was = steer.own_class("Prime")
+    steer.change_classes(:remove(was))
+    _ = steer.add_class(Definition { name: "Tough", cuts: ["Round steak"] })
+    expect steer.own_class("Tough").color == was.color
+    wait(5s)
+    tab.click("Send the offer")
+    expect tab.value("We give") == "" and steer.bo.send(Server.trades.list(steer.id)).is_empty()
+  })
+}

@@ -10,6 +10,7 @@ import ../../src/own_classes { ClassChange, Definition, Figures }
 import ../../src/records { HouseholdId }
 import ./cuts_field { CutsField, entered_cuts }
 import ./forms { Field, FormButtons, FormDialog }
+import ./numbered_columns { columns_for, item_for }
 import ./standings { Amount }
 
 // `was` is none for a new class.
@@ -134,19 +135,14 @@ Row is fields.Fields
 
 view FiguresTable(order: Summary, name: Str, figures: List<Figures>) {
   live rows = order.households.map(household => Row { id: household.id, name: household.name })
-
-  // Such a column's field is its position among the figures.
-  live class_columns = List.filled_by(figures.size, at => {
-    column("{at}", figures[at].class?.title else name, numeric: true, has_data: false)
-  })
-
+  live class_columns = columns_for(figures.map(it => Text(it.class?.title else name)))
   live columns = [column("name", "Household", sortable: false)] + @class_columns
   live table = data_table.table(@rows, row => "{row.id}", @columns)
 
   <data_table.Table table={@table} label="What each household would have left" class="figures">
     view cell(row, field) {
-      if field.to_int() is some(at) {
-        left = figures.get(at)?.left.first_where(it => it.household_id == row.id) else return
+      if item_for(field, figures) is some(in_class) {
+        left = in_class.left.first_where(it => it.household_id == row.id) else return
         <Amount left={left.weight}/>
       } else {
         "{row.name}"

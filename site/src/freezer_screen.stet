@@ -8,7 +8,7 @@ import ../../src/packages
 import ../../src/records { Household, HouseholdId }
 import ../../src/requests
 import ./class_chips { ClassChips }
-import ./classes { sort_stock }
+import ./classes { classify }
 import ./layout { OrderLayout }
 import ./package_forms { AddPackages }
 import ./shelf { Shelf }
@@ -82,7 +82,7 @@ view FreezerScreen(
       />
       <Shelf
         order={@order}
-        stock={sort_stock(@order.classes, @stock)}
+        stock={classify(@order.classes, @stock)}
         taker={@taker}
         asked={@asked}
         filter={edit @filter}

@@ -5,26 +5,15 @@ import ../../share/class_list { Classes }
 import ../../src/balances { Standing }
 import ../../src/records { HouseholdId, Note }
 import ../../src/trades
+import ./classes { ClassOptions, chosen_class }
 import ./forms { Field, FormButtons, FormDialog }
 import ./standings { balance_in, classes_in_use, left_or_over }
 
-// A select gives text, so `class` is what `option_for` made.
+// `class` is the value of one of the `ClassOptions`.
 data TypedPortion { class: Text, weight: TradedWeight }
 
-fn option_for(class: Class) -> Text {
-  if class is :own(id) {
-    "own-{id}"
-  } else {
-    class.standard()?.name else panic("it's one of the six")
-  }
-}
-
-fn class_for(option: Str, choices: [Class]) -> Class? {
-  choices.first_where(class => option_for(class) == option)
-}
-
 fn read(typed: TypedPortion, choices: [Class]) -> Portion {
-  class = class_for(typed.class, choices) else fail calls.invalid("Choose a class.")
+  class = chosen_class(typed.class, choices) else fail calls.invalid("Choose a class.")
   Portion { class, weight: typed.weight }
 }
 
@@ -83,12 +72,10 @@ view PortionFields(name: Literal, verb: Str, giver: Standing?, classes: Classes,
         "We {verb}"
         <select name="{name}.class" value={edit @chosen} required>
           <option value="">"Choose a class"</option>
-          for choice in choices key choice {
-            <option value={option_for(choice)}>{classes.title(choice)}</option>
-          }
+          <ClassOptions classes={classes} choices={choices}/>
         </select>
       </label>
-      if giver is some(household) and class_for(@chosen, choices) is some(class) {
+      if giver is some(household) and chosen_class(@chosen, choices) is some(class) {
         <small class="muted">
           "{household.name}: {left_or_over(balance_in(household, class).left())}"
         </small>

@@ -9,7 +9,7 @@ import ../../src/balances { Standing }
 import ../../src/orders { Summary }
 import ../../src/packages
 import ./activity_screen { EventList }
-import ./classes { ClassName, Stocked, slot_of, sort_stock }
+import ./classes { ClassName, Stocked, classify, slot_of }
 import ./layout { OrderLayout }
 import ./order_editor { OrderEditor }
 import ./standings {
@@ -25,7 +25,7 @@ view ShareScreen(order_id: Text) at "/orders/{order_id}" in OrderLayout {
   live lately = await Server.activity.newest(order_id, none)
   live waiting = await Server.orders.waiting(order_id)
   live ours = standing_of(@everyone, @order.household_id)
-  live stock = sort_stock(@order.classes, @items)
+  live stock = classify(@order.classes, @items)
   live in_use = classes_in_use(@everyone)
 
   <title>"Our share · {@order.details.name}"</title>

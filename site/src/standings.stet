@@ -8,6 +8,7 @@ import ../../share/weights { Pounds, lb }
 import ../../src/balances { Standing }
 import ../../src/records { HouseholdId }
 import ./classes { Stocked }
+import ./numbered_columns { columns_for, item_for }
 
 // A household that has just been removed has nothing.
 pub fn standing_of(everyone: [Standing], id: HouseholdId) -> Standing {
@@ -52,19 +53,15 @@ pub view StandingsTable(classes: Classes, everyone: List<Standing>) {
     total: total_left(everyone[position]),
   })
 
-  // Such a column's field is its class's position.
   live in_use = classes_in_use(everyone)
-  live class_columns = List.filled_by(@in_use.size, at => {
-    column("{at}", classes.title(@in_use[at]), numeric: true, has_data: false)
-  })
-
+  live class_columns = columns_for(@in_use.map(class => classes.title(class)))
   live columns = [column("name", "Household")] + @class_columns + [column("total", "In all")]
   live table = data_table.table(@rows, row => row.name, @columns)
 
   <data_table.Table table={@table} label="What everyone has left" class="standings pin-first">
     view cell(row, field) {
       standing = everyone.get(row.position) else return
-      if field.to_int() is some(at) and @in_use.get(at) is some(class) {
+      if item_for(field, @in_use) is some(class) {
         <Amount left={balance_in(standing, class).left()}/>
       } else if field == "total" {
         <strong><Amount left={row.total}/></strong>

@@ -3,6 +3,7 @@ import fields
 import locale
 import extra/data_table { DataTable, column }
 import widgets/dialog
+import ../../share/beef { Class }
 import ../../share/class_list { Classes, Sorter }
 import ../../share/weights { Pounds, lb }
 import ../../src/takes { ListedTake, Receipt }
@@ -11,7 +12,8 @@ import ./classes { ClassName, Slot, class_column, slot_of }
 data Row {
   number: Int,
   title: Text,
-  class: Slot,
+  counts_in: Class,
+  class: Slot,  // The table sorts and filters by this.
   weight: Pounds,
   household: Text,
   person: Text,
@@ -24,10 +26,12 @@ Row is fields.Fields
 fn to_row(taken: ListedTake, classes: Classes, sorter: Sorter) -> Row {
   ListedTake { item, at, household, person, approver, may_put_back } = taken
   approval = if approver is some(name) { ", approved by {name}" } else { "" }
+  counts_in = sorter.class_of(item.label)
   Row {
     number: item.number,
     title: item.title(),
-    class: slot_of(classes, sorter.class_of(item.label)),
+    counts_in,
+    class: slot_of(classes, counts_in),
     weight: item.label.weight,
     household,
     person: "{person}{approval}",
@@ -61,10 +65,7 @@ pub view TakenTable(order_id: Text, classes: Classes) {
     >
       view cell(row, field) {
         match field {
-          "class" => if classes.all().first_where(it => slot_of(classes, it) == row.class)
-              is some(class) {
-            <ClassName of={class} classes={classes}/>
-          }
+          "class" => <ClassName of={row.counts_in} classes={classes}/>
           "weight" => "{lb(row.weight)}"
           "at" => "{locale.moment_date(row.at)}"
           "actions" => if row.may_put_back { <PutBackButton order_id={order_id} row={row}/> }
